@@ -1,0 +1,85 @@
+// A mushroom is a name and the ruler readings that were taken of its cap.
+import json { Json }
+
+// A time, in minutes since 1970 began in UTC. The range is the years 2000 to 9999, so that a year
+// that was typed as "27" is caught.
+pub type Minute = Int where 15_778_080 <= it <= 4_223_371_679
+
+pub type Millimeters = Decimal(1)
+
+// The widest caps known are about a meter across.
+pub type Width = Millimeters where 0.1 <= it <= 1000.0, "Give a width from 0.1 to 1000 mm."
+
+pub data Reading { minute: Minute, width: Width }
+pub Reading is Json
+
+pub fn Reading.millimeters(self) -> F64 { F64(@width.units) / 10.0 }
+
+pub type Refusal = minute_taken | no_such_reading | no_such_mushroom | name_taken | blank_name
+
+pub type Mushroom {
+  pub name: Text,
+  pub readonly tint: Size,  // This picks its color, which it keeps as others come and go.
+  pub readonly readings: List<Reading>,
+}
+  claim @readings.size >= 1
+  // The readings are in order of time, and no two share a minute.
+  // allow(slow-guard): Readings are taken by hand, so a mushroom has tens of them.
+  claim every later in 0..@readings.size {
+    every earlier in 0..later { @readings[earlier].minute < @readings[later].minute }
+  }
+
+pub Mushroom is Json
+
+pub fn Mushroom.new(name: Str, tint: Size, first: Reading) -> Mushroom {
+  Mushroom { name, tint, readings: [first] }
+}
+
+pub fn Mushroom.first(self) -> Reading {
+  claim @readings.has(result) and every reading in @readings { result.minute <= reading.minute }
+
+  @readings[0]
+}
+
+pub fn Mushroom.last(self) -> Reading {
+  claim @readings.has(result) and every reading in @readings { reading.minute <= result.minute }
+
+  @readings[@readings.size - 1]
+}
+
+// Adds a reading, wherever it belongs in time. It never replaces one.
+pub fn Mushroom.record(edit self, reading: Reading) {
+  claim fails == (old @readings).any(other => other.minute == reading.minute)
+  claim if fails { identical(self, old self) }
+  claim if succeeds { is_permutation(@readings, old @readings + [reading]) }
+
+  if @readings.any(other => other.minute == reading.minute) { fail Refusal.minute_taken }
+  place = @readings.find_where(other => other.minute > reading.minute) else @readings.size
+  @readings.insert(place, reading)
+}
+
+// The mushroom with one reading taken out, or none if that was its only one.
+pub fn Mushroom.without(self, reading: Reading) -> Mushroom? {
+  claim succeeds == @readings.has(reading)
+  claim if succeeds { (result is none) == (@readings.size == 1) }
+  claim if succeeds and result is some(rest) {
+    is_permutation(rest.readings + [reading], @readings)
+  }
+
+  place = @readings.find(reading) else fail Refusal.no_such_reading
+  if @readings.size == 1 { return none }
+  var readings = @readings
+  _ = readings.remove(place)
+  Mushroom { ..self, readings }
+}
+
+// The mushroom with one reading put right.
+pub fn Mushroom.corrected(self, wrong: Reading, right: Reading) -> Mushroom {
+  claim if succeeds {
+    is_permutation(result.readings + [wrong], @readings + [right])
+  }
+
+  var rest = @without(wrong) else return Mushroom(@name, @tint, right)
+  rest.record(right)
+  rest
+}

@@ -1,0 +1,80 @@
+// A patch is all that the grower has recorded. Everything else on the page is worked out from it.
+import json { Json }
+import unicode
+import ./mushroom { Mushroom, Reading, Refusal }
+
+pub type Patch { pub readonly mushrooms: List<Mushroom> }
+pub Patch is Json
+
+pub type Change =
+  | record(name: Text, reading: Reading)
+  | correct(name: Text, wrong: Reading, right: Reading)
+  | erase(name: Text, reading: Reading)
+  | rename(name: Text, new_name: Text)
+  | remove(name: Text)
+  | clear
+
+pub fn Patch.new() -> Patch { Patch { mushrooms: [] } }
+
+// Names are matched whatever their case, so that "pip" doesn't start a second Pip.
+fn Patch.place_of(self, name: Str) -> Size? {
+  wanted = unicode.name_key(unicode.trim(name))
+  @mushrooms.find_where(other => unicode.name_key(other.name) == wanted)
+}
+
+pub fn Patch.named(self, name: Str) -> Mushroom? { @mushrooms[try @place_of(name)] }
+
+pub fn Patch.apply(edit self, change: Change) {
+  claim if fails { identical(self, old self) }
+
+  match change {
+    :record(name, reading) => @record(name, reading)
+    :correct(name, wrong, right) => {
+      place = @existing(name)
+      @mushrooms[place] = @mushrooms[place].corrected(wrong, right)
+    }
+    :erase(name, reading) => @erase(@existing(name), reading)
+    :rename(name, new_name) => @rename(@existing(name), new_name)
+    :remove(name) => _ = @mushrooms.remove(@existing(name))
+    :clear => @mushrooms.clear()
+  }
+}
+
+fn Patch.existing(self, name: Str) -> Size { @place_of(name) else fail Refusal.no_such_mushroom }
+
+// A name that the patch doesn't have yet starts a new mushroom.
+fn Patch.record(edit self, name: Str, reading: Reading) {
+  if @place_of(name) is some(place) {
+    @mushrooms[place].record(reading)
+  } else {
+    @mushrooms.push(Mushroom(tidy(name), @unused_tint(), reading))
+  }
+}
+
+// A mushroom goes with its only reading.
+fn Patch.erase(edit self, place: Size, reading: Reading) {
+  if @mushrooms[place].without(reading) is some(rest) {
+    @mushrooms[place] = rest
+  } else {
+    _ = @mushrooms.remove(place)
+  }
+}
+
+fn Patch.rename(edit self, place: Size, name: Str) {
+  if @place_of(name) is some(other) and other != place { fail Refusal.name_taken }
+  @mushrooms[place].name = tidy(name)
+}
+
+fn Patch.unused_tint(self) -> Size {
+  for tint in 0..@mushrooms.size {
+    if not @mushrooms.any(other => other.tint == tint) { return tint }
+  }
+
+  @mushrooms.size
+}
+
+fn tidy(name: Str) -> Text {
+  trimmed = unicode.trim(name)
+  if trimmed.is_empty() { fail Refusal.blank_name }
+  trimmed
+}

@@ -1,0 +1,41 @@
+import ./helpers { reading }
+
+fn pip_and_moss() -> Patch {
+  var patch = Patch()
+  patch.apply(:record("Pip", reading(0, 5.0)))
+  patch.apply(:record(" Moss ", reading(0, 8.0)))
+  patch
+}
+
+fn names(patch: Patch) -> List<Text> { patch.mushrooms.map(it => it.name) }
+
+test "a name is matched whatever its case and the spaces round it" {
+  var patch = pip_and_moss()
+  patch.apply(:record(" pIP", reading(5, 9.0)))
+  expect names(patch) == ["Pip", "Moss"]
+  expect patch.mushrooms.map(it => it.readings.size) == [2, 1]
+  expect patch.apply(:record("  ", reading(5, 9.0))) fails Refusal.blank_name
+}
+
+test "a mushroom can't take another's name, but can respell its own" {
+  var patch = pip_and_moss()
+  expect patch.apply(:rename("Pip", "moss")) fails Refusal.name_taken
+  expect patch.apply(:rename("Pip", "")) fails Refusal.blank_name
+  patch.apply(:rename("Pip", "PIP"))
+  expect names(patch) == ["PIP", "Moss"]
+}
+
+test "a mushroom goes with its only reading, and its color is then free" {
+  var patch = pip_and_moss()
+  patch.apply(:erase("Pip", reading(0, 5.0)))
+  patch.apply(:record("Fern", reading(1, 3.0)))
+  expect patch.mushrooms.map(it => (it.name, it.tint)) == [("Moss", 1), ("Fern", 0)]
+}
+
+test "what has already gone can't be changed" {
+  var patch = pip_and_moss()
+  patch.apply(:remove("Pip"))
+  expect patch.apply(:remove("Pip")) fails Refusal.no_such_mushroom
+  expect patch.apply(:erase("Moss", reading(0, 8.1))) fails Refusal.no_such_reading
+  expect names(patch) == ["Moss"]
+}
