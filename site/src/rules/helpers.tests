@@ -15,3 +15,13 @@ pub fn measured(widths: [(Int, Width)]) -> Mushroom {
 
   made
 }
+
+// These lie exactly on a curve that levels off at 80 mm, and is fastest at hour 20.
+pub fn early_and_large() -> Mushroom { measured([(0, 8.0), (10, 20.0), (20, 40.0), (30, 60.0)]) }
+
+// These have the same pace, but level off at 40 mm, and are fastest at hour 70.
+pub fn late_and_small() -> Mushroom {
+  measured([(50, 4.0), (60, 10.0), (70, 20.0), (80, 30.0), (90, 36.0)])
+}
+
+pub fn seldom_measured() -> Mushroom { measured([(30, 5.0), (40, 20.0), (60, 45.0)]) }

@@ -1,0 +1,92 @@
+// Decides what may be drawn of a mushroom, and in which ink. The painters only follow these
+// answers.
+import ./curve { Curve }
+import ./fit { fewest_readings, fit }
+import ./mushroom { Mushroom, Reading }
+
+pub type Growth { pub readonly mushroom: Mushroom, pub readonly curve: Curve? }
+  // A mushroom with too few readings has no curve.
+  claim if @mushroom.readings.size < 4 { @curve is none }
+
+pub fn Growth.new(mushroom: Mushroom) -> Growth {
+  spec all = mushroom.readings
+  claim identical(result.mushroom, mushroom)
+  claim (result.curve is not none) == (all.size >= 4 and all.any(it => it.width > all[0].width))
+
+  // A cap that has never widened has no fastest moment to find.
+  has_grown = mushroom.readings.any(it => it.width > mushroom.first().width)
+  if mushroom.readings.size < fewest_readings or not has_grown {
+    return Growth { mushroom, curve: none }
+  }
+
+  Growth { mushroom, curve: fit(mushroom.readings) }
+}
+
+pub type Ink = solid | guess
+
+// A part of a mushroom's curve, between two minutes.
+pub data Stretch { from: Int, to: Int, ink: Ink }
+
+// The curve from one minute to another, cut where the readings begin and end.
+pub fn Growth.stretches(self, from: Int, to: Int) -> List<Stretch> {
+  claim if @mushroom.readings.size < 4 { result.is_empty() }
+
+  // Solid ink always has a reading on each side of it.
+  claim every stretch in result {
+    if stretch.ink == :solid {
+      @mushroom.readings.any(it => it.minute <= stretch.from)
+        and @mushroom.readings.any(it => stretch.to <= it.minute)
+    }
+  }
+
+  claim if @curve is not none {
+    result.has(Stretch { from: @mushroom.first().minute, to: @mushroom.last().minute, ink: :solid })
+  }
+
+  claim if @curve is not none and @mushroom.last().minute < to {
+    result.has(Stretch { from: @mushroom.last().minute, to, ink: :guess })
+  }
+
+  var stretches = List<Stretch>()
+  if @curve is none { return stretches }
+  (first, last) = (@mushroom.first().minute, @mushroom.last().minute)
+  if from < first { stretches.push(Stretch { from, to: first, ink: :guess }) }
+  stretches.push(Stretch { from: first, to: last, ink: :solid })
+  if last < to { stretches.push(Stretch { from: last, to, ink: :guess }) }
+  stretches
+}
+
+// How a mushroom appears in the time-lapse. A cap is given by the minute of the curve that it
+// shows.
+pub type Figure = unseen | dots(Reading) | cap(solid: Int?, guess: Int?)
+
+pub fn Growth.figure_at(self, minute: Int) -> Figure {
+  spec first = @mushroom.first().minute
+  spec last = @mushroom.last().minute
+  claim if @mushroom.readings.size < 4 { result is :unseen | :dots(_) }
+  claim (result is :unseen) == (@curve is none and minute < first)
+  claim if result is :dots(shown) { @mushroom.readings.has(shown) and shown.minute <= minute }
+  claim if result is :cap(some(solid), _) { first <= solid <= last }
+  claim if @curve is not none and first <= minute <= last { result == :cap(minute, none) }
+
+  // The solid cap stops growing at the last reading, and a guess goes on around it.
+  claim if @curve is not none and minute > last { result == :cap(last, minute) }
+
+  if @curve is none {
+    return :dots(@mushroom.readings.last_where(it => it.minute <= minute) else return :unseen)
+  }
+
+  if minute < @mushroom.first().minute { return :cap(solid: none, guess: minute) }
+  if minute > @mushroom.last().minute { return :cap(solid: @mushroom.last().minute, guess: minute) }
+  :cap(solid: minute, guess: none)
+}
+
+// Whether the readings reach the level top of the curve. Until then, the full width is a guess.
+pub fn Growth.has_leveled_off(self) -> Bool {
+  @curve is some(curve) and curve.openness_at(@mushroom.last().minute) >= 0.9
+}
+
+// Whether there are readings on both sides of the fastest moment. If not, that's a guess too.
+pub fn Growth.has_fastest_between_readings(self) -> Bool {
+  @curve is some(curve) and @mushroom.first().minute <= curve.fastest <= @mushroom.last().minute
+}

@@ -1,0 +1,31 @@
+import ./helpers { early_and_large, hour, measured, reading, seldom_measured }
+
+test "three readings are dots, and a fourth brings the curve" {
+  var pip = seldom_measured()
+  few = Growth(pip)
+  expect few.stretches(hour(0), hour(99)).is_empty()
+  expect few.figure_at(hour(29)) == :unseen
+  expect few.figure_at(hour(59)) == :dots(reading(40, 20.0))
+  expect few.figure_at(hour(99)) == :dots(reading(60, 45.0))
+  pip.record(reading(80, 50.0))
+  expect Growth(pip).figure_at(hour(59)) == :cap(hour(59), none)
+  expect Growth(pip).has_leveled_off()
+}
+
+test "a cap that never widened gets no curve" {
+  expect Growth(measured([(0, 50.0), (5, 50.0), (9, 48.0), (20, 50.0)])).curve is none
+}
+
+test "the guess begins the minute after the last reading" {
+  pip = Growth(early_and_large())
+  expect pip.figure_at(hour(-1)) == :cap(none, hour(-1))
+  expect pip.figure_at(hour(30)) == :cap(hour(30), none)
+  expect pip.figure_at(hour(30) + 1) == :cap(hour(30), hour(30) + 1)
+  expect pip.stretches(hour(-5), hour(50)).map(it => it.ink) == [Ink.guess, Ink.solid, Ink.guess]
+  expect pip.has_fastest_between_readings() and not pip.has_leveled_off()
+}
+
+test "a cap that's still speeding up has yet to show its fastest moment" {
+  young = Growth(measured([(0, 2.0), (10, 4.0), (20, 8.0), (30, 16.0)]))
+  expect young.curve is not none and not young.has_fastest_between_readings()
+}
