@@ -1,0 +1,117 @@
+// Aligning. Every mushroom is seen through a window onto its own clock. On the calendar, the
+// windows all begin at the same minute. At one age, each begins the same time before its mushroom's
+// fastest moment. So aligning only slides the windows, and never touches a reading.
+import ./growth { Growth }
+import ./mushroom { Reading }
+
+pub const fully_aligned = 1000
+
+// How far the patch has slid from the calendar to one age.
+pub type Blend = Int where 0 <= it <= fully_aligned
+
+pub data Span { start: Int, length: Int }
+
+pub fn Span.end(self) -> Int { @start + @length }
+
+// Progress runs from 0 at the start of a span to 1 at its end.
+pub fn Span.progress_at(self, minute: Int) -> F64 { F64(minute - @start) / F64(@length) }
+
+pub fn Span.minute_at(self, progress: F64) -> Int {
+  @start + (progress * F64(@length)).round().to_int_clamped()
+}
+
+// How much time and width the whole patch needs.
+pub data Timeline {
+  calendar: Span,
+  ages: Span,   // This counts from the fastest moment, so it starts below zero.
+  widest: F64,  // The widest that any cap is or will be, in millimeters.
+}
+
+pub fn Timeline.new(growths: [Growth]) -> Timeline {
+  Timeline {
+    calendar: span_around(growths.flat_map(landmarks)),
+    ages: span_around(growths.flat_map(it => landmarks(it).map(minute => minute - anchor(it)))),
+    widest: growths.map(widest).max() else 1.0,
+  }
+}
+
+// The minute that's moved to age zero. A mushroom with no curve has no age, and is just centered.
+fn anchor(growth: Growth) -> Int {
+  growth.curve?.fastest else ((growth.mushroom.first().minute + growth.mushroom.last().minute) / 2)
+}
+
+// The minutes that have to be in view. A guess is followed until it's nearly level, or for twice as
+// long as the mushroom was watched.
+fn landmarks(growth: Growth) -> List<Int> {
+  first: Int = growth.mushroom.first().minute
+  last: Int = growth.mushroom.last().minute
+  curve = growth.curve else return [first, last]
+  reach = (curve.pace * 4.0).to_int_clamped(0, 2 * (last - first))
+  [first, last, curve.fastest - reach, curve.fastest + reach]
+}
+
+// The whole hours that hold all of these minutes.
+fn span_around(minutes: [Int]) -> Span {
+  claim result.length >= 60
+  claim every minute in minutes { result.start <= minute < result.start + result.length }
+
+  first_hour = (minutes.min() else 0).floor_div(60)
+  last_hour = (minutes.max() else 0).floor_div(60)
+  Span { start: first_hour * 60, length: (last_hour - first_hour + 1) * 60 }
+}
+
+fn widest(growth: Growth) -> F64 {
+  measured = growth.mushroom.readings.map(it => it.millimeters()).max() else 0.0
+  max(measured, growth.curve?.full_width else 0.0)
+}
+
+// A reading, and how many minutes from the chart's left edge it's drawn.
+pub data Dot { reading: Reading, offset: Int }
+
+// A mushroom, as it's placed for drawing.
+pub data Track {
+  growth: Growth,
+  span: Span,
+  dots: List<Dot>,
+  scale: F64,  // A width times this is the share of the picture's room that it takes.
+}
+
+pub fn Timeline.track(self, growth: Growth, blend: Blend) -> Track {
+  spec readings = growth.mushroom.readings
+
+  // At every point of the slide, each reading is there as it was recorded,
+  claim identical(result.growth, growth)
+  claim result.dots.map(dot => dot.reading) == readings
+
+  // and they're drawn in their order, as far apart as they were taken.
+  claim every later in 0..readings.size {
+    every earlier in 0..later {
+      0 < result.dots[later].offset - result.dots[earlier].offset
+        and result.dots[later].offset - result.dots[earlier].offset
+          == readings[later].minute - readings[earlier].minute
+    }
+  }
+
+  claim every dot in result.dots { result.span.start + dot.offset == dot.reading.minute }
+
+  // With the switch off, all share the calendar. With it on, all are fastest at the same offset.
+  claim if blend == 0 { result.span == @calendar }
+  claim if blend == fully_aligned and growth.curve is some(curve) {
+    curve.fastest - result.span.start == -@ages.start and result.span.length == @ages.length
+  }
+
+  span = Span {
+    start: slide(@calendar.start, anchor(growth) + @ages.start, blend),
+    length: slide(@calendar.length, @ages.length, blend),
+  }
+
+  dots =
+    growth.mushroom.readings.map(reading => Dot { reading, offset: reading.minute - span.start })
+  own_width = growth.curve?.full_width else @widest
+  scale = (1.0 - share(blend)) / @widest + share(blend) / own_width
+  Track { growth, span, dots, scale }
+}
+
+pub fn share(blend: Blend) -> F64 { F64(blend) / F64(fully_aligned) }
+
+fn slide(from: Int, to: Int, blend: Blend) -> Int { from + (to - from) * blend / fully_aligned }

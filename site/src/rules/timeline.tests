@@ -1,0 +1,38 @@
+import ./helpers { early_and_large, hour, late_and_small, seldom_measured }
+
+fn three() -> List<Growth> {
+  [Growth(early_and_large()), Growth(late_and_small()), Growth(seldom_measured())]
+}
+
+// Four paces are 36.4 hours, and the fastest moments are at hours 20 and 70.
+test "the timeline reaches four paces each side of the fastest moments" {
+  timeline = Timeline(three())
+  expect timeline.calendar == Span { start: hour(-17), length: 124 * 60 }
+  expect timeline.ages == Span { start: -37 * 60, length: 74 * 60 }
+  expect timeline.widest.is_near(80.0, 0.1)
+}
+
+test "two mushrooms that grew alike have their dots in the same places at one age" {
+  timeline = Timeline(three())
+  large = timeline.track(three()[0], fully_aligned)
+  small = timeline.track(three()[1], fully_aligned)
+  for place, openness in [0.1, 0.25, 0.5, 0.75] {
+    expect large.dots[place].offset == (17 + place * 10) * 60
+    expect small.dots[place].offset == large.dots[place].offset
+    expect (large.dots[place].reading.millimeters() * large.scale).is_near(openness, 0.002)
+    expect (small.dots[place].reading.millimeters() * small.scale).is_near(openness, 0.002)
+  }
+}
+
+test "every dot stays in view all through the slide" {
+  growths = three()
+  timeline = Timeline(growths)
+  for blend in 0..=fully_aligned {
+    for growth in growths {
+      track = timeline.track(growth, blend)
+      expect track.dots.all(dot => 0 <= dot.offset <= track.span.length)
+    }
+  }
+}
+
+test "an empty patch has a timeline too" { expect Timeline([]).calendar.length == 60 }
