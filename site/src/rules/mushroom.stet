@@ -15,6 +15,8 @@ pub Reading is Json
 
 pub fn Reading.millimeters(self) -> F64 { F64(@width.units) / 10.0 }
 
+pub fn Reading.width_text(self) -> Text { "{@millimeters()} mm" }
+
 pub type Refusal = minute_taken | no_such_reading | no_such_mushroom | name_taken | blank_name
 
 pub type Mushroom {

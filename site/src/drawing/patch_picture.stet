@@ -1,0 +1,110 @@
+// Paints a frame of the time-lapse, on a clear canvas that lies over the woods.
+import browser
+import ../rules/scene { Scene }
+import ../rules/timeline { Track, share }
+import ./bed { Bed, Spot }
+import ./surface { Surface, cream, faded, fill_circle, fill_oval, opacity, small_font, stroke_line }
+import ./ticks { round_step }
+import ./toadstool { Toadstool }
+
+// A mushroom in its place in the bed.
+type Planted { track: Track, spot: Spot, room: F64 }
+
+pub fn paint_patch(surface: Surface, scene: Scene) {
+  if scene.tracks.is_empty() { return }
+  pen = surface.pen
+  bed = Bed { count: scene.tracks.size, width: surface.width, height: surface.height }
+  paint_ruler(surface, scene, bed.room())
+  for planted in back_to_front(bed, scene) {
+    pen.save()
+    pen.translate(planted.spot.x, planted.spot.y)
+    planted.paint(pen, scene)
+    planted.paint_label(pen, scene)
+    pen.restore()
+  }
+}
+
+fn back_to_front(bed: Bed, scene: Scene) -> List<Planted> {
+  List
+    .filled_by(scene.tracks.size, place => {
+      Planted { track: scene.tracks[place], spot: bed.spot(place), room: bed.room() }
+    })
+    .sorted_by(it => -it.spot.row)
+}
+
+fn Planted.toadstool(self, millimeters: F64, openness: F64) -> Toadstool {
+  radius = millimeters * @track.scale * @room / 2.0
+  Toadstool { radius, openness, stature: @spot.stature, tint: @track.growth.mushroom.tint }
+}
+
+fn Planted.on_curve(self, minute: Int) -> Toadstool {
+  curve = @track.growth.curve else panic("only a mushroom with a curve has a cap")
+  @toadstool(curve.width_at(minute), curve.openness_at(minute))
+}
+
+// With no curve, there's no telling how open a cap is, so the dots always take this shape.
+const dotted_openness = 0.7
+
+fn Planted.paint(self, pen: CanvasRenderingContext2D, scene: Scene) {
+  pen.fill_style = "rgb(0 0 0 / 0.3)"
+  fill_oval(pen, 0.0, 0.0, @room * 0.16, @room * 0.035)
+  match scene.figure(@track) {
+    :unseen => {}
+    :dots(reading) => @toadstool(reading.millimeters(), dotted_openness).paint_dots(pen)
+    :cap(solid, guess) => {
+      pen.global_alpha = opacity(:guess)
+      if guess is some(minute) { @on_curve(minute).paint(pen) }
+      pen.global_alpha = opacity(:solid)
+      if solid is some(minute) {
+        if guess is none { paint_glow(pen, @on_curve(minute)) }
+        @on_curve(minute).paint(pen)
+      }
+    }
+  }
+}
+
+// A cap glows as it passes its fastest moment, so at one age they all light up together.
+fn paint_glow(pen: CanvasRenderingContext2D, toadstool: Toadstool) {
+  speed = 4.0 * toadstool.openness * (1.0 - toadstool.openness)
+  (x, y) = (toadstool.lean(), -toadstool.stem_height() - toadstool.cap_height() * 0.4)
+  reach = toadstool.radius * 2.6
+  glow = pen.create_radial_gradient(x, y, 0, x, y, reach)
+  glow.add_color_stop(0, "rgb(255 226 150 / {0.8 * speed.powi(6)})")
+  glow.add_color_stop(0.55, "rgb(255 226 150 / {0.2 * speed.powi(6)})")
+  glow.add_color_stop(1, "rgb(255 226 150 / 0)")
+  pen.fill_style = glow
+  fill_circle(pen, x, y, reach)
+}
+
+fn Planted.paint_label(self, pen: CanvasRenderingContext2D, scene: Scene) {
+  if @room < 56.0 { return }
+  pen.text_align = :center
+  pen.font = "600 {small_font}"
+  pen.fill_style = cream
+  pen.fill_text(@track.growth.mushroom.name, 0, 19, @room)
+  pen.font = small_font
+  pen.fill_style = faded
+  pen.fill_text(scene.caption(@track), 0, 33, @room)
+}
+
+// The ruler fades at one age, where each mushroom has a scale of its own.
+fn paint_ruler(surface: Surface, scene: Scene, room: F64) {
+  pen = surface.pen
+  millimeters = round_step(scene.timeline.widest / 2.5)
+  length = millimeters / scene.timeline.widest * room
+  (right, y) = (surface.width - 20.0, 30.0)
+  pen.save()
+  pen.global_alpha = 1.0 - share(scene.blend)
+  pen.stroke_style = faded
+  stroke_line(pen, right - length, y, right, y)
+  for mark in 0..=10 {
+    x = right - length * F64(mark) / 10.0
+    stroke_line(pen, x, y, x, y - if mark % 5 == 0 { 9.0 } else { 5.0 })
+  }
+
+  pen.font = small_font
+  pen.fill_style = faded
+  pen.text_align = :right
+  pen.fill_text("{millimeters} mm", right, y + 16.0)
+  pen.restore()
+}

@@ -1,0 +1,30 @@
+// The picture of the patch.
+import browser
+import ../drawing/patch_picture { paint_patch }
+import ../drawing/surface { wipe }
+import ../drawing/woods { paint_woods }
+import ../state/player
+import ../state/viewport
+
+pub view Stage() {
+  task repaint_woods {
+    restart on viewport.resizes
+
+    await next_draw()
+    canvas = document.element("canvas#woods")
+    paint_woods(wipe(canvas) else return)
+  }
+
+  task repaint_patch {
+    restart on viewport.resizes, player.scene
+
+    await next_draw()
+    canvas = document.element("canvas#patch")
+    paint_patch(wipe(canvas) else return, player.scene)
+  }
+
+  <div class="stage">
+    <canvas id="woods" aria-hidden="true"></canvas>
+    <canvas id="patch" role="img" aria-label={player.scene.description()}></canvas>
+  </div>
+}
