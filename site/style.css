@@ -27,4 +27,13 @@ h2 { font-size: 1.25rem }
 .masthead { display: flex; align-items: center; justify-content: space-between; gap: 0.5rem; padding: 0.8rem 0 }
 .masthead hgroup { display: flex; flex-flow: row wrap; align-items: baseline; gap: 0 1rem }
 
-.theater { overflow: hidden; border: 1px solid var(--border); border-radius: 14px; background: var(--card) }
+main { display: grid; grid-template-columns: minmax(0, 1fr); align-items: start; gap: 1rem }
+
+@media (min-width: 980px) {
+  main { grid-template-columns: minmax(0, 1fr) 22rem; grid-template-rows: auto 1fr }
+  .notebook { grid-row: span 2 }
+}
+
+.theater, .notebook { overflow: hidden; border: 1px solid var(--border); border-radius: 14px; background: var(--card) }
+.notebook { padding: 0.5rem 1rem 1rem }
+.hint { color: var(--muted-foreground); font-size: 0.85rem }

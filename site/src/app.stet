@@ -1,3 +1,4 @@
+import ./views/sidebar { Sidebar }
 import ./views/stage { Stage }
 
 view Page() {
@@ -12,6 +13,7 @@ view Page() {
       <section class="theater" aria-label="Time-lapse">
         <Stage/>
       </section>
+      <Sidebar/>
     </main>
   </div>
 }

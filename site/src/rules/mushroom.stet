@@ -17,7 +17,16 @@ pub fn Reading.millimeters(self) -> F64 { F64(@width.units) / 10.0 }
 
 pub fn Reading.width_text(self) -> Text { "{@millimeters()} mm" }
 
-pub type Refusal = minute_taken | no_such_reading | no_such_mushroom | name_taken | blank_name
+pub table Refusal  | advice: Str {
+  blank_name       | "Give the mushroom a name."
+  name_taken       | "Another mushroom has that name."
+  no_width         | "Give a width from 0.1 to 1000 mm."
+  in_the_future    | "That time hasn't come yet."
+  too_long_ago     | "That's before 2000. Check the year."
+  minute_taken     | "That mushroom already has a reading in that minute."
+  no_such_reading  | "That reading is no longer there."
+  no_such_mushroom | "That mushroom is no longer there."
+}
 
 pub type Mushroom {
   pub name: Text,

@@ -26,5 +26,13 @@ pub view Stage() {
   <div class="stage">
     <canvas id="woods" aria-hidden="true"></canvas>
     <canvas id="patch" role="img" aria-label={player.scene.description()}></canvas>
+    if player.scene.tracks.is_empty() {
+      <div class="bare">
+        <h2>"Nothing has come up yet"</h2>
+        <p>
+          "Name a mushroom and record the width of its cap. With four readings, it gets a curve."
+        </p>
+      </div>
+    }
   </div>
 }

@@ -1,0 +1,41 @@
+// Steps that the page tests share. Their clock starts at 9:00 UTC on March 1, 2027.
+import json
+import test_tabs { BrowserTab, css, open_blank_tab }
+import ./rules/helpers { early_and_large, late_and_small, seldom_measured }
+import ./rules/mushroom { Mushroom }
+import ./rules/patch { Patch }
+
+pub fn open_with(mushrooms: [(Str, Mushroom)], zone: Str = "UTC") -> BrowserTab {
+  var saved = Patch()
+  for (name, measured) in mushrooms {
+    for reading in measured.readings { saved.apply(:record(name, reading)) }
+  }
+
+  open_saved(json.encode(saved), zone: zone)
+}
+
+pub fn open_saved(text: Str, zone: Str = "UTC") -> BrowserTab {
+  tab = open_blank_tab()
+  tab.set_time_zone(zone)
+  tab.visit("/")
+  tab.store(:unsent, "patch", text)
+  tab.set_frame_rate(10)
+  tab
+}
+
+pub fn open_three(zone: Str = "UTC") -> BrowserTab {
+  open_with(
+    [("Big", early_and_large()), ("Wee", late_and_small()), ("Few", seldom_measured())],
+    zone: zone,
+  )
+}
+
+pub fn record(tab: BrowserTab, name: Str, width: Str, when: Str = "") {
+  tab.type(css("#name"), name)
+  tab.press("tab")
+  tab.type("Cap (mm)", width)
+  tab.type("When, if not now", when)
+  tab.press_in("Cap (mm)", "enter")
+}
+
+pub fn picture(tab: BrowserTab) -> Text { tab.name_of(css("#patch")) }

@@ -1,0 +1,57 @@
+// The form that records a reading.
+import text_search
+import widgets/combobox { Combobox }
+import ../rules/entry { checked_reading, minute_of }
+import ../rules/mushroom { Width }
+import ../state/notebook
+import ../words
+
+pub view ReadingForm() {
+  var width: Width? = none
+  var when: Moment? = none
+  var problem = ""
+  var receipt = ""
+
+  live is_new = notebook.chosen is none and not notebook.name.is_blank()
+  live suggestions = notebook.open_patch.mushrooms.map(it => it.name).filter(name => {
+    notebook.chosen is not none or text_search.contains(name, notebook.name)
+  })
+
+  fn record() {
+    (@problem, @receipt) = ("", "")
+    now = notebook.this_minute()
+    {
+      reading = checked_reading(@width, @when.map(minute_of) else now, now)
+      notebook.apply(:record(notebook.name, reading))
+      @receipt = "Recorded {reading.width_text()} on {words.when(reading.minute)}."
+      @width = none
+    } catch refusal {
+      @problem = refusal.advice
+    }
+  }
+
+  <form class="reading-form" aria-label="Record a reading" on.submit={record()}>
+    <label>
+      "Mushroom"
+      <Combobox
+        id="name"
+        placeholder="Pick or name one"
+        text={notebook.name}
+        options={@suggestions}
+        no_options="A new mushroom"
+        on.input={notebook.choose(value)}
+        on.pick={notebook.choose(value)}
+      >
+        view row(name) { {name} }
+      </Combobox>
+    </label>
+    <label>"Cap (mm)" <input inputmode="decimal" autocomplete="off" value={edit @width}/></label>
+    <label>"When, if not now" <input type="datetime-local" value={edit @when}/></label>
+    <button type="button" disabled={@when is none} on.click={@when = none}>"Now"</button>
+    <button class="primary whole">
+      if @is_new { "Record a new mushroom" } else { "Record" }
+    </button>
+    <p class="danger whole" role="alert">{@problem}</p>
+    <p class="muted whole" role="status">{@receipt}</p>
+  </form>
+}

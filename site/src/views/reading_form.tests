@@ -1,0 +1,75 @@
+import test_tabs { css, open_tab }
+import ../steps { open_saved, open_three, open_with, picture, record }
+
+with test_tabs
+
+test "a first reading starts a patch, which is there after a reload" {
+  tab = open_tab("/")
+  tab.click("Start my own patch")
+  expect picture(tab) == "An empty patch" and tab.is_focused(css("#name"))
+  record(tab, "Pip", "12.5")
+  expect tab.is_visible("Recorded 12.5 mm on Mar 1, 9:00 AM.") and tab.value("Cap (mm)") == ""
+  tab.reload()
+  expect picture(tab) == "Pip: read 12.5 mm"
+}
+
+test "each slip is explained, keeps what was typed and records nothing" {
+  tab = open_three()
+  before = tab.stored(:unsent, "patch")
+  for (name, width, when, advice) in [
+    ("", "9", "", "Give the mushroom a name."),
+    ("Big", "", "", "Give a width from 0.1 to 1000 mm."),
+    ("Big", "9", "2027-03-01T09:05", "That time hasn't come yet."),
+    ("Big", "9", "1927-02-01T09:00", "That's before 2000. Check the year."),
+    ("big", "9", "2027-02-01T10:00", "That mushroom already has a reading in that minute."),
+  ] {
+    record(tab, name, width, when: when)
+    expect tab.is_visible(advice) and tab.value("Cap (mm)") == width
+  }
+
+  for width in ["0", "-4", "1000.1", "wide"] { record(tab, "Big", width) }
+  expect tab.stored(:unsent, "patch") == before
+}
+
+test "the button says when a name would start a new mushroom" {
+  tab = open_three()
+  tab.type(css("#name"), "Bug")
+  expect tab.is_visible("Record a new mushroom")
+  tab.type(css("#name"), "BIG")
+  expect not tab.is_visible("Record a new mushroom")
+}
+
+test "a time is typed in the grower's own zone" {
+  tab = open_with([], zone: "Asia/Tokyo")
+  record(tab, "Pip", "5", when: "2027-02-01T09:00")
+  expect (tab.stored(:unsent, "patch") else "").contains(`"minute":30024000`)
+  tab.click("Now")
+  expect tab.value("When, if not now") == ""
+}
+
+test "playing with the sample leaves the grower's patch alone" {
+  tab = open_three()
+  before = picture(tab)
+  tab.click("Sample patch")
+  record(tab, "Toy", "30")
+  expect picture(tab).ends_with("Toy: read 30 mm")
+  tab.click("My patch")
+  expect picture(tab) == before and tab.value(css("#name")) == ""
+}
+
+test "two tabs record into one patch, even if one hasn't heard from the other" {
+  first = open_with([])
+  second = open_tab("/")
+  record(first, "Pip", "5")
+  record(second, "Moss", "6")
+  renamed = (first.stored(:unsent, "patch") else "").replace("Pip", "Kip")
+  first.store(:unsent, "patch", renamed, is_heard: false)
+  record(first, "Fern", "7")
+  expect picture(first) == "Kip: read 5 mm. Moss: read 6 mm. Fern: read 7 mm"
+  expect picture(second) == picture(first)
+}
+
+test "a saved patch that's damaged is reported, and not hidden behind the sample" {
+  tab = open_saved(`{"mushrooms":[{"name":`)
+  expect tab.has_text(css(".alert"), "can't be read")
+}

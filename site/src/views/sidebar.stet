@@ -1,0 +1,36 @@
+// The notebook beside the picture.
+import widgets/tabs
+import ../state/notebook { Book }
+import ./reading_form { ReadingForm }
+
+pub view Sidebar() {
+  <aside class="notebook" aria-label="Notebook">
+    <tabs.Tabs
+      id="books"
+      aria-label="Patches"
+      items={Book.all}
+      selected={notebook.book}
+      on.select={notebook.open(value)}
+    >
+      view label(book) { {book.label} }
+    </tabs.Tabs>
+    <tabs.Panel id="books" class="stack">
+      if notebook.book == :sample {
+        <p class="hint">
+          "These mushrooms are made up, and changes to them aren't saved. "
+          <button class="link" on.click={start_own()}>"Start my own patch"</button>
+        </p>
+      } else if notebook.is_unreadable {
+        <p class="alert warning">
+          "The patch that this browser saved can't be read. Recording starts a new one."
+        </p>
+      }
+      <ReadingForm key={notebook.book}/>
+    </tabs.Panel>
+  </aside>
+}
+
+fn start_own() {
+  notebook.open(:own)
+  Window.focus("name")
+}
