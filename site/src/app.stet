@@ -1,5 +1,7 @@
+import ./state/notebook
 import ./views/sidebar { Sidebar }
 import ./views/stage { Stage }
+import ./views/transport { Transport }
 
 view Page() {
   <div class="page dark">
@@ -12,6 +14,9 @@ view Page() {
     <main>
       <section class="theater" aria-label="Time-lapse">
         <Stage/>
+        if not notebook.growths.is_empty() {
+          <Transport/>
+        }
       </section>
       <Sidebar/>
     </main>

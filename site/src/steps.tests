@@ -1,6 +1,6 @@
 // Steps that the page tests share. Their clock starts at 9:00 UTC on March 1, 2027.
 import json
-import test_tabs { BrowserTab, css, open_blank_tab }
+import test_tabs { BrowserTab, css, open_blank_tab, wait }
 import ./rules/helpers { early_and_large, late_and_small, seldom_measured }
 import ./rules/mushroom { Mushroom }
 import ./rules/patch { Patch }
@@ -39,3 +39,15 @@ pub fn record(tab: BrowserTab, name: Str, width: Str, when: Str = "") {
 }
 
 pub fn picture(tab: BrowserTab) -> Text { tab.name_of(css("#patch")) }
+
+pub fn clock(tab: BrowserTab) -> Text { tab.texts(css(".clock")).join("") }
+
+// The calendar of `open_three` starts at hour -17, and its ages start at -37.
+pub fn seek_hour(tab: BrowserTab, hours: Int) { tab.type("Time", "{(hours + 17) * 60}") }
+
+pub fn seek_age(tab: BrowserTab, hours: Int) { tab.type("Time", "{(hours + 37) * 60}") }
+
+pub fn flip_switch(tab: BrowserTab) {
+  tab.click("All one age")
+  wait(2s)
+}

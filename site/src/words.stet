@@ -7,3 +7,15 @@ pub fn day(minute: Int) -> Text { locale.moment_date(moment_of(minute), :month_a
 pub fn time_of_day(minute: Int) -> Text { locale.moment_time(moment_of(minute)) }
 
 pub fn when(minute: Int) -> Text { "{day(minute)}, {time_of_day(minute)}" }
+
+pub fn length(minutes: Int) -> Text {
+  if minutes < 60 { "{minutes} min" } else { "{(F64(minutes) / 60.0).round()} h" }
+}
+
+pub fn age(minutes: Int) -> Text {
+  if minutes == 0 { return "The fastest moment" }
+  "{length(minutes.abs())} {if minutes < 0 { "before" } else { "after" }} the fastest"
+}
+
+expect [-600, 0, 45].map(age)
+  == ["10 h before the fastest", "The fastest moment", "45 min after the fastest"]

@@ -17,7 +17,7 @@ pub fn Scene.figure(self, track: Track) -> Figure {
 pub fn Scene.caption(self, track: Track) -> Text {
   match (@figure(track), track.growth.curve) {
     (:dots(reading), _) => "read {reading.width_text()}"
-    (:cap(_, some(guess)), some(curve)) => "maybe {curve.width_at(guess).to_fixed(0)} mm"
+    (:cap(some(_), some(guess)), some(curve)) => "maybe {curve.width_at(guess).to_fixed(0)} mm"
     (:cap(some(solid), none), some(curve)) => "{curve.width_at(solid).to_fixed(0)} mm"
     else => "not seen yet"
   }

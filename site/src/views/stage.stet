@@ -5,6 +5,7 @@ import ../drawing/surface { wipe }
 import ../drawing/woods { paint_woods }
 import ../state/player
 import ../state/viewport
+import ./transport
 
 pub view Stage() {
   task repaint_woods {
@@ -32,6 +33,19 @@ pub view Stage() {
         <p>
           "Name a mushroom and record the width of its cap. With four readings, it gets a curve."
         </p>
+      </div>
+    } else {
+      <div class="overlay">
+        <p class="clock">{transport.clock_text}</p>
+        <label class="one-age">
+          <input
+            type="checkbox"
+            role="switch"
+            checked={player.is_aligned}
+            on.change={player.set_aligned(checked)}
+          />
+          "All one age"
+        </label>
       </div>
     }
   </div>
