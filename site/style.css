@@ -2,7 +2,7 @@
 
 @palette { color: #f0b95a; gray: warm }
 
-:root {
+:root:has(.dark) {
   --font-heading: "Iowan Old Style", "Palatino Linotype", Palatino, Georgia, "Liberation Serif", serif;
   --background: #0d1311;
   --foreground: #f4ead5;
@@ -36,4 +36,5 @@ main { display: grid; grid-template-columns: minmax(0, 1fr); align-items: start;
 
 .theater, .notebook { overflow: hidden; border: 1px solid var(--border); border-radius: 14px; background: var(--card) }
 .notebook { padding: 0.5rem 1rem 1rem }
+.notebook [role=tabpanel] { padding-top: 0.9rem }
 .hint { color: var(--muted-foreground); font-size: 0.85rem }

@@ -1,4 +1,5 @@
 import ./state/notebook
+import ./views/chart { Chart }
 import ./views/sidebar { Sidebar }
 import ./views/stage { Stage }
 import ./views/transport { Transport }
@@ -16,6 +17,7 @@ view Page() {
         <Stage/>
         if not notebook.growths.is_empty() {
           <Transport/>
+          <Chart/>
         }
       </section>
       <Sidebar/>

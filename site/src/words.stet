@@ -19,3 +19,14 @@ pub fn age(minutes: Int) -> Text {
 
 expect [-600, 0, 45].map(age)
   == ["10 h before the fastest", "The fastest moment", "45 min after the fastest"]
+
+// A local minute counts from 1970 by the clock on the grower's wall.
+pub fn to_local(minute: Int) -> Int { minute + minutes_ahead(minute) }
+
+// The offset is looked up twice, since the clocks may change between the two times.
+pub fn from_local(local: Int) -> Int { local - minutes_ahead(local - minutes_ahead(local)) }
+
+fn minutes_ahead(minute: Int) -> Int {
+  offset = locale.utc_offset(moment_of(minute)) else panic("a device knows its own zone")
+  offset.ms() / 60_000
+}

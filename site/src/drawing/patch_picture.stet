@@ -3,7 +3,7 @@ import browser
 import ../rules/scene { Scene }
 import ../rules/timeline { Track, share }
 import ./bed { Bed, Spot }
-import ./surface { Surface, cream, faded, fill_circle, fill_oval, opacity, small_font, stroke_line }
+import ./surface { Surface, cream, faded, fill_circle, fill_oval, small_font, stroke_line }
 import ./ticks { round_step }
 import ./toadstool { Toadstool }
 
@@ -14,14 +14,22 @@ pub fn paint_patch(surface: Surface, scene: Scene) {
   if scene.tracks.is_empty() { return }
   pen = surface.pen
   bed = Bed { count: scene.tracks.size, width: surface.width, height: surface.height }
-  paint_ruler(surface, scene, bed.room())
-  for planted in back_to_front(bed, scene) {
-    pen.save()
-    pen.translate(planted.spot.x, planted.spot.y)
-    planted.paint(pen, scene)
-    planted.paint_label(pen, scene)
-    pen.restore()
-  }
+  all = back_to_front(bed, scene)
+  for planted in all { planted.at_foot(pen, () => planted.paint_guess(pen, scene)) }
+
+  surface.fade_to_guess()
+  for planted in all { planted.at_foot(pen, () => planted.paint_known(pen, scene)) }
+
+  for planted in all { planted.at_foot(pen, () => planted.paint_label(pen, scene)) }
+
+  paint_ruler(pen, scene, bed.room())
+}
+
+fn Planted.at_foot(self, pen: CanvasRenderingContext2D, paint: fn()) {
+  pen.save()
+  pen.translate(@spot.x, @spot.y)
+  paint()
+  pen.restore()
 }
 
 fn back_to_front(bed: Bed, scene: Scene) -> List<Planted> {
@@ -45,20 +53,19 @@ fn Planted.on_curve(self, minute: Int) -> Toadstool {
 // With no curve, there's no telling how open a cap is, so the dots always take this shape.
 const dotted_openness = 0.7
 
-fn Planted.paint(self, pen: CanvasRenderingContext2D, scene: Scene) {
+fn Planted.paint_guess(self, pen: CanvasRenderingContext2D, scene: Scene) {
+  if scene.figure(@track) is :cap(_, some(guess)) { @on_curve(guess).paint(pen) }
+}
+
+fn Planted.paint_known(self, pen: CanvasRenderingContext2D, scene: Scene) {
   pen.fill_style = "rgb(0 0 0 / 0.3)"
   fill_oval(pen, 0.0, 0.0, @room * 0.16, @room * 0.035)
   match scene.figure(@track) {
-    :unseen => {}
+    :unseen | :cap(none, _) => {}
     :dots(reading) => @toadstool(reading.millimeters(), dotted_openness).paint_dots(pen)
-    :cap(solid, guess) => {
-      pen.global_alpha = opacity(:guess)
-      if guess is some(minute) { @on_curve(minute).paint(pen) }
-      pen.global_alpha = opacity(:solid)
-      if solid is some(minute) {
-        if guess is none { paint_glow(pen, @on_curve(minute)) }
-        @on_curve(minute).paint(pen)
-      }
+    :cap(some(solid), guess) => {
+      if guess is none { paint_glow(pen, @on_curve(solid)) }
+      @on_curve(solid).paint(pen)
     }
   }
 }
@@ -88,23 +95,21 @@ fn Planted.paint_label(self, pen: CanvasRenderingContext2D, scene: Scene) {
 }
 
 // The ruler fades at one age, where each mushroom has a scale of its own.
-fn paint_ruler(surface: Surface, scene: Scene, room: F64) {
-  pen = surface.pen
+fn paint_ruler(pen: CanvasRenderingContext2D, scene: Scene, room: F64) {
   millimeters = round_step(scene.timeline.widest / 2.5)
   length = millimeters / scene.timeline.widest * room
-  (right, y) = (surface.width - 20.0, 30.0)
+  (left, y) = (19.5, 66.5)
   pen.save()
   pen.global_alpha = 1.0 - share(scene.blend)
   pen.stroke_style = faded
-  stroke_line(pen, right - length, y, right, y)
+  stroke_line(pen, left, y, left + length, y)
   for mark in 0..=10 {
-    x = right - length * F64(mark) / 10.0
+    x = left + length * F64(mark) / 10.0
     stroke_line(pen, x, y, x, y - if mark % 5 == 0 { 9.0 } else { 5.0 })
   }
 
   pen.font = small_font
   pen.fill_style = faded
-  pen.text_align = :right
-  pen.fill_text("{millimeters} mm", right, y + 16.0)
+  pen.fill_text("{millimeters} mm", left + length + 8.0, y)
   pen.restore()
 }

@@ -1,7 +1,6 @@
 // What all of the painters share.
 import browser
 import math { tau }
-import ../rules/growth { Ink }
 
 // A canvas to paint on. Its size, and all that's drawn on it, are in CSS pixels.
 pub data Surface { pen: CanvasRenderingContext2D, width: F64, height: F64 }
@@ -17,16 +16,21 @@ pub fn wipe(canvas: HTMLCanvasElement) -> Surface? {
   Surface { pen, width, height }
 }
 
-pub table opacity(ink: Ink) -> F64 {
-  :solid => 1.0
-  :guess => 0.35
+// Turns all that's been painted so far translucent. Guesses are painted first and faded together,
+// since several that were faded one by one would add up to solid ink where they overlap.
+pub fn Surface.fade_to_guess(self) {
+  @pen.save()
+  @pen.global_composite_operation = :destination_in
+  @pen.fill_style = "rgb(0 0 0 / 0.35)"
+  @pen.fill_rect(0, 0, @width, @height)
+  @pen.restore()
 }
 
 pub const cream = "#f4ead5"
 pub const faded = "#a9b8ab"
 pub const small_font = "12px system-ui, sans-serif"
 
-const hues = [40, 10, 335, 200, 275, 24, 150, 58, 305, 175, 230, 90]
+const hues = [46, 2, 325, 200, 270, 24, 150, 72, 298, 178, 230, 110]
 
 pub fn hue(tint: Size) -> Int { hues[tint % hues.size] }
 

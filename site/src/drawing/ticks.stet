@@ -8,3 +8,22 @@ pub fn round_step(least: F64) -> F64 {
 }
 
 expect [0.04, 2.0, 2.1, 6.0, 38.0].map(round_step) == [1.0, 2.0, 5.0, 10.0, 50.0]
+
+pub const minutes_a_day = 24 * 60
+
+// A round number of minutes, hours or days that's at least `least` minutes.
+pub fn time_step(least: F64) -> Int {
+  [5, 15, 30, 60, 180, 360, 720].first_where(step => F64(step) >= least)
+    else (round_step(least / F64(minutes_a_day)).to_int_clamped() * minutes_a_day)
+}
+
+expect [1.0, 61.0, 721.0, 3000.0].map(time_step) == [5, 180, 1440, 7200]
+
+pub fn multiples(step: Int, from: Int, to: Int) -> List<Int> {
+  var found = List<Int>()
+  for count in from.ceil_div(step)..=to.floor_div(step) { found.push(count * step) }
+
+  found
+}
+
+expect multiples(10, -25, 20) == [-20, -10, 0, 10, 20]

@@ -1,0 +1,76 @@
+// The chart's two sets of axes, of which one fades out and the other fades in.
+import browser
+import ../rules/scene { Scene }
+import ../rules/timeline { Timeline, share }
+import ../words
+import ./plot { Plot }
+import ./surface { faded, small_font, stroke_line }
+import ./ticks { minutes_a_day, multiples, round_step, time_step }
+
+const label_width = 70.0
+
+pub fn paint_axes(pen: CanvasRenderingContext2D, plot: Plot, scene: Scene) {
+  pen.save()
+  pen.font = small_font
+  pen.fill_style = faded
+  pen.stroke_style = "rgb(244 234 213 / 0.08)"
+  pen.global_alpha = (share(scene.blend) * 2.0 - 1.0).abs()
+  if scene.is_aligned() {
+    paint_ages(pen, plot, scene.timeline)
+  } else {
+    paint_calendar(pen, plot, scene.timeline)
+  }
+
+  pen.restore()
+}
+
+fn paint_calendar(pen: CanvasRenderingContext2D, plot: Plot, timeline: Timeline) {
+  Timeline { calendar, widest, .. } = timeline
+  for width in multiples(
+    round_step(widest / 5.0).to_int_clamped(),
+    0,
+    widest.round().to_int_clamped(),
+  ) {
+    mark_level(pen, plot, F64(width) / widest, "{width} mm")
+  }
+
+  // The marks are at round times on the grower's own clock.
+  step = time_step(F64(calendar.length) * label_width / plot.width())
+  for local in multiples(step, words.to_local(calendar.start), words.to_local(calendar.end())) {
+    minute = words.from_local(local)
+    label = if local % minutes_a_day == 0 { words.day(minute) } else { words.time_of_day(minute) }
+    mark_time(pen, plot, calendar.progress_at(minute), label)
+  }
+}
+
+fn paint_ages(pen: CanvasRenderingContext2D, plot: Plot, timeline: Timeline) {
+  for (level, label) in [(0.0, "0"), (0.5, "half"), (1.0, "full")] {
+    mark_level(pen, plot, level, label)
+  }
+
+  if plot.shelf > 0.0 {
+    pen.fill_text("no curve", plot.left - 8.0, plot.bottom + plot.shelf * 0.6 + 4.0)
+  }
+
+  ages = timeline.ages
+  step = time_step(F64(ages.length) * label_width / plot.width())
+  for age in multiples(step, ages.start, ages.end()) {
+    sign = if age < 0 { "−" } else { "+" }
+    label = if age == 0 { "fastest" } else { "{sign}{words.length(age.abs())}" }
+    mark_time(pen, plot, ages.progress_at(age), label)
+  }
+}
+
+fn mark_level(pen: CanvasRenderingContext2D, plot: Plot, level: F64, label: Str) {
+  y = plot.y(level)
+  stroke_line(pen, plot.left, y, plot.right, y)
+  pen.text_align = :right
+  pen.fill_text(label, plot.left - 8.0, y + 4.0)
+}
+
+fn mark_time(pen: CanvasRenderingContext2D, plot: Plot, progress: F64, label: Str) {
+  x = plot.x(progress)
+  stroke_line(pen, x, plot.top, x, plot.bottom)
+  pen.text_align = :center
+  pen.fill_text(label, x, plot.bottom + plot.shelf + 19.0)
+}

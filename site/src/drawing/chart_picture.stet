@@ -1,0 +1,67 @@
+// Paints the readings and their curves.
+import browser
+import ../rules/growth { Ink, Stretch }
+import ../rules/scene { Scene }
+import ../rules/timeline { Span, Track }
+import ./axes { paint_axes }
+import ./plot { Plot }
+import ./surface { Surface, color, fill_circle, stroke_line }
+
+pub fn paint_chart(surface: Surface, scene: Scene) {
+  pen = surface.pen
+  plot = Plot(surface.width, surface.height, scene)
+  for track in scene.tracks { paint_curve(pen, plot, track, :guess) }
+
+  surface.fade_to_guess()
+  paint_axes(pen, plot, scene)
+  paint_playhead(pen, plot, scene.progress)
+  for track in scene.tracks { paint_curve(pen, plot, track, :solid) }
+
+  for track in scene.tracks { paint_dots(pen, plot, scene, track) }
+}
+
+fn paint_playhead(pen: CanvasRenderingContext2D, plot: Plot, progress: F64) {
+  pen.stroke_style = "rgb(244 234 213 / 0.55)"
+  pen.line_width = 1
+  stroke_line(pen, plot.x(progress), 0.0, plot.x(progress), plot.bottom)
+}
+
+// Paints the parts of a curve that take this ink.
+fn paint_curve(pen: CanvasRenderingContext2D, plot: Plot, track: Track, ink: Ink) {
+  curve = track.growth.curve else return
+  pen.stroke_style = color(track.growth.mushroom.tint)
+  pen.line_width = 2.5
+  for stretch in track.growth.stretches(track.span.start, track.span.end()) {
+    if stretch.ink != ink { continue }
+    stroke_curve(pen, plot, track.span, stretch, minute => curve.width_at(minute) * track.scale)
+  }
+}
+
+fn stroke_curve(
+  pen: CanvasRenderingContext2D,
+  plot: Plot,
+  span: Span,
+  stretch: Stretch,
+  level_at: fn(Int) -> F64,
+) {
+  Stretch { from, to, .. } = stretch
+  pixels = F64(to - from) / F64(span.length) * plot.width()
+  steps = (pixels / 3.0).to_int_clamped(8, 1000)
+  pen.begin_path()
+  for step in 0..=steps {
+    minute = from + (to - from) * step / steps
+    pen.line_to(plot.x(span.progress_at(minute)), plot.y(level_at(minute)))
+  }
+
+  pen.stroke()
+}
+
+fn paint_dots(pen: CanvasRenderingContext2D, plot: Plot, scene: Scene, track: Track) {
+  for dot in track.dots {
+    point = plot.place(scene, track, dot)
+    pen.fill_style = "#151d1a"
+    fill_circle(pen, point.x, point.y, 5.0)
+    pen.fill_style = color(track.growth.mushroom.tint, lightness: 74)
+    fill_circle(pen, point.x, point.y, 3.6)
+  }
+}
