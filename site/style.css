@@ -38,3 +38,6 @@ main { display: grid; grid-template-columns: minmax(0, 1fr); align-items: start;
 .notebook { padding: 0.5rem 1rem 1rem }
 .notebook [role=tabpanel] { padding-top: 0.9rem }
 .hint { color: var(--muted-foreground); font-size: 0.85rem }
+
+.findings { --gap: 0.6rem; min-width: 0; padding: 0.75rem 0.25rem }
+.swatch { display: inline-block; flex: none; width: 1.1em; height: 0.65em; margin-inline-end: 0.45em; border-radius: 1em 1em 0.2em 0.2em }

@@ -1,5 +1,6 @@
 import ./state/notebook
 import ./views/chart { Chart }
+import ./views/findings { Findings }
 import ./views/sidebar { Sidebar }
 import ./views/stage { Stage }
 import ./views/transport { Transport }
@@ -21,6 +22,7 @@ view Page() {
         }
       </section>
       <Sidebar/>
+      if not notebook.growths.is_empty() { <Findings/> }
     </main>
   </div>
 }

@@ -2,7 +2,7 @@
 import browser
 import ../rules/growth { Ink, Stretch }
 import ../rules/scene { Scene }
-import ../rules/timeline { Span, Track }
+import ../rules/timeline { Span, Track, share }
 import ./axes { paint_axes }
 import ./plot { Plot }
 import ./surface { Surface, color, fill_circle, stroke_line }
@@ -14,10 +14,21 @@ pub fn paint_chart(surface: Surface, scene: Scene) {
 
   surface.fade_to_guess()
   paint_axes(pen, plot, scene)
+  paint_shared(pen, plot, scene)
   paint_playhead(pen, plot, scene.progress)
   for track in scene.tracks { paint_curve(pen, plot, track, :solid) }
 
   for track in scene.tracks { paint_dots(pen, plot, scene, track) }
+}
+
+// The shared curve is a faint band, which comes up as the others close in on it.
+fn paint_shared(pen: CanvasRenderingContext2D, plot: Plot, scene: Scene) {
+  shape = scene.shared else return
+  ages = scene.timeline.ages
+  pen.stroke_style = "rgb(255 214 130 / {0.16 * share(scene.blend).powi(4)})"
+  pen.line_width = 20
+  whole = Stretch { from: ages.start, to: ages.end(), ink: :guess }
+  stroke_curve(pen, plot, ages, whole, age => shape.width_at(age))
 }
 
 fn paint_playhead(pen: CanvasRenderingContext2D, plot: Plot, progress: F64) {

@@ -1,8 +1,9 @@
 // One frame of the time-lapse. It's all that the painters are told.
+import ./curve { Curve }
 import ./growth { Figure }
 import ./timeline { Blend, Timeline, Track, fully_aligned }
 
-pub data Scene { timeline: Timeline, tracks: List<Track>, blend: Blend, progress: F64 }
+pub data Scene { timeline: Timeline, tracks: List<Track>, blend: Blend, progress: F64, shared: Curve? }
 
 // Words and labels change over halfway through the slide.
 pub fn Scene.is_aligned(self) -> Bool { @blend > fully_aligned / 2 }

@@ -4,6 +4,7 @@ import ../rules/entry { minute_of }
 import ../rules/growth { Growth }
 import ../rules/patch { Change, Patch }
 import ../rules/sample { sample_patch }
+import ../rules/shared_curve { find_shared }
 
 pub table Book | label: Str {
   own          | "My patch"
@@ -21,6 +22,7 @@ pub live book =
 
 pub live open_patch = if @book == :own { @saved.value } else { @sandbox }
 pub live growths = @open_patch.mushrooms.map(mushroom => Growth(mushroom))
+pub live shared = find_shared(@growths)
 
 // The name in the form is also what chooses a mushroom, so the two can't disagree.
 pub var name = ""

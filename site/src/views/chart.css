@@ -6,3 +6,4 @@ canvas { display: block; width: 100%; height: max(220px, 31vh) }
 .dot { width: 7px; height: 7px; border-radius: 50% }
 .line { width: 22px; height: 2.5px }
 .guess { opacity: 0.35 }
+.key .band { width: 22px; height: 12px; background: rgb(255 214 130 / 0.25) }

@@ -18,5 +18,8 @@ pub view Chart() {
     <li><span class="dot"></span>"A reading"</li>
     <li><span class="line"></span>"Fitted between readings"</li>
     <li><span class="line guess"></span>"A guess beyond them"</li>
+    if player.is_aligned and player.scene.shared is not none {
+      <li><span class="band"></span>"The curve they share"</li>
+    }
   </ul>
 }

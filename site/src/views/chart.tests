@@ -48,6 +48,8 @@ test "at one age the curves become one, and dots with no curve wait on the shelf
     expect opacity(tab, at_one_age(tab, hours, openness)) == 255
   }
 
+  // The shared band shows just beside the curves, and nothing is left where Big was.
+  expect 35 < opacity(tab, at_one_age(tab, 20.0, 0.865)) < 50
   expect opacity(tab, on_calendar(tab, 20.0, 40.0)) < 50
   for hours in [-15.0, -5.0, 15.0] {
     (x, floor) = at_one_age(tab, hours, 0.0)

@@ -1,0 +1,20 @@
+import ./helpers { early_and_large, late_and_small, seldom_measured, slow }
+
+test "one curve and some dots share nothing" {
+  expect find_shared([Growth(early_and_large()), Growth(seldom_measured())]) is none
+}
+
+// The slow one misses by 0.088, 0.15, 0.15, 0.088 and 0.035, and the nine other readings by
+// nothing.
+test "one slow mushroom doesn't bend the curve, but counts as missing it" {
+  growths = [early_and_large(), slow(), seldom_measured(), late_and_small()].map(it => Growth(it))
+  found = find_shared(growths) else panic("three have curves")
+  expect found.shape.opening_minutes().is_near(2400.0, 5.0)
+  expect (found.mushrooms, found.readings) == (3, 14)
+  expect found.mean_miss.is_near(0.51 / 14.0, 0.0005)
+}
+
+test "two mushrooms meet halfway" {
+  found = find_shared([Growth(early_and_large()), Growth(slow())]) else panic("both have curves")
+  expect found.shape.opening_minutes().is_near(3600.0, 10.0)
+}

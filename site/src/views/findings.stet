@@ -1,0 +1,102 @@
+// What the curves say: a sentence on the whole patch, and a row for each mushroom.
+import fields
+import extra/data_table { column }
+import ../drawing/surface { hue }
+import ../rules/fit { fewest_readings }
+import ../rules/growth { Growth }
+import ../state/notebook
+import ../words
+
+pub data Finding {
+  name: Text,
+  tint: Size,
+  readings: Size,
+  latest: F64,
+  full_width: F64?,
+  fastest: Int?,
+  top_speed: F64?,
+  is_width_guessed: Bool,
+  is_fastest_guessed: Bool,
+}
+
+pub Finding is fields.Fields
+
+fn finding(growth: Growth) -> Finding {
+  Finding {
+    name: growth.mushroom.name,
+    tint: growth.mushroom.tint,
+    readings: growth.mushroom.readings.size,
+    latest: growth.mushroom.last().millimeters(),
+    full_width: growth.curve?.full_width,
+    fastest: growth.curve?.fastest,
+    top_speed: growth.curve?.top_speed(),
+    is_width_guessed: not growth.has_leveled_off(),
+    is_fastest_guessed: not growth.has_fastest_between_readings(),
+  }
+}
+
+pub view Findings() {
+  live columns = [
+    column("name", "Mushroom", cell_class: "wrap"),
+    column("readings", "Readings"),
+    column("latest", "Latest"),
+    column("full_width", "Full width"),
+    column("fastest", "Fastest moment"),
+    column("top_speed", "Top speed"),
+  ]
+  live table =
+    data_table.table(notebook.growths.map(finding), row => row.name, @columns, is_paged: false)
+
+  <section class="findings stack">
+    <h2>"The curve they share"</h2>
+    <p class="verdict muted">{verdict()}</p>
+    <data_table.Table table={@table} label="Mushrooms" style.max-height="80vh">
+      view cell(row, field) {
+        if field == "name" {
+          <button class="link" on.click={notebook.choose(row.name)}>
+            <Swatch tint={row.tint}/>{row.name}
+          </button>
+        } else {
+          {figure(row, field) else "–"}
+        }
+      }
+    </data_table.Table>
+  </section>
+}
+
+pub view Swatch(tint: Size) {
+  <span class="swatch" style.background-color="hsl({hue(tint)} 60% 62%)"></span>
+}
+
+fn verdict() -> Text {
+  shared =
+    notebook.shared else return "Once two mushrooms have curves, you can see what they share."
+  opening = words.length(shared.shape.opening_minutes().round().to_int_clamped())
+  "A typical cap here takes {opening} to open from a tenth of its full width to nine tenths. "
+    + "The {shared.readings} readings of {shared.mushrooms} mushrooms miss that one curve by "
+    + "{(shared.mean_miss * 100.0).to_fixed(1)}% of a full cap, on average."
+}
+
+fn figure(row: Finding, field: Str) -> Text? {
+  match field {
+    "readings" => "{row.readings}"
+    "latest" => "{row.latest} mm"
+    "full_width" => hedged("{(try row.full_width).to_fixed(0)} mm", row.is_width_guessed)
+    "top_speed" => hedged("{(try row.top_speed).to_fixed(1)} mm/h", row.is_fastest_guessed)
+    else =>
+      hedged(words.when(row.fastest else return why_no_curve(row.readings)), row.is_fastest_guessed)
+  }
+}
+
+fn hedged(text: Str, is_guessed: Bool) -> Text {
+  if is_guessed { "maybe {text}" } else { text }
+}
+
+pub fn why_no_curve(readings: Size) -> Text {
+  missing = fewest_readings - Int(readings)
+  if missing > 0 {
+    "needs {missing.with_noun("more reading", "more readings")}"
+  } else {
+    "hasn't grown"
+  }
+}

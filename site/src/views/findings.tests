@@ -1,0 +1,42 @@
+import test_tabs { css }
+import ../rules/helpers { early_and_large, late_and_small, measured, seldom_measured, slow }
+import ../steps { open_with, record }
+
+with test_tabs
+
+// The top speed is the full width times ln 3, over four times the hours that the odds take to
+// triple. Slow's last reading is rounded down, which brings its fastest moment a minute forward.
+test "each mushroom's figures are listed, and a guess says so" {
+  flat = measured([(0, 50.0), (5, 50.0), (9, 50.0), (20, 49.5)])
+  tab = open_with([
+    ("Big", early_and_large()),
+    ("Slow", slow()),
+    ("Few", seldom_measured()),
+    ("Flat", flat),
+  ])
+  expect tab.texts(css(".findings tbody tr", showing: "mm")) == [
+    "Big 4 60 mm maybe 80 mm Feb 1, 8:00 PM 2.2 mm/h",
+    "Slow 5 96.4 mm 100 mm Feb 2, 3:59 PM 1.4 mm/h",
+    "Few 3 45 mm – needs 1 more reading –",
+    "Flat 4 49.5 mm – hasn't grown –",
+  ]
+}
+
+test "a fastest moment before the first reading is a guess" {
+  tab = open_with([("Late", measured([(30, 600.0), (40, 720.0), (50, 771.4), (60, 790.2)]))])
+  expect tab.texts(css(".findings tbody tr", showing: "mm"))
+    == ["Late 4 790.2 mm 800 mm maybe Feb 1, 8:00 PM maybe 22.0 mm/h"]
+}
+
+test "the shared curve is put in words" {
+  tab = open_with([("Big", early_and_large()), ("Slow", slow()), ("Wee", late_and_small())])
+  expect tab.has_text(css(".verdict"), "takes 40 h to open")
+  expect tab.has_text(css(".verdict"), "The 14 readings of 3 mushrooms miss that one curve by 3.6%")
+}
+
+test "a fourth reading gives a second curve, and so one to share" {
+  tab = open_with([("Big", early_and_large()), ("Few", seldom_measured())])
+  expect tab.has_text(css(".verdict"), "Once two mushrooms have curves")
+  record(tab, "Few", "50", when: "2027-02-04T08:00")
+  expect tab.has_text(css(".verdict"), "The 8 readings of 2 mushrooms")
+}
