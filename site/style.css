@@ -26,6 +26,7 @@ h2 { font-size: 1.25rem }
 
 .masthead { display: flex; align-items: center; justify-content: space-between; gap: 0.5rem; padding: 0.8rem 0 }
 .masthead hgroup { display: flex; flex-flow: row wrap; align-items: baseline; gap: 0 1rem }
+.toolbar { display: flex; align-items: center; gap: 0.15rem }
 
 main { display: grid; grid-template-columns: minmax(0, 1fr); align-items: start; gap: 1rem }
 

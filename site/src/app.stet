@@ -1,8 +1,11 @@
+import widgets/toasts { ToastList }
+import widgets/tooltips { Tooltips }
 import ./state/notebook
 import ./views/chart { Chart }
 import ./views/findings { Findings }
 import ./views/sidebar { Sidebar }
 import ./views/stage { Stage }
+import ./views/toolbar { Toolbar }
 import ./views/transport { Transport }
 
 view Page() {
@@ -12,6 +15,7 @@ view Page() {
         <h1>"Mushrooms of One Age"</h1>
         <p>"Measure the caps as you pass, and see the curve they share."</p>
       </hgroup>
+      <Toolbar/>
     </header>
     <main>
       <section class="theater" aria-label="Time-lapse">
@@ -24,5 +28,7 @@ view Page() {
       <Sidebar/>
       if not notebook.growths.is_empty() { <Findings/> }
     </main>
+    <ToastList/>
+    <Tooltips/>
   </div>
 }

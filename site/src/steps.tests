@@ -51,3 +51,5 @@ pub fn flip_switch(tab: BrowserTab) {
   tab.click("All one age")
   wait(2s)
 }
+
+pub fn readings(tab: BrowserTab) -> List<Text> { tab.texts(css(".readings tbody tr", showing: "mm")) }

@@ -1,4 +1,5 @@
 // A mushroom is a name and the ruler readings that were taken of its cap.
+import fields
 import json { Json }
 
 // A time, in minutes since 1970 began in UTC. The range is the years 2000 to 9999, so that a year
@@ -11,7 +12,7 @@ pub type Millimeters = Decimal(1)
 pub type Width = Millimeters where 0.1 <= it <= 1000.0, "Give a width from 0.1 to 1000 mm."
 
 pub data Reading { minute: Minute, width: Width }
-pub Reading is Json
+pub Reading is Json, fields.Fields
 
 pub fn Reading.millimeters(self) -> F64 { F64(@width.units) / 10.0 }
 

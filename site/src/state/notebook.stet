@@ -1,5 +1,7 @@
 // The grower's own patch, which the browser saves, and the sample, which lasts until a reload.
+import extra/undo { History }
 import storage
+import widgets/toasts
 import ../rules/entry { minute_of }
 import ../rules/growth { Growth }
 import ../rules/patch { Change, Patch }
@@ -11,8 +13,10 @@ pub table Book | label: Str {
   sample       | "Sample patch"
 }
 
-live saved = storage.slot("patch", Patch(), area: :unsent)
+live saved = storage.slot("patch", Patch(), area: :unsent, on.outside_change: @saved_history.clear())
+var saved_history = History<Patch>.new()
 var sandbox = sample_patch(this_minute())
+var sandbox_history = History<Patch>.new()
 var picked: Book? = none
 
 pub live is_unreadable = @saved.is_unreadable
@@ -38,9 +42,43 @@ pub fn open(wanted: Book) {
 
 pub fn apply(change: Change) {
   match @book {
-    :own => @saved.change(it => it.apply(change))
-    :sample => @sandbox.apply(change)
+    :own => {
+      before = @saved.change(it => {
+        unchanged = copy it
+        it.apply(change)
+        unchanged
+      })
+      if before != @saved.value { @saved_history.record(before) }
+    }
+    :sample => @sandbox_history.change(edit @sandbox, it => it.apply(change))
   }
+}
+
+// For a button, which has no form to show a refusal in.
+pub fn apply_or_tell(change: Change) {
+  apply(change) catch refusal { toasts.show(refusal.advice, kind: :error) }
+}
+
+pub type Direction = back | forward
+
+pub live can_undo = if @book == :own { @saved_history.can_undo() } else { @sandbox_history.can_undo() }
+pub live can_redo = if @book == :own { @saved_history.can_redo() } else { @sandbox_history.can_redo() }
+
+// Undoes or redoes a change.
+pub fn retrace(direction: Direction) {
+  match @book {
+    :own => {
+      // If another tab has saved since, this hears of it and clears the history.
+      @saved.read_again()
+      var restored = copy @saved.value
+      if step(edit @saved_history, edit restored, direction) { @saved.set(restored) }
+    }
+    :sample => _ = step(edit @sandbox_history, edit @sandbox, direction)
+  }
+}
+
+fn step(edit history: History<Patch>, edit value: Patch, direction: Direction) -> Bool {
+  if direction == :back { history.undo(edit value) } else { history.redo(edit value) }
 }
 
 pub fn this_minute() -> Int { minute_of(Clock.now()) }

@@ -2,6 +2,7 @@
 import widgets/tabs
 import ../state/notebook { Book }
 import ./reading_form { ReadingForm }
+import ./readings { Readings }
 
 pub view Sidebar() {
   <aside class="notebook" aria-label="Notebook">
@@ -26,6 +27,11 @@ pub view Sidebar() {
         </p>
       }
       <ReadingForm key={notebook.book}/>
+      if notebook.chosen is some(mushroom) {
+        <Readings key={mushroom.tint} mushroom={mushroom}/>
+      } else if not notebook.growths.is_empty() {
+        <p class="hint">"Choose a mushroom to see its readings."</p>
+      }
     </tabs.Panel>
   </aside>
 }

@@ -1,0 +1,54 @@
+// The dialogs that correct a reading and rename a mushroom.
+import widgets/dialog { Dialog }
+import ../rules/entry { checked_reading, minute_of, moment_of }
+import ../rules/mushroom { Reading, Width }
+import ../state/notebook
+
+pub view CorrectDialog(name: Str, wrong: Reading, on.close) {
+  var width: Width? = wrong.width
+  var when: Moment? = moment_of(wrong.minute)
+  var problem = ""
+
+  fn save() {
+    moment = @when else return
+    right = checked_reading(@width, minute_of(moment), notebook.this_minute())
+    notebook.apply(:correct(name, wrong, right))
+    on.close()
+  }
+
+  <Dialog aria-label="Correct a reading" on.close={on.close()}>
+    <form on.submit={save() catch refusal { @problem = refusal.advice }}>
+      <h2>"Correct a reading of {name}"</h2>
+      <label>"Width (mm)" <input autofocus inputmode="decimal" value={edit @width}/></label>
+      <label>"Measured at" <input required type="datetime-local" value={edit @when}/></label>
+      <Ending problem={@problem} on.cancel={on.close()}/>
+    </form>
+  </Dialog>
+}
+
+pub view RenameDialog(name: Str, on.close) {
+  var new_name: Text = name
+  var problem = ""
+
+  fn save() {
+    notebook.apply(:rename(name, @new_name))
+    notebook.choose(@new_name.trim())
+    on.close()
+  }
+
+  <Dialog aria-label="Rename a mushroom" on.close={on.close()}>
+    <form on.submit={save() catch refusal { @problem = refusal.advice }}>
+      <h2>"Rename {name}"</h2>
+      <label>"New name" <input autofocus value={edit @new_name}/></label>
+      <Ending problem={@problem} on.cancel={on.close()}/>
+    </form>
+  </Dialog>
+}
+
+view Ending(problem: Str, on.cancel) {
+  if not problem.is_empty() { <p class="danger" role="alert">{problem}</p> }
+  <footer>
+    <button type="button" on.click={on.cancel()}>"Cancel"</button>
+    <button class="primary">"Save"</button>
+  </footer>
+}

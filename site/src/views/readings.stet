@@ -1,0 +1,64 @@
+// The chosen mushroom's readings, and the ways to put them right.
+import icons { Icon }
+import extra/data_table { actions_column, column }
+import ../rules/mushroom { Mushroom, Reading }
+import ../state/notebook
+import ../words
+import ./dialogs { CorrectDialog, RenameDialog }
+import ./findings { Swatch }
+import ./icon_button { IconButton }
+
+pub view Readings(mushroom: Mushroom) {
+  var correcting: Reading? = none
+  var is_renaming = false
+
+  live columns = [
+    column("minute", "When"),
+    column("width", "Width"),
+    actions_column("Changes", width: 80),
+  ]
+  live table = data_table.table(mushroom.readings, it => "{it.minute}", @columns, is_paged: false)
+
+  // The next row moves up under the pointer, so the second half of a double click would erase it
+  // too.
+  fn erase(reading: Reading, click: PointerEvent) {
+    if click.click_count <= 1 { notebook.apply_or_tell(:erase(mushroom.name, reading)) }
+  }
+
+  <section class="readings" aria-label="Readings" tabindex="-1">
+    <header>
+      <h2><Swatch tint={mushroom.tint}/>{mushroom.name}</h2>
+      <button class="ghost small" on.click={@is_renaming = true}>"Rename"</button>
+      <button class="ghost small" on.click={notebook.apply_or_tell(:remove(mushroom.name))}>
+        "Remove"
+      </button>
+    </header>
+    <data_table.Table
+      table={@table}
+      label="{mushroom.name}'s readings"
+      cards={false}
+      style.max-height="22rem"
+    >
+      view cell(reading, field) {
+        match field {
+          "minute" => "{words.when(reading.minute)}"
+          "width" => "{reading.width_text()}"
+          else => {
+            <IconButton label="Correct" on.click={@correcting = reading}>
+              <Icon name={icons.pencil}/>
+            </IconButton>
+            <IconButton label="Erase" on.click={erase(reading, event)}>
+              <Icon name={icons.eraser}/>
+            </IconButton>
+          }
+        }
+      }
+    </data_table.Table>
+    if @correcting is some(wrong) {
+      <CorrectDialog name={mushroom.name} wrong={wrong} on.close={@correcting = none}/>
+    }
+    if @is_renaming {
+      <RenameDialog name={mushroom.name} on.close={@is_renaming = false}/>
+    }
+  </section>
+}

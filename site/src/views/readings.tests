@@ -1,0 +1,92 @@
+import test_tabs { BrowserTab, css, in_row, role }
+import ../steps { flip_switch, open_three, picture, readings, record }
+
+with test_tabs
+
+const few: List<Text> = ["Feb 2, 6:00 AM 5 mm", "Feb 2, 4:00 PM 20 mm", "Feb 3, 12:00 PM 45 mm"]
+
+fn open_few() -> BrowserTab {
+  tab = open_three()
+  tab.click(role(:button, "Few"))
+  tab
+}
+
+test "a mushroom's readings are listed alike with the switch off and on" {
+  tab = open_three()
+  tab.click(role(:button, "Big"))
+  listed = readings(tab)
+  expect listed == [
+    "Feb 1, 12:00 AM 8 mm",
+    "Feb 1, 10:00 AM 20 mm",
+    "Feb 1, 8:00 PM 40 mm",
+    "Feb 2, 6:00 AM 60 mm",
+  ]
+  flip_switch(tab)
+  expect readings(tab) == listed
+}
+
+test "a correction is refused onto another reading, and otherwise takes its place in time" {
+  tab = open_few()
+  tab.click(in_row("5 mm", "Correct"))
+  tab.type("Width (mm)", "31.5")
+  tab.type("Measured at", "2027-02-02T16:00")
+  tab.click("Save")
+  expect tab.is_visible("That mushroom already has a reading in that minute.")
+  tab.type("Measured at", "2027-02-02T23:30")
+  tab.click("Save")
+  expect readings(tab) == [few[1], "Feb 2, 11:30 PM 31.5 mm", few[2]]
+}
+
+test "a correction that's abandoned leaves no trace" {
+  tab = open_few()
+  tab.click(in_row("5 mm", "Correct"))
+  tab.type("Width (mm)", "99")
+  tab.press("escape")
+  expect readings(tab) == few and tab.is_disabled("Undo")
+  tab.click(in_row("20 mm", "Correct"))
+  expect tab.value("Width (mm)") == "20.0"
+}
+
+test "erasing a fourth reading takes the curve away, and Undo brings it back" {
+  tab = open_three()
+  tab.click(role(:button, "Big"))
+  tab.double_click(in_row("20 mm", "Erase"))
+  expect readings(tab).size == 3 and picture(tab).starts_with("Big: read 60 mm")
+  tab.click("Undo")
+  expect picture(tab).starts_with("Big: maybe 80 mm")
+  tab.click("Redo")
+  tab.reload()
+  expect picture(tab).starts_with("Big: read 60 mm")
+}
+
+test "a mushroom keeps its readings when it's renamed" {
+  tab = open_few()
+  tab.click("Rename")
+  tab.type("New name", "wee")
+  tab.click("Save")
+  expect tab.is_visible("Another mushroom has that name.")
+  tab.type("New name", "Fern")
+  tab.click("Save")
+  expect tab.texts(css(".readings h2")) == ["Fern"] and readings(tab) == few
+}
+
+test "each patch has its own Undo" {
+  tab = open_few()
+  tab.click("Remove")
+  expect picture(tab) == "Big: maybe 80 mm. Wee: 36 mm"
+  tab.click("Sample patch")
+  expect tab.is_disabled("Undo")
+  record(tab, "Toy", "9")
+  tab.click("My patch")
+  tab.click("Undo")
+  expect picture(tab) == "Big: maybe 80 mm. Wee: 36 mm. Few: read 45 mm"
+}
+
+test "Undo never erases what another tab has recorded since" {
+  tab = open_few()
+  tab.click("Remove")
+  theirs = (tab.stored(:unsent, "patch") else "").replace("Wee", "Theirs")
+  tab.store(:unsent, "patch", theirs, is_heard: false)
+  tab.click("Undo")
+  expect tab.stored(:unsent, "patch") == theirs and tab.is_disabled("Undo")
+}
