@@ -19,12 +19,6 @@ pub view Readings(mushroom: Mushroom) {
   ]
   live table = data_table.table(mushroom.readings, it => "{it.minute}", @columns, is_paged: false)
 
-  // The next row moves up under the pointer, so the second half of a double click would erase it
-  // too.
-  fn erase(reading: Reading, click: PointerEvent) {
-    if click.click_count <= 1 { notebook.apply_or_tell(:erase(mushroom.name, reading)) }
-  }
-
   <section class="readings" aria-label="Readings" tabindex="-1">
     <header>
       <h2><Swatch tint={mushroom.tint}/>{mushroom.name}</h2>
@@ -47,7 +41,10 @@ pub view Readings(mushroom: Mushroom) {
             <IconButton label="Correct" on.click={@correcting = reading}>
               <Icon name={icons.pencil}/>
             </IconButton>
-            <IconButton label="Erase" on.click={erase(reading, event)}>
+            <IconButton
+              label="Erase"
+              on.click={notebook.apply_or_tell(:erase(mushroom.name, reading))}
+            >
               <Icon name={icons.eraser}/>
             </IconButton>
           }
