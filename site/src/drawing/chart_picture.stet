@@ -10,15 +10,16 @@ import ./surface { Surface, color, fill_circle, stroke_line }
 pub fn paint_chart(surface: Surface, scene: Scene) {
   pen = surface.pen
   plot = Plot(surface.width, surface.height, scene)
-  for track in scene.tracks { paint_curve(pen, plot, track, :guess) }
+  chosen_last = scene.tracks.sorted_by(track => scene.is_chosen(track))
+  for track in chosen_last { paint_curve(pen, plot, scene, track, :guess) }
 
   surface.fade_to_guess()
   paint_axes(pen, plot, scene)
   paint_shared(pen, plot, scene)
   paint_playhead(pen, plot, scene.progress)
-  for track in scene.tracks { paint_curve(pen, plot, track, :solid) }
+  for track in chosen_last { paint_curve(pen, plot, scene, track, :solid) }
 
-  for track in scene.tracks { paint_dots(pen, plot, scene, track) }
+  for track in chosen_last { paint_dots(pen, plot, scene, track) }
 }
 
 // The shared curve is a faint band, which comes up as the others close in on it.
@@ -38,10 +39,10 @@ fn paint_playhead(pen: CanvasRenderingContext2D, plot: Plot, progress: F64) {
 }
 
 // Paints the parts of a curve that take this ink.
-fn paint_curve(pen: CanvasRenderingContext2D, plot: Plot, track: Track, ink: Ink) {
+fn paint_curve(pen: CanvasRenderingContext2D, plot: Plot, scene: Scene, track: Track, ink: Ink) {
   curve = track.growth.curve else return
   pen.stroke_style = color(track.growth.mushroom.tint)
-  pen.line_width = 2.5
+  pen.line_width = if scene.is_chosen(track) { 4.5 } else { 2.5 }
   for stretch in track.growth.stretches(track.span.start, track.span.end()) {
     if stretch.ink != ink { continue }
     stroke_curve(pen, plot, track.span, stretch, minute => curve.width_at(minute) * track.scale)
@@ -68,11 +69,12 @@ fn stroke_curve(
 }
 
 fn paint_dots(pen: CanvasRenderingContext2D, plot: Plot, scene: Scene, track: Track) {
+  radius = if scene.is_chosen(track) { 5.4 } else { 3.6 }
   for dot in track.dots {
     point = plot.place(scene, track, dot)
     pen.fill_style = "#151d1a"
-    fill_circle(pen, point.x, point.y, 5.0)
+    fill_circle(pen, point.x, point.y, radius + 1.4)
     pen.fill_style = color(track.growth.mushroom.tint, lightness: 74)
-    fill_circle(pen, point.x, point.y, 3.6)
+    fill_circle(pen, point.x, point.y, radius)
   }
 }

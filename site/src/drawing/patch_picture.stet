@@ -25,6 +25,21 @@ pub fn paint_patch(surface: Surface, scene: Scene) {
   paint_ruler(pen, scene, bed.room())
 }
 
+// The name of the frontmost cap at a point, or else of the mushroom whose foot is nearest to it.
+pub fn name_at(bed: Bed, scene: Scene, x: F64, y: F64) -> Text? {
+  all = back_to_front(bed, scene)
+  found = all.last_where(planted => planted.has_cap_at(scene, x, y))
+    else (try all.min_by(planted => (planted.spot.x - x).abs()))
+  found.track.growth.mushroom.name
+}
+
+fn Planted.has_cap_at(self, scene: Scene, x: F64, y: F64) -> Bool {
+  :cap(solid, guess) = scene.figure(@track) else return false
+  [solid, guess].any(shown => {
+    shown is some(minute) and @on_curve(minute).has_cap_at(x - @spot.x, y - @spot.y)
+  })
+}
+
 fn Planted.at_foot(self, pen: CanvasRenderingContext2D, paint: fn()) {
   pen.save()
   pen.translate(@spot.x, @spot.y)
@@ -84,14 +99,26 @@ fn paint_glow(pen: CanvasRenderingContext2D, toadstool: Toadstool) {
 }
 
 fn Planted.paint_label(self, pen: CanvasRenderingContext2D, scene: Scene) {
-  if @room < 56.0 { return }
+  // A crowded bed only has room for the chosen one's name.
+  is_chosen = scene.is_chosen(@track)
+  if @room < 56.0 and not is_chosen { return }
+  name = @track.growth.mushroom.name
+  widest = max(@room, 80.0)
   pen.text_align = :center
   pen.font = "600 {small_font}"
   pen.fill_style = cream
-  pen.fill_text(@track.growth.mushroom.name, 0, 19, @room)
+  if is_chosen {
+    tag_width = min(pen.measure_text(name).width, widest) + 14.0
+    pen.begin_path()
+    pen.round_rect(-tag_width / 2.0, 6, tag_width, 17, 8)
+    pen.fill()
+    pen.fill_style = "#14170f"
+  }
+
+  pen.fill_text(name, 0, 19, widest)
   pen.font = small_font
   pen.fill_style = faded
-  pen.fill_text(scene.caption(@track), 0, 33, @room)
+  pen.fill_text(scene.caption(@track), 0, 35, widest)
 }
 
 // The ruler fades at one age, where each mushroom has a scale of its own.

@@ -1,4 +1,5 @@
 // Where things go on the chart.
+import ../rules/mushroom { Reading }
 import ../rules/scene { Scene }
 import ../rules/timeline { Dot, Track, share }
 
@@ -26,6 +27,8 @@ pub fn Plot.width(self) -> F64 { max(@right - @left, 1.0) }
 
 pub fn Plot.x(self, progress: F64) -> F64 { @left + progress * @width() }
 
+pub fn Plot.progress_at(self, x: F64) -> F64 { (x - @left) / @width() }
+
 pub fn Plot.y(self, level: F64) -> F64 { @bottom - level / @ceiling * (@bottom - @top) }
 
 pub fn Plot.place(self, scene: Scene, track: Track, dot: Dot) -> Point {
@@ -33,4 +36,22 @@ pub fn Plot.place(self, scene: Scene, track: Track, dot: Dot) -> Point {
   y = @y(dot.reading.millimeters() * track.scale)
   if track.growth.curve is not none { return Point { x, y } }
   Point { x, y: y + (@bottom + @shelf * 0.6 - y) * share(scene.blend) }
+}
+
+pub data Hit { name: Text, reading: Reading, point: Point }
+
+// The nearest dot to the pointer, if one is within reach.
+pub fn Plot.dot_near(self, scene: Scene, pointer: Point) -> Hit? {
+  var nearest: Hit? = none, reach = 14.0
+  for track in scene.tracks {
+    for dot in track.dots {
+      point = @place(scene, track, dot)
+      distance = (point.x - pointer.x).hypot(point.y - pointer.y)
+      if distance >= reach { continue }
+      reach = distance
+      nearest = Hit { name: track.growth.mushroom.name, reading: dot.reading, point }
+    }
+  }
+
+  nearest
 }

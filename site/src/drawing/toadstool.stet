@@ -20,6 +20,11 @@ pub fn Toadstool.cap_height(self) -> F64 { @radius * (0.6 + 1.5 * (1.0 - @openne
 // How far the cap is to one side of the foot.
 pub fn Toadstool.lean(self) -> F64 { @stem_height() * (F64(@tint * 3 % 5) - 2.0) * 0.03 }
 
+pub fn Toadstool.has_cap_at(self, x: F64, y: F64) -> Bool {
+  above_rim = -y - @stem_height()
+  (x - @lean()).abs() <= @radius and -@underside() <= above_rim <= @cap_height()
+}
+
 fn Toadstool.stem_radius(self) -> F64 { @radius * (0.5 - 0.37 * @openness.sqrt()) }
 
 // The gills come into view as the cap lifts.

@@ -3,7 +3,16 @@ import ./curve { Curve }
 import ./growth { Figure }
 import ./timeline { Blend, Timeline, Track, fully_aligned }
 
-pub data Scene { timeline: Timeline, tracks: List<Track>, blend: Blend, progress: F64, shared: Curve? }
+pub data Scene {
+  timeline: Timeline,
+  tracks: List<Track>,
+  blend: Blend,
+  progress: F64,
+  shared: Curve?,
+  chosen: Text?,
+}
+
+pub fn Scene.is_chosen(self, track: Track) -> Bool { @chosen == track.growth.mushroom.name }
 
 // Words and labels change over halfway through the slide.
 pub fn Scene.is_aligned(self) -> Bool { @blend > fully_aligned / 2 }

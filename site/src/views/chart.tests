@@ -1,7 +1,7 @@
 // These read the chart's pixels, at places that are worked out by hand for `open_three`.
 import test_tabs { BrowserTab, css }
 import ../rules/helpers { early_and_large }
-import ../steps { flip_switch, open_three, open_with, seek_age }
+import ../steps { clock, flip_switch, open_three, open_with, seek_age }
 
 with test_tabs
 
@@ -62,4 +62,38 @@ test "guesses that lie on top of each other are still translucent" {
   flip_switch(tab)
   seek_age(tab, -37)
   expect 70 < opacity(tab, at_one_age(tab, 20.0, 0.9, shelf: 0.0)) < 128
+}
+
+fn point_at(tab: BrowserTab, point: (F64, F64)) { tab.point_at(css("#chart"), point.0, point.1) }
+
+test "a dot tells of the same reading before and after aligning, and a press chooses it" {
+  tab = open_three()
+  point_at(tab, on_calendar(tab, 90.0, 36.0))
+  expect tab.texts(css(".dot-tip")) == ["Wee, 36 mm Feb 4, 6:00 PM"]
+  flip_switch(tab)
+  expect tab.count(css(".dot-tip")) == 0
+  point_at(tab, at_one_age(tab, 20.0, 0.9))
+  expect tab.texts(css(".dot-tip")) == ["Wee, 36 mm Feb 4, 6:00 PM"]
+  tab.pointer_down()
+  tab.pointer_up()
+  expect tab.texts(css(".readings h2")) == ["Wee"]
+}
+
+test "dragging moves the playhead, as far as the edge and until it's let go" {
+  tab = open_three()
+  point_at(tab, on_calendar(tab, 12.5, 70.0))
+  tab.pointer_down()
+  expect clock(tab).starts_with("Feb 1, 12:")
+  point_at(tab, (5.0, 50.0))
+  tab.pointer_up()
+  point_at(tab, (300.0, 50.0))
+  expect clock(tab) == "Jan 31, 7:00 AM"
+}
+
+test "a touch that's interrupted lets go of the playhead" {
+  tab = open_three()
+  tab.finger_down(css("#chart"), 5.0, 50.0)
+  tab.cancel_touch()
+  point_at(tab, (300.0, 50.0))
+  expect clock(tab) == "Jan 31, 7:00 AM"
 }

@@ -1,8 +1,10 @@
 // The picture of the patch.
 import browser
-import ../drawing/patch_picture { paint_patch }
+import ../drawing/bed { Bed }
+import ../drawing/patch_picture { name_at, paint_patch }
 import ../drawing/surface { wipe }
 import ../drawing/woods { paint_woods }
+import ../state/notebook
 import ../state/player
 import ../state/viewport
 import ./transport
@@ -26,7 +28,12 @@ pub view Stage() {
 
   <div class="stage">
     <canvas id="woods" aria-hidden="true"></canvas>
-    <canvas id="patch" role="img" aria-label={player.scene.description()}></canvas>
+    <canvas
+      id="patch"
+      role="img"
+      aria-label={player.scene.description()}
+      on.click={choose_at(event)}
+    ></canvas>
     if player.scene.tracks.is_empty() {
       <div class="bare">
         <h2>"Nothing has come up yet"</h2>
@@ -49,4 +56,9 @@ pub view Stage() {
       </div>
     }
   </div>
+}
+
+fn choose_at(click: PointerEvent) {
+  bed = Bed { count: player.scene.tracks.size, width: click.width, height: click.height }
+  notebook.choose(name_at(bed, player.scene, click.x, click.y) else return)
 }

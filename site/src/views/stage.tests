@@ -47,3 +47,14 @@ test "at one age, a small cap is drawn as wide as a large one" {
     expect opacity_at_rim(tab, place, 60.0, 0.75, 1.04) < 30
   }
 }
+
+test "a click on a mushroom puts its name in the form" {
+  tab = open_three()
+  box = tab.bounding_box(css("#patch"))
+  for (across, name) in [(0.25, "Big"), (0.75, "Few"), (0.5, "Wee")] {
+    tab.point_at(css("#patch"), box.width * across, box.height - 150.0)
+    tab.pointer_down()
+    tab.pointer_up()
+    expect tab.value(css("#name")) == name
+  }
+}
