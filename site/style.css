@@ -18,7 +18,7 @@
   scrollbar-gutter: stable;
 }
 
-.page { max-width: 1560px; margin: auto; padding: 0 clamp(10px, 2vw, 24px) 3rem }
+.page { display: block; max-width: 1560px; margin: auto; padding: 0 clamp(10px, 2vw, 24px) 3rem; border: 0 }
 
 h1, h2 { font-family: var(--font-heading); font-weight: 500 }
 h1 { font-size: clamp(1.35rem, 4vw, 1.8rem) }

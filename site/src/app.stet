@@ -1,5 +1,8 @@
+import uploads { DropZone }
+import widgets/dialog { ConfirmDialog }
 import widgets/toasts { ToastList }
 import widgets/tooltips { Tooltips }
+import ./state/files
 import ./state/notebook
 import ./views/chart { Chart }
 import ./views/findings { Findings }
@@ -9,7 +12,7 @@ import ./views/toolbar { Toolbar }
 import ./views/transport { Transport }
 
 view Page() {
-  <div class="page dark">
+  <DropZone class="page dark" on.files={for file in value { files.import_sheet(file) }}>
     <header class="masthead">
       <hgroup>
         <h1>"Mushrooms of One Age"</h1>
@@ -30,5 +33,6 @@ view Page() {
     </main>
     <ToastList/>
     <Tooltips/>
-  </div>
+    <ConfirmDialog/>
+  </DropZone>
 }

@@ -12,6 +12,7 @@ pub type Change =
   | erase(name: Text, reading: Reading)
   | rename(name: Text, new_name: Text)
   | remove(name: Text)
+  | merge(rows: List<(Text, Reading)>)
   | clear
 
 pub fn Patch.new() -> Patch { Patch { mushrooms: [] } }
@@ -36,6 +37,7 @@ pub fn Patch.apply(edit self, change: Change) {
     :erase(name, reading) => @erase(@existing(name), reading)
     :rename(name, new_name) => @rename(@existing(name), new_name)
     :remove(name) => _ = @mushrooms.remove(@existing(name))
+    :merge(rows) => self = @merged(rows)
     :clear => @mushrooms.clear()
   }
 }
@@ -49,6 +51,17 @@ fn Patch.record(edit self, name: Str, reading: Reading) {
   } else {
     @mushrooms.push(Mushroom(tidy(name), @unused_tint(), reading))
   }
+}
+
+// Readings that the patch already has are skipped, so a file can safely be imported twice.
+fn Patch.merged(self, rows: [(Text, Reading)]) -> Patch {
+  var both = copy self
+  for (name, reading) in rows {
+    if both.named(name) is some(known) and known.readings.has(reading) { continue }
+    both.record(name, reading) catch :minute_taken { fail Refusal.rows_disagree }
+  }
+
+  both
 }
 
 // A mushroom goes with its only reading.

@@ -39,3 +39,13 @@ test "what has already gone can't be changed" {
   expect patch.apply(:erase("Moss", reading(0, 8.1))) fails Refusal.no_such_reading
   expect names(patch) == ["Moss"]
 }
+
+test "a merge skips what's already there, and adds nothing if any row clashes" {
+  var patch = pip_and_moss()
+  patch.apply(:merge([("Pip", reading(0, 5.0)), ("pip", reading(4, 7.0))]))
+  expect patch.mushrooms[0].readings == [reading(0, 5.0), reading(4, 7.0)]
+  expect patch.apply(:merge([
+    ("Fern", reading(1, 2.0)), ("Pip", reading(4, 7.5)),
+  ])) fails Refusal.rows_disagree
+  expect names(patch) == ["Pip", "Moss"]
+}

@@ -1,9 +1,14 @@
 // The buttons at the top of the page.
 import icons { Icon }
+import uploads { FileButton }
+import widgets/dialog
+import ../state/files
 import ../state/notebook
 import ./icon_button { IconButton }
 
 pub view Toolbar() {
+  live is_empty = notebook.growths.is_empty()
+
   <div class="toolbar">
     <IconButton label="Undo" disabled={not notebook.can_undo} on.click={notebook.retrace(:back)}>
       <Icon name={icons.undo_2}/>
@@ -11,5 +16,32 @@ pub view Toolbar() {
     <IconButton label="Redo" disabled={not notebook.can_redo} on.click={notebook.retrace(:forward)}>
       <Icon name={icons.redo_2}/>
     </IconButton>
+    <FileButton
+      class="ghost icon small"
+      aria-label="Import CSV"
+      data-tip="Import CSV"
+      accept=".csv,text/csv"
+      on.files={for file in value { files.import_sheet(file) }}
+    >
+      <Icon name={icons.folder_open}/>
+    </FileButton>
+    <IconButton label="Export CSV" disabled={@is_empty} on.click={files.export_sheet()}>
+      <Icon name={icons.download}/>
+    </IconButton>
+    <IconButton label="Clear the patch" disabled={@is_empty} on.click={await clear_if_sure()}>
+      <Icon name={icons.shovel}/>
+    </IconButton>
   </div>
+}
+
+fn clear_if_sure() {
+  detail = "Every mushroom in it goes, with its readings. Export them first to keep a copy."
+  if await dialog.confirm(
+    "Clear this patch?",
+    detail: detail,
+    accept: "Clear",
+    is_destructive: true,
+  ) {
+    notebook.apply_or_tell(:clear)
+  }
 }

@@ -1,0 +1,67 @@
+// A patch as a CSV file, with a row for each reading.
+import csv
+import time
+import ./entry { checked_reading, minute_of, moment_of }
+import ./mushroom { Millimeters, Reading, Width }
+import ./patch { Patch }
+
+pub data SheetProblem { line: Int, advice: Text }
+
+// Times are written in UTC, so that a file means the same wherever it's opened.
+pub fn write_sheet(source: Patch) -> Text {
+  var sheet = csv.Writer.for_people(',')
+  sheet.write_row(["mushroom", "time", "width_mm"])
+  for measured in source.mushrooms {
+    for reading in measured.readings {
+      sheet.write_row([measured.name, time.format(moment_of(reading.minute)), "{reading.width}"])
+    }
+  }
+
+  // The mark at the start tells Excel that the names are in UTF-8.
+  "\u{feff}{sheet.take_text()}"
+}
+
+// `from_local` places a time that has no zone, which it's given as if it were in UTC.
+pub fn read_sheet(text: Str, now: Int, from_local: fn(Int) -> Int) -> List<(Text, Reading)> {
+  var rows = List<(Text, Reading)>()
+  {
+    var reader = csv.named_reader(text, csv.guess_separator(text))
+    reader.rename_columns(name => name.trim().lower_ascii())
+    while reader.next() {
+      if reader.row.all(it => it.is_blank()) { continue }
+      rows.push(read_row(reader, now, from_local))
+    }
+  } catch csv.ParseError(error) {
+    fail SheetProblem { line: error.line, advice: "That isn't a row of a CSV file." }
+  }
+
+  rows
+}
+
+fn read_row(reader: csv.Reader, now: Int, from_local: fn(Int) -> Int) -> (Text, Reading) {
+  line = reader.line
+  name = csv.unescape_formula(cell(reader, "mushroom"))
+  minute = read_minute(cell(reader, "time"), from_local)
+    else fail SheetProblem { line, advice: "Write the time as 2027-01-31 08:30." }
+  width = read_width(cell(reader, "width_mm"))
+  reading = checked_reading(width, minute, now) catch refusal {
+    fail SheetProblem { line, advice: refusal.advice }
+  }
+
+  (name, reading)
+}
+
+fn cell(reader: csv.Reader, column: Str) -> Text {
+  found = reader.get(column)
+    else fail SheetProblem { line: 1, advice: "The columns should be mushroom, time and width_mm." }
+  found.trim()
+}
+
+fn read_minute(text: Str, from_local: fn(Int) -> Int) -> Int? {
+  stamp = text.replace(" ", "T")
+  if time.parse(stamp) is some(moment) { return minute_of(moment) }
+  (day, clock) = stamp.cut('T')
+  from_local(minute_of((try time.Date.parse(day)).at(try time.TimeOfDay.parse(try clock))))
+}
+
+fn read_width(text: Str) -> Width? { Width.of(try Millimeters.read(text.replace(",", "."))) }

@@ -1,0 +1,30 @@
+import ./helpers { hour, reading }
+
+fn read_in_paris(text: Str) -> List<(Text, Reading)> {
+  read_sheet(text, hour(100), local => local - 60)
+}
+
+test "a patch that's written out reads back the same" (entries: List<(u8, u8, Width)>) {
+  names = ["Pip", "=SUM(A1)", "left, by the \"door\"", "'tis", "Père; fils"]
+  var written = Patch(), restored = Patch()
+  for (which, hours, width) in entries {
+    written.apply(:record(names[which % 5], reading(hours % 100, width))) catch :minute_taken {}
+  }
+
+  restored.apply(:merge(read_in_paris(write_sheet(written))))
+  expect restored == written
+}
+
+test "a sheet that was kept by hand is read in local time" {
+  expect read_in_paris("Time; Mushroom ;Width_mm\n2027-02-01 09:00;Pip; 12,5\n;;\n")
+    == [("Pip", reading(8, 12.5))]
+}
+
+test "a bad row is reported by its line" {
+  bad = each("Pip,soon,5", "Pip,2027-02-01 09:00,0", "Pip,2031-02-01 09:00,5", "Pip,5", "\"Pip")
+  expect read_in_paris(
+    "mushroom,time,width_mm\nPip,2027-02-01 08:00,4\n{bad}\n"
+  ) fails SheetProblem { line: 3, .. }
+}
+
+expect read_in_paris("name,price\nbolts,5\n") fails SheetProblem { line: 1, .. }

@@ -1,0 +1,38 @@
+// Brings readings in from a file, and sends them out to one.
+import browser
+import widgets/toasts
+import ../rules/mushroom { Refusal }
+import ../rules/sheet { SheetProblem, read_sheet, write_sheet }
+import ../words
+import ./notebook
+
+pub fn export_sheet() {
+  name = if notebook.book == :own { "mushrooms.csv" } else { "sample-mushrooms.csv" }
+  Files.download(File([write_sheet(notebook.open_patch)], name))
+}
+
+pub action import_sheet(file: File) {
+  queue if running
+
+  text = await Files.read_text(file) else return refuse("That isn't a text file in UTF-8.")
+  merge(text) catch problem {
+    match problem {
+      SheetProblem(found) => refuse("Line {found.line}: {found.advice}")
+      Refusal(refusal) => refuse(refusal.advice)
+    }
+  }
+}
+
+// A file always goes into the grower's own patch, since the sample isn't saved.
+fn merge(text: Str) {
+  rows = read_sheet(text, notebook.this_minute(), local => words.from_local(local))
+  notebook.open(:own)
+  before = count_readings()
+  notebook.apply(:merge(rows))
+  added = count_readings() - before
+  toasts.show("Imported {added.with_noun("new reading", "new readings")}.", kind: :success)
+}
+
+fn count_readings() -> Int { notebook.open_patch.mushrooms.sum(it => it.readings.size) }
+
+fn refuse(reason: Str) { toasts.show("Nothing was imported. {reason}", kind: :error, duration: 15s) }
