@@ -7,13 +7,14 @@ import ./plot { Plot }
 import ./surface { faded, small_font, stroke_line }
 import ./ticks { minutes_a_day, multiples, round_step, time_step }
 
-const label_width = 70.0
+const label_width = 64.0
 
 pub fn paint_axes(pen: CanvasRenderingContext2D, plot: Plot, scene: Scene) {
   pen.save()
   pen.font = small_font
   pen.fill_style = faded
   pen.stroke_style = "rgb(244 234 213 / 0.08)"
+  pen.line_width = 1
   pen.global_alpha = (share(scene.blend) * 2.0 - 1.0).abs()
   if scene.is_aligned() {
     paint_ages(pen, plot, scene.timeline)

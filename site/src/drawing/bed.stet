@@ -12,16 +12,25 @@ fn Bed.rows(self) -> Int {
 fn Bed.step(self) -> F64 { @width / F64(@count + @rows()) }
 
 // How many pixels wide the widest cap is drawn.
-pub fn Bed.room(self) -> F64 { min(@step() * F64(@rows()) * 0.94, @height * 0.4) }
+pub fn Bed.room(self) -> F64 {
+  headroom = @height * (if @rows() == 3 { 0.28 } else { 0.4 })
+  min(@step() * F64(@rows()) * 0.94, headroom)
+}
+
+// Whether there's space between the stems for each caption, and for each name.
+pub fn Bed.fits_captions(self) -> Bool { @step() >= 72.0 }
+
+pub fn Bed.fits_names(self) -> Bool { @step() >= 24.0 }
 
 // Row 0 is at the front. Stems are longer at the back, so that those caps show over the others.
 pub fn Bed.spot(self, place: Int) -> Spot {
   rows = @rows()
   row = place % rows
+  row_gap = if @fits_captions() { 32.0 } else { 18.0 }
   Spot {
     x: @step() * (F64(place) + F64(rows + 1) / 2.0),
-    y: @height - 72.0 + F64(rows - 1) * 16.0 - F64(row) * 32.0,
+    y: @height - 72.0 + (F64(rows - 1) / 2.0 - F64(row)) * row_gap,
     row,
-    stature: if rows == 1 { 1.9 } else { 1.35 + F64(row) * 0.85 },
+    stature: [1.9, 1.35, 1.6][rows - 1] + F64(row) * 0.85,
   }
 }

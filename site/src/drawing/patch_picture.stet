@@ -20,7 +20,9 @@ pub fn paint_patch(surface: Surface, scene: Scene) {
   surface.fade_to_guess()
   for planted in all { planted.at_foot(pen, () => planted.paint_known(pen, scene)) }
 
-  for planted in all { planted.at_foot(pen, () => planted.paint_label(pen, scene)) }
+  for planted in all.sorted_by(it => scene.is_chosen(it.track)) {
+    planted.at_foot(pen, () => planted.paint_label(pen, scene, bed))
+  }
 
   paint_ruler(pen, scene, bed.room())
 }
@@ -98,27 +100,44 @@ fn paint_glow(pen: CanvasRenderingContext2D, toadstool: Toadstool) {
   fill_circle(pen, x, y, reach)
 }
 
-fn Planted.paint_label(self, pen: CanvasRenderingContext2D, scene: Scene) {
-  // A crowded bed only has room for the chosen one's name.
+// The chosen mushroom has its name however crowded the bed is.
+fn Planted.paint_label(self, pen: CanvasRenderingContext2D, scene: Scene, bed: Bed) {
   is_chosen = scene.is_chosen(@track)
-  if @room < 56.0 and not is_chosen { return }
-  name = @track.growth.mushroom.name
-  widest = max(@room, 80.0)
   pen.text_align = :center
-  pen.font = "600 {small_font}"
+  if is_chosen or bed.fits_names() {
+    pen.font = "600 {small_font}"
+    paint_name(pen, shortened(pen, @track.growth.mushroom.name, max(@room, 70.0)), is_chosen)
+  }
+
+  if bed.fits_captions() {
+    pen.font = small_font
+    pen.fill_style = faded
+    pen.fill_text(scene.caption(@track), 0, 35)
+  }
+}
+
+fn paint_name(pen: CanvasRenderingContext2D, name: Str, has_tag: Bool) {
   pen.fill_style = cream
-  if is_chosen {
-    tag_width = min(pen.measure_text(name).width, widest) + 14.0
+  if has_tag {
+    width = pen.measure_text(name).width + 14.0
     pen.begin_path()
-    pen.round_rect(-tag_width / 2.0, 6, tag_width, 17, 8)
+    pen.round_rect(-width / 2.0, 6, width, 17, 8)
     pen.fill()
     pen.fill_style = "#14170f"
   }
 
-  pen.fill_text(name, 0, 19, widest)
-  pen.font = small_font
-  pen.fill_style = faded
-  pen.fill_text(scene.caption(@track), 0, 35, widest)
+  pen.fill_text(name, 0, 19)
+}
+
+fn shortened(pen: CanvasRenderingContext2D, name: Str, width: F64) -> Text {
+  if pen.measure_text(name).width <= width { return name }
+  var kept = ""
+  for letter in name.chars {
+    if pen.measure_text("{kept}{letter}…").width > width { break }
+    kept.push_char(letter)
+  }
+
+  "{kept}…"
 }
 
 // The ruler fades at one age, where each mushroom has a scale of its own.

@@ -13,11 +13,11 @@ pub const minutes_a_day = 24 * 60
 
 // A round number of minutes, hours or days that's at least `least` minutes.
 pub fn time_step(least: F64) -> Int {
-  [5, 15, 30, 60, 180, 360, 720].first_where(step => F64(step) >= least)
+  [5, 15, 30, 60, 180, 360, 720, 1440, 2880, 4320].first_where(step => F64(step) >= least)
     else (round_step(least / F64(minutes_a_day)).to_int_clamped() * minutes_a_day)
 }
 
-expect [1.0, 61.0, 721.0, 3000.0].map(time_step) == [5, 180, 1440, 7200]
+expect [1.0, 61.0, 721.0, 3000.0, 5000.0].map(time_step) == [5, 180, 1440, 4320, 7200]
 
 pub fn multiples(step: Int, from: Int, to: Int) -> List<Int> {
   var found = List<Int>()

@@ -7,6 +7,8 @@ import ../rules/growth { Growth }
 import ../state/notebook
 import ../words
 
+pub const one_page = data_table.Query {}.page_size
+
 pub data Finding {
   name: Text,
   tint: Size,
@@ -44,16 +46,15 @@ pub view Findings() {
     column("fastest", "Fastest moment"),
     column("top_speed", "Top speed"),
   ]
-  live table =
-    data_table.table(notebook.growths.map(finding), row => row.name, @columns, is_paged: false)
+  live table = data_table.table(notebook.growths.map(finding), row => row.name, @columns)
 
   <section class="findings stack">
     <h2>"The curve they share"</h2>
     <p class="verdict muted">{verdict()}</p>
-    <data_table.Table table={@table} label="Mushrooms" style.max-height="80vh">
+    <data_table.Table table={@table} label="Mushrooms">
       view cell(row, field) {
         if field == "name" {
-          <button class="link" on.click={notebook.choose(row.name)}>
+          <button class="link" on.click={show_readings(row.name)}>
             <Swatch tint={row.tint}/>{row.name}
           </button>
         } else {
@@ -61,7 +62,13 @@ pub view Findings() {
         }
       }
     </data_table.Table>
+    if @table.records.size > one_page { <data_table.Footer table={@table}/> }
   </section>
+}
+
+fn show_readings(name: Str) {
+  notebook.choose(name)
+  Window.scroll_into_view("readings")
 }
 
 pub view Swatch(tint: Size) {

@@ -1,3 +1,3 @@
-.readings { padding-top: 0.75rem; border-top: 1px solid var(--border); outline: none }
+.readings { padding-top: 0.75rem; border-top: 1px solid var(--border); outline: none; --background: var(--card) }
 header { display: flex; align-items: center; margin-bottom: 0.5rem }
-h2 { flex: 1; min-width: 0; overflow-wrap: anywhere }
+h2 { flex: 1; min-width: 0; margin: 0; overflow-wrap: anywhere }

@@ -5,7 +5,7 @@ import ../rules/mushroom { Mushroom, Reading }
 import ../state/notebook
 import ../words
 import ./dialogs { CorrectDialog, RenameDialog }
-import ./findings { Swatch }
+import ./findings { Swatch, one_page }
 import ./icon_button { IconButton }
 
 pub view Readings(mushroom: Mushroom) {
@@ -17,9 +17,9 @@ pub view Readings(mushroom: Mushroom) {
     column("width", "Width"),
     actions_column("Changes", width: 80),
   ]
-  live table = data_table.table(mushroom.readings, it => "{it.minute}", @columns, is_paged: false)
+  live table = data_table.table(mushroom.readings, it => "{it.minute}", @columns)
 
-  <section class="readings" aria-label="Readings" tabindex="-1">
+  <section id="readings" class="readings" aria-label="Readings" tabindex="-1">
     <header>
       <h2><Swatch tint={mushroom.tint}/>{mushroom.name}</h2>
       <button class="ghost small" on.click={@is_renaming = true}>"Rename"</button>
@@ -31,7 +31,6 @@ pub view Readings(mushroom: Mushroom) {
       table={@table}
       label="{mushroom.name}'s readings"
       cards={false}
-      style.max-height="22rem"
     >
       view cell(reading, field) {
         match field {
@@ -51,6 +50,7 @@ pub view Readings(mushroom: Mushroom) {
         }
       }
     </data_table.Table>
+    if @table.records.size > one_page { <data_table.Footer table={@table}/> }
     if @correcting is some(wrong) {
       <CorrectDialog name={mushroom.name} wrong={wrong} on.close={@correcting = none}/>
     }

@@ -27,13 +27,11 @@ pub view Stage() {
   }
 
   <div class="stage">
-    <canvas id="woods" aria-hidden="true"></canvas>
-    <canvas
-      id="patch"
-      role="img"
-      aria-label={player.scene.description()}
-      on.click={choose_at(event)}
-    ></canvas>
+    // With a keyboard, a mushroom is chosen in the form or the table.
+    <div role="presentation" class="picture" on.click={choose_at(event)}>
+      <canvas id="woods" aria-hidden="true"></canvas>
+      <canvas id="patch" role="img" aria-label={player.scene.description()}></canvas>
+    </div>
     if player.scene.tracks.is_empty() {
       <div class="bare">
         <h2>"Nothing has come up yet"</h2>
