@@ -3,6 +3,7 @@ import widgets/dialog { ConfirmDialog }
 import widgets/toasts { ToastList }
 import widgets/tooltips { Tooltips }
 import ./state/files
+import ./state/keys
 import ./state/notebook
 import ./views/chart { Chart }
 import ./views/findings { Findings }
@@ -12,7 +13,11 @@ import ./views/toolbar { Toolbar }
 import ./views/transport { Transport }
 
 view Page() {
-  <DropZone class="page dark" on.files={for file in value { files.import_sheet(file) }}>
+  <DropZone
+    class="page dark"
+    on.keydown={keys.press(event)}
+    on.files={for file in value { files.import_sheet(file) }}
+  >
     <header class="masthead">
       <hgroup>
         <h1>"Mushrooms of One Age"</h1>

@@ -1,13 +1,13 @@
 import test_tabs { css, open_tab }
 import ./rules/helpers { early_and_large, late_and_small }
-import ./steps { open_with }
+import ./steps { open_three, open_with, picture, record }
 
 with test_tabs
 
 test "a first visit shows the sample patch, as it was last measured" {
   tab = open_tab("/")
-  picture = tab.name_of(css("#patch"))
-  expect picture.starts_with("Juniper: maybe 6") and picture.contains("Button: read 2")
+  shown = picture(tab)
+  expect shown.starts_with("Juniper: maybe 6") and shown.contains("Button: read 2")
 }
 
 test "the page fits a phone, even with a very long name" {
@@ -17,4 +17,27 @@ test "the page fits a phone, even with a very long name" {
   tab.click(css(".findings button", text: name))
   expect not tab.overflows_horizontally(css("html"))
   expect not tab.overflows_horizontally(css(".notebook, .theater"))
+}
+
+test "the shortcuts do what Help says" {
+  tab = open_three()
+  tab.press("p")
+  expect tab.is_visible("Pause")
+  tab.press("a")
+  expect tab.is_checked("All one age")
+  record(tab, "Cap", "9")
+  expect tab.is_checked("All one age") and picture(tab).contains("Cap")
+  tab.press_in("Help", "ctrl+z")
+  expect not picture(tab).contains("Cap")
+  tab.press("ctrl+shift+z")
+  expect picture(tab).contains("Cap")
+  tab.click("Help")
+  expect tab.is_visible("Flip the switch")
+}
+
+test "random use never breaks the page" {
+  set_time_limit(3m)
+  tab = open_tab("/")
+  tab.set_frame_rate(2)
+  tab.run_random_steps(40)
 }

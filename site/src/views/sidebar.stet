@@ -1,6 +1,7 @@
 // The notebook beside the picture.
 import widgets/tabs
 import ../state/notebook { Book }
+import ./guide { FirstSteps }
 import ./reading_form { ReadingForm }
 import ./readings { Readings }
 
@@ -29,8 +30,8 @@ pub view Sidebar() {
       <ReadingForm key={notebook.book}/>
       if notebook.chosen is some(mushroom) {
         <Readings key={mushroom.tint} mushroom={mushroom}/>
-      } else if not notebook.growths.is_empty() {
-        <p class="hint">"Choose a mushroom to see its readings."</p>
+      } else {
+        <FirstSteps/>
       }
     </tabs.Panel>
   </aside>

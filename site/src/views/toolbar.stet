@@ -4,9 +4,12 @@ import uploads { FileButton }
 import widgets/dialog
 import ../state/files
 import ../state/notebook
+import ./guide { HelpDialog }
 import ./icon_button { IconButton }
 
 pub view Toolbar() {
+  var shows_help = false
+
   live is_empty = notebook.growths.is_empty()
 
   <div class="toolbar">
@@ -31,7 +34,9 @@ pub view Toolbar() {
     <IconButton label="Clear the patch" disabled={@is_empty} on.click={await clear_if_sure()}>
       <Icon name={icons.shovel}/>
     </IconButton>
+    <IconButton label="Help" on.click={@shows_help = true}><Icon name={icons.info}/></IconButton>
   </div>
+  if @shows_help { <HelpDialog on.close={@shows_help = false}/> }
 }
 
 fn clear_if_sure() {

@@ -1,0 +1,24 @@
+// The keyboard shortcuts.
+import widgets/shortcuts { Command, Listener }
+import ./notebook
+import ./player
+
+pub type Shortcut = play | align | undo | redo
+
+pub const commands: List<Command<Shortcut>> = [
+  Command { id: Shortcut.play, label: "Play or pause", keys: "p" },
+  Command { id: Shortcut.align, label: "Flip the switch", keys: "a" },
+  Command { id: Shortcut.undo, label: "Undo a change", keys: "mod+z" },
+  Command { id: Shortcut.redo, label: "Redo a change", keys: "mod+shift+z" },
+]
+
+var listener = Listener()
+
+pub fn press(event: KeyEvent) {
+  match @listener.press(event, commands) else return {
+    :play => player.play_or_pause()
+    :align => player.set_aligned(not player.is_aligned)
+    :undo => notebook.retrace(:back)
+    :redo => notebook.retrace(:forward)
+  }
+}
