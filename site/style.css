@@ -21,12 +21,19 @@
 .page { display: block; max-width: 1560px; margin: auto; padding: 0 clamp(10px, 2vw, 24px) 3rem; border: 0 }
 
 h1, h2 { font-family: var(--font-heading); font-weight: 500 }
-h1 { font-size: clamp(1.35rem, 4vw, 1.8rem) }
+h1 { font-size: clamp(1.2rem, 4vw, 1.8rem) }
 h2 { font-size: 1.25rem }
 
 .masthead { display: flex; align-items: center; justify-content: space-between; gap: 0.5rem; padding: 0.8rem 0 }
 .masthead hgroup { display: flex; flex-flow: row wrap; align-items: baseline; gap: 0 1rem }
 .toolbar { display: flex; align-items: center; gap: 0.15rem }
+
+@media (max-width: 560px) {
+  .masthead { flex-wrap: wrap; gap: 0.1rem }
+  .masthead hgroup { display: contents }
+  .masthead hgroup p { order: 1; width: 100%; font-size: 0.8rem }
+  .toolbar { gap: 0 }
+}
 
 main { display: grid; grid-template-columns: minmax(0, 1fr); align-items: start; gap: 1rem }
 

@@ -73,5 +73,6 @@ fn mark_time(pen: CanvasRenderingContext2D, plot: Plot, progress: F64, label: St
   x = plot.x(progress)
   stroke_line(pen, x, plot.top, x, plot.bottom)
   pen.text_align = :center
-  pen.fill_text(label, x, plot.bottom + plot.shelf + 19.0)
+  farthest = plot.right + 20.0 - pen.measure_text(label).width / 2.0
+  pen.fill_text(label, min(x, farthest), plot.bottom + plot.shelf + 19.0)
 }

@@ -7,6 +7,8 @@ import ./surface { Surface, cream, faded, fill_circle, fill_oval, small_font, st
 import ./ticks { round_step }
 import ./toadstool { Toadstool }
 
+const soil = "#1a2417"
+
 // A mushroom in its place in the bed.
 type Planted { track: Track, spot: Spot, room: F64 }
 
@@ -18,7 +20,11 @@ pub fn paint_patch(surface: Surface, scene: Scene) {
   for planted in all { planted.at_foot(pen, () => planted.paint_guess(pen, scene)) }
 
   surface.fade_to_guess()
-  for planted in all { planted.at_foot(pen, () => planted.paint_known(pen, scene)) }
+
+  // Dots go on top, where no cap can hide them.
+  for planted in all.sorted_by(it => it.track.growth.curve is none) {
+    planted.at_foot(pen, () => planted.paint_known(pen, scene))
+  }
 
   for planted in all.sorted_by(it => scene.is_chosen(it.track)) {
     planted.at_foot(pen, () => planted.paint_label(pen, scene, bed))
@@ -123,7 +129,13 @@ fn paint_name(pen: CanvasRenderingContext2D, name: Str, has_tag: Bool) {
     pen.begin_path()
     pen.round_rect(-width / 2.0, 6, width, 17, 8)
     pen.fill()
-    pen.fill_style = "#14170f"
+    pen.fill_style = soil
+  } else {
+    // An outline keeps a name readable where it crosses a stem.
+    pen.stroke_style = soil
+    pen.line_width = 3.5
+    pen.line_join = :round
+    pen.stroke_text(name, 0, 19)
   }
 
   pen.fill_text(name, 0, 19)

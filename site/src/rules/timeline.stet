@@ -6,6 +6,10 @@ import ./mushroom { Reading }
 
 pub const fully_aligned = 1000
 
+// There's always room for this many millimeters, so that a first small cap doesn't fill the
+// picture.
+const least_room = 40.0
+
 // How far the patch has slid from the calendar to one age.
 pub type Blend = Int where 0 <= it <= fully_aligned
 
@@ -24,14 +28,14 @@ pub fn Span.minute_at(self, progress: F64) -> Int {
 pub data Timeline {
   calendar: Span,
   ages: Span,   // This counts from the fastest moment, so it starts below zero.
-  widest: F64,  // The widest that any cap is or will be, in millimeters.
+  widest: F64,  // No cap is or will be wider than this many millimeters.
 }
 
 pub fn Timeline.new(growths: [Growth]) -> Timeline {
   Timeline {
     calendar: span_around(growths.flat_map(landmarks)),
     ages: span_around(growths.flat_map(it => landmarks(it).map(minute => minute - anchor(it)))),
-    widest: growths.map(widest).max() else 1.0,
+    widest: max(growths.map(widest).max() else 0.0, least_room),
   }
 }
 

@@ -35,4 +35,6 @@ test "every dot stays in view all through the slide" {
   }
 }
 
-test "an empty patch has a timeline too" { expect Timeline([]).calendar.length == 60 }
+test "an empty patch has a timeline too" {
+  expect Timeline([]).calendar.length == 60 and Timeline([]).widest == 40.0
+}
