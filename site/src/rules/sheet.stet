@@ -44,6 +44,7 @@ fn read_row(reader: csv.Reader, now: Int, from_local: fn(Int) -> Int) -> (Text, 
   minute = read_minute(cell(reader, "time"), from_local)
     else fail SheetProblem { line, advice: "Write the time as 2027-01-31 08:30." }
   width = read_width(cell(reader, "width_mm"))
+    else fail SheetProblem { line, advice: "Give a width from 0.1 to 1000, to one decimal place." }
   reading = checked_reading(width, minute, now) catch refusal {
     fail SheetProblem { line, advice: refusal.advice }
   }

@@ -2,7 +2,7 @@
 import text_search
 import widgets/combobox { Combobox }
 import ../rules/entry { checked_reading, minute_of }
-import ../rules/mushroom { Width }
+import ../rules/mushroom { Reading, Width }
 import ../state/notebook
 import ../words
 
@@ -10,7 +10,7 @@ pub view ReadingForm() {
   var width: Width? = none
   var when: Moment? = none
   var problem = ""
-  var receipt = ""
+  var recorded: Reading? = none
 
   live is_new = notebook.chosen is none and not notebook.name.is_blank()
   live suggestions = notebook.open_patch.mushrooms.map(it => it.name).filter(name => {
@@ -18,12 +18,12 @@ pub view ReadingForm() {
   })
 
   fn record() {
-    (@problem, @receipt) = ("", "")
+    (@problem, @recorded) = ("", none)
     now = notebook.this_minute()
     {
       reading = checked_reading(@width, @when.map(minute_of) else now, now)
       notebook.apply(:record(notebook.name, reading))
-      @receipt = "Recorded {reading.width_text()} on {words.when(reading.minute)}."
+      @recorded = reading
       @width = none
     } catch refusal {
       @problem = refusal.advice
@@ -52,6 +52,10 @@ pub view ReadingForm() {
       if @is_new { "Record a new mushroom" } else { "Record" }
     </button>
     <p class="danger whole" role="alert">{@problem}</p>
-    <p class="muted whole" role="status">{@receipt}</p>
+    <p class="muted whole" role="status">
+      if @recorded is some(reading) and notebook.chosen?.readings.has(reading) == true {
+        "Recorded {reading.width_text()} on {words.when(reading.minute)}."
+      }
+    </p>
   </form>
 }

@@ -73,3 +73,11 @@ test "a saved patch that's damaged is reported, and not hidden behind the sample
   tab = open_saved(`{"mushrooms":[{"name":`)
   expect tab.has_text(css(".alert"), "can't be read")
 }
+
+test "a reading that's been undone is no longer called recorded" {
+  tab = open_with([])
+  record(tab, "Pip", "5")
+  expect tab.is_visible("Recorded 5 mm on Mar 1, 9:00 AM.")
+  tab.click("Undo")
+  expect not tab.is_visible("Recorded 5 mm on Mar 1, 9:00 AM.")
+}

@@ -41,7 +41,7 @@ pub view Stage() {
       </div>
     } else {
       <div class="overlay">
-        <p class="clock">{transport.clock_text}</p>
+        <p class="clock">{transport.clock_text()}</p>
         <label class="one-age">
           <input
             type="checkbox"

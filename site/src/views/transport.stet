@@ -1,12 +1,13 @@
 // The Play button and the slider.
 import icons { Icon }
+import ../state/notebook
 import ../state/player
 import ../words
 
-pub live clock_text = if player.is_aligned {
-  words.age(player.playhead)
-} else {
-  words.when(player.playhead)
+pub fn clock_text() -> Text {
+  if not player.is_aligned { return words.when(player.playhead) }
+  has_curves = notebook.growths.any(growth => growth.curve is not none)
+  if has_curves { words.age(player.playhead) } else { "No curves to align yet" }
 }
 
 pub view Transport() {
@@ -21,7 +22,7 @@ pub view Transport() {
     <input
       type="range"
       aria-label="Time"
-      aria-valuetext={@clock_text}
+      aria-valuetext={clock_text()}
       min="0"
       max={player.span.length}
       step={if player.span.length > 24 * 60 { 30 } else { 1 }}

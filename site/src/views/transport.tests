@@ -1,5 +1,6 @@
 import test_tabs { wait }
-import ../steps { clock, flip_switch, open_three, picture, record, seek_age, seek_hour }
+import ../rules/helpers { seldom_measured }
+import ../steps { clock, flip_switch, open_three, open_with, picture, record, seek_age, seek_hour }
 
 with test_tabs
 
@@ -73,4 +74,10 @@ test "nothing moves by itself for someone who has asked for less motion" {
   tab.set_reduced_motion(true)
   tab.click("All one age")
   expect clock(tab) == "37 h after the fastest" and tab.is_visible("Play")
+}
+
+test "the switch says so when there's nothing to align" {
+  tab = open_with([("Few", seldom_measured())])
+  flip_switch(tab)
+  expect clock(tab) == "No curves to align yet" and picture(tab) == "Few: read 45 mm"
 }
