@@ -46,6 +46,12 @@ fn Patch.existing(self, name: Str) -> Size { @place_of(name) else fail Refusal.n
 
 // A name that the patch doesn't have yet starts a new mushroom.
 fn Patch.record(edit self, name: Str, reading: Reading) {
+  // The new reading is kept, and no mushroom loses an earlier one.
+  claim if succeeds { @mushrooms.any(it => it.readings.has(reading)) }
+  claim every place, before in old @mushrooms {
+    place < @mushrooms.size and before.readings.all(it => @mushrooms[place].readings.has(it))
+  }
+
   if @place_of(name) is some(place) {
     @mushrooms[place].record(reading)
   } else {
