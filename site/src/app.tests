@@ -1,6 +1,6 @@
 import test_tabs { css, open_tab }
-import ./rules/helpers { early_and_large, late_and_small }
-import ./steps { open_three, open_with, picture, record }
+import ./rules/helpers { early_and_large, late_and_small, measured }
+import ./steps { flip_switch, open_three, open_with, picture, record }
 
 with test_tabs
 
@@ -40,4 +40,15 @@ test "random use never breaks the page" {
   tab = open_tab("/")
   tab.set_frame_rate(2)
   tab.run_random_steps(40)
+}
+
+test "odd readings can be drawn and aligned" {
+  tab = open_with([
+    ("Shriveled", measured([(0, 50.0), (1, 51.0), (2, 9.0), (3, 0.1)])),
+    ("Sudden", measured([(0, 0.1), (1, 0.1), (2, 0.1), (3, 1000.0)])),
+    ("Ancient", measured([(-200_000, 5.0), (1, 6.0), (2, 20.0), (3, 30.0)])),
+  ])
+  flip_switch(tab)
+  tab.press_in("Time", "end")
+  expect picture(tab).contains("Sudden: maybe") and not picture(tab).contains("NaN")
 }

@@ -52,4 +52,6 @@ pub fn flip_switch(tab: BrowserTab) {
   wait(2s)
 }
 
-pub fn readings(tab: BrowserTab) -> List<Text> { tab.texts(css(".readings tbody tr", showing: "mm")) }
+pub fn readings(tab: BrowserTab) -> List<Text> {
+  tab.texts(css(".readings tbody tr", showing: "mm"))
+}

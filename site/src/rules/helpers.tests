@@ -27,4 +27,6 @@ pub fn late_and_small() -> Mushroom {
 pub fn seldom_measured() -> Mushroom { measured([(30, 5.0), (40, 20.0), (60, 45.0)]) }
 
 // These take twice as long. They level off at 100 mm, and are fastest at hour 40.
-pub fn slow() -> Mushroom { measured([(0, 10.0), (20, 25.0), (60, 75.0), (80, 90.0), (100, 96.4)]) }
+pub fn slow() -> Mushroom {
+  measured([(0, 10.0), (20, 25.0), (60, 75.0), (80, 90.0), (100, 96.4)])
+}

@@ -25,7 +25,7 @@ pub table Refusal  | advice: Str {
   in_the_future    | "That time hasn't come yet."
   too_long_ago     | "That's before 2000. Check the year."
   minute_taken     | "That mushroom already has a reading in that minute."
-  rows_disagree | "A mushroom would have two different widths in the same minute."
+  rows_disagree    | "A mushroom would have two different widths in the same minute."
   no_such_reading  | "That reading is no longer there."
   no_such_mushroom | "That mushroom is no longer there."
 }

@@ -16,7 +16,7 @@ table Cap | label: Str | width: F64 | fastest: Int | pace: F64 | found: Int | le
   pip     | "Pip"      | 47.0       | 55           | 8.0       | 77         | 21
   clover  | "Clover"   | 88.0       | 11           | 8.8       | 43         | 2
   hazel   | "Hazel"    | 58.0       | 121          | 8.2       | 147        | 77
-  sorrel | "Sorrel" | 82.0 | 76 | 9.3 | 113 | 71
+  sorrel  | "Sorrel"   | 82.0       | 76           | 9.3       | 113        | 71
   moss    | "Moss"     | 70.0       | 33           | 8.6       | 58         | 2
   button  | "Button"   | 60.0       | 0            | 8.5       | 9          | 2
 }

@@ -35,4 +35,6 @@ fn merge(text: Str) {
 
 fn count_readings() -> Int { notebook.open_patch.mushrooms.sum(it => it.readings.size) }
 
-fn refuse(reason: Str) { toasts.show("Nothing was imported. {reason}", kind: :error, duration: 15s) }
+fn refuse(reason: Str) {
+  toasts.show("Nothing was imported. {reason}", kind: :error, duration: 15s)
+}

@@ -1,6 +1,6 @@
 // The grower's own patch, which the browser saves, and the sample, which lasts until a reload.
-import extra/undo { History }
 import storage
+import extra/undo { History }
 import widgets/toasts
 import ../rules/entry { minute_of }
 import ../rules/growth { Growth }
@@ -13,7 +13,9 @@ pub table Book | label: Str {
   sample       | "Sample patch"
 }
 
-live saved = storage.slot("patch", Patch(), area: :unsent, on.outside_change: @saved_history.clear())
+live saved =
+  storage.slot("patch", Patch(), area: :unsent, on.outside_change: @saved_history.clear())
+
 var saved_history = History<Patch>.new()
 var sandbox = sample_patch(this_minute())
 var sandbox_history = History<Patch>.new()
@@ -48,6 +50,7 @@ pub fn apply(change: Change) {
         it.apply(change)
         unchanged
       })
+
       if before != @saved.value { @saved_history.record(before) }
     }
     :sample => @sandbox_history.change(edit @sandbox, it => it.apply(change))
@@ -61,8 +64,17 @@ pub fn apply_or_tell(change: Change) {
 
 pub type Direction = back | forward
 
-pub live can_undo = if @book == :own { @saved_history.can_undo() } else { @sandbox_history.can_undo() }
-pub live can_redo = if @book == :own { @saved_history.can_redo() } else { @sandbox_history.can_redo() }
+pub live can_undo = if @book == :own {
+  @saved_history.can_undo()
+} else {
+  @sandbox_history.can_undo()
+}
+
+pub live can_redo = if @book == :own {
+  @saved_history.can_redo()
+} else {
+  @sandbox_history.can_redo()
+}
 
 // Undoes or redoes a change.
 pub fn retrace(direction: Direction) {

@@ -28,7 +28,15 @@ live progress = @moved_to else @rest
 pub live span = if @is_aligned { @timeline.ages } else { @timeline.calendar }
 pub live playhead = @span.minute_at(@progress)
 pub live is_playing = play.running or (wind.running and @is_aligned)
-pub live scene = Scene { timeline: @timeline, tracks: @tracks, blend: @blend, progress: @progress, shared: notebook.shared?.shape, chosen: notebook.chosen?.name }
+
+pub live scene = Scene {
+  timeline: @timeline,
+  tracks: @tracks,
+  blend: @blend,
+  progress: @progress,
+  shared: notebook.shared?.shape,
+  chosen: notebook.chosen?.name,
+}
 
 // A change is shown at once, wherever the time-lapse had got to.
 task show_changes {

@@ -97,3 +97,12 @@ test "a touch that's interrupted lets go of the playhead" {
   point_at(tab, (300.0, 50.0))
   expect clock(tab) == "Jan 31, 7:00 AM"
 }
+
+// Midnight in Tokyo is hour 15. A thin line may fall on either of two pixels.
+test "the grid is ruled at round widths, and at the grower's own midnight" {
+  tab = open_three(zone: "Asia/Tokyo")
+  for (hours, width, is_ruled) in [(15.0, 70.0, true), (24.0, 70.0, false), (-5.0, 60.0, true)] {
+    (x, y) = on_calendar(tab, hours, width)
+    expect (opacity(tab, (x - 0.5, y - 0.5)) + opacity(tab, (x + 0.5, y + 0.5)) > 0) == is_ruled
+  }
+}

@@ -6,10 +6,21 @@ import ../state/keys
 // This fills the notebook while no mushroom is chosen.
 pub view FirstSteps() {
   <ol class="first-steps">
-    <li><strong>"Measure. "</strong>"Record a cap's width whenever you pass. It stays as dots until its fourth reading."</li>
-    <li><strong>"Press play. "</strong>"The patch grows again. Whatever you can see through is a guess."</li>
-    <li><strong>"Make them one age. "</strong>"The switch lines up their fastest moments and sizes, and they open together."</li>
-    <li><strong>"Look closer. "</strong>"Click a mushroom to see its readings, or to correct one."</li>
+    <li>
+      <strong>"Measure. "</strong>
+      "Record a cap's width whenever you pass. It stays as dots until its fourth reading."
+    </li>
+    <li>
+      <strong>"Press play. "</strong>
+      "The patch grows again. Whatever you can see through is a guess."
+    </li>
+    <li>
+      <strong>"Make them one age. "</strong>
+      "The switch lines up their fastest moments and sizes, and they open together."
+    </li>
+    <li>
+      <strong>"Look closer. "</strong>"Click a mushroom to see its readings, or to correct one."
+    </li>
   </ol>
 }
 
@@ -17,11 +28,17 @@ pub view HelpDialog(on.close) {
   <Dialog aria-label="How it works" on.close={on.close()}>
     <div class="stack">
       <h2>"How it works"</h2>
-      <p>"Each cap gets the S-shaped curve that passes closest to its readings. It glows at its fastest moment, when it's half open. Only the cap's width is measured, and the rest is drawn for looks."</p>
-      <p>"The switch slides each mushroom's clock, and never alters a reading. A mushroom with no curve has no age, so its dots wait below the chart."</p>
+      <p>
+        "Each cap gets the S-shaped curve that passes closest to its readings. It glows at its fastest moment, when it's half open. Only the cap's width is measured, and the rest is drawn for looks."
+      </p>
+      <p>
+        "The switch slides each mushroom's clock, and never alters a reading. A mushroom with no curve has no age, so its dots wait below the chart."
+      </p>
       <p>
         "Your patch is saved in this browser alone, so export it to keep a copy. A file to import has the columns "
-        <code>"mushroom,time,width_mm"</code>", and rows such as "<code>"Pip,2027-01-05 08:30,12.5"</code>"."
+        <code>"mushroom,time,width_mm"</code>
+        ", and rows such as "
+        <code>"Pip,2027-01-05 08:30,12.5"</code>"."
       </p>
       <shortcuts.Sheet commands={keys.commands}/>
       <button on.click={on.close()}>"Close"</button>

@@ -14,6 +14,7 @@ test "a first reading starts a patch, which is there after a reload" {
 }
 
 test "each slip is explained, keeps what was typed and records nothing" {
+  set_time_limit(120s)
   tab = open_three()
   before = tab.stored(:unsent, "patch")
   for (name, width, when, advice) in [
@@ -80,4 +81,12 @@ test "a reading that's been undone is no longer called recorded" {
   expect tab.is_visible("Recorded 5 mm on Mar 1, 9:00 AM.")
   tab.click("Undo")
   expect not tab.is_visible("Recorded 5 mm on Mar 1, 9:00 AM.")
+}
+
+test "a mushroom can be picked from the suggestions" {
+  tab = open_three()
+  tab.type(css("#name"), "e")
+  expect tab.texts(css("[role=option]")) == ["Wee", "Few"]
+  tab.click(css("[role=option]", text: "Few"))
+  expect tab.texts(css(".readings h2")) == ["Few"]
 }

@@ -27,11 +27,7 @@ pub view Readings(mushroom: Mushroom) {
         "Remove"
       </button>
     </header>
-    <data_table.Table
-      table={@table}
-      label="{mushroom.name}'s readings"
-      cards={false}
-    >
+    <data_table.Table table={@table} label="{mushroom.name}'s readings" cards={false}>
       view cell(reading, field) {
         match field {
           "minute" => "{words.when(reading.minute)}"

@@ -58,3 +58,12 @@ test "a click on a mushroom puts its name in the form" {
     expect tab.value(css("#name")) == name
   }
 }
+
+test "the 50 mm ruler has the caps' scale, and goes at one age" {
+  tab = open_three()
+  end = 19.5 + 50.0 / 80.0 * tab.bounding_box(css("#patch")).height * 0.4
+  expect tab.color_at(css("#patch"), end - 2.0, 66.0).a == 255
+  expect tab.color_at(css("#patch"), end + 2.0, 66.0).a == 0
+  flip_switch(tab)
+  expect tab.color_at(css("#patch"), end - 2.0, 66.0).a == 0
+}

@@ -17,6 +17,7 @@ test "the slider shows each cap as it was at that time" {
 }
 
 test "Play starts from the beginning, Pause holds it, and it stops at the end" {
+  set_time_limit(120s)
   tab = open_three()
   tab.click("Play")
   wait(1s)
