@@ -30,6 +30,8 @@ pub data Stretch { from: Int, to: Int, ink: Ink }
 // The curve from one minute to another, cut where the readings begin and end.
 pub fn Growth.stretches(self, from: Int, to: Int) -> List<Stretch> {
   claim if @mushroom.readings.size < 4 { result.is_empty() }
+  claim result.is_empty() == (@curve is none)
+  claim every stretch in result { stretch.from <= stretch.to }
 
   // Solid ink always has a reading on each side of it.
   claim every stretch in result {
@@ -41,6 +43,10 @@ pub fn Growth.stretches(self, from: Int, to: Int) -> List<Stretch> {
 
   claim if @curve is not none {
     result.has(Stretch { from: @mushroom.first().minute, to: @mushroom.last().minute, ink: :solid })
+  }
+
+  claim if @curve is not none and from < @mushroom.first().minute {
+    result.has(Stretch { from, to: @mushroom.first().minute, ink: :guess })
   }
 
   claim if @curve is not none and @mushroom.last().minute < to {
@@ -65,8 +71,18 @@ pub fn Growth.figure_at(self, minute: Int) -> Figure {
   spec last = @mushroom.last().minute
   claim if @mushroom.readings.size < 4 { result is :unseen | :dots(_) }
   claim (result is :unseen) == (@curve is none and minute < first)
-  claim if result is :dots(shown) { @mushroom.readings.has(shown) and shown.minute <= minute }
-  claim if result is :cap(some(solid), _) { first <= solid <= last }
+  claim (result is :cap(_, _)) == (@curve is not none)
+
+  // Dots show the latest reading that had been taken by then.
+  claim if result is :dots(shown) {
+    @mushroom.readings.has(shown)
+      and shown.minute <= minute
+      and not @mushroom.readings.any(it => shown.minute < it.minute <= minute)
+  }
+
+  // Nothing is solid before it was first measured, or shows growth that's yet to come.
+  claim if result is :cap(some(solid), _) { first <= solid <= min(minute, last) }
+  claim if @curve is not none and minute < first { result == :cap(none, minute) }
   claim if @curve is not none and first <= minute <= last { result == :cap(minute, none) }
 
   // The solid cap stops growing at the last reading, and a guess goes on around it.

@@ -16,6 +16,15 @@ test "a cap that never widened gets no curve" {
   expect Growth(measured([(0, 50.0), (5, 50.0), (9, 48.0), (20, 50.0)])).curve is none
 }
 
+test "nothing is solid or dotted until the minute of the first reading" {
+  pip = Growth(early_and_large())
+  expect pip.figure_at(hour(0) - 1) == :cap(none, hour(0) - 1)
+  expect pip.figure_at(hour(0)) == :cap(hour(0), none)
+  few = Growth(seldom_measured())
+  expect few.figure_at(hour(30) - 1) == :unseen
+  expect few.figure_at(hour(30)) == :dots(reading(30, 5.0))
+}
+
 test "the guess begins the minute after the last reading" {
   pip = Growth(early_and_large())
   expect pip.figure_at(hour(-1)) == :cap(none, hour(-1))
