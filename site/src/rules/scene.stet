@@ -1,15 +1,42 @@
 // One frame of the time-lapse. It's all that the painters are told.
 import ./curve { Curve }
-import ./growth { Figure }
+import ./growth { Figure, Growth }
 import ./timeline { Blend, Timeline, Track, fully_aligned }
 
-pub data Scene {
-  timeline: Timeline,
-  tracks: List<Track>,
-  blend: Blend,
-  progress: F64,
-  shared: Curve?,
-  chosen: Text?,
+pub type Scene {
+  pub readonly timeline: Timeline,
+  pub readonly tracks: List<Track>,
+  pub readonly blend: Blend,
+  pub readonly progress: F64 = 0.0,
+  pub readonly shared: Curve?,
+  pub readonly chosen: Text? = none,
+}
+  // With the switch off, all share the calendar. With it on, each counts from its fastest moment.
+  claim every track in @tracks {
+    if @blend == 0 { track.span == @timeline.calendar }
+  }
+  claim every track in @tracks {
+    if @blend == fully_aligned and track.growth.curve is some(curve) {
+      track.span.start == curve.fastest + @timeline.ages.start
+        and track.span.length == @timeline.ages.length
+    }
+  }
+
+pub fn Scene.new(growths: [Growth], blend: Blend, shared: Curve? = none) -> Scene {
+  // Aligning neither drops, adds nor alters a mushroom.
+  claim result.tracks.size == growths.size and result.blend == blend
+  claim every place, track in result.tracks { identical(track.growth, growths[place]) }
+
+  timeline = Timeline(growths)
+  Scene { timeline, tracks: growths.map(growth => timeline.track(growth, blend)), blend, shared }
+}
+
+// The playhead moves at every frame, so this leaves the mushrooms where they were placed.
+pub fn Scene.at(self, progress: F64, chosen: Text? = none) -> Scene {
+  claim identical(result.tracks, @tracks) and identical(result.timeline, @timeline)
+  claim result.blend == @blend and identical(result.progress, progress)
+
+  Scene { ..self, progress, chosen }
 }
 
 pub fn Scene.is_chosen(self, track: Track) -> Bool { @chosen == track.growth.mushroom.name }
@@ -19,12 +46,54 @@ pub fn Scene.is_aligned(self) -> Bool { @blend > fully_aligned / 2 }
 
 // A mushroom with no curve has no age, so at one age it stays at its latest reading.
 pub fn Scene.figure(self, track: Track) -> Figure {
+  spec mushroom = track.growth.mushroom
+  spec has_curve = track.growth.curve is not none
+  spec minute = track.span.minute_at(@progress)
+
+  // Wherever the switch and the playhead are, too few readings never get a cap, and dots show a
+  // width that was really measured.
+  claim if mushroom.readings.size < 4 { result is :unseen | :dots(_) }
+  claim (result is :cap(_, _)) == has_curve
+  claim if result is :dots(shown) { mushroom.readings.has(shown) }
+  claim if @blend == 0 { result == track.growth.figure_at(minute) }
+  claim if @blend == fully_aligned and not has_curve { result == :dots(mushroom.last()) }
+
+  // A cap is solid only as far as its readings go, and the rest is a guess.
+  claim if has_curve and minute < mushroom.first().minute { result == :cap(none, minute) }
+  claim if has_curve and mushroom.first().minute <= minute <= mushroom.last().minute {
+    result == :cap(minute, none)
+  }
+
+  claim if has_curve and minute > mushroom.last().minute {
+    result == :cap(mushroom.last().minute, minute)
+  }
+
   if @is_aligned() and track.growth.curve is none { return :dots(track.growth.mushroom.last()) }
   track.growth.figure_at(track.span.minute_at(@progress))
 }
 
+// With the switch off, every mushroom is shown at one minute. With it on, every cap is shown the
+// same time after its own fastest moment.
+pub proof fn all_keep_time(scene: Scene, place: Size) {
+  require place < scene.tracks.size
+
+  spec track = scene.tracks[place]
+  claim if scene.blend == 0 and track.span.minute_at(scene.progress) returns minute {
+    minute == scene.timeline.calendar.minute_at(scene.progress)
+  }
+
+  claim if scene.blend == fully_aligned and track.growth.curve is some(curve) {
+    if track.span.minute_at(scene.progress) returns minute
+        and scene.timeline.ages.minute_at(scene.progress) returns age {
+      minute == curve.fastest + age
+    }
+  }
+}
+
 // The words under a mushroom's name.
 pub fn Scene.caption(self, track: Track) -> Text {
+  claim if @figure(track) is :cap(some(_), some(_)) { result.starts_with("maybe ") }
+
   match (@figure(track), track.growth.curve) {
     (:dots(reading), _) => "read {reading.width_text()}"
     (:cap(some(_), some(guess)), some(curve)) => "maybe {curve.width_at(guess).to_fixed(0)} mm"

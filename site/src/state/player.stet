@@ -1,7 +1,7 @@
 // Where the time-lapse has got to, and how far the patch is aligned. This file never changes the
 // notebook.
 import ../rules/scene { Scene }
-import ../rules/timeline { Blend, Timeline, fully_aligned }
+import ../rules/timeline { Blend, fully_aligned }
 import ./notebook
 
 const slide_ms = 1400.0
@@ -12,8 +12,8 @@ var blend: Blend = 0
 // Until it's moved, the playhead rests where every reading is in sight.
 var moved_to: F64? = none
 
-live timeline = Timeline(notebook.growths)
-live tracks = notebook.growths.map(growth => @timeline.track(growth, @blend))
+live placed = Scene(notebook.growths, @blend, shared: notebook.shared?.shape)
+live timeline = @placed.timeline
 live latest = notebook.growths.map(it => it.mushroom.last().minute).max()
 
 live rest = if @latest is some(minute) and not @is_aligned {
@@ -29,14 +29,7 @@ pub live span = if @is_aligned { @timeline.ages } else { @timeline.calendar }
 pub live playhead = @span.minute_at(@progress)
 pub live is_playing = play.running or (wind.running and @is_aligned)
 
-pub live scene = Scene {
-  timeline: @timeline,
-  tracks: @tracks,
-  blend: @blend,
-  progress: @progress,
-  shared: notebook.shared?.shape,
-  chosen: notebook.chosen?.name,
-}
+pub live scene = @placed.at(@progress, chosen: notebook.chosen?.name)
 
 // A change is shown at once, wherever the time-lapse had got to.
 task show_changes {
