@@ -32,16 +32,75 @@ pub fn Plot.progress_at(self, x: F64) -> F64 { (x - @left) / @width() }
 pub fn Plot.y(self, level: F64) -> F64 { @bottom - level / @ceiling * (@bottom - @top) }
 
 pub fn Plot.place(self, scene: Scene, track: Track, dot: Dot) -> Point {
+  proved require track.dots.has(dot)
+
+  // A dot is at its recorded time, on the same clock as its mushroom's curve.
+  claim identical(result.x, @x(track.span.progress_at(dot.reading.minute)))
+
+  // It's at its recorded width too, unless it has no curve and has left for the shelf.
+  spec height = @y(dot.reading.millimeters() * track.scale)
+  claim if track.growth.curve is not none or scene.blend == 0 { identical(result.y, height) }
+
   x = @x(F64(dot.offset) / F64(track.span.length))
   y = @y(dot.reading.millimeters() * track.scale)
-  if track.growth.curve is not none { return Point { x, y } }
+  if track.growth.curve is not none or scene.blend == 0 { return Point { x, y } }
   Point { x, y: y + (@bottom + @shelf * 0.6 - y) * share(scene.blend) }
+}
+
+// All through the slide, a mushroom's dots are on the chart, from left to right in order of time.
+// Floats round, so this is for a chart of up to 100,000 pixels and 190,000 years.
+pub proof fn dots_keep_order(plot: Plot, scene: Scene, place: Size, earlier: Size, later: Size) {
+  require place < scene.tracks.size, earlier < later < scene.tracks[place].dots.size
+  require 0.0 <= plot.left <= 100.0, 1.0 <= plot.width() <= 100_000.0
+  require scene.tracks[place].span.length <= 100_000_000_000
+
+  spec track = scene.tracks[place]
+  spec from = plot.place(scene, track, track.dots[earlier]).x
+  spec to = plot.place(scene, track, track.dots[later]).x
+  claim from < to
+  claim plot.left <= from
+  claim to <= plot.left + plot.width() + 0.001
+
+  prove track.dots[earlier].reading == track.growth.mushroom.readings[earlier]
+  prove track.dots[later].reading == track.growth.mushroom.readings[later]
+  rounding_keeps_order(
+    plot,
+    track.dots[earlier].offset,
+    track.dots[later].offset,
+    track.span.length,
+  )
+}
+
+proof fn rounding_keeps_order(plot: Plot, earlier: Int, later: Int, length: Int) {
+  require 0.0 <= plot.left <= 100.0, 1.0 <= plot.width() <= 100_000.0
+  require 0 <= earlier < later <= length <= 100_000_000_000
+
+  spec from = F64(earlier) / F64(length)
+  spec to = F64(later) / F64(length)
+  claim plot.left <= plot.x(from)
+  claim plot.x(from) < plot.x(to)
+  claim plot.x(to) <= plot.left + plot.width() + 0.001
+
+  prove 1.0 <= F64(length) <= 1e11
+  prove 0.0 <= F64(earlier) and F64(later) <= F64(length)
+  prove F64(later) - F64(earlier) >= 0.5
+  prove 0.0 <= from and to <= 1.000000001
+  prove to - from >= 1e-12
 }
 
 pub data Hit { name: Text, reading: Reading, point: Point }
 
+spec fn is_recorded(scene: Scene, hit: Hit) -> Bool {
+  any track in scene.tracks {
+    track.growth.mushroom.name == hit.name and track.growth.mushroom.readings.has(hit.reading)
+  }
+}
+
 // The nearest dot to the pointer, if one is within reach.
 pub fn Plot.dot_near(self, scene: Scene, pointer: Point) -> Hit? {
+  // Its label tells of a reading as it was recorded, under the right name.
+  claim if result is some(hit) { is_recorded(scene, hit) }
+
   var nearest: Hit? = none, reach = 14.0
   for track in scene.tracks {
     for dot in track.dots {

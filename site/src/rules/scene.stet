@@ -11,6 +11,10 @@ pub type Scene {
   pub readonly shared: Curve?,
   pub readonly chosen: Text? = none,
 }
+  // No reading is ever out of view.
+  claim every track in @tracks {
+    track.span.length > 0 and every dot in track.dots { 0 <= dot.offset <= track.span.length }
+  }
   // With the switch off, all share the calendar. With it on, each counts from its fastest moment.
   claim every track in @tracks {
     if @blend == 0 { track.span == @timeline.calendar }

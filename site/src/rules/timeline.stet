@@ -31,7 +31,17 @@ pub data Timeline {
   widest: F64,  // No cap is or will be wider than this many millimeters.
 }
 
+// Whether all of a mushroom's readings are in view, both on the calendar and at one age.
+pub spec fn Timeline.has_room_for(self, growth: Growth) -> Bool {
+  every reading in growth.mushroom.readings {
+    0 <= reading.minute - @calendar.start < @calendar.length
+      and 0 <= reading.minute - anchor(growth) - @ages.start < @ages.length
+  }
+}
+
 pub fn Timeline.new(growths: [Growth]) -> Timeline {
+  claim every growth in growths { result.has_room_for(growth) }
+
   Timeline {
     calendar: span_around(growths.flat_map(landmarks)),
     ages: span_around(growths.flat_map(it => landmarks(it).map(minute => minute - anchor(it)))),
@@ -73,12 +83,14 @@ fn widest(growth: Growth) -> F64 {
 pub data Dot { reading: Reading, offset: Int }
 
 // A mushroom, as it's placed for drawing.
-pub data Track {
-  growth: Growth,
-  span: Span,
-  dots: List<Dot>,
-  scale: F64,  // A width times this is the share of the picture's room that it takes.
+pub type Track {
+  pub readonly growth: Growth,
+  pub readonly span: Span,
+  pub readonly dots: List<Dot>,
+  pub readonly scale: F64,  // A width times this is the share of the picture's room that it takes.
 }
+  claim @dots.map(dot => dot.reading) == @growth.mushroom.readings
+  claim every dot in @dots { @span.start + dot.offset == dot.reading.minute }
 
 pub fn Timeline.track(self, growth: Growth, blend: Blend) -> Track {
   spec readings = growth.mushroom.readings
@@ -96,7 +108,10 @@ pub fn Timeline.track(self, growth: Growth, blend: Blend) -> Track {
     }
   }
 
-  claim every dot in result.dots { result.span.start + dot.offset == dot.reading.minute }
+  // No reading slides out of view.
+  claim if @has_room_for(growth) {
+    result.span.length > 0 and every dot in result.dots { 0 <= dot.offset <= result.span.length }
+  }
 
   // With the switch off, all share the calendar. With it on, all are fastest at the same offset.
   claim if blend == 0 { result.span == @calendar }

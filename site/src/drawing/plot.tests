@@ -1,0 +1,34 @@
+import ../rules/growth { Growth }
+import ../rules/helpers { early_and_large, hour, late_and_small, seldom_measured }
+import ../rules/mushroom { Mushroom, Width }
+import ../rules/timeline { Blend }
+
+// Halfway, the chart spans 99 hours in 990 pixels, and is 200 high above a shelf of 11. The second
+// mushroom's window starts at hour 8, and the third's at hour -4.5.
+test "halfway through the slide, the dots are where they were worked out by hand" {
+  growths = [early_and_large(), late_and_small(), seldom_measured()].map(it => Growth(it))
+  halfway = Scene(growths, 500)
+  chart = Plot(1082.0, 251.0, halfway)
+  for (place, x, y) in [(1, 688.0, 139.0), (2, 713.0, 161.05)] {
+    track = halfway.tracks[place]
+    point = chart.place(halfway, track, track.dots[2])
+    expect point.x.is_near(x, 0.01) and point.y.is_near(y, 0.2)
+  }
+}
+
+test "any readings stay between the chart's top and its shelf" (
+  steps: [(u16, Width); 6],
+  count: u8,
+  blend: Blend,
+) {
+  var odd = Mushroom("Odd", 1, Reading { minute: hour(0), width: steps[0].1 })
+  for (gap, width) in steps[1..1 + count % 6] {
+    odd.record(Reading { minute: odd.last().minute + Int(gap) + 1, width })
+  }
+
+  frame = Scene([Growth(odd), Growth(early_and_large())], blend)
+  chart = Plot(800.0, 250.0, frame)
+  for track in frame.tracks {
+    for dot in track.dots { expect 13.999 <= chart.place(frame, track, dot).y <= 224.0 }
+  }
+}
