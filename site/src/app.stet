@@ -7,10 +7,21 @@ import ./state/keys
 import ./state/notebook
 import ./views/chart { Chart }
 import ./views/findings { Findings }
+import ./views/reading_form { ReadingForm }
+import ./views/readings { Readings }
 import ./views/sidebar { Sidebar }
 import ./views/stage { Stage }
 import ./views/toolbar { Toolbar }
 import ./views/transport { Transport }
+
+// A patch is only changed by the controls that are there to change it. The switch and the playhead
+// aren't among them.
+claim never uses Storage.set except [notebook.apply, notebook.retrace]
+claim never uses notebook.apply except [ReadingForm, Readings, Toolbar, files.import_sheet]
+claim never uses notebook.retrace except [Toolbar, keys.undo_or_redo]
+
+// A whole patch is only cleared once the grower has said that she's sure.
+claim before notebook.apply(change) { change is not :clear or dialog.confirm returned true }
 
 view Page() {
   <DropZone

@@ -1,6 +1,6 @@
-import test_tabs { css, open_tab }
+import test_tabs { css, open_tab, wait }
 import ./rules/helpers { early_and_large, late_and_small, measured }
-import ./steps { flip_switch, open_three, open_with, picture, record }
+import ./steps { flip_switch, open_three, open_with, picture, readings, record, seek_age }
 
 with test_tabs
 
@@ -33,6 +33,23 @@ test "the shortcuts do what Help says" {
   expect picture(tab).contains("Cap")
   tab.click("Help")
   expect tab.is_visible("Flip the switch")
+}
+
+// The claims let off the form, the list of readings and the toolbar, so all three are on screen.
+test "playing and aligning leave the saved patch and its Undo alone" {
+  tab = open_three()
+  at_first = tab.stored(:unsent, "patch")
+  record(tab, "Big", "72", when: "2027-02-02T16:00")
+  (saved, listed) = (tab.stored(:unsent, "patch"), readings(tab))
+  for key in ["p", "a", "a"] {
+    tab.press_in("Help", key)
+    wait(2s)
+    seek_age(tab, 5)
+    expect tab.stored(:unsent, "patch") == saved and readings(tab) == listed
+  }
+
+  tab.click("Undo")
+  expect tab.stored(:unsent, "patch") == at_first and tab.is_disabled("Undo")
 }
 
 test "random use never breaks the page" {

@@ -15,10 +15,17 @@ pub const commands: List<Command<Shortcut>> = [
 var listener = Listener()
 
 pub fn press(event: KeyEvent) {
-  match @listener.press(event, commands) else return {
+  shortcut = @listener.press(event, commands) else return
+  match shortcut {
     :play => player.play_or_pause()
     :align => player.set_aligned(not player.is_aligned)
-    :undo => notebook.retrace(:back)
-    :redo => notebook.retrace(:forward)
+    :undo | :redo => undo_or_redo(shortcut)
   }
+}
+
+// This is the keyboard's only way to the patch, and the keys that play and align can't take it.
+fn undo_or_redo(shortcut: Shortcut) {
+  proved require shortcut is :undo | :redo
+
+  notebook.retrace(if shortcut == :undo { :back } else { :forward })
 }
