@@ -1,10 +1,47 @@
 // A patch is all that the grower has recorded. Everything else on the page is worked out from it.
+import format
 import json { Json }
 import unicode
 import ./mushroom { Mushroom, Reading, Refusal }
 
 pub type Patch { pub readonly mushrooms: List<Mushroom> }
-pub Patch is Json
+  // No two mushrooms answer to one name, or the second could never be chosen or put right.
+  claim has_distinct_names(@mushrooms)
+
+spec fn has_distinct_names(mushrooms: [Mushroom]) -> Bool {
+  every later in 0..mushrooms.size {
+    every earlier in 0..later {
+      unicode.name_key(mushrooms[earlier].name) != unicode.name_key(mushrooms[later].name)
+    }
+  }
+}
+
+// A patch as it's saved, before its names have been checked.
+data SavedPatch { mushrooms: List<Mushroom> }
+pub SavedPatch is Json
+
+pub Patch is Json {
+  fn put_to(self, edit out: json.Out, levels: format.Levels) {
+    SavedPatch { mushrooms: @mushrooms }.put_to(edit out, levels)
+  }
+
+  fn get_from<I: format.Reader of json.In>(edit input: I, levels: format.Levels) -> Patch? {
+    saved = try SavedPatch.get_from(edit input, levels)
+    input.read_or_unfit(saved.checked(), "must have each name once")
+  }
+}
+
+fn SavedPatch.checked(self) -> Patch? {
+  claim (result is not none) == has_distinct_names(@mushrooms)
+  claim if result is some(patch) { patch.mushrooms == @mushrooms }
+
+  var seen = Set<Text>()
+  for listed in @mushrooms {
+    if not seen.add(unicode.name_key(listed.name)) { return none }
+  }
+
+  Patch { mushrooms: @mushrooms }
+}
 
 pub type Change =
   | record(name: Text, reading: Reading)

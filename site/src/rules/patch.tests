@@ -49,3 +49,21 @@ test "a merge skips what's already there, and adds nothing if any row clashes" {
   ])) fails Refusal.rows_disagree
   expect names(patch) == ["Pip", "Moss"]
 }
+
+test "saved text is only read if its names are distinct" {
+  var patch = pip_and_moss()
+  patch.apply(:record("Cèpe", reading(0, 9.0)))
+  saved = json.encode(patch)
+  expect json.try_decode<Patch>(saved) == patch
+  expect json.try_decode<Patch>(saved.replace("Pip", "Cepe")) is not none
+  for clashing in ["Moss", "moss", " Moss ", "CÈPE", "Ce\u{300}pe"] {
+    expect json.try_decode<Patch>(saved.replace("Pip", clashing)) is none
+  }
+}
+
+test "a patch is read and written as the first version saved it" {
+  saved = `{"mushrooms":[{"name":"Pip","tint":0,"readings":[{"minute":30024000,"width":5.0}]},`
+    + `{"name":"Moss","tint":1,"readings":[{"minute":30024000,"width":8.0}]}]}`
+  expect json.try_decode<Patch>(saved) == pip_and_moss()
+  expect json.encode(pip_and_moss()) == saved
+}

@@ -75,6 +75,16 @@ test "a saved patch that's damaged is reported, and not hidden behind the sample
   expect tab.has_text(css(".alert"), "can't be read")
 }
 
+test "a saved patch with two mushrooms of one name is reported, and its text is kept" {
+  tab = open_three()
+  clashing = (tab.stored(:unsent, "patch") else "").replace("Few", "big")
+  tab.store(:unsent, "patch", clashing)
+  tab.reload()
+  expect tab.has_text(css(".alert"), "can't be read") and tab.stored(:unsent, "patch") == clashing
+  record(tab, "Pip", "5")
+  expect picture(tab) == "Pip: read 5 mm" and tab.stored(:unsent, "patch.unread") == clashing
+}
+
 test "a reading that's been undone is no longer called recorded" {
   tab = open_with([])
   record(tab, "Pip", "5")
