@@ -3,6 +3,7 @@ import format
 import json { Json }
 import unicode
 import ./mushroom { Mushroom, Reading, Refusal }
+import ./promises
 
 pub type Patch { pub readonly mushrooms: List<Mushroom> }
   // No two mushrooms answer to one name, or the second could never be chosen or put right.
@@ -56,24 +57,33 @@ pub fn Patch.new() -> Patch { Patch { mushrooms: [] } }
 
 // Names are matched whatever their case, so that "pip" doesn't start a second Pip.
 fn Patch.place_of(self, name: Str) -> Size? {
+  claim if result is some(place) { place < @mushrooms.size }
+  claim every place, listed in @mushrooms { promises.answers_to(listed, name) == (result == place) }
+
   wanted = unicode.name_key(unicode.trim(name))
   @mushrooms.find_where(other => unicode.name_key(other.name) == wanted)
 }
 
-pub fn Patch.named(self, name: Str) -> Mushroom? { @mushrooms[try @place_of(name)] }
+pub fn Patch.named(self, name: Str) -> Mushroom? {
+  claim (result is not none) == promises.has_mushroom(@mushrooms, name)
+  claim every listed in @mushrooms {
+    if promises.answers_to(listed, name) { result == listed }
+  }
+
+  @mushrooms[try @place_of(name)]
+}
 
 pub fn Patch.apply(edit self, change: Change) {
+  claim succeeds == promises.is_allowed(change, old @mushrooms)
+  claim if succeeds { promises.was_made(change, old @mushrooms, @mushrooms) }
   claim if fails { identical(self, old self) }
 
   match change {
     :record(name, reading) => @record(name, reading)
-    :correct(name, wrong, right) => {
-      place = @existing(name)
-      @mushrooms[place] = @mushrooms[place].corrected(wrong, right)
-    }
-    :erase(name, reading) => @erase(@existing(name), reading)
-    :rename(name, new_name) => @rename(@existing(name), new_name)
-    :remove(name) => _ = @mushrooms.remove(@existing(name))
+    :correct(name, wrong, right) => @correct(name, wrong, right)
+    :erase(name, reading) => @erase(name, reading)
+    :rename(name, new_name) => @rename(name, new_name)
+    :remove(name) => @remove(name)
     :merge(rows) => self = @merged(rows)
     :clear => @mushrooms.clear()
   }
@@ -82,43 +92,84 @@ pub fn Patch.apply(edit self, change: Change) {
 fn Patch.existing(self, name: Str) -> Size { @place_of(name) else fail Refusal.no_such_mushroom }
 
 // A name that the patch doesn't have yet starts a new mushroom.
-fn Patch.record(edit self, name: Str, reading: Reading) {
+fn Patch.record(edit self, name: Text, reading: Reading) {
+  claim succeeds == promises.can_record(old @mushrooms, name, reading)
+  claim if succeeds {
+    promises.were_added(old @mushrooms, @mushrooms, [(name, reading)])
+  }
+
   // The new reading is kept, and no mushroom loses an earlier one.
   claim if succeeds { @mushrooms.any(it => it.readings.has(reading)) }
   claim every place, before in old @mushrooms {
     place < @mushrooms.size and before.readings.all(it => @mushrooms[place].readings.has(it))
   }
 
+  tidied = tidy(name)
   if @place_of(name) is some(place) {
     @mushrooms[place].record(reading)
   } else {
-    @mushrooms.push(Mushroom(tidy(name), @unused_tint(), reading))
+    @mushrooms.push(Mushroom(tidied, @unused_tint(), reading))
   }
 }
 
 // Readings that the patch already has are skipped, so a file can safely be imported twice.
 fn Patch.merged(self, rows: [(Text, Reading)]) -> Patch {
+  claim succeeds == promises.can_merge(@mushrooms, rows)
+  claim if succeeds { promises.were_added(@mushrooms, result.mushrooms, rows) }
+
   var both = copy self
-  for (name, reading) in rows {
-    if both.named(name) is some(known) and known.readings.has(reading) { continue }
+  for done, (name, reading) in rows {
+    invariant promises.were_added(@mushrooms, both.mushrooms, rows[..done])
+    invariant promises.can_merge(@mushrooms, rows[..done])
+
+    if both.named(tidy(name)) is some(known) and known.readings.has(reading) { continue }
     both.record(name, reading) catch :minute_taken { fail Refusal.rows_disagree }
   }
 
   both
 }
 
+fn Patch.correct(edit self, name: Str, wrong: Reading, right: Reading) {
+  claim succeeds == promises.can_correct(old @mushrooms, name, wrong, right)
+  claim if succeeds {
+    promises.was_corrected(old @mushrooms, @mushrooms, name, wrong, right)
+  }
+
+  place = @existing(name)
+  @mushrooms[place] = @mushrooms[place].corrected(wrong, right)
+}
+
 // A mushroom goes with its only reading.
-fn Patch.erase(edit self, place: Size, reading: Reading) {
+fn Patch.erase(edit self, name: Str, reading: Reading) {
+  claim succeeds == promises.has_reading(old @mushrooms, name, reading)
+  claim if succeeds {
+    promises.was_erased(old @mushrooms, @mushrooms, name, reading)
+  }
+
+  place = @existing(name)
   if @mushrooms[place].without(reading) is some(rest) {
     @mushrooms[place] = rest
   } else {
-    _ = @mushrooms.remove(place)
+    @remove(name)
   }
 }
 
-fn Patch.rename(edit self, place: Size, name: Str) {
-  if @place_of(name) is some(other) and other != place { fail Refusal.name_taken }
-  @mushrooms[place].name = tidy(name)
+fn Patch.rename(edit self, name: Str, new_name: Str) {
+  claim succeeds == promises.can_rename(old @mushrooms, name, new_name)
+  claim if succeeds {
+    promises.was_renamed(old @mushrooms, @mushrooms, name, new_name)
+  }
+
+  place = @existing(name)
+  if @place_of(new_name) is some(other) and other != place { fail Refusal.name_taken }
+  @mushrooms[place].name = tidy(new_name)
+}
+
+fn Patch.remove(edit self, name: Str) {
+  claim succeeds == promises.has_mushroom(old @mushrooms, name)
+  claim if succeeds { promises.was_removed(old @mushrooms, @mushrooms, name) }
+
+  _ = @mushrooms.remove(@existing(name))
 }
 
 fn Patch.unused_tint(self) -> Size {

@@ -50,6 +50,27 @@ test "a merge skips what's already there, and adds nothing if any row clashes" {
   expect names(patch) == ["Pip", "Moss"]
 }
 
+test "a merge takes a repeated row once, and refuses rows that disagree or have no name" {
+  var patch = pip_and_moss()
+  fern: (Text, Reading) = ("Fern", reading(1, 2.0))
+  expect patch.apply(:merge([fern, ("FERN", reading(1, 2.1))])) fails Refusal.rows_disagree
+  expect patch.apply(:merge([fern, (" ", reading(1, 2.0))])) fails Refusal.blank_name
+  patch.apply(:merge([fern, ("moss", reading(-3, 4.0)), (" fern", reading(1, 2.0))]))
+  expect names(patch) == ["Pip", "Moss", "Fern"]
+  expect patch.mushrooms[1].readings == [reading(-3, 4.0), reading(0, 8.0)]
+  expect patch.mushrooms[2].readings == [reading(1, 2.0)]
+}
+
+test "a reading that two mushrooms both have is only changed in the one that's named" {
+  var patch = pip_and_moss()
+  patch.apply(:merge([("Pip", reading(5, 9.0)), ("Moss", reading(5, 9.0))]))
+  pip = copy patch.mushrooms[0]
+  patch.apply(:correct("moss", reading(5, 9.0), reading(5, 9.5)))
+  expect patch.apply(:erase("moss", reading(5, 9.0))) fails Refusal.no_such_reading
+  expect patch.mushrooms[0] == pip
+  expect patch.mushrooms[1].readings == [reading(0, 8.0), reading(5, 9.5)]
+}
+
 test "saved text is only read if its names are distinct" {
   var patch = pip_and_moss()
   patch.apply(:record("Cèpe", reading(0, 9.0)))

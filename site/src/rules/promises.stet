@@ -1,0 +1,160 @@
+// What each change to a patch has to do, and when it has to be accepted. `Patch.apply` is proved to
+// keep to this, and shares no code with it.
+import unicode
+import ./mushroom { Mushroom, Reading }
+import ./patch { Change }
+
+pub spec fn is_allowed(change: Change, patch: [Mushroom]) -> Bool {
+  match change {
+    :record(name, reading) => can_record(patch, name, reading)
+    :correct(name, wrong, right) => can_correct(patch, name, wrong, right)
+    :erase(name, reading) => has_reading(patch, name, reading)
+    :rename(name, new_name) => can_rename(patch, name, new_name)
+    :remove(name) => has_mushroom(patch, name)
+    :merge(rows) => can_merge(patch, rows)
+    :clear => true
+  }
+}
+
+pub spec fn was_made(change: Change, before: [Mushroom], after: [Mushroom]) -> Bool {
+  match change {
+    :record(name, reading) => were_added(before, after, [(name, reading)])
+    :correct(name, wrong, right) => was_corrected(before, after, name, wrong, right)
+    :erase(name, reading) => was_erased(before, after, name, reading)
+    :rename(name, new_name) => was_renamed(before, after, name, new_name)
+    :remove(name) => was_removed(before, after, name)
+    :merge(rows) => were_added(before, after, rows)
+    :clear => after.is_empty()
+  }
+}
+
+spec fn key_of(typed: Str) -> Text { unicode.name_key(unicode.trim(typed)) }
+
+pub spec fn answers_to(listed: Mushroom, name: Str) -> Bool {
+  unicode.name_key(listed.name) == key_of(name)
+}
+
+pub spec fn has_mushroom(patch: [Mushroom], name: Str) -> Bool {
+  any listed in patch { answers_to(listed, name) }
+}
+
+pub spec fn has_reading(patch: [Mushroom], name: Str, reading: Reading) -> Bool {
+  any listed in patch { answers_to(listed, name) and listed.readings.has(reading) }
+}
+
+spec fn is_blank(name: Str) -> Bool { unicode.trim(name).is_empty() }
+
+pub spec fn can_record(patch: [Mushroom], name: Str, reading: Reading) -> Bool {
+  not is_blank(name) and every listed in patch {
+    if answers_to(listed, name) {
+      every other in listed.readings { other.minute != reading.minute }
+    }
+  }
+}
+
+pub spec fn can_correct(patch: [Mushroom], name: Str, wrong: Reading, right: Reading) -> Bool {
+  any listed in patch {
+    answers_to(listed, name)
+      and listed.readings.has(wrong)
+      and every other in listed.readings { other == wrong or other.minute != right.minute }
+  }
+}
+
+pub spec fn can_rename(patch: [Mushroom], name: Str, new_name: Str) -> Bool {
+  has_mushroom(patch, name) and not is_blank(new_name) and every listed in patch {
+    if answers_to(listed, new_name) { answers_to(listed, name) }
+  }
+}
+
+spec fn agree(one: Reading, other: Reading) -> Bool { one.minute != other.minute or one == other }
+
+// No row may disagree with the patch, or with another row.
+pub spec fn can_merge(patch: [Mushroom], rows: [(Text, Reading)]) -> Bool {
+  every row in rows {
+    (name, reading) = row
+    not is_blank(name)
+      and (every listed in patch {
+        if answers_to(listed, name) {
+          every other in listed.readings { agree(reading, other) }
+        }
+      })
+      and every other in rows {
+        if key_of(other.0) == key_of(name) { agree(reading, other.1) }
+      }
+  }
+}
+
+// Every old reading stays where it was, each row is under its name, and nothing else appears.
+pub spec fn were_added(before: [Mushroom], after: [Mushroom], rows: [(Text, Reading)]) -> Bool {
+  keeps_all(before, after)
+    and adds_only(before, after, rows)
+    and every row in rows { has_reading(after, row.0, row.1) }
+}
+
+spec fn looks_same(was: Mushroom, now: Mushroom) -> Bool {
+  now.name == was.name and now.tint == was.tint
+}
+
+spec fn keeps_all(before: [Mushroom], after: [Mushroom]) -> Bool {
+  before.size <= after.size and every place, was in before {
+    looks_same(was, after[place])
+      and every reading in was.readings { after[place].readings.has(reading) }
+  }
+}
+
+spec fn adds_only(before: [Mushroom], after: [Mushroom], rows: [(Text, Reading)]) -> Bool {
+  every place, now in after {
+    every reading in now.readings {
+      (place < before.size and before[place].readings.has(reading))
+        or any row in rows { answers_to(now, row.0) and row.1 == reading }
+    }
+  }
+}
+
+pub spec fn was_corrected(
+  before: [Mushroom],
+  after: [Mushroom],
+  name: Str,
+  wrong: Reading,
+  right: Reading,
+) -> Bool {
+  after.size == before.size and every place, was in before {
+    now = after[place]
+    if answers_to(was, name) {
+      looks_same(was, now) and is_permutation(now.readings + [wrong], was.readings + [right])
+    } else {
+      now == was
+    }
+  }
+}
+
+// A mushroom goes with its only reading.
+pub spec fn was_erased(before: [Mushroom], after: [Mushroom], name: Str, reading: Reading) -> Bool {
+  if before.any(it => answers_to(it, name) and it.readings.size == 1) {
+    return was_removed(before, after, name)
+  }
+
+  after.size == before.size and every place, was in before {
+    now = after[place]
+    if answers_to(was, name) {
+      looks_same(was, now) and is_permutation(now.readings + [reading], was.readings)
+    } else {
+      now == was
+    }
+  }
+}
+
+pub spec fn was_renamed(before: [Mushroom], after: [Mushroom], name: Str, new_name: Str) -> Bool {
+  after.size == before.size and every place, was in before {
+    now = after[place]
+    if answers_to(was, name) {
+      now.name == unicode.trim(new_name) and now.tint == was.tint and now.readings == was.readings
+    } else {
+      now == was
+    }
+  }
+}
+
+pub spec fn was_removed(before: [Mushroom], after: [Mushroom], name: Str) -> Bool {
+  after == before.filter(it => not answers_to(it, name))
+}
