@@ -1,6 +1,7 @@
 // Times, as the page words them.
 import locale
-import ./rules/entry { moment_of }
+import time
+import ./rules/entry { minute_of, moment_of }
 
 pub fn day(minute: Int) -> Text { locale.moment_date(moment_of(minute), :month_and_day) }
 
@@ -23,8 +24,13 @@ expect [-600, 0, 45].map(age)
 // A local minute counts from 1970 by the clock on the grower's wall.
 pub fn to_local(minute: Int) -> Int { minute + minutes_ahead(minute) }
 
-// The offset is looked up twice, since the clocks may change between the two times.
-pub fn from_local(local: Int) -> Int { local - minutes_ahead(local - minutes_ahead(local)) }
+// As in the form, a time that the clocks skip moves forward, and one that they repeat is taken the
+// first time.
+pub fn from_local(local: Int) -> Int {
+  on_the_wall = moment_of(local)
+  moment = locale.moment_at(time.date(on_the_wall), time.time_of_day(on_the_wall))
+  minute_of(moment else panic("a device knows its own zone"))
+}
 
 fn minutes_ahead(minute: Int) -> Int {
   offset = locale.utc_offset(moment_of(minute)) else panic("a device knows its own zone")

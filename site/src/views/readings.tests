@@ -1,5 +1,6 @@
 import test_tabs { BrowserTab, css, in_row, role }
-import ../steps { flip_switch, open_three, picture, readings, record }
+import ../rules/helpers { hour, measured }
+import ../steps { flip_switch, open_three, open_with, picture, readings, record }
 
 with test_tabs
 
@@ -35,6 +36,17 @@ test "a correction is refused onto another reading, and otherwise takes its plac
   tab.type("Measured at", "2027-02-02T23:30")
   tab.click("Save")
   expect readings(tab) == [few[1], "Feb 2, 11:30 PM 31.5 mm", few[2]]
+}
+
+// Hour -2375 is 1:00 UTC on October 25, 2026, when Paris had 2:00 for the second time.
+test "correcting a width in the hour that the clocks repeat leaves its time alone" {
+  tab = open_with([("Owl", measured([(-2375, 5.0)]))], zone: "Europe/Paris")
+  tab.click(role(:button, "Owl"))
+  tab.click(in_row("5 mm", "Correct"))
+  tab.type("Width (mm)", "6")
+  tab.click("Save")
+  expect readings(tab) == ["Oct 25, 2:00 AM 6 mm"]
+  expect (tab.stored(:unsent, "patch") else "").contains("{hour(-2375)}")
 }
 
 test "a correction that's abandoned leaves no trace" {

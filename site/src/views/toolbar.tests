@@ -1,5 +1,5 @@
 import test_tabs { BrowserTab, css, open_tab }
-import ../steps { flip_switch, open_three, picture }
+import ../steps { flip_switch, open_three, open_with, picture, record }
 
 with test_tabs
 
@@ -41,4 +41,46 @@ test "a file with a bad row adds nothing, and a Clear that's declined removes no
   tab.click("Clear the patch")
   tab.click("Cancel")
   expect picture(tab) == before
+}
+
+fn exported_times(tab: BrowserTab) -> List<Text> {
+  tab.click("Export CSV")
+  sheet = (tab.downloads().last() else panic("a file was exported")).text()
+  sheet.lines()[1..].map(row => "{row.split(',').list()[1][..16]}")
+}
+
+// A time that the clocks skip moves forward, and one that they repeat is taken the first time.
+// Each night has a time before the change, one inside it and one after it, with that time in UTC.
+test "on a night when the clocks change, an import and the form agree on a local time" {
+  set_time_limit(120s)
+  (zone, day, times) = each(
+    (
+      "America/New_York",
+      "2026-03-08",
+      [("01:59", "06:59"), ("02:30", "07:30"), ("03:45", "07:45")],
+    ),
+    (
+      "America/New_York",
+      "2026-11-01",
+      [("00:59", "04:59"), ("01:30", "05:30"), ("02:00", "07:00")],
+    ),
+    ("Europe/Paris", "2026-03-29", [("01:59", "00:59"), ("02:30", "01:30"), ("03:45", "01:45")]),
+    ("Europe/Paris", "2026-10-25", [("01:59", "23:59"), ("02:30", "00:30"), ("03:00", "02:00")]),
+  )
+  tab = open_with([], zone: zone)
+  rows = times.map(((local, _)) => "Pip,{day} {local},5\n").join("")
+  drop(tab, "night.csv", "mushroom,time,width_mm\n{rows}")
+  for (local, _) in times { record(tab, "Typed", "5", when: "{day}T{local}") }
+
+  exported = exported_times(tab)
+  expect exported[3..].map(it => "{it[11..]}") == times.map(((_, utc)) => "{utc}")
+  expect exported[..3] == exported[3..]
+}
+
+test "a local time at either end of the calendar is refused in words" {
+  tab = open_with([], zone: each("America/New_York", "Asia/Tokyo"))
+  drop(tab, "early.csv", "mushroom,time,width_mm\nPip,0001-01-01 00:00,5\n")
+  expect tab.is_visible("Nothing was imported. Line 2: That's before 2000. Check the year.")
+  drop(tab, "late.csv", "mushroom,time,width_mm\nPip,9999-12-31 23:59,5\n")
+  expect tab.is_visible("Nothing was imported. Line 2: That time hasn't come yet.")
 }
