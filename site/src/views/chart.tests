@@ -106,3 +106,13 @@ test "the grid is ruled at round widths, and at the grower's own midnight" {
     expect (opacity(tab, (x - 0.5, y - 0.5)) + opacity(tab, (x + 0.5, y + 0.5)) > 0) == is_ruled
   }
 }
+
+test "at one age, a curve is translucent before its first reading and after its last" {
+  tab = open_with([("Big", early_and_large())])
+  flip_switch(tab)
+  seek_age(tab, -37)
+  expect 70 < opacity(tab, at_one_age(tab, -21.0, 0.0905, shelf: 0.0)) < 110
+  expect opacity(tab, at_one_age(tab, -19.0, 0.1103, shelf: 0.0)) == 255
+  expect opacity(tab, at_one_age(tab, 9.0, 0.7288, shelf: 0.0)) == 255
+  expect 70 < opacity(tab, at_one_age(tab, 11.0, 0.77, shelf: 0.0)) < 110
+}

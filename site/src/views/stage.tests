@@ -1,6 +1,8 @@
 // These read the picture's pixels.
 import test_tabs { BrowserTab, css }
-import ../steps { flip_switch, open_three, seek_age, seek_hour }
+import ../rules/helpers { early_and_large, late_and_small, measured, seldom_measured }
+import ../rules/mushroom { Mushroom }
+import ../steps { flip_switch, open_three, open_with, seek_age, seek_hour }
 
 with test_tabs
 
@@ -29,8 +31,76 @@ test "growth beyond the last reading is a translucent cap around the solid one" 
   expect opacity_at_rim(tab, 0, 60.0, 0.75, 0.94) == 255
 }
 
+// Big was last measured at age 10, and Wee at age 20.
+test "at one age, the same growth is solid where it was measured and translucent where it wasn't" {
+  tab = open_three()
+  flip_switch(tab)
+  seek_age(tab, 20)
+  expect 70 < opacity_at_rim(tab, 0, 72.0, 0.9, 0.9) < 110
+  expect opacity_at_rim(tab, 0, 72.0, 0.9, 1.04) == 0
+  expect opacity_at_rim(tab, 0, 60.0, 0.75, 0.94) == 255
+  expect opacity_at_rim(tab, 1, 72.0, 0.9, 0.9) == 255
+  seek_age(tab, 37)
+  expect 70 < opacity_at_rim(tab, 1, 78.6, 0.983, 0.91) < 110
+}
+
+// This is ten times Big's size, so it's drawn alike. It was first measured at hour 30, which is
+// age 10.
+test "before its first reading, a cap is translucent right through" {
+  found_late = measured([(30, 600.0), (40, 720.0), (50, 771.4), (60, 790.2)])
+  tab = open_with([("Late", found_late), ("Wee", late_and_small()), ("Few", seldom_measured())])
+  is_aligned = each(false, true)
+  if is_aligned { flip_switch(tab) }
+  if is_aligned { seek_age(tab, 9) } else { seek_hour(tab, 29) }
+  for outward in [-0.9, 0.0, 0.9] {
+    expect 70 < opacity_at_rim(tab, 0, 58.3, 0.729, outward) < 110
+  }
+
+  expect opacity_at_rim(tab, 0, 58.3, 0.729, 1.04) == 0
+  if is_aligned { seek_age(tab, 11) } else { seek_hour(tab, 31) }
+  expect opacity_at_rim(tab, 0, 61.6, 0.77, 0.9) == 255
+}
+
+// Fifteen mushrooms stand in three rows, but the last thirteen haven't come up by hour 57. This
+// looks between the first two, this many pixels above the first one's foot.
+fn opacity_in_crowd(front: Mushroom?, behind: Mushroom?, hours: Int, height: F64) -> Int {
+  unseen = measured([(99, 1.0)])
+  tab = open_with(
+    [("Front", front else unseen), ("Behind", behind else unseen), ("Wide", measured([(99, 80.0)]))]
+      + "A B C D E F G H I J K L".words().list().map(name => (name, unseen))
+  )
+  tab.resize(1280, 800)
+
+  // The calendar's start depends on the curves, but the playhead rests at hour 99.
+  at_rest = tab.value("Time").to_int() else panic("a slider has a number")
+  tab.type("Time", "{at_rest - (99 - hours) * 60}")
+  box = tab.bounding_box(css("#patch"))
+  opacity = tab.color_at(css("#patch"), box.width / 9.0 + 35.0, box.height - 54.0 - height).a
+  tab.close()
+  opacity
+}
+
+// The one behind is half the size, which brings its cap level with the one in front.
+test "two guessed caps that overlap are as translucent as either is alone" {
+  set_time_limit(120s)
+  after_the_last =
+    (early_and_large(), measured([(0, 4.0), (10, 10.0), (20, 20.0), (30, 30.0)]), 57, 90.0)
+  before_the_first = (
+    measured([(40, 72.0), (50, 77.1), (60, 79.0), (90, 80.0)]),
+    measured([(40, 36.0), (50, 38.6), (60, 39.5), (90, 40.0)]),
+    38,
+    83.0,
+  )
+  (front, behind, hours, height) = each(after_the_last, before_the_first)
+  together = opacity_in_crowd(front, behind, hours, height)
+  expect 70 < together < 110
+  expect opacity_in_crowd(front, none, hours, height) == together
+  expect opacity_in_crowd(none, behind, hours, height) == together
+}
+
 test "a mushroom with too few readings is hollow, with a stem of dots" {
   tab = open_three()
+  if each(false, true) { flip_switch(tab) }
   box = tab.bounding_box(css("#patch"))
   (x, foot) = (box.width * 0.75, box.height - 72.0)
   expect opacity_at_rim(tab, 2, 45.0, 0.7, 0.5) == 0
