@@ -38,3 +38,21 @@ test "a cap that's still speeding up has yet to show its fastest moment" {
   young = Growth(measured([(0, 2.0), (10, 4.0), (20, 8.0), (30, 16.0)]))
   expect young.curve is not none and not young.has_fastest_between_readings()
 }
+
+// Its readings run from hour 0 to hour 30, and the last is 60 mm.
+fn with_curve(full_width: F64, fastest: Int) -> Growth {
+  Growth { mushroom: early_and_large(), curve: Curve { full_width, fastest, pace: 1000.0 } }
+}
+
+// Nine tenths comes ln 9 paces after the fastest moment, which is 2197.2 minutes.
+test "leveling off goes by the curve, to the minute, and not by the last reading's width" {
+  expect with_curve(80.0, hour(30) - 2198).has_leveled_off()
+  expect not with_curve(60.0, hour(30) - 2197).has_leveled_off()
+}
+
+test "a fastest moment is known from the first reading's minute to the last's" {
+  known = [hour(0) - 1, hour(0), hour(30), hour(30) + 1].map(
+    fastest => with_curve(80.0, fastest).has_fastest_between_readings()
+  )
+  expect known == [false, true, true, false]
+}

@@ -1,5 +1,6 @@
 import test_tabs { css }
-import ../rules/helpers { early_and_large, late_and_small, measured, seldom_measured, slow }
+import ../rules/helpers { early_and_large, hour, late_and_small, measured, seldom_measured, slow }
+import ../rules/mushroom { Reading }
 import ../steps { open_with, record }
 
 with test_tabs
@@ -26,6 +27,20 @@ test "a fastest moment before the first reading is a guess" {
   tab = open_with([("Late", measured([(30, 600.0), (40, 720.0), (50, 771.4), (60, 790.2)]))])
   expect tab.texts(css(".findings tbody tr", showing: "mm"))
     == ["Late 4 790.2 mm 800 mm maybe Feb 1, 8:00 PM maybe 22.0 mm/h"]
+}
+
+// The curve is at nine tenths at hour 40. Ten minutes earlier it's at 0.898, and ten later at
+// 0.902.
+test "a full width is a maybe until the curve is at nine tenths of it" {
+  young = measured([(0, 80.0), (10, 200.0), (20, 400.0), (30, 600.0)])
+  var short = young, past = young
+  short.record(Reading { minute: hour(40) - 10, width: 718.7 })
+  past.record(Reading { minute: hour(40) + 10, width: 721.3 })
+  tab = open_with([("Short", short), ("Past", past)])
+  expect tab.texts(css(".findings tbody tr", showing: "mm")) == [
+    "Short 5 718.7 mm maybe 800 mm Feb 1, 8:00 PM 22.0 mm/h",
+    "Past 5 721.3 mm 800 mm Feb 1, 8:00 PM 22.0 mm/h",
+  ]
 }
 
 test "the shared curve is put in words" {
