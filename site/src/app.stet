@@ -2,6 +2,7 @@ import uploads { DropZone }
 import widgets/dialog { ConfirmDialog }
 import widgets/toasts { ToastList }
 import widgets/tooltips { Tooltips }
+import ./rules/entry { checked_reading }
 import ./state/files
 import ./state/keys
 import ./state/notebook
@@ -19,6 +20,13 @@ import ./views/transport { Transport }
 claim never uses Storage.set except [notebook.apply, notebook.retrace]
 claim never uses notebook.apply except [ReadingForm, Readings, Toolbar, files.import_sheet]
 claim never uses notebook.retrace except [Toolbar, keys.undo_or_redo]
+
+// A reading that's typed is never kept unchecked, so it can't be in the future.
+claim before notebook.apply(change) {
+  if change is :record(_, reading) | :correct(_, _, reading) {
+    any checked_reading(_, _, _) returned checked { checked == reading }
+  }
+}
 
 // A whole patch is only cleared once the grower has said that she's sure.
 claim before notebook.apply(change) { change is not :clear or dialog.confirm returned true }

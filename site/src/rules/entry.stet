@@ -9,6 +9,7 @@ pub fn moment_of(minute: Int) -> Moment {
 
 // A time in the future is a slip, and would let a guess be drawn as if it had been measured.
 pub fn checked_reading(width: Width?, minute: Int, now: Int) -> Reading {
+  claim succeeds == (width is not none and minute <= now and Minute.of(minute) is not none)
   claim if succeeds {
     result.width == width and result.minute == minute and minute <= now
   }

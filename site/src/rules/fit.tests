@@ -73,5 +73,6 @@ test "any readings give a curve that can be drawn" (steps: [(u16, Width); 5]) {
 
   found = fit(readings)
   expect 0.0 < found.full_width <= 2500.0
+  expect readings.any(it => found.full_width <= it.millimeters() * 2.5)
   expect found.pace > 0.0 and found.pace.is_finite()
 }

@@ -23,6 +23,10 @@ pub fn write_sheet(source: Patch) -> Text {
 
 // `from_local` places a time that has no zone, which it's given as if it were in UTC.
 pub fn read_sheet(text: Str, now: Int, from_local: fn(Int) -> Int) -> List<(Text, Reading)> {
+  claim if succeeds {
+    every row in result { row.1.minute <= now }
+  }
+
   var rows = List<(Text, Reading)>()
   {
     var reader = csv.named_reader(text, csv.guess_separator(text))
@@ -65,4 +69,8 @@ fn read_minute(text: Str, from_local: fn(Int) -> Int) -> Int? {
   from_local(minute_of((try time.Date.parse(day)).at(try time.TimeOfDay.parse(try clock))))
 }
 
-fn read_width(text: Str) -> Width? { Width.of(try Millimeters.read(text.replace(",", "."))) }
+fn read_width(text: Str) -> Width? {
+  // Either of these could be a millimeter or a meter.
+  if text is "1,000" | "1.000" { return none }
+  Width.of(try Millimeters.read(text.replace(",", ".")))
+}

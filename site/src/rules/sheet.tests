@@ -27,4 +27,14 @@ test "a bad row is reported by its line" {
   ) fails SheetProblem { line: 3, .. }
 }
 
+test read_width {
+  "0.1"    => 0.1
+  "1000"   => 1000.0
+  "0.0"    => none
+  "1000.1" => none
+  "12.55"  => none
+  "1,000"  => none
+  "1.000"  => none
+}
+
 expect read_in_paris("name,price\nbolts,5\n") fails SheetProblem { line: 1, .. }

@@ -33,6 +33,9 @@ test "a correction is refused onto another reading, and otherwise takes its plac
   tab.type("Measured at", "2027-02-02T16:00")
   tab.click("Save")
   expect tab.is_visible("That mushroom already has a reading in that minute.")
+  tab.type("Measured at", "2027-03-01T09:05")
+  tab.click("Save")
+  expect tab.is_visible("That time hasn't come yet.")
   tab.type("Measured at", "2027-02-02T23:30")
   tab.click("Save")
   expect readings(tab) == [few[1], "Feb 2, 11:30 PM 31.5 mm", few[2]]
