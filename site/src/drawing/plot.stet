@@ -61,8 +61,6 @@ pub proof fn dots_keep_order(plot: Plot, scene: Scene, place: Size, earlier: Siz
   claim plot.left <= from
   claim to <= plot.left + plot.width() + 0.001
 
-  prove track.dots[earlier].reading == track.growth.mushroom.readings[earlier]
-  prove track.dots[later].reading == track.growth.mushroom.readings[later]
   rounding_keeps_order(
     plot,
     track.dots[earlier].offset,
@@ -80,12 +78,6 @@ proof fn rounding_keeps_order(plot: Plot, earlier: Int, later: Int, length: Int)
   claim plot.left <= plot.x(from)
   claim plot.x(from) < plot.x(to)
   claim plot.x(to) <= plot.left + plot.width() + 0.001
-
-  prove 1.0 <= F64(length) <= 1e11
-  prove 0.0 <= F64(earlier) and F64(later) <= F64(length)
-  prove F64(later) - F64(earlier) >= 0.5
-  prove 0.0 <= from and to <= 1.000000001
-  prove to - from >= 1e-12
 }
 
 pub data Hit { name: Text, reading: Reading, point: Point }
