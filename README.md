@@ -20,17 +20,29 @@ A first visit shows a made-up patch to play with. **My patch** is your own, and 
 
 ## Its rules
 
-The claims are in site/src/rules. They cover what the painters are told to draw. Turning that into pixels is only tested, by reading the canvases back.
+The claims are in site/src/rules, drawing/plot.stet and app.stet. Those about the picture stop at what the painters are told: `Scene.figure` for the time-lapse, and `Growth.stretches` and `Plot.place` for the chart. That the page hands them the open patch, and that they paint what they're told, is only tested, by reading the canvases back. The claims about values say nothing of a call that panics.
 
 | Rule | Proved | Only tested |
 |-|-|-|
-| Aligning never changes a measurement or its order in time. | All through the slide, a mushroom's dots carry exactly its readings, in order and as many minutes apart as they were taken. When it's over, all the fastest moments are at one place. | The scaling of sizes. That the switch leaves the saved patch, the list of readings and the export as they were. |
-| Too few readings are dots, with no curve. | With under four readings, a mushroom has no curve, no line on the chart and no cap in the time-lapse. With four or more, it has a curve if any is wider than its first. | That the dots are painted, with nothing between them. |
-| Growth beyond the last reading is a translucent guess. | A solid line has a reading at or beyond each end, and a solid cap stops growing at the last reading. What follows is marked as a guess. | That a guess is painted translucent, even where several overlap. |
+| Aligning never changes a measurement or its order in time. | The switch, the playhead and their keys have no way to change the saved patch. All through the slide, a mushroom's dots carry exactly its readings, as many minutes apart as they were taken, and run from left to right between the chart's sides (for a chart of up to 100,000 pixels and 190,000 years). With the switch off, the time-lapse shows every mushroom at one minute. With it on, it shows every cap the same time after its fastest moment. | The scaling of sizes, and the formulas that turn a minute or a width into pixels and the playhead into a minute. That the list of readings and the export look the same when aligned. |
+| Too few readings are dots, with no curve. | With under four readings, a mushroom has no curve, no line on the chart and no cap in the time-lapse, wherever the switch and the playhead are. Its dots show a width that was really measured. With four or more, it has a curve if any is wider than its first. | That the dots are painted, with nothing between them. |
+| Growth beyond the last reading is a translucent guess. | A solid line has a reading at or beyond each end. Wherever the switch is, a cap isn't solid before its first reading, and its solid part stops growing at the last. What's before and after is marked as a guess. | That a guess is painted translucent on both canvases: before and after the readings, with the switch off and on, and where guesses overlap. |
 
-It's also proved that a mushroom's readings stay in order of time, that recording one never loses another, and that a change that's refused leaves the patch as it was.
+These are proved of changes to a patch, which rules/promises.stet sets out:
 
-Everything else is only tested: how well the curves fit, the shared curve and the table's figures, saving, Undo, CSV and the controls. The words on the canvases' axes and ruler have only been checked by eye.
+- A mushroom's readings stay in order of time, and no two mushrooms have the same name. That holds of a patch that's loaded, too.
+- Recording and importing keep every old reading, put each new one under the name that was given, and add nothing else.
+- Correcting, erasing, renaming and removing do just that to the mushroom that's named, and leave the others as they were.
+- A change is accepted unless it gives a blank name or renames to another's, is about something that isn't there, or would put two of a mushroom's readings in one minute. One that's refused leaves the patch as it was.
+- A typed or imported reading is no later than the time that it's checked against. That this is the present time is only tested.
+- A patch is only cleared after a confirmation.
+- Only the form, the list of readings, the toolbar, an import and the keys for Undo and Redo can change a patch. That the first three do so only when they're asked, and ask for the right change, is only tested.
+
+Which names count as the same is left to Stet's `unicode.name_key`, and only tested here.
+
+Everything else is only tested: how well the curves fit, the shared curve, the table's figures and when it says "maybe", saving, Undo, reading and writing CSV, local times and the controls. The words on the canvases' axes and ruler have only been checked by eye.
+
+Saved text is checked each time that it's loaded. If it's damaged, or has readings out of order or one name twice, the page says that it can't be read. The next save copies it to the storage key `patch.unread`.
 
 ## Where the brief was silent
 
@@ -38,9 +50,12 @@ Everything else is only tested: how well the curves fit, the shared curve and th
 - "Its order in time" is the order of one mushroom's readings. Readings of different mushrooms do pass each other on the aligned chart, though each keeps its recorded time.
 - Aligning shifts a clock and never stretches it, so a slow mushroom still looks slow. The shared curve has the median pace.
 - A mushroom with no curve has no age. When the rest are aligned, its dots wait on a shelf below the chart.
-- Growth before the first reading is a translucent guess too.
+- Growth before the first reading is a translucent guess too. All guesses lie behind all that's solid, so a neighbor's stem or glow may cover part of one.
+- Names that differ only in case, or in the spaces round them, are the same name.
 - The curve is a logistic, fitted by least squares, and levels off at no more than 2.5 times the widest reading. The table says "maybe" of a full width until the curve is at nine tenths of it by the last reading, and of a fastest moment that's outside the readings.
 - A width is from 0.1 to 1000 mm. A time is kept to the minute, and can't be in the future or before 2000. A mushroom has at most one reading a minute, and goes when its only reading is erased.
+- When the clocks change, a local time that they skip moves forward, and one that they repeat is taken the first time, in the form and in an import alike.
+- An import takes a comma or a point as the decimal mark, so it refuses the widths "1,000" and "1.000", which could be read two ways.
 
 ## The code
 
