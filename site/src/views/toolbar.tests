@@ -43,6 +43,28 @@ test "a file with a bad row adds nothing, and a Clear that's declined removes no
   expect picture(tab) == before
 }
 
+// A first visit turns from the sample to the grower's own patch as soon as one is saved.
+test "a yes to clearing the sample doesn't clear a patch that another tab has just begun" {
+  first = open_tab("/")
+  first.click("Clear the patch")
+  second = open_tab("/")
+  second.click("Start my own patch")
+  record(second, "Pip", "5")
+  first.click("Clear")
+  expect picture(second) == "Pip: read 5 mm"
+  expect first.is_visible("The patch changed while you were deciding, so nothing was cleared.")
+}
+
+test "a file that's dropped on the question doesn't get the grower's patch cleared" {
+  tab = open_three()
+  tab.click(each("Sample patch", "My patch"))
+  tab.click("Clear the patch")
+  tab.add_file("log.csv", "text/csv", "mushroom,time,width_mm\nOyster,2027-02-04 18:00,14\n".bytes)
+  tab.drop_files(css("dialog"), ["log.csv"])
+  tab.click("Clear")
+  expect picture(tab) == "Big: maybe 80 mm. Wee: 36 mm. Few: read 45 mm. Oyster: read 14 mm"
+}
+
 fn exported_times(tab: BrowserTab) -> List<Text> {
   tab.click("Export CSV")
   sheet = (tab.downloads().last() else panic("a file was exported")).text()
