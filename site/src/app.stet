@@ -12,7 +12,7 @@ import ./views/reading_form { ReadingForm }
 import ./views/readings { Readings }
 import ./views/sidebar { Sidebar }
 import ./views/stage { Stage }
-import ./views/toolbar { Toolbar }
+import ./views/toolbar { Toolbar, confirm_clearing }
 import ./views/transport { Transport }
 
 // A patch is only changed by the controls that are there to change it. The switch and the playhead
@@ -28,8 +28,12 @@ claim before notebook.apply(change) {
   }
 }
 
-// A whole patch is only cleared once the grower has said that she's sure.
-claim before notebook.apply(change) { change is not :clear or dialog.confirm returned true }
+// A whole patch is only cleared once the grower has said that she's sure, of those very mushrooms.
+claim before notebook.apply(change) { change is not :clear(_) or dialog.confirm returned true }
+
+claim before notebook.apply(change) {
+  if change is :clear(seen) { confirm_clearing(seen) returned true }
+}
 
 view Page() {
   <DropZone

@@ -51,7 +51,7 @@ pub type Change =
   | rename(name: Text, new_name: Text)
   | remove(name: Text)
   | merge(rows: List<(Text, Reading)>)
-  | clear
+  | clear(seen: List<Mushroom>)
 
 pub fn Patch.new() -> Patch { Patch { mushrooms: [] } }
 
@@ -85,7 +85,7 @@ pub fn Patch.apply(edit self, change: Change) {
     :rename(name, new_name) => @rename(name, new_name)
     :remove(name) => @remove(name)
     :merge(rows) => self = @merged(rows)
-    :clear => @mushrooms.clear()
+    :clear(_) => @mushrooms.clear()
   }
 }
 

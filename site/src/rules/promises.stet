@@ -12,7 +12,7 @@ pub spec fn is_allowed(change: Change, patch: [Mushroom]) -> Bool {
     :rename(name, new_name) => can_rename(patch, name, new_name)
     :remove(name) => has_mushroom(patch, name)
     :merge(rows) => can_merge(patch, rows)
-    :clear => true
+    :clear(seen) => patch == seen
   }
 }
 
@@ -24,7 +24,7 @@ pub spec fn was_made(change: Change, before: [Mushroom], after: [Mushroom]) -> B
     :rename(name, new_name) => was_renamed(before, after, name, new_name)
     :remove(name) => was_removed(before, after, name)
     :merge(rows) => were_added(before, after, rows)
-    :clear => after.is_empty()
+    :clear(_) => after.is_empty()
   }
 }
 

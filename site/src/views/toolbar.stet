@@ -2,6 +2,7 @@
 import icons { Icon }
 import uploads { FileButton }
 import widgets/dialog
+import ../rules/mushroom { Mushroom }
 import ../state/files
 import ../state/notebook
 import ./guide { HelpDialog }
@@ -40,13 +41,13 @@ pub view Toolbar() {
 }
 
 fn clear_if_sure() {
-  detail = "Every mushroom in it goes, with its readings. Export them first to keep a copy."
-  if await dialog.confirm(
-    "Clear this patch?",
-    detail: detail,
-    accept: "Clear",
-    is_destructive: true,
-  ) {
-    notebook.apply_or_tell(:clear)
+  if await confirm_clearing(copy notebook.open_patch.mushrooms) {
+    notebook.apply_or_tell(:clear(notebook.open_patch.mushrooms))
   }
+}
+
+pub fn confirm_clearing(seen: List<Mushroom>) -> Bool {
+  readings = seen.sum(it => it.readings.size).with_noun("reading", "readings")
+  detail = "Every mushroom in it goes, with {readings} in all. Export them first to keep a copy."
+  await dialog.confirm("Clear this patch?", detail: detail, accept: "Clear", is_destructive: true)
 }
