@@ -28,6 +28,7 @@ pub table Refusal  | advice: Str {
   rows_disagree    | "A mushroom would have two different widths in the same minute."
   no_such_reading  | "That reading is no longer there."
   no_such_mushroom | "That mushroom is no longer there."
+  patch_changed    | "The patch changed while you were deciding, so nothing was cleared."
 }
 
 pub type Mushroom {

@@ -85,7 +85,7 @@ pub fn Patch.apply(edit self, change: Change) {
     :rename(name, new_name) => @rename(name, new_name)
     :remove(name) => @remove(name)
     :merge(rows) => self = @merged(rows)
-    :clear(_) => @mushrooms.clear()
+    :clear(seen) => @clear(seen)
   }
 }
 
@@ -170,6 +170,12 @@ fn Patch.remove(edit self, name: Str) {
   claim if succeeds { promises.was_removed(old @mushrooms, @mushrooms, name) }
 
   _ = @mushrooms.remove(@existing(name))
+}
+
+// The patch can change while the grower is being asked, and her yes was only to what she saw.
+fn Patch.clear(edit self, seen: [Mushroom]) {
+  if @mushrooms != seen { fail Refusal.patch_changed }
+  @mushrooms.clear()
 }
 
 fn Patch.unused_tint(self) -> Size {

@@ -41,9 +41,8 @@ pub view Toolbar() {
 }
 
 fn clear_if_sure() {
-  if await confirm_clearing(copy notebook.open_patch.mushrooms) {
-    notebook.apply_or_tell(:clear(notebook.open_patch.mushrooms))
-  }
+  seen = copy notebook.open_patch.mushrooms
+  if await confirm_clearing(seen) { notebook.apply_or_tell(:clear(seen)) }
 }
 
 pub fn confirm_clearing(seen: List<Mushroom>) -> Bool {

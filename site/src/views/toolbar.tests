@@ -39,6 +39,7 @@ test "a file with a bad row adds nothing, and a Clear that's declined removes no
   drop(tab, "log.csv", "mushroom,time,width_mm\nA,2027-02-20 08:00,14\nA,Tuesday,15\n")
   expect tab.is_visible("Nothing was imported. Line 3: Write the time as 2027-01-31 08:30.")
   tab.click("Clear the patch")
+  expect tab.has_text(css("dialog"), "with 12 readings in all")
   tab.click("Cancel")
   expect picture(tab) == before
 }
