@@ -41,6 +41,14 @@ test "one reading that's months late doesn't hide the growth" {
   expect (found.fastest - truth.fastest).abs() <= 20 and found.full_width.is_near(80.0, 0.5)
 }
 
+// These read 63.1, 67.1, 72 and 74.6 mm.
+test "a cap that was found after its fastest moment gets its own curve" {
+  truth = Curve { full_width: 80.0, fastest: hour(20), pace: 546.0 }
+  found = fit([32, 35, 40, 44].map(hours => read_off(truth, hours)))
+  expect found.full_width.is_near(80.0, 0.5)
+  expect (found.fastest - truth.fastest).abs() <= 30
+}
+
 test "a cap that's still doubling isn't promised to be a giant" {
   found = fit(measured([(0, 2.0), (10, 4.0), (20, 8.0), (30, 16.0)]).readings)
   expect 16.0 < found.full_width <= 40.0
