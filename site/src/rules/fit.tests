@@ -1,3 +1,4 @@
+import random
 import ./helpers { hour, measured }
 import ./mushroom { Millimeters, Width }
 
@@ -70,6 +71,25 @@ test "no curve on a plain grid fits rough readings better" (noise: [u8; 6]) {
       }
     }
   }
+}
+
+// The first reading is at 2% to 95% of the full width, and each is out by up to a millimeter.
+test "whenever a cap is found, its fit is as close as the curve that it really grew by" (
+  seed: u32,
+) {
+  var rng = random.new(seed)
+  pace = 300 + rng.below(420)
+  truth = Curve { full_width: 40.0 + rng.float() * 160.0, fastest: hour(0), pace: F64(pace) }
+  var hours = (rng.below(7 * pace) - 4 * pace) / 60, readings = List<Reading>()
+  for _ in 0..4 + rng.below(6) {
+    tenths = max(read_off(truth, hours).width.units + rng.below(21) - 10, 1)
+    readings.push(Reading { minute: hour(hours), width: Millimeters.units(tenths) })
+    hours += 3 + rng.below(if rng.below(4) == 0 { 48 } else { 5 })
+  }
+
+  widest = readings.map(it => it.millimeters()).max() else panic("there are readings")
+  allowed = Curve { ..truth, full_width: min(truth.full_width, widest * 2.5) }
+  expect squared_misses(fit(readings), readings) <= squared_misses(allowed, readings) + 0.01
 }
 
 test "any readings give a curve that can be drawn" (steps: [(u16, Width); 5]) {
