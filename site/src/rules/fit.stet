@@ -12,6 +12,10 @@ pub const fewest_readings = 4
 // this many times the widest of them.
 const most_growth = 2.5
 
+// A cap may be found this many minutes after its fastest moment. Looking much further back would
+// let the ruler's slips on a full-grown cap stretch the whole calendar.
+const look_back = 48.0 * 60.0
+
 type Sample { minutes: F64, width: F64 }  // The minutes count from the first reading.
 type Trial { full_width: F64, error: F64 }
 
@@ -20,36 +24,43 @@ pub fn fit(readings: [Reading]) -> Curve {
 
   start = readings[0].minute
   samples = readings.map(it => Sample { minutes: F64(it.minute - start), width: it.millimeters() })
-  fastest = minimize(moments_to_try(samples), moment => {
-    trial(samples, moment, best_pace(samples, moment)).error
-  }).round()
 
-  pace = best_pace(samples, fastest)
+  // The pace is the outer search, since one early moment can suit both a quick cap that's nearly
+  // level and a slow one that's half open.
+  pace = minimize(log_paces_to_try(samples), log_pace => {
+    trial(samples, best_moment(samples, log_pace.exp()), log_pace.exp()).error
+  }).exp()
+
+  fastest = best_moment(samples, pace)
   full_width = trial(samples, fastest, pace).full_width
   Curve { full_width, fastest: start + fastest.to_int_clamped(), pace }
 }
 
-// These crowd together where the readings do, and reach half of their span beyond each end.
-fn moments_to_try(samples: [Sample]) -> List<F64> {
-  steps = 16
-  last = samples.size - 1
-  span = samples[last].minutes
-  var moments: List<F64> = [-0.5 * span, -0.2 * span]
-  for step in 0..steps {
-    (before, after) = (samples[step * last / steps], samples[step * last / steps + 1])
-    part = F64(step * last % steps) / F64(steps)
-    moments.push(before.minutes + (after.minutes - before.minutes) * part)
-  }
-
-  moments + [span, 1.2 * span, 1.5 * span]
-}
-
-// A pace may be minutes or days, so this searches by its logarithm.
-fn best_pace(samples: [Sample], fastest: F64) -> F64 {
+// A pace may be minutes or days, so it's searched for by its logarithm.
+fn log_paces_to_try(samples: [Sample]) -> List<F64> {
   span = samples[samples.size - 1].minutes
   (low, high) = (min(span / 40.0, 60.0).ln(), (span * 2.0).ln())
-  logarithms = List.filled_by(9, step => low + (high - low) * F64(step) / 8.0)
-  minimize(logarithms, logarithm => trial(samples, fastest, logarithm.exp()).error).exp()
+  List.filled_by(33, step => low + (high - low) * F64(step) / 32.0)
+}
+
+fn best_moment(samples: [Sample], pace: F64) -> F64 {
+  minimize(moments_to_try(samples, pace), moment => trial(samples, moment, pace).error).round()
+}
+
+// These keep near the readings. Deep in a long gap, every moment fits alike, and a search that
+// began there couldn't tell which way to go.
+fn moments_to_try(samples: [Sample], pace: F64) -> List<F64> {
+  span = samples[samples.size - 1].minutes
+  (earliest, latest) = (-look_back.clamp(0.5 * span, 4.0 * span), 1.5 * span)
+  var moments: List<F64> = [earliest]
+  for sample in samples {
+    for paces in -4..=4 by 2 {
+      moment = sample.minutes + F64(paces) * pace
+      if moments[moments.size - 1] + pace < moment < latest { moments.push(moment) }
+    }
+  }
+
+  moments + [latest]
 }
 
 // The best full width for this moment and pace, and the sum of the squared misses that it leaves.

@@ -50,6 +50,25 @@ test "a cap that was found after its fastest moment gets its own curve" {
   expect (found.fastest - truth.fastest).abs() <= 30
 }
 
+test "a cap that opened while the grower was away isn't made to jump" {
+  away = each(
+    measured([
+      (-17, 4.1), (17, 107.4), (67, 112.8), (72, 112.8), (77, 113.4), (83, 112.8), (87, 111.9),
+    ]),
+    measured([
+      (-22, 1.1), (17, 55.4), (21, 57.3), (35, 57.9), (422, 57.4), (428, 57.1), (435, 57.5),
+      (670, 58.2),
+    ]),
+  )
+  expect (fit(away.readings).fastest - hour(0)).abs() <= 120
+}
+
+test "a gap of ten days doesn't pull the curve away from the readings before it" {
+  truth = Curve { full_width: 140.0, fastest: hour(24), pace: 300.0 }
+  readings = [2, 4, 10, 18, 257, 265, 497].map(hours => read_off(truth, hours))
+  expect squared_misses(fit(readings), readings) < 0.02
+}
+
 test "a cap that's still doubling isn't promised to be a giant" {
   found = fit(measured([(0, 2.0), (10, 4.0), (20, 8.0), (30, 16.0)]).readings)
   expect 16.0 < found.full_width <= 40.0
@@ -84,7 +103,7 @@ test "whenever a cap is found, its fit is as close as the curve that it really g
   for _ in 0..4 + rng.below(6) {
     tenths = max(read_off(truth, hours).width.units + rng.below(21) - 10, 1)
     readings.push(Reading { minute: hour(hours), width: Millimeters.units(tenths) })
-    hours += 3 + rng.below(if rng.below(4) == 0 { 48 } else { 5 })
+    hours += 3 + rng.below([5, 5, 5, 48, 400][rng.below(5)])
   }
 
   widest = readings.map(it => it.millimeters()).max() else panic("there are readings")
