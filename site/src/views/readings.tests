@@ -1,5 +1,6 @@
 import test_tabs { BrowserTab, css, in_row, role }
 import ../rules/helpers { hour, measured }
+import ../rules/mushroom { Millimeters }
 import ../steps { flip_switch, open_three, open_with, picture, readings, record }
 
 with test_tabs
@@ -104,4 +105,13 @@ test "Undo never erases what another tab has recorded since" {
   tab.store(:unsent, "patch", theirs, is_heard: false)
   tab.click("Undo")
   expect tab.stored(:unsent, "patch") == theirs and tab.is_disabled("Undo")
+}
+
+test "with ten readings to a page, erasing the 26th leaves the way to the others" {
+  rising = measured(List.filled_by(26, hours => (hours, Millimeters.units(100 + hours * 10))))
+  tab = open_with([("Long", rising)])
+  tab.click(role(:button, "Long"))
+  tab.type("Rows per page", "10")
+  tab.click(in_row("12 mm", "Erase"))
+  expect tab.has_text(css(".readings"), "1–10 of 25")
 }
