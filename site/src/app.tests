@@ -1,4 +1,4 @@
-import test_tabs { css, open_tab, wait }
+import test_tabs { css, in_row, open_tab, wait }
 import ./rules/helpers { early_and_large, late_and_small, measured }
 import ./steps { flip_switch, open_three, open_with, picture, readings, record, seek_age }
 
@@ -68,4 +68,23 @@ test "odd readings can be drawn and aligned" {
   flip_switch(tab)
   tab.press_in("Time", "end")
   expect picture(tab).contains("Sudden: maybe") and not picture(tab).contains("NaN")
+}
+
+test "every row of a table can be paged to, whatever the size of a page, after a row has gone" {
+  set_time_limit(3m)
+  long = measured(List.filled_by(26, hours => (hours, 5.0)))
+  names = List.filled_by(25, place => "Cap {place}")
+  tab = open_with([("Long", long)] + names.map(name => (name[..], measured([(0, 5.0)]))))
+  tab.click(css(".findings button", text: "Long"))
+  (table, remove) = each((".readings", in_row("Feb 1, 3:00 AM", "Erase")), (".findings", "Remove"))
+  tab.type(css("{table} select"), each("10", "25", "50"))
+  tab.click(remove)
+  (rows, next) = (css("{table} tbody tr", showing: "mm"), css("{table} [aria-label='Next page']"))
+  var seen = tab.texts(rows)
+  while tab.count(next) > 0 and tab.is_enabled(next) {
+    tab.click(next)
+    seen += tab.texts(rows)
+  }
+
+  expect seen.size == 25 and Set.of(seen).size == 25
 }
