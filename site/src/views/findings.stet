@@ -6,8 +6,7 @@ import ../rules/fit { fewest_readings }
 import ../rules/growth { Growth }
 import ../state/notebook
 import ../words
-
-pub const one_page = data_table.Query {}.page_size
+import ./pager { Pager }
 
 pub data Finding {
   name: Text,
@@ -62,7 +61,7 @@ pub view Findings() {
         }
       }
     </data_table.Table>
-    if @table.records.size > one_page { <data_table.Footer table={@table}/> }
+    <Pager table={@table}/>
   </section>
 }
 

@@ -5,8 +5,9 @@ import ../rules/mushroom { Mushroom, Reading }
 import ../state/notebook
 import ../words
 import ./dialogs { CorrectDialog, RenameDialog }
-import ./findings { Swatch, one_page }
+import ./findings { Swatch }
 import ./icon_button { IconButton }
+import ./pager { Pager }
 
 pub view Readings(mushroom: Mushroom) {
   var correcting: Reading? = none
@@ -46,7 +47,7 @@ pub view Readings(mushroom: Mushroom) {
         }
       }
     </data_table.Table>
-    if @table.records.size > one_page { <data_table.Footer table={@table}/> }
+    <Pager table={@table}/>
     if @correcting is some(wrong) {
       <CorrectDialog name={mushroom.name} wrong={wrong} on.close={@correcting = none}/>
     }
