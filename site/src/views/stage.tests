@@ -129,6 +129,17 @@ test "a click on a mushroom puts its name in the form" {
   }
 }
 
+// Eight stand in two rows, a tenth of the picture apart. This is inside the second one's cap, but
+// nearer to the third one's stem.
+test "a click near the edge of a dotted cap chooses that mushroom" {
+  tab = open_with("A B C D E F G H".words().list().map(name => (name, seldom_measured())))
+  tab.resize(1280, 800)
+  tab.point_at(css("#patch"), tab.bounding_box(css("#patch")).width * 0.25 + 55.0, 80.0)
+  tab.pointer_down()
+  tab.pointer_up()
+  expect tab.value(css("#name")) == "B"
+}
+
 test "the 50 mm ruler has the caps' scale, and goes at one age" {
   tab = open_three()
   end = 19.5 + 50.0 / 80.0 * tab.bounding_box(css("#patch")).height * 0.4
