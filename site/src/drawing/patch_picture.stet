@@ -1,5 +1,6 @@
 // Paints a frame of the time-lapse, on a clear canvas that lies over the woods.
 import browser
+import ../rules/mushroom { Reading }
 import ../rules/scene { Scene }
 import ../rules/timeline { Track, share }
 import ./bed { Bed, Spot }
@@ -20,11 +21,7 @@ pub fn paint_patch(surface: Surface, scene: Scene) {
   for planted in all { planted.at_foot(pen, () => planted.paint_guess(pen, scene)) }
 
   surface.fade_to_guess()
-
-  // Dots go on top, where no cap can hide them.
-  for planted in all.sorted_by(it => it.track.growth.curve is none) {
-    planted.at_foot(pen, () => planted.paint_known(pen, scene))
-  }
+  for planted in all { planted.at_foot(pen, () => planted.paint_known(pen, scene)) }
 
   for planted in all.sorted_by(it => scene.is_chosen(it.track)) {
     planted.at_foot(pen, () => planted.paint_label(pen, scene, bed))
@@ -42,10 +39,13 @@ pub fn name_at(bed: Bed, scene: Scene, x: F64, y: F64) -> Text? {
 }
 
 fn Planted.has_cap_at(self, scene: Scene, x: F64, y: F64) -> Bool {
-  :cap(solid, guess) = scene.figure(@track) else return false
-  [solid, guess].any(shown => {
-    shown is some(minute) and @on_curve(minute).has_cap_at(x - @spot.x, y - @spot.y)
-  })
+  match scene.figure(@track) {
+    :unseen => false
+    :dots(reading) => @dotted(reading).has_upright_cap_at(x - @spot.x, y - @spot.y)
+    :cap(solid, guess) => [solid, guess].any(shown => {
+      shown is some(minute) and @on_curve(minute).has_cap_at(x - @spot.x, y - @spot.y)
+    })
+  }
 }
 
 fn Planted.at_foot(self, pen: CanvasRenderingContext2D, paint: fn()) {
@@ -55,12 +55,13 @@ fn Planted.at_foot(self, pen: CanvasRenderingContext2D, paint: fn()) {
   pen.restore()
 }
 
+// Dots go on top, where no cap can hide them.
 fn back_to_front(bed: Bed, scene: Scene) -> List<Planted> {
   List
     .filled_by(scene.tracks.size, place => {
       Planted { track: scene.tracks[place], spot: bed.spot(place), room: bed.room() }
     })
-    .sorted_by(it => -it.spot.row)
+    .sorted_by(it => (it.track.growth.curve is none, -it.spot.row))
 }
 
 fn Planted.toadstool(self, millimeters: F64, openness: F64) -> Toadstool {
@@ -74,7 +75,7 @@ fn Planted.on_curve(self, minute: Int) -> Toadstool {
 }
 
 // With no curve, there's no telling how open a cap is, so the dots always take this shape.
-const dotted_openness = 0.7
+fn Planted.dotted(self, reading: Reading) -> Toadstool { @toadstool(reading.millimeters(), 0.7) }
 
 fn Planted.paint_guess(self, pen: CanvasRenderingContext2D, scene: Scene) {
   if scene.figure(@track) is :cap(_, some(guess)) { @on_curve(guess).paint(pen) }
@@ -85,7 +86,7 @@ fn Planted.paint_known(self, pen: CanvasRenderingContext2D, scene: Scene) {
   fill_oval(pen, 0.0, 0.0, @room * 0.16, @room * 0.035)
   match scene.figure(@track) {
     :unseen | :cap(none, _) => {}
-    :dots(reading) => @toadstool(reading.millimeters(), dotted_openness).paint_dots(pen)
+    :dots(reading) => @dotted(reading).paint_dots(pen)
     :cap(some(solid), guess) => {
       if guess is none { paint_glow(pen, @on_curve(solid)) }
       @on_curve(solid).paint(pen)

@@ -20,9 +20,13 @@ pub fn Toadstool.cap_height(self) -> F64 { @radius * (0.6 + 1.5 * (1.0 - @openne
 // How far the cap is to one side of the foot.
 pub fn Toadstool.lean(self) -> F64 { @stem_height() * (F64(@tint * 3 % 5) - 2.0) * 0.03 }
 
-pub fn Toadstool.has_cap_at(self, x: F64, y: F64) -> Bool {
+pub fn Toadstool.has_cap_at(self, x: F64, y: F64) -> Bool { @has_upright_cap_at(x - @lean(), y) }
+
+// A dotted mushroom doesn't lean.
+pub fn Toadstool.has_upright_cap_at(self, x: F64, y: F64) -> Bool {
   above_rim = -y - @stem_height()
-  (x - @lean()).abs() <= @radius and -@underside() <= above_rim <= @cap_height()
+  reach = if above_rim >= 0.0 { @cap_height() } else { @underside() }
+  (x / @radius).hypot(above_rim / reach) <= 1.0
 }
 
 fn Toadstool.stem_radius(self) -> F64 { @radius * (0.5 - 0.37 * @openness.sqrt()) }
