@@ -56,10 +56,14 @@ fn paint_ages(pen: CanvasRenderingContext2D, plot: Plot, timeline: Timeline) {
   ages = timeline.ages
   step = time_step(F64(ages.length) * label_width / plot.width())
   for age in multiples(step, ages.start, ages.end()) {
-    sign = if age < 0 { "−" } else { "+" }
-    label = if age == 0 { "fastest" } else { "{sign}{words.length(age.abs())}" }
-    mark_time(pen, plot, ages.progress_at(age), label)
+    mark_time(pen, plot, ages.progress_at(age), age_label(age))
   }
+}
+
+fn age_label(age: Int) -> Text {
+  if age == 0 { return "fastest" }
+  sign = if age < 0 { "−" } else { "+" }
+  "{sign}{words.length(age.abs())}"
 }
 
 fn mark_level(pen: CanvasRenderingContext2D, plot: Plot, level: F64, label: Str) {
