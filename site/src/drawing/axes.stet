@@ -63,7 +63,7 @@ fn paint_ages(pen: CanvasRenderingContext2D, plot: Plot, timeline: Timeline) {
 fn age_label(age: Int) -> Text {
   if age == 0 { return "fastest" }
   sign = if age < 0 { "−" } else { "+" }
-  "{sign}{words.length(age.abs())}"
+  if age % 60 == 0 { "{sign}{age.abs() / 60} h" } else { "{sign}{age.abs()} min" }
 }
 
 fn mark_level(pen: CanvasRenderingContext2D, plot: Plot, level: F64, label: Str) {
