@@ -38,3 +38,7 @@ test read_width {
 }
 
 expect read_in_paris("name,price\nbolts,5\n") fails SheetProblem { line: 1, .. }
+
+test "a lone reading with no header isn't passed over as an empty sheet" {
+  expect read_in_paris("Pip,2027-01-05 08:30,12.5\n") fails SheetProblem { line: 1, .. }
+}
