@@ -42,3 +42,17 @@ expect read_in_paris("name,price\nbolts,5\n") fails SheetProblem { line: 1, .. }
 test "a lone reading with no header isn't passed over as an empty sheet" {
   expect read_in_paris("Pip,2027-01-05 08:30,12.5\n") fails SheetProblem { line: 1, .. }
 }
+
+test "a sheet gives all of its rows if it has the three columns, and is refused if not" {
+  columns = [each("mushroom", "name"), each("time", "when"), each("width_mm", "width_cm")]
+  has_header = each(true, false)
+  count = each(0..3)
+  header = if has_header { "{columns.join(",")}\n" } else { "" }
+  text = header + List.filled_by(count, hours => "Pip,2027-02-01 0{hours + 1}:00,5\n").join("")
+  if header == "mushroom,time,width_mm\n" {
+    expect read_in_paris(text).map(it => it.1)
+      == List.filled_by(count, hours => reading(hours, 5.0))
+  } else {
+    expect read_in_paris(text) fails SheetProblem { line: 1, .. }
+  }
+}
