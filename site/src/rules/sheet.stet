@@ -7,10 +7,12 @@ import ./patch { Patch }
 
 pub data SheetProblem { line: Int, advice: Text }
 
+const headings: List<Text> = ["mushroom", "time", "width_mm"]
+
 // Times are written in UTC, so that a file means the same wherever it's opened.
 pub fn write_sheet(source: Patch) -> Text {
   var sheet = csv.Writer.for_people(',')
-  sheet.write_row(["mushroom", "time", "width_mm"])
+  sheet.write_row(headings)
   for measured in source.mushrooms {
     for reading in measured.readings {
       sheet.write_row([measured.name, time.format(moment_of(reading.minute)), "{reading.width}"])
@@ -31,6 +33,10 @@ pub fn read_sheet(text: Str, now: Int, from_local: fn(Int) -> Int) -> List<(Text
   {
     var reader = csv.named_reader(text, csv.guess_separator(text))
     reader.rename_columns(name => name.trim().lower_ascii())
+    if not headings.all(heading => reader.names.has(heading)) {
+      fail SheetProblem { line: 1, advice: "The columns should be mushroom, time and width_mm." }
+    }
+
     while reader.next() {
       if reader.row.all(it => it.is_blank()) { continue }
       rows.push(read_row(reader, now, from_local))
@@ -57,8 +63,7 @@ fn read_row(reader: csv.Reader, now: Int, from_local: fn(Int) -> Int) -> (Text, 
 }
 
 fn cell(reader: csv.Reader, column: Str) -> Text {
-  found = reader.get(column)
-    else fail SheetProblem { line: 1, advice: "The columns should be mushroom, time and width_mm." }
+  found = reader.get(column) else panic("every row has the header's columns")
   found.trim()
 }
 
