@@ -100,3 +100,9 @@ test "a mushroom can be picked from the suggestions" {
   tab.click(css("[role=option]", text: "Few"))
   expect tab.texts(css(".readings h2")) == ["Few"]
 }
+
+test "a reading that's typed with last year's date says so" {
+  tab = open_three()
+  record(tab, "Big", "72", when: "2026-02-02T16:00")
+  expect tab.is_visible("Recorded 72 mm on Feb 2, 2026, 4:00 PM.")
+}
