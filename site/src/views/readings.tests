@@ -1,7 +1,7 @@
 import test_tabs { BrowserTab, css, in_row, role }
 import ../rules/helpers { hour, measured }
 import ../rules/mushroom { Millimeters }
-import ../steps { flip_switch, open_three, open_with, picture, readings, record }
+import ../steps { clock, flip_switch, open_three, open_with, picture, readings, record }
 
 with test_tabs
 
@@ -114,4 +114,25 @@ test "with ten readings to a page, erasing the 26th leaves the way to the others
   tab.type("Rows per page", "10")
   tab.click(in_row("12 mm", "Erase"))
   expect tab.has_text(css(".readings"), "1–10 of 25")
+}
+
+// 2027 began at hour -744 in UTC, and 2026 had 8760 hours.
+test "a time has its year unless that's this one, by the grower's own calendar" {
+  set_time_limit(120s)
+  (zone, new_year) = each(("UTC", -744), ("Asia/Tokyo", -753), ("America/New_York", -739))
+  hours = [-8761, -8760, -1, 0].map(it => new_year + it)
+  tab = open_with([("Old", measured(hours.map(it => (it, 5.0))))], zone: zone)
+  tab.click(role(:button, "Old"))
+  times = [
+    "Dec 31, 2025, 11:00 PM",
+    "Jan 1, 2026, 12:00 AM",
+    "Dec 31, 2026, 11:00 PM",
+    "Jan 1, 12:00 AM",
+  ]
+  expect readings(tab) == times.map(it => "{it} 5 mm")
+  expect clock(tab) == times[3]
+  tab.press_in("Time", "home")
+  expect clock(tab) == times[0]
+  tab.resize(360, 740)
+  expect not tab.overflows_horizontally(css(".notebook, .theater"))
 }
