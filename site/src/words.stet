@@ -3,11 +3,22 @@ import locale
 import time
 import ./rules/entry { minute_of, moment_of }
 
+var this_year = year_of(Clock.now())
+
 pub fn day(minute: Int) -> Text { locale.moment_date(moment_of(minute), :month_and_day) }
 
 pub fn time_of_day(minute: Int) -> Text { locale.moment_time(moment_of(minute)) }
 
-pub fn when(minute: Int) -> Text { "{day(minute)}, {time_of_day(minute)}" }
+// Any year but the one that the page was opened in is shown, so that a mistyped one stands out.
+pub fn when(minute: Int) -> Text {
+  moment = moment_of(minute)
+  date = if year_of(moment) == @this_year { day(minute) } else { locale.moment_date(moment) }
+  "{date}, {time_of_day(minute)}"
+}
+
+fn year_of(moment: Moment) -> Int {
+  locale.local_date(moment)?.year else panic("a device knows its own zone")
+}
 
 pub fn length(minutes: Int) -> Text {
   if minutes < 60 { "{minutes} min" } else { "{(F64(minutes) / 60.0).round()} h" }

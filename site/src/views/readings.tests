@@ -49,7 +49,7 @@ test "correcting a width in the hour that the clocks repeat leaves its time alon
   tab.click(in_row("5 mm", "Correct"))
   tab.type("Width (mm)", "6")
   tab.click("Save")
-  expect readings(tab) == ["Oct 25, 2:00 AM 6 mm"]
+  expect readings(tab) == ["Oct 25, 2026, 2:00 AM 6 mm"]
   expect (tab.stored(:unsent, "patch") else "").contains("{hour(-2375)}")
 }
 
