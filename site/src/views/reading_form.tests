@@ -106,3 +106,16 @@ test "a reading that's typed with last year's date says so" {
   record(tab, "Big", "72", when: "2026-02-02T16:00")
   expect tab.is_visible("Recorded 72 mm on Feb 2, 2026, 4:00 PM.")
 }
+
+test "Now clears a time that's only half typed, so that the reading can be recorded" {
+  tab = open_with([])
+  tab.type(css("#name"), "Pip")
+  tab.press("tab")
+  tab.type("Cap (mm)", "5")
+  tab.focus("When, if not now")
+  for digit in "0201".chars { tab.press("{digit}") }
+  expect tab.is_enabled("Now")
+  tab.click("Now")
+  tab.press_in("Cap (mm)", "enter")
+  expect tab.is_visible("Recorded 5 mm on Mar 1, 9:00 AM.")
+}
