@@ -107,15 +107,17 @@ test "a reading that's typed with last year's date says so" {
   expect tab.is_visible("Recorded 72 mm on Feb 2, 2026, 4:00 PM.")
 }
 
-test "Now clears a time that's only half typed, so that the reading can be recorded" {
+test "Now clears a time however much of it is typed, so that the reading can be recorded" {
+  set_time_limit(120s)
   tab = open_with([])
   tab.type(css("#name"), "Pip")
   tab.press("tab")
   tab.type("Cap (mm)", "5")
   tab.focus("When, if not now")
-  for digit in "0201".chars { tab.press("{digit}") }
+  keys = "0 2 0 1 2 0 2 7 right 0 8 3 0 a".words().list()
+  for key in keys[..each(2, 4, 8, 13, 14)] { tab.press(key) }
   expect tab.is_enabled("Now")
-  tab.click("Now")
+  if each(true, false) { tab.click("Now") } else { tab.press_in("Now", "enter") }
   tab.press_in("Cap (mm)", "enter")
   expect tab.is_visible("Recorded 5 mm on Mar 1, 9:00 AM.")
 }
