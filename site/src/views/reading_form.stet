@@ -9,6 +9,7 @@ import ../words
 pub view ReadingForm() {
   var width: Width? = none
   var when: Moment? = none
+  var when_key = 0
   var problem = ""
   var recorded: Reading? = none
 
@@ -30,6 +31,12 @@ pub view ReadingForm() {
     }
   }
 
+  // A half-typed time is in the field but not in the var, so only a new field is sure to be blank.
+  fn use_now() {
+    @when = none
+    @when_key += 1
+  }
+
   <form class="reading-form" aria-label="Record a reading" on.submit={record()}>
     <label>
       "Mushroom"
@@ -46,8 +53,10 @@ pub view ReadingForm() {
       </Combobox>
     </label>
     <label>"Cap (mm)" <input inputmode="decimal" autocomplete="off" value={edit @width}/></label>
-    <label>"When, if not now" <input type="datetime-local" value={edit @when}/></label>
-    <button type="button" disabled={@when is none} on.click={@when = none}>"Now"</button>
+    <label>
+      "When, if not now" <input type="datetime-local" key={@when_key} value={edit @when}/>
+    </label>
+    <button type="button" on.click={use_now()}>"Now"</button>
     <button class="primary whole">
       if @is_new { "Record a new mushroom" } else { "Record" }
     </button>

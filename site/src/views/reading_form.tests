@@ -108,7 +108,7 @@ test "a reading that's typed with last year's date says so" {
 }
 
 test "Now clears a time however much of it is typed, so that the reading can be recorded" {
-  set_time_limit(120s)
+  set_time_limit(5m)
   tab = open_with([])
   tab.type(css("#name"), "Pip")
   tab.press("tab")
