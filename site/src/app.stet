@@ -3,6 +3,7 @@ import widgets/dialog { ConfirmDialog }
 import widgets/toasts { ToastList }
 import widgets/tooltips { Tooltips }
 import ./rules/entry { checked_reading }
+import ./rules/sheet { read_sheet }
 import ./state/files
 import ./state/keys
 import ./state/notebook
@@ -25,6 +26,13 @@ claim never uses notebook.retrace except [Toolbar, keys.undo_or_redo]
 claim before notebook.apply(change) {
   if change is :record(_, reading) | :correct(_, _, reading) {
     any checked_reading(_, _, _) returned checked { checked == reading }
+  }
+}
+
+// An import adds just the rows that were read from its file, and so checked.
+claim before notebook.apply(change) {
+  if change is :merge(rows) {
+    any read_sheet(_, _, _) returned checked { checked == rows }
   }
 }
 

@@ -107,3 +107,11 @@ test "a local time at either end of the calendar is refused in words" {
   drop(tab, "late.csv", "mushroom,time,width_mm\nPip,9999-12-31 23:59,5\n")
   expect tab.is_visible("Nothing was imported. Line 2: That time hasn't come yet.")
 }
+
+test "an import takes a reading from this very minute, but not from the next" {
+  tab = open_with([], zone: "Asia/Tokyo")
+  drop(tab, "next.csv", "mushroom,time,width_mm\nPip,2027-03-01 18:01,5\n")
+  expect tab.is_visible("Nothing was imported. Line 2: That time hasn't come yet.")
+  drop(tab, "now.csv", "mushroom,time,width_mm\nPip,2027-03-01 18:00,5\n")
+  expect tab.is_visible("Imported 1 new reading.")
+}
