@@ -8,6 +8,18 @@ It's written in Stet, whose pages are experimental. It has only been tried in Ch
     stet prove          # proves the claims
     stet test           # runs the tests, which need Node 22.15 and Chromium
 
+## Questions for the owner
+
+The brief doesn't settle these, so each says what the page does today.
+
+1. **Should a curve that its readings barely pin down count in full?** A full-grown cap (50, 51, 50, 50 mm) gets a curve, and beside one good cap it cuts the typical opening from 40 h to 22 h. A cap that opens wholly between two visits gets a top speed with no "maybe", which a millimeter's slip can change fourfold. They could be marked, and left out of the shared curve.
+2. **What should a cap that shrinks do?** Readings taken as it shrivels are fitted like the rest, so one that reached 70 mm can be given a full width of 54. The fit could stop at the widest reading.
+3. **Should a new mushroom on the sample go into My patch?** A first visit opens on the sample, where a real reading is lost at a reload. Only the hint above the form warns of that.
+4. **Should Remove ask first?** It doesn't, and a reload or another tab's save ends its Undo.
+5. **Should a typed time be cleared after Record?** It stays, which suits a round of several caps, but backdates the next reading if it's forgotten.
+6. **Should the page offer a damaged save as a download?** Its text is kept, but only a browser's developer tools can reach it.
+7. **May a solid stem cover part of a guess that stands in front of it?** It does, in a crowd. Painting row by row would mend that, but guesses that overlap would then add up toward solid.
+
 ## Using it
 
 A first visit shows a made-up patch to play with. **My patch** is your own, and is saved in the browser.
@@ -16,7 +28,7 @@ A first visit shows a made-up patch to play with. **My patch** is your own, and 
 - **Play** the time-lapse, or drag along the chart. A cap glows as it passes its fastest moment.
 - **All one age** lines up the fastest moments, and scales each cap to its own full width.
 - **Click a mushroom** to correct or erase its readings, or to rename or remove it. Undo lasts until a reload, or until another tab changes the patch.
-- **Export and import** CSV, with the columns `mushroom,time,width_mm`. An import adds to My patch, skips readings that are already there, and adds nothing if any row is bad. A time with no zone is local.
+- **Export and import** CSV, with the columns `mushroom,time,width_mm`. An import adds to My patch, skips readings that are already there, and adds nothing if the header or any row is bad. A time with no zone is local.
 
 ## Its rules
 
@@ -33,27 +45,28 @@ These are proved of changes to a patch, which rules/promises.stet sets out:
 - A mushroom's readings stay in order of time, and no two mushrooms have the same name. That holds of a patch that's loaded, too.
 - Recording and importing keep every old reading, put each new one under the name that was given, and add nothing else.
 - Correcting, erasing, renaming and removing do just that to the mushroom that's named, and leave the others as they were.
-- A change is accepted unless it gives a blank name or renames to another's, is about something that isn't there, or would put two of a mushroom's readings in one minute. One that's refused leaves the patch as it was.
+- A change is accepted unless it gives a blank name or renames to another's, is about something that isn't there, would put two of a mushroom's readings in one minute, or would clear a patch that has changed. One that's refused leaves the patch as it was.
 - A typed or imported reading is no later than the time that it's checked against. That this is the present time is only tested.
-- A patch is only cleared after a confirmation.
+- A patch is only cleared after a confirmation, and only if it still holds just the mushrooms and readings that the question was about. That the question is about the open patch, and its wording, are only tested.
 - Only the form, the list of readings, the toolbar, an import and the keys for Undo and Redo can change a patch. That the first three do so only when they're asked, and ask for the right change, is only tested.
 
 Which names count as the same is left to Stet's `unicode.name_key`, and only tested here.
 
-Everything else is only tested: how well the curves fit, the shared curve, the table's figures and when it says "maybe", saving, Undo, reading and writing CSV, local times and the controls. The words on the canvases' axes and ruler have only been checked by eye.
+Everything else is only tested: how well the curves fit, the shared curve, the table's figures and when it says "maybe", saving, Undo, reading and writing CSV, local times, which cap a click chooses, the aligned chart's time labels and the controls. The other words on the canvases' axes and ruler have only been checked by eye.
 
 Saved text is checked each time that it's loaded. If it's damaged, or has readings out of order or one name twice, the page says that it can't be read. The next save copies it to the storage key `patch.unread`.
 
 ## Where the brief was silent
 
-- Too few means under four, since a curve with three unknowns can pass through almost any three readings. A cap that has never widened has no fastest moment, so it stays as dots too.
+- Too few means under four, since a curve with three unknowns can pass through almost any three readings. A cap that's never wider than its first reading has no fastest moment, so it stays as dots too.
 - "Its order in time" is the order of one mushroom's readings. Readings of different mushrooms do pass each other on the aligned chart, though each keeps its recorded time.
 - Aligning shifts a clock and never stretches it, so a slow mushroom still looks slow. The shared curve has the median pace.
 - A mushroom with no curve has no age. When the rest are aligned, its dots wait on a shelf below the chart.
 - Growth before the first reading is a translucent guess too. All guesses lie behind all that's solid, so a neighbor's stem or glow may cover part of one.
 - Names that differ only in case, or in the spaces round them, are the same name.
-- The curve is a logistic, fitted by least squares, and levels off at no more than 2.5 times the widest reading. The table says "maybe" of a full width until the curve is at nine tenths of it by the last reading, and of a fastest moment that's outside the readings.
+- The curve is a logistic, fitted by least squares, and levels off at no more than 2.5 times the widest reading. Its fastest moment may be up to two days before the first reading, a limit that's held to between half and four times the readings' span, or half of that span after the last. The table says "maybe" of a full width until the curve is at nine tenths of it by the last reading, and of a fastest moment that's outside the readings.
 - A width is from 0.1 to 1000 mm. A time is kept to the minute, and can't be in the future or before 2000. A mushroom has at most one reading a minute, and goes when its only reading is erased.
+- A time is shown with its year, unless that's the year in which the page was opened. The chart's axis never has one.
 - When the clocks change, a local time that they skip moves forward, and one that they repeat is taken the first time, in the form and in an import alike.
 - An import takes a comma or a point as the decimal mark, so it refuses the widths "1,000" and "1.000", which could be read two ways.
 

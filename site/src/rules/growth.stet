@@ -13,7 +13,7 @@ pub fn Growth.new(mushroom: Mushroom) -> Growth {
   claim identical(result.mushroom, mushroom)
   claim (result.curve is not none) == (all.size >= 4 and all.any(it => it.width > all[0].width))
 
-  // A cap that has never widened has no fastest moment to find.
+  // A cap that's never wider than it was at first has no fastest moment to find.
   has_grown = mushroom.readings.any(it => it.width > mushroom.first().width)
   if mushroom.readings.size < fewest_readings or not has_grown {
     return Growth { mushroom, curve: none }
