@@ -14,7 +14,7 @@ pub view Readings(mushroom: Mushroom) {
   var is_renaming = false
 
   live columns = [
-    column("minute", "When"),
+    column("minute", "When", cell_class: "wrap"),
     column("width", "Width"),
     actions_column("Changes", width: 80),
   ]

@@ -136,3 +136,11 @@ test "a time has its year unless that's this one, by the grower's own calendar" 
   tab.resize(360, 740)
   expect not tab.overflows_horizontally(css(".notebook, .theater"))
 }
+
+test "a reading with its year leaves room for its buttons on a phone" {
+  tab = open_with([])
+  tab.resize(360, 740)
+  record(tab, "Pip", "103.5", when: "2026-12-24T22:30")
+  (row, list) = (tab.bounding_box(css(".readings table")), tab.bounding_box(css(".readings")))
+  expect row.width <= list.width
+}
