@@ -30,3 +30,6 @@ pub fn seldom_measured() -> Mushroom { measured([(30, 5.0), (40, 20.0), (60, 45.
 pub fn slow() -> Mushroom {
   measured([(0, 10.0), (20, 25.0), (60, 75.0), (80, 90.0), (100, 96.4)])
 }
+
+// This was found full grown, and the ruler slipped once.
+pub fn full_grown() -> Mushroom { measured([(0, 80.0), (12, 81.0), (24, 80.0), (36, 80.0)]) }

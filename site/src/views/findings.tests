@@ -1,5 +1,7 @@
 import test_tabs { css }
-import ../rules/helpers { early_and_large, hour, late_and_small, measured, seldom_measured, slow }
+import ../rules/helpers {
+  early_and_large, full_grown, hour, late_and_small, measured, seldom_measured, slow,
+}
 import ../rules/mushroom { Reading }
 import ../steps { open_with, record }
 
@@ -54,4 +56,9 @@ test "a fourth reading gives a second curve, and so one to share" {
   expect tab.has_text(css(".verdict"), "Once two mushrooms have curves")
   record(tab, "Few", "50", when: "2027-02-04T08:00")
   expect tab.has_text(css(".verdict"), "The 8 readings of 2 mushrooms")
+}
+
+test "a ruler's slip on a full-grown cap isn't growth" {
+  tab = open_with([("Old", full_grown())])
+  expect tab.texts(css(".findings tbody tr", showing: "mm")) == ["Old 4 80 mm – hasn't grown –"]
 }
