@@ -11,7 +11,8 @@ pub type Growth { pub readonly mushroom: Mushroom, pub readonly curve: Curve? }
 pub fn Growth.new(mushroom: Mushroom) -> Growth {
   spec all = mushroom.readings
   claim identical(result.mushroom, mushroom)
-  claim (result.curve is not none) == (all.size >= 4 and all.any(it => it.width > all[0].width))
+  claim (result.curve is not none)
+    == (all.size >= 4 and all.any(it => it.width.units * 10 > all[0].width.units * 11))
 
   // A cap that's never wider than it was at first has no fastest moment to find.
   has_grown = mushroom.readings.any(it => it.width > mushroom.first().width)
