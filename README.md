@@ -37,7 +37,7 @@ The claims are in site/src/rules, drawing/plot.stet and app.stet. Those about th
 | Rule | Proved | Only tested |
 |-|-|-|
 | Aligning never changes a measurement or its order in time. | The switch, the playhead and their keys have no way to change the saved patch. All through the slide, a mushroom's dots carry exactly its readings, as many minutes apart as they were taken, and run from left to right between the chart's sides (for a chart of up to 100,000 pixels and 190,000 years). With the switch off, the time-lapse shows every mushroom at one minute. With it on, it shows every cap the same time after its fastest moment. | The scaling of sizes, and the formulas that turn a minute or a width into pixels and the playhead into a minute. That the list of readings and the export look the same when aligned. |
-| Too few readings are dots, with no curve. | With under four readings, a mushroom has no curve, no line on the chart and no cap in the time-lapse, wherever the switch and the playhead are. Its dots show a width that was really measured. With four or more, it has a curve if any is wider than its first. | That the dots are painted, with nothing between them. |
+| Too few readings are dots, with no curve. | With under four readings, a mushroom has no curve, no line on the chart and no cap in the time-lapse, wherever the switch and the playhead are. Its dots show a width that was really measured. With four or more, it has a curve if, and only if, one is more than a tenth wider than its first. | That the dots are painted, with nothing between them. |
 | Growth beyond the last reading is a translucent guess. | A solid line has a reading at or beyond each end. Wherever the switch is, a cap isn't solid before its first reading, and its solid part stops growing at the last. What's before and after is marked as a guess. | That a guess is painted translucent on both canvases: before and after the readings, with the switch off and on, and where guesses overlap. |
 
 These are proved of changes to a patch, which rules/promises.stet sets out:
@@ -56,9 +56,15 @@ Everything else is only tested: how well the curves fit, the shared curve, the t
 
 Saved text is checked each time that it's loaded. If it's damaged, or has readings out of order or one name twice, the page says that it can't be read. The next save copies it to the storage key `patch.unread`.
 
+## What readings can't settle
+
+Each of these is one simple rule, and so has a limit.
+
+- **A ruler's slip.** A cap has grown only if some reading is more than a tenth wider than its first. Otherwise it stays as dots, and the table says "hasn't grown". The limit: real growth of up to a tenth gets no curve, and a larger slip, such as 1 mm on a cap of 5, still counts as growth.
+
 ## Where the brief was silent
 
-- Too few means under four, since a curve with three unknowns can pass through almost any three readings. A cap that's never wider than its first reading has no fastest moment, so it stays as dots too.
+- Too few means under four, since a curve with three unknowns can pass through almost any three readings.
 - "Its order in time" is the order of one mushroom's readings. Readings of different mushrooms do pass each other on the aligned chart, though each keeps its recorded time.
 - Aligning shifts a clock and never stretches it, so a slow mushroom still looks slow. The shared curve has the median pace.
 - A mushroom with no curve has no age. When the rest are aligned, its dots wait on a shelf below the chart.

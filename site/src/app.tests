@@ -62,6 +62,7 @@ test "random use never breaks the page" {
 test "odd readings can be drawn and aligned" {
   tab = open_with([
     ("Shriveled", measured([(0, 50.0), (1, 51.0), (2, 9.0), (3, 0.1)])),
+    ("Collapsed", measured([(0, 50.0), (1, 56.0), (2, 9.0), (3, 0.1)])),
     ("Sudden", measured([(0, 0.1), (1, 0.1), (2, 0.1), (3, 1000.0)])),
     ("Ancient", measured([(-200_000, 5.0), (1, 6.0), (2, 20.0), (3, 30.0)])),
   ])

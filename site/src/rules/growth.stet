@@ -14,8 +14,9 @@ pub fn Growth.new(mushroom: Mushroom) -> Growth {
   claim (result.curve is not none)
     == (all.size >= 4 and all.any(it => it.width.units * 10 > all[0].width.units * 11))
 
-  // A cap that's never wider than it was at first has no fastest moment to find.
-  has_grown = mushroom.readings.any(it => it.width > mushroom.first().width)
+  // Up to a tenth may be the ruler's slip, and a cap that hasn't grown has no fastest moment.
+  at_first = mushroom.first().width.units
+  has_grown = mushroom.readings.any(it => it.width.units - at_first > at_first / 10)
   if mushroom.readings.size < fewest_readings or not has_grown {
     return Growth { mushroom, curve: none }
   }

@@ -16,6 +16,11 @@ test "a cap that never widened gets no curve" {
   expect Growth(measured([(0, 50.0), (5, 50.0), (9, 48.0), (20, 50.0)])).curve is none
 }
 
+test "growth is measured from the first reading, to any later one" {
+  expect Growth(measured([(0, 50.0), (5, 40.0), (9, 55.0), (20, 55.0)])).curve is none
+  expect Growth(measured([(0, 50.0), (5, 55.1), (9, 50.0), (20, 50.0)])).curve is not none
+}
+
 test "nothing is solid or dotted until the minute of the first reading" {
   pip = Growth(early_and_large())
   expect pip.figure_at(hour(0) - 1) == :cap(none, hour(0) - 1)

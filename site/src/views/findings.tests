@@ -1,9 +1,9 @@
-import test_tabs { css }
+import test_tabs { css, in_row, role }
 import ../rules/helpers {
   early_and_large, full_grown, hour, late_and_small, measured, seldom_measured, slow,
 }
 import ../rules/mushroom { Reading }
-import ../steps { open_with, record }
+import ../steps { open_with, picture, record }
 
 with test_tabs
 
@@ -61,4 +61,14 @@ test "a fourth reading gives a second curve, and so one to share" {
 test "a ruler's slip on a full-grown cap isn't growth" {
   tab = open_with([("Old", full_grown())])
   expect tab.texts(css(".findings tbody tr", showing: "mm")) == ["Old 4 80 mm – hasn't grown –"]
+}
+
+test "a cap that's a tenth wider is still dots, and any more gives it a curve" {
+  tab = open_with([("Edge", measured([(0, 50.0), (12, 53.0), (24, 55.0), (36, 55.0)]))])
+  expect tab.is_visible("hasn't grown") and picture(tab) == "Edge: read 55 mm"
+  tab.click(role(:button, "Edge"))
+  tab.click(in_row("Feb 2, 12:00 PM", "Correct"))
+  tab.type("Width (mm)", "55.1")
+  tab.click("Save")
+  expect not tab.is_visible("hasn't grown") and picture(tab) == "Edge: 55 mm"
 }
