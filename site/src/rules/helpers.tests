@@ -33,3 +33,6 @@ pub fn slow() -> Mushroom {
 
 // This was found full grown, and the ruler slipped once.
 pub fn full_grown() -> Mushroom { measured([(0, 80.0), (12, 81.0), (24, 80.0), (36, 80.0)]) }
+
+// This opened wholly between two visits.
+pub fn opened_unseen() -> Mushroom { measured([(0, 4.0), (72, 80.0), (84, 80.0), (96, 80.0)]) }

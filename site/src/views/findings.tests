@@ -1,6 +1,6 @@
 import test_tabs { css, in_row, role }
 import ../rules/helpers {
-  early_and_large, full_grown, hour, late_and_small, measured, seldom_measured, slow,
+  early_and_large, full_grown, hour, late_and_small, measured, opened_unseen, seldom_measured, slow,
 }
 import ../rules/mushroom { Reading }
 import ../steps { open_with, picture, record }
@@ -71,4 +71,10 @@ test "a cap that's a tenth wider is still dots, and any more gives it a curve" {
   tab.type("Width (mm)", "55.1")
   tab.click("Save")
   expect not tab.is_visible("hasn't grown") and picture(tab) == "Edge: 55 mm"
+}
+
+test "a cap that opened while the grower was away has only a guess at its speed" {
+  tab = open_with([("Gus", opened_unseen())])
+  expect tab.texts(css(".findings tbody tr", showing: "mm"))
+    == ["Gus 4 80 mm 80 mm maybe Feb 1, 9:18 AM maybe 6.3 mm/h"]
 }
