@@ -104,6 +104,21 @@ pub fn Growth.has_leveled_off(self) -> Bool {
   @curve is some(curve) and curve.openness_at(@mushroom.last().minute) >= 0.9
 }
 
+// Whether the readings show how fast the cap opened. If not, almost any pace would fit them.
+pub fn Growth.was_caught_opening(self) -> Bool {
+  curve = @curve else return false
+
+  // This is in tenths of a millimeter, as readings are, so that the fit's last digits can't put
+  // 8 mm under a tenth of 80.
+  full = (curve.full_width * 10.0).round()
+  widest = @mushroom.widest()
+  part_open = @mushroom.readings.count(it => {
+    it.minute <= widest.minute and full <= F64(it.width.units * 10) <= full * 9.0
+  })
+
+  part_open >= 2
+}
+
 // Whether there are readings on both sides of the fastest moment. If not, that's a guess too.
 pub fn Growth.has_fastest_between_readings(self) -> Bool {
   @curve is some(curve) and @mushroom.first().minute <= curve.fastest <= @mushroom.last().minute

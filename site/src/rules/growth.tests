@@ -1,4 +1,5 @@
 import ./helpers { early_and_large, hour, measured, reading, seldom_measured }
+import ./mushroom { Width }
 
 test "three readings are dots, and a fourth brings the curve" {
   var pip = seldom_measured()
@@ -60,4 +61,29 @@ test "a fastest moment is known from the first reading's minute to the last's" {
     fastest => with_curve(80.0, fastest).has_fastest_between_readings()
   )
   expect known == [false, true, true, false]
+}
+
+// The cap is read hourly, and has a full width of 80 mm.
+fn is_caught(widths: [Width]) -> Bool {
+  hourly = measured(List.filled_by(widths.size, hours => (hours, widths[hours])))
+  to_eighty = Curve { full_width: 80.0, fastest: hour(1), pace: 30.0 }
+  Growth { mushroom: hourly, curve: to_eighty }.was_caught_opening()
+}
+
+test is_caught {
+  [8.0, 72.0, 80.0, 80.0]  => true
+  [7.9, 72.0, 80.0, 80.0]  => false
+  [8.0, 72.1, 80.0, 80.0]  => false
+  [2.0, 4.0, 20.0, 40.0]   => true   // The widest counts.
+  [4.0, 20.0, 80.0, 60.0]  => false  // What comes after it doesn't.
+  [2.0, 4.0, 40.0, 40.0]   => false  // Of equals, the earliest is the widest.
+  [20.0, 80.0, 60.0, 80.0] => false
+}
+
+// Each lies on a curve that's at a tenth at hour 0, and at nine tenths at hour 40.
+test "readings at just a tenth and nine tenths count, though the fit is never exact" {
+  (tenth, nine_tenths, full): (Width, Width, Width) =
+    each((1.0, 9.0, 10.0), (8.0, 72.0, 80.0), (25.0, 225.0, 250.0))
+  exact = measured([(0, tenth), (40, nine_tenths), (120, full), (140, full)])
+  expect Growth(exact).was_caught_opening()
 }

@@ -61,6 +61,16 @@ pub fn Mushroom.last(self) -> Reading {
   @readings[@readings.size - 1]
 }
 
+// Of equal readings, the earliest is the widest.
+pub fn Mushroom.widest(self) -> Reading {
+  claim @readings.has(result) and every reading in @readings { reading.width <= result.width }
+  claim every reading in @readings {
+    if reading.minute < result.minute { reading.width < result.width }
+  }
+
+  @readings.max_by(it => it.width) else panic("a mushroom has a reading")
+}
+
 // Adds a reading, wherever it belongs in time. It never replaces one.
 pub fn Mushroom.record(edit self, reading: Reading) {
   claim fails == (old @readings).any(other => other.minute == reading.minute)
