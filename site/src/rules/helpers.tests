@@ -24,6 +24,11 @@ pub fn late_and_small() -> Mushroom {
   measured([(50, 4.0), (60, 10.0), (70, 20.0), (80, 30.0), (90, 36.0)])
 }
 
+// These are the same, but fastest at hour 20.
+pub fn early_and_small() -> Mushroom {
+  measured([(0, 4.0), (10, 10.0), (20, 20.0), (30, 30.0), (40, 36.0)])
+}
+
 pub fn seldom_measured() -> Mushroom { measured([(30, 5.0), (40, 20.0), (60, 45.0)]) }
 
 // These take twice as long. They level off at 100 mm, and are fastest at hour 40.

@@ -9,12 +9,31 @@ pub data SharedCurve {
   mean_miss: F64,  // How far those readings are from it, as a share of their cap's full width.
 }
 
-// It has the median pace, so that one odd mushroom can't bend it. It takes two to share a curve.
+// It takes two caps that were caught opening to share a curve.
 pub fn find_shared(growths: [Growth]) -> SharedCurve? {
   spec counted = growths.filter(it => it.was_caught_opening())
   claim (result is none) == (counted.size < 2)
   claim if result is some(shared) { shared.mushrooms == counted.size }
 
+  shared_by(growths.filter(it => it.was_caught_opening()))
+}
+
+// A cap that wasn't caught opening never changes the shared curve or its figures, wherever it's
+// listed.
+pub proof fn only_caught_caps_count(growths: [Growth], place: Size) {
+  require place < growths.size, not growths[place].was_caught_opening()
+
+  spec others = growths[..place] + growths[place + 1..]
+  claim identical(find_shared(growths), find_shared(others))
+}
+
+// How many caps have a curve of their own, but no part in the shared one.
+pub fn count_left_out(growths: [Growth]) -> Size {
+  growths.count(it => it.curve is not none and not it.was_caught_opening())
+}
+
+// It has the median pace, so that one odd mushroom can't bend it.
+fn shared_by(growths: [Growth]) -> SharedCurve? {
   paces = growths.filter_map(growth => growth.curve?.pace).sorted()
   if paces.size < 2 { return none }
   pace = (paces[(paces.size - 1) / 2] + paces[paces.size / 2]) / 2.0
@@ -27,15 +46,6 @@ pub fn find_shared(growths: [Growth]) -> SharedCurve? {
     readings,
     mean_miss: all_misses.sum() / F64(readings),
   }
-}
-
-// A cap that wasn't caught opening never changes the shared curve or its figures, wherever it's
-// listed.
-pub proof fn only_caught_caps_count(growths: [Growth], place: Size) {
-  require place < growths.size, not growths[place].was_caught_opening()
-
-  spec others = growths[..place] + growths[place + 1..]
-  claim identical(find_shared(growths), find_shared(others))
 }
 
 fn misses(growth: Growth, shape: Curve) -> List<F64> {

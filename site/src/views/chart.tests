@@ -1,6 +1,6 @@
 // These read the chart's pixels, at places that are worked out by hand for `open_three`.
 import test_tabs { BrowserTab, css }
-import ../rules/helpers { early_and_large }
+import ../rules/helpers { early_and_large, early_and_small, full_grown, opened_unseen }
 import ../steps { clock, flip_switch, open_three, open_with, seek_age }
 
 with test_tabs
@@ -13,9 +13,15 @@ fn on_calendar(tab: BrowserTab, hours: F64, width: F64) -> (F64, F64) {
 }
 
 // The ages run for 74 hours from -37. With a mushroom that has no curve, there's a shelf below.
-fn at_one_age(tab: BrowserTab, hours: F64, openness: F64, shelf: F64 = 22.0) -> (F64, F64) {
+fn at_one_age(
+  tab: BrowserTab,
+  hours: F64,
+  openness: F64,
+  shelf: F64 = 22.0,
+  span: F64 = 74.0,
+) -> (F64, F64) {
   box = tab.bounding_box(css("#chart"))
-  x = 68.0 + (hours + 37.0) / 74.0 * (box.width - 92.0)
+  x = 68.0 + (hours + 37.0) / span * (box.width - 92.0)
   (x, box.height - 26.0 - shelf - openness * (box.height - 40.0 - shelf))
 }
 
@@ -115,4 +121,23 @@ test "at one age, a curve is translucent before its first reading and after its 
   expect opacity(tab, at_one_age(tab, -19.0, 0.1103, shelf: 0.0)) == 255
   expect opacity(tab, at_one_age(tab, 9.0, 0.7288, shelf: 0.0)) == 255
   expect 70 < opacity(tab, at_one_age(tab, 11.0, 0.77, shelf: 0.0)) < 110
+}
+
+// Gus's last reading is at age 86.7, so the ages run for 124 hours. The band is looked for just
+// above the foot of the curves, which it would cover whatever its pace.
+test "the band needs two caps that were caught opening, and one that hasn't grown is shelved" {
+  (other, has_band) = each((early_and_small(), true), (opened_unseen(), false))
+  tab = open_with([
+    ("Ann", early_and_large()),
+    ("Other", other),
+    ("Old", full_grown()),
+    ("Gus", opened_unseen()),
+  ])
+  flip_switch(tab)
+  seek_age(tab, -37)
+  expect (opacity(tab, at_one_age(tab, -35.0, 0.045, span: 124.0)) > 0) == has_band
+  for hours in [-18.0, -6.0, 6.0, 18.0] {
+    (x, floor) = at_one_age(tab, hours, 0.0, span: 124.0)
+    expect opacity(tab, (x, floor + 13.0)) == 255
+  }
 }

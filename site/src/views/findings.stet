@@ -4,6 +4,7 @@ import extra/data_table { column }
 import ../drawing/surface { hue }
 import ../rules/fit { fewest_readings }
 import ../rules/growth { Growth }
+import ../rules/shared_curve { count_left_out }
 import ../state/notebook
 import ../words
 import ./pager { Pager }
@@ -32,7 +33,7 @@ fn finding(growth: Growth) -> Finding {
     fastest: growth.curve?.fastest,
     top_speed: growth.curve?.top_speed(),
     is_width_guessed: not growth.has_leveled_off(),
-    is_fastest_guessed: not growth.has_fastest_between_readings(),
+    is_fastest_guessed: not (growth.has_fastest_between_readings() and growth.was_caught_opening()),
   }
 }
 
@@ -46,10 +47,17 @@ pub view Findings() {
     column("top_speed", "Top speed"),
   ]
   live table = data_table.table(notebook.growths.map(finding), row => row.name, @columns)
+  live left_out = count_left_out(notebook.growths)
 
   <section class="findings stack">
     <h2>"The curve they share"</h2>
     <p class="verdict muted">{verdict()}</p>
+    if @left_out > 0 { <p class="left-out muted">{why_left_out(@left_out)}</p> }
+    if @left_out > 0 or notebook.shared is none {
+      <p class="hint">
+        "To be caught opening, a cap needs a curve, and two readings from a tenth to nine tenths of its full width, no later than its widest."
+      </p>
+    }
     <data_table.Table table={@table} label="Mushrooms">
       view cell(row, field) {
         if field == "name" {
@@ -75,12 +83,20 @@ pub view Swatch(tint: Size) {
 }
 
 fn verdict() -> Text {
-  shared =
-    notebook.shared else return "Once two mushrooms have curves, you can see what they share."
+  shared = notebook.shared
+    else return "Once two mushrooms have been caught opening, you can see what they share."
   opening = words.length(shared.shape.opening_minutes().round().to_int_clamped())
   "A typical cap here takes {opening} to open from a tenth of its full width to nine tenths. "
     + "The {shared.readings} readings of {shared.mushrooms} mushrooms miss that one curve by "
     + "{(shared.mean_miss * 100.0).to_fixed(1)}% of a full cap, on average."
+}
+
+fn why_left_out(count: Size) -> Text {
+  if count == 1 {
+    return "1 mushroom was left out, because it wasn't caught opening."
+  }
+
+  "{count} mushrooms were left out, because they weren't caught opening."
 }
 
 fn figure(row: Finding, field: Str) -> Text? {

@@ -1,9 +1,10 @@
 import test_tabs { css, in_row, role }
 import ../rules/helpers {
-  early_and_large, full_grown, hour, late_and_small, measured, opened_unseen, seldom_measured, slow,
+  early_and_large, early_and_small, full_grown, hour, late_and_small, measured, opened_unseen,
+  seldom_measured, slow,
 }
 import ../rules/mushroom { Reading }
-import ../steps { open_with, picture, record }
+import ../steps { clock, flip_switch, open_with, picture, record, seek_age }
 
 with test_tabs
 
@@ -53,7 +54,7 @@ test "the shared curve is put in words" {
 
 test "a fourth reading gives a second curve, and so one to share" {
   tab = open_with([("Big", early_and_large()), ("Few", seldom_measured())])
-  expect tab.has_text(css(".verdict"), "Once two mushrooms have curves")
+  expect tab.has_text(css(".verdict"), "Once two mushrooms have been caught opening")
   record(tab, "Few", "50", when: "2027-02-04T08:00")
   expect tab.has_text(css(".verdict"), "The 8 readings of 2 mushrooms")
 }
@@ -77,4 +78,45 @@ test "a cap that opened while the grower was away has only a guess at its speed"
   tab = open_with([("Gus", opened_unseen())])
   expect tab.texts(css(".findings tbody tr", showing: "mm"))
     == ["Gus 4 80 mm 80 mm maybe Feb 1, 9:18 AM maybe 6.3 mm/h"]
+}
+
+test "a cap that wasn't caught opening is left out of the sentence, but opens with the rest" {
+  tab = open_with([
+    ("Ann", early_and_large()),
+    ("Bo", early_and_small()),
+    ("Old", full_grown()),
+    ("Gus", opened_unseen()),
+  ])
+  expect tab.has_text(css(".verdict"), "takes 40 h to open")
+  expect tab.has_text(css(".verdict"), "The 9 readings of 2 mushrooms miss that one curve by 0.0%")
+  expect tab.is_visible("1 mushroom was left out, because it wasn't caught opening.")
+  expect tab.has_text(css(".findings"), "To be caught opening, a cap needs")
+  flip_switch(tab)
+  seek_age(tab, 0)
+  expect clock(tab) == "The fastest moment"
+  expect picture(tab) == "Ann: 40 mm. Bo: 20 mm. Old: read 80 mm. Gus: 40 mm"
+}
+
+test "a cap joins the shared curve at its second reading on the way up" {
+  set_time_limit(120s)
+  tab = open_with([("Ann", early_and_large()), ("Gus", opened_unseen())])
+  flip_switch(tab)
+  for (width, when) in [("20", "2027-02-01T20:00"), ("60", "2027-02-02T16:00")] {
+    expect tab.has_text(css(".verdict"), "Once two mushrooms have been caught opening")
+    expect tab.count(css(".left-out, .findings .hint")) == 2 and tab.count(css(".key .band")) == 0
+    record(tab, "Gus", width, when: when)
+  }
+
+  expect tab.texts(css(".findings tbody tr", showing: "Gus"))
+    == ["Gus 6 80 mm 80 mm Feb 2, 6:04 AM 2.2 mm/h"]
+  expect tab.has_text(css(".verdict"), "takes 40 h to open")
+  expect tab.has_text(css(".verdict"), "The 10 readings of 2 mushrooms")
+  expect tab.count(css(".left-out, .findings .hint")) == 0 and tab.count(css(".key .band")) == 1
+}
+
+test "the caps that were left out are counted, whatever speeds they were given" {
+  slipped = measured([(0, 4.0), (72, 79.0), (84, 80.0), (96, 80.0)])
+  tab = open_with([("Gus", opened_unseen()), ("Slip", slipped), ("Few", seldom_measured())])
+  expect tab.is_visible("maybe 2.0 mm/h")
+  expect tab.is_visible("2 mushrooms were left out, because they weren't caught opening.")
 }
