@@ -1,7 +1,7 @@
 import test_tabs { css, in_row, role }
 import ../rules/helpers {
   early_and_large, early_and_small, full_grown, hour, late_and_small, measured, opened_unseen,
-  seldom_measured, slow,
+  seldom_measured, shriveled, slow,
 }
 import ../rules/mushroom { Reading }
 import ../steps { clock, flip_switch, open_with, picture, record, seek_age }
@@ -119,4 +119,10 @@ test "the caps that were left out are counted, whatever speeds they were given" 
   tab = open_with([("Gus", opened_unseen()), ("Slip", slipped), ("Few", seldom_measured())])
   expect tab.is_visible("maybe 2.0 mm/h")
   expect tab.is_visible("2 mushrooms were left out, because they weren't caught opening.")
+}
+
+test "shriveling doesn't drag a cap's full width down" {
+  tab = open_with([("Sid", shriveled())])
+  expect tab.texts(css(".findings tbody tr", showing: "mm"))
+    == ["Sid 8 55 mm 80 mm Feb 1, 8:05 PM 2.2 mm/h"]
 }
