@@ -14,6 +14,15 @@ pub fn Growth.new(mushroom: Mushroom) -> Growth {
   claim (result.curve is not none)
     == (all.size >= 4 and all.any(it => it.width.units * 10 > all[0].width.units * 11))
 
+  // The fit is given every reading at its own time, but none after the widest is any narrower.
+  claim before fit(given) {
+    widest = mushroom.widest()
+    given.size == all.size and every place, taken in all {
+      given[place].minute == taken.minute
+        and given[place].width == (if taken.minute > widest.minute { widest } else { taken }).width
+    }
+  }
+
   // Up to a tenth may be the ruler's slip, and a cap that hasn't grown has no fastest moment.
   at_first = mushroom.first().width.units
   has_grown = mushroom.readings.any(it => it.width.units - at_first > at_first / 10)

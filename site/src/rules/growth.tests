@@ -1,5 +1,5 @@
 import ./helpers { early_and_large, hour, measured, reading, seldom_measured }
-import ./mushroom { Width }
+import ./mushroom { Millimeters, Width }
 
 test "three readings are dots, and a fourth brings the curve" {
   var pip = seldom_measured()
@@ -86,4 +86,16 @@ test "readings at just a tenth and nine tenths count, though the fit is never ex
     each((1.0, 9.0, 10.0), (8.0, 72.0, 80.0), (25.0, 225.0, 250.0))
   exact = measured([(0, tenth), (40, nine_tenths), (120, full), (140, full)])
   expect Growth(exact).was_caught_opening()
+}
+
+test "however a cap shrivels, it has the curve of one that held its width" (later: [(u8, u16); 3]) {
+  var dried = measured([(10, 20.0), (30, 60.0), (70, 80.0)])
+  var held = copy dried.readings
+  for (gap, loss) in later {
+    minute = dried.last().minute + (Int(gap) + 1) * 60
+    dried.record(Reading { minute, width: Millimeters.units(800 - loss % 800) })
+    held.push(Reading { minute, width: 80.0 })
+    found = Growth(dried).curve else panic("it has four readings, and has grown")
+    expect found == fit(held) and found.full_width.is_near(80.0, 0.5)
+  }
 }
