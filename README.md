@@ -12,12 +12,11 @@ It's written in Stet, whose pages are experimental. It has only been tried in Ch
 
 The brief doesn't settle these, so each says what the page does today.
 
-1. **What should a cap that shrinks do?** Readings taken as it shrivels are fitted like the rest, so one that reached 70 mm can be given a full width of 54. The fit could stop at the widest reading.
-2. **Should a new mushroom on the sample go into My patch?** A first visit opens on the sample, where a real reading is lost at a reload. Only the hint above the form warns of that.
-3. **Should Remove ask first?** It doesn't, and a reload or another tab's save ends its Undo.
-4. **Should a typed time be cleared after Record?** It stays, which suits a round of several caps, but backdates the next reading if it's forgotten.
-5. **Should the page offer a damaged save as a download?** Its text is kept, but only a browser's developer tools can reach it.
-6. **May a solid stem cover part of a guess that stands in front of it?** It does, in a crowd. Painting row by row would mend that, but guesses that overlap would then add up toward solid.
+1. **Should a new mushroom on the sample go into My patch?** A first visit opens on the sample, where a real reading is lost at a reload. Only the hint above the form warns of that.
+2. **Should Remove ask first?** It doesn't, and a reload or another tab's save ends its Undo.
+3. **Should a typed time be cleared after Record?** It stays, which suits a round of several caps, but backdates the next reading if it's forgotten.
+4. **Should the page offer a damaged save as a download?** Its text is kept, but only a browser's developer tools can reach it.
+5. **May a solid stem cover part of a guess that stands in front of it?** It does, in a crowd. Painting row by row would mend that, but guesses that overlap would then add up toward solid.
 
 ## Using it
 
@@ -36,6 +35,7 @@ The claims are in site/src/rules, drawing/plot.stet and app.stet. Those about th
 | Rule | Proved | Only tested |
 |-|-|-|
 | Aligning never changes a measurement or its order in time. | The switch, the playhead and their keys have no way to change the saved patch. All through the slide, a mushroom's dots carry exactly its readings, as many minutes apart as they were taken, and run from left to right between the chart's sides (for a chart of up to 100,000 pixels and 190,000 years). With the switch off, the time-lapse shows every mushroom at one minute. With it on, it shows every cap the same time after its fastest moment. | The scaling of sizes, and the formulas that turn a minute or a width into pixels and the playhead into a minute. That the list of readings and the export look the same when aligned. |
+| Fitting never changes a recorded reading. | A fitted mushroom keeps exactly its readings, and its dots carry them. The fit is given each one at its own time and width, except that those after the widest have the widest's width. | That the list, Latest, the average miss and the export use the recorded widths. |
 | Too few readings are dots, with no curve. | With under four readings, a mushroom has no curve, no line on the chart and no cap in the time-lapse, wherever the switch and the playhead are. Its dots show a width that was really measured. With four or more, it has a curve if, and only if, one is more than a tenth wider than its first. | That the dots are painted, with nothing between them. |
 | Growth beyond the last reading is a translucent guess. | A solid line has a reading at or beyond each end. Wherever the switch is, a cap isn't solid before its first reading, and its solid part stops growing at the last. What's before and after is marked as a guess. | That a guess is painted translucent on both canvases: before and after the readings, with the switch off and on, and where guesses overlap. |
 | A cap that wasn't caught opening never changes the shared curve. | The shared curve and its figures are exactly the same without such a cap. There's a shared curve just when two or more were caught opening, and it counts all of them. | Which caps were caught opening, and how many were left out. That the sentence and the chart show that curve. |
@@ -62,6 +62,7 @@ Each of these is one simple rule, and so has a limit.
 
 - **A ruler's slip.** A cap has grown only if some reading is more than a tenth wider than its first. Otherwise it stays as dots, and the table says "hasn't grown". The limit: real growth of up to a tenth gets no curve, and a larger slip, such as 1 mm on a cap of 5, still counts as growth.
 - **A cap that opened between visits.** A cap was caught opening if at least two of its readings, up to and including its widest, are from a tenth to nine tenths of its full width, ends included. That's the fitted width, rounded to 0.1 mm as a reading is. One that wasn't keeps its curve and is aligned, but its fastest moment and top speed say "maybe", and it's left out of the shared curve and all of that curve's figures. The page counts those that were left out so, and not those with no curve. The limit: two readings count however close together they are, so a loose curve can still pass, and a good one with a single reading in that range can't.
+- **Shriveling.** For fitting alone, each reading after a cap's widest counts as that widest width. The dots, the list, Latest, the average miss and the export keep the recorded widths. Those readings count toward the four, and the guess begins at the very last, so the time-lapse shows such a cap at its full width. The limit: one reading that's too wide holds up all that follow until it's corrected, and a last one that's too narrow looks like leveling off.
 
 Of equal widest readings, the earliest is the widest.
 

@@ -30,7 +30,15 @@ pub fn Growth.new(mushroom: Mushroom) -> Growth {
     return Growth { mushroom, curve: none }
   }
 
-  Growth { mushroom, curve: fit(mushroom.readings) }
+  Growth { mushroom, curve: fit(without_shriveling(mushroom)) }
+}
+
+// A curve can only rise, so a cap that shrivels is fitted as if it had held its widest width.
+fn without_shriveling(mushroom: Mushroom) -> List<Reading> {
+  widest = mushroom.widest()
+  mushroom.readings.map(it => {
+    if it.minute > widest.minute { Reading { ..it, width: widest.width } } else { it }
+  })
 }
 
 pub type Ink = solid | guess

@@ -1,14 +1,14 @@
 // These read the chart's pixels, at places that are worked out by hand for `open_three`.
 import test_tabs { BrowserTab, css }
-import ../rules/helpers { early_and_large, early_and_small, full_grown, opened_unseen }
+import ../rules/helpers { early_and_large, early_and_small, full_grown, opened_unseen, shriveled }
 import ../steps { clock, flip_switch, open_three, open_with, seek_age }
 
 with test_tabs
 
 // The calendar runs for 124 hours from hour -17, and up to 80 mm.
-fn on_calendar(tab: BrowserTab, hours: F64, width: F64) -> (F64, F64) {
+fn on_calendar(tab: BrowserTab, hours: F64, width: F64, span: F64 = 124.0) -> (F64, F64) {
   box = tab.bounding_box(css("#chart"))
-  x = 68.0 + (hours + 17.0) / 124.0 * (box.width - 92.0)
+  x = 68.0 + (hours + 17.0) / span * (box.width - 92.0)
   (x, box.height - 26.0 - width / 80.0 * (box.height - 40.0))
 }
 
@@ -140,4 +140,20 @@ test "the band needs two caps that were caught opening, and one that hasn't grow
     (x, floor) = at_one_age(tab, hours, 0.0, span: 124.0)
     expect opacity(tab, (x, floor + 13.0)) == 255
   }
+}
+
+// Alone, Sid has a calendar of 126 hours, and his curve levels off at the chart's top.
+test "a shriveled cap's dots are as recorded, under a line that's solid to the very last" {
+  tab = open_with([("Sid", shriveled())])
+  for (hours, width, tip) in [
+    (84.0, 70.0, "Sid, 70 mm Feb 4, 12:00 PM"),
+    (108.0, 55.0, "Sid, 55 mm Feb 5, 12:00 PM"),
+  ] {
+    dot = on_calendar(tab, hours, width, span: 126.0)
+    point_at(tab, dot)
+    expect opacity(tab, dot) == 255 and tab.texts(css(".dot-tip")) == [tip]
+  }
+
+  expect opacity(tab, on_calendar(tab, 107.5, 80.0, span: 126.0)) == 255
+  expect 70 < opacity(tab, on_calendar(tab, 108.6, 80.0, span: 126.0)) < 128
 }

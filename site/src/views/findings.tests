@@ -126,3 +126,8 @@ test "shriveling doesn't drag a cap's full width down" {
   expect tab.texts(css(".findings tbody tr", showing: "mm"))
     == ["Sid 8 55 mm 80 mm Feb 1, 8:05 PM 2.2 mm/h"]
 }
+
+test "a shriveled reading counts toward the four that a curve needs" {
+  tab = open_with([("Dry", measured([(10, 20.0), (30, 60.0), (70, 80.0), (100, 55.0)]))])
+  expect tab.texts(css(".findings tbody tr", showing: "mm"))[0].starts_with("Dry 4 55 mm 80 mm Feb")
+}

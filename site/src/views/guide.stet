@@ -29,7 +29,7 @@ pub view HelpDialog(on.close) {
     <div class="stack">
       <h2>"How it works"</h2>
       <p>
-        "Each cap gets the S-shaped curve that passes closest to its readings. It glows at its fastest moment, when it's half open. Only the cap's width is measured, and the rest is drawn for looks."
+        "Each cap gets the S-shaped curve that passes closest to its readings, as if it never shriveled after its widest. It glows at its fastest moment, when it's half open. Only the cap's width is measured, and the rest is drawn for looks."
       </p>
       <p>
         "The switch slides each mushroom's clock, and never alters a reading. A mushroom with no curve has no age, so its dots wait below the chart."

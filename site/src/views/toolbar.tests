@@ -1,5 +1,6 @@
 import test_tabs { BrowserTab, css, open_tab }
-import ../steps { flip_switch, open_three, open_with, picture, record }
+import ../rules/helpers { shriveled }
+import ../steps { flip_switch, open_three, open_with, picture, readings, record }
 
 with test_tabs
 
@@ -24,6 +25,15 @@ test "an export is the same when aligned, and restores a patch that was cleared"
   expect tab.is_visible("Imported 12 new readings.") and picture(tab) == before
   drop(tab, "again.csv", plain.text())
   expect tab.is_visible("Imported 0 new readings.")
+}
+
+test "a shriveled cap is listed and exported as it was recorded" {
+  tab = open_with([("Sid", shriveled())])
+  tab.click(css(".findings button", text: "Sid"))
+  expect readings(tab)[6..] == ["Feb 4, 12:00 PM 70 mm", "Feb 5, 12:00 PM 55 mm"]
+  tab.click("Export CSV")
+  last_two = "Sid,2027-02-04T12:00:00.000Z,70.0\r\nSid,2027-02-05T12:00:00.000Z,55.0\r\n"
+  expect tab.downloads()[0].text().ends_with(last_two)
 }
 
 test "a file that's dropped on the sample goes into the grower's own patch" {
