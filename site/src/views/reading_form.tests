@@ -121,3 +121,10 @@ test "Now clears a time however much of it is typed, so that the reading can be 
   tab.press_in("Cap (mm)", "enter")
   expect tab.is_visible("Recorded 5 mm on Mar 1, 9:00 AM.")
 }
+
+test "a newcomer's first real reading is there after a reload" {
+  tab = open_tab("/")
+  record(tab, "Mine", "12")
+  tab.reload()
+  expect picture(tab) == "Mine: read 12 mm"
+}
