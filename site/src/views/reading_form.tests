@@ -1,4 +1,4 @@
-import test_tabs { css, open_tab }
+import test_tabs { BrowserTab, css, open_tab }
 import ../steps { open_saved, open_three, open_with, picture, record }
 
 with test_tabs
@@ -127,4 +127,24 @@ test "a newcomer's first real reading is there after a reload" {
   record(tab, "Mine", "12")
   tab.reload()
   expect picture(tab) == "Mine: read 12 mm"
+}
+
+fn confirmation(tab: BrowserTab) -> Text {
+  tab.texts(css(".reading-form > [role=status]")).join("")
+}
+
+// Pip is in the sample, and Big is in `open_three`.
+test "wherever a reading is typed, it's either saved or said not to be" {
+  set_time_limit(5m)
+  tab = match each("first visit", "has a patch", "damaged") {
+    "first visit" => open_tab("/")
+    "has a patch" => open_three()
+    else => open_saved("damaged")
+  }
+
+  tab.click(each("Sample patch", "My patch"))
+  record(tab, each("Mine", " pip", "Big"), "12.3")
+  is_saved = (tab.stored(:unsent, "patch") else "").contains(`"width":12.3`)
+  expect confirmation(tab).starts_with("Recorded 12.3 mm")
+  expect confirmation(tab).contains("n't be saved") == not is_saved
 }
