@@ -12,15 +12,14 @@ It's written in Stet, whose pages are experimental. It has only been tried in Ch
 
 The brief doesn't settle these, so each says what the page does today.
 
-1. **Should a new mushroom on the sample go into My patch?** A first visit opens on the sample, where a real reading is lost at a reload. Only the hint above the form warns of that.
-2. **Should Remove ask first?** It doesn't, and a reload or another tab's save ends its Undo.
-3. **Should a typed time be cleared after Record?** It stays, which suits a round of several caps, but backdates the next reading if it's forgotten.
-4. **Should the page offer a damaged save as a download?** Its text is kept, but only a browser's developer tools can reach it.
-5. **May a solid stem cover part of a guess that stands in front of it?** It does, in a crowd. Painting row by row would mend that, but guesses that overlap would then add up toward solid.
+1. **Should Remove ask first?** It doesn't, and a reload or another tab's save ends its Undo.
+2. **Should a typed time be cleared after Record?** It stays, which suits a round of several caps, but backdates the next reading if it's forgotten.
+3. **Should the page offer a damaged save as a download?** Its text is kept, but only a browser's developer tools can reach it.
+4. **May a solid stem cover part of a guess that stands in front of it?** It does, in a crowd. Painting row by row would mend that, but guesses that overlap would then add up toward solid.
 
 ## Using it
 
-A first visit shows a made-up patch to play with. **My patch** is your own, and is saved in the browser.
+A first visit shows a made-up patch to play with. **My patch** is your own, and is saved in the browser. While the sample is open, a reading under a name that it doesn't have goes into My patch, which then opens with that mushroom chosen. If that's refused, the sample stays open, and your typing is kept. A reading of one of the sample's own mushrooms stays there, and isn't saved.
 
 - **Record** a mushroom's name and its cap's width in millimeters. Leave the time blank for now. A new name starts a new mushroom.
 - **Play** the time-lapse, or drag along the chart. A cap glows as it passes its fastest moment.
@@ -39,6 +38,7 @@ The claims are in site/src/rules, drawing/plot.stet and app.stet. Those about th
 | Too few readings are dots, with no curve. | With under four readings, a mushroom has no curve, no line on the chart and no cap in the time-lapse, wherever the switch and the playhead are. Its dots show a width that was really measured. With four or more, it has a curve if, and only if, one is more than a tenth wider than its first. | That the dots are painted, with nothing between them. |
 | Growth beyond the last reading is a translucent guess. | A solid line has a reading at or beyond each end. Wherever the switch is, a cap isn't solid before its first reading, and its solid part stops growing at the last. What's before and after is marked as a guess. | That a guess is painted translucent on both canvases: before and after the readings, with the switch off and on, and where guesses overlap. |
 | A cap that wasn't caught opening never changes the shared curve. | The shared curve and its figures are exactly the same without such a cap. There's a shared curve just when two or more were caught opening, and it counts all of them. | Which caps were caught opening, and how many were left out. That the sentence and the chart show that curve. |
+| A reading that the page confirms is either saved, or said not to be. | Nothing. | All of it: in both patches, on a first visit, and with a sound or a damaged save. |
 
 These are proved of changes to a patch, which rules/promises.stet sets out:
 

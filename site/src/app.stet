@@ -18,28 +18,28 @@ import ./views/transport { Transport }
 
 // A patch is only changed by the controls that are there to change it. The switch and the playhead
 // aren't among them.
-claim never uses Storage.set except [notebook.apply, notebook.retrace]
-claim never uses notebook.apply except [ReadingForm, Readings, Toolbar, files.import_sheet]
+claim never uses Storage.set except [notebook.apply_in, notebook.retrace]
+claim never uses notebook.apply_in except [ReadingForm, Readings, Toolbar, files.import_sheet]
 claim never uses notebook.retrace except [Toolbar, keys.undo_or_redo]
 
 // A reading that's typed is never kept unchecked, so it can't be in the future.
-claim before notebook.apply(change) {
+claim before notebook.apply_in(_, change) {
   if change is :record(_, reading) | :correct(_, _, reading) {
     any checked_reading(_, _, _) returned checked { checked == reading }
   }
 }
 
 // An import adds just the rows that were read from its file, and so checked.
-claim before notebook.apply(change) {
+claim before notebook.apply_in(_, change) {
   if change is :merge(rows) {
     any read_sheet(_, _, _) returned checked { checked == rows }
   }
 }
 
 // A whole patch is only cleared once the grower has said that she's sure, of those very mushrooms.
-claim before notebook.apply(change) { change is not :clear(_) or dialog.confirm returned true }
+claim before notebook.apply_in(_, change) { change is not :clear(_) or dialog.confirm returned true }
 
-claim before notebook.apply(change) {
+claim before notebook.apply_in(_, change) {
   if change is :clear(seen) { confirm_clearing(seen) returned true }
 }
 

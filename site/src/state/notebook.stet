@@ -4,6 +4,7 @@ import extra/undo { History }
 import widgets/toasts
 import ../rules/entry { minute_of }
 import ../rules/growth { Growth }
+import ../rules/mushroom { Reading }
 import ../rules/patch { Change, Patch }
 import ../rules/sample { sample_patch }
 import ../rules/shared_curve { find_shared }
@@ -42,8 +43,21 @@ pub fn open(wanted: Book) {
   @picked = wanted
 }
 
-pub fn apply(change: Change) {
-  match @book {
+// A name that the sample doesn't have is a real mushroom's, so its reading has to be saved.
+pub fn record(reading: Reading) {
+  change = Change.record(@name, reading)
+  if @book == :own or @chosen is not none { return apply(change) }
+
+  // The sample stays open after a refusal, even one that brings news of another tab's first save.
+  @picked = :sample
+  apply_in(:own, change)
+  @picked = :own
+}
+
+pub fn apply(change: Change) { apply_in(@book, change) }
+
+fn apply_in(target: Book, change: Change) {
+  match target {
     :own => {
       before = @saved.change(it => {
         unchanged = copy it

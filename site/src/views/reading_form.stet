@@ -12,19 +12,33 @@ pub view ReadingForm() {
   var when_key = 0
   var problem = ""
   var recorded: Reading? = none
+  var has_left_sample = false  // Whether that reading took the grower from the sample to her patch.
 
   live is_new = notebook.chosen is none and not notebook.name.is_blank()
   live suggestions = notebook.open_patch.mushrooms.map(it => it.name).filter(name => {
     notebook.chosen is not none or text_search.contains(name, notebook.name)
   })
 
+  // The form starts afresh in each patch, unless its own reading has just opened that one.
+  task start_afresh {
+    restart on notebook.book
+
+    if @has_left_sample and notebook.book == :own { return }
+    clear_messages()
+    @width = none
+    use_now()
+  }
+
+  fn clear_messages() { (@problem, @recorded, @has_left_sample) = ("", none, false) }
+
   fn record() {
-    (@problem, @recorded) = ("", none)
+    clear_messages()
+    typed_in = notebook.book
     now = notebook.this_minute()
     {
       reading = checked_reading(@width, @when.map(minute_of) else now, now)
-      notebook.apply(:record(notebook.name, reading))
-      @recorded = reading
+      notebook.record(reading)
+      (@recorded, @has_left_sample) = (reading, notebook.book != typed_in)
       @width = none
     } catch refusal {
       @problem = refusal.advice
@@ -64,6 +78,8 @@ pub view ReadingForm() {
     <p class="muted whole" role="status">
       if @recorded is some(reading) and notebook.chosen?.readings.has(reading) == true {
         "Recorded {reading.width_text()} on {words.when(reading.minute)}."
+        if @has_left_sample { " It went into My patch." }
+        if notebook.book == :sample { " It's in the sample, so it won't be saved." }
       }
     </p>
   </form>

@@ -1,7 +1,18 @@
 import test_tabs { BrowserTab, css, open_tab }
-import ../steps { open_saved, open_three, open_with, picture, record }
+import ../rules/helpers { early_and_large }
+import ../steps { open_saved, open_three, open_with, picture, readings, record }
 
 with test_tabs
+
+fn confirmation(tab: BrowserTab) -> Text {
+  tab.texts(css(".reading-form > [role=status]")).join("")
+}
+
+fn open_book(tab: BrowserTab) -> Text { tab.texts(css("[role=tab][aria-selected=true]")).join("") }
+
+fn typing(tab: BrowserTab) -> List<Text> {
+  [tab.value(css("#name")), tab.value("Cap (mm)"), tab.value("When, if not now")]
+}
 
 test "a first reading starts a patch, which is there after a reload" {
   tab = open_tab("/")
@@ -52,8 +63,8 @@ test "playing with the sample leaves the grower's patch alone" {
   tab = open_three()
   before = picture(tab)
   tab.click("Sample patch")
-  record(tab, "Toy", "30")
-  expect picture(tab).ends_with("Toy: read 30 mm")
+  record(tab, "Button", "30")
+  expect picture(tab).ends_with("Button: read 30 mm")
   tab.click("My patch")
   expect picture(tab) == before and tab.value(css("#name")) == ""
 }
@@ -124,13 +135,70 @@ test "Now clears a time however much of it is typed, so that the reading can be 
 
 test "a newcomer's first real reading is there after a reload" {
   tab = open_tab("/")
+  sample = picture(tab)
   record(tab, "Mine", "12")
+  expect confirmation(tab) == "Recorded 12 mm on Mar 1, 9:00 AM. It went into My patch."
+  expect open_book(tab) == "My patch" and tab.texts(css(".readings h2")) == ["Mine"]
+  tab.click("Sample patch")
+  expect picture(tab) == sample
   tab.reload()
   expect picture(tab) == "Mine: read 12 mm"
 }
 
-fn confirmation(tab: BrowserTab) -> Text {
-  tab.texts(css(".reading-form > [role=status]")).join("")
+test "a reading of the sample's own mushroom stays there, and is said not to be saved" {
+  tab = open_tab("/")
+  record(tab, "Mine", "12")
+  tab.click("Sample patch")
+  record(tab, "Pip", "47")
+  expect confirmation(tab)
+    == "Recorded 47 mm on Mar 1, 9:00 AM. It's in the sample, so it won't be saved."
+  expect open_book(tab) == "Sample patch"
+  tab.click("My patch")
+  expect picture(tab) == "Mine: read 12 mm"
+}
+
+test "a real reading that's typed on the sample is refused, recorded and undone as in My patch" {
+  tab = open_with([("Ann", early_and_large())])
+  tab.click("Sample patch")
+  (saved, sample) = (tab.stored(:unsent, "patch"), picture(tab))
+  record(tab, "ann", "61", when: "2027-02-02T06:00")
+  expect tab.is_visible("That mushroom already has a reading in that minute.")
+  expect typing(tab) == ["ann", "61", "2027-02-02T06:00"]
+  expect picture(tab) == sample and tab.stored(:unsent, "patch") == saved
+  tab.type("When, if not now", "2027-02-02T07:00")
+  tab.press_in("Cap (mm)", "enter")
+  expect open_book(tab) == "My patch" and readings(tab).size == 5
+  expect typing(tab) == ["ann", "", "2027-02-02T07:00"] and tab.is_focused("Cap (mm)")
+  tab.click("Undo")
+  expect readings(tab).size == 4 and tab.stored(:unsent, "patch") == saved
+}
+
+test "a refusal leaves a first visit's sample open, though it finds another tab's save" {
+  other = open_tab("/", browser: "other")
+  record(other, "Mine", "12")
+  tab = open_tab("/")
+  tab.store(:unsent, "patch", other.stored(:unsent, "patch"), is_heard: false)
+  record(tab, "Mine", "13")
+  expect tab.is_visible("That mushroom already has a reading in that minute.")
+  expect open_book(tab) == "Sample patch" and typing(tab) == ["Mine", "13", ""]
+}
+
+test "a reading with no name doesn't start My patch" {
+  tab = open_tab("/")
+  record(tab, " ", "12")
+  expect tab.is_visible("Give the mushroom a name.") and open_book(tab) == "Sample patch"
+  expect tab.stored(:unsent, "patch") is none
+}
+
+test "turning to the other patch by hand starts the form afresh" {
+  tab = open_tab("/")
+  record(tab, "Mine", "12", when: "2027-02-02T06:00")
+  width = each("9", "wide")
+  for book in ["Sample patch", "My patch"] {
+    tab.type("Cap (mm)", width)
+    tab.click(book)
+    expect typing(tab) == ["", "", ""] and confirmation(tab) == ""
+  }
 }
 
 // Pip is in the sample, and Big is in `open_three`.

@@ -92,7 +92,8 @@ test "each patch has its own Undo" {
   expect picture(tab) == "Big: maybe 80 mm. Wee: 36 mm"
   tab.click("Sample patch")
   expect tab.is_disabled("Undo")
-  record(tab, "Toy", "9")
+  record(tab, "Pip", "9")
+  expect tab.is_enabled("Undo")
   tab.click("My patch")
   tab.click("Undo")
   expect picture(tab) == "Big: maybe 80 mm. Wee: 36 mm. Few: read 45 mm"

@@ -19,7 +19,7 @@ pub view Sidebar() {
     <tabs.Panel id="books" class="stack">
       if notebook.book == :sample {
         <p class="hint">
-          "These mushrooms are made up, and changes to them aren't saved. "
+          "These mushrooms are made up, and changes to them aren't saved. A new name goes into My patch. "
           <button class="link" on.click={start_own()}>"Start my own patch"</button>
         </p>
       } else if notebook.is_unreadable {
@@ -27,7 +27,7 @@ pub view Sidebar() {
           "The patch that this browser saved can't be read. Recording starts a new one."
         </p>
       }
-      <ReadingForm key={notebook.book}/>
+      <ReadingForm/>
       if notebook.chosen is some(mushroom) {
         <Readings key={mushroom.tint} mushroom={mushroom}/>
       } else {
