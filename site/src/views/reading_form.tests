@@ -216,3 +216,13 @@ test "wherever a reading is typed, it's either saved or said not to be" {
   expect confirmation(tab).starts_with("Recorded 12.3 mm")
   expect confirmation(tab).contains("n't be saved") == not is_saved
 }
+
+test "a reading that a full browser can't save says so, after the first notice has been dismissed" {
+  tab = open_with([])
+  tab.set_storage_full(true)
+  record(tab, "Pip", "5")
+  tab.click("Dismiss")
+  record(tab, "Moss", "6")
+  expect confirmation(tab)
+    == "Recorded 6 mm on Mar 1, 9:00 AM. My patch couldn't be saved, so export it to keep a copy."
+}
