@@ -125,3 +125,25 @@ test "an import takes a reading from this very minute, but not from the next" {
   drop(tab, "now.csv", "mushroom,time,width_mm\nPip,2027-03-01 18:00,5\n")
   expect tab.is_visible("Imported 1 new reading.")
 }
+
+test "however a reading comes in, its confirmation says so just when the save failed" {
+  set_time_limit(3m)
+  tab = open_with([])
+  tab.set_storage_full(true)
+  record(tab, "First", "5")
+  tab.click("Dismiss")
+  is_full = each(true, false)
+  tab.set_storage_full(is_full)
+  tab.click(each("Sample patch", "My patch"))
+  confirmation = if each(true, false) {
+    drop(tab, "log.csv", "mushroom,time,width_mm\nOyster,2027-02-20 08:00,14\n")
+    "Imported 1 new reading."
+  } else {
+    record(tab, "Oyster", "14")
+    "Recorded 14 mm"
+  }
+
+  expect tab.has_text(css("body"), confirmation)
+  expect tab.has_text(css("body"), "My patch couldn't be saved") == is_full
+  expect (tab.stored(:unsent, "patch") else "").contains("Oyster") == not is_full
+}
