@@ -38,7 +38,7 @@ The claims are in site/src/rules, drawing/plot.stet and app.stet. Those about th
 | Too few readings are dots, with no curve. | With under four readings, a mushroom has no curve, no line on the chart and no cap in the time-lapse, wherever the switch and the playhead are. Its dots show a width that was really measured. With four or more, it has a curve if, and only if, one is more than a tenth wider than its first. | That the dots are painted, with nothing between them. |
 | Growth beyond the last reading is a translucent guess. | A solid line has a reading at or beyond each end. Wherever the switch is, a cap isn't solid before its first reading, and its solid part stops growing at the last. What's before and after is marked as a guess. | That a guess is painted translucent on both canvases: before and after the readings, with the switch off and on, and where guesses overlap. |
 | A cap that wasn't caught opening never changes the shared curve. | The shared curve and its figures are exactly the same without such a cap. There's a shared curve just when two or more were caught opening, and it counts all of them. | Which caps were caught opening, and how many were left out. That the sentence and the chart show that curve. |
-| A reading that the page confirms is either saved, or said not to be. | Nothing. | All of it: in both patches, on a first visit, and with a sound or a damaged save. |
+| A reading that the page confirms is either saved, or said not to be. | Nothing. | All of it: in both patches, on a first visit, with a sound or a damaged save, and for the form and an import when the browser's storage is full. |
 
 These are proved of changes to a patch, which rules/promises.stet sets out:
 

@@ -29,8 +29,9 @@ fn merge(text: Str) {
   notebook.open(:own)
   before = count_readings()
   notebook.apply(:merge(rows))
-  added = count_readings() - before
-  toasts.show("Imported {added.with_noun("new reading", "new readings")}.", kind: :success)
+  added = (count_readings() - before).with_noun("new reading", "new readings")
+  warning = notebook.unsaved_warning
+  toasts.show("Imported {added}.{warning}", kind: if warning == "" { :success } else { :warning })
 }
 
 fn count_readings() -> Int { notebook.open_patch.mushrooms.sum(it => it.readings.size) }

@@ -24,6 +24,15 @@ var picked: Book? = none
 
 pub live is_unreadable = @saved.is_unreadable
 
+// This follows every confirmation of a reading, and is empty if the open patch is saved.
+pub live unsaved_warning = if @book == :sample {
+  " It's in the sample, so it won't be saved."
+} else if @saved.has_failed {
+  " My patch couldn't be saved, so export it to keep a copy."
+} else {
+  ""
+}
+
 pub live book =
   @picked else (if @saved.found is none and not @is_unreadable { Book.sample } else { Book.own })
 

@@ -79,7 +79,7 @@ pub view ReadingForm() {
       if @recorded is some(reading) and notebook.chosen?.readings.has(reading) == true {
         "Recorded {reading.width_text()} on {words.when(reading.minute)}."
         if @has_left_sample { " It went into My patch." }
-        if notebook.book == :sample { " It's in the sample, so it won't be saved." }
+        {notebook.unsaved_warning}
       }
     </p>
   </form>
