@@ -145,3 +145,10 @@ test "a reading with its year leaves room for its buttons on a phone" {
   (row, list) = (tab.bounding_box(css(".readings table")), tab.bounding_box(css(".readings")))
   expect row.width <= list.width
 }
+
+test "one stray tap on Remove loses nothing" {
+  tab = open_few()
+  tab.click("Remove")
+  tab.reload()
+  expect picture(tab) == "Big: maybe 80 mm. Wee: 36 mm. Few: read 45 mm"
+}
