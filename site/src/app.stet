@@ -36,8 +36,10 @@ claim before notebook.apply_in(_, change) {
   }
 }
 
-// A whole patch is only cleared once the grower has said that she's sure, of those very mushrooms.
-claim before notebook.apply_in(_, change) { change is not :clear(_) or dialog.confirm returned true }
+// Nothing is removed or cleared until the grower has said that she's sure, of those very mushrooms.
+claim before notebook.apply_in(_, change) {
+  change is not :remove(_) | :clear(_) or dialog.confirm returned true
+}
 
 claim before notebook.apply_in(_, change) {
   if change is :clear(seen) { confirm_clearing(seen) returned true }

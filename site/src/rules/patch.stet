@@ -49,7 +49,7 @@ pub type Change =
   | correct(name: Text, wrong: Reading, right: Reading)
   | erase(name: Text, reading: Reading)
   | rename(name: Text, new_name: Text)
-  | remove(name: Text)
+  | remove(seen: Mushroom)
   | merge(rows: List<(Text, Reading)>)
   | clear(seen: List<Mushroom>)
 
@@ -83,7 +83,7 @@ pub fn Patch.apply(edit self, change: Change) {
     :correct(name, wrong, right) => @correct(name, wrong, right)
     :erase(name, reading) => @erase(name, reading)
     :rename(name, new_name) => @rename(name, new_name)
-    :remove(name) => @remove(name)
+    :remove(seen) => @remove(seen.name)
     :merge(rows) => self = @merged(rows)
     :clear(seen) => @clear(seen)
   }

@@ -34,8 +34,9 @@ test "a mushroom goes with its only reading, and its color is then free" {
 
 test "what has already gone can't be changed" {
   var patch = pip_and_moss()
-  patch.apply(:remove("Pip"))
-  expect patch.apply(:remove("Pip")) fails Refusal.no_such_mushroom
+  pip = copy patch.mushrooms[0]
+  patch.apply(:remove(pip))
+  expect patch.apply(:remove(pip)) fails Refusal.no_such_mushroom
   expect patch.apply(:erase("Moss", reading(0, 8.1))) fails Refusal.no_such_reading
   expect names(patch) == ["Moss"]
 }

@@ -10,7 +10,7 @@ pub spec fn is_allowed(change: Change, patch: [Mushroom]) -> Bool {
     :correct(name, wrong, right) => can_correct(patch, name, wrong, right)
     :erase(name, reading) => has_reading(patch, name, reading)
     :rename(name, new_name) => can_rename(patch, name, new_name)
-    :remove(name) => has_mushroom(patch, name)
+    :remove(seen) => patch.has(seen)
     :merge(rows) => can_merge(patch, rows)
     :clear(seen) => patch == seen
   }
@@ -22,7 +22,7 @@ pub spec fn was_made(change: Change, before: [Mushroom], after: [Mushroom]) -> B
     :correct(name, wrong, right) => was_corrected(before, after, name, wrong, right)
     :erase(name, reading) => was_erased(before, after, name, reading)
     :rename(name, new_name) => was_renamed(before, after, name, new_name)
-    :remove(name) => was_removed(before, after, name)
+    :remove(seen) => after == before.filter(it => it != seen)
     :merge(rows) => were_added(before, after, rows)
     :clear(_) => after.is_empty()
   }

@@ -24,7 +24,7 @@ pub view Readings(mushroom: Mushroom) {
     <header>
       <h2><Swatch tint={mushroom.tint}/>{mushroom.name}</h2>
       <button class="ghost small" on.click={@is_renaming = true}>"Rename"</button>
-      <button class="ghost small" on.click={notebook.apply_or_tell(:remove(mushroom.name))}>
+      <button class="ghost small" on.click={notebook.apply_or_tell(:remove(mushroom))}>
         "Remove"
       </button>
     </header>
