@@ -12,10 +12,9 @@ It's written in Stet, whose pages are experimental. It has only been tried in Ch
 
 The brief doesn't settle these, so each says what the page does today.
 
-1. **Should Remove ask first?** It doesn't, and a reload or another tab's save ends its Undo.
-2. **Should a typed time be cleared after Record?** It stays, which suits a round of several caps, but backdates the next reading if it's forgotten.
-3. **Should the page offer a damaged save as a download?** Its text is kept, but only a browser's developer tools can reach it.
-4. **May a solid stem cover part of a guess that stands in front of it?** It does, in a crowd. Painting row by row would mend that, but guesses that overlap would then add up toward solid.
+1. **Should a typed time be cleared after Record?** It stays, which suits a round of several caps, but backdates the next reading if it's forgotten.
+2. **Should the page offer a damaged save as a download?** Its text is kept, but only a browser's developer tools can reach it.
+3. **May a solid stem cover part of a guess that stands in front of it?** It does, in a crowd. Painting row by row would mend that, but guesses that overlap would then add up toward solid.
 
 ## Using it
 
@@ -24,7 +23,7 @@ A first visit shows a made-up patch to play with. **My patch** is your own, and 
 - **Record** a mushroom's name and its cap's width in millimeters. Leave the time blank for now. A new name starts a new mushroom.
 - **Play** the time-lapse, or drag along the chart. A cap glows as it passes its fastest moment.
 - **All one age** lines up the fastest moments, and scales each cap to its own full width.
-- **Click a mushroom** to correct or erase its readings, or to rename or remove it. Undo lasts until a reload, or until another tab changes the patch.
+- **Click a mushroom** to correct or erase its readings, or to rename or remove it. Remove asks first, and takes nothing if that mushroom has changed meanwhile, or the other patch has opened. Undo lasts until a reload, or until another tab changes the patch.
 - **Export and import** CSV, with the columns `mushroom,time,width_mm`. An import adds to My patch, skips readings that are already there, and adds nothing if the header or any row is bad. A time with no zone is local.
 
 ## Its rules
@@ -45,9 +44,9 @@ These are proved of changes to a patch, which rules/promises.stet sets out:
 - A mushroom's readings stay in order of time, and no two mushrooms have the same name. That holds of a patch that's loaded, too.
 - Recording and importing keep every old reading, put each new one under the name that was given, and add nothing else.
 - Correcting, erasing, renaming and removing do just that to the mushroom that's named, and leave the others as they were.
-- A change is accepted unless it gives a blank name or renames to another's, is about something that isn't there, would put two of a mushroom's readings in one minute, or would clear a patch that has changed. One that's refused leaves the patch as it was.
+- A change is accepted unless it gives a blank name or renames to another's, is about something that isn't there, would put two of a mushroom's readings in one minute, or would remove a mushroom or clear a patch that has changed. One that's refused leaves the patch as it was.
 - A typed or imported reading is no later than the time that it's checked against. That this is the present time is only tested.
-- A patch is only cleared after a confirmation, and only if it still holds just the mushrooms and readings that the question was about. That the question is about the open patch, and its wording, are only tested.
+- Remove and Clear only act after a confirmation, and only if the mushroom or the patch is still just what the question was about. The question's wording, and that a yes is refused once the other patch is open, are only tested.
 - Only the form, the list of readings, the toolbar, an import and the keys for Undo and Redo can change a patch. That the first three do so only when they're asked, and ask for the right change, is only tested.
 
 Which names count as the same is left to Stet's `unicode.name_key`, and only tested here.

@@ -10,7 +10,7 @@ import ./state/notebook
 import ./views/chart { Chart }
 import ./views/findings { Findings }
 import ./views/reading_form { ReadingForm }
-import ./views/readings { Readings }
+import ./views/readings { Readings, confirm_removing }
 import ./views/sidebar { Sidebar }
 import ./views/stage { Stage }
 import ./views/toolbar { Toolbar, confirm_clearing }
@@ -39,6 +39,10 @@ claim before notebook.apply_in(_, change) {
 // Nothing is removed or cleared until the grower has said that she's sure, of those very mushrooms.
 claim before notebook.apply_in(_, change) {
   change is not :remove(_) | :clear(_) or dialog.confirm returned true
+}
+
+claim before notebook.apply_in(_, change) {
+  if change is :remove(seen) { confirm_removing(seen) returned true }
 }
 
 claim before notebook.apply_in(_, change) {

@@ -1,6 +1,8 @@
 import test_tabs { css, in_row, open_tab, wait }
 import ./rules/helpers { early_and_large, late_and_small, measured }
-import ./steps { flip_switch, open_three, open_with, picture, readings, record, seek_age }
+import ./steps {
+  confirm_removal, flip_switch, open_three, open_with, picture, readings, record, seek_age,
+}
 
 with test_tabs
 
@@ -80,6 +82,7 @@ test "every row of a table can be paged to, whatever the size of a page, after a
   (table, remove) = each((".readings", in_row("Feb 1, 3:00 AM", "Erase")), (".findings", "Remove"))
   tab.type(css("{table} select"), each("10", "25", "50"))
   tab.click(remove)
+  if remove == "Remove" { confirm_removal(tab) }
   (rows, next) = (css("{table} tbody tr", showing: "mm"), css("{table} [aria-label='Next page']"))
   var seen = tab.texts(rows)
   while tab.count(next) > 0 and tab.is_enabled(next) {

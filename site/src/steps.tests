@@ -55,3 +55,6 @@ pub fn flip_switch(tab: BrowserTab) {
 pub fn readings(tab: BrowserTab) -> List<Text> {
   tab.texts(css(".readings tbody tr", showing: "mm"))
 }
+
+// The button that says yes to Remove's question has the same label as the one that asks it.
+pub fn confirm_removal(tab: BrowserTab) { tab.click(css("dialog button", text: "Remove")) }

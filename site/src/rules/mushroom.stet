@@ -28,6 +28,8 @@ pub table Refusal  | advice: Str {
   rows_disagree    | "A mushroom would have two different widths in the same minute."
   no_such_reading  | "That reading is no longer there."
   no_such_mushroom | "That mushroom is no longer there."
+  mushroom_changed | "That mushroom changed while you were deciding, so nothing was removed."
+  other_patch_open | "The other patch opened while you were deciding, so nothing was removed."
   patch_changed    | "The patch changed while you were deciding, so nothing was cleared."
 }
 

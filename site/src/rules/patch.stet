@@ -83,7 +83,7 @@ pub fn Patch.apply(edit self, change: Change) {
     :correct(name, wrong, right) => @correct(name, wrong, right)
     :erase(name, reading) => @erase(name, reading)
     :rename(name, new_name) => @rename(name, new_name)
-    :remove(seen) => @remove(seen.name)
+    :remove(seen) => @remove(seen)
     :merge(rows) => self = @merged(rows)
     :clear(seen) => @clear(seen)
   }
@@ -150,7 +150,7 @@ fn Patch.erase(edit self, name: Str, reading: Reading) {
   if @mushrooms[place].without(reading) is some(rest) {
     @mushrooms[place] = rest
   } else {
-    @remove(name)
+    _ = @mushrooms.remove(place)
   }
 }
 
@@ -165,14 +165,14 @@ fn Patch.rename(edit self, name: Str, new_name: Str) {
   @mushrooms[place].name = tidy(new_name)
 }
 
-fn Patch.remove(edit self, name: Str) {
-  claim succeeds == promises.has_mushroom(old @mushrooms, name)
-  claim if succeeds { promises.was_removed(old @mushrooms, @mushrooms, name) }
+// The patch can change while the grower is being asked, and her yes was only to what she saw.
+fn Patch.remove(edit self, seen: Mushroom) {
+  claim succeeds == (old @mushrooms).has(seen)
+  claim if succeeds { promises.was_removed(old @mushrooms, @mushrooms, seen) }
 
-  _ = @mushrooms.remove(@existing(name))
+  _ = @mushrooms.remove(@mushrooms.find(seen) else fail Refusal.mushroom_changed)
 }
 
-// The patch can change while the grower is being asked, and her yes was only to what she saw.
 fn Patch.clear(edit self, seen: [Mushroom]) {
   if @mushrooms != seen { fail Refusal.patch_changed }
   @mushrooms.clear()

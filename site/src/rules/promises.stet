@@ -22,7 +22,7 @@ pub spec fn was_made(change: Change, before: [Mushroom], after: [Mushroom]) -> B
     :correct(name, wrong, right) => was_corrected(before, after, name, wrong, right)
     :erase(name, reading) => was_erased(before, after, name, reading)
     :rename(name, new_name) => was_renamed(before, after, name, new_name)
-    :remove(seen) => after == before.filter(it => it != seen)
+    :remove(seen) => was_removed(before, after, seen)
     :merge(rows) => were_added(before, after, rows)
     :clear(_) => after.is_empty()
   }
@@ -131,7 +131,7 @@ pub spec fn was_corrected(
 // A mushroom goes with its only reading.
 pub spec fn was_erased(before: [Mushroom], after: [Mushroom], name: Str, reading: Reading) -> Bool {
   if before.any(it => answers_to(it, name) and it.readings.size == 1) {
-    return was_removed(before, after, name)
+    return after == before.filter(it => not answers_to(it, name))
   }
 
   after.size == before.size and every place, was in before {
@@ -155,6 +155,6 @@ pub spec fn was_renamed(before: [Mushroom], after: [Mushroom], name: Str, new_na
   }
 }
 
-pub spec fn was_removed(before: [Mushroom], after: [Mushroom], name: Str) -> Bool {
-  after == before.filter(it => not answers_to(it, name))
+pub spec fn was_removed(before: [Mushroom], after: [Mushroom], seen: Mushroom) -> Bool {
+  after == before.filter(it => it != seen)
 }

@@ -4,7 +4,7 @@ import extra/undo { History }
 import widgets/toasts
 import ../rules/entry { minute_of }
 import ../rules/growth { Growth }
-import ../rules/mushroom { Reading }
+import ../rules/mushroom { Reading, Refusal }
 import ../rules/patch { Change, Patch }
 import ../rules/sample { sample_patch }
 import ../rules/shared_curve { find_shared }
@@ -82,8 +82,15 @@ fn apply_in(target: Book, change: Change) {
 
 // For a button, which has no form to show a refusal in.
 pub fn apply_or_tell(change: Change) {
-  apply(change) catch refusal { toasts.show(refusal.advice, kind: :error) }
+  apply(change) catch refusal { tell(refusal) }
 }
+
+// A yes is only to the patch that was asked about, since the other may hold the very same mushrooms.
+pub fn apply_if_open(asked_about: Book, change: Change, otherwise: Refusal) {
+  if @book == asked_about { apply_or_tell(change) } else { tell(otherwise) }
+}
+
+fn tell(refusal: Refusal) { toasts.show(refusal.advice, kind: :error) }
 
 pub type Direction = back | forward
 

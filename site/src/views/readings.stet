@@ -1,6 +1,7 @@
 // The chosen mushroom's readings, and the ways to put them right.
 import icons { Icon }
 import extra/data_table { actions_column, column }
+import widgets/dialog
 import ../rules/mushroom { Mushroom, Reading }
 import ../state/notebook
 import ../words
@@ -24,9 +25,7 @@ pub view Readings(mushroom: Mushroom) {
     <header>
       <h2><Swatch tint={mushroom.tint}/>{mushroom.name}</h2>
       <button class="ghost small" on.click={@is_renaming = true}>"Rename"</button>
-      <button class="ghost small" on.click={notebook.apply_or_tell(:remove(mushroom))}>
-        "Remove"
-      </button>
+      <button class="ghost small" on.click={remove_if_sure(mushroom)}>"Remove"</button>
     </header>
     <data_table.Table table={@table} label="{mushroom.name}'s readings" cards={false}>
       view cell(reading, field) {
@@ -55,4 +54,24 @@ pub view Readings(mushroom: Mushroom) {
       <RenameDialog name={mushroom.name} on.close={@is_renaming = false}/>
     }
   </section>
+}
+
+// This is outside the view, which goes if its mushroom does, so that a yes still gets an answer.
+action remove_if_sure(seen: Mushroom) {
+  skip if running
+
+  asked_about = notebook.book
+  if await confirm_removing(seen) {
+    notebook.apply_if_open(asked_about, :remove(seen), otherwise: :other_patch_open)
+  }
+}
+
+pub fn confirm_removing(seen: Mushroom) -> Bool {
+  detail = "Its {seen.readings.size.with_noun("reading", "readings")} will go with it."
+  await dialog.confirm(
+    "Remove {seen.name}?",
+    detail: detail,
+    accept: "Remove",
+    is_destructive: true,
+  )
 }

@@ -1,7 +1,9 @@
-import test_tabs { BrowserTab, css, in_row, role }
-import ../rules/helpers { hour, measured }
+import test_tabs { BrowserTab, css, in_row, open_tab, role }
+import ../rules/helpers { early_and_large, hour, measured }
 import ../rules/mushroom { Millimeters }
-import ../steps { clock, flip_switch, open_three, open_with, picture, readings, record }
+import ../steps {
+  clock, confirm_removal, flip_switch, open_three, open_with, picture, readings, record,
+}
 
 with test_tabs
 
@@ -89,6 +91,7 @@ test "a mushroom keeps its readings when it's renamed" {
 test "each patch has its own Undo" {
   tab = open_few()
   tab.click("Remove")
+  confirm_removal(tab)
   expect picture(tab) == "Big: maybe 80 mm. Wee: 36 mm"
   tab.click("Sample patch")
   expect tab.is_disabled("Undo")
@@ -102,6 +105,7 @@ test "each patch has its own Undo" {
 test "Undo never erases what another tab has recorded since" {
   tab = open_few()
   tab.click("Remove")
+  confirm_removal(tab)
   theirs = (tab.stored(:unsent, "patch") else "").replace("Wee", "Theirs")
   tab.store(:unsent, "patch", theirs, is_heard: false)
   tab.click("Undo")
@@ -151,4 +155,55 @@ test "one stray tap on Remove loses nothing" {
   tab.click("Remove")
   tab.reload()
   expect picture(tab) == "Big: maybe 80 mm. Wee: 36 mm. Few: read 45 mm"
+}
+
+test "Remove asks first, and a yes takes only the readings that it counted" {
+  set_time_limit(120s)
+  tab = open_with([("Ann", early_and_large())])
+  tab.click(role(:button, "Ann"))
+  tab.click("Remove")
+  expect tab.is_visible("Remove Ann?") and tab.is_visible("Its 4 readings will go with it.")
+  tab.click("Cancel")
+  expect readings(tab).size == 4
+
+  tab.click("Remove")
+  record(open_tab("/"), "Ann", "72")
+  confirm_removal(tab)
+  expect readings(tab).size == 5
+  expect tab.is_visible("That mushroom changed while you were deciding, so nothing was removed.")
+
+  tab.click("Remove")
+  confirm_removal(tab)
+  expect picture(tab) == "An empty patch"
+  tab.click("Undo")
+  expect readings(tab).size == 5
+}
+
+test "a yes to Remove is refused just if that mushroom has changed, even unheard" {
+  set_time_limit(3m)
+  tab = open_few()
+  tab.click("Remove")
+  (was, now, is_refused) =
+    each(("Few", "Fern", true), ("45.0", "46.0", true), ("Wee", "Theirs", false))
+  theirs = (tab.stored(:unsent, "patch") else "").replace(was, now)
+  tab.store(:unsent, "patch", theirs, is_heard: each(true, false))
+  confirm_removal(tab)
+  left = tab.stored(:unsent, "patch") else ""
+  expect if is_refused { left == theirs } else { left.contains(now) and not left.contains("Few") }
+  expect tab.has_text(css("body"), "so nothing was removed") == is_refused
+}
+
+test "a yes to removing from the sample doesn't take the same mushroom from My patch" {
+  tab = open_tab("/")
+  tab.click("Export CSV")
+  tab.add_file("sample.csv", "text/csv", tab.downloads()[0].text().bytes)
+  tab.click(role(:button, "Pip"))
+  tab.click("Remove")
+  tab.drop_files(css("dialog"), ["sample.csv"])
+  confirm_removal(tab)
+  expect tab.is_visible("The other patch opened while you were deciding, so nothing was removed.")
+  for book in ["My patch", "Sample patch"] {
+    tab.click(book)
+    expect picture(tab).contains("Pip")
+  }
 }
