@@ -76,6 +76,18 @@ test "a file that's dropped on the question doesn't get the grower's patch clear
   expect picture(tab) == "Big: maybe 80 mm. Wee: 36 mm. Few: read 45 mm. Oyster: read 14 mm"
 }
 
+test "a yes to clearing the sample doesn't clear the same mushrooms from My patch" {
+  tab = open_tab("/")
+  tab.click("Export CSV")
+  tab.add_file("sample.csv", "text/csv", tab.downloads()[0].text().bytes)
+  tab.click("Clear the patch")
+  tab.drop_files(css("dialog"), ["sample.csv"])
+  saved = tab.stored(:unsent, "patch")
+  tab.click("Clear")
+  expect tab.stored(:unsent, "patch") == saved
+  expect tab.is_visible("The patch changed while you were deciding, so nothing was cleared.")
+}
+
 fn exported_times(tab: BrowserTab) -> List<Text> {
   tab.click("Export CSV")
   sheet = (tab.downloads().last() else panic("a file was exported")).text()
