@@ -41,8 +41,10 @@ pub view Toolbar() {
 }
 
 fn clear_if_sure() {
-  seen = copy notebook.open_patch.mushrooms
-  if await confirm_clearing(seen) { notebook.apply_or_tell(:clear(seen)) }
+  (asked_about, seen) = (notebook.book, copy notebook.open_patch.mushrooms)
+  if await confirm_clearing(seen) {
+    notebook.apply_if_open(asked_about, :clear(seen), otherwise: :patch_changed)
+  }
 }
 
 pub fn confirm_clearing(seen: List<Mushroom>) -> Bool {
