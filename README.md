@@ -8,14 +8,6 @@ It's written in Stet, whose pages are experimental. It has only been tried in Ch
     stet prove          # proves the claims
     stet test           # runs the tests, which need Node 22.15 and Chromium
 
-## Questions for the owner
-
-The brief doesn't settle these, so each says what the page does today.
-
-1. **Should a typed time be cleared after Record?** It stays, which suits a round of several caps, but backdates the next reading if it's forgotten.
-2. **Should the page offer a damaged save as a download?** Its text is kept, but only a browser's developer tools can reach it.
-3. **May a solid stem cover part of a guess that stands in front of it?** It does, in a crowd. Painting row by row would mend that, but guesses that overlap would then add up toward solid.
-
 ## Using it
 
 A first visit shows a made-up patch to play with. **My patch** is your own, and is saved in the browser. While the sample is open, a reading under a name that it doesn't have goes into My patch, which then opens with that mushroom chosen. If that's refused, the sample stays open, and your typing is kept. A reading of one of the sample's own mushrooms stays there, and isn't saved.
@@ -55,6 +47,13 @@ Everything else is only tested: how well the curves fit, the shared curve's pace
 
 Saved text is checked each time that it's loaded. If it's damaged, or has readings out of order or one name twice, the page says that it can't be read. The next save copies it to the storage key `patch.unread`.
 
+The owner has settled these too:
+
+- A typed time stays after Record.
+- A damaged save, including one with a name twice, is kept aside, and is neither merged nor offered as a download.
+- All guesses lie behind all that's solid, so a neighbor's stem or glow may cover part of one.
+- Readings that are already saved are never moved in time, unless the grower corrects one.
+
 ## What readings can't settle
 
 Each of these is one simple rule, and so has a limit.
@@ -71,7 +70,7 @@ Of equal widest readings, the earliest is the widest.
 - "Its order in time" is the order of one mushroom's readings. Readings of different mushrooms do pass each other on the aligned chart, though each keeps its recorded time.
 - Aligning shifts a clock and never stretches it, so a slow mushroom still looks slow. The shared curve has the median pace.
 - A mushroom with no curve has no age. When the rest are aligned, its dots wait on a shelf below the chart.
-- Growth before the first reading is a translucent guess too. All guesses lie behind all that's solid, so a neighbor's stem or glow may cover part of one.
+- Growth before the first reading is a translucent guess too.
 - Names that differ only in case, or in the spaces round them, are the same name.
 - The curve is a logistic, fitted by least squares, and levels off at no more than 2.5 times the widest reading. Its fastest moment may be up to two days before the first reading, a limit that's held to between half and four times the readings' span, or half of that span after the last. The table says "maybe" of a full width until the curve is at nine tenths of it by the last reading, and of a fastest moment that's outside the readings.
 - A width is from 0.1 to 1000 mm. A time is kept to the minute, and can't be in the future or before 2000. A mushroom has at most one reading a minute, and goes when its only reading is erased.

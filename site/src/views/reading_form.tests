@@ -59,6 +59,12 @@ test "a time is typed in the grower's own zone" {
   expect tab.value("When, if not now") == ""
 }
 
+test "a typed time stays after Record, for the next cap of the round" {
+  tab = open_with([])
+  record(tab, "Pip", "5", when: "2027-02-01T09:00")
+  expect typing(tab) == ["Pip", "", "2027-02-01T09:00"]
+}
+
 test "playing with the sample leaves the grower's patch alone" {
   tab = open_three()
   before = picture(tab)
