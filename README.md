@@ -25,7 +25,7 @@ The claims are in site/src/rules, drawing/plot.stet and app.stet. Those about th
 | Rule | Proved | Only tested |
 |-|-|-|
 | Aligning never changes a measurement or its order in time. | The switch, the playhead and their keys have no way to change the saved patch. All through the slide, a mushroom's dots carry exactly its readings, as many minutes apart as they were taken, and run from left to right between the chart's sides (for a chart of up to 100,000 pixels and 190,000 years). With the switch off, the time-lapse shows every mushroom at one minute. With it on, it shows every cap the same time after its fastest moment. | The scaling of sizes, and the formulas that turn a minute or a width into pixels and the playhead into a minute. That the list of readings and the export look the same when aligned. |
-| Fitting never changes a recorded reading. | A fitted mushroom keeps exactly its readings, and its dots carry them. The fit is given each one at its own time and width, except that those after the widest have the widest's width. | That the list, Latest, the average miss and the export use the recorded widths. |
+| Fitting never changes a recorded reading. | A fitted mushroom keeps exactly its readings, and its dots carry them. The fit is given each one at its own time and width, except that those after the widest have the widest's width. | That a cap's curve is the one that this fit found. That the list, Latest, the average miss and the export use the recorded widths. |
 | Too few readings are dots, with no curve. | With under four readings, a mushroom has no curve, no line on the chart and no cap in the time-lapse, wherever the switch and the playhead are. Its dots show a width that was really measured. With four or more, it has a curve if, and only if, one is more than a tenth wider than its first. | That the dots are painted, with nothing between them. |
 | Growth beyond the last reading is a translucent guess. | A solid line has a reading at or beyond each end. Wherever the switch is, a cap isn't solid before its first reading, and its solid part stops growing at the last. What's before and after is marked as a guess. | That a guess is painted translucent on both canvases: before and after the readings, with the switch off and on, and where guesses overlap. |
 | A cap that wasn't caught opening never changes the shared curve. | The shared curve and its figures are exactly the same without such a cap. There's a shared curve just when two or more were caught opening, and it counts all of them. | Which caps were caught opening, and how many were left out. That the sentence and the chart show that curve. |
@@ -73,7 +73,7 @@ Of equal widest readings, the earliest is the widest.
 - Growth before the first reading is a translucent guess too.
 - Names that differ only in case, or in the spaces round them, are the same name.
 - The curve is a logistic, fitted by least squares, and levels off at no more than 2.5 times the widest reading. Its fastest moment may be up to two days before the first reading, a limit that's held to between half and four times the readings' span, or half of that span after the last. The table says "maybe" of a full width until the curve is at nine tenths of it by the last reading, and of a fastest moment that's outside the readings.
-- A width is from 0.1 to 1000 mm. A time is kept to the minute, and can't be in the future or before 2000. A mushroom has at most one reading a minute, and goes when its only reading is erased.
+- A width is from 0.1 to 1000 mm. A time is kept to the minute, and can't be in the future or before 2000. A mushroom has at most one reading a minute, and goes, with no question, when its only reading is erased.
 - A time is shown with its year, unless that's the year in which the page was opened. The chart's axis never has one.
 - When the clocks change, a local time that they skip moves forward, and one that they repeat is taken the first time, in the form and in an import alike.
 - An import takes a comma or a point as the decimal mark, so it refuses the widths "1,000" and "1.000", which could be read two ways.

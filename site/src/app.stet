@@ -36,7 +36,7 @@ claim before notebook.apply_in(_, change) {
   }
 }
 
-// Nothing is removed or cleared until the grower has said that she's sure, of those very mushrooms.
+// Remove and Clear only act once the grower has said that she's sure, of those very mushrooms.
 claim before notebook.apply_in(_, change) {
   change is not :remove(_) | :clear(_) or dialog.confirm returned true
 }
