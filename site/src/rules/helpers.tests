@@ -44,5 +44,7 @@ pub fn opened_unseen() -> Mushroom { measured([(0, 4.0), (72, 80.0), (84, 80.0),
 
 // This grew as `early_and_large` does, reached 80 mm at hour 60, and then dried out.
 pub fn shriveled() -> Mushroom {
-  measured([(0, 8.0), (10, 20.0), (20, 40.0), (30, 60.0), (40, 72.0), (60, 80.0), (84, 70.0), (108, 55.0)])
+  measured([
+    (0, 8.0), (10, 20.0), (20, 40.0), (30, 60.0), (40, 72.0), (60, 80.0), (84, 70.0), (108, 55.0),
+  ])
 }

@@ -85,7 +85,8 @@ pub fn apply_or_tell(change: Change) {
   apply(change) catch refusal { tell(refusal) }
 }
 
-// A yes is only to the patch that was asked about, since the other may hold the very same mushrooms.
+// A yes is only to the patch that was asked about, since the other may hold the very same
+// mushrooms.
 pub fn apply_if_open(asked_about: Book, change: Change, otherwise: Refusal) {
   if @book == asked_about { apply_or_tell(change) } else { tell(otherwise) }
 }
