@@ -16,7 +16,19 @@ A first visit shows a made-up patch to play with. **My patch** is your own, and 
 - **Play** the time-lapse, or drag along the chart. A cap glows as it passes its fastest moment.
 - **All one age** lines up the fastest moments, and scales each cap to its own full width.
 - **Click a mushroom** to correct or erase its readings, or to rename or remove it. Remove asks first, and takes nothing if that mushroom has changed meanwhile, or the other patch has opened. Undo lasts until a reload, or until another tab changes the patch.
-- **Export and import** CSV, with the columns `mushroom,time,width_mm`. An import adds to My patch, skips readings that are already there, and adds nothing if the header or any row is bad. A time with no zone is local.
+- **Pick** the chosen mushroom, with a time, or blank for now, and a weight if you have one. A pick can be corrected or taken back.
+- **To pick**, under the form, says when each cap that's shown is ready. Click one to choose it.
+- **Show** one flush or All, once there are two. **Yield** lists what every flush gave, whichever is shown.
+- **Export and import** CSV, with the columns `mushroom,time,width_mm,picked,weight_g`. An import needs only the first three. It adds to My patch, skips readings and picks that are already there, and adds nothing if the header or any row is bad. A time with no zone is local. Export and Clear take the whole patch, whichever flush is shown.
+
+## The harvest
+
+- **Picks.** A pick can't be in the future or before its mushroom's last reading. A reading later than the pick is refused, with the pick's time. A weight is from 0.1 to 5000 g, to one decimal place. A picked mushroom keeps its name, its readings, its own curve and its part in the shared one.
+- **The picture.** With the switch off, a cap is a guess from its last reading to its pick. After that minute it's a stump, and its line has ended. With the switch on, it's drawn as if it had never been picked.
+- **Which flush is shown.** A patch opens on its latest, also after an import. The time-lapse, the chart, the table, the shared curve and To pick are as if the patch held only the mushrooms shown. Unless All is shown, choosing a mushroom or changing its readings shows its flush.
+- **Yield.** Every mushroom is in exactly one flush, so the flushes' lines add up to the whole patch's. A pick with no weight is counted as "not weighed", and a line with no weights has no total.
+- **Ready.** A cap is ready at the minute when its own curve reaches four fifths of its full width. To pick has each cap with a curve and no pick, earliest first, with ties in the patch's order. The time says "maybe" if the cap's full width or fastest moment does.
+- **Picks in a file.** An export puts a pick on the row of its mushroom's last reading. An import takes it from any row, and a row with both cells blank leaves a pick alone. It's refused, naming a line, for a weight with no pick time, a pick that differs from another row's or the patch's, or anything that's refused under Picks.
 
 ## Its rules
 
@@ -61,6 +73,7 @@ Each of these is one simple rule, and so has a limit.
 - **A ruler's slip.** A cap has grown only if some reading is more than a tenth wider than its first. Otherwise it stays as dots, and the table says "hasn't grown". The limit: real growth of up to a tenth gets no curve, and a larger slip, such as 1 mm on a cap of 5, still counts as growth.
 - **A cap that opened between visits.** A cap was caught opening if at least two of its readings, up to and including its widest, are from a tenth to nine tenths of its full width, ends included. That's the fitted width, rounded to 0.1 mm as a reading is. One that wasn't keeps its curve and is aligned, but its fastest moment and top speed say "maybe", and it's left out of the shared curve and all of that curve's figures. The page counts those that were left out so, and not those with no curve. The limit: two readings count however close together they are, so a loose curve can still pass, and a good one with a single reading in that range can't.
 - **Shriveling.** For fitting alone, each reading after a cap's widest counts as that widest width. The dots, the list, Latest, the average miss and the export keep the recorded widths. Those readings count toward the four, and the guess begins at the very last, so the time-lapse shows such a cap at its full width. The limit: one reading that's too wide holds up all that follow until it's corrected, and a last one that's too narrow looks like leveling off.
+- **Flushes.** Take the mushrooms in order of first reading. One that was first read more than 96 hours after every reading of those before it begins a new flush. Picks play no part. Flushes are numbered from the oldest, and always follow the present readings. The limit: the rule sees gaps in the measuring, and not in the growing. One straggler that's measured through the rest between two flushes joins them, as does a rest of 96 hours or less. A longer time away splits one flush in two, unless an older mushroom is measured again. A mistyped date can do either, and renumbers the later flushes until it's corrected.
 
 Of equal widest readings, the earliest is the widest.
 
