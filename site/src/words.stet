@@ -2,6 +2,7 @@
 import locale
 import time
 import ./rules/entry { minute_of, moment_of }
+import ./rules/refusal { Refusal }
 
 var this_year = year_of(Clock.now())
 
@@ -15,6 +16,8 @@ pub fn when(minute: Int) -> Text {
   date = if year_of(moment) == @this_year { day(minute) } else { locale.moment_date(moment) }
   "{date}, {time_of_day(minute)}"
 }
+
+pub fn advice(reason: Refusal) -> Text { reason.advice(minute => when(minute)) }
 
 fn year_of(moment: Moment) -> Int {
   locale.local_date(moment)?.year else panic("a device knows its own zone")

@@ -1,5 +1,6 @@
 // Checks a reading as it comes in.
-import ./mushroom { Minute, Reading, Refusal, Width }
+import ./mushroom { Minute, Reading, Width }
+import ./refusal { Refusal }
 
 pub fn minute_of(moment: Moment) -> Int { moment.ms().floor_div(60_000) }
 

@@ -1,6 +1,7 @@
 // A mushroom is a name and the ruler readings that were taken of its cap.
 import fields
 import json { Json }
+import ./refusal { Refusal }
 
 // A time, in minutes since 1970 began in UTC. The range is the years 2000 to 9999, so that a year
 // that was typed as "27" is caught.
@@ -17,21 +18,6 @@ pub Reading is Json, fields.Fields
 pub fn Reading.millimeters(self) -> F64 { F64(@width.units) / 10.0 }
 
 pub fn Reading.width_text(self) -> Text { "{@millimeters()} mm" }
-
-pub table Refusal  | advice: Str {
-  blank_name       | "Give the mushroom a name."
-  name_taken       | "Another mushroom has that name."
-  no_width         | "Give a width from 0.1 to 1000 mm."
-  in_the_future    | "That time hasn't come yet."
-  too_long_ago     | "That's before 2000. Check the year."
-  minute_taken     | "That mushroom already has a reading in that minute."
-  rows_disagree    | "A mushroom would have two different widths in the same minute."
-  no_such_reading  | "That reading is no longer there."
-  no_such_mushroom | "That mushroom is no longer there."
-  mushroom_changed | "That mushroom changed while you were deciding, so nothing was removed."
-  other_patch_open | "The other patch opened while you were deciding, so nothing was removed."
-  patch_changed    | "The patch changed while you were deciding, so nothing was cleared."
-}
 
 pub type Mushroom {
   pub name: Text,

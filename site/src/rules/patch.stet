@@ -2,8 +2,9 @@
 import format
 import json { Json }
 import unicode
-import ./mushroom { Mushroom, Reading, Refusal }
+import ./mushroom { Mushroom, Reading }
 import ./promises
+import ./refusal { Refusal }
 
 pub type Patch { pub readonly mushrooms: List<Mushroom> }
   // No two mushrooms answer to one name, or the second could never be chosen or put right.

@@ -4,8 +4,7 @@ import time
 import ./entry { checked_reading, minute_of, moment_of }
 import ./mushroom { Millimeters, Reading, Width }
 import ./patch { Patch }
-
-pub data SheetProblem { line: Int, advice: Text }
+import ./refusal { Refusal }
 
 const headings: List<Text> = ["mushroom", "time", "width_mm"]
 
@@ -34,32 +33,29 @@ pub fn read_sheet(text: Str, now: Int, from_local: fn(Int) -> Int) -> List<(Text
     var reader = csv.named_reader(text, csv.guess_separator(text))
     reader.rename_columns(name => name.trim().lower_ascii())
     if not headings.all(heading => reader.names.has(heading)) {
-      fail SheetProblem { line: 1, advice: "The columns should be mushroom, time and width_mm." }
+      fail Refusal.on_line(1, :wrong_columns)
     }
 
     while reader.next() {
       if reader.row.all(it => it.is_blank()) { continue }
-      rows.push(read_row(reader, now, from_local))
+      row = read_row(reader, now, from_local) catch reason {
+        fail Refusal.on_line(reader.line, reason)
+      }
+
+      rows.push(row)
     }
   } catch csv.ParseError(error) {
-    fail SheetProblem { line: error.line, advice: "That isn't a row of a CSV file." }
+    fail Refusal.on_line(error.line, :unreadable_row)
   }
 
   rows
 }
 
 fn read_row(reader: csv.Reader, now: Int, from_local: fn(Int) -> Int) -> (Text, Reading) {
-  line = reader.line
   name = csv.unescape_formula(cell(reader, "mushroom"))
-  minute = read_minute(cell(reader, "time"), from_local)
-    else fail SheetProblem { line, advice: "Write the time as 2027-01-31 08:30." }
-  width = read_width(cell(reader, "width_mm"))
-    else fail SheetProblem { line, advice: "Give a width from 0.1 to 1000, to one decimal place." }
-  reading = checked_reading(width, minute, now) catch refusal {
-    fail SheetProblem { line, advice: refusal.advice }
-  }
-
-  (name, reading)
+  minute = read_minute(cell(reader, "time"), from_local) else fail Refusal.unreadable_time
+  width = read_width(cell(reader, "width_mm")) else fail Refusal.unreadable_width
+  (name, checked_reading(width, minute, now))
 }
 
 fn cell(reader: csv.Reader, column: Str) -> Text {

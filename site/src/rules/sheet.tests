@@ -24,7 +24,7 @@ test "a bad row is reported by its line" {
   bad = each("Pip,soon,5", "Pip,2027-02-01 09:00,0", "Pip,2031-02-01 09:00,5", "Pip,5", "\"Pip")
   expect read_in_paris(
     "mushroom,time,width_mm\nPip,2027-02-01 08:00,4\n{bad}\n"
-  ) fails SheetProblem { line: 3, .. }
+  ) fails Refusal.on_line(3, _)
 }
 
 test read_width {
@@ -37,10 +37,10 @@ test read_width {
   "1.000"  => none
 }
 
-expect read_in_paris("name,price\nbolts,5\n") fails SheetProblem { line: 1, .. }
+expect read_in_paris("name,price\nbolts,5\n") fails Refusal.on_line(1, _)
 
 test "a lone reading with no header isn't passed over as an empty sheet" {
-  expect read_in_paris("Pip,2027-01-05 08:30,12.5\n") fails SheetProblem { line: 1, .. }
+  expect read_in_paris("Pip,2027-01-05 08:30,12.5\n") fails Refusal.on_line(1, _)
 }
 
 test "a sheet gives all of its rows if it has the three columns, and is refused if not" {
@@ -53,6 +53,6 @@ test "a sheet gives all of its rows if it has the three columns, and is refused 
     expect read_in_paris(text).map(it => it.1)
       == List.filled_by(count, hours => reading(hours, 5.0))
   } else {
-    expect read_in_paris(text) fails SheetProblem { line: 1, .. }
+    expect read_in_paris(text) fails Refusal.on_line(1, _)
   }
 }

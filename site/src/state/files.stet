@@ -1,8 +1,7 @@
 // Brings readings in from a file, and sends them out to one.
 import browser
 import widgets/toasts
-import ../rules/mushroom { Refusal }
-import ../rules/sheet { SheetProblem, read_sheet, write_sheet }
+import ../rules/sheet { read_sheet, write_sheet }
 import ../words
 import ./notebook
 
@@ -15,12 +14,7 @@ pub action import_sheet(file: File) {
   queue if running
 
   text = await Files.read_text(file) else return refuse("That isn't a text file in UTF-8.")
-  merge(text) catch problem {
-    match problem {
-      SheetProblem(found) => refuse("Line {found.line}: {found.advice}")
-      Refusal(refusal) => refuse(refusal.advice)
-    }
-  }
+  merge(text) catch refusal { refuse(words.advice(refusal)) }
 }
 
 // A file always goes into the grower's own patch, since the sample isn't saved.

@@ -4,10 +4,12 @@ import extra/undo { History }
 import widgets/toasts
 import ../rules/entry { minute_of }
 import ../rules/growth { Growth }
-import ../rules/mushroom { Reading, Refusal }
+import ../rules/mushroom { Reading }
 import ../rules/patch { Change, Patch }
+import ../rules/refusal { Refusal }
 import ../rules/sample { sample_patch }
 import ../rules/shared_curve { find_shared }
+import ../words
 
 pub table Book | label: Str {
   own          | "My patch"
@@ -91,7 +93,7 @@ pub fn apply_if_open(asked_about: Book, change: Change, otherwise: Refusal) {
   if @book == asked_about { apply_or_tell(change) } else { tell(otherwise) }
 }
 
-fn tell(refusal: Refusal) { toasts.show(refusal.advice, kind: :error) }
+fn tell(refusal: Refusal) { toasts.show(words.advice(refusal), kind: :error) }
 
 pub type Direction = back | forward
 

@@ -3,6 +3,7 @@ import widgets/dialog { Dialog }
 import ../rules/entry { checked_reading, minute_of, moment_of }
 import ../rules/mushroom { Reading, Width }
 import ../state/notebook
+import ../words
 
 pub view CorrectDialog(name: Str, wrong: Reading, on.close) {
   var width: Width? = wrong.width
@@ -17,7 +18,7 @@ pub view CorrectDialog(name: Str, wrong: Reading, on.close) {
   }
 
   <Dialog aria-label="Correct a reading" on.close={on.close()}>
-    <form on.submit={save() catch refusal { @problem = refusal.advice }}>
+    <form on.submit={save() catch refusal { @problem = words.advice(refusal) }}>
       <h2>"Correct a reading of {name}"</h2>
       <label>"Width (mm)" <input autofocus inputmode="decimal" value={edit @width}/></label>
       <label>"Measured at" <input required type="datetime-local" value={edit @when}/></label>
@@ -37,7 +38,7 @@ pub view RenameDialog(name: Str, on.close) {
   }
 
   <Dialog aria-label="Rename a mushroom" on.close={on.close()}>
-    <form on.submit={save() catch refusal { @problem = refusal.advice }}>
+    <form on.submit={save() catch refusal { @problem = words.advice(refusal) }}>
       <h2>"Rename {name}"</h2>
       <label>"New name" <input autofocus value={edit @new_name}/></label>
       <Ending problem={@problem} on.cancel={on.close()}/>

@@ -41,7 +41,7 @@ pub view ReadingForm() {
       (@recorded, @has_left_sample) = (reading, notebook.book != typed_in)
       @width = none
     } catch refusal {
-      @problem = refusal.advice
+      @problem = words.advice(refusal)
     }
   }
 

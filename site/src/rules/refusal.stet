@@ -1,0 +1,43 @@
+// Why a change wasn't made.
+
+pub type Refusal =
+  | blank_name
+  | name_taken
+  | no_width
+  | in_the_future
+  | too_long_ago
+  | minute_taken
+  | rows_disagree
+  | no_such_reading
+  | no_such_mushroom
+  | mushroom_changed
+  | other_patch_open
+  | patch_changed
+  | wrong_columns
+  | unreadable_row
+  | unreadable_time
+  | unreadable_width
+  | on_line(line: Int, reason: Refusal)
+
+// `when` words a minute by the grower's own clock.
+pub fn Refusal.advice(self, when: fn(Int) -> Text) -> Text {
+  match self {
+    :blank_name => "Give the mushroom a name."
+    :name_taken => "Another mushroom has that name."
+    :no_width => "Give a width from 0.1 to 1000 mm."
+    :in_the_future => "That time hasn't come yet."
+    :too_long_ago => "That's before 2000. Check the year."
+    :minute_taken => "That mushroom already has a reading in that minute."
+    :rows_disagree => "A mushroom would have two different widths in the same minute."
+    :no_such_reading => "That reading is no longer there."
+    :no_such_mushroom => "That mushroom is no longer there."
+    :mushroom_changed => "That mushroom changed while you were deciding, so nothing was removed."
+    :other_patch_open => "The other patch opened while you were deciding, so nothing was removed."
+    :patch_changed => "The patch changed while you were deciding, so nothing was cleared."
+    :wrong_columns => "The columns should be mushroom, time and width_mm."
+    :unreadable_row => "That isn't a row of a CSV file."
+    :unreadable_time => "Write the time as 2027-01-31 08:30."
+    :unreadable_width => "Give a width from 0.1 to 1000, to one decimal place."
+    :on_line(line, reason) => "Line {line}: {reason.advice(when)}"
+  }
+}
