@@ -1,5 +1,5 @@
-// Checks a reading as it comes in.
-import ./mushroom { Minute, Reading, Width }
+// Checks a reading or a pick as it comes in.
+import ./mushroom { Minute, Pick, Reading, Weight, Width }
 import ./refusal { Refusal }
 
 pub fn minute_of(moment: Moment) -> Int { moment.ms().floor_div(60_000) }
@@ -16,6 +16,17 @@ pub fn checked_reading(width: Width?, minute: Int, now: Int) -> Reading {
   }
 
   given = width else fail Refusal.no_width
+  Reading { minute: checked_minute(minute, now), width: given }
+}
+
+pub fn checked_pick(weight: Weight?, minute: Int, now: Int) -> Pick {
+  claim succeeds == (minute <= now and Minute.of(minute) is not none)
+  claim if succeeds { result.weight == weight and result.minute == minute }
+
+  Pick { minute: checked_minute(minute, now), weight }
+}
+
+fn checked_minute(minute: Int, now: Int) -> Minute {
   if minute > now { fail Refusal.in_the_future }
-  Reading { minute: Minute.of(minute) else fail Refusal.too_long_ago, width: given }
+  Minute.of(minute) else fail Refusal.too_long_ago
 }

@@ -8,3 +8,8 @@ test "a reading may be from the first minute of 2000 until this very minute" {
   expect checked_reading(5.0, hour(0), hour(0)) succeeds
   expect checked_reading(5.0, hour(0) + 1, hour(0)) fails Refusal.in_the_future
 }
+
+test "a pick may be in this very minute, but not the next" {
+  expect checked_pick(none, hour(0), hour(0)) succeeds
+  expect checked_pick(none, hour(0) + 1, hour(0)) fails Refusal.in_the_future
+}

@@ -33,6 +33,13 @@ pub fn Growth.new(mushroom: Mushroom) -> Growth {
   Growth { mushroom, curve: fit(without_shriveling(mushroom)) }
 }
 
+// A mushroom's own curve comes from its readings alone, so picking it can't change that.
+pub proof fn only_readings_shape_a_curve(one: Mushroom, other: Mushroom) {
+  require one.readings == other.readings
+
+  claim identical(Growth(one).curve, Growth(other).curve)
+}
+
 // A curve can only rise, so a cap that shrivels is fitted as if it had held its widest width.
 fn without_shriveling(mushroom: Mushroom) -> List<Reading> {
   widest = mushroom.widest()

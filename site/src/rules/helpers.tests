@@ -1,4 +1,4 @@
-import ./mushroom { Mushroom, Reading, Width }
+import ./mushroom { Mushroom, Pick, Reading, Weight, Width }
 
 // Midnight UTC as Monday, February 1, 2027 began. The tests count hours from here.
 pub const origin = 30_024_000
@@ -13,6 +13,14 @@ pub fn measured(widths: [(Int, Width)]) -> Mushroom {
     made.record(reading(hours, width)) catch _ { panic("two readings share an hour") }
   }
 
+  made
+}
+
+pub fn pick_at(hours: Int, weight: Weight? = none) -> Pick { Pick { minute: hour(hours), weight } }
+
+pub fn picked(standing: Mushroom, hours: Int, weight: Weight? = none) -> Mushroom {
+  var made = standing
+  made.set_pick(pick_at(hours, weight: weight)) catch _ { panic("it was read after that") }
   made
 }
 

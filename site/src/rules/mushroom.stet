@@ -1,4 +1,4 @@
-// A mushroom is a name and the ruler readings that were taken of its cap.
+// A mushroom is a name, the ruler readings that were taken of its cap, and in the end its pick.
 import fields
 import json { Json }
 import ./refusal { Refusal }
@@ -19,10 +19,17 @@ pub fn Reading.millimeters(self) -> F64 { F64(@width.units) / 10.0 }
 
 pub fn Reading.width_text(self) -> Text { "{@millimeters()} mm" }
 
+pub type Grams = Decimal(1)
+pub type Weight = Grams where 0.1 <= it <= 5000.0, "Give a weight from 0.1 to 5000 g."
+
+pub data Pick { minute: Minute, weight: Weight? }
+pub Pick is Json
+
 pub type Mushroom {
   pub name: Text,
   pub readonly tint: Size,  // This picks its color, which it keeps as others come and go.
   pub readonly readings: List<Reading>,
+  pub readonly pick: Pick? = none,
 }
   claim @readings.size >= 1
   // The readings are in order of time, and no two share a minute.
@@ -30,6 +37,8 @@ pub type Mushroom {
   claim every later in 0..@readings.size {
     every earlier in 0..later { @readings[earlier].minute < @readings[later].minute }
   }
+  // No reading is later than the pick.
+  claim if @pick is some(pick) { @readings.all(it => it.minute <= pick.minute) }
 
 pub Mushroom is Json
 
@@ -61,13 +70,26 @@ pub fn Mushroom.widest(self) -> Reading {
 
 // Adds a reading, wherever it belongs in time. It never replaces one.
 pub fn Mushroom.record(edit self, reading: Reading) {
-  claim fails == (old @readings).any(other => other.minute == reading.minute)
+  spec is_too_late = old @pick is some(pick) and pick.minute < reading.minute
+  claim fails == (is_too_late or (old @readings).any(other => other.minute == reading.minute))
   claim if fails { identical(self, old self) }
   claim if succeeds { is_permutation(@readings, old @readings + [reading]) }
 
   if @readings.any(other => other.minute == reading.minute) { fail Refusal.minute_taken }
+  @refuse_after_pick(reading)
   place = @readings.find_where(other => other.minute > reading.minute) else @readings.size
   @readings.insert(place, reading)
+}
+
+// Picks it, or corrects its pick. None takes the pick back.
+pub fn Mushroom.set_pick(edit self, wanted: Pick?) {
+  claim fails == (wanted is some(pick) and (old @readings).any(it => it.minute > pick.minute))
+  claim if fails { identical(self, old self) } else { @pick == wanted }
+  claim identical(@readings, old @readings)
+
+  last = @last().minute
+  if wanted is some(pick) and pick.minute < last { fail Refusal.before_last_reading(last) }
+  @pick = wanted
 }
 
 // The mushroom with one reading taken out, or none if that was its only one.
@@ -91,7 +113,15 @@ pub fn Mushroom.corrected(self, wrong: Reading, right: Reading) -> Mushroom {
     is_permutation(result.readings + [wrong], @readings + [right])
   }
 
-  var rest = @without(wrong) else return Mushroom(@name, @tint, right)
+  var rest = @without(wrong) else {
+    @refuse_after_pick(right)
+    return Mushroom { ..self, readings: [right] }
+  }
+
   rest.record(right)
   rest
+}
+
+fn Mushroom.refuse_after_pick(self, reading: Reading) {
+  if @pick is some(pick) and reading.minute > pick.minute { fail Refusal.after_pick(pick.minute) }
 }

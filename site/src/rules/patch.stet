@@ -2,7 +2,7 @@
 import format
 import json { Json }
 import unicode
-import ./mushroom { Mushroom, Reading }
+import ./mushroom { Mushroom, Pick, Reading }
 import ./promises
 import ./refusal { Refusal }
 
@@ -50,6 +50,7 @@ pub type Change =
   | correct(name: Text, wrong: Reading, right: Reading)
   | erase(name: Text, reading: Reading)
   | rename(name: Text, new_name: Text)
+  | pick(name: Text, pick: Pick?)  // None takes a pick back.
   | remove(seen: Mushroom)
   | merge(rows: List<(Text, Reading)>)
   | clear(seen: List<Mushroom>)
@@ -84,6 +85,7 @@ pub fn Patch.apply(edit self, change: Change) {
     :correct(name, wrong, right) => @correct(name, wrong, right)
     :erase(name, reading) => @erase(name, reading)
     :rename(name, new_name) => @rename(name, new_name)
+    :pick(name, pick) => @set_pick(name, pick)
     :remove(seen) => @remove(seen)
     :merge(rows) => self = @merged(rows)
     :clear(seen) => @clear(seen)
@@ -164,6 +166,14 @@ fn Patch.rename(edit self, name: Str, new_name: Str) {
   place = @existing(name)
   if @place_of(new_name) is some(other) and other != place { fail Refusal.name_taken }
   @mushrooms[place].name = tidy(new_name)
+}
+
+fn Patch.set_pick(edit self, name: Str, pick: Pick?) {
+  claim succeeds == promises.can_pick(old @mushrooms, name, pick)
+  claim if succeeds { promises.was_picked(old @mushrooms, @mushrooms, name, pick) }
+
+  place = @existing(name)
+  @mushrooms[place].set_pick(pick)
 }
 
 // The patch can change while the grower is being asked, and her yes was only to what she saw.

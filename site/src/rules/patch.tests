@@ -1,4 +1,4 @@
-import ./helpers { reading }
+import ./helpers { pick_at, reading }
 
 fn pip_and_moss() -> Patch {
   var patch = Patch()
@@ -89,4 +89,24 @@ test "a patch is read and written as the first version saved it" {
     + `{"name":"Moss","tint":1,"readings":[{"minute":30024000,"width":8.0}]}]}`
   expect json.try_decode<Patch>(saved) == pip_and_moss()
   expect json.encode(pip_and_moss()) == saved
+}
+
+test "a pick stays with its mushroom through a rename, until it's corrected or taken back" {
+  var patch = pip_and_moss()
+  patch.apply(:pick("moss", pick_at(5, weight: 42.5)))
+  patch.apply(:rename("Moss", "Fern"))
+  expect patch.mushrooms.map(it => it.pick) == [none, pick_at(5, weight: 42.5)]
+  expect patch.apply(:pick("Moss", none)) fails Refusal.no_such_mushroom
+  patch.apply(:rename("Fern", "Moss"))
+  patch.apply(:pick("Moss", pick_at(3)))
+  expect patch.mushrooms[1].pick == pick_at(3)
+  patch.apply(:pick("Moss", none))
+  expect patch == pip_and_moss()
+}
+
+test "a picked mushroom still goes with its only reading" {
+  var patch = pip_and_moss()
+  patch.apply(:pick("Pip", pick_at(5)))
+  patch.apply(:erase("Pip", reading(0, 5.0)))
+  expect names(patch) == ["Moss"]
 }

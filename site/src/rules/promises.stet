@@ -1,7 +1,7 @@
 // What each change to a patch has to do, and when it has to be accepted. `Patch.apply` is proved to
 // keep to this, and shares no code with it.
 import unicode
-import ./mushroom { Mushroom, Reading }
+import ./mushroom { Mushroom, Pick, Reading }
 import ./patch { Change }
 
 pub spec fn is_allowed(change: Change, patch: [Mushroom]) -> Bool {
@@ -10,6 +10,7 @@ pub spec fn is_allowed(change: Change, patch: [Mushroom]) -> Bool {
     :correct(name, wrong, right) => can_correct(patch, name, wrong, right)
     :erase(name, reading) => has_reading(patch, name, reading)
     :rename(name, new_name) => can_rename(patch, name, new_name)
+    :pick(name, pick) => can_pick(patch, name, pick)
     :remove(seen) => patch.has(seen)
     :merge(rows) => can_merge(patch, rows)
     :clear(seen) => patch == seen
@@ -22,6 +23,7 @@ pub spec fn was_made(change: Change, before: [Mushroom], after: [Mushroom]) -> B
     :correct(name, wrong, right) => was_corrected(before, after, name, wrong, right)
     :erase(name, reading) => was_erased(before, after, name, reading)
     :rename(name, new_name) => was_renamed(before, after, name, new_name)
+    :pick(name, pick) => was_picked(before, after, name, pick)
     :remove(seen) => was_removed(before, after, seen)
     :merge(rows) => were_added(before, after, rows)
     :clear(_) => after.is_empty()
@@ -44,10 +46,15 @@ pub spec fn has_reading(patch: [Mushroom], name: Str, reading: Reading) -> Bool 
 
 spec fn is_blank(name: Str) -> Bool { unicode.trim(name).is_empty() }
 
+spec fn is_in_time(reading: Reading, pick: Pick?) -> Bool {
+  given = pick else return true
+  reading.minute <= given.minute
+}
+
 pub spec fn can_record(patch: [Mushroom], name: Str, reading: Reading) -> Bool {
   not is_blank(name) and every listed in patch {
     if answers_to(listed, name) {
-      every other in listed.readings { other.minute != reading.minute }
+      is_in_time(reading, listed.pick) and every other in listed.readings { other.minute != reading.minute }
     }
   }
 }
@@ -56,6 +63,7 @@ pub spec fn can_correct(patch: [Mushroom], name: Str, wrong: Reading, right: Rea
   any listed in patch {
     answers_to(listed, name)
       and listed.readings.has(wrong)
+      and is_in_time(right, listed.pick)
       and every other in listed.readings { other == wrong or other.minute != right.minute }
   }
 }
@@ -63,6 +71,12 @@ pub spec fn can_correct(patch: [Mushroom], name: Str, wrong: Reading, right: Rea
 pub spec fn can_rename(patch: [Mushroom], name: Str, new_name: Str) -> Bool {
   has_mushroom(patch, name) and not is_blank(new_name) and every listed in patch {
     if answers_to(listed, new_name) { answers_to(listed, name) }
+  }
+}
+
+pub spec fn can_pick(patch: [Mushroom], name: Str, pick: Pick?) -> Bool {
+  any listed in patch {
+    answers_to(listed, name) and every reading in listed.readings { is_in_time(reading, pick) }
   }
 }
 
@@ -75,7 +89,7 @@ pub spec fn can_merge(patch: [Mushroom], rows: [(Text, Reading)]) -> Bool {
     not is_blank(name)
       and (every listed in patch {
         if answers_to(listed, name) {
-          every other in listed.readings { agree(reading, other) }
+          is_in_time(reading, listed.pick) and every other in listed.readings { agree(reading, other) }
         }
       })
       and every other in rows {
@@ -91,13 +105,13 @@ pub spec fn were_added(before: [Mushroom], after: [Mushroom], rows: [(Text, Read
     and every row in rows { has_reading(after, row.0, row.1) }
 }
 
-spec fn looks_same(was: Mushroom, now: Mushroom) -> Bool {
-  now.name == was.name and now.tint == was.tint
+spec fn same_but_for_readings(was: Mushroom, now: Mushroom) -> Bool {
+  now.name == was.name and now.tint == was.tint and now.pick == was.pick
 }
 
 spec fn keeps_all(before: [Mushroom], after: [Mushroom]) -> Bool {
   before.size <= after.size and every place, was in before {
-    looks_same(was, after[place])
+    same_but_for_readings(was, after[place])
       and every reading in was.readings { after[place].readings.has(reading) }
   }
 }
@@ -121,7 +135,7 @@ pub spec fn was_corrected(
   after.size == before.size and every place, was in before {
     now = after[place]
     if answers_to(was, name) {
-      looks_same(was, now) and is_permutation(now.readings + [wrong], was.readings + [right])
+      same_but_for_readings(was, now) and is_permutation(now.readings + [wrong], was.readings + [right])
     } else {
       now == was
     }
@@ -137,7 +151,7 @@ pub spec fn was_erased(before: [Mushroom], after: [Mushroom], name: Str, reading
   after.size == before.size and every place, was in before {
     now = after[place]
     if answers_to(was, name) {
-      looks_same(was, now) and is_permutation(now.readings + [reading], was.readings)
+      same_but_for_readings(was, now) and is_permutation(now.readings + [reading], was.readings)
     } else {
       now == was
     }
@@ -148,7 +162,18 @@ pub spec fn was_renamed(before: [Mushroom], after: [Mushroom], name: Str, new_na
   after.size == before.size and every place, was in before {
     now = after[place]
     if answers_to(was, name) {
-      now.name == unicode.trim(new_name) and now.tint == was.tint and now.readings == was.readings
+      now.name == unicode.trim(new_name) and now.tint == was.tint and now.readings == was.readings and now.pick == was.pick
+    } else {
+      now == was
+    }
+  }
+}
+
+pub spec fn was_picked(before: [Mushroom], after: [Mushroom], name: Str, pick: Pick?) -> Bool {
+  after.size == before.size and every place, was in before {
+    now = after[place]
+    if answers_to(was, name) {
+      now.name == was.name and now.tint == was.tint and now.readings == was.readings and now.pick == pick
     } else {
       now == was
     }

@@ -7,6 +7,8 @@ pub type Refusal =
   | in_the_future
   | too_long_ago
   | minute_taken
+  | after_pick(picked: Int)
+  | before_last_reading(last: Int)
   | rows_disagree
   | no_such_reading
   | no_such_mushroom
@@ -28,6 +30,8 @@ pub fn Refusal.advice(self, when: fn(Int) -> Text) -> Text {
     :in_the_future => "That time hasn't come yet."
     :too_long_ago => "That's before 2000. Check the year."
     :minute_taken => "That mushroom already has a reading in that minute."
+    :after_pick(picked) => "That mushroom was picked on {when(picked)}, so a reading can't be later."
+    :before_last_reading(last) => "That mushroom was last read on {when(last)}, so its pick can't be earlier."
     :rows_disagree => "A mushroom would have two different widths in the same minute."
     :no_such_reading => "That reading is no longer there."
     :no_such_mushroom => "That mushroom is no longer there."
