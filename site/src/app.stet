@@ -2,7 +2,7 @@ import uploads { DropZone }
 import widgets/dialog { ConfirmDialog }
 import widgets/toasts { ToastList }
 import widgets/tooltips { Tooltips }
-import ./rules/entry { checked_reading }
+import ./rules/entry { checked_pick, checked_reading }
 import ./rules/sheet { read_sheet }
 import ./state/files
 import ./state/keys
@@ -26,6 +26,13 @@ claim never uses notebook.retrace except [Toolbar, keys.undo_or_redo]
 claim before notebook.apply_in(_, change) {
   if change is :record(_, reading) | :correct(_, _, reading) {
     any checked_reading(_, _, _) returned checked { checked == reading }
+  }
+}
+
+// Nor is a pick.
+claim before notebook.apply_in(_, change) {
+  if change is :pick(_, some(pick)) {
+    any checked_pick(_, _, _) returned checked { checked == pick }
   }
 }
 

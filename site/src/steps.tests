@@ -1,7 +1,9 @@
 // Steps that the page tests share. Their clock starts at 9:00 UTC on March 1, 2027.
 import json
 import test_tabs { BrowserTab, css, open_blank_tab, wait }
-import ./rules/helpers { early_and_large, late_and_small, seldom_measured }
+import time
+import ./rules/entry { moment_of }
+import ./rules/helpers { early_and_large, hour, late_and_small, seldom_measured }
 import ./rules/mushroom { Mushroom }
 import ./rules/patch { Patch }
 
@@ -9,6 +11,7 @@ pub fn open_with(mushrooms: [(Str, Mushroom)], zone: Str = "UTC") -> BrowserTab 
   var saved = Patch()
   for (name, measured) in mushrooms {
     for reading in measured.readings { saved.apply(:record(name, reading)) }
+    saved.apply(:pick(name, measured.pick))
   }
 
   open_saved(json.encode(saved), zone: zone)
@@ -30,9 +33,32 @@ pub fn open_three(zone: Str = "UTC") -> BrowserTab {
   )
 }
 
-pub fn record(tab: BrowserTab, name: Str, width: Str, when: Str = "") {
+// An hour of the tests' calendar, as it's typed in UTC.
+pub fn at_hour(hours: Int, minutes: Int = 0) -> Text {
+  "{time.format(moment_of(hour(hours) + minutes))[..16]}"
+}
+
+pub fn choose(tab: BrowserTab, name: Str) {
   tab.type(css("#name"), name)
   tab.press("tab")
+}
+
+pub fn pick(tab: BrowserTab, name: Str, when: Str = "", weight: Str = "") {
+  choose(tab, name)
+  tab.click("Pick")
+  save_pick(tab, when, weight)
+}
+
+pub fn save_pick(tab: BrowserTab, when: Str, weight: Str) {
+  tab.type("Weight (g), if weighed", weight)
+  tab.type("Picked at, if not now", when)
+  tab.click("Save")
+}
+
+pub fn pick_shown(tab: BrowserTab) -> Text { tab.texts(css(".picking p")).join("") }
+
+pub fn record(tab: BrowserTab, name: Str, width: Str, when: Str = "") {
+  choose(tab, name)
   tab.type("Cap (mm)", width)
   tab.type("When, if not now", when)
   tab.press_in("Cap (mm)", "enter")

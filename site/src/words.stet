@@ -2,6 +2,7 @@
 import locale
 import time
 import ./rules/entry { minute_of, moment_of }
+import ./rules/mushroom { Pick, weight_text }
 import ./rules/refusal { Refusal }
 
 var this_year = year_of(Clock.now())
@@ -15,6 +16,10 @@ pub fn when(minute: Int) -> Text {
   moment = moment_of(minute)
   date = if year_of(moment) == @this_year { day(minute) } else { locale.moment_date(moment) }
   "{date}, {time_of_day(minute)}"
+}
+
+pub fn pick(made: Pick) -> Text {
+  "{when(made.minute)}, {made.weight.map(it => weight_text(it)) else "not weighed"}"
 }
 
 pub fn advice(reason: Refusal) -> Text { reason.advice(minute => when(minute)) }

@@ -44,6 +44,22 @@ pub fn slow() -> Mushroom {
   measured([(0, 10.0), (20, 25.0), (60, 75.0), (80, 90.0), (100, 96.4)])
 }
 
+// Ann and Bo are one flush, and the other four are the next, which is still growing.
+pub fn six() -> List<(Str, Mushroom)> {
+  [
+    ("Ann", early_and_large()),
+    ("Bo", early_and_small()),
+    ("Cy", measured([(480, 10.0), (500, 25.0), (540, 75.0), (560, 90.0), (580, 96.4)])),
+    ("Di", measured([(490, 6.0), (510, 15.0), (530, 30.0), (550, 45.0)])),
+    ("Eve", measured([(650, 8.0), (660, 20.0), (670, 40.0), (680, 60.0)])),
+    ("Fay", measured([(670, 5.0), (680, 12.0)])),
+  ]
+}
+
+pub fn bo_and_picked_ann() -> List<(Str, Mushroom)> {
+  [("Ann", picked(early_and_large(), 35, weight: 42.5)), ("Bo", early_and_small())]
+}
+
 // This was found full grown, and the ruler slipped once.
 pub fn full_grown() -> Mushroom { measured([(0, 80.0), (12, 81.0), (24, 80.0), (36, 80.0)]) }
 

@@ -22,6 +22,8 @@ pub fn Reading.width_text(self) -> Text { "{@millimeters()} mm" }
 pub type Grams = Decimal(1)
 pub type Weight = Grams where 0.1 <= it <= 5000.0, "Give a weight from 0.1 to 5000 g."
 
+pub fn weight_text(grams: Grams) -> Text { "{F64(grams.units) / 10.0} g" }
+
 pub data Pick { minute: Minute, weight: Weight? }
 pub Pick is Json
 

@@ -4,6 +4,7 @@ pub type Refusal =
   | blank_name
   | name_taken
   | no_width
+  | bad_weight
   | in_the_future
   | too_long_ago
   | minute_taken
@@ -27,6 +28,7 @@ pub fn Refusal.advice(self, when: fn(Int) -> Text) -> Text {
     :blank_name => "Give the mushroom a name."
     :name_taken => "Another mushroom has that name."
     :no_width => "Give a width from 0.1 to 1000 mm."
+    :bad_weight => "Give a weight from 0.1 to 5000 g, to one decimal place."
     :in_the_future => "That time hasn't come yet."
     :too_long_ago => "That's before 2000. Check the year."
     :minute_taken => "That mushroom already has a reading in that minute."

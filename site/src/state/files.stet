@@ -24,8 +24,7 @@ fn merge(text: Str) {
   before = count_readings()
   notebook.apply(:merge(rows))
   added = (count_readings() - before).with_noun("new reading", "new readings")
-  warning = notebook.unsaved_warning
-  toasts.show("Imported {added}.{warning}", kind: if warning == "" { :success } else { :warning })
+  notebook.announce("Imported {added}.")
 }
 
 fn count_readings() -> Int { notebook.open_patch.mushrooms.sum(it => it.readings.size) }

@@ -22,11 +22,11 @@ live saved =
 var saved_history = History<Patch>.new()
 var sandbox = sample_patch(this_minute())
 var sandbox_history = History<Patch>.new()
-var picked: Book? = none
+var opened: Book? = none
 
 pub live is_unreadable = @saved.is_unreadable
 
-// This follows every confirmation of a reading, and is empty if the open patch is saved.
+// This follows every confirmation of a reading or a pick, and is empty if the open patch is saved.
 pub live unsaved_warning = if @book == :sample {
   " It's in the sample, so it won't be saved."
 } else if @saved.has_failed {
@@ -36,7 +36,7 @@ pub live unsaved_warning = if @book == :sample {
 }
 
 pub live book =
-  @picked else (if @saved.found is none and not @is_unreadable { Book.sample } else { Book.own })
+  @opened else (if @saved.found is none and not @is_unreadable { Book.sample } else { Book.own })
 
 pub live open_patch = if @book == :own { @saved.value } else { @sandbox }
 pub live growths = @open_patch.mushrooms.map(mushroom => Growth(mushroom))
@@ -51,7 +51,7 @@ pub fn choose(wanted: Str) { @name = wanted }
 pub fn open(wanted: Book) {
   if wanted == @book { return }
   if @chosen is not none { @name = "" }
-  @picked = wanted
+  @opened = wanted
 }
 
 // A name that the sample doesn't have is a real mushroom's, so its reading has to be saved.
@@ -60,9 +60,9 @@ pub fn record(reading: Reading) {
   if @book == :own or @chosen is not none { return apply(change) }
 
   // The sample stays open after a refusal, even one that brings news of another tab's first save.
-  @picked = :sample
+  @opened = :sample
   apply_in(:own, change)
-  @picked = :own
+  @opened = :own
 }
 
 pub fn apply(change: Change) { apply_in(@book, change) }
@@ -91,6 +91,10 @@ pub fn apply_or_tell(change: Change) {
 // mushrooms.
 pub fn apply_if_open(asked_about: Book, change: Change, otherwise: Refusal) {
   if @book == asked_about { apply_or_tell(change) } else { tell(otherwise) }
+}
+
+pub fn announce(change: Str) {
+  toasts.show(change + @unsaved_warning, kind: if @unsaved_warning == "" { :success } else { :warning })
 }
 
 fn tell(refusal: Refusal) { toasts.show(words.advice(refusal), kind: :error) }

@@ -1,7 +1,7 @@
-// The dialogs that correct a reading and rename a mushroom.
+// The dialogs that correct a reading, and rename or pick a mushroom.
 import widgets/dialog { Dialog }
-import ../rules/entry { checked_reading, minute_of, moment_of }
-import ../rules/mushroom { Reading, Width }
+import ../rules/entry { checked_pick, checked_reading, minute_of, moment_of }
+import ../rules/mushroom { Pick, Reading, Weight, Width }
 import ../state/notebook
 import ../words
 
@@ -41,6 +41,40 @@ pub view RenameDialog(name: Str, on.close) {
     <form on.submit={save() catch refusal { @problem = words.advice(refusal) }}>
       <h2>"Rename {name}"</h2>
       <label>"New name" <input autofocus value={edit @new_name}/></label>
+      <Ending problem={@problem} on.cancel={on.close()}/>
+    </form>
+  </Dialog>
+}
+
+// This picks a mushroom, or corrects the pick that it has.
+pub view PickDialog(name: Str, earlier: Pick?, on.close) {
+  var weight: Weight? = earlier?.weight
+  var when: Moment? = earlier.map(it => moment_of(it.minute))
+  var problem = ""
+
+  fn save() {
+    now = notebook.this_minute()
+    pick = checked_pick(@weight, @when.map(minute_of) else now, now)
+    notebook.apply(:pick(name, pick))
+    notebook.announce("Picked {name} on {words.pick(pick)}.")
+    on.close()
+  }
+
+  <Dialog aria-label="Pick a mushroom" on.close={on.close()}>
+    <form on.submit={save() catch refusal { @problem = words.advice(refusal) }}>
+      <h2>
+        if earlier is none { "Pick {name}" } else { "Correct the pick of {name}" }
+      </h2>
+      <label>
+        "Weight (g), if weighed"
+        <input
+          autofocus
+          inputmode="decimal"
+          value={edit @weight}
+          on.invalid.prevent={@problem = words.advice(:bad_weight)}
+        />
+      </label>
+      <label>"Picked at, if not now" <input type="datetime-local" value={edit @when}/></label>
       <Ending problem={@problem} on.cancel={on.close()}/>
     </form>
   </Dialog>

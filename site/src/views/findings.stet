@@ -17,6 +17,8 @@ pub data Finding {
   full_width: F64?,
   fastest: Int?,
   top_speed: F64?,
+  picked: Int?,
+  pick_text: Text?,
   is_width_guessed: Bool,
   is_fastest_guessed: Bool,
 }
@@ -32,6 +34,8 @@ fn finding(growth: Growth) -> Finding {
     full_width: growth.curve?.full_width,
     fastest: growth.curve?.fastest,
     top_speed: growth.curve?.top_speed(),
+    picked: growth.mushroom.pick?.minute,
+    pick_text: growth.mushroom.pick.map(it => words.pick(it)),
     is_width_guessed: not growth.has_leveled_off(),
     is_fastest_guessed: not (growth.has_fastest_between_readings() and growth.was_caught_opening()),
   }
@@ -45,6 +49,7 @@ pub view Findings() {
     column("full_width", "Full width"),
     column("fastest", "Fastest moment"),
     column("top_speed", "Top speed"),
+    column("picked", "Picked", cell_class: "wrap"),
   ]
   live table = data_table.table(notebook.growths.map(finding), row => row.name, @columns)
   live left_out = count_left_out(notebook.growths)
@@ -105,6 +110,7 @@ fn figure(row: Finding, field: Str) -> Text? {
     "latest" => "{row.latest} mm"
     "full_width" => hedged("{(try row.full_width).to_fixed(0)} mm", row.is_width_guessed)
     "top_speed" => hedged("{(try row.top_speed).to_fixed(1)} mm/h", row.is_fastest_guessed)
+    "picked" => row.pick_text
     else =>
       hedged(words.when(row.fastest else return why_no_curve(row.readings)), row.is_fastest_guessed)
   }

@@ -19,17 +19,17 @@ test "each mushroom's figures are listed, and a guess says so" {
     ("Flat", flat),
   ])
   expect tab.texts(css(".findings tbody tr", showing: "mm")) == [
-    "Big 4 60 mm maybe 80 mm Feb 1, 8:00 PM 2.2 mm/h",
-    "Slow 5 96.4 mm 100 mm Feb 2, 3:59 PM 1.4 mm/h",
-    "Few 3 45 mm – needs 1 more reading –",
-    "Flat 4 49.5 mm – hasn't grown –",
+    "Big 4 60 mm maybe 80 mm Feb 1, 8:00 PM 2.2 mm/h –",
+    "Slow 5 96.4 mm 100 mm Feb 2, 3:59 PM 1.4 mm/h –",
+    "Few 3 45 mm – needs 1 more reading – –",
+    "Flat 4 49.5 mm – hasn't grown – –",
   ]
 }
 
 test "a fastest moment before the first reading is a guess" {
   tab = open_with([("Late", measured([(30, 600.0), (40, 720.0), (50, 771.4), (60, 790.2)]))])
   expect tab.texts(css(".findings tbody tr", showing: "mm"))
-    == ["Late 4 790.2 mm 800 mm maybe Feb 1, 8:00 PM maybe 22.0 mm/h"]
+    == ["Late 4 790.2 mm 800 mm maybe Feb 1, 8:00 PM maybe 22.0 mm/h –"]
 }
 
 // The curve is at nine tenths at hour 40. Ten minutes earlier it's at 0.898, and ten later at
@@ -41,8 +41,8 @@ test "a full width is a maybe until the curve is at nine tenths of it" {
   past.record(Reading { minute: hour(40) + 10, width: 721.3 })
   tab = open_with([("Short", short), ("Past", past)])
   expect tab.texts(css(".findings tbody tr", showing: "mm")) == [
-    "Short 5 718.7 mm maybe 800 mm Feb 1, 8:00 PM 22.0 mm/h",
-    "Past 5 721.3 mm 800 mm Feb 1, 8:00 PM 22.0 mm/h",
+    "Short 5 718.7 mm maybe 800 mm Feb 1, 8:00 PM 22.0 mm/h –",
+    "Past 5 721.3 mm 800 mm Feb 1, 8:00 PM 22.0 mm/h –",
   ]
 }
 
@@ -61,7 +61,7 @@ test "a fourth reading gives a second curve, and so one to share" {
 
 test "a ruler's slip on a full-grown cap isn't growth" {
   tab = open_with([("Old", full_grown())])
-  expect tab.texts(css(".findings tbody tr", showing: "mm")) == ["Old 4 80 mm – hasn't grown –"]
+  expect tab.texts(css(".findings tbody tr", showing: "mm")) == ["Old 4 80 mm – hasn't grown – –"]
 }
 
 test "a cap that's a tenth wider is still dots, and any more gives it a curve" {
@@ -77,7 +77,7 @@ test "a cap that's a tenth wider is still dots, and any more gives it a curve" {
 test "a cap that opened while the grower was away has only a guess at its speed" {
   tab = open_with([("Gus", opened_unseen())])
   expect tab.texts(css(".findings tbody tr", showing: "mm"))
-    == ["Gus 4 80 mm 80 mm maybe Feb 1, 9:18 AM maybe 6.3 mm/h"]
+    == ["Gus 4 80 mm 80 mm maybe Feb 1, 9:18 AM maybe 6.3 mm/h –"]
 }
 
 test "a cap that wasn't caught opening is left out of the sentence, but opens with the rest" {
@@ -108,7 +108,7 @@ test "a cap joins the shared curve at its second reading on the way up" {
   }
 
   expect tab.texts(css(".findings tbody tr", showing: "Gus"))
-    == ["Gus 6 80 mm 80 mm Feb 2, 6:04 AM 2.2 mm/h"]
+    == ["Gus 6 80 mm 80 mm Feb 2, 6:04 AM 2.2 mm/h –"]
   expect tab.has_text(css(".verdict"), "takes 40 h to open")
   expect tab.has_text(css(".verdict"), "The 10 readings of 2 mushrooms")
   expect tab.count(css(".left-out, .findings .hint")) == 0 and tab.count(css(".key .band")) == 1
@@ -124,7 +124,7 @@ test "the caps that were left out are counted, whatever speeds they were given" 
 test "shriveling doesn't drag a cap's full width down" {
   tab = open_with([("Sid", shriveled())])
   expect tab.texts(css(".findings tbody tr", showing: "mm"))
-    == ["Sid 8 55 mm 80 mm Feb 1, 8:05 PM 2.2 mm/h"]
+    == ["Sid 8 55 mm 80 mm Feb 1, 8:05 PM 2.2 mm/h –"]
 }
 
 test "a shriveled reading counts toward the four that a curve needs" {

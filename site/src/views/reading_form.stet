@@ -56,7 +56,7 @@ pub view ReadingForm() {
       "Mushroom"
       <Combobox
         id="name"
-        placeholder="Pick or name one"
+        placeholder="Choose or name one"
         text={notebook.name}
         options={@suggestions}
         no_options="A new mushroom"

@@ -1,11 +1,11 @@
-// The chosen mushroom's readings, and the ways to put them right.
+// The chosen mushroom's readings and its pick, and the ways to put them right.
 import icons { Icon }
 import extra/data_table { actions_column, column }
 import widgets/dialog
 import ../rules/mushroom { Mushroom, Reading }
 import ../state/notebook
 import ../words
-import ./dialogs { CorrectDialog, RenameDialog }
+import ./dialogs { CorrectDialog, PickDialog, RenameDialog }
 import ./findings { Swatch }
 import ./icon_button { IconButton }
 import ./pager { Pager }
@@ -27,6 +27,7 @@ pub view Readings(mushroom: Mushroom) {
       <button class="ghost small" on.click={@is_renaming = true}>"Rename"</button>
       <button class="ghost small" on.click={remove_if_sure(mushroom)}>"Remove"</button>
     </header>
+    <Picking mushroom={mushroom}/>
     <data_table.Table table={@table} label="{mushroom.name}'s readings" cards={false}>
       view cell(reading, field) {
         match field {
@@ -56,6 +57,24 @@ pub view Readings(mushroom: Mushroom) {
   </section>
 }
 
+view Picking(mushroom: Mushroom) {
+  var is_open = false
+
+  <div class="picking">
+    if mushroom.pick is some(pick) { <p>"Picked {words.pick(pick)}"</p> }
+    <button on.click={@is_open = true}>
+      <Icon name={if mushroom.pick is none { icons.scissors } else { icons.pencil }}/>
+      if mushroom.pick is none { "Pick" } else { "Correct the pick" }
+    </button>
+    if mushroom.pick is not none {
+      <button on.click={notebook.apply_or_tell(:pick(mushroom.name, none))}>"Take it back"</button>
+    }
+  </div>
+  if @is_open {
+    <PickDialog name={mushroom.name} earlier={mushroom.pick} on.close={@is_open = false}/>
+  }
+}
+
 // This is outside the view, which goes if its mushroom does, so that a yes still gets an answer.
 action remove_if_sure(seen: Mushroom) {
   skip if running
@@ -67,7 +86,8 @@ action remove_if_sure(seen: Mushroom) {
 }
 
 pub fn confirm_removing(seen: Mushroom) -> Bool {
-  detail = "Its {seen.readings.size.with_noun("reading", "readings")} will go with it."
+  and_pick = if seen.pick is none { "" } else { " and its pick" }
+  detail = "Its {seen.readings.size.with_noun("reading", "readings")}{and_pick} will go with it."
   await dialog.confirm(
     "Remove {seen.name}?",
     detail: detail,

@@ -1,0 +1,121 @@
+import test_tabs { css, in_row, open_tab, role }
+import ../rules/helpers { bo_and_picked_ann, early_and_large, picked, six }
+import ../steps {
+  at_hour, choose, confirm_removal, open_with, pick, pick_shown, readings, record, save_pick,
+}
+
+with test_tabs
+
+const anns_pick = "Picked Feb 2, 11:00 AM, 42.5 g"
+const too_late = "That mushroom was picked on Feb 2, 11:00 AM, so a reading can't be later."
+
+test "a pick is refused before the last reading, in the future, or with a weight out of range" {
+  set_time_limit(120s)
+  tab = open_with(six()[..2])
+  before = tab.stored(:unsent, "patch")
+  pick(tab, "Ann", when: at_hour(29))
+  expect tab.is_visible(
+    "That mushroom was last read on Feb 2, 6:00 AM, so its pick can't be earlier."
+  )
+  save_pick(tab, at_hour(682), "")
+  expect tab.is_visible("That time hasn't come yet.")
+  for weight in ["0", "5000.1", "42.55", "heavy"] {
+    save_pick(tab, at_hour(35), weight)
+    expect tab.stored(:unsent, "patch") == before and tab.is_visible("Pick Ann")
+    expect tab.is_visible("Give a weight from 0.1 to 5000 g, to one decimal place.")
+  }
+
+  save_pick(tab, at_hour(35), "42.5")
+  expect pick_shown(tab) == anns_pick and tab.is_visible("Picked Ann on Feb 2, 11:00 AM, 42.5 g.")
+  expect tab.texts(css(".findings tbody tr", showing: "Ann"))
+    == ["Ann 4 60 mm maybe 80 mm Feb 1, 8:00 PM 2.2 mm/h Feb 2, 11:00 AM, 42.5 g"]
+}
+
+test "a pick holds off later readings, through a rename and a reload, until it's taken back" {
+  set_time_limit(120s)
+  tab = open_with(six()[..2])
+  pick(tab, "Ann", when: at_hour(35), weight: "42.5")
+  record(tab, "Ann", "70", when: at_hour(36))
+  expect tab.is_visible(too_late)
+  tab.click(in_row("Feb 2, 6:00 AM", "Correct"))
+  tab.type("Measured at", at_hour(36))
+  tab.click("Save")
+  expect tab.has_text(css("dialog"), too_late)
+  tab.click("Cancel")
+  record(tab, "Ann", "67", when: at_hour(35))
+  tab.click("Rename")
+  tab.type("New name", "Anna")
+  tab.click("Save")
+  tab.reload()
+  choose(tab, "Anna")
+  expect pick_shown(tab) == anns_pick and readings(tab).size == 5
+
+  tab.click("Take it back")
+  record(tab, "Anna", "70", when: at_hour(36))
+  expect pick_shown(tab) == "" and readings(tab).size == 6
+  tab.click("Undo")
+  tab.click("Undo")
+  expect pick_shown(tab) == anns_pick and readings(tab).size == 5
+}
+
+test "a pick needs no time or weight, and can be corrected, undone and redone" {
+  set_time_limit(120s)
+  tab = open_with(six()[..2], zone: "Asia/Tokyo")
+  pick(tab, "Ann")
+  expect pick_shown(tab) == "Picked Mar 1, 6:00 PM, not weighed"
+  tab.click("Correct the pick")
+  expect tab.value("Picked at, if not now") == "2027-03-01T18:00"
+  save_pick(tab, "2027-02-02T15:00", "5000")
+  tab.click("Undo")
+  expect pick_shown(tab) == "Picked Mar 1, 6:00 PM, not weighed"
+  tab.click("Redo")
+  expect pick_shown(tab) == "Picked Feb 2, 3:00 PM, 5000 g"
+  tab.click("Correct the pick")
+  expect tab.value("Weight (g), if weighed") == "5000.0"
+}
+
+test "a pick that a full browser can't save says so" {
+  tab = open_with(six()[..2])
+  tab.set_storage_full(true)
+  pick(tab, "Bo", weight: "0.1")
+  expect tab.is_visible(
+    "Picked Bo on Mar 1, 9:00 AM, 0.1 g. My patch couldn't be saved, so export it to keep a copy."
+  )
+}
+
+test "a tab that hasn't heard of another's pick still can't record after it" {
+  tab = open_with(six()[..2])
+  standing = tab.stored(:unsent, "patch")
+  pick(tab, "Ann", when: at_hour(35))
+  theirs = tab.stored(:unsent, "patch")
+  tab.store(:unsent, "patch", standing)
+  tab.store(:unsent, "patch", theirs, is_heard: false)
+  record(tab, "Ann", "70", when: at_hour(36))
+  expect tab.is_visible(too_late) and tab.stored(:unsent, "patch") == theirs
+}
+
+test "a pick is refused if another tab records a later reading while it's being typed" {
+  tab = open_with(six()[..2])
+  choose(tab, "Ann")
+  tab.click("Pick")
+  record(open_tab("/"), "Ann", "70", when: at_hour(36))
+  save_pick(tab, at_hour(35), "")
+  expect tab.has_text(css("dialog"), "last read on Feb 2, 12:00 PM")
+}
+
+test "Remove says that the pick goes too" {
+  tab = open_with(bo_and_picked_ann())
+  choose(tab, "Ann")
+  tab.click("Remove")
+  expect tab.is_visible("Its 4 readings and its pick will go with it.")
+  confirm_removal(tab)
+  tab.click("Undo")
+  expect pick_shown(tab) == anns_pick
+}
+
+test "the table sorts by the time of picking" {
+  cap = early_and_large()
+  tab = open_with([("Standing", cap), ("Tenth", picked(cap, 220)), ("Ninth", picked(cap, 200))])
+  tab.click(css(".findings th button", text: "Picked"))
+  expect tab.texts(css(".findings tbody button")) == ["Ninth", "Tenth", "Standing"]
+}
