@@ -43,7 +43,7 @@ fn paint_curve(pen: CanvasRenderingContext2D, plot: Plot, scene: Scene, track: T
   curve = track.growth.curve else return
   pen.stroke_style = color(track.growth.mushroom.tint)
   pen.line_width = if scene.is_chosen(track) { 4.5 } else { 2.5 }
-  for stretch in track.growth.stretches(track.span.start, track.span.end()) {
+  for stretch in scene.stretches(track) {
     if stretch.ink != ink { continue }
     stroke_curve(pen, plot, track.span, stretch, minute => curve.width_at(minute) * track.scale)
   }

@@ -40,7 +40,7 @@ pub fn name_at(bed: Bed, scene: Scene, x: F64, y: F64) -> Text? {
 
 fn Planted.has_cap_at(self, scene: Scene, x: F64, y: F64) -> Bool {
   match scene.figure(@track) {
-    :unseen => false
+    :unseen | :stump => false
     :dots(reading) => @dotted(reading).has_upright_cap_at(x - @spot.x, y - @spot.y)
     :cap(solid, guess) => [solid, guess].any(shown => {
       shown is some(minute) and @on_curve(minute).has_cap_at(x - @spot.x, y - @spot.y)
@@ -87,6 +87,7 @@ fn Planted.paint_known(self, pen: CanvasRenderingContext2D, scene: Scene) {
   match scene.figure(@track) {
     :unseen | :cap(none, _) => {}
     :dots(reading) => @dotted(reading).paint_dots(pen)
+    :stump => @toadstool(@track.growth.mushroom.widest().millimeters(), 1.0).paint_stump(pen)
     :cap(some(solid), guess) => {
       if guess is none { paint_glow(pen, @on_curve(solid)) }
       @on_curve(solid).paint(pen)

@@ -9,7 +9,7 @@ type Dome { name: Text, x: F64, y: F64, radius: F64, height: F64 }
 
 fn domes(planted: Planted, frame: Scene) -> List<Dome> {
   (shapes, leans) = match frame.figure(planted.track) {
-    :unseen => return []
+    :unseen | :stump => return []
     :dots(read) => (List.filled(1, planted.dotted(read)), false)
     :cap(solid, guess) =>
       ([solid, guess].filter_map(it => it.map(at => planted.on_curve(at))), true)

@@ -69,6 +69,23 @@ fn Toadstool.paint_stem(self, pen: CanvasRenderingContext2D) {
   pen.fill()
 }
 
+// The foot of the stem, with its cut ringed in the cap's color. Even a tiny one can be seen.
+pub fn Toadstool.paint_stump(self, pen: CanvasRenderingContext2D) {
+  half = max(@stem_radius() * 1.3, 4.5)
+  height = half * 1.8
+  pen.fill_style = "#c9b896"
+  pen.begin_path()
+  pen.move_to(-half, -height)
+  pen.line_to(-half * 1.25, -half * 0.3)
+  pen.quadratic_curve_to(0, half * 0.8, half * 1.25, -half * 0.3)
+  pen.line_to(half, -height)
+  pen.fill()
+  pen.fill_style = color(@tint)
+  fill_oval(pen, 0.0, -height, half, half * 0.42)
+  pen.fill_style = "#f6ecd6"
+  fill_oval(pen, 0.0, -height, half * 0.7, half * 0.26)
+}
+
 // Each spot's place across and up the cap, and its size, as shares of the cap's own.
 const spots = [
   (-0.66, 0.42, 0.07), (-0.36, 0.72, 0.09), (-0.2, 0.42, 0.06), (0.06, 0.86, 0.06),

@@ -90,8 +90,9 @@ pub fn Growth.stretches(self, from: Int, to: Int) -> List<Stretch> {
 
 // How a mushroom appears in the time-lapse. A cap is given by the minute of the curve that it
 // shows.
-pub type Figure = unseen | dots(Reading) | cap(solid: Int?, guess: Int?)
+pub type Figure = unseen | dots(Reading) | cap(solid: Int?, guess: Int?) | stump
 
+// This is as if it were never picked, since a stump depends on the switch too.
 pub fn Growth.figure_at(self, minute: Int) -> Figure {
   spec first = @mushroom.first().minute
   spec last = @mushroom.last().minute

@@ -1,6 +1,6 @@
 // One frame of the time-lapse. It's all that the painters are told.
 import ./curve { Curve }
-import ./growth { Figure, Growth }
+import ./growth { Figure, Growth, Stretch }
 import ./timeline { Blend, Timeline, Track, fully_aligned }
 
 pub type Scene {
@@ -48,32 +48,61 @@ pub fn Scene.is_chosen(self, track: Track) -> Bool { @chosen == track.growth.mus
 // Words and labels change over halfway through the slide.
 pub fn Scene.is_aligned(self) -> Bool { @blend > fully_aligned / 2 }
 
+// At one age, mushrooms are drawn as if they'd never been picked.
+fn Scene.cut_at(self, track: Track) -> Int? {
+  if @is_aligned() { none } else { track.growth.mushroom.pick?.minute }
+}
+
+// A mushroom's line on the chart.
+pub fn Scene.stretches(self, track: Track) -> List<Stretch> {
+  spec growth = track.growth
+  claim if @is_aligned() or growth.mushroom.pick is none {
+    result == growth.stretches(track.span.start, track.span.end())
+  }
+
+  // On the calendar, it runs as far as the pick, and none of it is later.
+  claim if not @is_aligned() and growth.mushroom.pick is some(pick) {
+    result == growth.stretches(track.span.start, min(track.span.end(), pick.minute))
+      and every stretch in result { stretch.to <= pick.minute }
+  }
+
+  end = track.span.end()
+  track.growth.stretches(track.span.start, min(end, @cut_at(track) else end))
+}
+
 // A mushroom with no curve has no age, so at one age it stays at its latest reading.
 pub fn Scene.figure(self, track: Track) -> Figure {
   spec mushroom = track.growth.mushroom
   spec has_curve = track.growth.curve is not none
   spec minute = track.span.minute_at(@progress)
+  spec is_cut = not @is_aligned() and mushroom.pick is some(pick) and pick.minute < minute
+  spec has_cap = has_curve and not is_cut
+
+  // It's a stump just when the switch is off and the minute of its pick has passed.
+  claim (result is :stump) == is_cut
 
   // Wherever the switch and the playhead are, too few readings never get a cap, and dots show a
   // width that was really measured.
-  claim if mushroom.readings.size < 4 { result is :unseen | :dots(_) }
-  claim (result is :cap(_, _)) == has_curve
+  claim if mushroom.readings.size < 4 { result is :unseen | :dots(_) | :stump }
+  claim (result is :cap(_, _)) == has_cap
   claim if result is :dots(shown) { mushroom.readings.has(shown) }
-  claim if @blend == 0 { result == track.growth.figure_at(minute) }
+  claim if @blend == 0 and not is_cut { result == track.growth.figure_at(minute) }
   claim if @blend == fully_aligned and not has_curve { result == :dots(mushroom.last()) }
 
   // A cap is solid only as far as its readings go, and the rest is a guess.
-  claim if has_curve and minute < mushroom.first().minute { result == :cap(none, minute) }
-  claim if has_curve and mushroom.first().minute <= minute <= mushroom.last().minute {
+  claim if has_cap and minute < mushroom.first().minute { result == :cap(none, minute) }
+  claim if has_cap and mushroom.first().minute <= minute <= mushroom.last().minute {
     result == :cap(minute, none)
   }
 
-  claim if has_curve and minute > mushroom.last().minute {
+  claim if has_cap and minute > mushroom.last().minute {
     result == :cap(mushroom.last().minute, minute)
   }
 
   if @is_aligned() and track.growth.curve is none { return :dots(track.growth.mushroom.last()) }
-  track.growth.figure_at(track.span.minute_at(@progress))
+  playhead = track.span.minute_at(@progress)
+  if @cut_at(track) is some(cut) and playhead > cut { return :stump }
+  track.growth.figure_at(playhead)
 }
 
 // With the switch off, every mushroom is shown at one minute. With it on, every cap is shown the
@@ -102,6 +131,7 @@ pub fn Scene.caption(self, track: Track) -> Text {
     (:dots(reading), _) => "read {reading.width_text()}"
     (:cap(some(_), some(guess)), some(curve)) => "maybe {curve.width_at(guess).to_fixed(0)} mm"
     (:cap(some(solid), none), some(curve)) => "{curve.width_at(solid).to_fixed(0)} mm"
+    (:stump, _) => "picked"
     else => "not seen yet"
   }
 }

@@ -43,10 +43,16 @@ pub fn Timeline.new(growths: [Growth]) -> Timeline {
   claim every growth in growths { result.has_room_for(growth) }
 
   Timeline {
-    calendar: span_around(growths.flat_map(landmarks)),
+    calendar: span_around(growths.flat_map(landmarks) + growths.map(up_to_date_at)),
     ages: span_around(growths.flat_map(it => landmarks(it).map(minute => minute - anchor(it)))),
     widest: max(growths.map(widest).max() else 0.0, least_room),
   }
+}
+
+// The first minute that shows all that's known of a mushroom. For one that was picked, that's the
+// first in which it's a stump.
+pub fn up_to_date_at(growth: Growth) -> Int {
+  if growth.mushroom.pick is some(pick) { pick.minute + 1 } else { growth.mushroom.last().minute }
 }
 
 // The minute that's moved to age zero. A mushroom with no curve has no age, and is just centered.

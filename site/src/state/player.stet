@@ -1,7 +1,7 @@
 // Where the time-lapse has got to, and how far the patch is aligned. This file never changes the
 // notebook.
 import ../rules/scene { Scene }
-import ../rules/timeline { Blend, fully_aligned }
+import ../rules/timeline { Blend, fully_aligned, up_to_date_at }
 import ./notebook
 
 const slide_ms = 1400.0
@@ -9,12 +9,12 @@ const slide_ms = 1400.0
 pub var is_aligned = false
 var blend: Blend = 0
 
-// Until it's moved, the playhead rests where every reading is in sight.
+// Until it's moved, the playhead rests where every reading and every stump is in sight.
 var moved_to: F64? = none
 
 live placed = Scene(notebook.growths, @blend, shared: notebook.shared?.shape)
 live timeline = @placed.timeline
-live latest = notebook.growths.map(it => it.mushroom.last().minute).max()
+live latest = notebook.growths.map(up_to_date_at).max()
 
 live rest = if @latest is some(minute) and not @is_aligned {
   @timeline.calendar.progress_at(minute)

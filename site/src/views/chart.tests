@@ -1,6 +1,8 @@
 // These read the chart's pixels, at places that are worked out by hand for `open_three`.
 import test_tabs { BrowserTab, css }
-import ../rules/helpers { early_and_large, early_and_small, full_grown, opened_unseen, shriveled }
+import ../rules/helpers {
+  bo_and_picked_ann, early_and_large, early_and_small, full_grown, opened_unseen, shriveled,
+}
 import ../steps { clock, flip_switch, open_three, open_with, seek_age }
 
 with test_tabs
@@ -156,4 +158,21 @@ test "a shriveled cap's dots are as recorded, under a line that's solid to the v
 
   expect opacity(tab, on_calendar(tab, 107.5, 80.0, span: 126.0)) == 255
   expect 70 < opacity(tab, on_calendar(tab, 108.6, 80.0, span: 126.0)) < 128
+}
+
+// Ann and Bo have a calendar of 74 hours.
+test "a line is a guess from the last reading to the pick, and then ends" {
+  tab = open_with(bo_and_picked_ann())
+  expect opacity(tab, on_calendar(tab, 29.0, 58.3, span: 74.0)) == 255
+  expect 70 < opacity(tab, on_calendar(tab, 31.0, 61.6, span: 74.0)) < 110
+  expect 70 < opacity(tab, on_calendar(tab, 34.5, 66.5, span: 74.0)) < 110
+  expect opacity(tab, on_calendar(tab, 35.5, 67.7, span: 74.0)) == 0
+  expect opacity(tab, on_calendar(tab, 50.0, 77.1, span: 74.0)) == 0
+}
+
+test "at one age, a picked cap's line goes on past its pick" {
+  tab = open_with(bo_and_picked_ann()[..1])
+  flip_switch(tab)
+  seek_age(tab, -37)
+  expect 70 < opacity(tab, at_one_age(tab, 20.0, 0.9, shelf: 0.0)) < 110
 }

@@ -1,8 +1,10 @@
 // These read the picture's pixels.
 import test_tabs { BrowserTab, css }
-import ../rules/helpers { early_and_large, late_and_small, measured, seldom_measured }
+import ../rules/helpers {
+  bo_and_picked_ann, early_and_large, late_and_small, measured, seldom_measured,
+}
 import ../rules/mushroom { Mushroom }
-import ../steps { flip_switch, open_three, open_with, seek_age, seek_hour }
+import ../steps { clock, flip_switch, open_three, open_with, pick, picture, seek_age, seek_hour }
 
 with test_tabs
 
@@ -147,4 +149,33 @@ test "the 50 mm ruler has the caps' scale, and goes at one age" {
   expect tab.color_at(css("#patch"), end + 2.0, 66.0).a == 0
   flip_switch(tab)
   expect tab.color_at(css("#patch"), end - 2.0, 66.0).a == 0
+}
+
+test "a cap has a translucent rim until its pick, and is then a stump" {
+  tab = open_with(bo_and_picked_ann() + [("Few", seldom_measured())])
+  seek_hour(tab, 35)
+  expect picture(tab).starts_with("Ann: maybe 67 mm")
+  expect 70 < opacity_at_rim(tab, 0, 67.1, 0.839, 0.94) < 110
+  expect opacity_at_rim(tab, 0, 60.0, 0.75, 0.0) == 255
+  seek_hour(tab, 36)
+  expect picture(tab).starts_with("Ann: picked")
+  expect opacity_at_rim(tab, 0, 67.1, 0.839, 0.94) == 0
+  expect opacity_at_rim(tab, 0, 60.0, 0.75, 0.0) == 0
+  box = tab.bounding_box(css("#patch"))
+  expect tab.color_at(css("#patch"), box.width / 4.0, box.height - 82.0).a == 255
+}
+
+test "at one age, a picked cap opens with the rest, and keeps its part in the shared curve" {
+  tab = open_with(bo_and_picked_ann())
+  flip_switch(tab)
+  seek_age(tab, 20)
+  expect picture(tab) == "Ann: maybe 72 mm. Bo: 36 mm"
+  expect tab.has_text(css(".verdict"), "takes 40 h to open")
+  expect tab.has_text(css(".verdict"), "The 9 readings of 2 mushrooms")
+}
+
+test "a pick that's later than every reading shows its stump at once" {
+  tab = open_three()
+  pick(tab, "Few")
+  expect picture(tab).ends_with("Few: picked") and clock(tab) == "Mar 1, 9:01 AM"
 }
