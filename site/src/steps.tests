@@ -64,6 +64,11 @@ pub fn record(tab: BrowserTab, name: Str, width: Str, when: Str = "") {
   tab.press_in("Cap (mm)", "enter")
 }
 
+pub fn drop(tab: BrowserTab, name: Str, text: Str) {
+  tab.add_file(name, "text/csv", text.bytes)
+  tab.drop_files(css(".theater"), [name])
+}
+
 pub fn picture(tab: BrowserTab) -> Text { tab.name_of(css("#patch")) }
 
 pub fn clock(tab: BrowserTab) -> Text { tab.texts(css(".clock")).join("") }

@@ -1,4 +1,5 @@
 import ./mushroom { Mushroom, Pick, Reading, Weight, Width }
+import ./patch { Row }
 
 // Midnight UTC as Monday, February 1, 2027 began. The tests count hours from here.
 pub const origin = 30_024_000
@@ -14,6 +15,10 @@ pub fn measured(widths: [(Int, Width)]) -> Mushroom {
   }
 
   made
+}
+
+pub fn row_of(name: Str, taken: Reading, pick: Pick? = none, line: Int = 2) -> Row {
+  Row { line, name, reading: taken, pick }
 }
 
 pub fn pick_at(hours: Int, weight: Weight? = none) -> Pick { Pick { minute: hour(hours), weight } }

@@ -45,6 +45,9 @@ fn SavedPatch.checked(self) -> Patch? {
   Patch { mushrooms: @mushrooms }
 }
 
+// A line of a file. With no pick, it leaves its mushroom's pick alone.
+pub data Row { line: Int, name: Text, reading: Reading, pick: Pick? }
+
 pub type Change =
   | record(name: Text, reading: Reading)
   | correct(name: Text, wrong: Reading, right: Reading)
@@ -52,7 +55,7 @@ pub type Change =
   | rename(name: Text, new_name: Text)
   | pick(name: Text, pick: Pick?)  // None takes a pick back.
   | remove(seen: Mushroom)
-  | merge(rows: List<(Text, Reading)>)
+  | merge(rows: List<Row>)
   | clear(seen: List<Mushroom>)
 
 pub fn Patch.new() -> Patch { Patch { mushrooms: [] } }
@@ -98,7 +101,7 @@ fn Patch.existing(self, name: Str) -> Size { @place_of(name) else fail Refusal.n
 fn Patch.record(edit self, name: Text, reading: Reading) {
   claim succeeds == promises.can_record(old @mushrooms, name, reading)
   claim if succeeds {
-    promises.were_added(old @mushrooms, @mushrooms, [(name, reading)])
+    promises.was_recorded(old @mushrooms, @mushrooms, name, reading)
   }
 
   // The new reading is kept, and no mushroom loses an earlier one.
@@ -115,21 +118,36 @@ fn Patch.record(edit self, name: Text, reading: Reading) {
   }
 }
 
-// Readings that the patch already has are skipped, so a file can safely be imported twice.
-fn Patch.merged(self, rows: [(Text, Reading)]) -> Patch {
+// What the patch already has is skipped, so a file can safely be imported twice.
+fn Patch.merged(self, rows: [Row]) -> Patch {
   claim succeeds == promises.can_merge(@mushrooms, rows)
   claim if succeeds { promises.were_added(@mushrooms, result.mushrooms, rows) }
 
   var both = copy self
-  for done, (name, reading) in rows {
+  for done, row in rows {
     invariant promises.were_added(@mushrooms, both.mushrooms, rows[..done])
     invariant promises.can_merge(@mushrooms, rows[..done])
 
-    if both.named(tidy(name)) is some(known) and known.readings.has(reading) { continue }
-    both.record(name, reading) catch :minute_taken { fail Refusal.rows_disagree }
+    both.take_reading(row)
+    both.take_pick(row) catch reason { fail Refusal.on_line(row.line, reason) }
   }
 
   both
+}
+
+fn Patch.take_reading(edit self, row: Row) {
+  if @named(tidy(row.name)) is some(known) and known.readings.has(row.reading) { return }
+  @record(row.name, row.reading) catch reason {
+    if reason is :minute_taken { fail Refusal.rows_disagree }
+    fail Refusal.on_line(row.line, reason)
+  }
+}
+
+// A file can give a mushroom its pick, but never changes one.
+fn Patch.take_pick(edit self, row: Row) {
+  given = row.pick else return
+  if @named(row.name)?.pick is some(known) and known != given { fail Refusal.picks_disagree }
+  @set_pick(row.name, given)
 }
 
 fn Patch.correct(edit self, name: Str, wrong: Reading, right: Reading) {

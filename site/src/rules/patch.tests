@@ -1,4 +1,4 @@
-import ./helpers { pick_at, reading }
+import ./helpers { pick_at, reading, row_of }
 
 fn pip_and_moss() -> Patch {
   var patch = Patch()
@@ -44,20 +44,20 @@ test "what has already gone can't be changed" {
 
 test "a merge skips what's already there, and adds nothing if any row clashes" {
   var patch = pip_and_moss()
-  patch.apply(:merge([("Pip", reading(0, 5.0)), ("pip", reading(4, 7.0))]))
+  patch.apply(:merge([row_of("Pip", reading(0, 5.0)), row_of("pip", reading(4, 7.0))]))
   expect patch.mushrooms[0].readings == [reading(0, 5.0), reading(4, 7.0)]
   expect patch.apply(:merge([
-    ("Fern", reading(1, 2.0)), ("Pip", reading(4, 7.5)),
+    row_of("Fern", reading(1, 2.0)), row_of("Pip", reading(4, 7.5)),
   ])) fails Refusal.rows_disagree
   expect names(patch) == ["Pip", "Moss"]
 }
 
 test "a merge takes a repeated row once, and refuses rows that disagree or have no name" {
   var patch = pip_and_moss()
-  fern: (Text, Reading) = ("Fern", reading(1, 2.0))
-  expect patch.apply(:merge([fern, ("FERN", reading(1, 2.1))])) fails Refusal.rows_disagree
-  expect patch.apply(:merge([fern, (" ", reading(1, 2.0))])) fails Refusal.blank_name
-  patch.apply(:merge([fern, ("moss", reading(-3, 4.0)), (" fern", reading(1, 2.0))]))
+  fern = row_of("Fern", reading(1, 2.0))
+  expect patch.apply(:merge([fern, row_of("FERN", reading(1, 2.1))])) fails Refusal.rows_disagree
+  expect patch.apply(:merge([fern, row_of(" ", reading(1, 2.0))])) fails Refusal.blank_name
+  patch.apply(:merge([fern, row_of("moss", reading(-3, 4.0)), row_of(" fern", reading(1, 2.0))]))
   expect names(patch) == ["Pip", "Moss", "Fern"]
   expect patch.mushrooms[1].readings == [reading(-3, 4.0), reading(0, 8.0)]
   expect patch.mushrooms[2].readings == [reading(1, 2.0)]
@@ -65,7 +65,7 @@ test "a merge takes a repeated row once, and refuses rows that disagree or have 
 
 test "a reading that two mushrooms both have is only changed in the one that's named" {
   var patch = pip_and_moss()
-  patch.apply(:merge([("Pip", reading(5, 9.0)), ("Moss", reading(5, 9.0))]))
+  patch.apply(:merge([row_of("Pip", reading(5, 9.0)), row_of("Moss", reading(5, 9.0))]))
   pip = copy patch.mushrooms[0]
   patch.apply(:correct("moss", reading(5, 9.0), reading(5, 9.5)))
   expect patch.apply(:erase("moss", reading(5, 9.0))) fails Refusal.no_such_reading
@@ -109,4 +109,26 @@ test "a picked mushroom still goes with its only reading" {
   patch.apply(:pick("Pip", pick_at(5)))
   patch.apply(:erase("Pip", reading(0, 5.0)))
   expect names(patch) == ["Moss"]
+}
+
+test "a merge takes a pick from any row, and names the first line that disagrees with it" {
+  var patch = pip_and_moss()
+  picking = row_of("Fern", reading(1, 2.0), pick: pick_at(5, weight: 9.0))
+  clashes: List<(Int, Pick?, Refusal)> = [
+    (2, pick_at(6, weight: 9.0), Refusal.picks_disagree),
+    (2, pick_at(5), Refusal.picks_disagree),
+    (6, none, Refusal.after_pick(30_024_300)),
+  ]
+  for (hours, pick, reason) in clashes {
+    rows: List<Row> = [picking, row_of("fern", reading(hours, 3.0), pick: pick, line: 3)]
+    expect refusal_of(patch, rows) == Refusal.on_line(3, reason)
+  }
+
+  patch.apply(:merge([picking, row_of("fern", reading(5, 3.0)), picking]))
+  expect patch.mushrooms.map(it => it.pick) == [none, none, pick_at(5, weight: 9.0)]
+}
+
+fn refusal_of(patch: Patch, rows: [Row]) -> Refusal? {
+  _ = patch.merged(rows) catch reason { return reason }
+  none
 }

@@ -2,7 +2,7 @@
 // keep to this, and shares no code with it.
 import unicode
 import ./mushroom { Mushroom, Pick, Reading }
-import ./patch { Change }
+import ./patch { Change, Row }
 
 pub spec fn is_allowed(change: Change, patch: [Mushroom]) -> Bool {
   match change {
@@ -19,7 +19,7 @@ pub spec fn is_allowed(change: Change, patch: [Mushroom]) -> Bool {
 
 pub spec fn was_made(change: Change, before: [Mushroom], after: [Mushroom]) -> Bool {
   match change {
-    :record(name, reading) => were_added(before, after, [(name, reading)])
+    :record(name, reading) => was_recorded(before, after, name, reading)
     :correct(name, wrong, right) => was_corrected(before, after, name, wrong, right)
     :erase(name, reading) => was_erased(before, after, name, reading)
     :rename(name, new_name) => was_renamed(before, after, name, new_name)
@@ -82,46 +82,80 @@ pub spec fn can_pick(patch: [Mushroom], name: Str, pick: Pick?) -> Bool {
 
 spec fn agree(one: Reading, other: Reading) -> Bool { one.minute != other.minute or one == other }
 
+spec fn picks_agree(one: Pick?, other: Pick?) -> Bool { one is none or other is none or one == other }
+
 // No row may disagree with the patch, or with another row.
-pub spec fn can_merge(patch: [Mushroom], rows: [(Text, Reading)]) -> Bool {
+pub spec fn can_merge(patch: [Mushroom], rows: [Row]) -> Bool {
   every row in rows {
-    (name, reading) = row
-    not is_blank(name)
-      and (every listed in patch {
-        if answers_to(listed, name) {
-          is_in_time(reading, listed.pick) and every other in listed.readings { agree(reading, other) }
-        }
-      })
-      and every other in rows {
-        if key_of(other.0) == key_of(name) { agree(reading, other.1) }
+    fits(patch, row) and every other in rows {
+      if key_of(other.name) == key_of(row.name) {
+        agree(row.reading, other.reading)
+          and picks_agree(row.pick, other.pick)
+          and is_in_time(row.reading, other.pick)
       }
+    }
   }
 }
 
-// Every old reading stays where it was, each row is under its name, and nothing else appears.
-pub spec fn were_added(before: [Mushroom], after: [Mushroom], rows: [(Text, Reading)]) -> Bool {
+pub spec fn fits(patch: [Mushroom], row: Row) -> Bool {
+  not is_blank(row.name) and every listed in patch {
+    if answers_to(listed, row.name) {
+      picks_agree(row.pick, listed.pick)
+        and is_in_time(row.reading, listed.pick)
+        and every other in listed.readings { agree(row.reading, other) and is_in_time(other, row.pick) }
+    }
+  }
+}
+
+pub spec fn was_recorded(before: [Mushroom], after: [Mushroom], name: Text, reading: Reading) -> Bool {
+  were_added(before, after, [Row { line: 0, name, reading, pick: none }])
+}
+
+// Every old reading and pick stays where it was, each row's are under its name, and nothing else
+// appears.
+pub spec fn were_added(before: [Mushroom], after: [Mushroom], rows: [Row]) -> Bool {
   keeps_all(before, after)
     and adds_only(before, after, rows)
-    and every row in rows { has_reading(after, row.0, row.1) }
+    and picks_only(before, after, rows)
+    and every row in rows { has_reading(after, row.name, row.reading) and has_its_pick(after, row) }
+}
+
+spec fn has_its_pick(patch: [Mushroom], row: Row) -> Bool {
+  row.pick is none or every listed in patch {
+    if answers_to(listed, row.name) { listed.pick == row.pick }
+  }
+}
+
+spec fn looks_same(was: Mushroom, now: Mushroom) -> Bool {
+  now.name == was.name and now.tint == was.tint
 }
 
 spec fn same_but_for_readings(was: Mushroom, now: Mushroom) -> Bool {
-  now.name == was.name and now.tint == was.tint and now.pick == was.pick
+  looks_same(was, now) and now.pick == was.pick
 }
 
 spec fn keeps_all(before: [Mushroom], after: [Mushroom]) -> Bool {
   before.size <= after.size and every place, was in before {
-    same_but_for_readings(was, after[place])
+    looks_same(was, after[place])
+      and (was.pick is none or after[place].pick == was.pick)
       and every reading in was.readings { after[place].readings.has(reading) }
   }
 }
 
-spec fn adds_only(before: [Mushroom], after: [Mushroom], rows: [(Text, Reading)]) -> Bool {
+spec fn adds_only(before: [Mushroom], after: [Mushroom], rows: [Row]) -> Bool {
   every place, now in after {
     every reading in now.readings {
       (place < before.size and before[place].readings.has(reading))
-        or any row in rows { answers_to(now, row.0) and row.1 == reading }
+        or any row in rows { answers_to(now, row.name) and row.reading == reading }
     }
+  }
+}
+
+spec fn picks_only(before: [Mushroom], after: [Mushroom], rows: [Row]) -> Bool {
+  every place, now in after {
+    now.pick is none
+      or (place < before.size and before[place].pick == now.pick)
+      or any row in rows { answers_to(now, row.name) and row.pick == now.pick }
   }
 }
 

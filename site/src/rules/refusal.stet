@@ -11,6 +11,7 @@ pub type Refusal =
   | after_pick(picked: Int)
   | before_last_reading(last: Int)
   | rows_disagree
+  | picks_disagree
   | no_such_reading
   | no_such_mushroom
   | mushroom_changed
@@ -20,6 +21,8 @@ pub type Refusal =
   | unreadable_row
   | unreadable_time
   | unreadable_width
+  | unreadable_pick
+  | weight_without_pick
   | on_line(line: Int, reason: Refusal)
 
 // `when` words a minute by the grower's own clock.
@@ -35,6 +38,7 @@ pub fn Refusal.advice(self, when: fn(Int) -> Text) -> Text {
     :after_pick(picked) => "That mushroom was picked on {when(picked)}, so a reading can't be later."
     :before_last_reading(last) => "That mushroom was last read on {when(last)}, so its pick can't be earlier."
     :rows_disagree => "A mushroom would have two different widths in the same minute."
+    :picks_disagree => "That mushroom has a different pick, in the patch or on an earlier line."
     :no_such_reading => "That reading is no longer there."
     :no_such_mushroom => "That mushroom is no longer there."
     :mushroom_changed => "That mushroom changed while you were deciding, so nothing was removed."
@@ -44,6 +48,8 @@ pub fn Refusal.advice(self, when: fn(Int) -> Text) -> Text {
     :unreadable_row => "That isn't a row of a CSV file."
     :unreadable_time => "Write the time as 2027-01-31 08:30."
     :unreadable_width => "Give a width from 0.1 to 1000, to one decimal place."
+    :unreadable_pick => "Write the time of the pick as 2027-01-31 08:30."
+    :weight_without_pick => "A weight needs the time of its pick."
     :on_line(line, reason) => "Line {line}: {reason.advice(when)}"
   }
 }

@@ -1,20 +1,30 @@
 // A patch as a CSV file, with a row for each reading.
 import csv
 import time
-import ./entry { checked_reading, minute_of, moment_of }
-import ./mushroom { Millimeters, Reading, Width }
-import ./patch { Patch }
+import ./entry { checked_pick, checked_reading, minute_of, moment_of }
+import ./mushroom { Grams, Millimeters, Pick, Weight, Width }
+import ./patch { Patch, Row }
 import ./refusal { Refusal }
 
 const headings: List<Text> = ["mushroom", "time", "width_mm"]
 
+// An import can do without these.
+const pick_headings: List<Text> = ["picked", "weight_g"]
+
 // Times are written in UTC, so that a file means the same wherever it's opened.
 pub fn write_sheet(source: Patch) -> Text {
   var sheet = csv.Writer.for_people(',')
-  sheet.write_row(headings)
+  sheet.write_row(headings + pick_headings)
   for measured in source.mushrooms {
     for reading in measured.readings {
-      sheet.write_row([measured.name, time.format(moment_of(reading.minute)), "{reading.width}"])
+      pick = if reading == measured.last() { measured.pick } else { none }
+      sheet.write_row([
+        measured.name,
+        time.format(moment_of(reading.minute)),
+        "{reading.width}",
+        pick.map(it => time.format(moment_of(it.minute))) else "",
+        (pick?.weight).map(it => "{it}") else "",
+      ])
     }
   }
 
@@ -23,12 +33,14 @@ pub fn write_sheet(source: Patch) -> Text {
 }
 
 // `from_local` places a time that has no zone, which it's given as if it were in UTC.
-pub fn read_sheet(text: Str, now: Int, from_local: fn(Int) -> Int) -> List<(Text, Reading)> {
+pub fn read_sheet(text: Str, now: Int, from_local: fn(Int) -> Int) -> List<Row> {
   claim if succeeds {
-    every row in result { row.1.minute <= now }
+    every row in result {
+      row.reading.minute <= now and (row.pick?.minute else now) <= now
+    }
   }
 
-  var rows = List<(Text, Reading)>()
+  var rows = List<Row>()
   {
     var reader = csv.named_reader(text, csv.guess_separator(text))
     reader.rename_columns(name => name.trim().lower_ascii())
@@ -51,11 +63,23 @@ pub fn read_sheet(text: Str, now: Int, from_local: fn(Int) -> Int) -> List<(Text
   rows
 }
 
-fn read_row(reader: csv.Reader, now: Int, from_local: fn(Int) -> Int) -> (Text, Reading) {
+fn read_row(reader: csv.Reader, now: Int, from_local: fn(Int) -> Int) -> Row {
   name = csv.unescape_formula(cell(reader, "mushroom"))
   minute = read_minute(cell(reader, "time"), from_local) else fail Refusal.unreadable_time
   width = read_width(cell(reader, "width_mm")) else fail Refusal.unreadable_width
-  (name, checked_reading(width, minute, now))
+  reading = checked_reading(width, minute, now)
+  Row { line: reader.line, name, reading, pick: read_pick(reader, now, from_local) }
+}
+
+fn read_pick(reader: csv.Reader, now: Int, from_local: fn(Int) -> Int) -> Pick? {
+  when = (reader.get("picked") else "").trim()
+  grams = (reader.get("weight_g") else "").trim()
+  if when == "" and grams == "" { return none }
+  if when == "" { fail Refusal.weight_without_pick }
+  minute = read_minute(when, from_local) else fail Refusal.unreadable_pick
+  weight = read_weight(grams)
+  if weight is none and grams != "" { fail Refusal.bad_weight }
+  checked_pick(weight, minute, now)
 }
 
 fn cell(reader: csv.Reader, column: Str) -> Text {
@@ -74,4 +98,13 @@ fn read_width(text: Str) -> Width? {
   // Either of these could be a millimeter or a meter.
   if text is "1,000" | "1.000" { return none }
   Width.of(try Millimeters.read(text.replace(",", ".")))
+}
+
+fn read_weight(text: Str) -> Weight? {
+  number = text.replace(",", ".")
+  grams = try Grams.read(number)
+
+  // "2,500" could be two and a half grams, or as many kilos.
+  if 1.0 <= grams <= 5.0 and number.cut('.').1?.size == 3 { return none }
+  Weight.of(grams)
 }

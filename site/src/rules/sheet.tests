@@ -1,14 +1,19 @@
-import ./helpers { hour, reading }
+import ./helpers { hour, pick_at, reading, row_of }
 
-fn read_in_paris(text: Str) -> List<(Text, Reading)> {
-  read_sheet(text, hour(100), local => local - 60)
-}
+fn read_in_paris(text: Str) -> List<Row> { read_sheet(text, hour(100), local => local - 60) }
 
-test "a patch that's written out reads back the same" (entries: List<(u8, u8, Width)>) {
+test "a patch that's written out reads back the same" (
+  entries: List<(u8, u8, Width)>,
+  picks: List<(u8, Weight?)>,
+) {
   names = ["Pip", "=SUM(A1)", "left, by the \"door\"", "'tis", "Père; fils"]
   var written = Patch(), restored = Patch()
   for (which, hours, width) in entries {
     written.apply(:record(names[which % 5], reading(hours % 100, width))) catch :minute_taken {}
+  }
+
+  for (which, weight) in picks {
+    written.apply(:pick(names[which % 5], pick_at(100, weight: weight))) catch :no_such_mushroom {}
   }
 
   restored.apply(:merge(read_in_paris(write_sheet(written))))
@@ -17,7 +22,7 @@ test "a patch that's written out reads back the same" (entries: List<(u8, u8, Wi
 
 test "a sheet that was kept by hand is read in local time" {
   expect read_in_paris("Time; Mushroom ;Width_mm\n2027-02-01 09:00;Pip; 12,5\n;;\n")
-    == [("Pip", reading(8, 12.5))]
+    == [row_of("Pip", reading(8, 12.5))]
 }
 
 test "a bad row is reported by its line" {
@@ -37,6 +42,39 @@ test read_width {
   "1.000"  => none
 }
 
+test read_weight {
+  "0.1"    => 0.1
+  "42,5"   => 42.5
+  "5000"   => 5000.0
+  "12.500" => 12.5
+  "0"      => none
+  "5000.1" => none
+  "42.55"  => none
+  "1,000"  => none
+  "2,500"  => none
+  "5.000"  => none
+}
+
+test "a pick is read in local time, and its weight's column can be left out" {
+  expect read_in_paris(" Picked ,mushroom,time,width_mm\n2027-02-01 11:00,Pip,2027-02-01 09:00,5\n")
+    == [row_of("Pip", reading(8, 5.0), pick: pick_at(10))]
+}
+
+fn advice_on(pick_cells: Str) -> Text {
+  text = "mushroom,time,width_mm,picked,weight_g\n\nPip,2027-02-01 08:00,4,{pick_cells}\n"
+  _ = read_in_paris(text) catch reason { return reason.advice(minute => "{minute}") }
+  ""
+}
+
+test advice_on {
+  " , "                => ""
+  "2027-02-05 05:00,"  => ""
+  "2027-02-05 05:01,"  => "Line 3: That time hasn't come yet."
+  ",10"                => "Line 3: A weight needs the time of its pick."
+  "yes,10"             => "Line 3: Write the time of the pick as 2027-01-31 08:30."
+  "2027-02-01 09:00,0" => "Line 3: Give a weight from 0.1 to 5000 g, to one decimal place."
+}
+
 expect read_in_paris("name,price\nbolts,5\n") fails Refusal.on_line(1, _)
 
 test "a lone reading with no header isn't passed over as an empty sheet" {
@@ -50,7 +88,7 @@ test "a sheet gives all of its rows if it has the three columns, and is refused 
   header = if has_header { "{columns.join(",")}\n" } else { "" }
   text = header + List.filled_by(count, hours => "Pip,2027-02-01 0{hours + 1}:00,5\n").join("")
   if header == "mushroom,time,width_mm\n" {
-    expect read_in_paris(text).map(it => it.1)
+    expect read_in_paris(text).map(it => it.reading)
       == List.filled_by(count, hours => reading(hours, 5.0))
   } else {
     expect read_in_paris(text) fails Refusal.on_line(1, _)

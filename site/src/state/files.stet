@@ -1,4 +1,4 @@
-// Brings readings in from a file, and sends them out to one.
+// Brings readings and picks in from a file, and sends them out to one.
 import browser
 import widgets/toasts
 import ../rules/sheet { read_sheet, write_sheet }
@@ -21,13 +21,17 @@ pub action import_sheet(file: File) {
 fn merge(text: Str) {
   rows = read_sheet(text, notebook.this_minute(), local => words.from_local(local))
   notebook.open(:own)
-  before = count_readings()
+  (readings_before, picks_before) = (count_readings(), count_picks())
   notebook.apply(:merge(rows))
-  added = (count_readings() - before).with_noun("new reading", "new readings")
-  notebook.announce("Imported {added}.")
+  added = (count_readings() - readings_before).with_noun("new reading", "new readings")
+  picks = count_picks() - picks_before
+  and_picks = if picks > 0 { " and {picks.with_noun("new pick", "new picks")}" } else { "" }
+  notebook.announce("Imported {added}{and_picks}.")
 }
 
 fn count_readings() -> Int { notebook.open_patch.mushrooms.sum(it => it.readings.size) }
+
+fn count_picks() -> Int { notebook.open_patch.mushrooms.count(it => it.pick is not none) }
 
 fn refuse(reason: Str) {
   toasts.show("Nothing was imported. {reason}", kind: :error, duration: 15s)

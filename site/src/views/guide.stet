@@ -38,7 +38,9 @@ pub view HelpDialog(on.close) {
         "Your patch is saved in this browser alone, so export it to keep a copy. A file to import has the columns "
         <code>"mushroom,time,width_mm"</code>
         ", and rows such as "
-        <code>"Pip,2027-01-05 08:30,12.5"</code>"."
+        <code>"Pip,2027-01-05 08:30,12.5"</code>
+        ". It may also have "
+        <code>"picked,weight_g"</code>"."
       </p>
       <shortcuts.Sheet commands={keys.commands}/>
       <button on.click={on.close()}>"Close"</button>

@@ -1,13 +1,10 @@
 import test_tabs { BrowserTab, css, open_tab }
-import ../rules/helpers { shriveled }
-import ../steps { flip_switch, open_three, open_with, picture, readings, record }
+import ../rules/helpers { bo_and_picked_ann, shriveled, six }
+import ../steps {
+  at_hour, choose, drop, flip_switch, open_three, open_with, pick_shown, picture, readings, record,
+}
 
 with test_tabs
-
-fn drop(tab: BrowserTab, name: Str, text: Str) {
-  tab.add_file(name, "text/csv", text.bytes)
-  tab.drop_files(css(".theater"), [name])
-}
 
 test "an export is the same when aligned, and restores a patch that was cleared" {
   tab = open_three()
@@ -17,7 +14,7 @@ test "an export is the same when aligned, and restores a patch that was cleared"
   tab.click("Export CSV")
   flip_switch(tab)
   [plain, aligned] = tab.downloads() else panic("two files were exported")
-  expect aligned == plain and plain.text().contains("\nFew,2027-02-03T12:00:00.000Z,45.0\r\n")
+  expect aligned == plain and plain.text().contains("\nFew,2027-02-03T12:00:00.000Z,45.0,,\r\n")
   tab.click("Clear the patch")
   tab.click("Clear")
   expect tab.is_visible("Nothing has come up yet") and tab.is_disabled("Export CSV")
@@ -32,7 +29,7 @@ test "a shriveled cap is listed and exported as it was recorded" {
   tab.click(css(".findings button", text: "Sid"))
   expect readings(tab)[6..] == ["Feb 4, 12:00 PM 70 mm", "Feb 5, 12:00 PM 55 mm"]
   tab.click("Export CSV")
-  last_two = "Sid,2027-02-04T12:00:00.000Z,70.0\r\nSid,2027-02-05T12:00:00.000Z,55.0\r\n"
+  last_two = "Sid,2027-02-04T12:00:00.000Z,70.0,,\r\nSid,2027-02-05T12:00:00.000Z,55.0,,\r\n"
   expect tab.downloads()[0].text().ends_with(last_two)
 }
 
@@ -158,4 +155,47 @@ test "however a reading comes in, its confirmation says so just when the save fa
   expect tab.has_text(css("body"), confirmation)
   expect tab.has_text(css("body"), "My patch couldn't be saved") == is_full
   expect (tab.stored(:unsent, "patch") else "").contains("Oyster") == not is_full
+}
+
+const all_columns = "mushroom,time,width_mm,picked,weight_g"
+
+test "an export has a pick on the row of the last reading, and on no other" {
+  tab = open_with(bo_and_picked_ann())
+  tab.click("Export CSV")
+  expect tab.downloads()[0].text().lines().filter(it => not it.ends_with(",,"))
+    == [all_columns, "Ann,2027-02-02T06:00:00.000Z,60.0,2027-02-02T11:00:00.000Z,42.5"]
+}
+
+test "a file that only picks a mushroom says so" {
+  tab = open_with(six())
+  drop(tab, "di.csv", "{all_columns}\nDi,{at_hour(490)},6,{at_hour(555)},20\n")
+  expect tab.is_visible("Imported 0 new readings and 1 new pick.")
+  choose(tab, "Di")
+  expect pick_shown(tab) == "Picked Feb 24, 3:00 AM, 20 g" and readings(tab).size == 4
+}
+
+test "a file that breaks a rule of picking is refused whole, by its line" {
+  set_time_limit(120s)
+  tab = open_with(bo_and_picked_ann())
+  before = tab.stored(:unsent, "patch")
+  for (bad, advice) in [
+    (
+      "Ann,{at_hour(36)},70,,",
+      "That mushroom was picked on Feb 2, 11:00 AM, so a reading can't be later.",
+    ),
+    (
+      "Ann,{at_hour(30)},60,{at_hour(35)},40",
+      "That mushroom has a different pick, in the patch or on an earlier line.",
+    ),
+    (
+      "Bo,{at_hour(30)},30,{at_hour(39)},",
+      "That mushroom was last read on Feb 2, 4:00 PM, so its pick can't be earlier.",
+    ),
+    ("Bo,{at_hour(40)},36,,10", "A weight needs the time of its pick."),
+  ] {
+    drop(tab, "log.csv", "{all_columns}\nBo,{at_hour(5)},6,,\n{bad}\n")
+    expect tab.is_visible("Nothing was imported. Line 3: {advice}")
+    expect tab.stored(:unsent, "patch") == before
+    tab.click("Dismiss")
+  }
 }
