@@ -10,6 +10,7 @@ test "a first visit shows the sample patch, as it was last measured" {
   tab = open_tab("/")
   shown = picture(tab)
   expect shown.starts_with("Juniper: maybe 6") and shown.contains("Button: read 2")
+  expect shown.split_text(". ").list().filter(it => it.ends_with("picked")) == ["Hazel: picked"]
 }
 
 test "the page fits a phone, even with a very long name" {

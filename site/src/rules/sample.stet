@@ -1,6 +1,6 @@
 // A made-up patch, for a first look.
 import ./curve { logistic }
-import ./mushroom { Millimeters, Reading }
+import ./mushroom { Millimeters, Pick, Reading }
 import ./patch { Patch }
 
 // When the grower passed by, in hours before now.
@@ -35,5 +35,8 @@ pub fn sample_patch(now: Int) -> Patch {
     }
   }
 
+  // She came back for Hazel a few hours after its last reading.
+  pick = Pick { minute: (now / 60 - Cap.hazel.left + 6) * 60, weight: 24.5 }
+  patch.apply(:pick(Cap.hazel.label, pick)) catch _ { panic("Hazel has no later reading") }
   patch
 }
