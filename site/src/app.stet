@@ -9,6 +9,7 @@ import ./state/keys
 import ./state/notebook
 import ./views/chart { Chart }
 import ./views/findings { Findings }
+import ./views/flush_chooser { FlushChooser }
 import ./views/reading_form { ReadingForm }
 import ./views/readings { Readings, confirm_removing }
 import ./views/sidebar { Sidebar }
@@ -16,8 +17,8 @@ import ./views/stage { Stage }
 import ./views/toolbar { Toolbar, confirm_clearing }
 import ./views/transport { Transport }
 
-// A patch is only changed by the controls that are there to change it. The switch and the playhead
-// aren't among them.
+// A patch is only changed by the controls that are there to change it. The switch, the playhead and
+// the choice of flush aren't among them.
 claim never uses Storage.set except [notebook.apply_in, notebook.retrace]
 claim never uses notebook.apply_in except [ReadingForm, Readings, Toolbar, files.import_sheet]
 claim never uses notebook.retrace except [Toolbar, keys.undo_or_redo]
@@ -71,6 +72,7 @@ view Page() {
     </header>
     <main>
       <section class="theater" aria-label="Time-lapse">
+        if notebook.flushes.size >= 2 { <FlushChooser/> }
         <Stage/>
         if not notebook.growths.is_empty() {
           <Transport/>

@@ -71,6 +71,13 @@ pub fn drop(tab: BrowserTab, name: Str, text: Str) {
 
 pub fn picture(tab: BrowserTab) -> Text { tab.name_of(css("#patch")) }
 
+// The mushrooms in the time-lapse, which have to be those in the table too.
+pub fn names_shown(tab: BrowserTab) -> Text {
+  drawn = picture(tab).split_text(". ").list().map(it => "{it.cut(':').0}")
+  expect tab.texts(css(".findings tbody button")) == drawn
+  drawn.join(" ")
+}
+
 pub fn clock(tab: BrowserTab) -> Text { tab.texts(css(".clock")).join("") }
 
 // The calendar of `open_three` starts at hour -17, and its ages start at -37.

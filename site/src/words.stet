@@ -12,10 +12,16 @@ pub fn day(minute: Int) -> Text { locale.moment_date(moment_of(minute), :month_a
 pub fn time_of_day(minute: Int) -> Text { locale.moment_time(moment_of(minute)) }
 
 // Any year but the one that the page was opened in is shown, so that a mistyped one stands out.
-pub fn when(minute: Int) -> Text {
+fn date(minute: Int) -> Text {
   moment = moment_of(minute)
-  date = if year_of(moment) == @this_year { day(minute) } else { locale.moment_date(moment) }
-  "{date}, {time_of_day(minute)}"
+  if year_of(moment) == @this_year { day(minute) } else { locale.moment_date(moment) }
+}
+
+pub fn when(minute: Int) -> Text { "{date(minute)}, {time_of_day(minute)}" }
+
+pub fn days(first: Int, last: Int) -> Text {
+  (from, to) = (date(first), date(last))
+  if from == to { from } else { "{from} to {to}" }
 }
 
 pub fn pick(made: Pick) -> Text {

@@ -1,5 +1,4 @@
-// Mushrooms come up in waves, called flushes. They're worked out from the readings, and never
-// saved.
+// Mushrooms come up in waves, called flushes, which are worked out afresh from the readings.
 import ./mushroom { Mushroom }
 
 // A mushroom that's first read more than this many minutes after all before it begins a flush.

@@ -54,7 +54,8 @@ spec fn is_in_time(reading: Reading, pick: Pick?) -> Bool {
 pub spec fn can_record(patch: [Mushroom], name: Str, reading: Reading) -> Bool {
   not is_blank(name) and every listed in patch {
     if answers_to(listed, name) {
-      is_in_time(reading, listed.pick) and every other in listed.readings { other.minute != reading.minute }
+      is_in_time(reading, listed.pick)
+        and every other in listed.readings { other.minute != reading.minute }
     }
   }
 }
@@ -82,7 +83,9 @@ pub spec fn can_pick(patch: [Mushroom], name: Str, pick: Pick?) -> Bool {
 
 spec fn agree(one: Reading, other: Reading) -> Bool { one.minute != other.minute or one == other }
 
-spec fn picks_agree(one: Pick?, other: Pick?) -> Bool { one is none or other is none or one == other }
+spec fn picks_agree(one: Pick?, other: Pick?) -> Bool {
+  one is none or other is none or one == other
+}
 
 // No row may disagree with the patch, or with another row.
 pub spec fn can_merge(patch: [Mushroom], rows: [Row]) -> Bool {
@@ -102,12 +105,19 @@ pub spec fn fits(patch: [Mushroom], row: Row) -> Bool {
     if answers_to(listed, row.name) {
       picks_agree(row.pick, listed.pick)
         and is_in_time(row.reading, listed.pick)
-        and every other in listed.readings { agree(row.reading, other) and is_in_time(other, row.pick) }
+        and every other in listed.readings {
+          agree(row.reading, other) and is_in_time(other, row.pick)
+        }
     }
   }
 }
 
-pub spec fn was_recorded(before: [Mushroom], after: [Mushroom], name: Text, reading: Reading) -> Bool {
+pub spec fn was_recorded(
+  before: [Mushroom],
+  after: [Mushroom],
+  name: Text,
+  reading: Reading,
+) -> Bool {
   were_added(before, after, [Row { line: 0, name, reading, pick: none }])
 }
 
@@ -117,7 +127,9 @@ pub spec fn were_added(before: [Mushroom], after: [Mushroom], rows: [Row]) -> Bo
   keeps_all(before, after)
     and adds_only(before, after, rows)
     and picks_only(before, after, rows)
-    and every row in rows { has_reading(after, row.name, row.reading) and has_its_pick(after, row) }
+    and every row in rows {
+      has_reading(after, row.name, row.reading) and has_its_pick(after, row)
+    }
 }
 
 spec fn has_its_pick(patch: [Mushroom], row: Row) -> Bool {
@@ -169,7 +181,8 @@ pub spec fn was_corrected(
   after.size == before.size and every place, was in before {
     now = after[place]
     if answers_to(was, name) {
-      same_but_for_readings(was, now) and is_permutation(now.readings + [wrong], was.readings + [right])
+      same_but_for_readings(was, now)
+        and is_permutation(now.readings + [wrong], was.readings + [right])
     } else {
       now == was
     }
@@ -196,7 +209,10 @@ pub spec fn was_renamed(before: [Mushroom], after: [Mushroom], name: Str, new_na
   after.size == before.size and every place, was in before {
     now = after[place]
     if answers_to(was, name) {
-      now.name == unicode.trim(new_name) and now.tint == was.tint and now.readings == was.readings and now.pick == was.pick
+      now.name == unicode.trim(new_name)
+        and now.tint == was.tint
+        and now.readings == was.readings
+        and now.pick == was.pick
     } else {
       now == was
     }
@@ -207,7 +223,10 @@ pub spec fn was_picked(before: [Mushroom], after: [Mushroom], name: Str, pick: P
   after.size == before.size and every place, was in before {
     now = after[place]
     if answers_to(was, name) {
-      now.name == was.name and now.tint == was.tint and now.readings == was.readings and now.pick == pick
+      now.name == was.name
+        and now.tint == was.tint
+        and now.readings == was.readings
+        and now.pick == pick
     } else {
       now == was
     }

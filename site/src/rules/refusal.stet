@@ -35,8 +35,10 @@ pub fn Refusal.advice(self, when: fn(Int) -> Text) -> Text {
     :in_the_future => "That time hasn't come yet."
     :too_long_ago => "That's before 2000. Check the year."
     :minute_taken => "That mushroom already has a reading in that minute."
-    :after_pick(picked) => "That mushroom was picked on {when(picked)}, so a reading can't be later."
-    :before_last_reading(last) => "That mushroom was last read on {when(last)}, so its pick can't be earlier."
+    :after_pick(picked) =>
+      "That mushroom was picked on {when(picked)}, so a reading can't be later."
+    :before_last_reading(last) =>
+      "That mushroom was last read on {when(last)}, so its pick can't be earlier."
     :rows_disagree => "A mushroom would have two different widths in the same minute."
     :picks_disagree => "That mushroom has a different pick, in the patch or on an earlier line."
     :no_such_reading => "That reading is no longer there."

@@ -23,6 +23,7 @@ fn merge(text: Str) {
   notebook.open(:own)
   (readings_before, picks_before) = (count_readings(), count_picks())
   notebook.apply(:merge(rows))
+  notebook.show(:latest)
   added = (count_readings() - readings_before).with_noun("new reading", "new readings")
   picks = count_picks() - picks_before
   and_picks = if picks > 0 { " and {picks.with_noun("new pick", "new picks")}" } else { "" }
@@ -31,7 +32,9 @@ fn merge(text: Str) {
 
 fn count_readings() -> Int { notebook.open_patch.mushrooms.sum(it => it.readings.size) }
 
-fn count_picks() -> Int { notebook.open_patch.mushrooms.count(it => it.pick is not none) }
+fn count_picks() -> Int {
+  notebook.open_patch.mushrooms.count(it => it.pick is not none)
+}
 
 fn refuse(reason: Str) {
   toasts.show("Nothing was imported. {reason}", kind: :error, duration: 15s)

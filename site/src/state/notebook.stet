@@ -3,12 +3,14 @@ import storage
 import extra/undo { History }
 import widgets/toasts
 import ../rules/entry { minute_of }
+import ../rules/flush { find_flushes }
 import ../rules/growth { Growth }
 import ../rules/mushroom { Reading }
 import ../rules/patch { Change, Patch }
 import ../rules/refusal { Refusal }
 import ../rules/sample { sample_patch }
 import ../rules/shared_curve { find_shared }
+import ../rules/showing { Showing }
 import ../words
 
 pub table Book | label: Str {
@@ -23,6 +25,7 @@ var saved_history = History<Patch>.new()
 var sandbox = sample_patch(this_minute())
 var sandbox_history = History<Patch>.new()
 var opened: Book? = none
+var on_show = Showing.latest
 
 pub live is_unreadable = @saved.is_unreadable
 
@@ -39,19 +42,35 @@ pub live book =
   @opened else (if @saved.found is none and not @is_unreadable { Book.sample } else { Book.own })
 
 pub live open_patch = if @book == :own { @saved.value } else { @sandbox }
-pub live growths = @open_patch.mushrooms.map(mushroom => Growth(mushroom))
+pub live flushes = find_flushes(@open_patch.mushrooms)
+
+// This is none while the whole patch is shown.
+pub live shown_flush = @on_show.flush_among(@flushes)
+
+// Every cap is fitted before any is left out, so showing a flush can't change a curve.
+live fitted = @open_patch.mushrooms.map(mushroom => Growth(mushroom))
+pub live growths = @fitted.filter(it => @shown_flush?.holds(it.mushroom) else true)
 pub live shared = find_shared(@growths)
 
 // The name in the form is also what chooses a mushroom, so the two can't disagree.
 pub var name = ""
 pub live chosen = @open_patch.named(@name)
 
-pub fn choose(wanted: Str) { @name = wanted }
+pub fn choose(wanted: Str) {
+  @name = wanted
+  show_chosen()
+}
+
+fn show_chosen() {
+  if @chosen is some(mushroom) { @on_show.follow([mushroom], @flushes) }
+}
+
+pub fn show(wanted: Showing) { @on_show = wanted }
 
 pub fn open(wanted: Book) {
   if wanted == @book { return }
   if @chosen is not none { @name = "" }
-  @opened = wanted
+  (@opened, @on_show) = (wanted, :latest)
 }
 
 // A name that the sample doesn't have is a real mushroom's, so its reading has to be saved.
@@ -61,13 +80,18 @@ pub fn record(reading: Reading) {
 
   // The sample stays open after a refusal, even one that brings news of another tab's first save.
   @opened = :sample
-  apply_in(:own, change)
-  @opened = :own
+  _ = apply_in(:own, change)
+  (@opened, @on_show) = (:own, :latest)
+  show_chosen()
 }
 
-pub fn apply(change: Change) { apply_in(@book, change) }
+pub fn apply(change: Change) {
+  before = apply_in(@book, change)
+  @on_show.follow_change(before.mushrooms, @open_patch.mushrooms)
+}
 
-fn apply_in(target: Book, change: Change) {
+// Returns the patch as it was just before, with whatever another tab had saved by then.
+fn apply_in(target: Book, change: Change) -> Patch {
   match target {
     :own => {
       before = @saved.change(it => {
@@ -77,8 +101,13 @@ fn apply_in(target: Book, change: Change) {
       })
 
       if before != @saved.value { @saved_history.record(before) }
+      before
     }
-    :sample => @sandbox_history.change(edit @sandbox, it => it.apply(change))
+    :sample => {
+      before = copy @sandbox
+      @sandbox_history.change(edit @sandbox, it => it.apply(change))
+      before
+    }
   }
 }
 
@@ -94,7 +123,10 @@ pub fn apply_if_open(asked_about: Book, change: Change, otherwise: Refusal) {
 }
 
 pub fn announce(change: Str) {
-  toasts.show(change + @unsaved_warning, kind: if @unsaved_warning == "" { :success } else { :warning })
+  toasts.show(
+    change + @unsaved_warning,
+    kind: if @unsaved_warning == "" { :success } else { :warning },
+  )
 }
 
 fn tell(refusal: Refusal) { toasts.show(words.advice(refusal), kind: :error) }
@@ -115,6 +147,7 @@ pub live can_redo = if @book == :own {
 
 // Undoes or redoes a change.
 pub fn retrace(direction: Direction) {
+  before = copy @open_patch
   match @book {
     :own => {
       // If another tab has saved since, this hears of it and clears the history.
@@ -124,6 +157,8 @@ pub fn retrace(direction: Direction) {
     }
     :sample => _ = step(edit @sandbox_history, edit @sandbox, direction)
   }
+
+  @on_show.follow_change(before.mushrooms, @open_patch.mushrooms)
 }
 
 fn step(edit history: History<Patch>, edit value: Patch, direction: Direction) -> Bool {

@@ -33,7 +33,7 @@ pub live scene = @placed.at(@progress, chosen: notebook.chosen?.name)
 
 // A change is shown at once, wherever the time-lapse had got to.
 task show_changes {
-  restart on notebook.open_patch
+  restart on notebook.open_patch, notebook.shown_flush
 
   pause()
   @moved_to = none

@@ -11,7 +11,7 @@ import ./icon_button { IconButton }
 pub view Toolbar() {
   var shows_help = false
 
-  live is_empty = notebook.growths.is_empty()
+  live is_empty = notebook.open_patch.mushrooms.is_empty()
 
   <div class="toolbar">
     <IconButton label="Undo" disabled={not notebook.can_undo} on.click={notebook.retrace(:back)}>
@@ -49,6 +49,7 @@ fn clear_if_sure() {
 
 pub fn confirm_clearing(seen: List<Mushroom>) -> Bool {
   readings = seen.sum(it => it.readings.size).with_noun("reading", "readings")
-  detail = "Every mushroom in it goes, with {readings} in all. Export them first to keep a copy."
+  detail =
+    "The whole patch goes, every flush, with {readings} in all. Export it first to keep a copy."
   await dialog.confirm("Clear this patch?", detail: detail, accept: "Clear", is_destructive: true)
 }
