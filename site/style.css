@@ -38,8 +38,8 @@ h2 { font-size: 1.25rem }
 main { display: grid; grid-template-columns: minmax(0, 1fr); align-items: start; gap: 1rem }
 
 @media (min-width: 980px) {
-  main { grid-template-columns: minmax(0, 1fr) 22rem; grid-template-rows: auto 1fr }
-  .notebook { grid-row: span 2 }
+  main { grid-template-columns: minmax(0, 1fr) 22rem; grid-template-rows: auto auto 1fr }
+  .notebook { grid-row: span 3 }
 }
 
 .theater, .notebook { overflow: hidden; border: 1px solid var(--border); border-radius: 14px; background: var(--card) }
@@ -47,5 +47,5 @@ main { display: grid; grid-template-columns: minmax(0, 1fr); align-items: start;
 .notebook [role=tabpanel] { padding-top: 0.9rem }
 .hint { color: var(--muted-foreground); font-size: 0.85rem }
 
-.findings { --gap: 0.6rem; min-width: 0; padding: 0.75rem 0.25rem }
+.findings, .yields { --gap: 0.6rem; min-width: 0; padding: 0.75rem 0.25rem }
 .swatch { display: inline-block; flex: none; width: 1.1em; height: 0.65em; margin-inline-end: 0.45em; border-radius: 1em 1em 0.2em 0.2em }

@@ -16,6 +16,7 @@ import ./views/sidebar { Sidebar }
 import ./views/stage { Stage }
 import ./views/toolbar { Toolbar, confirm_clearing }
 import ./views/transport { Transport }
+import ./views/yields { Yields }
 
 // A patch is only changed by the controls that are there to change it. The switch, the playhead and
 // the choice of flush aren't among them.
@@ -80,7 +81,10 @@ view Page() {
         }
       </section>
       <Sidebar/>
-      if not notebook.growths.is_empty() { <Findings/> }
+      if not notebook.growths.is_empty() {
+        <Yields/>
+        <Findings/>
+      }
     </main>
     <ToastList/>
     <Tooltips/>
