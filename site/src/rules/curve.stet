@@ -18,3 +18,6 @@ pub fn Curve.top_speed(self) -> F64 { @full_width / (4.0 * @pace) * 60.0 }
 
 // How many minutes it takes to go from a tenth of its full width to nine tenths.
 pub fn Curve.opening_minutes(self) -> F64 { @pace * F64(81).ln() }
+
+// The minute at which it reaches four fifths of its full width, and so is ready to pick.
+pub fn Curve.ready_at(self) -> Int { @fastest + (@pace * F64(4).ln()).round().to_int_clamped() }

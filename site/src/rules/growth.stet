@@ -148,3 +148,7 @@ pub fn Growth.was_caught_opening(self) -> Bool {
 pub fn Growth.has_fastest_between_readings(self) -> Bool {
   @curve is some(curve) and @mushroom.first().minute <= curve.fastest <= @mushroom.last().minute
 }
+
+pub fn Growth.is_fastest_guessed(self) -> Bool {
+  not (@has_fastest_between_readings() and @was_caught_opening())
+}

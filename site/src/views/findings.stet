@@ -37,7 +37,7 @@ fn finding(growth: Growth) -> Finding {
     picked: growth.mushroom.pick?.minute,
     pick_text: growth.mushroom.pick.map(it => words.pick(it)),
     is_width_guessed: not growth.has_leveled_off(),
-    is_fastest_guessed: not (growth.has_fastest_between_readings() and growth.was_caught_opening()),
+    is_fastest_guessed: growth.is_fastest_guessed(),
   }
 }
 
@@ -78,7 +78,7 @@ pub view Findings() {
   </section>
 }
 
-fn show_readings(name: Str) {
+pub fn show_readings(name: Str) {
   notebook.choose(name)
   Window.scroll_into_view("readings")
 }
@@ -116,7 +116,7 @@ fn figure(row: Finding, field: Str) -> Text? {
   }
 }
 
-fn hedged(text: Str, is_guessed: Bool) -> Text {
+pub fn hedged(text: Str, is_guessed: Bool) -> Text {
   if is_guessed { "maybe {text}" } else { text }
 }
 

@@ -19,7 +19,7 @@ pub view FirstSteps() {
       "The switch lines up their fastest moments and sizes, and they open together."
     </li>
     <li>
-      <strong>"Look closer. "</strong>"Click a mushroom to see its readings, or to correct one."
+      <strong>"Look closer. "</strong>"Click a mushroom to see its readings, correct one or pick it."
     </li>
   </ol>
 }
@@ -33,6 +33,9 @@ pub view HelpDialog(on.close) {
       </p>
       <p>
         "The switch slides each mushroom's clock, and never alters a reading. A mushroom with no curve has no age, so its dots wait below the chart."
+      </p>
+      <p>
+        "A cap is ready to pick at four fifths of its full width. A mushroom that's first read more than 96 hours after every reading of those before it begins a new flush."
       </p>
       <p>
         "Your patch is saved in this browser alone, so export it to keep a copy. A file to import has the columns "

@@ -4,6 +4,7 @@ import ../state/notebook { Book }
 import ./guide { FirstSteps }
 import ./reading_form { ReadingForm }
 import ./readings { Readings }
+import ./to_pick { ToPick }
 
 pub view Sidebar() {
   <aside class="notebook" aria-label="Notebook">
@@ -28,6 +29,7 @@ pub view Sidebar() {
         </p>
       }
       <ReadingForm/>
+      if not notebook.growths.is_empty() { <ToPick/> }
       if notebook.chosen is some(mushroom) {
         <Readings key={mushroom.tint} mushroom={mushroom}/>
       } else {
