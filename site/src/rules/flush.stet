@@ -19,6 +19,13 @@ spec fn begins_a_flush(mushroom: Mushroom, patch: [Mushroom]) -> Bool {
   }
 }
 
+// The oldest comes first, and more than 96 hours lie between any two.
+spec fn are_apart(flushes: [Flush]) -> Bool {
+  every later in 0..flushes.size {
+    every earlier in 0..later { flushes[later].first - flushes[earlier].last > 96 * 60 }
+  }
+}
+
 pub fn find_flushes(patch: [Mushroom]) -> List<Flush> {
   // Every mushroom is in exactly one flush, with all of its readings.
   claim every mushroom in patch { result.count(it => it.holds(mushroom)) == 1 }
@@ -38,13 +45,25 @@ pub fn find_flushes(patch: [Mushroom]) -> List<Flush> {
       and patch.any(it => it.last().minute == flush.last)
   }
 
-  // The oldest comes first, and more than 96 hours lie between any two.
-  claim every later in 0..result.size {
-    every earlier in 0..later { result[later].first - result[earlier].last > 96 * 60 }
-  }
+  claim are_apart(result)
 
   var flushes = List<Flush>()
-  for mushroom in patch.sorted_by(it => it.first().minute) {
+  in_order = patch.sorted_by(it => it.first().minute)
+  for done, mushroom in in_order {
+    invariant every flush in flushes { flush.first <= flush.last }
+    invariant every flush in flushes {
+      in_order[..done].any(it => it.first().minute == flush.first)
+    }
+
+    invariant every flush in flushes { in_order[..done].any(it => it.last().minute == flush.last) }
+    invariant every seen in in_order[..done] {
+      any flush in flushes { flush.holds(seen) and seen.last().minute <= flush.last }
+    }
+
+    invariant every seen in in_order[..done] {
+      flushes.any(it => it.first == seen.first().minute) or not begins_a_flush(seen, patch)
+    }
+
     (first, last) = (mushroom.first().minute, mushroom.last().minute)
     if flushes.last() is some(latest) and first - latest.last <= longest_lull {
       flushes[flushes.size - 1].last = max(latest.last, last)
@@ -53,5 +72,29 @@ pub fn find_flushes(patch: [Mushroom]) -> List<Flush> {
     }
   }
 
+  prove every mushroom in patch { flushes.count(it => it.holds(mushroom)) <= 1 } by {
+    is_held_at_most_once(flushes, mushroom)
+  }
+
+  prove every mushroom in patch {
+    any flush in flushes {
+      flush.holds(mushroom) and mushroom.last().minute <= flush.last
+    }
+  }
+
+  prove every flush in flushes {
+    every other in patch {
+      if other.first().minute < flush.first { flush.first - other.last().minute > 96 * 60 }
+    }
+  }
+
   flushes
+}
+
+proof fn is_held_at_most_once(flushes: [Flush], mushroom: Mushroom) {
+  require are_apart(flushes)
+
+  claim flushes.count(it => it.holds(mushroom)) <= 1
+
+  if flushes.size > 0 { is_held_at_most_once(flushes[..flushes.size - 1], mushroom) }
 }

@@ -5,20 +5,101 @@ import ./mushroom { Grams, Mushroom }
 pub data Harvest { mushrooms: Int, picked: Int, not_weighed: Int, total: Grams? }
 
 pub fn harvest_of(patch: [Mushroom]) -> Harvest {
+  claim every tally: Tally { result.figure(tally) == patch.sum(it => part_in(tally, it)) }
   claim (result.total is none) == patch.all(it => it.pick?.weight is none)
 
-  picked = patch.count(it => it.pick is not none)
-  weighed = patch.count(it => it.pick?.weight is not none)
-  total = if weighed > 0 { some(Grams.units(patch.sum(it => it.pick?.weight?.units else 0))) } else { none }
-  Harvest { mushrooms: patch.size, picked, not_weighed: picked - weighed, total }
+  is_any_weighed = patch.any(it => it.pick?.weight is not none)
+  Harvest {
+    mushrooms: patch.size,
+    picked: patch.count(it => it.pick is not none),
+    not_weighed: patch.count(is_picked_unweighed),
+    total: if is_any_weighed { Grams.units(patch.sum(tenths_of_a_gram)) } else { none },
+  }
 }
 
-// In each of their four figures, the flushes' yields add up to the patch's.
-pub proof fn yields_add_up(patch: [Mushroom]) {
-  spec flushes = find_flushes(patch)
-  spec whole = harvest_of(patch)
-  claim flushes.sum(it => harvest_of(it.members(patch)).mushrooms) == whole.mushrooms
-  claim flushes.sum(it => harvest_of(it.members(patch)).picked) == whole.picked
-  claim flushes.sum(it => harvest_of(it.members(patch)).not_weighed) == whole.not_weighed
-  claim flushes.sum(it => harvest_of(it.members(patch)).total?.units else 0) == (whole.total?.units else 0)
+fn is_picked_unweighed(mushroom: Mushroom) -> Bool {
+  mushroom.pick is some(pick) and pick.weight is none
+}
+
+fn tenths_of_a_gram(mushroom: Mushroom) -> Int { mushroom.pick?.weight?.units else 0 }
+
+// The four figures on a line of the yield.
+type Tally = mushrooms | picked | not_weighed | total
+
+spec fn Harvest.figure(self, tally: Tally) -> Int {
+  match tally {
+    :mushrooms => @mushrooms
+    :picked => @picked
+    :not_weighed => @not_weighed
+    :total => @total?.units else 0
+  }
+}
+
+// What one mushroom adds to a figure.
+spec fn part_in(tally: Tally, mushroom: Mushroom) -> Int {
+  if tally == :mushrooms { return 1 }
+  pick = mushroom.pick else return 0
+  if tally == :picked { return 1 }
+  weight = pick.weight else return Int(tally == :not_weighed)
+  if tally == :total { weight.units } else { 0 }
+}
+
+pub fn harvests_by_flush(patch: [Mushroom]) -> List<(Flush, Harvest)> {
+  claim result.map(it => it.0) == find_flushes(patch)
+
+  // In each figure, the flushes' yields add up to the patch's.
+  claim every tally: Tally {
+    result.sum(it => it.1.figure(tally)) == patch.sum(it => part_in(tally, it))
+  }
+
+  flushes = find_flushes(patch)
+  var harvests = List<(Flush, Harvest)>()
+  for done, flush in flushes {
+    invariant every tally: Tally {
+      harvests.sum(it => it.1.figure(tally))
+        == flushes[..done].sum(it => share_of(it, patch, tally))
+    }
+
+    harvests.push((flush, harvest_of(flush.members(patch))))
+  }
+
+  prove every tally: Tally {
+    flushes.sum(it => share_of(it, patch, tally)) == patch.sum(it => part_in(tally, it))
+  } by {
+    is_shared_out(flushes, patch, tally)
+  }
+
+  harvests
+}
+
+spec fn share_of(flush: Flush, patch: [Mushroom], tally: Tally) -> Int {
+  patch.filter(it => flush.holds(it)).sum(it => part_in(tally, it))
+}
+
+proof fn is_shared_out(flushes: [Flush], patch: [Mushroom], tally: Tally) {
+  require every mushroom in patch { flushes.count(it => it.holds(mushroom)) == 1 }
+
+  claim flushes.sum(it => share_of(it, patch, tally)) == patch.sum(it => part_in(tally, it))
+
+  prove every mushroom in patch {
+    flushes.sum(it => if it.holds(mushroom) { part_in(tally, mushroom) } else { 0 })
+      == part_in(tally, mushroom)
+  } by {
+    counts_once_for_each(flushes, mushroom, part_in(tally, mushroom))
+  }
+
+  sum_by_rows_or_columns(
+    flushes,
+    patch,
+    (flush, mushroom) => if flush.holds(mushroom) { part_in(tally, mushroom) } else { 0 },
+    it => share_of(it, patch, tally),
+    it => part_in(tally, it),
+  )
+}
+
+proof fn counts_once_for_each(flushes: [Flush], mushroom: Mushroom, amount: Int) {
+  claim flushes.sum(it => if it.holds(mushroom) { amount } else { 0 })
+    == amount * flushes.count(it => it.holds(mushroom))
+
+  if flushes.size > 0 { counts_once_for_each(flushes[1..], mushroom, amount) }
 }

@@ -128,14 +128,27 @@ fn Patch.merged(self, rows: [Row]) -> Patch {
     invariant promises.were_added(@mushrooms, both.mushrooms, rows[..done])
     invariant promises.can_merge(@mushrooms, rows[..done])
 
-    both.take_reading(row)
-    both.take_pick(row) catch reason { fail Refusal.on_line(row.line, reason) }
+    both.take_row(row)
   }
 
   both
 }
 
+fn Patch.take_row(edit self, row: Row) {
+  claim succeeds
+    == (promises.fits(old @mushrooms, row) and promises.is_in_time(row.reading, row.pick))
+  claim if succeeds { promises.were_added(old @mushrooms, @mushrooms, [row]) }
+
+  @take_reading(row)
+  @take_pick(row) catch reason { fail Refusal.on_line(row.line, reason) }
+}
+
 fn Patch.take_reading(edit self, row: Row) {
+  claim succeeds == promises.fits(old @mushrooms, Row { ..row, pick: none })
+  claim if succeeds {
+    promises.was_recorded(old @mushrooms, @mushrooms, row.name, row.reading)
+  }
+
   if @named(tidy(row.name)) is some(known) and known.readings.has(row.reading) { return }
   @record(row.name, row.reading) catch reason {
     if reason is :minute_taken { fail Refusal.rows_disagree }

@@ -46,7 +46,7 @@ pub spec fn has_reading(patch: [Mushroom], name: Str, reading: Reading) -> Bool 
 
 spec fn is_blank(name: Str) -> Bool { unicode.trim(name).is_empty() }
 
-spec fn is_in_time(reading: Reading, pick: Pick?) -> Bool {
+pub spec fn is_in_time(reading: Reading, pick: Pick?) -> Bool {
   given = pick else return true
   reading.minute <= given.minute
 }

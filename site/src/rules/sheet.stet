@@ -32,12 +32,14 @@ pub fn write_sheet(source: Patch) -> Text {
   "\u{feff}{sheet.take_text()}"
 }
 
+spec fn has_happened(row: Row, now: Int) -> Bool {
+  row.reading.minute <= now and (row.pick?.minute else now) <= now
+}
+
 // `from_local` places a time that has no zone, which it's given as if it were in UTC.
 pub fn read_sheet(text: Str, now: Int, from_local: fn(Int) -> Int) -> List<Row> {
   claim if succeeds {
-    every row in result {
-      row.reading.minute <= now and (row.pick?.minute else now) <= now
-    }
+    every row in result { has_happened(row, now) }
   }
 
   var rows = List<Row>()
@@ -64,6 +66,8 @@ pub fn read_sheet(text: Str, now: Int, from_local: fn(Int) -> Int) -> List<Row> 
 }
 
 fn read_row(reader: csv.Reader, now: Int, from_local: fn(Int) -> Int) -> Row {
+  claim if succeeds { has_happened(result, now) }
+
   name = csv.unescape_formula(cell(reader, "mushroom"))
   minute = read_minute(cell(reader, "time"), from_local) else fail Refusal.unreadable_time
   width = read_width(cell(reader, "width_mm")) else fail Refusal.unreadable_width

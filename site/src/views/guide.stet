@@ -19,7 +19,8 @@ pub view FirstSteps() {
       "The switch lines up their fastest moments and sizes, and they open together."
     </li>
     <li>
-      <strong>"Look closer. "</strong>"Click a mushroom to see its readings, correct one or pick it."
+      <strong>"Look closer. "</strong>
+      "Click a mushroom to see its readings, correct one or pick it."
     </li>
   </ol>
 }

@@ -1,8 +1,7 @@
 // What each flush has yielded, and the whole patch.
 import fields
 import extra/data_table { Query, column }
-import ../rules/flush { Flush }
-import ../rules/harvest { Harvest, harvest_of }
+import ../rules/harvest { Harvest, harvest_of, harvests_by_flush }
 import ../rules/mushroom { Mushroom, weight_text }
 import ../state/notebook
 import ../words
@@ -10,14 +9,16 @@ import ../words
 pub data Line { title: Text, days: Text, picked: Text, not_weighed: Int, total: Text }
 pub Line is fields.Fields
 
-fn lines(patch: [Mushroom], flushes: [Flush]) -> List<Line> {
-  oldest = flushes.first() else return []
-  each_flush = List.filled_by(flushes.size, place => {
-    one = flushes[place]
-    line("Flush {place + 1}", words.days(one.first, one.last), harvest_of(one.members(patch)))
+fn lines(patch: [Mushroom]) -> List<Line> {
+  harvests = harvests_by_flush(patch)
+  (oldest, _) = harvests.first() else return []
+  (latest, _) = harvests[harvests.size - 1]
+  each_flush = List.filled_by(harvests.size, place => {
+    (flush, given) = harvests[place]
+    line("Flush {place + 1}", words.days(flush.first, flush.last), given)
   })
 
-  all_days = words.days(oldest.first, flushes[flushes.size - 1].last)
+  all_days = words.days(oldest.first, latest.last)
   each_flush + [line("Whole patch", all_days, harvest_of(patch))]
 }
 
@@ -32,7 +33,7 @@ fn line(title: Str, days: Str, given: Harvest) -> Line {
 }
 
 pub view Yields() {
-  live rows = lines(notebook.open_patch.mushrooms, notebook.flushes)
+  live rows = lines(notebook.open_patch.mushrooms)
 
   // With no sorting and one page, the whole patch's line is always the last.
   live columns = [
