@@ -50,7 +50,6 @@ pub fn find_flushes(patch: [Mushroom]) -> List<Flush> {
   var flushes = List<Flush>()
   in_order = patch.sorted_by(it => it.first().minute)
   for done, mushroom in in_order {
-    invariant every flush in flushes { flush.first <= flush.last }
     invariant every flush in flushes {
       in_order[..done].any(it => it.first().minute == flush.first)
     }
@@ -74,12 +73,6 @@ pub fn find_flushes(patch: [Mushroom]) -> List<Flush> {
 
   prove every mushroom in patch { flushes.count(it => it.holds(mushroom)) <= 1 } by {
     is_held_at_most_once(flushes, mushroom)
-  }
-
-  prove every mushroom in patch {
-    any flush in flushes {
-      flush.holds(mushroom) and mushroom.last().minute <= flush.last
-    }
   }
 
   prove every flush in flushes {

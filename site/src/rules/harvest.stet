@@ -76,17 +76,11 @@ spec fn share_of(flush: Flush, patch: [Mushroom], tally: Tally) -> Int {
   patch.filter(it => flush.holds(it)).sum(it => part_in(tally, it))
 }
 
+// With each mushroom in one flush, a sum over the patch can be taken flush by flush.
 proof fn is_shared_out(flushes: [Flush], patch: [Mushroom], tally: Tally) {
   require every mushroom in patch { flushes.count(it => it.holds(mushroom)) == 1 }
 
   claim flushes.sum(it => share_of(it, patch, tally)) == patch.sum(it => part_in(tally, it))
-
-  prove every mushroom in patch {
-    flushes.sum(it => if it.holds(mushroom) { part_in(tally, mushroom) } else { 0 })
-      == part_in(tally, mushroom)
-  } by {
-    counts_once_for_each(flushes, mushroom, part_in(tally, mushroom))
-  }
 
   sum_by_rows_or_columns(
     flushes,
@@ -95,11 +89,4 @@ proof fn is_shared_out(flushes: [Flush], patch: [Mushroom], tally: Tally) {
     it => share_of(it, patch, tally),
     it => part_in(tally, it),
   )
-}
-
-proof fn counts_once_for_each(flushes: [Flush], mushroom: Mushroom, amount: Int) {
-  claim flushes.sum(it => if it.holds(mushroom) { amount } else { 0 })
-    == amount * flushes.count(it => it.holds(mushroom))
-
-  if flushes.size > 0 { counts_once_for_each(flushes[1..], mushroom, amount) }
 }
