@@ -22,6 +22,9 @@ pub fn Bed.fits_captions(self) -> Bool { @step() >= 72.0 }
 
 pub fn Bed.fits_names(self) -> Bool { @step() >= 24.0 }
 
+// A stump's caption is one short word.
+pub fn Bed.fits_stump_captions(self) -> Bool { @step() >= 48.0 }
+
 // Row 0 is at the front. Stems are longer at the back, so that those caps show over the others.
 pub fn Bed.spot(self, place: Int) -> Spot {
   rows = @rows()

@@ -117,7 +117,7 @@ fn Planted.paint_label(self, pen: CanvasRenderingContext2D, scene: Scene, bed: B
     paint_name(pen, shortened(pen, @track.growth.mushroom.name, max(@room, 70.0)), is_chosen)
   }
 
-  if bed.fits_captions() {
+  if bed.fits_captions() or (bed.fits_stump_captions() and scene.figure(@track) is :stump) {
     pen.font = small_font
     pen.fill_style = faded
     pen.fill_text(scene.caption(@track), 0, 35)

@@ -179,3 +179,17 @@ test "a pick that's later than every reading shows its stump at once" {
   pick(tab, "Few")
   expect picture(tab).ends_with("Few: picked") and clock(tab) == "Mar 1, 9:01 AM"
 }
+
+// Four stand in two rows, a sixth of the picture apart. Ann and Wee are in front.
+test "on a phone, a stump has its caption where the longer ones don't fit" {
+  tab = open_with(bo_and_picked_ann() + [("Wee", late_and_small()), ("Few", seldom_measured())])
+  tab.resize(375, 740)
+  box = tab.bounding_box(css("#patch"))
+  has_caption = [1.5, 3.5].map(sixths => {
+    [-4.0, -2.0, 0.0, 2.0, 4.0].any(aside => {
+      tab.color_at(css("#patch"), box.width * sixths / 6.0 + aside, box.height - 31.0).a > 0
+    })
+  })
+
+  expect has_caption == [true, false]
+}
