@@ -32,7 +32,7 @@ A first visit shows a made-up patch to play with. **My patch** is your own, and 
 
 ## Its rules
 
-The claims are in site/src/rules, drawing/plot.stet and app.stet. Those about the picture stop at what the painters are told: `Scene.figure` for the time-lapse, and `Growth.stretches` and `Plot.place` for the chart. That the page hands them the open patch, and that they paint what they're told, is only tested, by reading the canvases back. The claims about values say nothing of a call that panics.
+The claims are in site/src/rules, drawing/plot.stet and app.stet. Those about the picture stop at what the painters are told: `Scene.figure` for the time-lapse, and `Scene.stretches` and `Plot.place` for the chart. That the page hands them the mushrooms shown, and that they paint what they're told, is only tested, by reading the canvases back. The claims about values say nothing of a call that panics.
 
 | Rule | Proved | Only tested |
 |-|-|-|
@@ -41,15 +41,20 @@ The claims are in site/src/rules, drawing/plot.stet and app.stet. Those about th
 | Too few readings are dots, with no curve. | With under four readings, a mushroom has no curve, no line on the chart and no cap in the time-lapse, wherever the switch and the playhead are. Its dots show a width that was really measured. With four or more, it has a curve if, and only if, one is more than a tenth wider than its first. | That the dots are painted, with nothing between them. |
 | Growth beyond the last reading is a translucent guess. | A solid line has a reading at or beyond each end. Wherever the switch is, a cap isn't solid before its first reading, and its solid part stops growing at the last. What's before and after is marked as a guess. | That a guess is painted translucent on both canvases: before and after the readings, with the switch off and on, and where guesses overlap. |
 | A cap that wasn't caught opening never changes the shared curve. | The shared curve and its figures are exactly the same without such a cap. There's a shared curve just when two or more were caught opening, and it counts all of them. | Which caps were caught opening, and how many were left out. That the sentence and the chart show that curve. |
-| A reading that the page confirms is either saved, or said not to be. | Nothing. | All of it: in both patches, on a first visit, with a sound or a damaged save, and for the form and an import when the browser's storage is full. |
+| No mushroom has a reading later than its pick. | All of it, for every mushroom, however it was changed, imported or loaded. | That a refusal gives the pick's time, and an import's the right line. |
+| Picking, or showing a flush, never changes a reading or a mushroom's own curve. | A pick, its correction and taking it back change nothing but that mushroom's pick. The same readings always give the same curve. The Show control has no way to change the saved patch. | Which flush is shown, and that just its mushrooms are drawn, each as it was fitted. That a picked cap keeps its part in the shared curve. |
+| After its pick, a mushroom is a stump. | It's a stump just when the time-lapse is past the minute of its pick, and the switch is off or at most halfway on. With the switch there, none of its line is later than the pick. Otherwise, its cap and its line follow the rules above, as if it had no pick. | That a stump is painted and captioned, that the calendar reaches it, and that a pick moves nothing at one age. |
+| Every mushroom is in exactly one flush, so the yields add up. | Each is in exactly one. A flush begins just where the 96-hour rule says, runs from its first reading to its last, and comes after the older ones. The flushes' counts of mushrooms, picks and picks not weighed, and their weights, add up to the patch's. A line has a total just if it has a weight. | That the page lists those figures, and its words for days and grams. |
+| To pick has each cap with a curve and no pick. | Of the caps that it's given, it has just those, each with its own curve's time, earliest first. | That this time is at four fifths of the full width. Ties, "maybe" and "ready". |
+| A reading or a pick that the page confirms is either saved, or said not to be. | Nothing. | All of it: in both patches, on a first visit, with a sound or a damaged save, and for the form and an import when the browser's storage is full. For a pick, only that last case. |
 
 These are proved of changes to a patch, which rules/promises.stet sets out:
 
 - A mushroom's readings stay in order of time, and no two mushrooms have the same name. That holds of a patch that's loaded, too.
-- Recording and importing keep every old reading, put each new one under the name that was given, and add nothing else.
-- Correcting, erasing, renaming and removing do just that to the mushroom that's named, and leave the others as they were.
-- A change is accepted unless it gives a blank name or renames to another's, is about something that isn't there, would put two of a mushroom's readings in one minute, or would remove a mushroom or clear a patch that has changed. One that's refused leaves the patch as it was.
-- A typed or imported reading is no later than the time that it's checked against. That this is the present time is only tested.
+- Recording and importing keep every old reading and pick, put each new one under the name that was given, and add nothing else.
+- Correcting, erasing, renaming, picking and removing do just that to the mushroom that's named, and leave the others as they were. Its pick outlasts a rename, and a correction or an erasure of a reading that leaves it in the patch.
+- A change is accepted unless it gives a blank name or renames to another's, is about something that isn't there, would put two of a mushroom's readings in one minute or a reading after its pick, would import a second, different pick, or would remove a mushroom or clear a patch that has changed. One that's refused leaves the patch as it was.
+- A typed or imported reading or pick is no later than the time that it's checked against. That this is the present time is only tested.
 - Remove and Clear only act after a confirmation, and only if the mushroom or the patch is still just what the question was about. The question's wording, and that a yes is refused once the other patch is open, are only tested.
 - Only the form, the list of readings, the toolbar, an import and the keys for Undo and Redo can change a patch. That the first three do so only when they're asked, and ask for the right change, is only tested.
 
@@ -57,7 +62,7 @@ Which names count as the same is left to Stet's `unicode.name_key`, and only tes
 
 Everything else is only tested: how well the curves fit, the shared curve's pace and miss, the table's figures and when it says "maybe", saving, Undo, reading and writing CSV, local times, which cap a click chooses, the aligned chart's time labels and the controls. The other words on the canvases' axes and ruler have only been checked by eye.
 
-Saved text is checked each time that it's loaded. If it's damaged, or has readings out of order or one name twice, the page says that it can't be read. The next save copies it to the storage key `patch.unread`.
+Saved text is checked each time that it's loaded. If it's damaged, or has readings out of order, one after its pick or one name twice, the page says that it can't be read. The next save copies it to the storage key `patch.unread`. A save from before there were picks opens with nothing picked.
 
 The owner has settled these too:
 
@@ -86,10 +91,15 @@ Of equal widest readings, the earliest is the widest.
 - Growth before the first reading is a translucent guess too.
 - Names that differ only in case, or in the spaces round them, are the same name.
 - The curve is a logistic, fitted by least squares, and levels off at no more than 2.5 times the widest reading. Its fastest moment may be up to two days before the first reading, a limit that's held to between half and four times the readings' span, or half of that span after the last. The table says "maybe" of a full width until the curve is at nine tenths of it by the last reading, and of a fastest moment that's outside the readings.
-- A width is from 0.1 to 1000 mm. A time is kept to the minute, and can't be in the future or before 2000. A mushroom has at most one reading a minute, and goes, with no question, when its only reading is erased.
+- A width is from 0.1 to 1000 mm. A time is kept to the minute, and can't be in the future or before 2000. A mushroom has at most one reading a minute, and goes, with any pick and no question, when its only reading is erased.
 - A time is shown with its year, unless that's the year in which the page was opened. The chart's axis never has one.
 - When the clocks change, a local time that they skip moves forward, and one that they repeat is taken the first time, in the form and in an import alike.
-- An import takes a comma or a point as the decimal mark, so it refuses the widths "1,000" and "1.000", which could be read two ways.
+- An import takes a comma or a point as the decimal mark, so it refuses the widths "1,000" and "1.000", which could be read two ways. So could the weights from "1,000" to "5,000", such as "2,500", and it refuses those too.
+- In an import, a pick with no weight differs from the same time with one. The line that's named is the first that clashes with the patch or the lines above it.
+- The calendar reaches the minute after the latest pick that's shown, and the playhead rests there if that's later than every reading. So a pick that's entered long after its flush stretches that flush's chart, until its time is corrected.
+- Captions are left out of a crowded picture. A stump's is the last to go.
+- Undo and Redo show the flush of a mushroom whose readings they change. A pick doesn't change which flush is shown.
+- The flush that's shown stays as others come and go. If it splits, its later part is shown, unless that came of changing a mushroom's readings, and if it goes, the latest is. All stays until a flush is asked for, a file is imported or a patch is opened.
 
 ## The code
 
@@ -99,5 +109,7 @@ The page uses Stet's look, data_table, undo, uploads, icons, combobox, tabs, dia
 
 - zoomable, because dragging on the chart moves the playhead, and the whole patch always fits.
 - panes, because the page scrolls as one, and stacks on a phone.
+- tabs for the flushes, because there can be any number, and a plain select fits a phone.
+- relative_time, because To pick gives a time by the clock.
 - menus, because the six tools fit in one row.
 - tooltips for the chart's dots, which aren't elements, and so have a small label of their own.
