@@ -39,12 +39,12 @@ The claims are in site/src/rules, drawing/plot.stet and app.stet. Those about th
 | Aligning never changes a measurement or its order in time. | The switch, the playhead and their keys have no way to change the saved patch. All through the slide, a mushroom's dots carry exactly its readings, as many minutes apart as they were taken, and run from left to right between the chart's sides (for a chart of up to 100,000 pixels and 190,000 years). With the switch off, the time-lapse shows every mushroom at one minute. With it on, it shows every cap the same time after its fastest moment. | The scaling of sizes, and the formulas that turn a minute or a width into pixels and the playhead into a minute. That the list of readings and the export look the same when aligned. |
 | Fitting never changes a recorded reading. | A fitted mushroom keeps exactly its readings, and its dots carry them. The fit is given each one at its own time and width, except that those after the widest have the widest's width. | That a cap's curve is the one that this fit found. That the list, Latest, the average miss and the export use the recorded widths. |
 | Too few readings are dots, with no curve. | With under four readings, a mushroom has no curve, no line on the chart and no cap in the time-lapse, wherever the switch and the playhead are. Its dots show a width that was really measured. With four or more, it has a curve if, and only if, one is more than a tenth wider than its first. | That the dots are painted, with nothing between them. |
-| Growth beyond the last reading is a translucent guess. | A solid line has a reading at or beyond each end. Wherever the switch is, a cap isn't solid before its first reading, and its solid part stops growing at the last. What's before and after is marked as a guess. | That a guess is painted translucent on both canvases: before and after the readings, with the switch off and on, and where guesses overlap. |
+| Growth beyond the last reading is a translucent guess. | A solid line has a reading at or beyond each end. Wherever the switch is, a cap isn't solid before its first reading, and its solid part stops growing at the last. What's before and after is marked as a guess, until it's a stump. | That a guess is painted translucent on both canvases: before and after the readings, with the switch off and on, and where guesses overlap. |
 | A cap that wasn't caught opening never changes the shared curve. | The shared curve and its figures are exactly the same without such a cap. There's a shared curve just when two or more were caught opening, and it counts all of them. | Which caps were caught opening, and how many were left out. That the sentence and the chart show that curve. |
 | No mushroom has a reading later than its pick. | All of it, for every mushroom, however it was changed, imported or loaded. | That a refusal gives the pick's time, and an import's the right line. |
 | Picking, or showing a flush, never changes a reading or a mushroom's own curve. | A pick, its correction and taking it back change nothing but that mushroom's pick. The same readings always give the same curve. The Show control has no way to change the saved patch. | Which flush is shown, and that just its mushrooms are drawn, each as it was fitted. That a picked cap keeps its part in the shared curve. |
 | After its pick, a mushroom is a stump. | It's a stump just when the time-lapse is past the minute of its pick, and the switch is off or at most halfway on. With the switch there, none of its line is later than the pick. Otherwise, its cap and its line follow the rules above, as if it had no pick. | That a stump is painted and captioned, that the calendar reaches it, and that a pick moves nothing at one age. |
-| Every mushroom is in exactly one flush, so the yields add up. | Each is in exactly one. A flush begins just where the 96-hour rule says, runs from its first reading to its last, and comes after the older ones. The flushes' counts of mushrooms, picks and picks not weighed, and their weights, add up to the patch's. A line has a total just if it has a weight. | That the page lists those figures, and its words for days and grams. |
+| Every mushroom is in exactly one flush, so the yields add up. | Each is in exactly one. A flush begins just where the 96-hour rule says, runs from its first reading to its last, and comes after the older ones. A flush's counts of mushrooms, picks and picks not weighed, and its weight, are those of its own mushrooms, and the flushes' add up to the patch's. A line has a total just if it has a weight. | That the page lists those figures, and its words for days and grams. |
 | To pick has each cap with a curve and no pick. | Of the caps that it's given, it has just those, each with its own curve's time, earliest first. | That this time is at four fifths of the full width. Ties, "maybe" and "ready". |
 | A reading or a pick that the page confirms is either saved, or said not to be. | Nothing. | All of it: in both patches, on a first visit, with a sound or a damaged save, and for the form and an import when the browser's storage is full. For a pick, only that last case. |
 

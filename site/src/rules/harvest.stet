@@ -47,6 +47,16 @@ spec fn part_in(tally: Tally, mushroom: Mushroom) -> Int {
 pub fn harvests_by_flush(patch: [Mushroom]) -> List<(Flush, Harvest)> {
   claim result.map(it => it.0) == find_flushes(patch)
 
+  // Each flush has the yield of its own mushrooms, and a total just if one of them was weighed.
+  claim every line in result {
+    every tally: Tally { line.1.figure(tally) == share_of(line.0, patch, tally) }
+  }
+
+  claim every line in result {
+    (line.1.total is none)
+      == patch.filter(it => line.0.holds(it)).all(it => it.pick?.weight is none)
+  }
+
   // In each figure, the flushes' yields add up to the patch's.
   claim every tally: Tally {
     result.sum(it => it.1.figure(tally)) == patch.sum(it => part_in(tally, it))
