@@ -17,7 +17,7 @@ A first visit shows a made-up patch to play with. **My patch** is your own, and 
 - **All one age** lines up the fastest moments, and scales each cap to its own full width.
 - **Click a mushroom** to correct or erase its readings, or to rename or remove it. Remove asks first, and takes nothing if that mushroom has changed meanwhile, or the other patch has opened. Undo lasts until a reload, or until another tab changes the patch.
 - **Pick** the chosen mushroom, with a time, or blank for now, and a weight if you have one. A pick can be corrected or taken back.
-- **To pick**, under the form, says when each cap that's shown is ready. Click one to choose it.
+- **To pick**, under the form, says when each cap that's shown is ready, and the chart marks it with a diamond. Click one in the list to choose it.
 - **Show** one flush or All, once there are two. **Yield** lists what every flush gave, whichever is shown.
 - **Export and import** CSV, with the columns `mushroom,time,width_mm,picked,weight_g`. An import needs only the first three. It adds to My patch, skips readings and picks that are already there, and adds nothing if the header or any row is bad. A time with no zone is local. Export and Clear take the whole patch, whichever flush is shown.
 
@@ -25,9 +25,12 @@ A first visit shows a made-up patch to play with. **My patch** is your own, and 
 
 - **Picks.** A pick can't be in the future or before its mushroom's last reading. A reading later than the pick is refused, with the pick's time. A weight is from 0.1 to 5000 g, to one decimal place. A picked mushroom keeps its name, its readings, its own curve and its part in the shared one.
 - **The picture.** With the switch off, a cap is a guess from its last reading to its pick. After that minute it's a stump, and its line has ended. With the switch on, it's drawn as if it had never been picked.
-- **Which flush is shown.** A patch opens on its latest, also after an import. The time-lapse, the chart, the table, the shared curve and To pick are as if the patch held only the mushrooms shown. Unless All is shown, choosing a mushroom or changing its readings shows its flush.
+- **Which flush is shown.** A patch opens on its latest, also after an import. The time-lapse, the chart, the table, the shared curve and To pick are as if the patch held only the mushrooms shown, except that young caps go by the whole patch's typical cap. Unless All is shown, choosing a mushroom or changing its readings shows its flush.
 - **Yield.** Every mushroom is in exactly one flush, so the flushes' lines add up to the whole patch's. A pick with no weight is counted as "not weighed", and a line with no weights has no total.
-- **Ready.** A cap is ready at the minute when its own curve reaches four fifths of its full width. To pick has each cap with a curve and no pick, earliest first, with ties in the patch's order. The time says "maybe" if the cap's full width or fastest moment does.
+- **Ready.** A cap is ready at the minute when its own curve reaches four fifths of its full width. The time says "maybe" if the cap's full width or fastest moment does. To pick has each cap with a curve and no pick, and the young caps, earliest first, with ties in the patch's order.
+- **Young caps.** A young cap has one to three readings and no pick. Its ready width is four fifths of a typical cap's full width. Its time says "roughly", and is that of its latest reading, plus the time that a typical cap takes to grow from that reading's width to the ready width. If that reading is already as wide, it gives both the time and the width. So the time is never before the latest reading. A young cap never changes another cap's ready time, or the shared curve.
+- **A typical cap,** for that rule, has the median full width and the median pace of the caps caught opening in the whole patch, picked or not, whichever flush is shown. With fewer than two of those, young caps aren't listed.
+- **Diamonds.** With the switch off, the chart has a diamond for just the caps in To pick, each in its own color, at its ready time and ready width, and reaches far enough to show them all. With the switch on, there are none.
 - **Picks in a file.** An export puts a pick on the row of its mushroom's last reading. An import takes it from any row, and a row with both cells blank leaves a pick alone. It's refused, naming a line, for a weight with no pick time, a pick that differs from another row's or the patch's, or anything that's refused under Picks.
 
 ## Its rules
@@ -79,6 +82,7 @@ Each of these is one simple rule, and so has a limit.
 - **A cap that opened between visits.** A cap was caught opening if at least two of its readings, up to and including its widest, are from a tenth to nine tenths of its full width, ends included. That's the fitted width, rounded to 0.1 mm as a reading is. One that wasn't keeps its curve and is aligned, but its fastest moment and top speed say "maybe", and it's left out of the shared curve and all of that curve's figures. The page counts those that were left out so, and not those with no curve. The limit: two readings count however close together they are, so a loose curve can still pass, and a good one with a single reading in that range can't.
 - **Shriveling.** For fitting alone, each reading after a cap's widest counts as that widest width. The dots, the list, Latest, the average miss and the export keep the recorded widths. Those readings count toward the four, and the guess begins at the very last, so the time-lapse shows such a cap at its full width. The limit: one reading that's too wide holds up all that follow until it's corrected, and a last one that's too narrow looks like leveling off.
 - **Flushes.** Take the mushrooms in order of first reading. One that was first read more than 96 hours after every reading of those before it begins a new flush. Picks play no part. Flushes are numbered from the oldest, and always follow the present readings. The limit: the rule sees gaps in the measuring, and not in the growing. One straggler that's measured through the rest between two flushes joins them, as does a rest of 96 hours or less. A longer time away splits one flush in two, unless an older mushroom is measured again. A mistyped date can do either, and renumbers the later flushes until it's corrected.
+- **A young cap's time.** It takes the cap to be typical, and goes by its latest reading alone. The limit: a cap that will end up smaller or quicker than the typical one is ready sooner than it says, and a larger or slower one later, so the time can jump at the fourth reading, and "ready" can go again. A slip in that one reading moves the time, most of all for a tiny cap. One that has stalled is listed, and turns "ready", until a fourth reading shows that it hasn't grown. Two kinds of mushroom in one patch share one typical cap, and a first flush gets no early word until two of its caps have been caught opening.
 
 Of equal widest readings, the earliest is the widest.
 
