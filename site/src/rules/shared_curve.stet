@@ -3,7 +3,8 @@ import ./curve { Curve }
 import ./growth { Growth }
 
 pub data SharedCurve {
-  shape: Curve,  // It's fastest at minute 0, and levels off at 1.
+  shape: Curve,     // It's fastest at minute 0, and levels off at 1.
+  full_width: F64,  // The median of the caps' own, in millimeters.
   mushrooms: Size,
   readings: Size,
   mean_miss: F64,  // How far those readings are from it, as a share of their cap's full width.
@@ -27,6 +28,9 @@ pub proof fn only_caught_caps_count(growths: [Growth], place: Size) {
   claim identical(find_shared(growths), find_shared(others))
 }
 
+// The shared curve at the median size. It's fastest at minute 0.
+pub fn SharedCurve.typical_cap(self) -> Curve { Curve { ..@shape, full_width: @full_width } }
+
 // How many caps have a curve of their own, but no part in the shared one.
 pub fn count_left_out(growths: [Growth]) -> Size {
   growths.count(it => it.curve is not none and not it.was_caught_opening())
@@ -34,18 +38,23 @@ pub fn count_left_out(growths: [Growth]) -> Size {
 
 // It has the median pace, so that one odd mushroom can't bend it.
 fn shared_by(growths: [Growth]) -> SharedCurve? {
-  paces = growths.filter_map(growth => growth.curve?.pace).sorted()
+  paces = growths.filter_map(growth => growth.curve?.pace)
   if paces.size < 2 { return none }
-  pace = (paces[(paces.size - 1) / 2] + paces[paces.size / 2]) / 2.0
-  shape = Curve { full_width: 1.0, fastest: 0, pace }
+  shape = Curve { full_width: 1.0, fastest: 0, pace: median(paces) }
   all_misses = growths.flat_map(growth => misses(growth, shape))
   readings = all_misses.size
   SharedCurve {
     shape,
+    full_width: median(growths.filter_map(growth => growth.curve?.full_width)),
     mushrooms: paces.size,
     readings,
     mean_miss: all_misses.sum() / F64(readings),
   }
+}
+
+fn median(values: [F64]) -> F64 {
+  rising = values.sorted()
+  (rising[(rising.size - 1) / 2] + rising[rising.size / 2]) / 2.0
 }
 
 fn misses(growth: Growth, shape: Curve) -> List<F64> {

@@ -1,4 +1,6 @@
-import ./helpers { early_and_large, late_and_small, seldom_measured, shriveled, slow }
+import ./helpers {
+  early_and_large, late_and_small, opened_unseen, picked, seldom_measured, shriveled, six, slow,
+}
 
 test "one curve and some dots share nothing" {
   expect find_shared([Growth(early_and_large()), Growth(seldom_measured())]) is none
@@ -25,4 +27,17 @@ test "a shriveled cap doesn't bend the curve, but misses it by its recorded widt
   found = find_shared(growths) else panic("both were caught opening")
   expect found.shape.opening_minutes().is_near(2400.0, 10.0)
   expect found.readings == 12 and found.mean_miss.is_near(0.46 / 12.0, 0.001)
+}
+
+// The five with curves are 80, 40, 100, 60 and 80 mm wide, and open in 40, 40, 80, 80 and 40 hours.
+test "a typical cap has the median width and the median pace" {
+  found = find_shared(six().map(it => Growth(it.1))) else panic("five were caught opening")
+  expect found.typical_cap().full_width.is_near(80.0, 0.05)
+  expect found.typical_cap().opening_minutes().is_near(2400.0, 5.0)
+}
+
+test "a picked cap counts toward the typical one, but one that opened unseen doesn't" {
+  growths = [picked(early_and_large(), 40), opened_unseen(), late_and_small()].map(it => Growth(it))
+  found = find_shared(growths) else panic("two were caught opening")
+  expect found.typical_cap().full_width.is_near(60.0, 0.05)
 }
