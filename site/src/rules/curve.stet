@@ -25,7 +25,7 @@ pub fn Curve.ready_at(self) -> Int { @fastest + (@pace * F64(4).ln()).round().to
 pub fn Curve.ready_width(self) -> F64 { @full_width * 0.8 }
 
 // How many minutes it takes to grow from a narrower width to its ready width.
-pub fn Curve.minutes_to_ready(self, width: F64) -> Int {
+pub fn Curve.minutes_to_ready(self, width: F64) -> Size {
   // The odds of being open grow e times with each pace, and are 4 to 1 when it's ready.
   odds = width / (@full_width - width)
   (@pace * (4.0 / odds).ln()).round().to_int_clamped()

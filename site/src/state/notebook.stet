@@ -8,6 +8,7 @@ import ../rules/growth { Growth }
 import ../rules/mushroom { Reading }
 import ../rules/patch { Change, Patch }
 import ../rules/refusal { Refusal }
+import ../rules/ripening { still_to_pick }
 import ../rules/sample { sample_patch }
 import ../rules/shared_curve { find_shared }
 import ../rules/showing { Showing }
@@ -51,6 +52,10 @@ pub live shown_flush = @on_show.flush_among(@flushes)
 live fitted = @open_patch.mushrooms.map(mushroom => Growth(mushroom))
 pub live growths = @fitted.filter(it => @shown_flush?.holds(it.mushroom) else true)
 pub live shared = find_shared(@growths)
+
+// The typical cap is the whole patch's, so that a new flush learns from the old ones.
+live typical = find_shared(@fitted)?.typical_cap()
+pub live to_pick = still_to_pick(@growths, @typical)
 
 // The name in the form is also what chooses a mushroom, so the two can't disagree.
 pub var name = ""

@@ -36,7 +36,7 @@ pub view HelpDialog(on.close) {
         "The switch slides each mushroom's clock, and never alters a reading. A mushroom with no curve has no age, so its dots wait below the chart."
       </p>
       <p>
-        "A cap is ready to pick at four fifths of its full width. A mushroom that's first read more than 96 hours after every reading of those before it begins a new flush."
+        "A cap is ready to pick at four fifths of its full width. Until its fourth reading, its time is a rough one, which takes it to grow like a typical cap of the whole patch. A mushroom that's first read more than 96 hours after every reading of those before it begins a new flush."
       </p>
       <p>
         "Your patch is saved in this browser alone, so export it to keep a copy. A file to import has the columns "

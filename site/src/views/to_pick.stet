@@ -1,14 +1,12 @@
 // The caps that are still to be picked, and when.
 import ../rules/entry { moment_of }
-import ../rules/ripening { still_to_pick }
+import ../rules/ripening { Ripening }
 import ../state/notebook
 import ../words
 import ./findings { Swatch, hedged, show_readings }
 
 pub view ToPick() {
   var now = notebook.this_minute()
-
-  live caps = still_to_pick(notebook.growths)
 
   task keep_time {
     loop {
@@ -19,15 +17,17 @@ pub view ToPick() {
 
   <section class="to-pick" aria-label="To pick">
     <h2>"To pick"</h2>
-    if @caps.is_empty() {
-      <p class="hint">"Nothing for now. A cap is listed once it has a curve, until it's picked."</p>
+    if notebook.to_pick.is_empty() {
+      <p class="hint">
+        "Nothing for now. Until it's picked, a cap is listed if it has a curve. One with under four readings is listed too, once two caps in the patch have been caught opening."
+      </p>
     } else {
       <ul>
-        for cap in @caps key cap.name {
+        for cap in notebook.to_pick key cap.name {
           <li>
             <button class="plain" on.click={show_readings(cap.name)}>
               <span class="name"><Swatch tint={cap.tint}/>"{cap.name} "</span>
-              <span class="muted">"{hedged(words.when(cap.ready_at), cap.is_guessed)} "</span>
+              <span class="muted">"{ready_time(cap)} "</span>
               if cap.ready_at <= @now { <span class="badge success">"ready"</span> }
             </button>
           </li>
@@ -35,4 +35,9 @@ pub view ToPick() {
       </ul>
     }
   </section>
+}
+
+fn ready_time(cap: Ripening) -> Text {
+  when = words.when(cap.ready_at)
+  if cap.certainty == :rough { "roughly {when}" } else { hedged(when, cap.certainty == :guessed) }
 }

@@ -1,6 +1,9 @@
 import test_tabs { BrowserTab, css, wait }
-import ../rules/helpers { early_and_large, opened_unseen, seldom_measured, six }
-import ../steps { open_with, pick }
+import ../rules/helpers {
+  ann_and_bo, early_and_large, measured, opened_unseen, picked, seldom_measured, six,
+}
+import ../rules/mushroom { Mushroom }
+import ../steps { at_hour, choose, confirm_removal, names_shown, open_with, pick, record }
 
 with test_tabs
 
@@ -10,24 +13,25 @@ fn listed(tab: BrowserTab) -> List<Text> { tab.texts(css(".to-pick li")) }
 const cy = "Cy Feb 23, 5:13 PM ready"
 const di = "Di maybe Feb 24, 3:14 AM ready"
 const eve = "Eve maybe Mar 1, 10:37 AM"
+const fay = "Fay roughly Mar 2, 12:24 PM"
 
 test "a cap turns ready as its minute comes, and leaves the list once it's picked" {
   set_time_limit(120s)
   tab = open_with(six())
-  expect listed(tab) == [cy, di, eve]
+  expect listed(tab) == [cy, di, eve, fay]
   wait(96m)
-  expect listed(tab) == [cy, di, eve]
+  expect listed(tab) == [cy, di, eve, fay]
   wait(1m)
   expect listed(tab)[2] == "{eve} ready"
   wait(8m)
   pick(tab, "Cy")
-  expect listed(tab) == [di, "{eve} ready"]
+  expect listed(tab) == [di, "{eve} ready", fay]
 }
 
 test "the list has the caps that are shown, earliest first, and a click chooses one" {
   tab = open_with(six().reversed() + [("Abe", early_and_large())])
   tab.type("Show", "All")
-  expect tab.texts(css(".to-pick .name")) == ["Bo", "Ann", "Abe", "Cy", "Di", "Eve"]
+  expect tab.texts(css(".to-pick .name")) == ["Bo", "Ann", "Abe", "Cy", "Di", "Eve", "Fay"]
   tab.click(di)
   expect tab.texts(css(".readings h2")) == ["Di"]
 }
@@ -41,4 +45,60 @@ test "a time is a maybe if only the fastest moment is" {
 test "with no curves, there's nothing to pick" {
   tab = open_with([("Few", seldom_measured())])
   expect listed(tab).is_empty() and tab.has_text(css(".to-pick"), "Nothing for now.")
+}
+
+fn open_at_one_age(mushrooms: [(Str, Mushroom)]) -> BrowserTab {
+  tab = open_with(mushrooms)
+  tab.set_reduced_motion(true)
+  tab.click("All one age")
+  tab
+}
+
+test "a young cap is listed with its own flush, and a click chooses it" {
+  tab = open_at_one_age(six())
+  expect listed(tab) == [cy, di, eve, fay]
+  tab.click(fay)
+  expect tab.texts(css(".readings h2")) == ["Fay"]
+  tab.type("Show", "Flush 1: Feb 1 to Feb 2")
+  expect tab.texts(css(".to-pick .name")) == ["Ann", "Bo"]
+}
+
+test "a new flush learns from two old caps, picked or not, but not from one" {
+  set_time_limit(120s)
+  tab = open_at_one_age(each(ann_and_bo(), ann_and_bo().map(it => (it.0, picked(it.1, 40)))))
+  record(tab, "Gil", "6", when: at_hour(670))
+  expect names_shown(tab) == "Gil" and listed(tab) == ["Gil roughly Mar 2, 6:37 AM"]
+  record(tab, "Gil", "30", when: at_hour(680))
+  expect listed(tab) == ["Gil roughly Mar 1, 8:37 PM"]
+  choose(tab, "Bo")
+  tab.click("Remove")
+  confirm_removal(tab)
+  tab.type("Show", "Flush 2: Feb 28 to Mar 1")
+  expect names_shown(tab) == "Gil" and listed(tab).is_empty()
+  expect tab.has_text(css(".to-pick"), "once two caps in the patch have been caught opening")
+}
+
+test "young caps turn ready like the others, and picking one leaves the rest alone" {
+  tab = open_at_one_age(
+    ann_and_bo() + [("Hal", measured([(675, 50.0)])), ("Ida", measured([(660, 30.0)]))]
+  )
+  ida = "Ida roughly Mar 1, 12:37 AM ready"
+  expect listed(tab) == [ida, "Hal roughly Mar 1, 3:00 AM ready"]
+  pick(tab, "Hal")
+  expect listed(tab) == [ida]
+}
+
+// The ticket has 4:18, give or take three minutes. By hand it's 4:18:34, which rounds up.
+test "from its fourth reading, a cap goes by its own curve" {
+  tab = open_at_one_age(ann_and_bo() + [("Eve", measured([(650, 8.0), (660, 20.0), (670, 40.0)]))])
+  expect listed(tab) == ["Eve roughly Mar 1, 4:19 AM ready"]
+  record(tab, "Eve", "60", when: at_hour(680))
+  expect listed(tab) == [eve]
+}
+
+test "a cap leaves the list if its fourth reading shows that it hasn't grown" {
+  tab = open_at_one_age(ann_and_bo() + [("Jo", measured([(640, 20.0), (650, 20.0), (660, 21.0)]))])
+  expect listed(tab) == ["Jo roughly Mar 1, 6:15 AM ready"]
+  record(tab, "Jo", "21", when: at_hour(670))
+  expect listed(tab).is_empty()
 }
