@@ -26,11 +26,11 @@ pub fn paint_axes(pen: CanvasRenderingContext2D, plot: Plot, scene: Scene) {
 }
 
 fn paint_calendar(pen: CanvasRenderingContext2D, plot: Plot, timeline: Timeline) {
-  Timeline { calendar, widest, .. } = timeline
+  Timeline { calendar, widest, chart_top, .. } = timeline
   for width in multiples(
-    round_step(widest / 5.0).to_int_clamped(),
+    round_step(chart_top / 5.0).to_int_clamped(),
     0,
-    widest.round().to_int_clamped(),
+    chart_top.round().to_int_clamped(),
   ) {
     mark_level(pen, plot, F64(width) / widest, "{width} mm")
   }

@@ -10,7 +10,7 @@ pub data Plot {
   right: F64,
   top: F64,
   bottom: F64,
-  ceiling: F64,  // The level at the top. It's over 1 if a reading overshoots its curve.
+  ceiling: F64,  // The level at the top. A reading or a ready width can take it over 1.
   shelf: F64,    // The height of the strip below the curves, for the dots that can't be aligned.
 }
 
@@ -19,7 +19,10 @@ pub fn Plot.new(width: F64, height: F64, scene: Scene) -> Plot {
   shelf = if has_strays { 22.0 * share(scene.blend) } else { 0.0 }
   levels =
     scene.tracks.flat_map(track => track.dots.map(dot => dot.reading.millimeters() * track.scale))
-  ceiling = max(levels.max() else 1.0, 1.0)
+
+  // The room that's made for ready widths is given back as the patch slides to one age.
+  headroom = (scene.timeline.chart_top / scene.timeline.widest - 1.0) * (1.0 - share(scene.blend))
+  ceiling = max(levels.max() else 1.0, 1.0 + headroom)
   Plot { left: 68.0, right: width - 24.0, top: 14.0, bottom: height - 26.0 - shelf, ceiling, shelf }
 }
 

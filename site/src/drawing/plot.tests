@@ -1,7 +1,8 @@
 import ../rules/growth { Growth }
-import ../rules/helpers { early_and_large, hour, late_and_small, seldom_measured }
+import ../rules/helpers { early_and_large, hour, late_and_small, seldom_measured, slow }
 import ../rules/mushroom { Mushroom, Width }
-import ../rules/timeline { Blend }
+import ../rules/ripening { still_to_pick }
+import ../rules/timeline { Blend, fully_aligned }
 
 // Halfway, the chart spans 99 hours in 990 pixels, and is 200 high above a shelf of 11. The second
 // mushroom's window starts at hour 8, and the third's at hour -4.5.
@@ -31,4 +32,13 @@ test "any readings stay between the chart's top and its shelf" (
   for track in frame.tracks {
     for dot in track.dots { expect 13.999 <= chart.place(frame, track, dot).y <= 224.0 }
   }
+}
+
+// The widest reading is 45 mm, and the ready width is 80.
+test "the chart makes room for a ready width, and has given it all back at one age" {
+  growths = [Growth(seldom_measured()), Growth(late_and_small())]
+  caps = still_to_pick(growths, Growth(slow()).curve)
+  expect Plot(800.0, 250.0, Scene(growths, 0, to_pick: caps)).ceiling.is_near(80.0 / 45.0, 0.002)
+  (marked, plain) = (Scene(growths, fully_aligned, to_pick: caps), Scene(growths, fully_aligned))
+  expect Plot(800.0, 250.0, marked) == Plot(800.0, 250.0, plain) and marked.tracks == plain.tracks
 }

@@ -1,6 +1,7 @@
 // One frame of the time-lapse. It's all that the painters are told.
 import ./curve { Curve }
 import ./growth { Figure, Growth, Stretch }
+import ./ripening { Ripening }
 import ./timeline { Blend, Timeline, Track, fully_aligned }
 
 pub type Scene {
@@ -26,12 +27,12 @@ pub type Scene {
     }
   }
 
-pub fn Scene.new(growths: [Growth], blend: Blend, shared: Curve? = none) -> Scene {
+pub fn Scene.new(growths: [Growth], blend: Blend, shared: Curve? = none, to_pick: [Ripening] = []) -> Scene {
   // Aligning neither drops, adds nor alters a mushroom.
   claim result.tracks.size == growths.size and result.blend == blend
   claim every place, track in result.tracks { identical(track.growth, growths[place]) }
 
-  timeline = Timeline(growths)
+  timeline = Timeline(growths, to_pick: to_pick)
   Scene { timeline, tracks: growths.map(growth => timeline.track(growth, blend)), blend, shared }
 }
 

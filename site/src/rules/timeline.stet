@@ -3,6 +3,7 @@
 // fastest moment. So aligning only slides the windows, and never touches a reading.
 import ./growth { Growth }
 import ./mushroom { Reading }
+import ./ripening { Ripening }
 
 pub const fully_aligned = 1000
 
@@ -27,8 +28,9 @@ pub fn Span.minute_at(self, progress: F64) -> Int {
 // How much time and width the whole patch needs.
 pub data Timeline {
   calendar: Span,
-  ages: Span,   // This counts from the fastest moment, so it starts below zero.
-  widest: F64,  // No cap is or will be wider than this many millimeters.
+  ages: Span,      // This counts from the fastest moment, so it starts below zero.
+  widest: F64,     // No cap is drawn wider than this many millimeters.
+  chart_top: F64,  // That, or a young cap's ready width if it's more.
 }
 
 // Whether all of a mushroom's readings are in view, both on the calendar and at one age.
@@ -39,13 +41,20 @@ pub spec fn Timeline.has_room_for(self, growth: Growth) -> Bool {
   }
 }
 
-pub fn Timeline.new(growths: [Growth]) -> Timeline {
+pub fn Timeline.new(growths: [Growth], to_pick: [Ripening] = []) -> Timeline {
   claim every growth in growths { result.has_room_for(growth) }
+  claim every cap in to_pick {
+    0 <= cap.ready_at - result.calendar.start < result.calendar.length
+  }
 
+  room = max(growths.map(widest).max() else 0.0, least_room)
   Timeline {
-    calendar: span_around(growths.flat_map(landmarks) + growths.map(up_to_date_at)),
+    calendar: span_around(
+      growths.flat_map(landmarks) + growths.map(up_to_date_at) + to_pick.map(it => it.ready_at)
+    ),
     ages: span_around(growths.flat_map(it => landmarks(it).map(minute => minute - anchor(it)))),
-    widest: max(growths.map(widest).max() else 0.0, least_room),
+    widest: room,
+    chart_top: max(to_pick.map(it => it.ready_width).max() else room, room),
   }
 }
 

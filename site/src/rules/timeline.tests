@@ -1,4 +1,5 @@
-import ./helpers { early_and_large, hour, late_and_small, seldom_measured }
+import ./helpers { early_and_large, hour, late_and_small, measured, seldom_measured }
+import ./ripening { still_to_pick }
 
 fn three() -> List<Growth> {
   [Growth(early_and_large()), Growth(late_and_small()), Growth(seldom_measured())]
@@ -37,4 +38,20 @@ test "every dot stays in view all through the slide" {
 
 test "an empty patch has a timeline too" {
   expect Timeline([]).calendar.length == 60 and Timeline([]).widest == 40.0
+}
+
+// From 8 mm, a typical cap of 80 takes 32.6 hours to reach 64.
+test "a young cap's ready time and width stretch the chart, but not the ages or the caps' scale" {
+  young = [Growth(measured([(100, 8.0)]))]
+  timeline = Timeline(young, to_pick: still_to_pick(young, Growth(early_and_large()).curve))
+  expect timeline.calendar == Span { start: hour(100), length: 33 * 60 }
+  expect timeline.chart_top.is_near(64.0, 0.05)
+  expect timeline.widest == 40.0 and timeline.ages == Timeline(young).ages
+}
+
+test "the calendar reaches a slow cap's ready time, though it was only watched briefly" {
+  brief = [Growth(measured([(0, 20.0), (5, 22.0), (10, 24.0), (15, 26.0)]))]
+  caps = still_to_pick(brief, none)
+  expect Timeline(brief).calendar.end() < caps[0].ready_at
+  expect 0 < Timeline(brief, to_pick: caps).calendar.end() - caps[0].ready_at <= 60
 }
