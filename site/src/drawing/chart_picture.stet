@@ -1,10 +1,10 @@
-// Paints the readings and their curves.
+// Paints the readings, their curves, and the diamonds that say when to pick.
 import browser
 import ../rules/growth { Ink, Stretch }
 import ../rules/scene { Scene }
 import ../rules/timeline { Span, Track, share }
 import ./axes { paint_axes }
-import ./plot { Plot }
+import ./plot { Plot, Point }
 import ./surface { Surface, color, fill_circle, stroke_line }
 
 pub fn paint_chart(surface: Surface, scene: Scene) {
@@ -13,12 +13,14 @@ pub fn paint_chart(surface: Surface, scene: Scene) {
   chosen_last = scene.tracks.sorted_by(track => scene.is_chosen(track))
   for track in chosen_last { paint_curve(pen, plot, scene, track, :guess) }
 
+  paint_diamonds(pen, plot, scene, :guess)
   surface.fade_to_guess()
   paint_axes(pen, plot, scene)
   paint_shared(pen, plot, scene)
   paint_playhead(pen, plot, scene.progress)
   for track in chosen_last { paint_curve(pen, plot, scene, track, :solid) }
 
+  paint_diamonds(pen, plot, scene, :solid)
   for track in chosen_last { paint_dots(pen, plot, scene, track) }
 }
 
@@ -66,6 +68,38 @@ fn stroke_curve(
   }
 
   pen.stroke()
+}
+
+// Paints the parts of the diamonds that take this ink. A guess has a solid outline, without which
+// its color would be too faint to tell. They fade with the calendar's axes.
+fn paint_diamonds(pen: CanvasRenderingContext2D, plot: Plot, scene: Scene, ink: Ink) {
+  pen.save()
+  pen.global_alpha = (share(scene.blend) * 2.0 - 1.0).abs()
+  pen.line_width = 1.5
+  for cap in scene.diamonds().sorted_by(it => scene.chosen == it.name) {
+    pen.fill_style = color(cap.tint)
+    pen.stroke_style = color(cap.tint, lightness: 74)
+
+    // It's just large enough to show around a dot, which a young cap may have in the same place.
+    trace_diamond(
+      pen,
+      plot.place_diamond(scene, cap),
+      if scene.chosen == cap.name { 10.0 } else { 7.5 },
+    )
+    if cap.ink == ink { pen.fill() }
+    if ink == :solid { pen.stroke() }
+  }
+
+  pen.restore()
+}
+
+fn trace_diamond(pen: CanvasRenderingContext2D, middle: Point, reach: F64) {
+  pen.begin_path()
+  pen.move_to(middle.x, middle.y - reach)
+  pen.line_to(middle.x + reach, middle.y)
+  pen.line_to(middle.x, middle.y + reach)
+  pen.line_to(middle.x - reach, middle.y)
+  pen.close_path()
 }
 
 fn paint_dots(pen: CanvasRenderingContext2D, plot: Plot, scene: Scene, track: Track) {

@@ -1,5 +1,6 @@
 // Where things go on the chart.
 import ../rules/mushroom { Reading }
+import ../rules/ripening { Ripening }
 import ../rules/scene { Scene }
 import ../rules/timeline { Dot, Track, share }
 
@@ -81,6 +82,14 @@ proof fn rounding_keeps_order(plot: Plot, earlier: Int, later: Int, length: Int)
   claim plot.left <= plot.x(from)
   claim plot.x(from) < plot.x(to)
   claim plot.x(to) <= plot.left + plot.width() + 0.001
+}
+
+// A diamond marks a time on the calendar, so it stays with those axes as the curves slide away.
+pub fn Plot.place_diamond(self, scene: Scene, cap: Ripening) -> Point {
+  Point {
+    x: @x(scene.timeline.calendar.progress_at(cap.ready_at)),
+    y: @y(cap.ready_width / scene.timeline.widest),
+  }
 }
 
 pub data Hit { name: Text, reading: Reading, point: Point }

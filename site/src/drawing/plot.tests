@@ -1,3 +1,4 @@
+import ../rules/curve { Curve }
 import ../rules/growth { Growth }
 import ../rules/helpers { early_and_large, hour, late_and_small, seldom_measured, slow }
 import ../rules/mushroom { Mushroom, Width }
@@ -17,17 +18,21 @@ test "halfway through the slide, the dots are where they were worked out by hand
   }
 }
 
+fn odd_cap(steps: [(u16, Width)]) -> Growth {
+  var odd = Mushroom("Odd", 1, Reading { minute: hour(0), width: steps[0].1 })
+  for (gap, width) in steps[1..] {
+    odd.record(Reading { minute: odd.last().minute + Int(gap) + 1, width })
+  }
+
+  Growth(odd)
+}
+
 test "any readings stay between the chart's top and its shelf" (
   steps: [(u16, Width); 6],
   count: u8,
   blend: Blend,
 ) {
-  var odd = Mushroom("Odd", 1, Reading { minute: hour(0), width: steps[0].1 })
-  for (gap, width) in steps[1..1 + count % 6] {
-    odd.record(Reading { minute: odd.last().minute + Int(gap) + 1, width })
-  }
-
-  frame = Scene([Growth(odd), Growth(early_and_large())], blend)
+  frame = Scene([odd_cap(steps[..1 + count % 6]), Growth(early_and_large())], blend)
   chart = Plot(800.0, 250.0, frame)
   for track in frame.tracks {
     for dot in track.dots { expect 13.999 <= chart.place(frame, track, dot).y <= 224.0 }
@@ -41,4 +46,23 @@ test "the chart makes room for a ready width, and has given it all back at one a
   expect Plot(800.0, 250.0, Scene(growths, 0, to_pick: caps)).ceiling.is_near(80.0 / 45.0, 0.002)
   (marked, plain) = (Scene(growths, fully_aligned, to_pick: caps), Scene(growths, fully_aligned))
   expect Plot(800.0, 250.0, marked) == Plot(800.0, 250.0, plain) and marked.tracks == plain.tracks
+}
+
+test "any cap's diamond is on the chart, and on its line if it has one" (
+  steps: [(u16, Width); 6],
+  count: u8,
+  usual: Width,
+  slowness: u16,
+) {
+  odd = odd_cap(steps[..1 + count % 6])
+  typical = Curve { full_width: F64(usual.units) / 4.0, fastest: 0, pace: F64(slowness) + 0.1 }
+  frame = Scene([odd], 0, to_pick: still_to_pick([odd], typical))
+  chart = Plot(800.0, 250.0, frame)
+  for cap in frame.diamonds() {
+    point = chart.place_diamond(frame, cap)
+    expect 68.0 <= point.x <= 776.0 and 13.999 <= point.y <= 224.0
+    if odd.curve is some(curve) {
+      expect curve.width_at(cap.ready_at - 1) <= cap.ready_width <= curve.width_at(cap.ready_at + 1)
+    }
+  }
 }

@@ -62,7 +62,9 @@ pub fn six() -> List<(Str, Mushroom)> {
 }
 
 // A typical cap of theirs is 60 mm wide, so it's ready at 48.
-pub fn ann_and_bo() -> List<(Str, Mushroom)> { [("Ann", early_and_large()), ("Bo", early_and_small())] }
+pub fn ann_and_bo() -> List<(Str, Mushroom)> {
+  [("Ann", early_and_large()), ("Bo", early_and_small())]
+}
 
 pub fn bo_and_picked_ann() -> List<(Str, Mushroom)> {
   [("Ann", picked(early_and_large(), 35, weight: 42.5)), ("Bo", early_and_small())]

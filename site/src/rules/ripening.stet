@@ -1,14 +1,21 @@
 // When each cap that's still standing is ready to pick.
 import ./curve { Curve }
 import ./fit { fewest_readings }
-import ./growth { Growth }
+import ./growth { Growth, Ink }
 import ./mushroom { Mushroom }
 import ./shared_curve { find_shared, only_caught_caps_count }
 
 // A time comes from a cap's own curve, which may be a guess, or else roughly from a typical cap's.
 pub type Certainty = sure | guessed | rough
 
-pub data Ripening { name: Text, tint: Size, ready_at: Int, ready_width: F64, certainty: Certainty }
+pub data Ripening {
+  name: Text,
+  tint: Size,
+  ready_at: Int,
+  ready_width: F64,
+  certainty: Certainty,
+  ink: Ink,  // This is for its diamond on the chart.
+}
 
 // The sort is stable, so ties stay in the patch's order.
 pub fn still_to_pick(growths: [Growth], typical: Curve?) -> List<Ripening> {
@@ -50,6 +57,7 @@ fn ripening(growth: Growth, typical: Curve?) -> Ripening? {
     ready_at: curve.ready_at(),
     ready_width: curve.ready_width(),
     certainty: if is_guessed { :guessed } else { :sure },
+    ink: ink_at(mushroom, curve.ready_at()),
   }
 }
 
@@ -72,7 +80,17 @@ fn roughly(young: Mushroom, typical: Curve) -> Ripening {
     (read_at + typical.minutes_to_ready(width), typical.ready_width())
   }
 
-  Ripening { name: young.name, tint: young.tint, ready_at, ready_width, certainty: :rough }
+  ink = ink_at(young, ready_at)
+  Ripening { name: young.name, tint: young.tint, ready_at, ready_width, certainty: :rough, ink }
+}
+
+// As on a line, solid ink has a reading on each side of it.
+fn ink_at(mushroom: Mushroom, minute: Int) -> Ink {
+  spec all = mushroom.readings
+  claim (result == :solid)
+    == (all.any(it => it.minute <= minute) and all.any(it => minute <= it.minute))
+
+  if mushroom.first().minute <= minute <= mushroom.last().minute { :solid } else { :guess }
 }
 
 // A young cap never changes the shared curve or another cap's time, wherever it is in the patch.

@@ -10,11 +10,16 @@ pub type Scene {
   pub readonly blend: Blend,
   pub readonly progress: F64 = 0.0,
   pub readonly shared: Curve?,
+  pub readonly to_pick: List<Ripening>,
   pub readonly chosen: Text? = none,
 }
   // No reading is ever out of view.
   claim every track in @tracks {
     track.span.length > 0 and every dot in track.dots { 0 <= dot.offset <= track.span.length }
+  }
+  // Nor is a ready time.
+  claim every cap in @to_pick {
+    0 <= cap.ready_at - @timeline.calendar.start < @timeline.calendar.length
   }
   // With the switch off, all share the calendar. With it on, each counts from its fastest moment.
   claim every track in @tracks {
@@ -27,19 +32,27 @@ pub type Scene {
     }
   }
 
-pub fn Scene.new(growths: [Growth], blend: Blend, shared: Curve? = none, to_pick: [Ripening] = []) -> Scene {
+pub fn Scene.new(
+  growths: [Growth],
+  blend: Blend,
+  shared: Curve? = none,
+  to_pick: [Ripening] = [],
+) -> Scene {
   // Aligning neither drops, adds nor alters a mushroom.
   claim result.tracks.size == growths.size and result.blend == blend
   claim every place, track in result.tracks { identical(track.growth, growths[place]) }
+  claim identical(result.to_pick[..], to_pick)
 
   timeline = Timeline(growths, to_pick: to_pick)
-  Scene { timeline, tracks: growths.map(growth => timeline.track(growth, blend)), blend, shared }
+  tracks = growths.map(growth => timeline.track(growth, blend))
+  Scene { timeline, tracks, blend, shared, to_pick }
 }
 
 // The playhead moves at every frame, so this leaves the mushrooms where they were placed.
 pub fn Scene.at(self, progress: F64, chosen: Text? = none) -> Scene {
   claim identical(result.tracks, @tracks) and identical(result.timeline, @timeline)
   claim result.blend == @blend and identical(result.progress, progress)
+  claim identical(result.to_pick, @to_pick)
 
   Scene { ..self, progress, chosen }
 }
@@ -69,6 +82,14 @@ pub fn Scene.stretches(self, track: Track) -> List<Stretch> {
 
   end = track.span.end()
   track.growth.stretches(track.span.start, min(end, @cut_at(track) else end))
+}
+
+// The caps that the chart marks with a diamond.
+pub fn Scene.diamonds(self) -> [Ripening] {
+  claim if @blend == 0 { identical(result, @to_pick[..]) }
+  claim if @blend == fully_aligned { result.is_empty() }
+
+  if @is_aligned() { [] } else { @to_pick }
 }
 
 // A mushroom with no curve has no age, so at one age it stays at its latest reading.

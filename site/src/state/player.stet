@@ -12,7 +12,9 @@ var blend: Blend = 0
 // Until it's moved, the playhead rests where every reading and every stump is in sight.
 var moved_to: F64? = none
 
-live placed = Scene(notebook.growths, @blend, shared: notebook.shared?.shape, to_pick: notebook.to_pick)
+live placed =
+  Scene(notebook.growths, @blend, shared: notebook.shared?.shape, to_pick: notebook.to_pick)
+
 live timeline = @placed.timeline
 live latest = notebook.growths.map(up_to_date_at).max()
 

@@ -22,5 +22,7 @@ canvas { display: block; width: 100%; height: max(220px, 31vh); cursor: crosshai
 .key span { background: var(--foreground) }
 .dot { width: 7px; height: 7px; border-radius: 50% }
 .line { width: 22px; height: 2.5px }
+.diamond { flex: none; width: 10px; height: 10px; border: 1.5px solid var(--foreground); rotate: 45deg }
+.key .beyond { background: rgb(244 234 213 / 0.35) }
 .guess { opacity: 0.35 }
 .key .band { width: 22px; height: 12px; background: rgb(255 214 130 / 0.25) }

@@ -65,6 +65,13 @@ view Key() {
     <li><span class="dot"></span>"A reading"</li>
     <li><span class="line"></span>"Fitted between readings"</li>
     <li><span class="line guess"></span>"A guess beyond them"</li>
+    if not player.scene.diamonds().is_empty() {
+      <li>
+        <span class="diamond"></span>
+        <span class="diamond beyond"></span>
+        "Ready to pick, within or beyond its readings"
+      </li>
+    }
     if player.is_aligned and player.scene.shared is not none {
       <li><span class="band"></span>"The curve they share"</li>
     }

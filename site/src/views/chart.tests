@@ -1,9 +1,10 @@
 // These read the chart's pixels, at places that are worked out by hand for `open_three`.
 import test_tabs { BrowserTab, css }
 import ../rules/helpers {
-  bo_and_picked_ann, early_and_large, early_and_small, full_grown, opened_unseen, shriveled,
+  ann_and_bo, bo_and_picked_ann, early_and_large, early_and_small, full_grown, measured,
+  opened_unseen, shriveled, six,
 }
-import ../steps { clock, flip_switch, open_three, open_with, seek_age }
+import ../steps { at_hour, choose, clock, flip_switch, open_three, open_with, pick, seek_age }
 
 with test_tabs
 
@@ -175,4 +176,78 @@ test "at one age, a picked cap's line goes on past its pick" {
   flip_switch(tab)
   seek_age(tab, -37)
   expect 70 < opacity(tab, at_one_age(tab, 20.0, 0.9, shelf: 0.0)) < 110
+}
+
+// A diamond covers all four of these points, which no line or dot does.
+fn has_diamond(tab: BrowserTab, middle: (F64, F64)) -> Bool {
+  [(-6.5, 0.0), (6.5, 0.0), (0.0, -6.5), (0.0, 6.5)].all(((x, y)) => {
+    opacity(tab, (middle.0 + x, middle.1 + y)) > 70
+  })
+}
+
+fn explains_diamonds(tab: BrowserTab) -> Bool { tab.has_text(css(".key"), "Ready to pick") }
+
+// This is a share of the way across the chart, and a share of the way up it.
+fn part_way(tab: BrowserTab, across: F64, up: F64) -> (F64, F64) {
+  box = tab.bounding_box(css("#chart"))
+  (68.0 + across * (box.width - 92.0), box.height - 26.0 - up * (box.height - 40.0))
+}
+
+// The calendar runs for 610 hours from hour -17, and up to 100 mm. Bo is ready at hour 32.6, and Cy
+// at hour 545.2.
+test "each cap to pick has a diamond on its line, until it's picked or the switch is on" {
+  set_time_limit(120s)
+  tab = open_with(six()[1..3])
+  tab.type("Show", "All")
+  (bo, cy) = (part_way(tab, 49.6 / 610.0, 0.32), part_way(tab, 562.2 / 610.0, 0.8))
+  expect tab.texts(css(".to-pick li"))
+    == ["Bo maybe Feb 2, 8:37 AM ready", "Cy Feb 23, 5:13 PM ready"]
+  expect has_diamond(tab, bo) and has_diamond(tab, cy) and explains_diamonds(tab)
+
+  // Beside their lines, one is solid yellow, and the other solid red.
+  fills = [bo, cy].map(it => tab.color_at(css("#chart"), it.0 + 3.5, it.1))
+  expect fills.map(it => (it.r, it.g, it.b, it.a)) == [(220, 196, 116, 255), (220, 120, 116, 255)]
+  pick(tab, "Bo", when: at_hour(40))
+  choose(tab, "")
+  expect not has_diamond(tab, bo) and has_diamond(tab, cy)
+  tab.click("Undo")
+  expect has_diamond(tab, bo) and has_diamond(tab, cy)
+  flip_switch(tab)
+  expect not has_diamond(tab, bo) and not has_diamond(tab, cy) and not explains_diamonds(tab)
+
+  // Nor have they followed their lines, whose ages run for 154 hours from -73.
+  for age in [12.6, 25.2] {
+    expect not has_diamond(tab, part_way(tab, (age + 73.0) / 154.0, 0.8))
+  }
+}
+
+// Gil is ready 32.6 hours after his reading, at 48 mm. Alone, he'd have a chart of one hour by 40
+// mm.
+test "the chart reaches a young cap's diamond, which is translucent and has no line to it" {
+  gil = measured([(670, 6.0)])
+  tab = open_with(ann_and_bo() + [("Gil", gil), ("Twin", gil), ("Triplet", gil)][..each(1, 3)])
+  diamond = part_way(tab, 32.6 / 33.0, 1.0)
+  expect has_diamond(tab, diamond) and 70 < opacity(tab, (diamond.0, diamond.1 + 2.0)) < 110
+  expect opacity(tab, part_way(tab, 0.0, 6.0 / 48.0)) == 255
+  expect opacity(tab, part_way(tab, 10.0 / 33.0, 15.0 / 48.0)) == 0
+}
+
+test "a young cap that's already wide enough has its diamond around its dot" {
+  tab = open_with(ann_and_bo() + [("Hal", measured([(666, 30.0), (675, 50.0)]))])
+  dot = part_way(tab, 0.9, 1.0)
+  expect has_diamond(tab, dot) and not has_diamond(tab, part_way(tab, 0.0, 0.6))
+  point_at(tab, dot)
+  expect tab.texts(css(".dot-tip")) == ["Hal, 50 mm Mar 1, 3:00 AM"]
+}
+
+test "the key has no diamond while nothing is listed" {
+  expect not explains_diamonds(open_with([("Gil", measured([(670, 6.0)]))]))
+}
+
+// A typical cap is 90 mm wide here, so the chart reaches 72.
+test "the grid is ruled all the way up to a young cap's diamond" {
+  tab = open_with([six()[0], six()[2], ("Gil", measured([(680, 6.0)]))])
+  (x, y) = part_way(tab, 0.51, 60.0 / 72.0)
+  expect opacity(tab, (x, y - 0.5)) + opacity(tab, (x, y + 0.5)) > 0
+  expect opacity(tab, (x, y - 5.0)) == 0
 }
