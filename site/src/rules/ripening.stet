@@ -46,6 +46,14 @@ pub fn still_to_pick(growths: [Growth], typical: Curve?) -> List<Ripening> {
 }
 
 fn ripening(growth: Growth, typical: Curve?) -> Ripening? {
+  claim if result is some(cap) and growth.curve is some(own) {
+    identical(cap.ready_width, own.full_width * 0.8)
+  }
+
+  claim if result is some(cap) {
+    cap.tint == growth.mushroom.tint and cap.ink == ink_at(growth.mushroom, cap.ready_at)
+  }
+
   mushroom = growth.mushroom
   if mushroom.pick is not none { return none }
   if mushroom.readings.size < fewest_readings { return roughly(mushroom, try typical) }

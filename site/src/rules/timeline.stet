@@ -49,13 +49,23 @@ pub fn Timeline.new(growths: [Growth], to_pick: [Ripening] = []) -> Timeline {
 
   room = max(growths.map(widest).max() else 0.0, least_room)
   Timeline {
-    calendar: span_around(
-      growths.flat_map(landmarks) + growths.map(up_to_date_at) + to_pick.map(it => it.ready_at)
-    ),
+    calendar: calendar_for(growths, to_pick),
     ages: span_around(growths.flat_map(it => landmarks(it).map(minute => minute - anchor(it)))),
     widest: room,
     chart_top: max(to_pick.map(it => it.ready_width).max() else room, room),
   }
+}
+
+fn calendar_for(growths: [Growth], to_pick: [Ripening]) -> Span {
+  claim every growth in growths {
+    result.start <= growth.mushroom.first().minute
+      and growth.mushroom.last().minute < result.start + result.length
+  }
+
+  claim every cap in to_pick { 0 <= cap.ready_at - result.start < result.length }
+
+  known = growths.flat_map(landmarks) + growths.map(up_to_date_at)
+  span_around(known + to_pick.map(it => it.ready_at))
 }
 
 // The first minute that shows all that's known of a mushroom. For one that was picked, that's the
