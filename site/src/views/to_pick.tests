@@ -3,7 +3,7 @@ import ../rules/helpers {
   ann_and_bo, early_and_large, measured, opened_unseen, picked, seldom_measured, six,
 }
 import ../rules/mushroom { Mushroom }
-import ../steps { at_hour, choose, confirm_removal, names_shown, open_with, pick, record }
+import ../steps { at_hour, choose, clock, confirm_removal, names_shown, open_with, pick, record }
 
 with test_tabs
 
@@ -101,4 +101,22 @@ test "a cap leaves the list if its fourth reading shows that it hasn't grown" {
   expect listed(tab) == ["Jo roughly Mar 1, 6:15 AM ready"]
   record(tab, "Jo", "21", when: at_hour(670))
   expect listed(tab).is_empty()
+}
+
+// Kit's readings bridge the 440 hours between Ann's flush and Cy's.
+test "a young cap that joins two flushes changes no other cap's time" {
+  tab = open_with(six()[..4] + [("Kit", measured([(100, 5.0), (400, 6.0)]))])
+  expect names_shown(tab) == "Ann Bo Cy Di Kit" and listed(tab)[2].starts_with("Kit roughly")
+  (joined, verdict) = (listed(tab), tab.texts(css(".verdict")))
+  apart = open_with(six()[..4])
+  apart.type("Show", "All")
+  expect listed(apart) == joined[..2] + joined[3..] and apart.texts(css(".verdict")) == verdict
+}
+
+test "a tiny cap is listed even if mistyped years make the typical one take decades" {
+  ancient = measured([(-230_000, 400.0), (-150_000, 600.0), (-75_000, 800.0), (0, 1000.0)])
+  tab = open_with([("Old", ancient), ("Older", ancient), ("Speck", measured([(680, 0.1)]))])
+  expect listed(tab).size == 1 and listed(tab)[0].contains(", 21")
+  tab.press_in("Time", "end")
+  expect clock(tab).contains(", 21") and names_shown(tab) == "Speck"
 }
