@@ -28,14 +28,14 @@ A first visit shows a made-up patch to play with. **My patch** is your own, and 
 - **Which flush is shown.** A patch opens on its latest, also after an import. The time-lapse, the chart, the table, the shared curve and To pick are as if the patch held only the mushrooms shown, except that young caps go by the whole patch's typical cap. Unless All is shown, choosing a mushroom or changing its readings shows its flush.
 - **Yield.** Every mushroom is in exactly one flush, so the flushes' lines add up to the whole patch's. A pick with no weight is counted as "not weighed", and a line with no weights has no total.
 - **Ready.** A cap is ready at the minute when its own curve reaches four fifths of its full width. The time says "maybe" if the cap's full width or fastest moment does. To pick has each cap with a curve and no pick, and the young caps, earliest first, with ties in the patch's order.
-- **Young caps.** A young cap has one to three readings and no pick. Its ready width is four fifths of a typical cap's full width. Its time says "roughly", and is that of its latest reading, plus the time that a typical cap takes to grow from that reading's width to the ready width. If that reading is already as wide, it gives both the time and the width. So the time is never before the latest reading. A young cap never changes another cap's ready time, or the shared curve.
+- **Young caps.** A young cap has one to three readings and no pick. Its ready width is four fifths of a typical cap's full width. Its time says "roughly", and is that of its latest reading, plus the time that a typical cap takes to grow from that reading's width to the ready width. If that reading is already as wide, it gives both the time and the width. So the time is never before the latest reading. A young cap never changes another cap's ready time, or the curve that the caps shown share.
 - **A typical cap,** for that rule, has the median full width and the median pace of the caps caught opening in the whole patch, picked or not, whichever flush is shown. With fewer than two of those, young caps aren't listed.
 - **Diamonds.** With the switch off, the chart has a diamond for just the caps in To pick, each in its own color, at its ready time and ready width, and reaches far enough to show them all. With the switch on, there are none.
 - **Picks in a file.** An export puts a pick on the row of its mushroom's last reading. An import takes it from any row, and a row with both cells blank leaves a pick alone. It's refused, naming a line, for a weight with no pick time, a pick that differs from another row's or the patch's, or anything that's refused under Picks.
 
 ## Its rules
 
-The claims are in site/src/rules, drawing/plot.stet and app.stet. Those about the picture stop at what the painters are told: `Scene.figure` for the time-lapse, and `Scene.stretches` and `Plot.place` for the chart. That the page hands them the mushrooms shown, and that they paint what they're told, is only tested, by reading the canvases back. The claims about values say nothing of a call that panics.
+The claims are in site/src/rules, drawing/plot.stet and app.stet. Those about the picture stop at what the painters are told: `Scene.figure` for the time-lapse, and `Scene.stretches`, `Scene.diamonds` and `Plot.place` for the chart. That the page hands them the mushrooms shown, and that they paint what they're told, is only tested, by reading the canvases back. The claims about values say nothing of a call that panics.
 
 | Rule | Proved | Only tested |
 |-|-|-|
@@ -48,7 +48,10 @@ The claims are in site/src/rules, drawing/plot.stet and app.stet. Those about th
 | Picking, or showing a flush, never changes a reading or a mushroom's own curve. | A pick, its correction and taking it back change nothing but that mushroom's pick. The same readings always give the same curve. The Show control has no way to change the saved patch. | Which flush is shown, and that just its mushrooms are drawn, each as it was fitted. That a picked cap keeps its part in the shared curve. |
 | After its pick, a mushroom is a stump. | It's a stump just when the time-lapse is past the minute of its pick, and the switch is off or at most halfway on. With the switch there, none of its line is later than the pick. Otherwise, its cap and its line follow the rules above, as if it had no pick. | That a stump is painted and captioned, that the calendar reaches it, and that a pick moves nothing at one age. |
 | Every mushroom is in exactly one flush, so the yields add up. | Each is in exactly one. A flush begins just where the 96-hour rule says, runs from its first reading to its last, and comes after the older ones. A flush's counts of mushrooms, picks and picks not weighed, and its weight, are those of its own mushrooms, and the flushes' add up to the patch's. A line has a total just if it has a weight. | That the page lists those figures, and its words for days and grams. |
-| To pick has each cap with a curve and no pick. | Of the caps that it's given, it has just those, each with its own curve's time, earliest first. | That this time is at four fifths of the full width. Ties, "maybe" and "ready". |
+| To pick has each cap with a curve and no pick, and the young caps. | Of the caps that it's given, it has just those, earliest first, and the young ones just if it's given a typical cap. One with a curve has that curve's time, and four fifths of its full width. A young one has four fifths of the typical full width, unless its latest reading is as wide, and gives both its time and its width. | That a curve's time is at four fifths of its full width. How long a typical cap takes to grow. That the typical cap has the medians, and is the whole patch's. Ties, "maybe", "roughly" and "ready". |
+| A young cap never changes another cap's ready time, or the shared curve. | Among any caps, the shared curve, the typical cap and every other cap's time are exactly the same without a young one. | That the page works out the list from those. |
+| A young cap's ready time is never before its latest reading. | It's that reading's time plus a wait of zero or more. That the formula's wait isn't negative is checked on every call, and not proved. | That the check never fails, even a rounding error short of the ready width. |
+| With the switch off, the diamonds and To pick have the same caps, at the same times. | With it fully off, the diamonds are exactly the list that the scene is given, and all of their times are on the calendar. With it fully on, there are none. One is marked solid just if it has a reading at or beyond each side. | That the scene is given To pick's own list. Where a diamond is painted, its color and translucence, that the chart is tall enough, and the key. |
 | A reading or a pick that the page confirms is either saved, or said not to be. | Nothing. | All of it: in both patches, on a first visit, with a sound or a damaged save, and for the form and an import when the browser's storage is full. For a pick, only that last case. |
 
 These are proved of changes to a patch, which rules/promises.stet sets out:
@@ -101,6 +104,9 @@ Of equal widest readings, the earliest is the widest.
 - An import takes a comma or a point as the decimal mark, so it refuses the widths "1,000" and "1.000", which could be read two ways. So could the weights from "1,000" to "5,000", such as "2,500", and it refuses those too.
 - In an import, a pick with no weight differs from the same time with one. The line that's named is the first that clashes with the patch or the lines above it.
 - The calendar reaches the minute after the latest pick that's shown, and the playhead rests there if that's later than every reading. So a pick that's entered long after its flush stretches that flush's chart, until its time is corrected.
+- A diamond outside its cap's readings is a guess, so it's translucent, inside a thin solid outline that shows its color. Dots lie over diamonds, and diamonds in one place cover each other, with the chosen cap's drawn larger. They can't be clicked. They fade out with the calendar's axes, in the first half of the slide.
+- The time-lapse has the chart's calendar, so it too runs as far as the last diamond. A diamond above every cap makes the chart's scale taller, but never shrinks the caps in the time-lapse.
+- A young cap's readings count toward the flushes, as any do. So one that begins a flush, or joins two, changes which caps are shown, and the page then shows the curve that those share.
 - Captions are left out of a crowded picture. A stump's is the last to go.
 - Undo and Redo show the flush of a mushroom whose readings they change. A pick doesn't change which flush is shown.
 - The flush that's shown stays as others come and go. If it splits, its later part is shown, unless that came of changing a mushroom's readings, and if it goes, the latest is. All stays until a flush is asked for, a file is imported or a patch is opened.
