@@ -35,38 +35,48 @@ A first visit shows a made-up patch to play with. **My patch** is your own, and 
 
 ## Its rules
 
-The claims are in site/src/rules, drawing/plot.stet and app.stet. Those about the picture stop at what the painters are told: `Scene.figure` for the time-lapse, and `Scene.stretches`, `Scene.diamonds` and `Plot.place` for the chart. That the page hands them the mushrooms shown, and that they paint what they're told, is only tested, by reading the canvases back. The claims about values say nothing of a call that panics.
+The proofs cover the page's calculations, and not what appears on the screen. Their claims are in site/src/rules, drawing/plot.stet and app.stet. These gaps apply to all of the rules below:
+
+- **The screen is only tested.** That includes handing the calculations the right mushrooms and the switch's position, and painting or listing their answers.
+- **No fitted figure is proved right.** The curves, which caps were caught opening, the medians, and the formulas for ready times are only tested.
+- **"Never changes the shared curve" is proved with the same other caps shown.** Any mushroom's readings can begin a flush or join two. The page then shows other caps, and so another shared curve.
+- **A calculation that stops with an error** isn't covered.
 
 | Rule | Proved | Only tested |
 |-|-|-|
-| Aligning never changes a measurement or its order in time. | The switch, the playhead and their keys have no way to change the saved patch. All through the slide, a mushroom's dots carry exactly its readings, as many minutes apart as they were taken, and run from left to right between the chart's sides (for a chart of up to 100,000 pixels and 190,000 years). With the switch off, the time-lapse shows every mushroom at one minute. With it on, it shows every cap the same time after its fastest moment. | The scaling of sizes, and the formulas that turn a minute or a width into pixels and the playhead into a minute. That the list of readings and the export look the same when aligned. |
-| Fitting never changes a recorded reading. | A fitted mushroom keeps exactly its readings, and its dots carry them. The fit is given each one at its own time and width, except that those after the widest have the widest's width. | That a cap's curve is the one that this fit found. That the list, Latest, the average miss and the export use the recorded widths. |
-| Too few readings are dots, with no curve. | With under four readings, a mushroom has no curve, no line on the chart and no cap in the time-lapse, wherever the switch and the playhead are. Its dots show a width that was really measured. With four or more, it has a curve if, and only if, one is more than a tenth wider than its first. | That the dots are painted, with nothing between them. |
-| Growth beyond the last reading is a translucent guess. | A solid line has a reading at or beyond each end. Wherever the switch is, a cap isn't solid before its first reading, and its solid part stops growing at the last. What's before and after is marked as a guess, until it's a stump. | That a guess is painted translucent on both canvases: before and after the readings, with the switch off and on, and where guesses overlap. |
-| A cap that wasn't caught opening never changes the shared curve. | The shared curve and its figures are exactly the same without such a cap. There's a shared curve just when two or more were caught opening, and it counts all of them. | Which caps were caught opening, and how many were left out. That the sentence and the chart show that curve. |
-| No mushroom has a reading later than its pick. | All of it, for every mushroom, however it was changed, imported or loaded. | That a refusal gives the pick's time, and an import's the right line. |
-| Picking, or showing a flush, never changes a reading or a mushroom's own curve. | A pick, its correction and taking it back change nothing but that mushroom's pick. The same readings always give the same curve. The Show control has no way to change the saved patch. | Which flush is shown, and that just its mushrooms are drawn, each as it was fitted. That a picked cap keeps its part in the shared curve. |
-| After its pick, a mushroom is a stump. | It's a stump just when the time-lapse is past the minute of its pick, and the switch is off or at most halfway on. With the switch there, none of its line is later than the pick. Otherwise, its cap and its line follow the rules above, as if it had no pick. | That a stump is painted and captioned, that the calendar reaches it, and that a pick moves nothing at one age. |
-| Every mushroom is in exactly one flush, so the yields add up. | Each is in exactly one. A flush begins just where the 96-hour rule says, runs from its first reading to its last, and comes after the older ones. A flush's counts of mushrooms, picks and picks not weighed, and its weight, are those of its own mushrooms, and the flushes' add up to the patch's. A line has a total just if it has a weight. | That the page lists those figures, and its words for days and grams. |
-| To pick has each cap with a curve and no pick, and the young caps. | Of the caps that it's given, it has just those, earliest first, and the young ones just if it's given a typical cap. One with a curve has that curve's time, and four fifths of its full width. A young one has four fifths of the typical full width, unless its latest reading is as wide, and gives both its time and its width. | That a curve's time is at four fifths of its full width. How long a typical cap takes to grow. That the typical cap has the medians, and is the whole patch's. Ties, "maybe", "roughly" and "ready". |
-| A young cap never changes another cap's ready time, or the shared curve. | Among any caps, the shared curve, the typical cap and every other cap's time are exactly the same without a young one. | That the page works out the list from those. |
-| A young cap's ready time is never before its latest reading. | It's that reading's time plus a wait of zero or more. That the formula's wait isn't negative is checked on every call, and not proved. | That the check never fails, even a rounding error short of the ready width. |
-| With the switch off, the diamonds and To pick have the same caps, at the same times. | With it fully off, the diamonds are exactly the list that the scene is given, and all of their times are on the calendar. With it fully on, there are none. One is marked solid just if it has a reading at or beyond each side. | That the scene is given To pick's own list. Where a diamond is painted, its color and translucence, that the chart is tall enough, and the key. |
-| A reading or a pick that the page confirms is either saved, or said not to be. | Nothing. | All of it: in both patches, on a first visit, with a sound or a damaged save, and for the form and an import when the browser's storage is full. For a pick, only that last case. |
+| Aligning never changes a measurement or its order in time. | The switch, the playhead and their keys can't change the saved patch. All through the slide, a mushroom's dots are exactly its readings, as many minutes apart as they were taken, from left to right and between the chart's sides. With the switch off, every mushroom is shown at one minute. With it on, every cap is shown the same time after its fastest moment. | The scaling of sizes, the exact pixels, and which minute the playhead stands for. That the list of readings and the export look the same when aligned. |
+| Fitting never changes a recorded reading. | A fitted mushroom and its dots keep exactly its readings. The fit is given them all, with those after the widest raised to that width. | That a cap's curve is the one that this fit found. That the list, Latest, the average miss and the export use the recorded widths. |
+| Too few readings are dots, with no curve. | With under four readings, a mushroom never has a curve, a line on the chart or a cap in the time-lapse. Its dots show a width that was really measured. With four or more, it has a curve exactly when one is more than a tenth wider than its first. | That nothing is painted between the dots. |
+| Growth beyond the last reading is a translucent guess. | A line is solid only from the first reading to the last. A cap isn't solid before its first reading, and its solid part stops growing at the last. The rest is marked as a guess. | That a guess is painted translucent, even where guesses overlap. |
+| A cap that wasn't caught opening never changes the shared curve. | The shared curve and its figures are the same without such a cap. There's a shared curve exactly when two or more were caught opening, and its count of mushrooms is theirs. | The count of those left out. |
+| No mushroom has a reading later than its pick. | All of it, however the mushroom was changed, imported or loaded. | That a refusal gives the pick's time, and in an import the right line. |
+| Picking, or showing a flush, never changes a reading or a mushroom's own curve. | Making, correcting or taking back a pick changes only that pick. The same readings always give the same curve. The Show control can't change the saved patch. | Which flush is shown, and that its mushrooms keep their curves there. That a picked cap keeps its part in the shared curve. |
+| After its pick, a mushroom is a stump. | With the switch off, it's a stump exactly when the time-lapse is past its pick, and its line ends at the pick. With it on, it's never a stump, and its cap and line go on. | That the calendar reaches the stump, and that a pick moves nothing at one age. |
+| Every mushroom is in exactly one flush, so the yields add up. | All of it. Flushes follow the 96-hour rule, oldest first, each from its first reading to its last. A flush's counts and weight are those of its own mushrooms, and it has a total exactly when one was weighed. | The wording of days and grams. |
+| To pick has each cap with a curve and no pick, and the young caps. | It has just those, earliest first, with the young ones only while there's a typical cap. A cap with a curve goes by that curve. A young one goes by the typical cap and its own latest reading, or by that reading alone if it's already wide enough. | That the typical cap is the whole patch's. Ties, "maybe", "roughly" and "ready". |
+| A young cap never changes another cap's ready time, or the shared curve. | Those, and the typical cap, are the same without the young one. | |
+| A young cap's ready time is never before its latest reading. | No earlier time can be listed, but only because it's checked on every call. A failure would be an error. | That the check never fails. |
+| With the switch off, the diamonds and To pick have the same caps, at the same times. | With it off, each cap in the list that the chart is given has a diamond, at a time that the chart reaches, and there are no others. With it on, there are none. A young cap's diamond has its ready width. | That the chart is given To pick's own list. The width and color of a diamond for a cap with a curve, and which diamonds are translucent. That the chart is tall enough, and its key. |
+| A reading or a pick that the page confirms is either saved, or said not to be. | Nothing. | Readings: in both patches, on a first visit, with a damaged save, and when the browser's storage is full. Picks: only when it's full. |
 
 These are proved of changes to a patch, which rules/promises.stet sets out:
 
-- A mushroom's readings stay in order of time, and no two mushrooms have the same name. That holds of a patch that's loaded, too.
-- Recording and importing keep every old reading and pick, put each new one under the name that was given, and add nothing else.
-- Correcting, erasing, renaming, picking and removing do just that to the mushroom that's named, and leave the others as they were. Its pick outlasts a rename, and a correction or an erasure of a reading that leaves it in the patch.
-- A change is accepted unless it gives a blank name or renames to another's, is about something that isn't there, would put two of a mushroom's readings in one minute or a reading after its pick, would import a second, different pick, or would remove a mushroom or clear a patch that has changed. One that's refused leaves the patch as it was.
-- A typed or imported reading or pick is no later than the time that it's checked against. That this is the present time is only tested.
-- Remove and Clear only act after a confirmation, and only if the mushroom or the patch is still just what the question was about. The question's wording, and that a yes is refused once the other patch is open, are only tested.
-- Only the form, the list of readings, the toolbar, an import and the keys for Undo and Redo can change a patch. That the first three do so only when they're asked, and ask for the right change, is only tested.
+- A mushroom's readings stay in order of time, and no two mushrooms have the same name, even in a patch that's loaded.
+- Recording and importing keep every old reading and pick, put each new one under the name that was given, and add nothing else. That every row of a file is read, and read correctly, is only tested.
+- Correcting, erasing, renaming, picking and removing do just that to the mushroom that's named, and leave the others alone. Its pick stays through a rename, a correction or an erasure, unless its only reading is erased.
+- A change that's refused leaves the patch as it was. One with valid numbers and times is refused only if it:
+  - gives a blank name, or renames to another's;
+  - is about something that isn't there;
+  - would put two of a mushroom's readings in one minute, or one after its pick;
+  - would import a second, different pick; or
+  - would remove a mushroom or clear a patch that has changed since the question was asked.
+- A typed or imported reading or pick has always been checked for a time in the future. That the check is given the present time is only tested.
+- Remove and Clear act only after a yes. The question's wording, and that a yes is refused once the other patch is open, are only tested.
+- Only the form, the list of readings, the toolbar, an import and the keys for Undo and Redo can change the saved patch.
 
-Which names count as the same is left to Stet's `unicode.name_key`, and only tested here.
+It isn't proved that a control asks for the change that the grower meant, or in the patch that she meant. A Pick or Rename dialog that's left open while another tab saves can get that wrong, as REVIEWS.md shows.
 
-Everything else is only tested: how well the curves fit, the shared curve's pace and miss, the table's figures and when it says "maybe", saving, Undo, reading and writing CSV, local times, which cap a click chooses, the aligned chart's time labels and the controls. The other words on the canvases' axes and ruler have only been checked by eye.
+Everything else is only tested: which names count as the same, the shared curve's miss, the table's figures and when it says "maybe", saving, Undo, exporting, local times, which cap a click chooses, the aligned chart's time labels and the controls. The other words on the canvases' axes and ruler have only been checked by eye.
 
 Saved text is checked each time that it's loaded. If it's damaged, or has readings out of order, one after its pick or one name twice, the page says that it can't be read. The next save copies it to the storage key `patch.unread`. A save from before there were picks opens with nothing picked.
 
