@@ -1,0 +1,64 @@
+#!/usr/bin/env node
+// One tab imports a large file while another saves. A browser doesn't tell a busy tab what others
+// have saved, which the simulated one doesn't copy.
+import assert from "node:assert/strict"
+import { setTimeout as sleep } from "node:timers/promises"
+import { inBrowser } from "./support/chromium.mjs"
+
+// Six readings of each of the caps c0 to c999.
+const season = Array.from({ length: 6000 }, (_, row) => {
+  const day = row % 6 + 1
+  return `c${Math.floor(row / 6)},2026-12-0${day} 08:00,${day * 10}`
+})
+
+async function openTwoWithEve(browser) {
+  const first = await browser.openTab()
+  await first.importRows(["Eve,2027-01-05 08:00,60"])
+  await first.waitFor("Imported 1 new reading.")
+  const second = await browser.openTab()
+  await second.type("Mushroom", "Eve")
+  return [first, second]
+}
+
+async function record(tab, name, width) {
+  await tab.type("Mushroom", name)
+  await tab.type("Cap (mm)", width)
+  await tab.run(() => document.querySelector(".reading-form").requestSubmit())
+  await tab.waitFor(`Recorded ${width} mm`)
+}
+
+async function pick(tab, weight) {
+  await tab.click("Pick")
+  await tab.type("Weight", weight)
+  await tab.click("Save")
+  await tab.waitFor(`${weight} g.`)
+}
+
+// What a reload finds: how many of the season's readings, and every other mushroom in full.
+async function reloaded(tab) {
+  await tab.load()
+  const { mushrooms } = JSON.parse(await tab.run(() => localStorage["stet-account/:unsent/patch"]))
+  const isSeasons = mushroom => /^c\d+$/.test(mushroom.name)
+  return {
+    imported: mushrooms.filter(isSeasons).flatMap(it => it.readings).length,
+    others: mushrooms.filter(it => !isSeasons(it)).map(({ name, readings, pick }) =>
+      `${name}: ${readings.map(it => it.width).join(" ")}${pick ? `, ${pick.weight} g` : ""}`),
+  }
+}
+
+// On a quick machine the import is saved within a second, so the other save comes sooner than that.
+for (const [what, save, eve] of [
+  ["reading", tab => record(tab, "Eve", "70"), "Eve: 60 70"],
+  ["pick", tab => pick(tab, "55"), "Eve: 60, 55 g"],
+]) {
+  await inBrowser(`an import keeps a ${what} that another tab saves meanwhile`, async browser => {
+    const [first, second] = await openTwoWithEve(browser)
+    await first.importRows(season)
+    await sleep(100)
+    await save(second)
+    await first.waitFor("Imported 6,000 new readings.")
+    for (const tab of [first, second]) {
+      assert.deepEqual(await reloaded(tab), { imported: 6000, others: [eve] })
+    }
+  })
+}
