@@ -62,3 +62,31 @@ for (const [what, save, eve] of [
     }
   })
 }
+
+await inBrowser("whatever either tab confirms during an import is there afterward", async browser => {
+  const [first, second] = await openTwoWithEve(browser)
+  await first.type("Mushroom", "Own")
+  await first.type("Cap (mm)", "9")
+  await first.importRows(season)
+  await sleep(100)
+  await record(second, "Eve", "70")
+
+  // The busy tab gets this key as soon as it's free, before it has heard of that reading.
+  const pressed = first.send("Input.dispatchKeyEvent", { type: "keyDown", key: "Enter", text: "\r" })
+  await pick(second, "55")
+  await second.click("Rename")
+  await second.type("New name", "Eva")
+  await second.click("Save")
+  await record(second, "Gone", "5")
+  await second.click("Erase")
+  await second.importRows(["Fay,2027-01-06 08:00,12"])
+  await second.waitFor("Imported 1 new reading.")
+
+  await pressed
+  await first.waitFor("Imported 6,000 new readings.")
+  const [refusal, confirmation] = await first.texts(".reading-form > p")
+  assert.ok(refusal || confirmation, "The first tab's reading got no answer.")
+  const { imported, others } = await reloaded(first)
+  assert.equal(imported, 6000)
+  assert.deepEqual(others.sort(), ["Eva: 60 70, 55 g", "Fay: 12", ...confirmation ? ["Own: 9"] : []])
+})

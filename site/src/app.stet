@@ -45,6 +45,10 @@ claim before notebook.apply_in(_, change) {
   }
 }
 
+// A busy tab doesn't hear what others save, so a save has to be quick. A merge can take seconds, and
+// every other change touches one mushroom or none.
+claim before notebook.apply_in(_, change) { change is not :merge(_) }
+
 // Remove and Clear only act once the grower has said that she's sure, of those very mushrooms.
 claim before notebook.apply_in(_, change) {
   change is not :remove(_) | :clear(_) or dialog.confirm returned true
