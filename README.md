@@ -21,6 +21,13 @@ A first visit shows a made-up patch to play with. **My patch** is your own, and 
 - **Show** one flush or All, once there are two. **Yield** lists what every flush gave, whichever is shown.
 - **Export and import** CSV, with the columns `mushroom,time,width_mm,picked,weight_g`. An import needs only the first three. It adds to My patch, skips readings and picks that are already there, and adds nothing if the header or any row is bad. A time with no zone is local. Export and Clear take the whole patch, whichever flush is shown.
 
+## Several tabs
+
+Tabs share My patch, and each change is made to its latest save.
+
+- **An import** keeps what another tab saves while it runs, by starting over from that, so it ends only once the other tabs pause. Until then, its own tab refuses other changes to My patch, and keeps your typing.
+- **The limit:** a browser has no lock on its storage, so of two saves a split second apart, one may be lost with no warning. A tab that's frozen, as it is for a few seconds while it fits 1,000 caps, hears of no saves. So a key or a click that waits for it may clash with any save made in that time.
+
 ## The harvest
 
 - **Picks.** A pick can't be in the future or before its mushroom's last reading. A reading later than the pick is refused, with the pick's time. A weight is from 0.1 to 5000 g, to one decimal place. A picked mushroom keeps its name, its readings, its own curve and its part in the shared one.

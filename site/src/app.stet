@@ -3,6 +3,7 @@ import widgets/dialog { ConfirmDialog }
 import widgets/toasts { ToastList }
 import widgets/tooltips { Tooltips }
 import ./rules/entry { checked_pick, checked_reading }
+import ./rules/promises
 import ./rules/sheet { read_sheet }
 import ./state/files
 import ./state/keys
@@ -20,8 +21,9 @@ import ./views/yields { Yields }
 
 // A patch is only changed by the controls that are there to change it. The switch, the playhead and
 // the choice of flush aren't among them.
-claim never uses Storage.set except [notebook.apply_in, notebook.retrace]
-claim never uses notebook.apply_in except [ReadingForm, Readings, Toolbar, files.import_sheet]
+claim never uses Storage.set except [notebook.apply_in, notebook.replace_own, notebook.retrace]
+claim never uses notebook.apply_in except [ReadingForm, Readings, Toolbar]
+claim never uses notebook.replace_own except [files.import_sheet]
 claim never uses notebook.retrace except [Toolbar, keys.undo_or_redo]
 
 // A reading that's typed is never kept unchecked, so it can't be in the future.
@@ -38,15 +40,16 @@ claim before notebook.apply_in(_, change) {
   }
 }
 
-// An import adds just the rows that were read from its file, and so checked.
-claim before notebook.apply_in(_, change) {
-  if change is :merge(rows) {
-    any read_sheet(_, _, _) returned checked { checked == rows }
+// An import keeps all of the patch that it replaces, and adds just the rows that were read from its
+// file, and so checked.
+claim before notebook.replace_own(before, after) {
+  any read_sheet(_, _, _) returned rows {
+    promises.were_added(before.mushrooms, after.mushrooms, rows)
   }
 }
 
-// A busy tab doesn't hear what others save, so a save has to be quick. A merge can take seconds, and
-// every other change touches one mushroom or none.
+// A busy tab doesn't hear what others save, so a save has to be quick. Of all the changes,
+// only a merge can take seconds.
 claim before notebook.apply_in(_, change) { change is not :merge(_) }
 
 // Remove and Clear only act once the grower has said that she's sure, of those very mushrooms.

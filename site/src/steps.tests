@@ -64,9 +64,14 @@ pub fn record(tab: BrowserTab, name: Str, width: Str, when: Str = "") {
   tab.press_in("Cap (mm)", "enter")
 }
 
-pub fn drop(tab: BrowserTab, name: Str, text: Str) {
+pub fn drop(tab: BrowserTab, name: Str, text: Str, onto: Str = ".theater") {
+  begin_import(tab, name, text, onto: onto)
+  wait(200ms)
+}
+
+pub fn begin_import(tab: BrowserTab, name: Str, text: Str, onto: Str = ".theater") {
   tab.add_file(name, "text/csv", text.bytes)
-  tab.drop_files(css(".theater"), [name])
+  tab.drop_files(css(onto), [name])
 }
 
 pub fn picture(tab: BrowserTab) -> Text { tab.name_of(css("#patch")) }

@@ -17,6 +17,7 @@ pub type Refusal =
   | mushroom_changed
   | other_patch_open
   | patch_changed
+  | still_importing
   | wrong_columns
   | unreadable_row
   | unreadable_time
@@ -46,6 +47,7 @@ pub fn Refusal.advice(self, when: fn(Int) -> Text) -> Text {
     :mushroom_changed => "That mushroom changed while you were deciding, so nothing was removed."
     :other_patch_open => "The other patch opened while you were deciding, so nothing was removed."
     :patch_changed => "The patch changed while you were deciding, so nothing was cleared."
+    :still_importing => "An import was still running, so nothing was changed. Try again."
     :wrong_columns => "The columns should be mushroom, time and width_mm."
     :unreadable_row => "That isn't a row of a CSV file."
     :unreadable_time => "Write the time as 2027-01-31 08:30."

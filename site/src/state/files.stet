@@ -1,6 +1,7 @@
 // Brings readings and picks in from a file, and sends them out to one.
 import browser
 import widgets/toasts
+import ../rules/patch { Patch }
 import ../rules/sheet { read_sheet, write_sheet }
 import ../words
 import ./notebook
@@ -14,27 +15,25 @@ pub action import_sheet(file: File) {
   queue if running
 
   text = await Files.read_text(file) else return refuse("That isn't a text file in UTF-8.")
-  merge(text) catch refusal { refuse(words.advice(refusal)) }
+  await merge(text) catch refusal { refuse(words.advice(refusal)) }
 }
 
 // A file always goes into the grower's own patch, since the sample isn't saved.
 fn merge(text: Str) {
   rows = read_sheet(text, notebook.this_minute(), local => words.from_local(local))
   notebook.open(:own)
-  (readings_before, picks_before) = (count_readings(), count_picks())
-  notebook.apply(:merge(rows))
+  before = await notebook.merge(rows)
   notebook.show(:latest)
-  added = (count_readings() - readings_before).with_noun("new reading", "new readings")
-  picks = count_picks() - picks_before
+  readings = count_readings(notebook.open_patch) - count_readings(before)
+  picks = count_picks(notebook.open_patch) - count_picks(before)
+  added = readings.with_noun("new reading", "new readings")
   and_picks = if picks > 0 { " and {picks.with_noun("new pick", "new picks")}" } else { "" }
   notebook.announce("Imported {added}{and_picks}.")
 }
 
-fn count_readings() -> Int { notebook.open_patch.mushrooms.sum(it => it.readings.size) }
+fn count_readings(patch: Patch) -> Int { patch.mushrooms.sum(it => it.readings.size) }
 
-fn count_picks() -> Int {
-  notebook.open_patch.mushrooms.count(it => it.pick is not none)
-}
+fn count_picks(patch: Patch) -> Int { patch.mushrooms.count(it => it.pick is not none) }
 
 fn refuse(reason: Str) {
   toasts.show("Nothing was imported. {reason}", kind: :error, duration: 15s)

@@ -6,13 +6,14 @@ import ../rules/entry { minute_of }
 import ../rules/flush { find_flushes }
 import ../rules/growth { Growth }
 import ../rules/mushroom { Reading }
-import ../rules/patch { Change, Patch }
+import ../rules/patch { Change, Patch, Row }
 import ../rules/refusal { Refusal }
 import ../rules/ripening { still_to_pick }
 import ../rules/sample { sample_patch }
 import ../rules/shared_curve { find_shared }
 import ../rules/showing { Showing }
 import ../words
+import ./files
 
 pub table Book | label: Str {
   own          | "My patch"
@@ -27,6 +28,10 @@ var sandbox = sample_patch(this_minute())
 var sandbox_history = History<Patch>.new()
 var opened: Book? = none
 var on_show = Showing.latest
+
+// A key or a click that has waited for an import arrives ahead of the news from other tabs, so it
+// mustn't save anything.
+live is_importing = files.import_sheet.running
 
 pub live is_unreadable = @saved.is_unreadable
 
@@ -99,6 +104,7 @@ pub fn apply(change: Change) {
 fn apply_in(target: Book, change: Change) -> Patch {
   match target {
     :own => {
+      if @is_importing { fail Refusal.still_importing }
       before = @saved.change(it => {
         unchanged = copy it
         it.apply(change)
@@ -114,6 +120,34 @@ fn apply_in(target: Book, change: Change) -> Patch {
       before
     }
   }
+}
+
+// Adds a file's rows to My patch, and returns the patch as it was just before. That can take
+// seconds, and a busy tab doesn't hear what others save. So it works on a copy, pauses to listen,
+// and starts over if there was news.
+pub fn merge(rows: List<Row>) -> Patch {
+  change = Change.merge(rows)
+  loop {
+    @saved.read_again()
+    before = copy @saved.value
+    var merged = copy before
+    merged.apply(change)
+    await sleep(50ms)
+    if replace_own(before, merged) { return before }
+  }
+}
+
+// Returns false, and saves nothing, if My patch is no longer as it was before.
+fn replace_own(before: Patch, after: Patch) -> Bool {
+  @saved.change(it => {
+    if it != before { fail Refusal.patch_changed }
+    it = after
+  }) catch :patch_changed {
+    return false
+  }
+
+  if after != before { @saved_history.record(before) }
+  true
 }
 
 // For a button, which has no form to show a refusal in.
@@ -155,6 +189,8 @@ pub fn retrace(direction: Direction) {
   before = copy @open_patch
   match @book {
     :own => {
+      if @is_importing { return tell(:still_importing) }
+
       // If another tab has saved since, this hears of it and clears the history.
       @saved.read_again()
       var restored = copy @saved.value

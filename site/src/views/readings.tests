@@ -2,7 +2,7 @@ import test_tabs { BrowserTab, css, in_row, open_tab, role }
 import ../rules/helpers { early_and_large, hour, measured }
 import ../rules/mushroom { Millimeters }
 import ../steps {
-  clock, confirm_removal, flip_switch, open_three, open_with, picture, readings, record,
+  clock, confirm_removal, drop, flip_switch, open_three, open_with, picture, readings, record,
 }
 
 with test_tabs
@@ -196,10 +196,9 @@ test "a yes to Remove is refused just if that mushroom has changed, even unheard
 test "a yes to removing from the sample doesn't take the same mushroom from My patch" {
   tab = open_tab("/")
   tab.click("Export CSV")
-  tab.add_file("sample.csv", "text/csv", tab.downloads()[0].text().bytes)
   tab.click(role(:button, "Pip"))
   tab.click("Remove")
-  tab.drop_files(css("dialog"), ["sample.csv"])
+  drop(tab, "sample.csv", tab.downloads()[0].text(), onto: "dialog")
   confirm_removal(tab)
   expect tab.is_visible("The other patch opened while you were deciding, so nothing was removed.")
   for book in ["My patch", "Sample patch"] {

@@ -1,7 +1,8 @@
-import test_tabs { BrowserTab, css, open_tab }
+import test_tabs { BrowserTab, css, open_tab, wait }
 import ../rules/helpers { bo_and_picked_ann, shriveled, six }
 import ../steps {
-  at_hour, choose, drop, flip_switch, open_three, open_with, pick_shown, picture, readings, record,
+  at_hour, begin_import, choose, drop, flip_switch, open_three, open_with, pick_shown, picture,
+  readings, record,
 }
 
 with test_tabs
@@ -67,8 +68,7 @@ test "a file that's dropped on the question doesn't get the grower's patch clear
   tab = open_three()
   tab.click(each("Sample patch", "My patch"))
   tab.click("Clear the patch")
-  tab.add_file("log.csv", "text/csv", "mushroom,time,width_mm\nOyster,2027-02-04 18:00,14\n".bytes)
-  tab.drop_files(css("dialog"), ["log.csv"])
+  drop(tab, "log.csv", "mushroom,time,width_mm\nOyster,2027-02-04 18:00,14\n", onto: "dialog")
   tab.click("Clear")
   expect picture(tab) == "Big: maybe 80 mm. Wee: 36 mm. Few: read 45 mm. Oyster: read 14 mm"
 }
@@ -76,9 +76,8 @@ test "a file that's dropped on the question doesn't get the grower's patch clear
 test "a yes to clearing the sample doesn't clear the same mushrooms from My patch" {
   tab = open_tab("/")
   tab.click("Export CSV")
-  tab.add_file("sample.csv", "text/csv", tab.downloads()[0].text().bytes)
   tab.click("Clear the patch")
-  tab.drop_files(css("dialog"), ["sample.csv"])
+  drop(tab, "sample.csv", tab.downloads()[0].text(), onto: "dialog")
   saved = tab.stored(:unsent, "patch")
   tab.click("Clear")
   expect tab.stored(:unsent, "patch") == saved
@@ -198,4 +197,42 @@ test "a file that breaks a rule of picking is refused whole, by its line" {
     expect tab.stored(:unsent, "patch") == before
     tab.click("Dismiss")
   }
+}
+
+test "an import starts over from what another tab saves meanwhile, and Undo keeps that" {
+  set_time_limit(120s)
+  tab = open_with(bo_and_picked_ann())
+  theirs = (tab.stored(:unsent, "patch") else "").replace("Bo", "Theirs")
+  begin_import(tab, "log.csv", "{all_columns}\nNew,{at_hour(5)},6,,\n")
+  tab.store(:unsent, "patch", theirs, is_heard: each(true, false))
+  wait(1s)
+  expect tab.is_visible("Imported 1 new reading.")
+  expect picture(tab) == "Ann: picked. Theirs: 36 mm. New: read 6 mm"
+  tab.click("Undo")
+  expect tab.stored(:unsent, "patch") == theirs
+}
+
+test "an import is refused if what another tab saves meanwhile clashes with it" {
+  tab = open_with(bo_and_picked_ann())
+  theirs = (tab.stored(:unsent, "patch") else "").replace("42.5", "55.0")
+  begin_import(tab, "log.csv", "{all_columns}\nAnn,{at_hour(5)},12,{at_hour(35)},42.5\n")
+  tab.store(:unsent, "patch", theirs, is_heard: false)
+  wait(1s)
+  expect tab.has_text(css("body"), "Nothing was imported. Line 2: That mushroom has a different")
+  expect tab.stored(:unsent, "patch") == theirs
+}
+
+test "a tab saves nothing else while it imports, and keeps the typing to try again" {
+  tab = open_with([])
+  record(tab, "Pip", "5", when: at_hour(0))
+  saved = tab.stored(:unsent, "patch")
+  begin_import(tab, "log.csv", "{all_columns}\nNew,{at_hour(5)},6,,\n")
+  record(tab, "Pip", "7", when: at_hour(5))
+  tab.click("Undo")
+  advice = "An import was still running, so nothing was changed. Try again."
+  expect tab.has_text(css(".reading-form"), advice) and tab.has_text(css(".toast"), advice)
+  expect tab.stored(:unsent, "patch") == saved
+  wait(1s)
+  tab.press_in("Cap (mm)", "enter")
+  expect picture(tab) == "Pip: read 7 mm. New: read 6 mm"
 }
