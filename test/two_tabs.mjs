@@ -20,6 +20,16 @@ async function openTwoWithEve(browser) {
   return [first, second]
 }
 
+// The tab is slowed down, so that its import takes seconds on any machine.
+async function duringImport(tab, meanwhile) {
+  await tab.send("Emulation.setCPUThrottlingRate", { rate: 20 })
+  await tab.importRows(season)
+  await sleep(1000)
+  await meanwhile()
+  await tab.send("Emulation.setCPUThrottlingRate", { rate: 1 })
+  await tab.waitFor("Imported 6,000 new readings.")
+}
+
 async function record(tab, name, width) {
   await tab.type("Mushroom", name)
   await tab.type("Cap (mm)", width)
@@ -46,17 +56,13 @@ async function reloaded(tab) {
   }
 }
 
-// On a quick machine the import is saved within a second, so the other save comes sooner than that.
 for (const [what, save, eve] of [
   ["reading", tab => record(tab, "Eve", "70"), "Eve: 60 70"],
   ["pick", tab => pick(tab, "55"), "Eve: 60, 55 g"],
 ]) {
-  await inBrowser(`an import keeps a ${what} that another tab saves meanwhile`, async browser => {
+  await inBrowser(`an import keeps a ${what} that another tab saves a second later`, async browser => {
     const [first, second] = await openTwoWithEve(browser)
-    await first.importRows(season)
-    await sleep(100)
-    await save(second)
-    await first.waitFor("Imported 6,000 new readings.")
+    await duringImport(first, () => save(second))
     for (const tab of [first, second]) {
       assert.deepEqual(await reloaded(tab), { imported: 6000, others: [eve] })
     }
@@ -67,23 +73,22 @@ await inBrowser("whatever either tab confirms during an import is there afterwar
   const [first, second] = await openTwoWithEve(browser)
   await first.type("Mushroom", "Own")
   await first.type("Cap (mm)", "9")
-  await first.importRows(season)
-  await sleep(100)
-  await record(second, "Eve", "70")
+  await duringImport(first, async () => {
+    await record(second, "Eve", "70")
 
-  // The busy tab gets this key as soon as it's free, before it has heard of that reading.
-  const pressed = first.send("Input.dispatchKeyEvent", { type: "keyDown", key: "Enter", text: "\r" })
-  await pick(second, "55")
-  await second.click("Rename")
-  await second.type("New name", "Eva")
-  await second.click("Save")
-  await record(second, "Gone", "5")
-  await second.click("Erase")
-  await second.importRows(["Fay,2027-01-06 08:00,12"])
-  await second.waitFor("Imported 1 new reading.")
+    // The busy tab gets this key as soon as it's free, before it has heard of that reading.
+    const pressed = first.send("Input.dispatchKeyEvent", { type: "keyDown", key: "Enter", text: "\r" })
+    await pick(second, "55")
+    await second.click("Rename")
+    await second.type("New name", "Eva")
+    await second.click("Save")
+    await record(second, "Gone", "5")
+    await second.click("Erase")
+    await second.importRows(["Fay,2027-01-06 08:00,12"])
+    await second.waitFor("Imported 1 new reading.")
+    await pressed
+  })
 
-  await pressed
-  await first.waitFor("Imported 6,000 new readings.")
   const [refusal, confirmation] = await first.texts(".reading-form > p")
   assert.ok(refusal || confirmation, "The first tab's reading got no answer.")
   const { imported, others } = await reloaded(first)

@@ -65,8 +65,9 @@ fn Patch.place_of(self, name: Str) -> Size? {
   claim if result is some(place) { place < @mushrooms.size }
   claim every place, listed in @mushrooms { promises.answers_to(listed, name) == (result == place) }
 
+  // It looks from the end, since a row of a file is mostly about the newest mushroom.
   wanted = unicode.name_key(unicode.trim(name))
-  @mushrooms.find_where(other => unicode.name_key(other.name) == wanted)
+  @mushrooms.find_last_where(other => unicode.name_key(other.name) == wanted)
 }
 
 pub fn Patch.named(self, name: Str) -> Mushroom? {
@@ -221,8 +222,9 @@ fn Patch.clear(edit self, seen: [Mushroom]) {
 }
 
 fn Patch.unused_tint(self) -> Size {
+  used = Set.of(@mushrooms.map(it => it.tint))
   for tint in 0..@mushrooms.size {
-    if not @mushrooms.any(other => other.tint == tint) { return tint }
+    if not used.has(tint) { return tint }
   }
 
   @mushrooms.size

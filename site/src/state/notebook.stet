@@ -14,6 +14,7 @@ import ../rules/shared_curve { find_shared }
 import ../rules/showing { Showing }
 import ../words
 import ./files
+import ./other_tabs
 
 pub table Book | label: Str {
   own          | "My patch"
@@ -123,8 +124,7 @@ fn apply_in(target: Book, change: Change) -> Patch {
 }
 
 // Adds a file's rows to My patch, and returns the patch as it was just before. That can take
-// seconds, and a busy tab doesn't hear what others save. So it works on a copy, pauses to listen,
-// and starts over if there was news.
+// seconds, so it works on a copy, and starts over if another tab has saved meanwhile.
 pub fn merge(rows: List<Row>) -> Patch {
   change = Change.merge(rows)
   loop {
@@ -132,7 +132,7 @@ pub fn merge(rows: List<Row>) -> Patch {
     before = copy @saved.value
     var merged = copy before
     merged.apply(change)
-    await sleep(50ms)
+    await other_tabs.catch_up()
     if replace_own(before, merged) { return before }
   }
 }
