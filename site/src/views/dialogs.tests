@@ -1,5 +1,5 @@
-import test_tabs { css, in_row, open_tab, role }
-import ../rules/helpers { bo_and_picked_ann, early_and_large, picked, six }
+import test_tabs { BrowserTab, css, in_row, open_tab, role }
+import ../rules/helpers { ann_and_bo, bo_and_picked_ann, early_and_large, picked, six }
 import ../steps {
   at_hour, choose, confirm_removal, open_with, pick, pick_shown, readings, record, save_pick,
 }
@@ -118,4 +118,64 @@ test "the table sorts by the time of picking" {
   tab = open_with([("Standing", cap), ("Tenth", picked(cap, 220)), ("Ninth", picked(cap, 200))])
   tab.click(css(".findings th button", text: "Picked"))
   expect tab.texts(css(".findings tbody button")) == ["Ninth", "Tenth", "Standing"]
+}
+
+const pick_changed = "That mushroom's pick changed while you were deciding, so nothing was saved."
+const other_patch = "The other patch opened while you were deciding, so nothing was changed."
+
+fn whole_yield(tab: BrowserTab) -> Text {
+  tab.texts(css(".yields tbody tr")).last() else panic("Yield has a line for the whole patch")
+}
+
+test "a pick that's left open doesn't replace one that another tab has made or corrected" {
+  set_time_limit(120s)
+  first = open_with([("Ann", early_and_large())])
+  choose(first, "Ann")
+  first.click("Pick")
+  second = open_tab("/")
+  pick(second, "Ann", when: at_hour(35), weight: "55")
+  first.click("Save")
+  expect first.has_text(css("dialog"), pick_changed)
+  expect whole_yield(first).contains("55 g") and whole_yield(second).contains("55 g")
+
+  first.click("Cancel")
+  first.click("Correct the pick")
+  expect first.value("Picked at, if not now") == at_hour(35)
+  expect first.value("Weight (g), if weighed") == "55.0"
+  second.click("Correct the pick")
+  save_pick(second, at_hour(35), "56")
+  first.type("Picked at, if not now", at_hour(36))
+  first.click("Save")
+  expect first.has_text(css("dialog"), pick_changed)
+  expect first.value("Picked at, if not now") == at_hour(36)
+  expect pick_shown(second) == "Picked Feb 2, 11:00 AM, 56 g"
+}
+
+test "a pick that's left open is saved beside another tab's reading, and another cap's pick" {
+  first = open_with(ann_and_bo())
+  choose(first, "Ann")
+  first.click("Pick")
+  second = open_tab("/")
+  record(second, "Ann", "65", when: at_hour(33))
+  pick(second, "Bo", when: at_hour(40), weight: "20")
+  save_pick(first, at_hour(35), "55")
+  expect readings(first).size == 5 and whole_yield(first).contains("75 g")
+}
+
+test "a pick or a rename that's begun on the sample doesn't land on a real mushroom" {
+  set_time_limit(120s)
+  (button, field, typed) =
+    each(("Pick", "Weight (g), if weighed", "99"), ("Rename", "New name", "Jo"))
+  first = open_tab("/")
+  choose(first, "Juniper")
+  first.click(button)
+  first.type(field, typed)
+  second = open_tab("/")
+  second.click("Start my own patch")
+  record(second, "Juniper", "5", when: at_hour(600))
+  first.click("Save")
+  expect first.has_text(css("dialog"), other_patch) and first.value(field) == typed
+  first.reload()
+  choose(first, "Juniper")
+  expect readings(first) == ["Feb 26, 12:00 AM 5 mm"] and pick_shown(first) == ""
 }
