@@ -1,7 +1,7 @@
 import test_tabs { BrowserTab, css, in_row, open_tab, role }
 import ../rules/helpers { ann_and_bo, bo_and_picked_ann, early_and_large, picked, six }
 import ../steps {
-  at_hour, choose, confirm_removal, open_with, pick, pick_shown, readings, record, save_pick,
+  at_hour, choose, confirm_removal, drop, open_with, pick, pick_shown, readings, record, save_pick,
 }
 
 with test_tabs
@@ -178,4 +178,60 @@ test "a pick or a rename that's begun on the sample doesn't land on a real mushr
   first.reload()
   choose(first, "Juniper")
   expect readings(first) == ["Feb 26, 12:00 AM 5 mm"] and pick_shown(first) == ""
+}
+
+// This opens each of the dialogs, and types a change into it. It returns the field and its text.
+fn begin(tab: BrowserTab, dialog: Str, when: Str) -> (Text, Text) {
+  (button, field, typed) = match dialog {
+    "pick" => (css(".picking button:first-of-type"), "Picked at, if not now", when)
+    "name" => ("Rename", "New name", "Anna")
+    else => (css(".readings tbody tr:last-child [aria-label=Correct]"), "Width (mm)", "59")
+  }
+
+  tab.click(button)
+  tab.type(field, typed)
+  (field, typed)
+}
+
+test "any dialog's Save keeps whatever another tab has saved, and is refused only if it can't" {
+  set_time_limit(5m)
+  dialog = each("pick", "name", "reading")
+  is_heard = each(true, false)
+  tab = open_with(bo_and_picked_ann())
+  at_first = tab.stored(:unsent, "patch") else ""
+  for (part, was, now) in [
+    ("pick", "42.5", "55.0"), ("name", "Ann", "ANN"), ("reading", "60.0", "61.0"),
+    ("other", "Bo", "Cy"),
+  ] {
+    tab.store(:unsent, "patch", at_first)
+    choose(tab, "Ann")
+    (field, typed) = begin(tab, dialog, at_hour(36))
+    theirs = at_first.replace(was, now)
+    tab.store(:unsent, "patch", theirs, is_heard: is_heard)
+    tab.click("Save")
+    saved = tab.stored(:unsent, "patch") else ""
+    expect saved.contains(now) and (saved == theirs) == (part == dialog)
+    expect tab.count(css("dialog [role=alert]")) == if part == dialog { 1 } else { 0 }
+    if part == dialog {
+      expect tab.value(field) == typed
+      tab.click("Cancel")
+    }
+  }
+}
+
+test "any dialog's Save is refused in words once the other patch has opened, whatever that holds" {
+  set_time_limit(5m)
+  other = open_tab("/", browser: "other")
+  other.click("Export CSV")
+  sample = other.downloads()[0].text()
+  drop(other, "real.csv", each(sample, sample.replace("Pip", "Kip")))
+  real = other.stored(:unsent, "patch")
+
+  tab = open_tab("/")
+  choose(tab, "Pip")
+  (field, typed) = begin(tab, each("pick", "name", "reading"), at_hour(681))
+  tab.store(:unsent, "patch", real)
+  tab.click("Save")
+  expect tab.stored(:unsent, "patch") == real
+  expect tab.has_text(css("dialog"), other_patch) and tab.value(field) == typed
 }
