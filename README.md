@@ -26,6 +26,7 @@ A first visit shows a made-up patch to play with. **My patch** is your own, and 
 Tabs share My patch, and each change is made to its latest save.
 
 - **An import** keeps what another tab saves while it runs, by starting over from that, so it ends only once the other tabs pause. Until then, its own tab refuses other changes to My patch, and keeps your typing.
+- **A dialog** that's left open saves nothing, says why and keeps your typing if the pick, the name or the reading that it would replace has changed since it opened, if its mushroom has gone, or if the other patch has opened. Other changes don't get in its way.
 - **The limit:** a browser has no lock on its storage, so of two saves a split second apart, one may be lost with no warning. A tab that's frozen, as it is for a few seconds while it fits 1,000 caps, hears of no saves. So a key or a click that waits for it may clash with any save made in that time.
 
 ## The harvest

@@ -9,6 +9,7 @@ import ./state/files
 import ./state/keys
 import ./state/notebook
 import ./views/chart { Chart }
+import ./views/dialogs { Dialogs }
 import ./views/findings { Findings }
 import ./views/flush_chooser { FlushChooser }
 import ./views/reading_form { ReadingForm }
@@ -22,7 +23,7 @@ import ./views/yields { Yields }
 // A patch is only changed by the controls that are there to change it. The switch, the playhead and
 // the choice of flush aren't among them.
 claim never uses Storage.set except [notebook.apply_in, notebook.replace_own, notebook.retrace]
-claim never uses notebook.apply_in except [ReadingForm, Readings, Toolbar]
+claim never uses notebook.apply_in except [ReadingForm, Readings, Dialogs, Toolbar]
 claim never uses notebook.replace_own except [files.import_sheet]
 claim never uses notebook.retrace except [Toolbar, keys.undo_or_redo]
 
@@ -35,7 +36,7 @@ claim before notebook.apply_in(_, change) {
 
 // Nor is a pick.
 claim before notebook.apply_in(_, change) {
-  if change is :pick(_, some(pick)) {
+  if change is :pick(_, _, some(pick)) {
     any checked_pick(_, _, _) returned checked { checked == pick }
   }
 }
@@ -93,6 +94,7 @@ view Page() {
         <Findings/>
       }
     </main>
+    <Dialogs/>
     <ToastList/>
     <Tooltips/>
     <ConfirmDialog/>

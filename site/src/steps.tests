@@ -11,7 +11,7 @@ pub fn open_with(mushrooms: [(Str, Mushroom)], zone: Str = "UTC") -> BrowserTab 
   var saved = Patch()
   for (name, measured) in mushrooms {
     for reading in measured.readings { saved.apply(:record(name, reading)) }
-    saved.apply(:pick(name, measured.pick))
+    saved.apply(:pick(name, none, measured.pick))
   }
 
   open_saved(json.encode(saved), zone: zone)

@@ -52,8 +52,8 @@ pub type Change =
   | record(name: Text, reading: Reading)
   | correct(name: Text, wrong: Reading, right: Reading)
   | erase(name: Text, reading: Reading)
-  | rename(name: Text, new_name: Text)
-  | pick(name: Text, pick: Pick?)  // None takes a pick back.
+  | rename(name: Text, new_name: Text)  // The old name has to be spelled as it is in the patch.
+  | pick(name: Text, seen: Pick?, pick: Pick?)  // This replaces `seen`. None takes it back.
   | remove(seen: Mushroom)
   | merge(rows: List<Row>)
   | clear(seen: List<Mushroom>)
@@ -83,13 +83,14 @@ pub fn Patch.apply(edit self, change: Change) {
   claim succeeds == promises.is_allowed(change, old @mushrooms)
   claim if succeeds { promises.was_made(change, old @mushrooms, @mushrooms) }
   claim if fails { identical(self, old self) }
+  claim promises.spares_unseen_picks(change, old @mushrooms, @mushrooms)
 
   match change {
     :record(name, reading) => @record(name, reading)
     :correct(name, wrong, right) => @correct(name, wrong, right)
     :erase(name, reading) => @erase(name, reading)
     :rename(name, new_name) => @rename(name, new_name)
-    :pick(name, pick) => @set_pick(name, pick)
+    :pick(name, seen, pick) => @replace_pick(name, seen, pick)
     :remove(seen) => @remove(seen)
     :merge(rows) => self = @merged(rows)
     :clear(seen) => @clear(seen)
@@ -196,8 +197,15 @@ fn Patch.rename(edit self, name: Str, new_name: Str) {
   }
 
   place = @existing(name)
+  if @mushrooms[place].name != name { fail Refusal.name_changed }
   if @place_of(new_name) is some(other) and other != place { fail Refusal.name_taken }
   @mushrooms[place].name = tidy(new_name)
+}
+
+fn Patch.replace_pick(edit self, name: Str, seen: Pick?, pick: Pick?) {
+  place = @existing(name)
+  if @mushrooms[place].pick != seen { fail Refusal.pick_changed }
+  @set_pick(name, pick)
 }
 
 fn Patch.set_pick(edit self, name: Str, pick: Pick?) {

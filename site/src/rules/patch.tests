@@ -93,20 +93,21 @@ test "a patch is read and written as the first version saved it" {
 
 test "a pick stays with its mushroom through a rename, until it's corrected or taken back" {
   var patch = pip_and_moss()
-  patch.apply(:pick("moss", pick_at(5, weight: 42.5)))
+  patch.apply(:pick("moss", none, pick_at(5, weight: 42.5)))
   patch.apply(:rename("Moss", "Fern"))
   expect patch.mushrooms.map(it => it.pick) == [none, pick_at(5, weight: 42.5)]
-  expect patch.apply(:pick("Moss", none)) fails Refusal.no_such_mushroom
+  expect patch.apply(:pick("Moss", pick_at(5, weight: 42.5), none)) fails Refusal.no_such_mushroom
   patch.apply(:rename("Fern", "Moss"))
-  patch.apply(:pick("Moss", pick_at(3)))
+  patch.apply(:pick("Moss", pick_at(5, weight: 42.5), pick_at(3)))
   expect patch.mushrooms[1].pick == pick_at(3)
-  patch.apply(:pick("Moss", none))
+  expect patch.apply(:pick("Moss", pick_at(4), none)) fails Refusal.pick_changed
+  patch.apply(:pick("Moss", pick_at(3), none))
   expect patch == pip_and_moss()
 }
 
 test "a picked mushroom still goes with its only reading" {
   var patch = pip_and_moss()
-  patch.apply(:pick("Pip", pick_at(5)))
+  patch.apply(:pick("Pip", none, pick_at(5)))
   patch.apply(:erase("Pip", reading(0, 5.0)))
   expect names(patch) == ["Moss"]
 }

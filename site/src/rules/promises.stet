@@ -10,7 +10,7 @@ pub spec fn is_allowed(change: Change, patch: [Mushroom]) -> Bool {
     :correct(name, wrong, right) => can_correct(patch, name, wrong, right)
     :erase(name, reading) => has_reading(patch, name, reading)
     :rename(name, new_name) => can_rename(patch, name, new_name)
-    :pick(name, pick) => can_pick(patch, name, pick)
+    :pick(name, seen, pick) => has_pick(patch, name, seen) and can_pick(patch, name, pick)
     :remove(seen) => patch.has(seen)
     :merge(rows) => can_merge(patch, rows)
     :clear(seen) => patch == seen
@@ -23,10 +23,23 @@ pub spec fn was_made(change: Change, before: [Mushroom], after: [Mushroom]) -> B
     :correct(name, wrong, right) => was_corrected(before, after, name, wrong, right)
     :erase(name, reading) => was_erased(before, after, name, reading)
     :rename(name, new_name) => was_renamed(before, after, name, new_name)
-    :pick(name, pick) => was_picked(before, after, name, pick)
+    :pick(name, _, pick) => was_picked(before, after, name, pick)
     :remove(seen) => was_removed(before, after, seen)
     :merge(rows) => were_added(before, after, rows)
     :clear(_) => after.is_empty()
+  }
+}
+
+// A pick is only lost to a change that was made in sight of it, or with its mushroom's only reading.
+pub spec fn spares_unseen_picks(change: Change, before: [Mushroom], after: [Mushroom]) -> Bool {
+  every was in before {
+    was.pick is none or after.any(now => now.tint == was.tint and now.pick == was.pick) or match change {
+      :pick(_, seen, _) => seen == was.pick
+      :remove(seen) => seen == was
+      :clear(seen) => seen.has(was)
+      :erase(_, reading) => was.readings == [reading]
+      else => false
+    }
   }
 }
 
@@ -42,6 +55,10 @@ pub spec fn has_mushroom(patch: [Mushroom], name: Str) -> Bool {
 
 pub spec fn has_reading(patch: [Mushroom], name: Str, reading: Reading) -> Bool {
   any listed in patch { answers_to(listed, name) and listed.readings.has(reading) }
+}
+
+spec fn has_pick(patch: [Mushroom], name: Str, pick: Pick?) -> Bool {
+  any listed in patch { answers_to(listed, name) and listed.pick == pick }
 }
 
 spec fn is_blank(name: Str) -> Bool { unicode.trim(name).is_empty() }
@@ -70,7 +87,7 @@ pub spec fn can_correct(patch: [Mushroom], name: Str, wrong: Reading, right: Rea
 }
 
 pub spec fn can_rename(patch: [Mushroom], name: Str, new_name: Str) -> Bool {
-  has_mushroom(patch, name) and not is_blank(new_name) and every listed in patch {
+  patch.any(it => answers_to(it, name) and it.name == name) and not is_blank(new_name) and every listed in patch {
     if answers_to(listed, new_name) { answers_to(listed, name) }
   }
 }

@@ -14,6 +14,9 @@ pub type Refusal =
   | picks_disagree
   | no_such_reading
   | no_such_mushroom
+  | pick_changed
+  | name_changed
+  | begun_in_other_patch
   | mushroom_changed
   | other_patch_open
   | patch_changed
@@ -44,6 +47,9 @@ pub fn Refusal.advice(self, when: fn(Int) -> Text) -> Text {
     :picks_disagree => "That mushroom has a different pick, in the patch or on an earlier line."
     :no_such_reading => "That reading is no longer there."
     :no_such_mushroom => "That mushroom is no longer there."
+    :pick_changed => "That mushroom's pick changed while you were deciding, so nothing was saved."
+    :name_changed => "That mushroom was renamed while you were deciding, so nothing was saved."
+    :begun_in_other_patch => "The other patch opened while you were deciding, so nothing was changed."
     :mushroom_changed => "That mushroom changed while you were deciding, so nothing was removed."
     :other_patch_open => "The other patch opened while you were deciding, so nothing was removed."
     :patch_changed => "The patch changed while you were deciding, so nothing was cleared."

@@ -37,6 +37,6 @@ pub fn sample_patch(now: Int) -> Patch {
 
   // She came back for Hazel a few hours after its last reading.
   pick = Pick { minute: (now / 60 - Cap.hazel.left + 6) * 60, weight: 24.5 }
-  patch.apply(:pick(Cap.hazel.label, pick)) catch _ { panic("Hazel has no later reading") }
+  patch.apply(:pick(Cap.hazel.label, none, pick)) catch _ { panic("Hazel has no later reading") }
   patch
 }

@@ -13,7 +13,8 @@ test "a patch that's written out reads back the same" (
   }
 
   for (which, weight) in picks {
-    written.apply(:pick(names[which % 5], pick_at(100, weight: weight))) catch :no_such_mushroom {}
+    standing = written.named(names[which % 5]) else continue
+    written.apply(:pick(standing.name, standing.pick, pick_at(100, weight: weight)))
   }
 
   restored.apply(:merge(read_in_paris(write_sheet(written))))

@@ -1,11 +1,53 @@
 // The dialogs that correct a reading, and rename or pick a mushroom.
 import widgets/dialog { Dialog }
 import ../rules/entry { checked_pick, checked_reading, minute_of, moment_of }
-import ../rules/mushroom { Pick, Reading, Weight, Width }
-import ../state/notebook
+import ../rules/mushroom { Mushroom, Pick, Reading, Weight, Width }
+import ../rules/patch { Change }
+import ../rules/refusal { Refusal }
+import ../state/notebook { Book }
 import ../words
 
-pub view CorrectDialog(name: Str, wrong: Reading, on.close) {
+pub type Job = correct(Reading) | rename | pick
+
+// What the grower saw as a dialog opened. Another tab can change any of it before she saves.
+data Opening { job: Job, book: Book, mushroom: Mushroom, has_gone: Bool = false }
+
+var opening: Opening? = none
+
+pub fn open(job: Job, mushroom: Mushroom) {
+  @opening = Opening { job, book: notebook.book, mushroom }
+}
+
+fn close() { @opening = none }
+
+// Once the mushroom has gone, one that has its name is another cap.
+task notice_if_gone {
+  restart on notebook.chosen?.tint
+
+  tint = notebook.chosen?.tint
+  if edit @opening is some(seen) and tint != seen.mushroom.tint { seen.has_gone = true }
+}
+
+fn apply_and_close(change: Change) {
+  seen = @opening else panic("only an open dialog has a Save")
+  if seen.book != notebook.book { fail Refusal.begun_in_other_patch }
+  if seen.has_gone { fail Refusal.no_such_mushroom }
+  notebook.apply(change)
+  close()
+}
+
+// A dialog outlasts its mushroom's list of readings, so that it can say why it won't save.
+pub view Dialogs() {
+  Opening { job, mushroom, .. } = @opening else return
+
+  match job {
+    :correct(wrong) => <CorrectDialog name={mushroom.name} wrong={wrong}/>
+    :rename => <RenameDialog name={mushroom.name}/>
+    :pick => <PickDialog name={mushroom.name} earlier={mushroom.pick}/>
+  }
+}
+
+view CorrectDialog(name: Str, wrong: Reading) {
   var width: Width? = wrong.width
   var when: Moment? = moment_of(wrong.minute)
   var problem = ""
@@ -13,41 +55,39 @@ pub view CorrectDialog(name: Str, wrong: Reading, on.close) {
   fn save() {
     moment = @when else return
     right = checked_reading(@width, minute_of(moment), notebook.this_minute())
-    notebook.apply(:correct(name, wrong, right))
-    on.close()
+    apply_and_close(:correct(name, wrong, right))
   }
 
-  <Dialog aria-label="Correct a reading" on.close={on.close()}>
+  <Dialog aria-label="Correct a reading" on.close={close()}>
     <form on.submit={save() catch refusal { @problem = words.advice(refusal) }}>
       <h2>"Correct a reading of {name}"</h2>
       <label>"Width (mm)" <input autofocus inputmode="decimal" value={edit @width}/></label>
       <label>"Measured at" <input required type="datetime-local" value={edit @when}/></label>
-      <Ending problem={@problem} on.cancel={on.close()}/>
+      <Ending problem={@problem}/>
     </form>
   </Dialog>
 }
 
-pub view RenameDialog(name: Str, on.close) {
+view RenameDialog(name: Str) {
   var new_name: Text = name
   var problem = ""
 
   fn save() {
-    notebook.apply(:rename(name, @new_name))
+    apply_and_close(:rename(name, @new_name))
     notebook.choose(@new_name.trim())
-    on.close()
   }
 
-  <Dialog aria-label="Rename a mushroom" on.close={on.close()}>
+  <Dialog aria-label="Rename a mushroom" on.close={close()}>
     <form on.submit={save() catch refusal { @problem = words.advice(refusal) }}>
       <h2>"Rename {name}"</h2>
       <label>"New name" <input autofocus value={edit @new_name}/></label>
-      <Ending problem={@problem} on.cancel={on.close()}/>
+      <Ending problem={@problem}/>
     </form>
   </Dialog>
 }
 
 // This picks a mushroom, or corrects the pick that it has.
-pub view PickDialog(name: Str, earlier: Pick?, on.close) {
+view PickDialog(name: Str, earlier: Pick?) {
   var weight: Weight? = earlier?.weight
   var when: Moment? = earlier.map(it => moment_of(it.minute))
   var problem = ""
@@ -55,12 +95,11 @@ pub view PickDialog(name: Str, earlier: Pick?, on.close) {
   fn save() {
     now = notebook.this_minute()
     pick = checked_pick(@weight, @when.map(minute_of) else now, now)
-    notebook.apply(:pick(name, pick))
+    apply_and_close(:pick(name, earlier, pick))
     notebook.announce("Picked {name} on {words.pick(pick)}.")
-    on.close()
   }
 
-  <Dialog aria-label="Pick a mushroom" on.close={on.close()}>
+  <Dialog aria-label="Pick a mushroom" on.close={close()}>
     <form on.submit={save() catch refusal { @problem = words.advice(refusal) }}>
       <h2>
         if earlier is none { "Pick {name}" } else { "Correct the pick of {name}" }
@@ -75,15 +114,15 @@ pub view PickDialog(name: Str, earlier: Pick?, on.close) {
         />
       </label>
       <label>"Picked at, if not now" <input type="datetime-local" value={edit @when}/></label>
-      <Ending problem={@problem} on.cancel={on.close()}/>
+      <Ending problem={@problem}/>
     </form>
   </Dialog>
 }
 
-view Ending(problem: Str, on.cancel) {
+view Ending(problem: Str) {
   if not problem.is_empty() { <p class="danger" role="alert">{problem}</p> }
   <footer>
-    <button type="button" on.click={on.cancel()}>"Cancel"</button>
+    <button type="button" on.click={close()}>"Cancel"</button>
     <button class="primary">"Save"</button>
   </footer>
 }

@@ -235,3 +235,19 @@ test "any dialog's Save is refused in words once the other patch has opened, wha
   expect tab.stored(:unsent, "patch") == real
   expect tab.has_text(css("dialog"), other_patch) and tab.value(field) == typed
 }
+
+test "a dialog whose mushroom is renamed in another tab doesn't save to the next of that name" {
+  first = open_with(ann_and_bo())
+  choose(first, "Ann")
+  first.click("Pick")
+  second = open_tab("/")
+  choose(second, "Ann")
+  second.click("Rename")
+  second.type("New name", "Old Ann")
+  second.click("Save")
+  record(second, "Ann", "6", when: at_hour(20))
+  theirs = second.stored(:unsent, "patch")
+  save_pick(first, at_hour(35), "55")
+  expect first.has_text(css("dialog"), "That mushroom is no longer there.")
+  expect first.stored(:unsent, "patch") == theirs
+}

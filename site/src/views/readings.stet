@@ -2,18 +2,15 @@
 import icons { Icon }
 import extra/data_table { actions_column, column }
 import widgets/dialog
-import ../rules/mushroom { Mushroom, Reading }
+import ../rules/mushroom { Mushroom }
 import ../state/notebook
 import ../words
-import ./dialogs { CorrectDialog, PickDialog, RenameDialog }
+import ./dialogs
 import ./findings { Swatch }
 import ./icon_button { IconButton }
 import ./pager { Pager }
 
 pub view Readings(mushroom: Mushroom) {
-  var correcting: Reading? = none
-  var is_renaming = false
-
   live columns = [
     column("minute", "When", cell_class: "wrap"),
     column("width", "Width"),
@@ -24,7 +21,7 @@ pub view Readings(mushroom: Mushroom) {
   <section id="readings" class="readings" aria-label="Readings" tabindex="-1">
     <header>
       <h2><Swatch tint={mushroom.tint}/>{mushroom.name}</h2>
-      <button class="ghost small" on.click={@is_renaming = true}>"Rename"</button>
+      <button class="ghost small" on.click={dialogs.open(:rename, mushroom)}>"Rename"</button>
       <button class="ghost small" on.click={remove_if_sure(mushroom)}>"Remove"</button>
     </header>
     <Picking mushroom={mushroom}/>
@@ -34,7 +31,7 @@ pub view Readings(mushroom: Mushroom) {
           "minute" => "{words.when(reading.minute)}"
           "width" => "{reading.width_text()}"
           else => {
-            <IconButton label="Correct" on.click={@correcting = reading}>
+            <IconButton label="Correct" on.click={dialogs.open(:correct(reading), mushroom)}>
               <Icon name={icons.pencil}/>
             </IconButton>
             <IconButton
@@ -48,31 +45,22 @@ pub view Readings(mushroom: Mushroom) {
       }
     </data_table.Table>
     <Pager table={@table}/>
-    if @correcting is some(wrong) {
-      <CorrectDialog name={mushroom.name} wrong={wrong} on.close={@correcting = none}/>
-    }
-    if @is_renaming {
-      <RenameDialog name={mushroom.name} on.close={@is_renaming = false}/>
-    }
   </section>
 }
 
 view Picking(mushroom: Mushroom) {
-  var is_open = false
-
   <div class="picking">
     if mushroom.pick is some(pick) { <p>"Picked {words.pick(pick)}"</p> }
-    <button on.click={@is_open = true}>
+    <button on.click={dialogs.open(:pick, mushroom)}>
       <Icon name={if mushroom.pick is none { icons.scissors } else { icons.pencil }}/>
       if mushroom.pick is none { "Pick" } else { "Correct the pick" }
     </button>
     if mushroom.pick is not none {
-      <button on.click={notebook.apply_or_tell(:pick(mushroom.name, none))}>"Take it back"</button>
+      <button on.click={notebook.apply_or_tell(:pick(mushroom.name, mushroom.pick, none))}>
+        "Take it back"
+      </button>
     }
   </div>
-  if @is_open {
-    <PickDialog name={mushroom.name} earlier={mushroom.pick} on.close={@is_open = false}/>
-  }
 }
 
 // This is outside the view, which goes if its mushroom does, so that a yes still gets an answer.
