@@ -1,6 +1,8 @@
-import test_tabs { BrowserTab, css, open_tab }
-import ../rules/helpers { early_and_large }
-import ../steps { open_saved, open_three, open_with, picture, readings, record }
+import test_tabs { BrowserTab, css, in_row, open_tab }
+import ../rules/helpers { early_and_large, six }
+import ../steps {
+  at_hour, choose, drop, open_saved, open_three, open_with, picture, readings, record,
+}
 
 with test_tabs
 
@@ -231,4 +233,47 @@ test "a reading that a full browser can't save says so, after the first notice h
   record(tab, "Moss", "6")
   expect confirmation(tab)
     == "Recorded 6 mm on Mar 1, 9:00 AM. My patch couldn't be saved, so export it to keep a copy."
+}
+
+const new_cap = "That mushroom was last read on Feb 2, 6:00 AM, and has been over twice that wide. "
+  + "If this is a new cap, give it a new name, such as Ann 2."
+
+test "a pin with the name of an old cap is refused, and is recorded under a new one" {
+  set_time_limit(120s)
+  tab = open_with(six()[..3])
+  saved = tab.stored(:unsent, "patch")
+  book = each("My patch", "Sample patch")
+  tab.click(book)
+  record(tab, "Ann", "6", when: at_hour(500))
+  expect tab.is_visible(new_cap) and typing(tab) == ["Ann", "6", at_hour(500)]
+  expect tab.stored(:unsent, "patch") == saved and open_book(tab) == book
+  choose(tab, "Ann 2")
+  tab.press_in("Cap (mm)", "enter")
+  expect confirmation(tab).starts_with("Recorded 6 mm on Feb 21, 8:00 PM.")
+  expect tab.count(css(".yields tbody tr", showing: "Flush")) == 2
+}
+
+test "a reading is refused only if it's both over 96 hours late and under half as wide" {
+  set_time_limit(120s)
+  (width, when, is_refused) = each(
+    ("29.9", at_hour(126, minutes: 1), true),
+    ("29.9", at_hour(126), false),
+    ("30", at_hour(500), false),
+  )
+  tab = open_with(six()[..3])
+  record(tab, "Ann", width, when: when)
+  expect tab.is_visible(new_cap) == is_refused
+  expect readings(tab).size == if is_refused { 4 } else { 5 }
+}
+
+test "an import and a correction may give an old cap a reading that Record would refuse" {
+  tab = open_with(six()[..3])
+  drop(tab, "pin.csv", "mushroom,time,width_mm,picked,weight_g\nAnn,2027-02-21 20:00,6,,\n")
+  expect tab.is_visible("Imported 1 new reading.")
+  tab.reload()
+  choose(tab, "Ann")
+  tab.click(in_row("6 mm", "Correct"))
+  tab.type("Width (mm)", "5")
+  tab.click("Save")
+  expect readings(tab).last() == "Feb 21, 8:00 PM 5 mm"
 }
