@@ -1,3 +1,5 @@
+import ./flush { find_flushes }
+import ./mushroom { Millimeters }
 import ./helpers { pick_at, reading, row_of }
 
 fn pip_and_moss() -> Patch {
@@ -132,4 +134,24 @@ test "a merge takes a pick from any row, and names the first line that disagrees
 fn refusal_of(patch: Patch, rows: [Row]) -> Refusal? {
   _ = patch.merged(rows) catch reason { return reason }
   none
+}
+
+// The grower numbers her caps from 0 in each flush, and never marks one as picked.
+test "pins that reuse the names of grown caps never join two flushes" (
+  grown: List<(u8, u8)>,
+  pins: List<(u8, u8)>,
+) {
+  var patch = Patch()
+  for number, (hours, tenths) in grown {
+    patch.apply(:record("{number}", reading(hours % 90, Millimeters.units(520 + Int(tenths)))))
+  }
+
+  old_caps = copy patch.mushrooms
+  for number, (hours, tenths) in pins {
+    pin = reading(186 + Int(hours) % 90, Millimeters.units(1 + Int(tenths)))
+    patch.apply(:record("{number}", pin)) catch _ { patch.apply(:record("new {number}", pin)) }
+  }
+
+  expect patch.mushrooms[..grown.size] == old_caps
+  expect find_flushes(patch.mushrooms).size == min(grown.size, 1) + min(pins.size, 1)
 }

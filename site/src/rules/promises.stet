@@ -6,7 +6,7 @@ import ./patch { Change, Row }
 
 pub spec fn is_allowed(change: Change, patch: [Mushroom]) -> Bool {
   match change {
-    :record(name, reading) => can_record(patch, name, reading)
+    :record(name, reading) => can_record(patch, name, reading) and not seems_new(patch, name, reading)
     :correct(name, wrong, right) => can_correct(patch, name, wrong, right)
     :erase(name, reading) => has_reading(patch, name, reading)
     :rename(name, new_name) => can_rename(patch, name, new_name)
@@ -74,6 +74,15 @@ pub spec fn can_record(patch: [Mushroom], name: Str, reading: Reading) -> Bool {
       is_in_time(reading, listed.pick)
         and every other in listed.readings { other.minute != reading.minute }
     }
+  }
+}
+
+// It comes more than 96 hours after all of its mushroom's readings, and is under half of one.
+pub spec fn seems_new(patch: [Mushroom], name: Str, reading: Reading) -> Bool {
+  any listed in patch {
+    answers_to(listed, name)
+      and listed.readings.all(it => reading.minute - it.minute > 96 * 60)
+      and listed.readings.any(it => reading.width.units * 2 < it.width.units)
   }
 }
 
