@@ -12,7 +12,7 @@ It's written in Stet, whose pages are experimental. It has only been tried in Ch
 
 A first visit shows a made-up patch to play with. **My patch** is your own, and is saved in the browser. While the sample is open, a reading under a name that it doesn't have goes into My patch, which then opens with that mushroom chosen. If that's refused, the sample stays open, and your typing is kept. A reading of one of the sample's own mushrooms stays there, and isn't saved.
 
-- **Record** a mushroom's name and its cap's width in millimeters. Leave the time blank for now. A new name starts a new mushroom.
+- **Record** a mushroom's name and its cap's width in millimeters. Leave the time blank for now. A new name starts a new mushroom. A reading that looks like a new cap's under an old name is refused, with the old cap's last time and a name to use.
 - **Play** the time-lapse, or drag along the chart. A cap glows as it passes its fastest moment.
 - **All one age** lines up the fastest moments, and scales each cap to its own full width.
 - **Click a mushroom** to correct or erase its readings, or to rename or remove it. Remove asks first, and takes nothing if that mushroom has changed meanwhile, or the other patch has opened. Undo lasts until a reload, or until another tab changes the patch.
@@ -103,6 +103,7 @@ Each of these is one simple rule, and so has a limit.
 - **A cap that opened between visits.** A cap was caught opening if at least two of its readings, up to and including its widest, are from a tenth to nine tenths of its full width, ends included. That's the fitted width, rounded to 0.1 mm as a reading is. One that wasn't keeps its curve and is aligned, but its fastest moment and top speed say "maybe", and it's left out of the shared curve and all of that curve's figures. The page counts those that were left out so, and not those with no curve. The limit: two readings count however close together they are, so a loose curve can still pass, and a good one with a single reading in that range can't.
 - **Shriveling.** For fitting alone, each reading after a cap's widest counts as that widest width. The dots, the list, Latest, the average miss and the export keep the recorded widths. Those readings count toward the four, and the guess begins at the very last, so the time-lapse shows such a cap at its full width. The limit: one reading that's too wide holds up all that follow until it's corrected, and a last one that's too narrow looks like leveling off.
 - **Flushes.** Take the mushrooms in order of first reading. One that was first read more than 96 hours after every reading of those before it begins a new flush. Picks play no part. Flushes are numbered from the oldest, and always follow the present readings. The limit: the rule sees gaps in the measuring, and not in the growing. One straggler that's measured through the rest between two flushes joins them, as does a rest of 96 hours or less. A longer time away splits one flush in two, unless an older mushroom is measured again. A mistyped date can do either, and renumbers the later flushes until it's corrected.
+- **A name that's used again.** Record refuses a reading that's both more than 96 hours after that mushroom's last, and under half of its widest. After a pick, the pick's refusal comes first. Corrections, imports and saved patches aren't held to this. The limit: a new cap that's found within 96 hours, or at half the old one's width or more, is still taken for the old one. An old cap that really has shriveled that far is refused, so import that reading, or record a wider one and correct it.
 - **A young cap's time.** It takes the cap to be typical, and goes by its latest reading alone. The limit: a cap that will end up smaller or quicker than the typical one is ready sooner than it says, and a larger or slower one later, so the time can jump at the fourth reading, and "ready" can go again. A slip in that one reading moves the time, most of all for a tiny cap. One that has stalled is listed, and turns "ready", until a fourth reading shows that it hasn't grown. Two kinds of mushroom in one patch share one typical cap, and a first flush gets no early word until two of its caps have been caught opening.
 
 Of equal widest readings, the earliest is the widest.

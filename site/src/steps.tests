@@ -3,15 +3,14 @@ import json
 import test_tabs { BrowserTab, css, open_blank_tab, wait }
 import time
 import ./rules/entry { moment_of }
-import ./rules/helpers { early_and_large, hour, late_and_small, seldom_measured }
+import ./rules/helpers { early_and_large, hour, late_and_small, row_of, seldom_measured }
 import ./rules/mushroom { Mushroom }
 import ./rules/patch { Patch }
 
 pub fn open_with(mushrooms: [(Str, Mushroom)], zone: Str = "UTC") -> BrowserTab {
   var saved = Patch()
   for (name, measured) in mushrooms {
-    for reading in measured.readings { saved.apply(:record(name, reading)) }
-    saved.apply(:pick(name, none, measured.pick))
+    saved.apply(:merge(measured.readings.map(it => row_of(name, it, pick: measured.pick))))
   }
 
   open_saved(json.encode(saved), zone: zone)

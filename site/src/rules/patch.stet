@@ -86,7 +86,7 @@ pub fn Patch.apply(edit self, change: Change) {
   claim promises.spares_unseen_picks(change, old @mushrooms, @mushrooms)
 
   match change {
-    :record(name, reading) => @record(name, reading)
+    :record(name, reading) => @record_typed(name, reading)
     :correct(name, wrong, right) => @correct(name, wrong, right)
     :erase(name, reading) => @erase(name, reading)
     :rename(name, new_name) => @rename(name, new_name)
@@ -98,6 +98,17 @@ pub fn Patch.apply(edit self, change: Change) {
 }
 
 fn Patch.existing(self, name: Str) -> Size { @place_of(name) else fail Refusal.no_such_mushroom }
+
+// A grower may use a name again in a later flush. A file isn't held to this, or an export might not
+// import.
+fn Patch.record_typed(edit self, name: Text, reading: Reading) {
+  if @named(name) is some(known) and known.is_unlike(reading) {
+    known.refuse_after_pick(reading)
+    fail Refusal.seems_new(known.last().minute, @unused_name(known.name))
+  }
+
+  @record(name, reading)
+}
 
 // A name that the patch doesn't have yet starts a new mushroom.
 fn Patch.record(edit self, name: Text, reading: Reading) {
@@ -236,6 +247,14 @@ fn Patch.unused_tint(self) -> Size {
   }
 
   @mushrooms.size
+}
+
+fn Patch.unused_name(self, stem: Str) -> Text {
+  claim not promises.has_mushroom(@mushrooms, result)
+
+  var number = 2
+  while @place_of("{stem} {number}") is not none { number += 1 }
+  "{stem} {number}"
 }
 
 fn tidy(name: Str) -> Text {

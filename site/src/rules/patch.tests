@@ -1,6 +1,6 @@
 import ./flush { find_flushes }
 import ./mushroom { Millimeters }
-import ./helpers { pick_at, reading, row_of }
+import ./helpers { hour, pick_at, reading, row_of }
 
 fn pip_and_moss() -> Patch {
   var patch = Patch()
@@ -154,4 +154,22 @@ test "pins that reuse the names of grown caps never join two flushes" (
 
   expect patch.mushrooms[..grown.size] == old_caps
   expect find_flushes(patch.mushrooms).size == min(grown.size, 1) + min(pins.size, 1)
+}
+
+test "a new cap is told by the last time and the widest width, unless a pick refuses it first" {
+  var patch = Patch()
+  patch.apply(:record("Ann", reading(0, 60.0)))
+  patch.apply(:record("Ann", reading(30, 20.0)))
+  patch.apply(:record("ann 2", reading(0, 5.0)))
+  expect refusal_at(patch, 127) == Refusal.seems_new(hour(30), "Ann 3")
+  expect refusal_at(patch, 126) is none and refusal_at(patch, -200) is none
+
+  patch.apply(:pick("Ann", none, pick_at(200)))
+  expect refusal_at(patch, 201) == Refusal.after_pick(hour(200))
+  expect refusal_at(patch, 200) == Refusal.seems_new(hour(30), "Ann 3")
+}
+
+fn refusal_at(take patch: Patch, hours: Int) -> Refusal? {
+  patch.apply(:record(" ANN", reading(hours, 29.9))) catch reason { return reason }
+  none
 }

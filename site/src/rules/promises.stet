@@ -6,7 +6,8 @@ import ./patch { Change, Row }
 
 pub spec fn is_allowed(change: Change, patch: [Mushroom]) -> Bool {
   match change {
-    :record(name, reading) => can_record(patch, name, reading) and not seems_new(patch, name, reading)
+    :record(name, reading) =>
+      can_record(patch, name, reading) and not seems_new(patch, name, reading)
     :correct(name, wrong, right) => can_correct(patch, name, wrong, right)
     :erase(name, reading) => has_reading(patch, name, reading)
     :rename(name, new_name) => can_rename(patch, name, new_name)
@@ -30,16 +31,19 @@ pub spec fn was_made(change: Change, before: [Mushroom], after: [Mushroom]) -> B
   }
 }
 
-// A pick is only lost to a change that was made in sight of it, or with its mushroom's only reading.
+// A pick is only lost to a change that was made in sight of it, or with its mushroom's only
+// reading.
 pub spec fn spares_unseen_picks(change: Change, before: [Mushroom], after: [Mushroom]) -> Bool {
   every was in before {
-    was.pick is none or after.any(now => now.tint == was.tint and now.pick == was.pick) or match change {
-      :pick(_, seen, _) => seen == was.pick
-      :remove(seen) => seen == was
-      :clear(seen) => seen.has(was)
-      :erase(_, reading) => was.readings == [reading]
-      else => false
-    }
+    was.pick is none
+      or after.any(now => now.tint == was.tint and now.pick == was.pick)
+      or match change {
+        :pick(_, seen, _) => seen == was.pick
+        :remove(seen) => seen == was
+        :clear(seen) => seen.has(was)
+        :erase(_, reading) => was.readings == [reading]
+        else => false
+      }
   }
 }
 
@@ -96,9 +100,11 @@ pub spec fn can_correct(patch: [Mushroom], name: Str, wrong: Reading, right: Rea
 }
 
 pub spec fn can_rename(patch: [Mushroom], name: Str, new_name: Str) -> Bool {
-  patch.any(it => answers_to(it, name) and it.name == name) and not is_blank(new_name) and every listed in patch {
-    if answers_to(listed, new_name) { answers_to(listed, name) }
-  }
+  patch.any(it => answers_to(it, name) and it.name == name)
+    and not is_blank(new_name)
+    and every listed in patch {
+      if answers_to(listed, new_name) { answers_to(listed, name) }
+    }
 }
 
 pub spec fn can_pick(patch: [Mushroom], name: Str, pick: Pick?) -> Bool {

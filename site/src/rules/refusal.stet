@@ -9,6 +9,7 @@ pub type Refusal =
   | too_long_ago
   | minute_taken
   | after_pick(picked: Int)
+  | seems_new(last: Int, unused_name: Text)
   | before_last_reading(last: Int)
   | rows_disagree
   | picks_disagree
@@ -41,6 +42,9 @@ pub fn Refusal.advice(self, when: fn(Int) -> Text) -> Text {
     :minute_taken => "That mushroom already has a reading in that minute."
     :after_pick(picked) =>
       "That mushroom was picked on {when(picked)}, so a reading can't be later."
+    :seems_new(last, unused_name) =>
+      "That mushroom was last read on {when(last)}, and has been over twice that wide. "
+        + "If this is a new cap, give it a new name, such as {unused_name}."
     :before_last_reading(last) =>
       "That mushroom was last read on {when(last)}, so its pick can't be earlier."
     :rows_disagree => "A mushroom would have two different widths in the same minute."
@@ -49,7 +53,8 @@ pub fn Refusal.advice(self, when: fn(Int) -> Text) -> Text {
     :no_such_mushroom => "That mushroom is no longer there."
     :pick_changed => "That mushroom's pick changed while you were deciding, so nothing was saved."
     :name_changed => "That mushroom was renamed while you were deciding, so nothing was saved."
-    :begun_in_other_patch => "The other patch opened while you were deciding, so nothing was changed."
+    :begun_in_other_patch =>
+      "The other patch opened while you were deciding, so nothing was changed."
     :mushroom_changed => "That mushroom changed while you were deciding, so nothing was removed."
     :other_patch_open => "The other patch opened while you were deciding, so nothing was removed."
     :patch_changed => "The patch changed while you were deciding, so nothing was cleared."

@@ -9,7 +9,8 @@ test "a patch that's written out reads back the same" (
   names = ["Pip", "=SUM(A1)", "left, by the \"door\"", "'tis", "Père; fils"]
   var written = Patch(), restored = Patch()
   for (which, hours, width) in entries {
-    written.apply(:record(names[which % 5], reading(hours % 100, width))) catch :minute_taken {}
+    taken = reading(100 - Int(hours), width)
+    written.apply(:merge([row_of(names[which % 5], taken)])) catch :rows_disagree {}
   }
 
   for (which, weight) in picks {

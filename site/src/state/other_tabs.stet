@@ -1,5 +1,5 @@
-// A browser doesn't tell a busy tab what others save. Once the tab is free, it gets their writes one
-// at a time, in turn with its own timers and drawing.
+// A browser doesn't tell a busy tab what others save. Once the tab is free, it gets their writes
+// one at a time, in turn with its own timers and drawing.
 var writes_heard = 0
 
 task count_writes {

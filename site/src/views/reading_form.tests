@@ -219,9 +219,9 @@ test "wherever a reading is typed, it's either saved or said not to be" {
   }
 
   tab.click(each("Sample patch", "My patch"))
-  record(tab, each("Mine", " pip", "Big"), "12.3")
-  is_saved = (tab.stored(:unsent, "patch") else "").contains(`"width":12.3`)
-  expect confirmation(tab).starts_with("Recorded 12.3 mm")
+  record(tab, each("Mine", " pip", "Big"), "42.3")
+  is_saved = (tab.stored(:unsent, "patch") else "").contains(`"width":42.3`)
+  expect confirmation(tab).starts_with("Recorded 42.3 mm")
   expect confirmation(tab).contains("n't be saved") == not is_saved
 }
 
