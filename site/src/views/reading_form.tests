@@ -1,19 +1,13 @@
 import test_tabs { BrowserTab, css, in_row, open_tab }
 import ../rules/helpers { early_and_large, six }
 import ../steps {
-  at_hour, choose, drop, open_saved, open_three, open_with, picture, readings, record,
+  at_hour, choose, drop, open_book, open_saved, open_three, open_with, picture, readings, record, typing,
 }
 
 with test_tabs
 
 fn confirmation(tab: BrowserTab) -> Text {
   tab.texts(css(".reading-form > [role=status]")).join("")
-}
-
-fn open_book(tab: BrowserTab) -> Text { tab.texts(css("[role=tab][aria-selected=true]")).join("") }
-
-fn typing(tab: BrowserTab) -> List<Text> {
-  [tab.value(css("#name")), tab.value("Cap (mm)"), tab.value("When, if not now")]
 }
 
 test "a first reading starts a patch, which is there after a reload" {

@@ -1,8 +1,8 @@
 import test_tabs { BrowserTab, css, open_tab, wait }
-import ../rules/helpers { bo_and_picked_ann, shriveled, six }
+import ../rules/helpers { ann_and_bo, bo_and_picked_ann, shriveled, six }
 import ../steps {
-  at_hour, begin_import, choose, drop, flip_switch, open_three, open_with, pick_shown, picture,
-  readings, record,
+  at_hour, begin_import, choose, drop, flip_switch, open_book, open_three, open_with, pick_shown,
+  picture, readings, record, typing,
 }
 
 with test_tabs
@@ -235,4 +235,33 @@ test "a tab saves nothing else while it imports, and keeps the typing to try aga
   wait(1s)
   tab.press_in("Cap (mm)", "enter")
   expect picture(tab) == "Pip: read 7 mm. New: read 6 mm"
+}
+
+const new_cap = "{all_columns}\nNew,2027-02-01 08:00,6,,"
+
+test "an import that's refused for two widths in one minute names the line" {
+  tab = open_with(ann_and_bo())
+  drop(tab, "log.csv", "{new_cap}\nBo,2027-02-01 10:00,11,,\n")
+  expect tab.is_visible(
+    "Nothing was imported. Line 3: A mushroom would have two different widths in the same minute."
+  )
+  expect not picture(tab).contains("New")
+}
+
+test "an import that's refused for a blank name names the line, and leaves the sample open" {
+  tab = open_tab("/")
+  tab.type("Cap (mm)", "12")
+  drop(tab, "log.csv", "{new_cap}\n,2027-02-01 10:00,11,,\n")
+  expect open_book(tab) == "Sample patch" and typing(tab) == ["", "12", ""]
+  expect tab.is_visible("Nothing was imported. Line 3: Give the mushroom a name.")
+}
+
+test "an hour may have one digit, in a reading and in a pick" {
+  tab = open_with([])
+  drop(tab, "short.csv", "{all_columns}\nNew,2027-02-01 8:00,6,2027-02-01 9:05,12\n")
+  choose(tab, "New")
+  expect readings(tab) == ["Feb 1, 8:00 AM 6 mm"]
+  expect pick_shown(tab) == "Picked Feb 1, 9:05 AM, 12 g"
+  drop(tab, "long.csv", "{all_columns}\nNew,2027-02-01 08:00,6,2027-02-01 09:05,12\n")
+  expect tab.is_visible("Imported 0 new readings.")
 }
