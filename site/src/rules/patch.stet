@@ -135,6 +135,7 @@ fn Patch.record(edit self, name: Text, reading: Reading) {
 fn Patch.merged(self, rows: [Row]) -> Patch {
   claim succeeds == promises.can_merge(@mushrooms, rows)
   claim if succeeds { promises.were_added(@mushrooms, result.mushrooms, rows) }
+  claim succeeds or (fails :on_line(line, _) and promises.is_first_clash(@mushrooms, rows, line))
 
   var both = copy self
   for done, row in rows {

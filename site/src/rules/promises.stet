@@ -132,6 +132,13 @@ pub spec fn can_merge(patch: [Mushroom], rows: [Row]) -> Bool {
   }
 }
 
+// The row on this line is the first that disagrees with the patch, or with the rows above it.
+pub spec fn is_first_clash(patch: [Mushroom], rows: [Row], line: Int) -> Bool {
+  any place, row in rows {
+    row.line == line and can_merge(patch, rows[..place]) and not can_merge(patch, rows[..place + 1])
+  }
+}
+
 pub spec fn fits(patch: [Mushroom], row: Row) -> Bool {
   not is_blank(row.name) and every listed in patch {
     if answers_to(listed, row.name) {

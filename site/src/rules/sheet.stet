@@ -42,6 +42,8 @@ pub fn read_sheet(text: Str, now: Int, from_local: fn(Int) -> Int) -> List<Row> 
     every row in result { has_happened(row, now) }
   }
 
+  claim succeeds or fails :on_line(_, _)
+
   var rows = List<Row>()
   {
     var reader = csv.named_reader(text, csv.guess_separator(text))

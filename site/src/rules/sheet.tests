@@ -96,3 +96,23 @@ test "a sheet gives all of its rows if it has the three columns, and is refused 
     expect read_in_paris(text) fails Refusal.on_line(1, _)
   }
 }
+
+test "an hour means the same with and without its zero, however the time is written" {
+  (hours, between, rest) =
+    (each(0..24), each(" ", "T"), each("05", "05:30", "05:30Z", "05:30+01:00"))
+  [short, long] = ["{hours}", hours.zero_pad(2)].map(it => {
+    stamp = "2027-02-01{between}{it}:{rest}"
+    read_in_paris("mushroom,time,width_mm,picked\nPip,{stamp},5,{stamp}\n")
+  }) else panic("there are two ways")
+
+  expect short == long
+    and long[0].reading.minute == hour(hours) + if rest == "05:30Z" { 5 } else { -55 }
+}
+
+test "a time that could be read two ways, or is cut short, is still refused" {
+  clock = each("8", "8:5", "8:00 PM", ":00", "008:00", "x:00")
+  expect read_in_paris("mushroom,time,width_mm\nPip,2027-02-01 {clock},5\n") fails Refusal.on_line(
+    2,
+    :unreadable_time,
+  )
+}

@@ -265,3 +265,38 @@ test "an hour may have one digit, in a reading and in a pick" {
   drop(tab, "long.csv", "{all_columns}\nNew,2027-02-01 08:00,6,2027-02-01 09:05,12\n")
   expect tab.is_visible("Imported 0 new readings.")
 }
+
+test "whichever row is at fault, a refused import names it and leaves the whole page as it was" {
+  set_time_limit(5m)
+  tab = open_with(six())
+  saved = tab.stored(:unsent, "patch")
+  match each("first visit", "sample", "early flush") {
+    "first visit" => {
+      tab.store(:unsent, "patch", none)
+      tab.reload()
+      tab.store(:unsent, "patch", saved, is_heard: false)
+    }
+    "sample" => tab.click("Sample patch")
+    else => tab.type("Show", "Flush 1: Feb 1 to Feb 2")
+  }
+
+  choose(tab, "Pip")
+  tab.type("Cap (mm)", "12")
+  tab.type("When, if not now", at_hour(5))
+  tab.press_in("Time", "home")
+  before = (tab.screen(), picture(tab), typing(tab), saved)
+  for bad in [
+    " ,{at_hour(10)},11,,",
+    "Bo,{at_hour(10)},11,,",
+    "new,{at_hour(8)},7,,",
+    "Bo,{at_hour(10)},10,{at_hour(20)},",
+    "Bo,soon,11,,",
+    "Bo,{at_hour(11)}",
+  ] {
+    drop(tab, "log.csv", "{new_cap}\n\n{bad}\nAnn,{at_hour(0)},9,,\n")
+    expect tab.has_text(css(".toast"), "Nothing was imported. Line 4: ")
+    tab.click("Dismiss")
+    wait(1s)
+    expect (tab.screen(), picture(tab), typing(tab), tab.stored(:unsent, "patch")) == before
+  }
+}
