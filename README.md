@@ -19,7 +19,7 @@ A first visit shows a made-up patch to play with. **My patch** is your own, and 
 - **Pick** the chosen mushroom, with a time, or blank for now, and a weight if you have one. A pick can be corrected or taken back.
 - **To pick**, under the form, says when each cap that's shown is ready, and the chart marks it with a diamond. Click one in the list to choose it.
 - **Show** one flush or All, once there are two. **Yield** lists what every flush gave, whichever is shown.
-- **Export and import** CSV, with the columns `mushroom,time,width_mm,picked,weight_g`. An import needs only the first three. It adds to My patch, skips readings and picks that are already there, and adds nothing if the header or any row is bad. A time with no zone is local. Export and Clear take the whole patch, whichever flush is shown.
+- **Export and import** CSV, with the columns `mushroom,time,width_mm,picked,weight_g`. An import needs only the first three. It adds to My patch, skips readings and picks that are already there, and adds nothing if the header or any row is bad. It then names the line, and leaves the page as it was. A time with no zone is local, and its hour may have one digit. Export and Clear take the whole patch, whichever flush is shown.
 
 ## Several tabs
 
@@ -121,7 +121,8 @@ Of equal widest readings, the earliest is the widest.
 - A time is shown with its year, unless that's the year in which the page was opened. The chart's axis never has one.
 - When the clocks change, a local time that they skip moves forward, and one that they repeat is taken the first time, in the form and in an import alike.
 - An import takes a comma or a point as the decimal mark, so it refuses the widths "1,000" and "1.000", which could be read two ways. So could the weights from "1,000" to "5,000", such as "2,500", and it refuses those too.
-- In an import, a pick with no weight differs from the same time with one. The line that's named is the first that clashes with the patch or the lines above it.
+- In an import, a pick with no weight differs from the same time with one.
+- For a clash, the line that's named is the first that clashes with the patch or the lines above it. A row that can't be read is named ahead of any clash. A file that isn't UTF-8 is refused as a whole, with no line.
 - The calendar reaches the minute after the latest pick that's shown, and the playhead rests there if that's later than every reading. So a pick that's entered long after its flush stretches that flush's chart, until its time is corrected.
 - A diamond outside its cap's readings is a guess, so it's translucent, inside a thin solid outline that shows its color. Dots lie over diamonds, and diamonds in one place cover each other, with the chosen cap's drawn larger. They can't be clicked. They fade out with the calendar's axes, in the first half of the slide.
 - The time-lapse has the chart's calendar, so it too runs as far as the last diamond. A diamond above every cap makes the chart's scale taller, but never shrinks the caps in the time-lapse.

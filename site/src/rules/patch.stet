@@ -142,7 +142,7 @@ fn Patch.merged(self, rows: [Row]) -> Patch {
     invariant promises.were_added(@mushrooms, both.mushrooms, rows[..done])
     invariant promises.can_merge(@mushrooms, rows[..done])
 
-    both.take_row(row)
+    both.take_row(row) catch reason { fail Refusal.on_line(row.line, reason) }
   }
 
   both
@@ -154,7 +154,7 @@ fn Patch.take_row(edit self, row: Row) {
   claim if succeeds { promises.were_added(old @mushrooms, @mushrooms, [row]) }
 
   @take_reading(row)
-  @take_pick(row) catch reason { fail Refusal.on_line(row.line, reason) }
+  @take_pick(row)
 }
 
 fn Patch.take_reading(edit self, row: Row) {
@@ -164,10 +164,7 @@ fn Patch.take_reading(edit self, row: Row) {
   }
 
   if @named(tidy(row.name)) is some(known) and known.readings.has(row.reading) { return }
-  @record(row.name, row.reading) catch reason {
-    if reason is :minute_taken { fail Refusal.rows_disagree }
-    fail Refusal.on_line(row.line, reason)
-  }
+  @record(row.name, row.reading) catch :minute_taken { fail Refusal.rows_disagree }
 }
 
 // A file can give a mushroom its pick, but never changes one.

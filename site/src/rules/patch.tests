@@ -50,15 +50,21 @@ test "a merge skips what's already there, and adds nothing if any row clashes" {
   expect patch.mushrooms[0].readings == [reading(0, 5.0), reading(4, 7.0)]
   expect patch.apply(:merge([
     row_of("Fern", reading(1, 2.0)), row_of("Pip", reading(4, 7.5)),
-  ])) fails Refusal.rows_disagree
+  ])) fails Refusal.on_line(2, :rows_disagree)
   expect names(patch) == ["Pip", "Moss"]
 }
 
 test "a merge takes a repeated row once, and refuses rows that disagree or have no name" {
   var patch = pip_and_moss()
   fern = row_of("Fern", reading(1, 2.0))
-  expect patch.apply(:merge([fern, row_of("FERN", reading(1, 2.1))])) fails Refusal.rows_disagree
-  expect patch.apply(:merge([fern, row_of(" ", reading(1, 2.0))])) fails Refusal.blank_name
+  expect patch.apply(:merge([fern, row_of("FERN", reading(1, 2.1))])) fails Refusal.on_line(
+    2,
+    :rows_disagree,
+  )
+  expect patch.apply(:merge([fern, row_of(" ", reading(1, 2.0))])) fails Refusal.on_line(
+    2,
+    :blank_name,
+  )
   patch.apply(:merge([fern, row_of("moss", reading(-3, 4.0)), row_of(" fern", reading(1, 2.0))]))
   expect names(patch) == ["Pip", "Moss", "Fern"]
   expect patch.mushrooms[1].readings == [reading(-3, 4.0), reading(0, 8.0)]

@@ -94,10 +94,15 @@ fn cell(reader: csv.Reader, column: Str) -> Text {
 }
 
 fn read_minute(text: Str, from_local: fn(Int) -> Int) -> Int? {
-  stamp = text.replace(" ", "T")
+  stamp = with_two_digit_hour(text.replace(" ", "T"))
   if time.parse(stamp) is some(moment) { return minute_of(moment) }
   (day, clock) = stamp.cut('T')
   from_local(minute_of((try time.Date.parse(day)).at(try time.TimeOfDay.parse(try clock))))
+}
+
+fn with_two_digit_hour(stamp: Str) -> Text {
+  (day, some(clock)) = stamp.cut('T') else return stamp
+  if clock.find(':') == 1 { "{day}T0{clock}" } else { stamp }
 }
 
 fn read_width(text: Str) -> Width? {

@@ -10,7 +10,7 @@ test "a patch that's written out reads back the same" (
   var written = Patch(), restored = Patch()
   for (which, hours, width) in entries {
     taken = reading(100 - Int(hours), width)
-    written.apply(:merge([row_of(names[which % 5], taken)])) catch :rows_disagree {}
+    written.apply(:merge([row_of(names[which % 5], taken)])) catch :on_line(_, :rows_disagree) {}
   }
 
   for (which, weight) in picks {

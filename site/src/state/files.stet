@@ -21,8 +21,8 @@ pub action import_sheet(file: File) {
 // A file always goes into the grower's own patch, since the sample isn't saved.
 fn merge(text: Str) {
   rows = read_sheet(text, notebook.this_minute(), local => words.from_local(local))
-  notebook.open(:own)
   before = await notebook.merge(rows)
+  notebook.open(:own)
   notebook.show(:latest)
   readings = count_readings(notebook.open_patch) - count_readings(before)
   picks = count_picks(notebook.open_patch) - count_picks(before)

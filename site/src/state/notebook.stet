@@ -127,6 +127,9 @@ fn apply_in(target: Book, change: Change) -> Patch {
 // seconds, so it works on a copy, and starts over if another tab has saved meanwhile.
 pub fn merge(rows: List<Row>) -> Patch {
   change = Change.merge(rows)
+
+  // As in `record`, a refusal leaves the sample open, though it finds another tab's first save.
+  @opened = @book
   loop {
     @saved.read_again()
     before = copy @saved.value
