@@ -23,7 +23,7 @@ async function pauseAt(tab, share) {
   }, share)
 }
 
-// This doesn't read the canvases, since that would take them out of the graphics process.
+// This doesn't read the canvases, since that can change where the browser keeps them.
 async function screenshot(tab) { return (await tab.send("Page.captureScreenshot")).data }
 
 async function stillScreenshot(tab) {
@@ -35,6 +35,12 @@ async function stillScreenshot(tab) {
 }
 
 async function expectSameAfterRestart(browser, tab) {
+  // The browser's own controls don't come back to the very pixel, so only the canvases are shown.
+  await tab.run(() => {
+    document.body.style.visibility = "hidden"
+    for (const canvas of document.querySelectorAll("canvas")) canvas.style.visibility = "visible"
+  })
+
   const before = await stillScreenshot(tab)
   await tab.run(() => {
     window.wasLost = false
@@ -43,11 +49,27 @@ async function expectSameAfterRestart(browser, tab) {
   await browser.send("Browser.crashGpuProcess")
   assert.ok(await becomesTrue(30, () => tab.run(() => window.wasLost)), "No canvas was lost.")
   const isBack = await becomesTrue(10, async () => await screenshot(tab) === before)
-  assert.ok(isBack, "The page doesn't look as it did.")
+  assert.ok(isBack, "The pictures don't look as they did.")
 }
 
 await inBrowser("the pictures come back after the graphics restart", async browser => {
   const tab = await openAnnAndBo(browser)
   await pauseAt(tab, 0.4)
+  await expectSameAfterRestart(browser, tab)
+})
+
+await inBrowser("so does every canvas, at one age and after a second restart", async browser => {
+  const tab = await openAnnAndBo(browser)
+  await tab.click("All one age")
+  await sleep(2000)
+  for (const share of [0.3, 0.7]) {
+    await pauseAt(tab, share)
+    await expectSameAfterRestart(browser, tab)
+  }
+})
+
+await inBrowser("so do the woods of an empty patch", async browser => {
+  const tab = await browser.openTab()
+  await tab.click("Start my own patch")
   await expectSameAfterRestart(browser, tab)
 })

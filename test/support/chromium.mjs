@@ -18,9 +18,8 @@ export async function inBrowser(title, steps) {
   const server = createServer(serveSite).listen(0, "127.0.0.1")
   await once(server, "listening")
   const profile = await mkdtemp(join(tmpdir(), "mushrooms-"))
-  // The last two give canvases to the graphics process, even on a machine with no GPU.
   const flags = ["--headless", "--no-sandbox", "--remote-debugging-pipe", "--window-size=1280,1000",
-    `--user-data-dir=${profile}`, "--ignore-gpu-blocklist", "--use-angle=swiftshader"]
+    `--user-data-dir=${profile}`]
   const child = spawn(chromium, flags, {
     stdio: ["ignore", "ignore", "ignore", "pipe", "pipe"],
     env: { ...process.env, TZ: "UTC" },
