@@ -63,7 +63,9 @@ pub fn record(tab: BrowserTab, name: Str, width: Str, when: Str = "") {
   tab.press_in("Cap (mm)", "enter")
 }
 
-pub fn open_book(tab: BrowserTab) -> Text { tab.texts(css("[role=tab][aria-selected=true]")).join("") }
+pub fn open_book(tab: BrowserTab) -> Text {
+  tab.texts(css("[role=tab][aria-selected=true]")).join("")
+}
 
 pub fn typing(tab: BrowserTab) -> List<Text> {
   [tab.value(css("#name")), tab.value("Cap (mm)"), tab.value("When, if not now")]

@@ -15,7 +15,7 @@ pub view Chart() {
   live hovered = if @pointer is some(last) { dot_at(last) } else { none }
 
   task repaint {
-    restart on viewport.resizes, player.scene
+    restart on viewport.repaints, player.scene
 
     await next_draw()
     paint_chart(wipe(document.element("canvas#chart")) else return, player.scene)

@@ -1,7 +1,8 @@
 import test_tabs { BrowserTab, css, in_row, open_tab }
 import ../rules/helpers { early_and_large, six }
 import ../steps {
-  at_hour, choose, drop, open_book, open_saved, open_three, open_with, picture, readings, record, typing,
+  at_hour, choose, drop, open_book, open_saved, open_three, open_with, picture, readings, record,
+  typing,
 }
 
 with test_tabs

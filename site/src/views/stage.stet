@@ -11,7 +11,7 @@ import ./transport
 
 pub view Stage() {
   task repaint_woods {
-    restart on viewport.resizes
+    restart on viewport.repaints
 
     await next_draw()
     canvas = document.element("canvas#woods")
@@ -19,7 +19,7 @@ pub view Stage() {
   }
 
   task repaint_patch {
-    restart on viewport.resizes, player.scene
+    restart on viewport.repaints, player.scene
 
     await next_draw()
     canvas = document.element("canvas#patch")
