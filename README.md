@@ -7,27 +7,28 @@ It's written in Stet, whose pages are experimental. It has only been tried in Ch
     stet run --watch    # serves it, and prints the address
     stet prove          # proves the claims
     stet test           # runs the tests, which need Node 22.15 and Chromium
+    stet test --scripts # also runs test/, which races two real tabs and restarts the graphics
 
 ## Using it
 
 A first visit shows a made-up patch to play with. **My patch** is your own, and is saved in the browser. While the sample is open, a reading under a name that it doesn't have goes into My patch, which then opens with that mushroom chosen. If that's refused, the sample stays open, and your typing is kept. A reading of one of the sample's own mushrooms stays there, and isn't saved.
 
 - **Record** a mushroom's name and its cap's width in millimeters. Leave the time blank for now. A new name starts a new mushroom. A reading that looks like a new cap's under an old name is refused, with the old cap's last time and a name to use.
-- **Play** the time-lapse, or drag along the chart. A cap glows as it passes its fastest moment.
+- **Play** the time-lapse, or drag along the chart. A cap glows as it passes its fastest moment. If the browser restarts its graphics, the pictures come back by themselves.
 - **All one age** lines up the fastest moments, and scales each cap to its own full width.
 - **Click a mushroom** to correct or erase its readings, or to rename or remove it. Remove asks first, and takes nothing if that mushroom has changed meanwhile, or the other patch has opened. Undo lasts until a reload, or until another tab changes the patch.
 - **Pick** the chosen mushroom, with a time, or blank for now, and a weight if you have one. A pick can be corrected or taken back.
 - **To pick**, under the form, says when each cap that's shown is ready, and the chart marks it with a diamond. Click one in the list to choose it.
 - **Show** one flush or All, once there are two. **Yield** lists what every flush gave, whichever is shown.
-- **Export and import** CSV, with the columns `mushroom,time,width_mm,picked,weight_g`. An import needs only the first three. It adds to My patch, skips readings and picks that are already there, and adds nothing if the header or any row is bad. It then names the line, and leaves the page as it was. A time with no zone is local, and its hour may have one digit. Export and Clear take the whole patch, whichever flush is shown.
+- **Export and import** CSV, with the columns `mushroom,time,width_mm,picked,weight_g`. An import needs only the first three, and ignores columns that it doesn't know. It goes by names, so an older export brings a renamed mushroom back as a second one. It adds to My patch, skips readings and picks that are already there, and adds nothing if the header or any row is bad. It then names the line, and leaves the page as it was. A time with no zone is local, and its hour may have one digit. Export and Clear take the whole patch, whichever flush is shown.
 
 ## Several tabs
 
 Tabs share My patch, and each change is made to its latest save.
 
-- **An import** keeps what another tab saves while it runs, by starting over from that, so it ends only once the other tabs pause. Until then, its own tab refuses other changes to My patch, and keeps your typing.
+- **An import** keeps what another tab saves while it runs, by starting over from that, so it ends only once the other tabs pause. It also waits for a time-lapse that's playing very slowly. Until then, its own tab refuses other changes to My patch, and keeps your typing.
 - **A dialog** that's left open saves nothing, says why and keeps your typing if the pick, the name or the reading that it would replace has changed since it opened, if its mushroom has gone, or if the other patch has opened. Other changes don't get in its way.
-- **The limit:** a browser has no lock on its storage, so of two saves a split second apart, one may be lost with no warning. A tab that's frozen, as it is for a few seconds while it fits 1,000 caps, hears of no saves. So a key or a click that waits for it may clash with any save made in that time.
+- **The limit:** a browser has no lock on its storage, so of two saves a split second apart, one may be lost with no warning. A tab that's frozen, as it is for about a second while it fits and draws 2,000 caps, hears of no saves. So a key or a click that waits for it may clash with any save made in that time.
 
 ## The harvest
 
@@ -35,7 +36,7 @@ Tabs share My patch, and each change is made to its latest save.
 - **The picture.** With the switch off, a cap is a guess from its last reading to its pick. After that minute it's a stump, and its line has ended. With the switch on, it's drawn as if it had never been picked.
 - **Which flush is shown.** A patch opens on its latest, also after an import. The time-lapse, the chart, the table, the shared curve and To pick are as if the patch held only the mushrooms shown, except that young caps go by the whole patch's typical cap. Unless All is shown, choosing a mushroom or changing its readings shows its flush.
 - **Yield.** Every mushroom is in exactly one flush, so the flushes' lines add up to the whole patch's. A pick with no weight is counted as "not weighed", and a line with no weights has no total.
-- **Ready.** A cap is ready at the minute when its own curve reaches four fifths of its full width. The time says "maybe" if the cap's full width or fastest moment does. To pick has each cap with a curve and no pick, and the young caps, earliest first, with ties in the patch's order.
+- **Ready.** A cap is ready at the minute when its own curve reaches four fifths of its full width. The time says "maybe" if the cap's full width or fastest moment does. To pick has each cap with a curve and no pick, and the young caps, earliest first, with ties in the patch's order. It leaves out a flush that isn't shown. A cap that's found full grown leaves it at its fourth reading, since it gets no curve.
 - **Young caps.** A young cap has one to three readings and no pick. Its ready width is four fifths of a typical cap's full width. Its time says "roughly", and is that of its latest reading, plus the time that a typical cap takes to grow from that reading's width to the ready width. If that reading is already as wide, it gives both the time and the width. So the time is never before the latest reading. A young cap never changes another cap's ready time, or the curve that the caps shown share.
 - **A typical cap,** for that rule, has the median full width and the median pace of the caps caught opening in the whole patch, picked or not, whichever flush is shown. With fewer than two of those, young caps aren't listed.
 - **Diamonds.** With the switch off, the chart has a diamond for just the caps in To pick, each in its own color, at its ready time and ready width, and reaches far enough to show them all. With the switch on, there are none.
@@ -66,6 +67,9 @@ The proofs cover the page's calculations, and not what appears on the screen. Th
 | A young cap's ready time is never before its latest reading. | No earlier time can be listed, but only because it's checked on every call. A failure would be an error. | That the check never fails. |
 | With the switch off, the diamonds and To pick have the same caps, at the same times. | With it off, each cap in the list that the chart is given has a diamond, at a time that the chart reaches, and there are no others. With it on, there are none. A young cap's diamond has its ready width. | That the chart is given To pick's own list. The width and color of a diamond for a cap with a curve, and which diamonds are translucent. That the chart is tall enough, and its key. |
 | A reading or a pick that the page confirms is either saved, or said not to be. | Nothing. | Readings: in both patches, on a first visit, with a damaged save, and when the browser's storage is full. Picks: only when it's full. |
+| Nothing that one tab has saved is lost to an import or an open dialog in another, within the limit under Several tabs. | What an import saves has every reading and pick of the copy that it began from. A pick is only replaced or taken back by a change that names that very pick, and a correction or a rename only if the reading or the name is as it says. | That an import's copy is still the latest save. That a dialog names what it showed as it opened, and is refused once its mushroom has gone or the other patch is open. |
+| Record refuses a new cap under an old name. | A reading that's otherwise allowed is refused exactly when the rule says so, and a correction or an import never is. | The refusal's time and wording, that it offers a free name, and that a pick's refusal comes first. |
+| A refused import names its line. | Every refusal of a file's text has a line, and a clash has that of the first row that clashes with the patch or the rows above it. | That each row has its own line's number, and that the page stays as it was. |
 
 These are proved of changes to a patch, which rules/promises.stet sets out:
 
@@ -74,23 +78,24 @@ These are proved of changes to a patch, which rules/promises.stet sets out:
 - Correcting, erasing, renaming, picking and removing do just that to the mushroom that's named, and leave the others alone. Its pick stays through a rename, a correction or an erasure, unless its only reading is erased.
 - A change that's refused leaves the patch as it was. One with valid numbers and times is refused only if it:
   - gives a blank name, or renames to another's;
-  - is about something that isn't there;
+  - is about something that isn't there, or a pick or a name that has changed since it was seen;
+  - records what looks like a new cap under an old name;
   - would put two of a mushroom's readings in one minute, or one after its pick;
   - would import a second, different pick; or
   - would remove a mushroom or clear a patch that has changed since the question was asked.
 - A typed or imported reading or pick has always been checked for a time in the future. That the check is given the present time is only tested.
 - Remove and Clear act only after a yes. The question's wording, and that a yes is refused once the other patch is open, are only tested.
-- Only the form, the list of readings, the toolbar, an import and the keys for Undo and Redo can change the saved patch.
+- Only the form, the list of readings, the dialogs, the toolbar, an import and the keys for Undo and Redo can change the saved patch.
 
-It isn't proved that a control asks for the change that the grower meant, or in the patch that she meant. A Pick or Rename dialog that's left open while another tab saves can get that wrong, as REVIEWS.md shows.
+It isn't proved that a control asks for the change that the grower meant, or in the patch that she meant.
 
-Everything else is only tested: which names count as the same, the shared curve's miss, the table's figures and when it says "maybe", saving, Undo, exporting, local times, which cap a click chooses, the aligned chart's time labels and the controls. The other words on the canvases' axes and ruler have only been checked by eye.
+Everything else is only tested: which names count as the same, the shared curve's miss, the table's figures and when it says "maybe", saving, Undo, exporting, that every export can be imported into an empty patch, local times, the pictures' return after a restart, which cap a click chooses, the aligned chart's time labels and the controls. The other words on the canvases' axes and ruler have only been checked by eye.
 
 Saved text is checked each time that it's loaded. If it's damaged, or has readings out of order, one after its pick or one name twice, the page says that it can't be read. The next save copies it to the storage key `patch.unread`. A save from before there were picks opens with nothing picked.
 
 The owner has settled these too:
 
-- A typed time stays after Record.
+- A typed time stays after Record. A double click on Record saves the reading once, and then asks for a width.
 - A damaged save, including one with a name twice, is kept aside, and is neither merged nor offered as a download.
 - All guesses lie behind all that's solid, so a neighbor's stem or glow may cover part of one.
 - Readings that are already saved are never moved in time, unless the grower corrects one.
@@ -101,6 +106,7 @@ Each of these is one simple rule, and so has a limit.
 
 - **A ruler's slip.** A cap has grown only if some reading is more than a tenth wider than its first. Otherwise it stays as dots, and the table says "hasn't grown". The limit: real growth of up to a tenth gets no curve, and a larger slip, such as 1 mm on a cap of 5, still counts as growth.
 - **A cap that opened between visits.** A cap was caught opening if at least two of its readings, up to and including its widest, are from a tenth to nine tenths of its full width, ends included. That's the fitted width, rounded to 0.1 mm as a reading is. One that wasn't keeps its curve and is aligned, but its fastest moment and top speed say "maybe", and it's left out of the shared curve and all of that curve's figures. The page counts those that were left out so, and not those with no curve. The limit: two readings count however close together they are, so a loose curve can still pass, and a good one with a single reading in that range can't.
+- **Tiny pins.** A pin is fitted and counted as any cap is. The limit: its readings can give a sure ready time that's far too early, and can shrink the typical cap.
 - **Shriveling.** For fitting alone, each reading after a cap's widest counts as that widest width. The dots, the list, Latest, the average miss and the export keep the recorded widths. Those readings count toward the four, and the guess begins at the very last, so the time-lapse shows such a cap at its full width. The limit: one reading that's too wide holds up all that follow until it's corrected, and a last one that's too narrow looks like leveling off.
 - **Flushes.** Take the mushrooms in order of first reading. One that was first read more than 96 hours after every reading of those before it begins a new flush. Picks play no part. Flushes are numbered from the oldest, and always follow the present readings. The limit: the rule sees gaps in the measuring, and not in the growing. One straggler that's measured through the rest between two flushes joins them, as does a rest of 96 hours or less. A longer time away splits one flush in two, unless an older mushroom is measured again. A mistyped date can do either, and renumbers the later flushes until it's corrected.
 - **A name that's used again.** Record refuses a reading that's both more than 96 hours after that mushroom's last, and under half of its widest. After a pick, the pick's refusal comes first. Corrections, imports and saved patches aren't held to this. The limit: a new cap that's found within 96 hours, or at half the old one's width or more, is still taken for the old one. An old cap that really has shriveled that far is refused, so import that reading, or record a wider one and correct it.
@@ -129,7 +135,7 @@ Of equal widest readings, the earliest is the widest.
 - A young cap's readings count toward the flushes, as any do. So one that begins a flush, or joins two, changes which caps are shown, and the page then shows the curve that those share.
 - Captions are left out of a crowded picture. A stump's is the last to go.
 - Undo and Redo show the flush of a mushroom whose readings they change. A pick doesn't change which flush is shown.
-- The flush that's shown stays as others come and go. If it splits, its later part is shown, unless that came of changing a mushroom's readings, and if it goes, the latest is. All stays until a flush is asked for, a file is imported or a patch is opened.
+- A tab that opened on the latest flush follows a new one that another tab begins. Otherwise, the flush that's shown stays as others come and go. If it splits, its later part is shown, unless that came of changing a mushroom's readings, and if it goes, the latest is. All stays until a flush is asked for, a file is imported or a patch is opened.
 
 ## The code
 
