@@ -1,7 +1,8 @@
 import test_tabs { css, in_row, open_tab, wait }
 import ./rules/helpers { early_and_large, late_and_small, measured }
 import ./steps {
-  confirm_removal, flip_switch, open_three, open_with, picture, readings, record, seek_age,
+  confirm_removal, flip_switch, open_three, open_with, picture, readings, record, saved_text,
+  seek_age,
 }
 
 with test_tabs
@@ -41,18 +42,18 @@ test "the shortcuts do what Help says" {
 // The claims let off the form, the list of readings and the toolbar, so all three are on screen.
 test "playing and aligning leave the saved patch and its Undo alone" {
   tab = open_three()
-  at_first = tab.stored(:unsent, "patch")
+  at_first = saved_text(tab)
   record(tab, "Big", "72", when: "2027-02-02T16:00")
-  (saved, listed) = (tab.stored(:unsent, "patch"), readings(tab))
+  (saved, listed) = (saved_text(tab), readings(tab))
   for key in ["p", "a", "a"] {
     tab.press_in("Help", key)
     wait(2s)
     seek_age(tab, 5)
-    expect tab.stored(:unsent, "patch") == saved and readings(tab) == listed
+    expect saved_text(tab) == saved and readings(tab) == listed
   }
 
   tab.click("Undo")
-  expect tab.stored(:unsent, "patch") == at_first and tab.is_disabled("Undo")
+  expect saved_text(tab) == at_first and tab.is_disabled("Undo")
 }
 
 test "random use never breaks the page" {

@@ -3,7 +3,9 @@ import json
 import test_tabs { BrowserTab, css, open_blank_tab, wait }
 import time
 import ./rules/entry { moment_of }
-import ./rules/helpers { early_and_large, hour, late_and_small, row_of, seldom_measured }
+import ./rules/helpers {
+  early_and_large, hour, late_and_small, reading_columns, row_of, seldom_measured, sheet_of,
+}
 import ./rules/mushroom { Mushroom }
 import ./rules/patch { Patch }
 
@@ -20,7 +22,7 @@ pub fn open_saved(text: Str, zone: Str = "UTC") -> BrowserTab {
   tab = open_blank_tab()
   tab.set_time_zone(zone)
   tab.visit("/")
-  tab.store(:unsent, "patch", text)
+  save_elsewhere(tab, text)
   tab.set_frame_rate(10)
   tab
 }
@@ -30,6 +32,24 @@ pub fn open_three(zone: Str = "UTC") -> BrowserTab {
     [("Big", early_and_large()), ("Wee", late_and_small()), ("Few", seldom_measured())],
     zone: zone,
   )
+}
+
+// What the browser holds of My patch, which is none until the first save.
+pub fn saved_text(tab: BrowserTab) -> Text? { tab.stored(:unsent, "patch") }
+
+pub fn save_has(tab: BrowserTab, part: Str) -> Bool { saved_text(tab)?.contains(part) == true }
+
+// Saves as another tab would. A tab that's busy or frozen doesn't hear of that.
+pub fn save_elsewhere(tab: BrowserTab, text: Str?, is_heard: Bool = true) {
+  tab.store(:unsent, "patch", text, is_heard: is_heard)
+}
+
+// Has another tab change a name or a number in the save, and returns what it saved.
+pub fn edit_elsewhere(tab: BrowserTab, was: Str, now: Str, is_heard: Bool = true) -> Text {
+  expect save_has(tab, was)
+  theirs = (saved_text(tab) else panic("it has that part")).replace(was, now)
+  save_elsewhere(tab, theirs, is_heard: is_heard)
+  theirs
 }
 
 // An hour of the tests' calendar, as it's typed in UTC.
@@ -71,14 +91,26 @@ pub fn typing(tab: BrowserTab) -> List<Text> {
   [tab.value(css("#name")), tab.value("Cap (mm)"), tab.value("When, if not now")]
 }
 
-pub fn drop(tab: BrowserTab, name: Str, text: Str, onto: Str = ".theater") {
-  begin_import(tab, name, text, onto: onto)
+pub fn import_rows(tab: BrowserTab, rows: [Text], columns: Str = reading_columns) {
+  import_file(tab, sheet_of(rows, columns: columns))
+}
+
+pub fn import_file(tab: BrowserTab, content: [u8], onto: Str = ".theater") {
+  begin_import(tab, content, onto: onto)
+
+  // An import saves only after 50 ms with no news from other tabs, and news starts that wait again.
   wait(200ms)
 }
 
-pub fn begin_import(tab: BrowserTab, name: Str, text: Str, onto: Str = ".theater") {
-  tab.add_file(name, "text/csv", text.bytes)
-  tab.drop_files(css(onto), [name])
+pub fn begin_import(tab: BrowserTab, content: [u8], onto: Str = ".theater") {
+  tab.add_file("log.csv", "text/csv", content)
+  tab.drop_files(css(onto), ["log.csv"])
+}
+
+// Returns the text of the file.
+pub fn export_file(tab: BrowserTab) -> Text {
+  tab.click("Export CSV")
+  (tab.downloads().last() else panic("a file was exported")).text()
 }
 
 pub fn picture(tab: BrowserTab) -> Text { tab.name_of(css("#patch")) }

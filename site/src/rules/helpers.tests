@@ -21,6 +21,13 @@ pub fn row_of(name: Str, taken: Reading, pick: Pick? = none, line: Int = 2) -> R
   Row { line, name, reading: taken, pick }
 }
 
+pub const reading_columns = "mushroom,time,width_mm"
+pub const all_columns = "mushroom,time,width_mm,picked,weight_g"
+
+pub fn sheet_of(rows: [Text], columns: Str = reading_columns) -> Text {
+  "{columns}\n" + rows.map(row => "{row}\n").join("")
+}
+
 pub fn pick_at(hours: Int, weight: Weight? = none) -> Pick { Pick { minute: hour(hours), weight } }
 
 pub fn picked(standing: Mushroom, hours: Int, weight: Weight? = none) -> Mushroom {

@@ -1,4 +1,4 @@
-import ./helpers { hour, pick_at, reading, row_of }
+import ./helpers { all_columns, hour, pick_at, reading, reading_columns, row_of, sheet_of }
 
 fn read_in_paris(text: Str) -> List<Row> { read_sheet(text, hour(100), local => local - 60) }
 
@@ -29,9 +29,7 @@ test "a sheet that was kept by hand is read in local time" {
 
 test "a bad row is reported by its line" {
   bad = each("Pip,soon,5", "Pip,2027-02-01 09:00,0", "Pip,2031-02-01 09:00,5", "Pip,5", "\"Pip")
-  expect read_in_paris(
-    "mushroom,time,width_mm\nPip,2027-02-01 08:00,4\n{bad}\n"
-  ) fails Refusal.on_line(3, _)
+  expect read_in_paris(sheet_of(["Pip,2027-02-01 08:00,4", bad])) fails Refusal.on_line(3, _)
 }
 
 test read_width {
@@ -63,7 +61,7 @@ test "a pick is read in local time, and its weight's column can be left out" {
 }
 
 fn advice_on(pick_cells: Str) -> Text {
-  text = "mushroom,time,width_mm,picked,weight_g\n\nPip,2027-02-01 08:00,4,{pick_cells}\n"
+  text = sheet_of(["", "Pip,2027-02-01 08:00,4,{pick_cells}"], columns: all_columns)
   _ = read_in_paris(text) catch reason { return reason.advice(minute => "{minute}") }
   ""
 }
@@ -89,7 +87,7 @@ test "a sheet gives all of its rows if it has the three columns, and is refused 
   count = each(0..3)
   header = if has_header { "{columns.join(",")}\n" } else { "" }
   text = header + List.filled_by(count, hours => "Pip,2027-02-01 0{hours + 1}:00,5\n").join("")
-  if header == "mushroom,time,width_mm\n" {
+  if header == "{reading_columns}\n" {
     expect read_in_paris(text).map(it => it.reading)
       == List.filled_by(count, hours => reading(hours, 5.0))
   } else {
@@ -102,7 +100,7 @@ test "an hour means the same with and without its zero, however the time is writ
     (each(0..24), each(" ", "T"), each("05", "05:30", "05:30Z", "05:30+01:00"))
   [short, long] = ["{hours}", hours.zero_pad(2)].map(it => {
     stamp = "2027-02-01{between}{it}:{rest}"
-    read_in_paris("mushroom,time,width_mm,picked\nPip,{stamp},5,{stamp}\n")
+    read_in_paris(sheet_of(["Pip,{stamp},5,{stamp}"], columns: "{reading_columns},picked"))
   }) else panic("there are two ways")
 
   expect short == long
@@ -111,8 +109,6 @@ test "an hour means the same with and without its zero, however the time is writ
 
 test "a time that could be read two ways, or is cut short, is still refused" {
   clock = each("8", "8:5", "8:00 PM", ":00", "008:00", "x:00")
-  expect read_in_paris("mushroom,time,width_mm\nPip,2027-02-01 {clock},5\n") fails Refusal.on_line(
-    2,
-    :unreadable_time,
-  )
+  text = sheet_of(["Pip,2027-02-01 {clock},5"])
+  expect read_in_paris(text) fails Refusal.on_line(2, :unreadable_time)
 }

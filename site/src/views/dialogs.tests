@@ -1,7 +1,8 @@
-import test_tabs { BrowserTab, css, in_row, open_tab, role }
+import test_tabs { BrowserTab, css, in_row, open_tab }
 import ../rules/helpers { ann_and_bo, bo_and_picked_ann, early_and_large, picked, six }
 import ../steps {
-  at_hour, choose, confirm_removal, drop, open_with, pick, pick_shown, readings, record, save_pick,
+  at_hour, choose, confirm_removal, edit_elsewhere, export_file, import_file, open_with, pick,
+  pick_shown, readings, record, save_elsewhere, save_has, save_pick, saved_text,
 }
 
 with test_tabs
@@ -12,7 +13,7 @@ const too_late = "That mushroom was picked on Feb 2, 11:00 AM, so a reading can'
 test "a pick is refused before the last reading, in the future, or with a weight out of range" {
   set_time_limit(120s)
   tab = open_with(six()[..2])
-  before = tab.stored(:unsent, "patch")
+  before = saved_text(tab)
   pick(tab, "Ann", when: at_hour(29))
   expect tab.is_visible(
     "That mushroom was last read on Feb 2, 6:00 AM, so its pick can't be earlier."
@@ -21,7 +22,7 @@ test "a pick is refused before the last reading, in the future, or with a weight
   expect tab.is_visible("That time hasn't come yet.")
   for weight in ["0", "5000.1", "42.55", "heavy"] {
     save_pick(tab, at_hour(35), weight)
-    expect tab.stored(:unsent, "patch") == before and tab.is_visible("Pick Ann")
+    expect saved_text(tab) == before and tab.is_visible("Pick Ann")
     expect tab.is_visible("Give a weight from 0.1 to 5000 g, to one decimal place.")
   }
 
@@ -85,13 +86,13 @@ test "a pick that a full browser can't save says so" {
 
 test "a tab that hasn't heard of another's pick still can't record after it" {
   tab = open_with(six()[..2])
-  standing = tab.stored(:unsent, "patch")
+  standing = saved_text(tab)
   pick(tab, "Ann", when: at_hour(35))
-  theirs = tab.stored(:unsent, "patch")
-  tab.store(:unsent, "patch", standing)
-  tab.store(:unsent, "patch", theirs, is_heard: false)
+  theirs = saved_text(tab)
+  save_elsewhere(tab, standing)
+  save_elsewhere(tab, theirs, is_heard: false)
   record(tab, "Ann", "70", when: at_hour(36))
-  expect tab.is_visible(too_late) and tab.stored(:unsent, "patch") == theirs
+  expect tab.is_visible(too_late) and saved_text(tab) == theirs
 }
 
 test "a pick is refused if another tab records a later reading while it's being typed" {
@@ -198,19 +199,17 @@ test "any dialog's Save keeps whatever another tab has saved, and is refused onl
   dialog = each("pick", "name", "reading")
   is_heard = each(true, false)
   tab = open_with(bo_and_picked_ann())
-  at_first = tab.stored(:unsent, "patch") else ""
+  at_first = saved_text(tab)
   for (part, was, now) in [
     ("pick", "42.5", "55.0"), ("name", "Ann", "ANN"), ("reading", "60.0", "61.0"),
     ("other", "Bo", "Cy"),
   ] {
-    tab.store(:unsent, "patch", at_first)
+    save_elsewhere(tab, at_first)
     choose(tab, "Ann")
     (field, typed) = begin(tab, dialog, at_hour(36))
-    theirs = at_first.replace(was, now)
-    tab.store(:unsent, "patch", theirs, is_heard: is_heard)
+    theirs = edit_elsewhere(tab, was, now, is_heard: is_heard)
     tab.click("Save")
-    saved = tab.stored(:unsent, "patch") else ""
-    expect saved.contains(now) and (saved == theirs) == (part == dialog)
+    expect save_has(tab, now) and (saved_text(tab) == theirs) == (part == dialog)
     expect tab.count(css("dialog [role=alert]")) == if part == dialog { 1 } else { 0 }
     if part == dialog {
       expect tab.value(field) == typed
@@ -222,17 +221,16 @@ test "any dialog's Save keeps whatever another tab has saved, and is refused onl
 test "any dialog's Save is refused in words once the other patch has opened, whatever that holds" {
   set_time_limit(5m)
   other = open_tab("/", browser: "other")
-  other.click("Export CSV")
-  sample = other.downloads()[0].text()
-  drop(other, "real.csv", each(sample, sample.replace("Pip", "Kip")))
-  real = other.stored(:unsent, "patch")
+  sample = export_file(other)
+  import_file(other, each(sample, sample.replace("Pip", "Kip")))
+  real = saved_text(other)
 
   tab = open_tab("/")
   choose(tab, "Pip")
   (field, typed) = begin(tab, each("pick", "name", "reading"), at_hour(681))
-  tab.store(:unsent, "patch", real)
+  save_elsewhere(tab, real)
   tab.click("Save")
-  expect tab.stored(:unsent, "patch") == real
+  expect saved_text(tab) == real
   expect tab.has_text(css("dialog"), other_patch) and tab.value(field) == typed
 }
 
@@ -246,8 +244,8 @@ test "a dialog whose mushroom is renamed in another tab doesn't save to the next
   second.type("New name", "Old Ann")
   second.click("Save")
   record(second, "Ann", "6", when: at_hour(20))
-  theirs = second.stored(:unsent, "patch")
+  theirs = saved_text(second)
   save_pick(first, at_hour(35), "55")
   expect first.has_text(css("dialog"), "That mushroom is no longer there.")
-  expect first.stored(:unsent, "patch") == theirs
+  expect saved_text(first) == theirs
 }

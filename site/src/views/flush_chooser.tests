@@ -1,7 +1,8 @@
 import test_tabs { BrowserTab, css, in_row, open_tab }
 import ../rules/helpers { early_and_large, early_and_small, measured, picked, six }
 import ../steps {
-  at_hour, choose, clock, confirm_removal, drop, names_shown, open_with, picture, record,
+  at_hour, choose, clock, confirm_removal, export_file, import_rows, names_shown, open_with,
+  picture, record, saved_text,
 }
 
 with test_tabs
@@ -18,7 +19,7 @@ fn expect_shared(tab: BrowserTab, hours: Int, readings: Int, mushrooms: Int) {
 
 test "a patch opens on its latest flush, and each has its own shared curve" {
   tab = open_four()
-  saved = tab.stored(:unsent, "patch")
+  saved = saved_text(tab)
   expect names_shown(tab) == "Cy Di" and tab.value("Show") == "1"
   expect_shared(tab, 80, 9, 2)
   tab.type("Show", first_flush)
@@ -27,7 +28,7 @@ test "a patch opens on its latest flush, and each has its own shared curve" {
   tab.type("Show", "All")
   expect names_shown(tab) == "Ann Bo Cy Di"
   expect_shared(tab, 60, 18, 4)
-  expect tab.stored(:unsent, "patch") == saved and tab.is_disabled("Undo")
+  expect saved_text(tab) == saved and tab.is_disabled("Undo")
 }
 
 fn all_that_shows(tab: BrowserTab) -> List<Text> {
@@ -45,8 +46,7 @@ test "a flush is shown as if the patch held no other, wherever the playhead was"
 test "Export and Clear take the whole patch, whichever flush is shown" {
   tab = open_four()
   tab.type("Show", second_flush)
-  tab.click("Export CSV")
-  expect tab.downloads()[0].text().lines().size == 1 + 18
+  expect export_file(tab).lines().size == 1 + 18
   tab.click("Clear the patch")
   expect tab.has_text(css("dialog"), "The whole patch goes, every flush, with 18 readings in all.")
   tab.click("Clear")
@@ -100,7 +100,7 @@ test "an import, or turning to the other patch and back, opens on the latest flu
   tab = open_four()
   tab.type("Show", each(first_flush, "All"))
   if each(true, false) {
-    drop(tab, "log.csv", "mushroom,time,width_mm\nAnn,{at_hour(40)},72\n")
+    import_rows(tab, ["Ann,{at_hour(40)},72"])
   } else {
     tab.click("Sample patch")
     tab.click("My patch")

@@ -1,8 +1,8 @@
 import test_tabs { BrowserTab, css, in_row, open_tab }
-import ../rules/helpers { early_and_large, six }
+import ../rules/helpers { all_columns, early_and_large, six }
 import ../steps {
-  at_hour, choose, drop, open_book, open_saved, open_three, open_with, picture, readings, record,
-  typing,
+  at_hour, choose, edit_elsewhere, import_rows, open_book, open_saved, open_three, open_with,
+  picture, readings, record, save_elsewhere, save_has, saved_text, typing,
 }
 
 with test_tabs
@@ -24,7 +24,7 @@ test "a first reading starts a patch, which is there after a reload" {
 test "each slip is explained, keeps what was typed and records nothing" {
   set_time_limit(120s)
   tab = open_three()
-  before = tab.stored(:unsent, "patch")
+  before = saved_text(tab)
   for (name, width, when, advice) in [
     ("", "9", "", "Give the mushroom a name."),
     ("Big", "", "", "Give a width from 0.1 to 1000 mm."),
@@ -37,7 +37,7 @@ test "each slip is explained, keeps what was typed and records nothing" {
   }
 
   for width in ["0", "-4", "1000.1", "wide"] { record(tab, "Big", width) }
-  expect tab.stored(:unsent, "patch") == before
+  expect saved_text(tab) == before
 }
 
 test "the button says when a name would start a new mushroom" {
@@ -51,7 +51,7 @@ test "the button says when a name would start a new mushroom" {
 test "a time is typed in the grower's own zone" {
   tab = open_with([], zone: "Asia/Tokyo")
   record(tab, "Pip", "5", when: "2027-02-01T09:00")
-  expect (tab.stored(:unsent, "patch") else "").contains(`"minute":30024000`)
+  expect save_has(tab, `"minute":30024000`)
   tab.click("Now")
   expect tab.value("When, if not now") == ""
 }
@@ -77,8 +77,7 @@ test "two tabs record into one patch, even if one hasn't heard from the other" {
   second = open_tab("/")
   record(first, "Pip", "5")
   record(second, "Moss", "6")
-  renamed = (first.stored(:unsent, "patch") else "").replace("Pip", "Kip")
-  first.store(:unsent, "patch", renamed, is_heard: false)
+  _ = edit_elsewhere(first, "Pip", "Kip", is_heard: false)
   record(first, "Fern", "7")
   expect picture(first) == "Kip: read 5 mm. Moss: read 6 mm. Fern: read 7 mm"
   expect picture(second) == picture(first)
@@ -91,10 +90,9 @@ test "a saved patch that's damaged is reported, and not hidden behind the sample
 
 test "a saved patch with two mushrooms of one name is reported, and its text is kept" {
   tab = open_three()
-  clashing = (tab.stored(:unsent, "patch") else "").replace("Few", "big")
-  tab.store(:unsent, "patch", clashing)
+  clashing = edit_elsewhere(tab, "Few", "big")
   tab.reload()
-  expect tab.has_text(css(".alert"), "can't be read") and tab.stored(:unsent, "patch") == clashing
+  expect tab.has_text(css(".alert"), "can't be read") and saved_text(tab) == clashing
   record(tab, "Pip", "5")
   expect picture(tab) == "Pip: read 5 mm" and tab.stored(:unsent, "patch.unread") == clashing
 }
@@ -163,24 +161,24 @@ test "a reading of the sample's own mushroom stays there, and is said not to be 
 test "a real reading that's typed on the sample is refused, recorded and undone as in My patch" {
   tab = open_with([("Ann", early_and_large())])
   tab.click("Sample patch")
-  (saved, sample) = (tab.stored(:unsent, "patch"), picture(tab))
+  (saved, sample) = (saved_text(tab), picture(tab))
   record(tab, "ann", "61", when: "2027-02-02T06:00")
   expect tab.is_visible("That mushroom already has a reading in that minute.")
   expect typing(tab) == ["ann", "61", "2027-02-02T06:00"]
-  expect picture(tab) == sample and tab.stored(:unsent, "patch") == saved
+  expect picture(tab) == sample and saved_text(tab) == saved
   tab.type("When, if not now", "2027-02-02T07:00")
   tab.press_in("Cap (mm)", "enter")
   expect open_book(tab) == "My patch" and readings(tab).size == 5
   expect typing(tab) == ["ann", "", "2027-02-02T07:00"] and tab.is_focused("Cap (mm)")
   tab.click("Undo")
-  expect readings(tab).size == 4 and tab.stored(:unsent, "patch") == saved
+  expect readings(tab).size == 4 and saved_text(tab) == saved
 }
 
 test "a refusal leaves a first visit's sample open, though it finds another tab's save" {
   other = open_tab("/", browser: "other")
   record(other, "Mine", "12")
   tab = open_tab("/")
-  tab.store(:unsent, "patch", other.stored(:unsent, "patch"), is_heard: false)
+  save_elsewhere(tab, saved_text(other), is_heard: false)
   record(tab, "Mine", "13")
   expect tab.is_visible("That mushroom already has a reading in that minute.")
   expect open_book(tab) == "Sample patch" and typing(tab) == ["Mine", "13", ""]
@@ -190,7 +188,7 @@ test "a reading with no name doesn't start My patch" {
   tab = open_tab("/")
   record(tab, " ", "12")
   expect tab.is_visible("Give the mushroom a name.") and open_book(tab) == "Sample patch"
-  expect tab.stored(:unsent, "patch") is none
+  expect saved_text(tab) is none
 }
 
 test "turning to the other patch by hand starts the form afresh" {
@@ -215,7 +213,7 @@ test "wherever a reading is typed, it's either saved or said not to be" {
 
   tab.click(each("Sample patch", "My patch"))
   record(tab, each("Mine", " pip", "Big"), "42.3")
-  is_saved = (tab.stored(:unsent, "patch") else "").contains(`"width":42.3`)
+  is_saved = save_has(tab, `"width":42.3`)
   expect confirmation(tab).starts_with("Recorded 42.3 mm")
   expect confirmation(tab).contains("n't be saved") == not is_saved
 }
@@ -236,12 +234,12 @@ const new_cap = "That mushroom was last read on Feb 2, 6:00 AM, and has been ove
 test "a pin with the name of an old cap is refused, and is recorded under a new one" {
   set_time_limit(120s)
   tab = open_with(six()[..3])
-  saved = tab.stored(:unsent, "patch")
+  saved = saved_text(tab)
   book = each("My patch", "Sample patch")
   tab.click(book)
   record(tab, "Ann", "6", when: at_hour(500))
   expect tab.is_visible(new_cap) and typing(tab) == ["Ann", "6", at_hour(500)]
-  expect tab.stored(:unsent, "patch") == saved and open_book(tab) == book
+  expect saved_text(tab) == saved and open_book(tab) == book
   choose(tab, "Ann 2")
   tab.press_in("Cap (mm)", "enter")
   expect confirmation(tab).starts_with("Recorded 6 mm on Feb 21, 8:00 PM.")
@@ -263,7 +261,7 @@ test "a reading is refused only if it's both over 96 hours late and under half a
 
 test "an import and a correction may give an old cap a reading that Record would refuse" {
   tab = open_with(six()[..3])
-  drop(tab, "pin.csv", "mushroom,time,width_mm,picked,weight_g\nAnn,2027-02-21 20:00,6,,\n")
+  import_rows(tab, ["Ann,2027-02-21 20:00,6,,"], columns: all_columns)
   expect tab.is_visible("Imported 1 new reading.")
   tab.reload()
   choose(tab, "Ann")

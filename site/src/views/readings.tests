@@ -2,7 +2,8 @@ import test_tabs { BrowserTab, css, in_row, open_tab, role }
 import ../rules/helpers { early_and_large, hour, measured }
 import ../rules/mushroom { Millimeters }
 import ../steps {
-  clock, confirm_removal, drop, flip_switch, open_three, open_with, picture, readings, record,
+  clock, confirm_removal, edit_elsewhere, export_file, flip_switch, import_file, open_three,
+  open_with, picture, readings, record, save_has, saved_text,
 }
 
 with test_tabs
@@ -52,7 +53,7 @@ test "correcting a width in the hour that the clocks repeat leaves its time alon
   tab.type("Width (mm)", "6")
   tab.click("Save")
   expect readings(tab) == ["Oct 25, 2026, 2:00 AM 6 mm"]
-  expect (tab.stored(:unsent, "patch") else "").contains("{hour(-2375)}")
+  expect save_has(tab, "{hour(-2375)}")
 }
 
 test "a correction that's abandoned leaves no trace" {
@@ -106,10 +107,9 @@ test "Undo never erases what another tab has recorded since" {
   tab = open_few()
   tab.click("Remove")
   confirm_removal(tab)
-  theirs = (tab.stored(:unsent, "patch") else "").replace("Wee", "Theirs")
-  tab.store(:unsent, "patch", theirs, is_heard: false)
+  theirs = edit_elsewhere(tab, "Wee", "Theirs", is_heard: false)
   tab.click("Undo")
-  expect tab.stored(:unsent, "patch") == theirs and tab.is_disabled("Undo")
+  expect saved_text(tab) == theirs and tab.is_disabled("Undo")
 }
 
 test "with ten readings to a page, erasing the 26th leaves the way to the others" {
@@ -185,20 +185,23 @@ test "a yes to Remove is refused just if that mushroom has changed, even unheard
   tab.click("Remove")
   (was, now, is_refused) =
     each(("Few", "Fern", true), ("45.0", "46.0", true), ("Wee", "Theirs", false))
-  theirs = (tab.stored(:unsent, "patch") else "").replace(was, now)
-  tab.store(:unsent, "patch", theirs, is_heard: each(true, false))
+  theirs = edit_elsewhere(tab, was, now, is_heard: each(true, false))
   confirm_removal(tab)
-  left = tab.stored(:unsent, "patch") else ""
-  expect if is_refused { left == theirs } else { left.contains(now) and not left.contains("Few") }
+  if is_refused {
+    expect saved_text(tab) == theirs
+  } else {
+    expect save_has(tab, now) and not save_has(tab, "Few")
+  }
+
   expect tab.has_text(css("body"), "so nothing was removed") == is_refused
 }
 
 test "a yes to removing from the sample doesn't take the same mushroom from My patch" {
   tab = open_tab("/")
-  tab.click("Export CSV")
+  sample = export_file(tab)
   tab.click(role(:button, "Pip"))
   tab.click("Remove")
-  drop(tab, "sample.csv", tab.downloads()[0].text(), onto: "dialog")
+  import_file(tab, sample, onto: "dialog")
   confirm_removal(tab)
   expect tab.is_visible("The other patch opened while you were deciding, so nothing was removed.")
   for book in ["My patch", "Sample patch"] {

@@ -1,8 +1,9 @@
 import test_tabs { BrowserTab, css, open_tab, wait }
-import ../rules/helpers { ann_and_bo, bo_and_picked_ann, shriveled, six }
+import ../rules/helpers { all_columns, ann_and_bo, bo_and_picked_ann, sheet_of, shriveled, six }
 import ../steps {
-  at_hour, begin_import, choose, drop, flip_switch, open_book, open_three, open_with, pick_shown,
-  picture, readings, record, typing,
+  at_hour, begin_import, choose, edit_elsewhere, export_file, flip_switch, import_file, import_rows,
+  open_book, open_three, open_with, pick_shown, picture, readings, record, save_elsewhere, save_has,
+  saved_text, typing,
 }
 
 with test_tabs
@@ -19,9 +20,9 @@ test "an export is the same when aligned, and restores a patch that was cleared"
   tab.click("Clear the patch")
   tab.click("Clear")
   expect tab.is_visible("Nothing has come up yet") and tab.is_disabled("Export CSV")
-  drop(tab, "backup.csv", plain.text())
+  import_file(tab, plain.text())
   expect tab.is_visible("Imported 12 new readings.") and picture(tab) == before
-  drop(tab, "again.csv", plain.text())
+  import_file(tab, plain.text())
   expect tab.is_visible("Imported 0 new readings.")
 }
 
@@ -29,14 +30,13 @@ test "a shriveled cap is listed and exported as it was recorded" {
   tab = open_with([("Sid", shriveled())])
   tab.click(css(".findings button", text: "Sid"))
   expect readings(tab)[6..] == ["Feb 4, 12:00 PM 70 mm", "Feb 5, 12:00 PM 55 mm"]
-  tab.click("Export CSV")
   last_two = "Sid,2027-02-04T12:00:00.000Z,70.0,,\r\nSid,2027-02-05T12:00:00.000Z,55.0,,\r\n"
-  expect tab.downloads()[0].text().ends_with(last_two)
+  expect export_file(tab).ends_with(last_two)
 }
 
 test "a file that's dropped on the sample goes into the grower's own patch" {
   tab = open_tab("/")
-  drop(tab, "log.csv", "mushroom,time,width_mm\nOyster,2027-02-20 08:00,14\n")
+  import_rows(tab, ["Oyster,2027-02-20 08:00,14"])
   tab.reload()
   expect picture(tab) == "Oyster: read 14 mm"
 }
@@ -44,7 +44,7 @@ test "a file that's dropped on the sample goes into the grower's own patch" {
 test "a file with a bad row adds nothing, and a Clear that's declined removes nothing" {
   tab = open_three()
   before = picture(tab)
-  drop(tab, "log.csv", "mushroom,time,width_mm\nA,2027-02-20 08:00,14\nA,Tuesday,15\n")
+  import_rows(tab, ["A,2027-02-20 08:00,14", "A,Tuesday,15"])
   expect tab.is_visible("Nothing was imported. Line 3: Write the time as 2027-01-31 08:30.")
   tab.click("Clear the patch")
   expect tab.has_text(css("dialog"), "with 12 readings in all")
@@ -68,26 +68,24 @@ test "a file that's dropped on the question doesn't get the grower's patch clear
   tab = open_three()
   tab.click(each("Sample patch", "My patch"))
   tab.click("Clear the patch")
-  drop(tab, "log.csv", "mushroom,time,width_mm\nOyster,2027-02-04 18:00,14\n", onto: "dialog")
+  import_file(tab, sheet_of(["Oyster,2027-02-04 18:00,14"]), onto: "dialog")
   tab.click("Clear")
   expect picture(tab) == "Big: maybe 80 mm. Wee: 36 mm. Few: read 45 mm. Oyster: read 14 mm"
 }
 
 test "a yes to clearing the sample doesn't clear the same mushrooms from My patch" {
   tab = open_tab("/")
-  tab.click("Export CSV")
+  sample = export_file(tab)
   tab.click("Clear the patch")
-  drop(tab, "sample.csv", tab.downloads()[0].text(), onto: "dialog")
-  saved = tab.stored(:unsent, "patch")
+  import_file(tab, sample, onto: "dialog")
+  saved = saved_text(tab)
   tab.click("Clear")
-  expect tab.stored(:unsent, "patch") == saved
+  expect saved_text(tab) == saved
   expect tab.is_visible("The patch changed while you were deciding, so nothing was cleared.")
 }
 
 fn exported_times(tab: BrowserTab) -> List<Text> {
-  tab.click("Export CSV")
-  sheet = (tab.downloads().last() else panic("a file was exported")).text()
-  sheet.lines()[1..].map(row => "{row.split(',').list()[1][..16]}")
+  export_file(tab).lines()[1..].map(row => "{row.split(',').list()[1][..16]}")
 }
 
 // A time that the clocks skip moves forward, and one that they repeat is taken the first time.
@@ -109,8 +107,7 @@ test "on a night when the clocks change, an import and the form agree on a local
     ("Europe/Paris", "2026-10-25", [("01:59", "23:59"), ("02:30", "00:30"), ("03:00", "02:00")]),
   )
   tab = open_with([], zone: zone)
-  rows = times.map(((local, _)) => "Pip,{day} {local},5\n").join("")
-  drop(tab, "night.csv", "mushroom,time,width_mm\n{rows}")
+  import_rows(tab, times.map(((local, _)) => "Pip,{day} {local},5"))
   for (local, _) in times { record(tab, "Typed", "5", when: "{day}T{local}") }
 
   exported = exported_times(tab)
@@ -120,17 +117,17 @@ test "on a night when the clocks change, an import and the form agree on a local
 
 test "a local time at either end of the calendar is refused in words" {
   tab = open_with([], zone: each("America/New_York", "Asia/Tokyo"))
-  drop(tab, "early.csv", "mushroom,time,width_mm\nPip,0001-01-01 00:00,5\n")
+  import_rows(tab, ["Pip,0001-01-01 00:00,5"])
   expect tab.is_visible("Nothing was imported. Line 2: That's before 2000. Check the year.")
-  drop(tab, "late.csv", "mushroom,time,width_mm\nPip,9999-12-31 23:59,5\n")
+  import_rows(tab, ["Pip,9999-12-31 23:59,5"])
   expect tab.is_visible("Nothing was imported. Line 2: That time hasn't come yet.")
 }
 
 test "an import takes a reading from this very minute, but not from the next" {
   tab = open_with([], zone: "Asia/Tokyo")
-  drop(tab, "next.csv", "mushroom,time,width_mm\nPip,2027-03-01 18:01,5\n")
+  import_rows(tab, ["Pip,2027-03-01 18:01,5"])
   expect tab.is_visible("Nothing was imported. Line 2: That time hasn't come yet.")
-  drop(tab, "now.csv", "mushroom,time,width_mm\nPip,2027-03-01 18:00,5\n")
+  import_rows(tab, ["Pip,2027-03-01 18:00,5"])
   expect tab.is_visible("Imported 1 new reading.")
 }
 
@@ -144,7 +141,7 @@ test "however a reading comes in, its confirmation says so just when the save fa
   tab.set_storage_full(is_full)
   tab.click(each("Sample patch", "My patch"))
   confirmation = if each(true, false) {
-    drop(tab, "log.csv", "mushroom,time,width_mm\nOyster,2027-02-20 08:00,14\n")
+    import_rows(tab, ["Oyster,2027-02-20 08:00,14"])
     "Imported 1 new reading."
   } else {
     record(tab, "Oyster", "14")
@@ -153,21 +150,18 @@ test "however a reading comes in, its confirmation says so just when the save fa
 
   expect tab.has_text(css("body"), confirmation)
   expect tab.has_text(css("body"), "My patch couldn't be saved") == is_full
-  expect (tab.stored(:unsent, "patch") else "").contains("Oyster") == not is_full
+  expect save_has(tab, "Oyster") == not is_full
 }
-
-const all_columns = "mushroom,time,width_mm,picked,weight_g"
 
 test "an export has a pick on the row of the last reading, and on no other" {
   tab = open_with(bo_and_picked_ann())
-  tab.click("Export CSV")
-  expect tab.downloads()[0].text().lines().filter(it => not it.ends_with(",,"))
+  expect export_file(tab).lines().filter(it => not it.ends_with(",,"))
     == [all_columns, "Ann,2027-02-02T06:00:00.000Z,60.0,2027-02-02T11:00:00.000Z,42.5"]
 }
 
 test "a file that only picks a mushroom says so" {
   tab = open_with(six())
-  drop(tab, "di.csv", "{all_columns}\nDi,{at_hour(490)},6,{at_hour(555)},20\n")
+  import_rows(tab, ["Di,{at_hour(490)},6,{at_hour(555)},20"], columns: all_columns)
   expect tab.is_visible("Imported 0 new readings and 1 new pick.")
   choose(tab, "Di")
   expect pick_shown(tab) == "Picked Feb 24, 3:00 AM, 20 g" and readings(tab).size == 4
@@ -176,7 +170,7 @@ test "a file that only picks a mushroom says so" {
 test "a file that breaks a rule of picking is refused whole, by its line" {
   set_time_limit(120s)
   tab = open_with(bo_and_picked_ann())
-  before = tab.stored(:unsent, "patch")
+  before = saved_text(tab)
   for (bad, advice) in [
     (
       "Ann,{at_hour(36)},70,,",
@@ -192,9 +186,9 @@ test "a file that breaks a rule of picking is refused whole, by its line" {
     ),
     ("Bo,{at_hour(40)},36,,10", "A weight needs the time of its pick."),
   ] {
-    drop(tab, "log.csv", "{all_columns}\nBo,{at_hour(5)},6,,\n{bad}\n")
+    import_rows(tab, ["Bo,{at_hour(5)},6,,", bad], columns: all_columns)
     expect tab.is_visible("Nothing was imported. Line 3: {advice}")
-    expect tab.stored(:unsent, "patch") == before
+    expect saved_text(tab) == before
     tab.click("Dismiss")
   }
 }
@@ -202,46 +196,44 @@ test "a file that breaks a rule of picking is refused whole, by its line" {
 test "an import starts over from what another tab saves meanwhile, and Undo keeps that" {
   set_time_limit(120s)
   tab = open_with(bo_and_picked_ann())
-  theirs = (tab.stored(:unsent, "patch") else "").replace("Bo", "Theirs")
-  begin_import(tab, "log.csv", "{all_columns}\nNew,{at_hour(5)},6,,\n")
-  tab.store(:unsent, "patch", theirs, is_heard: each(true, false))
+  begin_import(tab, sheet_of(["New,{at_hour(5)},6,,"], columns: all_columns))
+  theirs = edit_elsewhere(tab, "Bo", "Theirs", is_heard: each(true, false))
   wait(1s)
   expect tab.is_visible("Imported 1 new reading.")
   expect picture(tab) == "Ann: picked. Theirs: 36 mm. New: read 6 mm"
   tab.click("Undo")
-  expect tab.stored(:unsent, "patch") == theirs
+  expect saved_text(tab) == theirs
 }
 
 test "an import is refused if what another tab saves meanwhile clashes with it" {
   tab = open_with(bo_and_picked_ann())
-  theirs = (tab.stored(:unsent, "patch") else "").replace("42.5", "55.0")
-  begin_import(tab, "log.csv", "{all_columns}\nAnn,{at_hour(5)},12,{at_hour(35)},42.5\n")
-  tab.store(:unsent, "patch", theirs, is_heard: false)
+  begin_import(tab, sheet_of(["Ann,{at_hour(5)},12,{at_hour(35)},42.5"], columns: all_columns))
+  theirs = edit_elsewhere(tab, "42.5", "55.0", is_heard: false)
   wait(1s)
   expect tab.has_text(css("body"), "Nothing was imported. Line 2: That mushroom has a different")
-  expect tab.stored(:unsent, "patch") == theirs
+  expect saved_text(tab) == theirs
 }
 
 test "a tab saves nothing else while it imports, and keeps the typing to try again" {
   tab = open_with([])
   record(tab, "Pip", "5", when: at_hour(0))
-  saved = tab.stored(:unsent, "patch")
-  begin_import(tab, "log.csv", "{all_columns}\nNew,{at_hour(5)},6,,\n")
+  saved = saved_text(tab)
+  begin_import(tab, sheet_of(["New,{at_hour(5)},6,,"], columns: all_columns))
   record(tab, "Pip", "7", when: at_hour(5))
   tab.click("Undo")
   advice = "An import was still running, so nothing was changed. Try again."
   expect tab.has_text(css(".reading-form"), advice) and tab.has_text(css(".toast"), advice)
-  expect tab.stored(:unsent, "patch") == saved
+  expect saved_text(tab) == saved
   wait(1s)
   tab.press_in("Cap (mm)", "enter")
   expect picture(tab) == "Pip: read 7 mm. New: read 6 mm"
 }
 
-const new_cap = "{all_columns}\nNew,2027-02-01 08:00,6,,"
+const good_row = "New,2027-02-01 08:00,6,,"
 
 test "an import that's refused for two widths in one minute names the line" {
   tab = open_with(ann_and_bo())
-  drop(tab, "log.csv", "{new_cap}\nBo,2027-02-01 10:00,11,,\n")
+  import_rows(tab, [good_row, "Bo,2027-02-01 10:00,11,,"], columns: all_columns)
   expect tab.is_visible(
     "Nothing was imported. Line 3: A mushroom would have two different widths in the same minute."
   )
@@ -251,30 +243,30 @@ test "an import that's refused for two widths in one minute names the line" {
 test "an import that's refused for a blank name names the line, and leaves the sample open" {
   tab = open_tab("/")
   tab.type("Cap (mm)", "12")
-  drop(tab, "log.csv", "{new_cap}\n,2027-02-01 10:00,11,,\n")
+  import_rows(tab, [good_row, ",2027-02-01 10:00,11,,"], columns: all_columns)
   expect open_book(tab) == "Sample patch" and typing(tab) == ["", "12", ""]
   expect tab.is_visible("Nothing was imported. Line 3: Give the mushroom a name.")
 }
 
 test "an hour may have one digit, in a reading and in a pick" {
   tab = open_with([])
-  drop(tab, "short.csv", "{all_columns}\nNew,2027-02-01 8:00,6,2027-02-01 9:05,12\n")
+  import_rows(tab, ["New,2027-02-01 8:00,6,2027-02-01 9:05,12"], columns: all_columns)
   choose(tab, "New")
   expect readings(tab) == ["Feb 1, 8:00 AM 6 mm"]
   expect pick_shown(tab) == "Picked Feb 1, 9:05 AM, 12 g"
-  drop(tab, "long.csv", "{all_columns}\nNew,2027-02-01 08:00,6,2027-02-01 09:05,12\n")
+  import_rows(tab, ["New,2027-02-01 08:00,6,2027-02-01 09:05,12"], columns: all_columns)
   expect tab.is_visible("Imported 0 new readings.")
 }
 
 test "whichever row is at fault, a refused import names it and leaves the whole page as it was" {
   set_time_limit(5m)
   tab = open_with(six())
-  saved = tab.stored(:unsent, "patch")
+  saved = saved_text(tab)
   match each("first visit", "sample", "early flush") {
     "first visit" => {
-      tab.store(:unsent, "patch", none)
+      save_elsewhere(tab, none)
       tab.reload()
-      tab.store(:unsent, "patch", saved, is_heard: false)
+      save_elsewhere(tab, saved, is_heard: false)
     }
     "sample" => tab.click("Sample patch")
     else => tab.type("Show", "Flush 1: Feb 1 to Feb 2")
@@ -293,10 +285,10 @@ test "whichever row is at fault, a refused import names it and leaves the whole 
     "Bo,soon,11,,",
     "Bo,{at_hour(11)}",
   ] {
-    drop(tab, "log.csv", "{new_cap}\n\n{bad}\nAnn,{at_hour(0)},9,,\n")
+    import_rows(tab, [good_row, "", bad, "Ann,{at_hour(0)},9,,"], columns: all_columns)
     expect tab.has_text(css(".toast"), "Nothing was imported. Line 4: ")
     tab.click("Dismiss")
     wait(1s)
-    expect (tab.screen(), picture(tab), typing(tab), tab.stored(:unsent, "patch")) == before
+    expect (tab.screen(), picture(tab), typing(tab), saved_text(tab)) == before
   }
 }

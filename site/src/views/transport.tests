@@ -1,6 +1,8 @@
 import test_tabs { wait }
 import ../rules/helpers { seldom_measured }
-import ../steps { clock, flip_switch, open_three, open_with, picture, record, seek_age, seek_hour }
+import ../steps {
+  clock, flip_switch, open_three, open_with, picture, record, saved_text, seek_age, seek_hour,
+}
 
 with test_tabs
 
@@ -32,7 +34,7 @@ test "Play starts from the beginning, Pause holds it, and it stops at the end" {
 
 test "the switch opens the caps together, and changes nothing that's saved" {
   tab = open_three()
-  (saved, before) = (tab.stored(:unsent, "patch"), picture(tab))
+  (saved, before) = (saved_text(tab), picture(tab))
   flip_switch(tab)
   expect tab.is_visible("Pause")
   seek_age(tab, 0)
@@ -41,7 +43,7 @@ test "the switch opens the caps together, and changes nothing that's saved" {
   seek_age(tab, 20)
   expect picture(tab) == "Big: maybe 72 mm. Wee: 36 mm. Few: read 45 mm"
   flip_switch(tab)
-  expect picture(tab) == before and tab.stored(:unsent, "patch") == saved
+  expect picture(tab) == before and saved_text(tab) == saved
 }
 
 test "a switch that's flipped back halfway ends where it began" {

@@ -1,6 +1,6 @@
 import test_tabs { BrowserTab, css }
 import ../rules/helpers { measured, picked, six }
-import ../steps { at_hour, drop, open_with, pick }
+import ../steps { at_hour, export_file, import_file, open_with, pick, saved_text }
 
 with test_tabs
 
@@ -39,9 +39,8 @@ test "an export brings back the readings, picks and yields, and importing again 
   patch[2].1 = picked(patch[2].1, 580)
   patch[5].1 = picked(patch[5].1, 681, weight: 3.0)
   tab = open_with(patch)
-  saved = tab.stored(:unsent, "patch")
-  tab.click("Export CSV")
-  sheet = tab.downloads()[0].text()
+  saved = saved_text(tab)
+  sheet = export_file(tab)
   tab.click("Clear the patch")
   tab.click("Clear")
   expect listed(tab).is_empty()
@@ -51,9 +50,9 @@ test "an export brings back the readings, picks and yields, and importing again 
     (sheet, "Imported 0 new readings."),
     (old_columns, "Imported 0 new readings."),
   ] {
-    drop(tab, "backup.csv", text)
+    import_file(tab, text)
     expect tab.is_visible(news)
-    expect tab.stored(:unsent, "patch") == saved and listed(tab) == four_picked
+    expect saved_text(tab) == saved and listed(tab) == four_picked
     tab.click("Dismiss")
   }
 }
