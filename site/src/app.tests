@@ -1,5 +1,5 @@
 import test_tabs { css, in_row, open_tab, wait }
-import ./rules/helpers { early_and_large, late_and_small, measured }
+import ./rules/helpers { ann, measured, named, wee }
 import ./steps {
   confirm_removal, flip_switch, open_three, open_with, picture, readings, record, saved_text,
   seek_age,
@@ -16,7 +16,7 @@ test "a first visit shows the sample patch, as it was last measured" {
 
 test "the page fits a phone, even with a very long name" {
   name = "Theoneatthebackofthelogbythewaterbutt".repeat(2)
-  tab = open_with([(name, early_and_large()), ("Wee", late_and_small())])
+  tab = open_with([named(name, ann()), wee()])
   tab.resize(360, 740)
   tab.click(css(".findings button", text: name))
   expect not tab.overflows_horizontally(css("html"))
@@ -43,7 +43,7 @@ test "the shortcuts do what Help says" {
 test "playing and aligning leave the saved patch and its Undo alone" {
   tab = open_three()
   at_first = saved_text(tab)
-  record(tab, "Big", "72", when: "2027-02-02T16:00")
+  record(tab, "Ann", "72", when: "2027-02-02T16:00")
   (saved, listed) = (saved_text(tab), readings(tab))
   for key in ["p", "a", "a"] {
     tab.press_in("Help", key)
@@ -65,21 +65,21 @@ test "random use never breaks the page" {
 
 test "odd readings can be drawn and aligned" {
   tab = open_with([
-    ("Shriveled", measured([(0, 50.0), (1, 51.0), (2, 9.0), (3, 0.1)])),
-    ("Collapsed", measured([(0, 50.0), (1, 56.0), (2, 9.0), (3, 0.1)])),
-    ("Sudden", measured([(0, 0.1), (1, 0.1), (2, 0.1), (3, 1000.0)])),
-    ("Ancient", measured([(-200_000, 5.0), (1, 6.0), (2, 20.0), (3, 30.0)])),
+    named("Withered", measured([(0, 50.0), (1, 51.0), (2, 9.0), (3, 0.1)])),
+    named("Collapsed", measured([(0, 50.0), (1, 56.0), (2, 9.0), (3, 0.1)])),
+    named("Burst", measured([(0, 0.1), (1, 0.1), (2, 0.1), (3, 1000.0)])),
+    named("Ancient", measured([(-200_000, 5.0), (1, 6.0), (2, 20.0), (3, 30.0)])),
   ])
   flip_switch(tab)
   tab.press_in("Time", "end")
-  expect picture(tab).contains("Sudden: maybe") and not picture(tab).contains("NaN")
+  expect picture(tab).contains("Burst: maybe") and not picture(tab).contains("NaN")
 }
 
 test "every row of a table can be paged to, whatever the size of a page, after a row has gone" {
   set_time_limit(3m)
   long = measured(List.filled_by(26, hours => (hours, 5.0)))
   names = List.filled_by(25, place => "Cap {place}")
-  tab = open_with([("Long", long)] + names.map(name => (name[..], measured([(0, 5.0)]))))
+  tab = open_with([named("Long", long)] + names.map(name => named(name, measured([(0, 5.0)]))))
   tab.click(css(".findings button", text: "Long"))
   (table, remove) = each((".readings", in_row("Feb 1, 3:00 AM", "Erase")), (".findings", "Remove"))
   tab.type(css("{table} select"), each("10", "25", "50"))

@@ -3,16 +3,14 @@ import json
 import test_tabs { BrowserTab, css, open_blank_tab, wait }
 import time
 import ./rules/entry { moment_of }
-import ./rules/helpers {
-  early_and_large, hour, late_and_small, reading_columns, row_of, seldom_measured, sheet_of,
-}
+import ./rules/helpers { ann, few, hour, reading_columns, row_of, sheet_of, wee }
 import ./rules/mushroom { Mushroom }
 import ./rules/patch { Patch }
 
-pub fn open_with(mushrooms: [(Str, Mushroom)], zone: Str = "UTC") -> BrowserTab {
+pub fn open_with(mushrooms: [Mushroom], zone: Str = "UTC") -> BrowserTab {
   var saved = Patch()
-  for (name, measured) in mushrooms {
-    saved.apply(:merge(measured.readings.map(it => row_of(name, it, pick: measured.pick))))
+  for cap in mushrooms {
+    saved.apply(:merge(cap.readings.map(it => row_of(cap.name, it, pick: cap.pick))))
   }
 
   open_saved(json.encode(saved), zone: zone)
@@ -27,12 +25,7 @@ pub fn open_saved(text: Str, zone: Str = "UTC") -> BrowserTab {
   tab
 }
 
-pub fn open_three(zone: Str = "UTC") -> BrowserTab {
-  open_with(
-    [("Big", early_and_large()), ("Wee", late_and_small()), ("Few", seldom_measured())],
-    zone: zone,
-  )
-}
+pub fn open_three(zone: Str = "UTC") -> BrowserTab { open_with([ann(), wee(), few()], zone: zone) }
 
 // What the browser holds of My patch, which is none until the first save.
 pub fn saved_text(tab: BrowserTab) -> Text? { tab.stored(:unsent, "patch") }

@@ -1,7 +1,7 @@
 import math { pi }
 import random
 import ../rules/growth { Growth }
-import ../rules/helpers { early_and_large, late_and_small, measured, seldom_measured, slow }
+import ../rules/helpers { ann, few, measured, named, slow, wee }
 import ../rules/timeline { Blend }
 
 // A cap as it's painted, with the middle of its rim at x and y.
@@ -34,11 +34,9 @@ test "a click on any cap chooses a mushroom whose cap is under the pointer" (
   blend: Blend,
 ) {
   var rng = random.new(seed)
-  kinds = [early_and_large(), late_and_small(), slow(), seldom_measured(), measured([(0, 90.0)])]
+  kinds = [ann(), wee(), slow(), few(), measured([(0, 90.0)])]
   growths = List.filled_by(1 + rng.below(20), place => {
-    var drawn = copy kinds[rng.below(kinds.size)]
-    drawn.name = "{place}"
-    Growth(drawn)
+    Growth(named("{place}", kinds[rng.below(kinds.size)]))
   })
 
   frame = Scene(growths, blend).at(rng.float())

@@ -1,6 +1,6 @@
 import ../rules/curve { Curve }
 import ../rules/growth { Growth }
-import ../rules/helpers { early_and_large, hour, late_and_small, seldom_measured, slow }
+import ../rules/helpers { ann, few, hour, slow, wee }
 import ../rules/mushroom { Mushroom, Width }
 import ../rules/ripening { still_to_pick }
 import ../rules/timeline { Blend, fully_aligned }
@@ -8,7 +8,7 @@ import ../rules/timeline { Blend, fully_aligned }
 // Halfway, the chart spans 99 hours in 990 pixels, and is 200 high above a shelf of 11. The second
 // mushroom's window starts at hour 8, and the third's at hour -4.5.
 test "halfway through the slide, the dots are where they were worked out by hand" {
-  growths = [early_and_large(), late_and_small(), seldom_measured()].map(it => Growth(it))
+  growths = [ann(), wee(), few()].map(it => Growth(it))
   halfway = Scene(growths, 500)
   chart = Plot(1082.0, 251.0, halfway)
   for (place, x, y) in [(1, 688.0, 139.0), (2, 713.0, 161.05)] {
@@ -32,7 +32,7 @@ test "any readings stay between the chart's top and its shelf" (
   count: u8,
   blend: Blend,
 ) {
-  frame = Scene([odd_cap(steps[..1 + count % 6]), Growth(early_and_large())], blend)
+  frame = Scene([odd_cap(steps[..1 + count % 6]), Growth(ann())], blend)
   chart = Plot(800.0, 250.0, frame)
   for track in frame.tracks {
     for dot in track.dots { expect 13.999 <= chart.place(frame, track, dot).y <= 224.0 }
@@ -41,7 +41,7 @@ test "any readings stay between the chart's top and its shelf" (
 
 // The widest reading is 45 mm, and the ready width is 80.
 test "the chart makes room for a ready width, and has given it all back at one age" {
-  growths = [Growth(seldom_measured()), Growth(late_and_small())]
+  growths = [Growth(few()), Growth(wee())]
   caps = still_to_pick(growths, Growth(slow()).curve)
   expect Plot(800.0, 250.0, Scene(growths, 0, to_pick: caps)).ceiling.is_near(80.0 / 45.0, 0.002)
   (marked, plain) = (Scene(growths, fully_aligned, to_pick: caps), Scene(growths, fully_aligned))

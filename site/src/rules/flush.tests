@@ -1,10 +1,10 @@
-import ./helpers { early_and_large, early_and_small, hour, measured, picked, six }
+import ./helpers { ann, bo, hour, measured, picked, six }
 import ./mushroom { Reading }
 
 expect find_flushes([]).is_empty()
 
 test "flushes are in order of time, whatever the patch's order" {
-  patch = six().map(it => it.1)
+  patch = six()
   expected: List<Flush> = [
     Flush { first: hour(0), last: hour(40) },
     Flush { first: hour(480), last: hour(680) },
@@ -13,7 +13,7 @@ test "flushes are in order of time, whatever the patch's order" {
 }
 
 test "a new flush takes more than 96 hours since a reading, whenever the picks were" {
-  patch: List<Mushroom> = [early_and_large(), picked(early_and_small(), 100)]
+  patch: List<Mushroom> = [ann(), picked(bo(), 100)]
   counts = [hour(136), hour(136) + 1].map(minute => {
     find_flushes(patch + [Mushroom("Gil", 2, Reading { minute, width: 5.0 })]).size
   })

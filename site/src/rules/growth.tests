@@ -1,16 +1,16 @@
-import ./helpers { early_and_large, hour, measured, reading, seldom_measured }
+import ./helpers { ann, few, hour, measured, reading }
 import ./mushroom { Millimeters, Width }
 
 test "three readings are dots, and a fourth brings the curve" {
-  var pip = seldom_measured()
-  few = Growth(pip)
-  expect few.stretches(hour(0), hour(99)).is_empty()
-  expect few.figure_at(hour(29)) == :unseen
-  expect few.figure_at(hour(59)) == :dots(reading(40, 20.0))
-  expect few.figure_at(hour(99)) == :dots(reading(60, 45.0))
-  pip.record(reading(80, 50.0))
-  expect Growth(pip).figure_at(hour(59)) == :cap(hour(59), none)
-  expect Growth(pip).has_leveled_off()
+  var cap = few()
+  dotted = Growth(cap)
+  expect dotted.stretches(hour(0), hour(99)).is_empty()
+  expect dotted.figure_at(hour(29)) == :unseen
+  expect dotted.figure_at(hour(59)) == :dots(reading(40, 20.0))
+  expect dotted.figure_at(hour(99)) == :dots(reading(60, 45.0))
+  cap.record(reading(80, 50.0))
+  expect Growth(cap).figure_at(hour(59)) == :cap(hour(59), none)
+  expect Growth(cap).has_leveled_off()
 }
 
 test "a cap that never widened gets no curve" {
@@ -23,21 +23,21 @@ test "growth is measured from the first reading, to any later one" {
 }
 
 test "nothing is solid or dotted until the minute of the first reading" {
-  pip = Growth(early_and_large())
-  expect pip.figure_at(hour(0) - 1) == :cap(none, hour(0) - 1)
-  expect pip.figure_at(hour(0)) == :cap(hour(0), none)
-  few = Growth(seldom_measured())
-  expect few.figure_at(hour(30) - 1) == :unseen
-  expect few.figure_at(hour(30)) == :dots(reading(30, 5.0))
+  fitted = Growth(ann())
+  expect fitted.figure_at(hour(0) - 1) == :cap(none, hour(0) - 1)
+  expect fitted.figure_at(hour(0)) == :cap(hour(0), none)
+  dotted = Growth(few())
+  expect dotted.figure_at(hour(30) - 1) == :unseen
+  expect dotted.figure_at(hour(30)) == :dots(reading(30, 5.0))
 }
 
 test "the guess begins the minute after the last reading" {
-  pip = Growth(early_and_large())
-  expect pip.figure_at(hour(-1)) == :cap(none, hour(-1))
-  expect pip.figure_at(hour(30)) == :cap(hour(30), none)
-  expect pip.figure_at(hour(30) + 1) == :cap(hour(30), hour(30) + 1)
-  expect pip.stretches(hour(-5), hour(50)).map(it => it.ink) == [Ink.guess, Ink.solid, Ink.guess]
-  expect pip.has_fastest_between_readings() and not pip.has_leveled_off()
+  fitted = Growth(ann())
+  expect fitted.figure_at(hour(-1)) == :cap(none, hour(-1))
+  expect fitted.figure_at(hour(30)) == :cap(hour(30), none)
+  expect fitted.figure_at(hour(30) + 1) == :cap(hour(30), hour(30) + 1)
+  expect fitted.stretches(hour(-5), hour(50)).map(it => it.ink) == [Ink.guess, Ink.solid, Ink.guess]
+  expect fitted.has_fastest_between_readings() and not fitted.has_leveled_off()
 }
 
 test "a cap that's still speeding up has yet to show its fastest moment" {
@@ -47,7 +47,7 @@ test "a cap that's still speeding up has yet to show its fastest moment" {
 
 // Its readings run from hour 0 to hour 30, and the last is 60 mm.
 fn with_curve(full_width: F64, fastest: Int) -> Growth {
-  Growth { mushroom: early_and_large(), curve: Curve { full_width, fastest, pace: 1000.0 } }
+  Growth { mushroom: ann(), curve: Curve { full_width, fastest, pace: 1000.0 } }
 }
 
 // Nine tenths comes ln 9 paces after the fastest moment, which is 2197.2 minutes.

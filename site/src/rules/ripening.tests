@@ -1,18 +1,13 @@
-import ./helpers { ann_and_bo, full_grown, hour, measured, picked, seldom_measured, six }
+import ./helpers { ann, bo, cy, few, grown, hour, measured, named, picked, six }
 import ./mushroom { Width }
 
-fn listed(patch: [(Str, Mushroom)]) -> List<Ripening> {
-  growths = patch.map(((name, unnamed)) => {
-    var named = copy unnamed
-    named.name = name
-    Growth(named)
-  })
-
+fn listed(patch: [Mushroom]) -> List<Ripening> {
+  growths = patch.map(it => Growth(it))
   still_to_pick(growths, find_shared(growths)?.typical_cap())
 }
 
 fn beside_ann_and_bo(cap: Mushroom) -> Ripening? {
-  listed(ann_and_bo() + [("New", cap)]).first_where(it => it.name == "New")
+  listed([ann(), bo(), named("New", cap)]).first_where(it => it.name == "New")
 }
 
 test "only a young cap's latest reading counts, even if an earlier one was wider" {
@@ -27,17 +22,17 @@ test "a reading that's already wide enough gives both the time and the width" {
 }
 
 test "a young cap that's picked isn't listed, and nor is an older one that hasn't grown" {
-  expect beside_ann_and_bo(each(picked(seldom_measured(), 60), full_grown())) is none
+  expect beside_ann_and_bo(each(picked(few(), 60), grown())) is none
 }
 
 test "young caps are sorted among the rest, with ties in the patch's order" {
   (first, between) = (measured([(1, 50.0)]), measured([(500, 50.0)]))
-  patch = [("Zed", between)] + six()[1..3] + [("Abe", between), ("First", first)]
+  patch = [named("Zed", between), bo(), cy(), named("Abe", between), named("First", first)]
   expect listed(patch).map(it => it.name) == ["First", "Bo", "Zed", "Abe", "Cy"]
 }
 
 test "a young cap leaves the others as they were listed" (hours: u16, width: Width) {
-  with_it = listed([("New", measured([(Int(hours), width)]))] + six())
+  with_it = listed([named("New", measured([(Int(hours), width)]))] + six())
   expect with_it.size == 7 and with_it.filter(it => it.name != "New") == listed(six())
 }
 

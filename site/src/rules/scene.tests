@@ -1,9 +1,7 @@
-import ./helpers { early_and_large, hour, late_and_small, picked, reading, seldom_measured }
+import ./helpers { ann, few, hour, picked, reading, wee }
 import ./mushroom { Mushroom }
 
-fn three(blend: Blend) -> Scene {
-  Scene([early_and_large(), late_and_small(), seldom_measured()].map(it => Growth(it)), blend)
-}
+fn three(blend: Blend) -> Scene { Scene([ann(), wee(), few()].map(it => Growth(it)), blend) }
 
 fn figures_at_age(hours: Int) -> List<Figure> {
   aligned = three(fully_aligned)
@@ -32,25 +30,25 @@ fn caption_at(shown: Growth, minute: Int) -> Text {
 }
 
 test "a cap is a guess up to the minute of its pick, and a stump from the next" {
-  ann = Growth(picked(early_and_large(), 35))
-  expect [hour(30), hour(35), hour(35) + 1].map(it => caption_at(ann, it))
+  cut = Growth(picked(ann(), 35))
+  expect [hour(30), hour(35), hour(35) + 1].map(it => caption_at(cut, it))
     == ["60 mm", "maybe 67 mm", "picked"]
-  dots = Growth(picked(seldom_measured(), 60))
+  dots = Growth(picked(few(), 60))
   expect [hour(60), hour(60) + 1].map(it => caption_at(dots, it)) == ["read 45 mm", "picked"]
 }
 
 test "a line that's picked at its last reading has no guess after it" {
-  frame = Scene([Growth(picked(early_and_large(), 30))], 0)
+  frame = Scene([Growth(picked(ann(), 30))], 0)
   expect frame.stretches(frame.tracks[0]).last()
     == Stretch { from: hour(0), to: hour(30), ink: :solid }
 }
 
 fn at_one_age(cap: Mushroom, percent: Int) -> Scene {
-  Scene([Growth(cap), Growth(late_and_small())], fully_aligned).at(F64(percent % 101) / 100.0)
+  Scene([Growth(cap), Growth(wee())], fully_aligned).at(F64(percent % 101) / 100.0)
 }
 
 test "at one age, no pick changes what's drawn" (wait: u8, percent: u8) {
-  cap = each(early_and_large(), seldom_measured())
+  cap = each(ann(), few())
   (standing, cut) = (at_one_age(cap, percent), at_one_age(picked(cap, 60 + Int(wait)), percent))
   (was, now) = (standing.tracks[0], cut.tracks[0])
   expect (now.span, now.dots, now.scale) == (was.span, was.dots, was.scale)

@@ -1,9 +1,7 @@
-import ./helpers { early_and_large, hour, late_and_small, measured, seldom_measured }
+import ./helpers { ann, few, hour, measured, wee }
 import ./ripening { still_to_pick }
 
-fn three() -> List<Growth> {
-  [Growth(early_and_large()), Growth(late_and_small()), Growth(seldom_measured())]
-}
+fn three() -> List<Growth> { [Growth(ann()), Growth(wee()), Growth(few())] }
 
 // Four paces are 36.4 hours, and the fastest moments are at hours 20 and 70.
 test "the timeline reaches four paces each side of the fastest moments" {
@@ -43,7 +41,7 @@ test "an empty patch has a timeline too" {
 // From 8 mm, a typical cap of 80 takes 32.6 hours to reach 64.
 test "a young cap's ready time and width stretch the chart, but not the ages or the caps' scale" {
   young = [Growth(measured([(100, 8.0)]))]
-  timeline = Timeline(young, to_pick: still_to_pick(young, Growth(early_and_large()).curve))
+  timeline = Timeline(young, to_pick: still_to_pick(young, Growth(ann()).curve))
   expect timeline.calendar == Span { start: hour(100), length: 33 * 60 }
   expect timeline.chart_top.is_near(64.0, 0.05)
   expect timeline.widest == 40.0 and timeline.ages == Timeline(young).ages

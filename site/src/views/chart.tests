@@ -1,9 +1,6 @@
 // These read the chart's pixels, at places that are worked out by hand for `open_three`.
 import test_tabs { BrowserTab, css }
-import ../rules/helpers {
-  ann_and_bo, bo_and_picked_ann, early_and_large, early_and_small, full_grown, measured,
-  opened_unseen, shriveled, six,
-}
+import ../rules/helpers { ann, bo, cy, grown, measured, named, picked_ann, shriveled, sudden }
 import ../steps { at_hour, choose, clock, flip_switch, open_three, open_with, pick, seek_age }
 
 with test_tabs
@@ -57,7 +54,7 @@ test "at one age the curves become one, and dots with no curve wait on the shelf
     expect opacity(tab, at_one_age(tab, hours, openness)) == 255
   }
 
-  // The shared band shows just beside the curves, and nothing is left where Big was.
+  // The shared band shows just beside the curves, and nothing is left where Ann was.
   expect 35 < opacity(tab, at_one_age(tab, 20.0, 0.865)) < 50
   expect opacity(tab, on_calendar(tab, 20.0, 40.0)) < 50
   for hours in [-15.0, -5.0, 15.0] {
@@ -67,7 +64,7 @@ test "at one age the curves become one, and dots with no curve wait on the shelf
 }
 
 test "guesses that lie on top of each other are still translucent" {
-  tab = open_with(["A", "B", "C", "D", "E", "F"].map(name => (name, early_and_large())))
+  tab = open_with(["A", "B", "C", "D", "E", "F"].map(name => named(name, ann())))
   flip_switch(tab)
   seek_age(tab, -37)
   expect 70 < opacity(tab, at_one_age(tab, 20.0, 0.9, shelf: 0.0)) < 128
@@ -117,7 +114,7 @@ test "the grid is ruled at round widths, and at the grower's own midnight" {
 }
 
 test "at one age, a curve is translucent before its first reading and after its last" {
-  tab = open_with([("Big", early_and_large())])
+  tab = open_with([ann()])
   flip_switch(tab)
   seek_age(tab, -37)
   expect 70 < opacity(tab, at_one_age(tab, -21.0, 0.0905, shelf: 0.0)) < 110
@@ -126,16 +123,11 @@ test "at one age, a curve is translucent before its first reading and after its 
   expect 70 < opacity(tab, at_one_age(tab, 11.0, 0.77, shelf: 0.0)) < 110
 }
 
-// Gus's last reading is at age 86.7, so the ages run for 124 hours. The band is looked for just
+// Sudden's last reading is at age 86.7, so the ages run for 124 hours. The band is looked for just
 // above the foot of the curves, which it would cover whatever its pace.
 test "the band needs two caps that were caught opening, and one that hasn't grown is shelved" {
-  (other, has_band) = each((early_and_small(), true), (opened_unseen(), false))
-  tab = open_with([
-    ("Ann", early_and_large()),
-    ("Other", other),
-    ("Old", full_grown()),
-    ("Gus", opened_unseen()),
-  ])
+  (other, has_band) = each((bo(), true), (sudden(), false))
+  tab = open_with([ann(), named("Other", other), grown(), sudden()])
   flip_switch(tab)
   seek_age(tab, -37)
   expect (opacity(tab, at_one_age(tab, -35.0, 0.045, span: 124.0)) > 0) == has_band
@@ -145,12 +137,12 @@ test "the band needs two caps that were caught opening, and one that hasn't grow
   }
 }
 
-// Alone, Sid has a calendar of 126 hours, and his curve levels off at the chart's top.
+// Alone, Shriveled has a calendar of 126 hours, and its curve levels off at the chart's top.
 test "a shriveled cap's dots are as recorded, under a line that's solid to the very last" {
-  tab = open_with([("Sid", shriveled())])
+  tab = open_with([shriveled()])
   for (hours, width, tip) in [
-    (84.0, 70.0, "Sid, 70 mm Feb 4, 12:00 PM"),
-    (108.0, 55.0, "Sid, 55 mm Feb 5, 12:00 PM"),
+    (84.0, 70.0, "Shriveled, 70 mm Feb 4, 12:00 PM"),
+    (108.0, 55.0, "Shriveled, 55 mm Feb 5, 12:00 PM"),
   ] {
     dot = on_calendar(tab, hours, width, span: 126.0)
     point_at(tab, dot)
@@ -163,7 +155,7 @@ test "a shriveled cap's dots are as recorded, under a line that's solid to the v
 
 // Ann and Bo have a calendar of 74 hours.
 test "a line is a guess from the last reading to the pick, and then ends" {
-  tab = open_with(bo_and_picked_ann())
+  tab = open_with([picked_ann(), bo()])
   expect opacity(tab, on_calendar(tab, 29.0, 58.3, span: 74.0)) == 255
   expect 70 < opacity(tab, on_calendar(tab, 31.0, 61.6, span: 74.0)) < 110
   expect 70 < opacity(tab, on_calendar(tab, 34.5, 66.5, span: 74.0)) < 110
@@ -172,7 +164,7 @@ test "a line is a guess from the last reading to the pick, and then ends" {
 }
 
 test "at one age, a picked cap's line goes on past its pick" {
-  tab = open_with(bo_and_picked_ann()[..1])
+  tab = open_with([picked_ann()])
   flip_switch(tab)
   seek_age(tab, -37)
   expect 70 < opacity(tab, at_one_age(tab, 20.0, 0.9, shelf: 0.0)) < 110
@@ -197,23 +189,25 @@ fn part_way(tab: BrowserTab, across: F64, up: F64) -> (F64, F64) {
 // at hour 545.2.
 test "each cap to pick has a diamond on its line, until it's picked or the switch is on" {
   set_time_limit(120s)
-  tab = open_with(six()[1..3])
+  tab = open_with([bo(), cy()])
   tab.type("Show", "All")
-  (bo, cy) = (part_way(tab, 49.6 / 610.0, 0.32), part_way(tab, 562.2 / 610.0, 0.8))
+  (for_bo, for_cy) = (part_way(tab, 49.6 / 610.0, 0.32), part_way(tab, 562.2 / 610.0, 0.8))
   expect tab.texts(css(".to-pick li"))
     == ["Bo maybe Feb 2, 8:37 AM ready", "Cy Feb 23, 5:13 PM ready"]
-  expect has_diamond(tab, bo) and has_diamond(tab, cy) and explains_diamonds(tab)
+  expect has_diamond(tab, for_bo) and has_diamond(tab, for_cy) and explains_diamonds(tab)
 
   // Beside their lines, one is solid yellow, and the other solid red.
-  fills = [bo, cy].map(it => tab.color_at(css("#chart"), it.0 + 3.5, it.1))
+  fills = [for_bo, for_cy].map(it => tab.color_at(css("#chart"), it.0 + 3.5, it.1))
   expect fills.map(it => (it.r, it.g, it.b, it.a)) == [(220, 196, 116, 255), (220, 120, 116, 255)]
   pick(tab, "Bo", when: at_hour(40))
   choose(tab, "")
-  expect not has_diamond(tab, bo) and has_diamond(tab, cy)
+  expect not has_diamond(tab, for_bo) and has_diamond(tab, for_cy)
   tab.click("Undo")
-  expect has_diamond(tab, bo) and has_diamond(tab, cy)
+  expect has_diamond(tab, for_bo) and has_diamond(tab, for_cy)
   flip_switch(tab)
-  expect not has_diamond(tab, bo) and not has_diamond(tab, cy) and not explains_diamonds(tab)
+  expect not has_diamond(tab, for_bo)
+    and not has_diamond(tab, for_cy)
+    and not explains_diamonds(tab)
 
   // Nor have they followed their lines, whose ages run for 154 hours from -73.
   for age in [12.6, 25.2] {
@@ -225,7 +219,8 @@ test "each cap to pick has a diamond on its line, until it's picked or the switc
 // mm.
 test "the chart reaches a young cap's diamond, which is translucent and has no line to it" {
   gil = measured([(670, 6.0)])
-  tab = open_with(ann_and_bo() + [("Gil", gil), ("Twin", gil), ("Triplet", gil)][..each(1, 3)])
+  alike = ["Gil", "Twin", "Triplet"][..each(1, 3)].map(name => named(name, gil))
+  tab = open_with([ann(), bo()] + alike)
   diamond = part_way(tab, 32.6 / 33.0, 1.0)
   expect has_diamond(tab, diamond) and 70 < opacity(tab, (diamond.0, diamond.1 + 2.0)) < 110
   expect opacity(tab, part_way(tab, 0.0, 6.0 / 48.0)) == 255
@@ -233,7 +228,7 @@ test "the chart reaches a young cap's diamond, which is translucent and has no l
 }
 
 test "a young cap that's already wide enough has its diamond around its dot" {
-  tab = open_with(ann_and_bo() + [("Hal", measured([(666, 30.0), (675, 50.0)]))])
+  tab = open_with([ann(), bo(), named("Hal", measured([(666, 30.0), (675, 50.0)]))])
   dot = part_way(tab, 0.9, 1.0)
   expect has_diamond(tab, dot) and not has_diamond(tab, part_way(tab, 0.0, 0.6))
   point_at(tab, dot)
@@ -241,12 +236,12 @@ test "a young cap that's already wide enough has its diamond around its dot" {
 }
 
 test "the key has no diamond while nothing is listed" {
-  expect not explains_diamonds(open_with([("Gil", measured([(670, 6.0)]))]))
+  expect not explains_diamonds(open_with([named("Gil", measured([(670, 6.0)]))]))
 }
 
 // A typical cap is 90 mm wide here, so the chart reaches 72.
 test "the grid is ruled all the way up to a young cap's diamond" {
-  tab = open_with([six()[0], six()[2], ("Gil", measured([(680, 6.0)]))])
+  tab = open_with([ann(), cy(), named("Gil", measured([(680, 6.0)]))])
   (x, y) = part_way(tab, 0.51, 60.0 / 72.0)
   expect opacity(tab, (x, y - 0.5)) + opacity(tab, (x, y + 0.5)) > 0
   expect opacity(tab, (x, y - 5.0)) == 0

@@ -1,5 +1,5 @@
 import test_tabs { BrowserTab, css, in_row, open_tab }
-import ../rules/helpers { ann_and_bo, bo_and_picked_ann, early_and_large, picked, six }
+import ../rules/helpers { ann, bo, named, picked, picked_ann }
 import ../steps {
   at_hour, choose, confirm_removal, edit_elsewhere, export_file, import_file, open_with, pick,
   pick_shown, readings, record, save_elsewhere, save_has, save_pick, saved_text,
@@ -12,7 +12,7 @@ const too_late = "That mushroom was picked on Feb 2, 11:00 AM, so a reading can'
 
 test "a pick is refused before the last reading, in the future, or with a weight out of range" {
   set_time_limit(120s)
-  tab = open_with(six()[..2])
+  tab = open_with([ann(), bo()])
   before = saved_text(tab)
   pick(tab, "Ann", when: at_hour(29))
   expect tab.is_visible(
@@ -34,7 +34,7 @@ test "a pick is refused before the last reading, in the future, or with a weight
 
 test "a pick holds off later readings, through a rename and a reload, until it's taken back" {
   set_time_limit(120s)
-  tab = open_with(six()[..2])
+  tab = open_with([ann(), bo()])
   pick(tab, "Ann", when: at_hour(35), weight: "42.5")
   record(tab, "Ann", "70", when: at_hour(36))
   expect tab.is_visible(too_late)
@@ -61,7 +61,7 @@ test "a pick holds off later readings, through a rename and a reload, until it's
 
 test "a pick needs no time or weight, and can be corrected, undone and redone" {
   set_time_limit(120s)
-  tab = open_with(six()[..2], zone: "Asia/Tokyo")
+  tab = open_with([ann(), bo()], zone: "Asia/Tokyo")
   pick(tab, "Ann")
   expect pick_shown(tab) == "Picked Mar 1, 6:00 PM, not weighed"
   tab.click("Correct the pick")
@@ -76,7 +76,7 @@ test "a pick needs no time or weight, and can be corrected, undone and redone" {
 }
 
 test "a pick that a full browser can't save says so" {
-  tab = open_with(six()[..2])
+  tab = open_with([ann(), bo()])
   tab.set_storage_full(true)
   pick(tab, "Bo", weight: "0.1")
   expect tab.is_visible(
@@ -85,7 +85,7 @@ test "a pick that a full browser can't save says so" {
 }
 
 test "a tab that hasn't heard of another's pick still can't record after it" {
-  tab = open_with(six()[..2])
+  tab = open_with([ann(), bo()])
   standing = saved_text(tab)
   pick(tab, "Ann", when: at_hour(35))
   theirs = saved_text(tab)
@@ -96,7 +96,7 @@ test "a tab that hasn't heard of another's pick still can't record after it" {
 }
 
 test "a pick is refused if another tab records a later reading while it's being typed" {
-  tab = open_with(six()[..2])
+  tab = open_with([ann(), bo()])
   choose(tab, "Ann")
   tab.click("Pick")
   record(open_tab("/"), "Ann", "70", when: at_hour(36))
@@ -105,7 +105,7 @@ test "a pick is refused if another tab records a later reading while it's being 
 }
 
 test "Remove says that the pick goes too" {
-  tab = open_with(bo_and_picked_ann())
+  tab = open_with([picked_ann(), bo()])
   choose(tab, "Ann")
   tab.click("Remove")
   expect tab.is_visible("Its 4 readings and its pick will go with it.")
@@ -115,8 +115,8 @@ test "Remove says that the pick goes too" {
 }
 
 test "the table sorts by the time of picking" {
-  cap = early_and_large()
-  tab = open_with([("Standing", cap), ("Tenth", picked(cap, 220)), ("Ninth", picked(cap, 200))])
+  (tenth, ninth) = (named("Tenth", picked(ann(), 220)), named("Ninth", picked(ann(), 200)))
+  tab = open_with([named("Standing", ann()), tenth, ninth])
   tab.click(css(".findings th button", text: "Picked"))
   expect tab.texts(css(".findings tbody button")) == ["Ninth", "Tenth", "Standing"]
 }
@@ -130,7 +130,7 @@ fn whole_yield(tab: BrowserTab) -> Text {
 
 test "a pick that's left open doesn't replace one that another tab has made or corrected" {
   set_time_limit(120s)
-  first = open_with([("Ann", early_and_large())])
+  first = open_with([ann()])
   choose(first, "Ann")
   first.click("Pick")
   second = open_tab("/")
@@ -153,7 +153,7 @@ test "a pick that's left open doesn't replace one that another tab has made or c
 }
 
 test "a pick that's left open is saved beside another tab's reading, and another cap's pick" {
-  first = open_with(ann_and_bo())
+  first = open_with([ann(), bo()])
   choose(first, "Ann")
   first.click("Pick")
   second = open_tab("/")
@@ -198,7 +198,7 @@ test "any dialog's Save keeps whatever another tab has saved, and is refused onl
   set_time_limit(5m)
   dialog = each("pick", "name", "reading")
   is_heard = each(true, false)
-  tab = open_with(bo_and_picked_ann())
+  tab = open_with([picked_ann(), bo()])
   at_first = saved_text(tab)
   for (part, was, now) in [
     ("pick", "42.5", "55.0"), ("name", "Ann", "ANN"), ("reading", "60.0", "61.0"),
@@ -235,7 +235,7 @@ test "any dialog's Save is refused in words once the other patch has opened, wha
 }
 
 test "a dialog whose mushroom is renamed in another tab doesn't save to the next of that name" {
-  first = open_with(ann_and_bo())
+  first = open_with([ann(), bo()])
   choose(first, "Ann")
   first.click("Pick")
   second = open_tab("/")

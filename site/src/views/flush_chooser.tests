@@ -1,5 +1,5 @@
 import test_tabs { BrowserTab, css, in_row, open_tab }
-import ../rules/helpers { early_and_large, early_and_small, measured, picked, six }
+import ../rules/helpers { ann, bo, cy, di, measured, named, picked }
 import ../steps {
   at_hour, choose, clock, confirm_removal, export_file, import_rows, names_shown, open_with,
   picture, record, saved_text,
@@ -10,7 +10,7 @@ with test_tabs
 const first_flush = "Flush 1: Feb 1 to Feb 2"
 const second_flush = "Flush 2: Feb 21 to Feb 25"
 
-fn open_four() -> BrowserTab { open_with(six()[..4]) }
+fn open_four() -> BrowserTab { open_with([ann(), bo(), cy(), di()]) }
 
 fn expect_shared(tab: BrowserTab, hours: Int, readings: Int, mushrooms: Int) {
   expect tab.has_text(css(".verdict"), "takes {hours} h to open")
@@ -40,7 +40,7 @@ test "a flush is shown as if the patch held no other, wherever the playhead was"
   tab.press_in("Time", "home")
   tab.type("Show", first_flush)
   among_others = all_that_shows(tab)
-  expect among_others == all_that_shows(open_with(six()[..2]))
+  expect among_others == all_that_shows(open_with([ann(), bo()]))
 }
 
 test "Export and Clear take the whole patch, whichever flush is shown" {
@@ -66,7 +66,7 @@ test "choosing a mushroom shows its flush, unless All is shown" {
 
 test "flushes follow the readings as they change" {
   set_time_limit(120s)
-  tab = open_with([("Ann", early_and_large()), ("Bo", picked(early_and_small(), 100))])
+  tab = open_with([ann(), picked(bo(), 100)])
   record(tab, "Gil", "5", when: at_hour(136))
   expect names_shown(tab) == "Ann Bo Gil" and not tab.is_visible("Show")
   tab.click("Correct")
@@ -118,7 +118,7 @@ test "a reading that's typed on the sample opens My patch on its own flush" {
 
 test "a flush stays on show as it's renumbered or thinned, until its last mushroom goes" {
   set_time_limit(120s)
-  tab = open_with(six()[..4] + [("Late", measured([(120, 5.0)]))])
+  tab = open_with([ann(), bo(), cy(), di(), named("Late", measured([(120, 5.0)]))])
   choose(tab, "Ann")
   record(open_tab("/"), "Old", "5", when: at_hour(-500))
   expect names_shown(tab) == "Ann Bo Late" and tab.value("Show") == "1"

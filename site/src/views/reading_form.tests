@@ -1,5 +1,5 @@
 import test_tabs { BrowserTab, css, in_row, open_tab }
-import ../rules/helpers { all_columns, early_and_large, six }
+import ../rules/helpers { all_columns, ann, bo, cy }
 import ../steps {
   at_hour, choose, edit_elsewhere, import_rows, open_book, open_saved, open_three, open_with,
   picture, readings, record, save_elsewhere, save_has, saved_text, typing,
@@ -27,24 +27,24 @@ test "each slip is explained, keeps what was typed and records nothing" {
   before = saved_text(tab)
   for (name, width, when, advice) in [
     ("", "9", "", "Give the mushroom a name."),
-    ("Big", "", "", "Give a width from 0.1 to 1000 mm."),
-    ("Big", "9", "2027-03-01T09:05", "That time hasn't come yet."),
-    ("Big", "9", "1927-02-01T09:00", "That's before 2000. Check the year."),
-    ("big", "9", "2027-02-01T10:00", "That mushroom already has a reading in that minute."),
+    ("Ann", "", "", "Give a width from 0.1 to 1000 mm."),
+    ("Ann", "9", "2027-03-01T09:05", "That time hasn't come yet."),
+    ("Ann", "9", "1927-02-01T09:00", "That's before 2000. Check the year."),
+    ("ann", "9", "2027-02-01T10:00", "That mushroom already has a reading in that minute."),
   ] {
     record(tab, name, width, when: when)
     expect tab.is_visible(advice) and tab.value("Cap (mm)") == width
   }
 
-  for width in ["0", "-4", "1000.1", "wide"] { record(tab, "Big", width) }
+  for width in ["0", "-4", "1000.1", "wide"] { record(tab, "Ann", width) }
   expect saved_text(tab) == before
 }
 
 test "the button says when a name would start a new mushroom" {
   tab = open_three()
-  tab.type(css("#name"), "Bug")
+  tab.type(css("#name"), "Anna")
   expect tab.is_visible("Record a new mushroom")
-  tab.type(css("#name"), "BIG")
+  tab.type(css("#name"), "ANN")
   expect not tab.is_visible("Record a new mushroom")
 }
 
@@ -90,7 +90,7 @@ test "a saved patch that's damaged is reported, and not hidden behind the sample
 
 test "a saved patch with two mushrooms of one name is reported, and its text is kept" {
   tab = open_three()
-  clashing = edit_elsewhere(tab, "Few", "big")
+  clashing = edit_elsewhere(tab, "Few", "ann")
   tab.reload()
   expect tab.has_text(css(".alert"), "can't be read") and saved_text(tab) == clashing
   record(tab, "Pip", "5")
@@ -115,7 +115,7 @@ test "a mushroom can be picked from the suggestions" {
 
 test "a reading that's typed with last year's date says so" {
   tab = open_three()
-  record(tab, "Big", "72", when: "2026-02-02T16:00")
+  record(tab, "Ann", "72", when: "2026-02-02T16:00")
   expect tab.is_visible("Recorded 72 mm on Feb 2, 2026, 4:00 PM.")
 }
 
@@ -159,7 +159,7 @@ test "a reading of the sample's own mushroom stays there, and is said not to be 
 }
 
 test "a real reading that's typed on the sample is refused, recorded and undone as in My patch" {
-  tab = open_with([("Ann", early_and_large())])
+  tab = open_with([ann()])
   tab.click("Sample patch")
   (saved, sample) = (saved_text(tab), picture(tab))
   record(tab, "ann", "61", when: "2027-02-02T06:00")
@@ -202,7 +202,7 @@ test "turning to the other patch by hand starts the form afresh" {
   }
 }
 
-// Pip is in the sample, and Big is in `open_three`.
+// Pip is in the sample, and Ann is in `open_three`.
 test "wherever a reading is typed, it's either saved or said not to be" {
   set_time_limit(5m)
   tab = match each("first visit", "has a patch", "damaged") {
@@ -212,7 +212,7 @@ test "wherever a reading is typed, it's either saved or said not to be" {
   }
 
   tab.click(each("Sample patch", "My patch"))
-  record(tab, each("Mine", " pip", "Big"), "42.3")
+  record(tab, each("Mine", " pip", "Ann"), "42.3")
   is_saved = save_has(tab, `"width":42.3`)
   expect confirmation(tab).starts_with("Recorded 42.3 mm")
   expect confirmation(tab).contains("n't be saved") == not is_saved
@@ -233,7 +233,7 @@ const new_cap = "That mushroom was last read on Feb 2, 6:00 AM, and has been ove
 
 test "a pin with the name of an old cap is refused, and is recorded under a new one" {
   set_time_limit(120s)
-  tab = open_with(six()[..3])
+  tab = open_with([ann(), bo(), cy()])
   saved = saved_text(tab)
   book = each("My patch", "Sample patch")
   tab.click(book)
@@ -253,14 +253,14 @@ test "a reading is refused only if it's both over 96 hours late and under half a
     ("29.9", at_hour(126), false),
     ("30", at_hour(500), false),
   )
-  tab = open_with(six()[..3])
+  tab = open_with([ann(), bo(), cy()])
   record(tab, "Ann", width, when: when)
   expect tab.is_visible(new_cap) == is_refused
   expect readings(tab).size == if is_refused { 4 } else { 5 }
 }
 
 test "an import and a correction may give an old cap a reading that Record would refuse" {
-  tab = open_with(six()[..3])
+  tab = open_with([ann(), bo(), cy()])
   import_rows(tab, ["Ann,2027-02-21 20:00,6,,"], columns: all_columns)
   expect tab.is_visible("Imported 1 new reading.")
   tab.reload()

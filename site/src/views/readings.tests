@@ -1,5 +1,5 @@
 import test_tabs { BrowserTab, css, in_row, open_tab, role }
-import ../rules/helpers { early_and_large, hour, measured }
+import ../rules/helpers { ann, hour, measured, named }
 import ../rules/mushroom { Millimeters }
 import ../steps {
   clock, confirm_removal, edit_elsewhere, export_file, flip_switch, import_file, open_three,
@@ -8,7 +8,11 @@ import ../steps {
 
 with test_tabs
 
-const few: List<Text> = ["Feb 2, 6:00 AM 5 mm", "Feb 2, 4:00 PM 20 mm", "Feb 3, 12:00 PM 45 mm"]
+const fews_readings: List<Text> = [
+  "Feb 2, 6:00 AM 5 mm",
+  "Feb 2, 4:00 PM 20 mm",
+  "Feb 3, 12:00 PM 45 mm",
+]
 
 fn open_few() -> BrowserTab {
   tab = open_three()
@@ -18,7 +22,7 @@ fn open_few() -> BrowserTab {
 
 test "a mushroom's readings are listed alike with the switch off and on" {
   tab = open_three()
-  tab.click(role(:button, "Big"))
+  tab.click(role(:button, "Ann"))
   listed = readings(tab)
   expect listed == [
     "Feb 1, 12:00 AM 8 mm",
@@ -42,12 +46,12 @@ test "a correction is refused onto another reading, and otherwise takes its plac
   expect tab.is_visible("That time hasn't come yet.")
   tab.type("Measured at", "2027-02-02T23:30")
   tab.click("Save")
-  expect readings(tab) == [few[1], "Feb 2, 11:30 PM 31.5 mm", few[2]]
+  expect readings(tab) == [fews_readings[1], "Feb 2, 11:30 PM 31.5 mm", fews_readings[2]]
 }
 
 // Hour -2375 is 1:00 UTC on October 25, 2026, when Paris had 2:00 for the second time.
 test "correcting a width in the hour that the clocks repeat leaves its time alone" {
-  tab = open_with([("Owl", measured([(-2375, 5.0)]))], zone: "Europe/Paris")
+  tab = open_with([named("Owl", measured([(-2375, 5.0)]))], zone: "Europe/Paris")
   tab.click(role(:button, "Owl"))
   tab.click(in_row("5 mm", "Correct"))
   tab.type("Width (mm)", "6")
@@ -61,21 +65,21 @@ test "a correction that's abandoned leaves no trace" {
   tab.click(in_row("5 mm", "Correct"))
   tab.type("Width (mm)", "99")
   tab.press("escape")
-  expect readings(tab) == few and tab.is_disabled("Undo")
+  expect readings(tab) == fews_readings and tab.is_disabled("Undo")
   tab.click(in_row("20 mm", "Correct"))
   expect tab.value("Width (mm)") == "20.0"
 }
 
 test "erasing a fourth reading takes the curve away, and Undo brings it back" {
   tab = open_three()
-  tab.click(role(:button, "Big"))
+  tab.click(role(:button, "Ann"))
   tab.double_click(in_row("20 mm", "Erase"))
-  expect readings(tab).size == 3 and picture(tab).starts_with("Big: read 60 mm")
+  expect readings(tab).size == 3 and picture(tab).starts_with("Ann: read 60 mm")
   tab.click("Undo")
-  expect picture(tab).starts_with("Big: maybe 80 mm")
+  expect picture(tab).starts_with("Ann: maybe 80 mm")
   tab.click("Redo")
   tab.reload()
-  expect picture(tab).starts_with("Big: read 60 mm")
+  expect picture(tab).starts_with("Ann: read 60 mm")
 }
 
 test "a mushroom keeps its readings when it's renamed" {
@@ -86,21 +90,21 @@ test "a mushroom keeps its readings when it's renamed" {
   expect tab.is_visible("Another mushroom has that name.")
   tab.type("New name", "Fern")
   tab.click("Save")
-  expect tab.texts(css(".readings h2")) == ["Fern"] and readings(tab) == few
+  expect tab.texts(css(".readings h2")) == ["Fern"] and readings(tab) == fews_readings
 }
 
 test "each patch has its own Undo" {
   tab = open_few()
   tab.click("Remove")
   confirm_removal(tab)
-  expect picture(tab) == "Big: maybe 80 mm. Wee: 36 mm"
+  expect picture(tab) == "Ann: maybe 80 mm. Wee: 36 mm"
   tab.click("Sample patch")
   expect tab.is_disabled("Undo")
   record(tab, "Pip", "9")
   expect tab.is_enabled("Undo")
   tab.click("My patch")
   tab.click("Undo")
-  expect picture(tab) == "Big: maybe 80 mm. Wee: 36 mm. Few: read 45 mm"
+  expect picture(tab) == "Ann: maybe 80 mm. Wee: 36 mm. Few: read 45 mm"
 }
 
 test "Undo never erases what another tab has recorded since" {
@@ -114,7 +118,7 @@ test "Undo never erases what another tab has recorded since" {
 
 test "with ten readings to a page, erasing the 26th leaves the way to the others" {
   rising = measured(List.filled_by(26, hours => (hours, Millimeters.units(100 + hours * 10))))
-  tab = open_with([("Long", rising)])
+  tab = open_with([named("Long", rising)])
   tab.click(role(:button, "Long"))
   tab.type("Rows per page", "10")
   tab.click(in_row("12 mm", "Erase"))
@@ -126,7 +130,7 @@ test "a time has its year unless that's this one, by the grower's own calendar" 
   set_time_limit(120s)
   (zone, new_year) = each(("UTC", -744), ("Asia/Tokyo", -753), ("America/New_York", -739))
   hours = [-8761, -8760, -1, 0].map(it => new_year + it)
-  tab = open_with([("Old", measured(hours.map(it => (it, 5.0))))], zone: zone)
+  tab = open_with([named("Old", measured(hours.map(it => (it, 5.0))))], zone: zone)
   tab.click(role(:button, "Old"))
   times = [
     "Dec 31, 2025, 11:00 PM",
@@ -154,12 +158,12 @@ test "one stray tap on Remove loses nothing" {
   tab = open_few()
   tab.click("Remove")
   tab.reload()
-  expect picture(tab) == "Big: maybe 80 mm. Wee: 36 mm. Few: read 45 mm"
+  expect picture(tab) == "Ann: maybe 80 mm. Wee: 36 mm. Few: read 45 mm"
 }
 
 test "Remove asks first, and a yes takes only the readings that it counted" {
   set_time_limit(120s)
-  tab = open_with([("Ann", early_and_large())])
+  tab = open_with([ann()])
   tab.click(role(:button, "Ann"))
   tab.click("Remove")
   expect tab.is_visible("Remove Ann?") and tab.is_visible("Its 4 readings will go with it.")

@@ -1,8 +1,6 @@
 // These read the picture's pixels.
 import test_tabs { BrowserTab, css }
-import ../rules/helpers {
-  bo_and_picked_ann, early_and_large, late_and_small, measured, seldom_measured,
-}
+import ../rules/helpers { ann, bo, few, measured, named, picked_ann, wee }
 import ../rules/mushroom { Mushroom }
 import ../steps { clock, flip_switch, open_three, open_with, pick, picture, seek_age, seek_hour }
 
@@ -33,7 +31,7 @@ test "growth beyond the last reading is a translucent cap around the solid one" 
   expect opacity_at_rim(tab, 0, 60.0, 0.75, 0.94) == 255
 }
 
-// Big was last measured at age 10, and Wee at age 20.
+// Ann was last measured at age 10, and Wee at age 20.
 test "at one age, the same growth is solid where it was measured and translucent where it wasn't" {
   tab = open_three()
   flip_switch(tab)
@@ -46,11 +44,11 @@ test "at one age, the same growth is solid where it was measured and translucent
   expect 70 < opacity_at_rim(tab, 1, 78.6, 0.983, 0.91) < 110
 }
 
-// This is ten times Big's size, so it's drawn alike. It was first measured at hour 30, which is
+// This is ten times Ann's size, so it's drawn alike. It was first measured at hour 30, which is
 // age 10.
 test "before its first reading, a cap is translucent right through" {
   found_late = measured([(30, 600.0), (40, 720.0), (50, 771.4), (60, 790.2)])
-  tab = open_with([("Late", found_late), ("Wee", late_and_small()), ("Few", seldom_measured())])
+  tab = open_with([named("Late", found_late), wee(), few()])
   is_aligned = each(false, true)
   if is_aligned { flip_switch(tab) }
   if is_aligned { seek_age(tab, 9) } else { seek_hour(tab, 29) }
@@ -68,8 +66,11 @@ test "before its first reading, a cap is translucent right through" {
 fn opacity_in_crowd(front: Mushroom?, behind: Mushroom?, hours: Int, height: F64) -> Int {
   unseen = measured([(99, 1.0)])
   tab = open_with(
-    [("Front", front else unseen), ("Behind", behind else unseen), ("Wide", measured([(99, 80.0)]))]
-      + "A B C D E F G H I J K L".words().list().map(name => (name, unseen))
+    [
+      named("Front", front else unseen),
+      named("Behind", behind else unseen),
+      named("Wide", measured([(99, 80.0)])),
+    ] + "A B C D E F G H I J K L".words().list().map(name => named(name, unseen))
   )
   tab.resize(1280, 800)
 
@@ -85,8 +86,7 @@ fn opacity_in_crowd(front: Mushroom?, behind: Mushroom?, hours: Int, height: F64
 // The one behind is half the size, which brings its cap level with the one in front.
 test "two guessed caps that overlap are as translucent as either is alone" {
   set_time_limit(120s)
-  after_the_last =
-    (early_and_large(), measured([(0, 4.0), (10, 10.0), (20, 20.0), (30, 30.0)]), 57, 90.0)
+  after_the_last = (ann(), measured([(0, 4.0), (10, 10.0), (20, 20.0), (30, 30.0)]), 57, 90.0)
   before_the_first = (
     measured([(40, 72.0), (50, 77.1), (60, 79.0), (90, 80.0)]),
     measured([(40, 36.0), (50, 38.6), (60, 39.5), (90, 40.0)]),
@@ -123,7 +123,7 @@ test "at one age, a small cap is drawn as wide as a large one" {
 test "a click on a mushroom puts its name in the form" {
   tab = open_three()
   box = tab.bounding_box(css("#patch"))
-  for (across, name) in [(0.25, "Big"), (0.75, "Few"), (0.5, "Wee")] {
+  for (across, name) in [(0.25, "Ann"), (0.75, "Few"), (0.5, "Wee")] {
     tab.point_at(css("#patch"), box.width * across, box.height - 150.0)
     tab.pointer_down()
     tab.pointer_up()
@@ -134,7 +134,7 @@ test "a click on a mushroom puts its name in the form" {
 // Eight stand in two rows, a tenth of the picture apart. This is inside the second one's cap, but
 // nearer to the third one's stem.
 test "a click near the edge of a dotted cap chooses that mushroom" {
-  tab = open_with("A B C D E F G H".words().list().map(name => (name, seldom_measured())))
+  tab = open_with("A B C D E F G H".words().list().map(name => named(name, few())))
   tab.resize(1280, 800)
   tab.point_at(css("#patch"), tab.bounding_box(css("#patch")).width * 0.25 + 55.0, 80.0)
   tab.pointer_down()
@@ -152,7 +152,7 @@ test "the 50 mm ruler has the caps' scale, and goes at one age" {
 }
 
 test "a cap has a translucent rim until its pick, and is then a stump" {
-  tab = open_with(bo_and_picked_ann() + [("Few", seldom_measured())])
+  tab = open_with([picked_ann(), bo(), few()])
   seek_hour(tab, 35)
   expect picture(tab).starts_with("Ann: maybe 67 mm")
   expect 70 < opacity_at_rim(tab, 0, 67.1, 0.839, 0.94) < 110
@@ -166,7 +166,7 @@ test "a cap has a translucent rim until its pick, and is then a stump" {
 }
 
 test "at one age, a picked cap opens with the rest, and keeps its part in the shared curve" {
-  tab = open_with(bo_and_picked_ann())
+  tab = open_with([picked_ann(), bo()])
   flip_switch(tab)
   seek_age(tab, 20)
   expect picture(tab) == "Ann: maybe 72 mm. Bo: 36 mm"
@@ -182,7 +182,7 @@ test "a pick that's later than every reading shows its stump at once" {
 
 // Four stand in two rows, a sixth of the picture apart. Ann and Wee are in front.
 test "on a phone, a stump has its caption where the longer ones don't fit" {
-  tab = open_with(bo_and_picked_ann() + [("Wee", late_and_small()), ("Few", seldom_measured())])
+  tab = open_with([picked_ann(), bo(), wee(), few()])
   tab.resize(375, 740)
   box = tab.bounding_box(css("#patch"))
   has_caption = [1.5, 3.5].map(sixths => {

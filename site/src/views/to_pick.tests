@@ -1,7 +1,5 @@
 import test_tabs { BrowserTab, css, wait }
-import ../rules/helpers {
-  ann_and_bo, early_and_large, measured, opened_unseen, picked, seldom_measured, six,
-}
+import ../rules/helpers { ann, bo, cy, di, few, measured, named, picked, six, sudden }
 import ../rules/mushroom { Mushroom }
 import ../steps { at_hour, choose, clock, confirm_removal, names_shown, open_with, pick, record }
 
@@ -10,44 +8,44 @@ with test_tabs
 fn listed(tab: BrowserTab) -> List<Text> { tab.texts(css(".to-pick li")) }
 
 // The ticket has 5:12 for Cy, give or take three minutes. This rounds to the nearest.
-const cy = "Cy Feb 23, 5:13 PM ready"
-const di = "Di maybe Feb 24, 3:14 AM ready"
-const eve = "Eve maybe Mar 1, 10:37 AM"
-const fay = "Fay roughly Mar 2, 12:24 PM"
+const cy_listed = "Cy Feb 23, 5:13 PM ready"
+const di_listed = "Di maybe Feb 24, 3:14 AM ready"
+const eve_listed = "Eve maybe Mar 1, 10:37 AM"
+const fay_listed = "Fay roughly Mar 2, 12:24 PM"
 
 test "a cap turns ready as its minute comes, and leaves the list once it's picked" {
   set_time_limit(120s)
   tab = open_with(six())
-  expect listed(tab) == [cy, di, eve, fay]
+  expect listed(tab) == [cy_listed, di_listed, eve_listed, fay_listed]
   wait(96m)
-  expect listed(tab) == [cy, di, eve, fay]
+  expect listed(tab) == [cy_listed, di_listed, eve_listed, fay_listed]
   wait(1m)
-  expect listed(tab)[2] == "{eve} ready"
+  expect listed(tab)[2] == "{eve_listed} ready"
   wait(8m)
   pick(tab, "Cy")
-  expect listed(tab) == [di, "{eve} ready", fay]
+  expect listed(tab) == [di_listed, "{eve_listed} ready", fay_listed]
 }
 
 test "the list has the caps that are shown, earliest first, and a click chooses one" {
-  tab = open_with(six().reversed() + [("Abe", early_and_large())])
+  tab = open_with(six().reversed() + [named("Abe", ann())])
   tab.type("Show", "All")
   expect tab.texts(css(".to-pick .name")) == ["Bo", "Ann", "Abe", "Cy", "Di", "Eve", "Fay"]
-  tab.click(di)
+  tab.click(di_listed)
   expect tab.texts(css(".readings h2")) == ["Di"]
 }
 
-// The table is sure of Gus's full width.
+// The table is sure of Sudden's full width.
 test "a time is a maybe if only the fastest moment is" {
-  tab = open_with([("Gus", opened_unseen())])
-  expect listed(tab)[0].starts_with("Gus maybe Feb 1")
+  tab = open_with([sudden()])
+  expect listed(tab)[0].starts_with("Sudden maybe Feb 1")
 }
 
 test "with no curves, there's nothing to pick" {
-  tab = open_with([("Few", seldom_measured())])
+  tab = open_with([few()])
   expect listed(tab).is_empty() and tab.has_text(css(".to-pick"), "Nothing for now.")
 }
 
-fn open_at_one_age(mushrooms: [(Str, Mushroom)]) -> BrowserTab {
+fn open_at_one_age(mushrooms: [Mushroom]) -> BrowserTab {
   tab = open_with(mushrooms)
   tab.set_reduced_motion(true)
   tab.click("All one age")
@@ -56,8 +54,8 @@ fn open_at_one_age(mushrooms: [(Str, Mushroom)]) -> BrowserTab {
 
 test "a young cap is listed with its own flush, and a click chooses it" {
   tab = open_at_one_age(six())
-  expect listed(tab) == [cy, di, eve, fay]
-  tab.click(fay)
+  expect listed(tab) == [cy_listed, di_listed, eve_listed, fay_listed]
+  tab.click(fay_listed)
   expect tab.texts(css(".readings h2")) == ["Fay"]
   tab.type("Show", "Flush 1: Feb 1 to Feb 2")
   expect tab.texts(css(".to-pick .name")) == ["Ann", "Bo"]
@@ -65,7 +63,7 @@ test "a young cap is listed with its own flush, and a click chooses it" {
 
 test "a new flush learns from two old caps, picked or not, but not from one" {
   set_time_limit(120s)
-  tab = open_at_one_age(each(ann_and_bo(), ann_and_bo().map(it => (it.0, picked(it.1, 40)))))
+  tab = open_at_one_age(each([ann(), bo()], [picked(ann(), 40), picked(bo(), 40)]))
   record(tab, "Gil", "6", when: at_hour(670))
   expect names_shown(tab) == "Gil" and listed(tab) == ["Gil roughly Mar 2, 6:37 AM"]
   record(tab, "Gil", "30", when: at_hour(680))
@@ -79,25 +77,26 @@ test "a new flush learns from two old caps, picked or not, but not from one" {
 }
 
 test "young caps turn ready like the others, and picking one leaves the rest alone" {
-  tab = open_at_one_age(
-    ann_and_bo() + [("Hal", measured([(675, 50.0)])), ("Ida", measured([(660, 30.0)]))]
-  )
-  ida = "Ida roughly Mar 1, 12:37 AM ready"
-  expect listed(tab) == [ida, "Hal roughly Mar 1, 3:00 AM ready"]
+  (hal, ida) = (named("Hal", measured([(675, 50.0)])), named("Ida", measured([(660, 30.0)])))
+  tab = open_at_one_age([ann(), bo(), hal, ida])
+  ida_listed = "Ida roughly Mar 1, 12:37 AM ready"
+  expect listed(tab) == [ida_listed, "Hal roughly Mar 1, 3:00 AM ready"]
   pick(tab, "Hal")
-  expect listed(tab) == [ida]
+  expect listed(tab) == [ida_listed]
 }
 
 // The ticket has 4:18, give or take three minutes. By hand it's 4:18:34, which rounds up.
 test "from its fourth reading, a cap goes by its own curve" {
-  tab = open_at_one_age(ann_and_bo() + [("Eve", measured([(650, 8.0), (660, 20.0), (670, 40.0)]))])
+  eve = named("Eve", measured([(650, 8.0), (660, 20.0), (670, 40.0)]))
+  tab = open_at_one_age([ann(), bo(), eve])
   expect listed(tab) == ["Eve roughly Mar 1, 4:19 AM ready"]
   record(tab, "Eve", "60", when: at_hour(680))
-  expect listed(tab) == [eve]
+  expect listed(tab) == [eve_listed]
 }
 
 test "a cap leaves the list if its fourth reading shows that it hasn't grown" {
-  tab = open_at_one_age(ann_and_bo() + [("Jo", measured([(640, 20.0), (650, 20.0), (660, 21.0)]))])
+  jo = named("Jo", measured([(640, 20.0), (650, 20.0), (660, 21.0)]))
+  tab = open_at_one_age([ann(), bo(), jo])
   expect listed(tab) == ["Jo roughly Mar 1, 6:15 AM ready"]
   record(tab, "Jo", "21", when: at_hour(670))
   expect listed(tab).is_empty()
@@ -105,17 +104,21 @@ test "a cap leaves the list if its fourth reading shows that it hasn't grown" {
 
 // Kit's readings bridge the 440 hours between Ann's flush and Cy's.
 test "a young cap that joins two flushes changes no other cap's time" {
-  tab = open_with(six()[..4] + [("Kit", measured([(100, 5.0), (400, 6.0)]))])
+  tab = open_with([ann(), bo(), cy(), di(), named("Kit", measured([(100, 5.0), (400, 6.0)]))])
   expect names_shown(tab) == "Ann Bo Cy Di Kit" and listed(tab)[2].starts_with("Kit roughly")
   (joined, verdict) = (listed(tab), tab.texts(css(".verdict")))
-  apart = open_with(six()[..4])
+  apart = open_with([ann(), bo(), cy(), di()])
   apart.type("Show", "All")
   expect listed(apart) == joined[..2] + joined[3..] and apart.texts(css(".verdict")) == verdict
 }
 
 test "a tiny cap is listed even if mistyped years make the typical one take decades" {
   ancient = measured([(-230_000, 400.0), (-150_000, 600.0), (-75_000, 800.0), (0, 1000.0)])
-  tab = open_with([("Old", ancient), ("Older", ancient), ("Speck", measured([(680, 0.1)]))])
+  tab = open_with([
+    named("Old", ancient),
+    named("Older", ancient),
+    named("Speck", measured([(680, 0.1)])),
+  ])
   expect listed(tab).size == 1 and listed(tab)[0].contains(", 21")
   tab.press_in("Time", "end")
   expect clock(tab).contains(", 21") and names_shown(tab) == "Speck"

@@ -1,5 +1,5 @@
 import test_tabs { BrowserTab, css, open_tab, wait }
-import ../rules/helpers { all_columns, ann_and_bo, bo_and_picked_ann, sheet_of, shriveled, six }
+import ../rules/helpers { all_columns, ann, bo, picked_ann, sheet_of, shriveled, six }
 import ../steps {
   at_hour, begin_import, choose, edit_elsewhere, export_file, flip_switch, import_file, import_rows,
   open_book, open_three, open_with, pick_shown, picture, readings, record, save_elsewhere, save_has,
@@ -27,10 +27,11 @@ test "an export is the same when aligned, and restores a patch that was cleared"
 }
 
 test "a shriveled cap is listed and exported as it was recorded" {
-  tab = open_with([("Sid", shriveled())])
-  tab.click(css(".findings button", text: "Sid"))
+  tab = open_with([shriveled()])
+  tab.click(css(".findings button", text: "Shriveled"))
   expect readings(tab)[6..] == ["Feb 4, 12:00 PM 70 mm", "Feb 5, 12:00 PM 55 mm"]
-  last_two = "Sid,2027-02-04T12:00:00.000Z,70.0,,\r\nSid,2027-02-05T12:00:00.000Z,55.0,,\r\n"
+  last_two = "Shriveled,2027-02-04T12:00:00.000Z,70.0,,\r\n"
+    + "Shriveled,2027-02-05T12:00:00.000Z,55.0,,\r\n"
   expect export_file(tab).ends_with(last_two)
 }
 
@@ -70,7 +71,7 @@ test "a file that's dropped on the question doesn't get the grower's patch clear
   tab.click("Clear the patch")
   import_file(tab, sheet_of(["Oyster,2027-02-04 18:00,14"]), onto: "dialog")
   tab.click("Clear")
-  expect picture(tab) == "Big: maybe 80 mm. Wee: 36 mm. Few: read 45 mm. Oyster: read 14 mm"
+  expect picture(tab) == "Ann: maybe 80 mm. Wee: 36 mm. Few: read 45 mm. Oyster: read 14 mm"
 }
 
 test "a yes to clearing the sample doesn't clear the same mushrooms from My patch" {
@@ -154,7 +155,7 @@ test "however a reading comes in, its confirmation says so just when the save fa
 }
 
 test "an export has a pick on the row of the last reading, and on no other" {
-  tab = open_with(bo_and_picked_ann())
+  tab = open_with([picked_ann(), bo()])
   expect export_file(tab).lines().filter(it => not it.ends_with(",,"))
     == [all_columns, "Ann,2027-02-02T06:00:00.000Z,60.0,2027-02-02T11:00:00.000Z,42.5"]
 }
@@ -169,7 +170,7 @@ test "a file that only picks a mushroom says so" {
 
 test "a file that breaks a rule of picking is refused whole, by its line" {
   set_time_limit(120s)
-  tab = open_with(bo_and_picked_ann())
+  tab = open_with([picked_ann(), bo()])
   before = saved_text(tab)
   for (bad, advice) in [
     (
@@ -195,7 +196,7 @@ test "a file that breaks a rule of picking is refused whole, by its line" {
 
 test "an import starts over from what another tab saves meanwhile, and Undo keeps that" {
   set_time_limit(120s)
-  tab = open_with(bo_and_picked_ann())
+  tab = open_with([picked_ann(), bo()])
   begin_import(tab, sheet_of(["New,{at_hour(5)},6,,"], columns: all_columns))
   theirs = edit_elsewhere(tab, "Bo", "Theirs", is_heard: each(true, false))
   wait(1s)
@@ -206,7 +207,7 @@ test "an import starts over from what another tab saves meanwhile, and Undo keep
 }
 
 test "an import is refused if what another tab saves meanwhile clashes with it" {
-  tab = open_with(bo_and_picked_ann())
+  tab = open_with([picked_ann(), bo()])
   begin_import(tab, sheet_of(["Ann,{at_hour(5)},12,{at_hour(35)},42.5"], columns: all_columns))
   theirs = edit_elsewhere(tab, "42.5", "55.0", is_heard: false)
   wait(1s)
@@ -232,7 +233,7 @@ test "a tab saves nothing else while it imports, and keeps the typing to try aga
 const good_row = "New,2027-02-01 08:00,6,,"
 
 test "an import that's refused for two widths in one minute names the line" {
-  tab = open_with(ann_and_bo())
+  tab = open_with([ann(), bo()])
   import_rows(tab, [good_row, "Bo,2027-02-01 10:00,11,,"], columns: all_columns)
   expect tab.is_visible(
     "Nothing was imported. Line 3: A mushroom would have two different widths in the same minute."

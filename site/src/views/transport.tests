@@ -1,21 +1,21 @@
 import test_tabs { wait }
-import ../rules/helpers { seldom_measured }
+import ../rules/helpers { few }
 import ../steps {
   clock, flip_switch, open_three, open_with, picture, record, saved_text, seek_age, seek_hour,
 }
 
 with test_tabs
 
-// Big's odds of being open are 1 at hour 20, and triple every ten hours. Wee is 50 hours behind.
+// Ann's odds of being open are 1 at hour 20, and triple every ten hours. Wee is 50 hours behind.
 test "the slider shows each cap as it was at that time" {
   tab = open_three()
   expect clock(tab) == "Feb 4, 6:00 PM" and tab.value("Time") == "{107 * 60}"
-  expect picture(tab) == "Big: maybe 80 mm. Wee: 36 mm. Few: read 45 mm"
+  expect picture(tab) == "Ann: maybe 80 mm. Wee: 36 mm. Few: read 45 mm"
   seek_hour(tab, 20)
   expect clock(tab) == "Feb 1, 8:00 PM"
-  expect picture(tab) == "Big: 40 mm. Wee: not seen yet. Few: not seen yet"
+  expect picture(tab) == "Ann: 40 mm. Wee: not seen yet. Few: not seen yet"
   seek_hour(tab, 50)
-  expect picture(tab) == "Big: maybe 77 mm. Wee: 4 mm. Few: read 20 mm"
+  expect picture(tab) == "Ann: maybe 77 mm. Wee: 4 mm. Few: read 20 mm"
 }
 
 test "Play starts from the beginning, Pause holds it, and it stops at the end" {
@@ -39,9 +39,9 @@ test "the switch opens the caps together, and changes nothing that's saved" {
   expect tab.is_visible("Pause")
   seek_age(tab, 0)
   expect clock(tab) == "The fastest moment"
-  expect picture(tab) == "Big: 40 mm. Wee: 20 mm. Few: read 45 mm"
+  expect picture(tab) == "Ann: 40 mm. Wee: 20 mm. Few: read 45 mm"
   seek_age(tab, 20)
-  expect picture(tab) == "Big: maybe 72 mm. Wee: 36 mm. Few: read 45 mm"
+  expect picture(tab) == "Ann: maybe 72 mm. Wee: 36 mm. Few: read 45 mm"
   flip_switch(tab)
   expect picture(tab) == before and saved_text(tab) == saved
 }
@@ -61,7 +61,7 @@ test "the slider takes over from the switch halfway, and the clocks still line u
   wait(500ms)
   seek_age(tab, -10)
   wait(2s)
-  expect picture(tab) == "Big: 20 mm. Wee: 10 mm. Few: read 45 mm" and tab.is_visible("Play")
+  expect picture(tab) == "Ann: 20 mm. Wee: 10 mm. Few: read 45 mm" and tab.is_visible("Play")
 }
 
 test "a reading that's recorded during play is shown at once" {
@@ -80,7 +80,7 @@ test "nothing moves by itself for someone who has asked for less motion" {
 }
 
 test "the switch says so when there's nothing to align" {
-  tab = open_with([("Few", seldom_measured())])
+  tab = open_with([few()])
   flip_switch(tab)
   expect clock(tab) == "No curves to align yet" and picture(tab) == "Few: read 45 mm"
 }

@@ -1,5 +1,5 @@
 import test_tabs { BrowserTab, css }
-import ../rules/helpers { measured, picked, six }
+import ../rules/helpers { bo, cy, measured, named, picked, picked_ann, six }
 import ../steps { at_hour, export_file, import_file, open_with, pick, saved_text }
 
 with test_tabs
@@ -34,10 +34,10 @@ test "every flush's yield is listed, and then the whole patch's, whichever is sh
 test "an export brings back the readings, picks and yields, and importing again changes nothing" {
   set_time_limit(120s)
   var patch = six()
-  patch[0].1 = picked(patch[0].1, 35, weight: 42.5)
-  patch[1].1 = picked(patch[1].1, 40, weight: 10.2)
-  patch[2].1 = picked(patch[2].1, 580)
-  patch[5].1 = picked(patch[5].1, 681, weight: 3.0)
+  patch[0] = picked_ann()
+  patch[1] = picked(bo(), 40, weight: 10.2)
+  patch[2] = picked(cy(), 580)
+  patch[5] = picked(patch[5], 681, weight: 3.0)
   tab = open_with(patch)
   saved = saved_text(tab)
   sheet = export_file(tab)
@@ -60,7 +60,7 @@ test "an export brings back the readings, picks and yields, and importing again 
 test "thirty flushes are all listed, with their years and in the grower's zone, and fit a phone" {
   set_time_limit(120s)
   names = List.filled_by(30, place => "Cap {place}")
-  caps = List.filled_by(30, place => (names[place][..], measured([(place * -120, 5.0)])))
+  caps = List.filled_by(30, place => named(names[place], measured([(place * -120, 5.0)])))
   tab = open_with(caps, zone: "America/New_York")
   tab.resize(360, 740)
   expect listed(tab)[29..]
