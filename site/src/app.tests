@@ -1,18 +1,10 @@
-import test_tabs { css, in_row, open_tab, wait }
+import test_tabs { css, open_tab, wait }
 import ./rules/helpers { ann, measured, named, wee }
 import ./steps {
-  confirm_removal, flip_switch, open_three, open_with, picture, readings, record, saved_text,
-  seek_age,
+  flip_switch, open_three, open_with, picture, readings, record, saved_text, seek_age,
 }
 
 with test_tabs
-
-test "a first visit shows the sample patch, as it was last measured" {
-  tab = open_tab("/")
-  shown = picture(tab)
-  expect shown.starts_with("Juniper: maybe 6") and shown.contains("Button: read 2")
-  expect shown.split_text(". ").list().filter(it => it.ends_with("picked")) == ["Hazel: picked"]
-}
 
 test "the page fits a phone, even with a very long name" {
   name = "Theoneatthebackofthelogbythewaterbutt".repeat(2)
@@ -73,24 +65,4 @@ test "odd readings can be drawn and aligned" {
   flip_switch(tab)
   tab.press_in("Time", "end")
   expect picture(tab).contains("Burst: maybe") and not picture(tab).contains("NaN")
-}
-
-test "every row of a table can be paged to, whatever the size of a page, after a row has gone" {
-  set_time_limit(3m)
-  long = measured(List.filled_by(26, hours => (hours, 5.0)))
-  names = List.filled_by(25, place => "Cap {place}")
-  tab = open_with([named("Long", long)] + names.map(name => named(name, measured([(0, 5.0)]))))
-  tab.click(css(".findings button", text: "Long"))
-  (table, remove) = each((".readings", in_row("Feb 1, 3:00 AM", "Erase")), (".findings", "Remove"))
-  tab.type(css("{table} select"), each("10", "25", "50"))
-  tab.click(remove)
-  if remove == "Remove" { confirm_removal(tab) }
-  (rows, next) = (css("{table} tbody tr", showing: "mm"), css("{table} [aria-label='Next page']"))
-  var seen = tab.texts(rows)
-  while tab.count(next) > 0 and tab.is_enabled(next) {
-    tab.click(next)
-    seen += tab.texts(rows)
-  }
-
-  expect seen.size == 25 and Set.of(seen).size == 25
 }

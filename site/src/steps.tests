@@ -1,6 +1,6 @@
 // Steps that the page tests share. Their clock starts at 9:00 UTC on March 1, 2027.
 import json
-import test_tabs { BrowserTab, css, open_blank_tab, wait }
+import test_tabs { BrowserTab, css, open_blank_tab, role, wait }
 import time
 import ./rules/entry { moment_of }
 import ./rules/helpers { ann, few, hour, reading_columns, row_of, sheet_of, wee }
@@ -26,6 +26,12 @@ pub fn open_saved(text: Str, zone: Str = "UTC") -> BrowserTab {
 }
 
 pub fn open_three(zone: Str = "UTC") -> BrowserTab { open_with([ann(), wee(), few()], zone: zone) }
+
+pub fn open_few() -> BrowserTab {
+  tab = open_three()
+  tab.click(role(:button, "Few"))
+  tab
+}
 
 // What the browser holds of My patch, which is none until the first save.
 pub fn saved_text(tab: BrowserTab) -> Text? { tab.stored(:unsent, "patch") }
@@ -74,6 +80,10 @@ pub fn record(tab: BrowserTab, name: Str, width: Str, when: Str = "") {
   tab.type("Cap (mm)", width)
   tab.type("When, if not now", when)
   tab.press_in("Cap (mm)", "enter")
+}
+
+pub fn confirmation(tab: BrowserTab) -> Text {
+  tab.texts(css(".reading-form > [role=status]")).join("")
 }
 
 pub fn open_book(tab: BrowserTab) -> Text {

@@ -1,5 +1,7 @@
 import test_tabs { css, in_row, role }
-import ../rules/helpers { ann, bo, few, grown, hour, measured, named, shriveled, slow, sudden, wee }
+import ../rules/helpers {
+  ann, bo, few, grown, hour, measured, named, picked, shriveled, slow, sudden, wee,
+}
 import ../rules/mushroom { Reading }
 import ../steps { clock, flip_switch, open_with, picture, record, seek_age }
 
@@ -16,6 +18,13 @@ test "each mushroom's figures are listed, and a guess says so" {
     "Few 3 45 mm – needs 1 more reading – –",
     "Flat 4 49.5 mm – hasn't grown – –",
   ]
+}
+
+test "the table sorts by the time of picking" {
+  (tenth, ninth) = (named("Tenth", picked(ann(), 220)), named("Ninth", picked(ann(), 200)))
+  tab = open_with([named("Standing", ann()), tenth, ninth])
+  tab.click(css(".findings th button", text: "Picked"))
+  expect tab.texts(css(".findings tbody button")) == ["Ninth", "Tenth", "Standing"]
 }
 
 test "a fastest moment before the first reading is a guess" {

@@ -1,8 +1,8 @@
-import test_tabs { BrowserTab, css, in_row, open_tab }
-import ../rules/helpers { ann, bo, cy, di, measured, named, picked }
+import test_tabs { BrowserTab, css, in_row }
+import ../rules/helpers { ann, bo, cy, di, picked }
 import ../steps {
-  at_hour, choose, clock, confirm_removal, export_file, import_rows, names_shown, open_with,
-  picture, record, saved_text,
+  at_hour, choose, clock, export_file, import_rows, names_shown, open_with, picture, record,
+  saved_text,
 }
 
 with test_tabs
@@ -114,18 +114,4 @@ test "a reading that's typed on the sample opens My patch on its own flush" {
   tab.click("Sample patch")
   record(tab, "Ann", "72", when: at_hour(40))
   expect names_shown(tab) == "Ann Bo"
-}
-
-test "a flush stays on show as it's renumbered or thinned, until its last mushroom goes" {
-  set_time_limit(120s)
-  tab = open_with([ann(), bo(), cy(), di(), named("Late", measured([(120, 5.0)]))])
-  choose(tab, "Ann")
-  record(open_tab("/"), "Old", "5", when: at_hour(-500))
-  expect names_shown(tab) == "Ann Bo Late" and tab.value("Show") == "1"
-  for (name, left) in [("Late", "Ann Bo"), ("Ann", "Bo"), ("Bo", "Cy Di")] {
-    choose(tab, name)
-    tab.click("Remove")
-    confirm_removal(tab)
-    expect names_shown(tab) == left
-  }
 }

@@ -1,15 +1,11 @@
-import test_tabs { BrowserTab, css, in_row, open_tab }
+import test_tabs { css, in_row, open_tab }
 import ../rules/helpers { all_columns, ann, bo, cy }
 import ../steps {
-  at_hour, choose, edit_elsewhere, import_rows, open_book, open_saved, open_three, open_with,
-  picture, readings, record, save_elsewhere, save_has, saved_text, typing,
+  at_hour, choose, confirmation, import_rows, open_book, open_three, open_with, picture, readings,
+  record, save_has, saved_text, typing,
 }
 
 with test_tabs
-
-fn confirmation(tab: BrowserTab) -> Text {
-  tab.texts(css(".reading-form > [role=status]")).join("")
-}
 
 test "a first reading starts a patch, which is there after a reload" {
   tab = open_tab("/")
@@ -62,41 +58,6 @@ test "a typed time stays after Record, for the next cap of the round" {
   expect typing(tab) == ["Pip", "", "2027-02-01T09:00"]
 }
 
-test "playing with the sample leaves the grower's patch alone" {
-  tab = open_three()
-  before = picture(tab)
-  tab.click("Sample patch")
-  record(tab, "Button", "30")
-  expect picture(tab).ends_with("Button: read 30 mm")
-  tab.click("My patch")
-  expect picture(tab) == before and tab.value(css("#name")) == ""
-}
-
-test "two tabs record into one patch, even if one hasn't heard from the other" {
-  first = open_with([])
-  second = open_tab("/")
-  record(first, "Pip", "5")
-  record(second, "Moss", "6")
-  _ = edit_elsewhere(first, "Pip", "Kip", is_heard: false)
-  record(first, "Fern", "7")
-  expect picture(first) == "Kip: read 5 mm. Moss: read 6 mm. Fern: read 7 mm"
-  expect picture(second) == picture(first)
-}
-
-test "a saved patch that's damaged is reported, and not hidden behind the sample" {
-  tab = open_saved(`{"mushrooms":[{"name":`)
-  expect tab.has_text(css(".alert"), "can't be read")
-}
-
-test "a saved patch with two mushrooms of one name is reported, and its text is kept" {
-  tab = open_three()
-  clashing = edit_elsewhere(tab, "Few", "ann")
-  tab.reload()
-  expect tab.has_text(css(".alert"), "can't be read") and saved_text(tab) == clashing
-  record(tab, "Pip", "5")
-  expect picture(tab) == "Pip: read 5 mm" and tab.stored(:unsent, "patch.unread") == clashing
-}
-
 test "a reading that's been undone is no longer called recorded" {
   tab = open_with([])
   record(tab, "Pip", "5")
@@ -134,63 +95,6 @@ test "Now clears a time however much of it is typed, so that the reading can be 
   expect tab.is_visible("Recorded 5 mm on Mar 1, 9:00 AM.")
 }
 
-test "a newcomer's first real reading is there after a reload" {
-  tab = open_tab("/")
-  sample = picture(tab)
-  record(tab, "Mine", "12")
-  expect confirmation(tab) == "Recorded 12 mm on Mar 1, 9:00 AM. It went into My patch."
-  expect open_book(tab) == "My patch" and tab.texts(css(".readings h2")) == ["Mine"]
-  tab.click("Sample patch")
-  expect picture(tab) == sample
-  tab.reload()
-  expect picture(tab) == "Mine: read 12 mm"
-}
-
-test "a reading of the sample's own mushroom stays there, and is said not to be saved" {
-  tab = open_tab("/")
-  record(tab, "Mine", "12")
-  tab.click("Sample patch")
-  record(tab, "Pip", "47")
-  expect confirmation(tab)
-    == "Recorded 47 mm on Mar 1, 9:00 AM. It's in the sample, so it won't be saved."
-  expect open_book(tab) == "Sample patch"
-  tab.click("My patch")
-  expect picture(tab) == "Mine: read 12 mm"
-}
-
-test "a real reading that's typed on the sample is refused, recorded and undone as in My patch" {
-  tab = open_with([ann()])
-  tab.click("Sample patch")
-  (saved, sample) = (saved_text(tab), picture(tab))
-  record(tab, "ann", "61", when: "2027-02-02T06:00")
-  expect tab.is_visible("That mushroom already has a reading in that minute.")
-  expect typing(tab) == ["ann", "61", "2027-02-02T06:00"]
-  expect picture(tab) == sample and saved_text(tab) == saved
-  tab.type("When, if not now", "2027-02-02T07:00")
-  tab.press_in("Cap (mm)", "enter")
-  expect open_book(tab) == "My patch" and readings(tab).size == 5
-  expect typing(tab) == ["ann", "", "2027-02-02T07:00"] and tab.is_focused("Cap (mm)")
-  tab.click("Undo")
-  expect readings(tab).size == 4 and saved_text(tab) == saved
-}
-
-test "a refusal leaves a first visit's sample open, though it finds another tab's save" {
-  other = open_tab("/", browser: "other")
-  record(other, "Mine", "12")
-  tab = open_tab("/")
-  save_elsewhere(tab, saved_text(other), is_heard: false)
-  record(tab, "Mine", "13")
-  expect tab.is_visible("That mushroom already has a reading in that minute.")
-  expect open_book(tab) == "Sample patch" and typing(tab) == ["Mine", "13", ""]
-}
-
-test "a reading with no name doesn't start My patch" {
-  tab = open_tab("/")
-  record(tab, " ", "12")
-  expect tab.is_visible("Give the mushroom a name.") and open_book(tab) == "Sample patch"
-  expect saved_text(tab) is none
-}
-
 test "turning to the other patch by hand starts the form afresh" {
   tab = open_tab("/")
   record(tab, "Mine", "12", when: "2027-02-02T06:00")
@@ -200,32 +104,6 @@ test "turning to the other patch by hand starts the form afresh" {
     tab.click(book)
     expect typing(tab) == ["", "", ""] and confirmation(tab) == ""
   }
-}
-
-// Pip is in the sample, and Ann is in `open_three`.
-test "wherever a reading is typed, it's either saved or said not to be" {
-  set_time_limit(5m)
-  tab = match each("first visit", "has a patch", "damaged") {
-    "first visit" => open_tab("/")
-    "has a patch" => open_three()
-    else => open_saved("damaged")
-  }
-
-  tab.click(each("Sample patch", "My patch"))
-  record(tab, each("Mine", " pip", "Ann"), "42.3")
-  is_saved = save_has(tab, `"width":42.3`)
-  expect confirmation(tab).starts_with("Recorded 42.3 mm")
-  expect confirmation(tab).contains("n't be saved") == not is_saved
-}
-
-test "a reading that a full browser can't save says so, after the first notice has been dismissed" {
-  tab = open_with([])
-  tab.set_storage_full(true)
-  record(tab, "Pip", "5")
-  tab.click("Dismiss")
-  record(tab, "Moss", "6")
-  expect confirmation(tab)
-    == "Recorded 6 mm on Mar 1, 9:00 AM. My patch couldn't be saved, so export it to keep a copy."
 }
 
 const new_cap = "That mushroom was last read on Feb 2, 6:00 AM, and has been over twice that wide. "

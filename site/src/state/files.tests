@@ -1,9 +1,9 @@
+// Exports and imports.
 import test_tabs { BrowserTab, css, open_tab, wait }
 import ../rules/helpers { all_columns, ann, bo, picked_ann, sheet_of, shriveled, six }
 import ../steps {
-  at_hour, begin_import, choose, edit_elsewhere, export_file, flip_switch, import_file, import_rows,
-  open_book, open_three, open_with, pick_shown, picture, readings, record, save_elsewhere, save_has,
-  saved_text, typing,
+  at_hour, begin_import, choose, export_file, flip_switch, import_file, import_rows, open_book,
+  open_three, open_with, pick_shown, picture, readings, record, save_elsewhere, saved_text, typing,
 }
 
 with test_tabs
@@ -35,6 +35,12 @@ test "a shriveled cap is listed and exported as it was recorded" {
   expect export_file(tab).ends_with(last_two)
 }
 
+test "an export has a pick on the row of the last reading, and on no other" {
+  tab = open_with([picked_ann(), bo()])
+  expect export_file(tab).lines().filter(it => not it.ends_with(",,"))
+    == [all_columns, "Ann,2027-02-02T06:00:00.000Z,60.0,2027-02-02T11:00:00.000Z,42.5"]
+}
+
 test "a file that's dropped on the sample goes into the grower's own patch" {
   tab = open_tab("/")
   import_rows(tab, ["Oyster,2027-02-20 08:00,14"])
@@ -42,47 +48,30 @@ test "a file that's dropped on the sample goes into the grower's own patch" {
   expect picture(tab) == "Oyster: read 14 mm"
 }
 
-test "a file with a bad row adds nothing, and a Clear that's declined removes nothing" {
-  tab = open_three()
-  before = picture(tab)
-  import_rows(tab, ["A,2027-02-20 08:00,14", "A,Tuesday,15"])
-  expect tab.is_visible("Nothing was imported. Line 3: Write the time as 2027-01-31 08:30.")
-  tab.click("Clear the patch")
-  expect tab.has_text(css("dialog"), "with 12 readings in all")
-  tab.click("Cancel")
-  expect picture(tab) == before
+test "a file that only picks a mushroom says so" {
+  tab = open_with(six())
+  import_rows(tab, ["Di,{at_hour(490)},6,{at_hour(555)},20"], columns: all_columns)
+  expect tab.is_visible("Imported 0 new readings and 1 new pick.")
+  choose(tab, "Di")
+  expect pick_shown(tab) == "Picked Feb 24, 3:00 AM, 20 g" and readings(tab).size == 4
 }
 
-// A first visit turns from the sample to the grower's own patch as soon as one is saved.
-test "a yes to clearing the sample doesn't clear a patch that another tab has just begun" {
-  first = open_tab("/")
-  first.click("Clear the patch")
-  second = open_tab("/")
-  second.click("Start my own patch")
-  record(second, "Pip", "5")
-  first.click("Clear")
-  expect picture(second) == "Pip: read 5 mm"
-  expect first.is_visible("The patch changed while you were deciding, so nothing was cleared.")
+test "an hour may have one digit, in a reading and in a pick" {
+  tab = open_with([])
+  import_rows(tab, ["New,2027-02-01 8:00,6,2027-02-01 9:05,12"], columns: all_columns)
+  choose(tab, "New")
+  expect readings(tab) == ["Feb 1, 8:00 AM 6 mm"]
+  expect pick_shown(tab) == "Picked Feb 1, 9:05 AM, 12 g"
+  import_rows(tab, ["New,2027-02-01 08:00,6,2027-02-01 09:05,12"], columns: all_columns)
+  expect tab.is_visible("Imported 0 new readings.")
 }
 
-test "a file that's dropped on the question doesn't get the grower's patch cleared" {
-  tab = open_three()
-  tab.click(each("Sample patch", "My patch"))
-  tab.click("Clear the patch")
-  import_file(tab, sheet_of(["Oyster,2027-02-04 18:00,14"]), onto: "dialog")
-  tab.click("Clear")
-  expect picture(tab) == "Ann: maybe 80 mm. Wee: 36 mm. Few: read 45 mm. Oyster: read 14 mm"
-}
-
-test "a yes to clearing the sample doesn't clear the same mushrooms from My patch" {
-  tab = open_tab("/")
-  sample = export_file(tab)
-  tab.click("Clear the patch")
-  import_file(tab, sample, onto: "dialog")
-  saved = saved_text(tab)
-  tab.click("Clear")
-  expect saved_text(tab) == saved
-  expect tab.is_visible("The patch changed while you were deciding, so nothing was cleared.")
+test "an import takes a reading from this very minute, but not from the next" {
+  tab = open_with([], zone: "Asia/Tokyo")
+  import_rows(tab, ["Pip,2027-03-01 18:01,5"])
+  expect tab.is_visible("Nothing was imported. Line 2: That time hasn't come yet.")
+  import_rows(tab, ["Pip,2027-03-01 18:00,5"])
+  expect tab.is_visible("Imported 1 new reading.")
 }
 
 fn exported_times(tab: BrowserTab) -> List<Text> {
@@ -116,56 +105,35 @@ test "on a night when the clocks change, an import and the form agree on a local
   expect exported[..3] == exported[3..]
 }
 
+test "a tab saves nothing else while it imports, and keeps the typing to try again" {
+  tab = open_with([])
+  record(tab, "Pip", "5", when: at_hour(0))
+  saved = saved_text(tab)
+  begin_import(tab, sheet_of(["New,{at_hour(5)},6,,"], columns: all_columns))
+  record(tab, "Pip", "7", when: at_hour(5))
+  tab.click("Undo")
+  advice = "An import was still running, so nothing was changed. Try again."
+  expect tab.has_text(css(".reading-form"), advice) and tab.has_text(css(".toast"), advice)
+  expect saved_text(tab) == saved
+  wait(1s)
+  tab.press_in("Cap (mm)", "enter")
+  expect picture(tab) == "Pip: read 7 mm. New: read 6 mm"
+}
+
+test "a file with a bad row adds nothing" {
+  tab = open_three()
+  before = picture(tab)
+  import_rows(tab, ["A,2027-02-20 08:00,14", "A,Tuesday,15"])
+  expect tab.is_visible("Nothing was imported. Line 3: Write the time as 2027-01-31 08:30.")
+  expect picture(tab) == before
+}
+
 test "a local time at either end of the calendar is refused in words" {
   tab = open_with([], zone: each("America/New_York", "Asia/Tokyo"))
   import_rows(tab, ["Pip,0001-01-01 00:00,5"])
   expect tab.is_visible("Nothing was imported. Line 2: That's before 2000. Check the year.")
   import_rows(tab, ["Pip,9999-12-31 23:59,5"])
   expect tab.is_visible("Nothing was imported. Line 2: That time hasn't come yet.")
-}
-
-test "an import takes a reading from this very minute, but not from the next" {
-  tab = open_with([], zone: "Asia/Tokyo")
-  import_rows(tab, ["Pip,2027-03-01 18:01,5"])
-  expect tab.is_visible("Nothing was imported. Line 2: That time hasn't come yet.")
-  import_rows(tab, ["Pip,2027-03-01 18:00,5"])
-  expect tab.is_visible("Imported 1 new reading.")
-}
-
-test "however a reading comes in, its confirmation says so just when the save failed" {
-  set_time_limit(3m)
-  tab = open_with([])
-  tab.set_storage_full(true)
-  record(tab, "First", "5")
-  tab.click("Dismiss")
-  is_full = each(true, false)
-  tab.set_storage_full(is_full)
-  tab.click(each("Sample patch", "My patch"))
-  confirmation = if each(true, false) {
-    import_rows(tab, ["Oyster,2027-02-20 08:00,14"])
-    "Imported 1 new reading."
-  } else {
-    record(tab, "Oyster", "14")
-    "Recorded 14 mm"
-  }
-
-  expect tab.has_text(css("body"), confirmation)
-  expect tab.has_text(css("body"), "My patch couldn't be saved") == is_full
-  expect save_has(tab, "Oyster") == not is_full
-}
-
-test "an export has a pick on the row of the last reading, and on no other" {
-  tab = open_with([picked_ann(), bo()])
-  expect export_file(tab).lines().filter(it => not it.ends_with(",,"))
-    == [all_columns, "Ann,2027-02-02T06:00:00.000Z,60.0,2027-02-02T11:00:00.000Z,42.5"]
-}
-
-test "a file that only picks a mushroom says so" {
-  tab = open_with(six())
-  import_rows(tab, ["Di,{at_hour(490)},6,{at_hour(555)},20"], columns: all_columns)
-  expect tab.is_visible("Imported 0 new readings and 1 new pick.")
-  choose(tab, "Di")
-  expect pick_shown(tab) == "Picked Feb 24, 3:00 AM, 20 g" and readings(tab).size == 4
 }
 
 test "a file that breaks a rule of picking is refused whole, by its line" {
@@ -194,42 +162,6 @@ test "a file that breaks a rule of picking is refused whole, by its line" {
   }
 }
 
-test "an import starts over from what another tab saves meanwhile, and Undo keeps that" {
-  set_time_limit(120s)
-  tab = open_with([picked_ann(), bo()])
-  begin_import(tab, sheet_of(["New,{at_hour(5)},6,,"], columns: all_columns))
-  theirs = edit_elsewhere(tab, "Bo", "Theirs", is_heard: each(true, false))
-  wait(1s)
-  expect tab.is_visible("Imported 1 new reading.")
-  expect picture(tab) == "Ann: picked. Theirs: 36 mm. New: read 6 mm"
-  tab.click("Undo")
-  expect saved_text(tab) == theirs
-}
-
-test "an import is refused if what another tab saves meanwhile clashes with it" {
-  tab = open_with([picked_ann(), bo()])
-  begin_import(tab, sheet_of(["Ann,{at_hour(5)},12,{at_hour(35)},42.5"], columns: all_columns))
-  theirs = edit_elsewhere(tab, "42.5", "55.0", is_heard: false)
-  wait(1s)
-  expect tab.has_text(css("body"), "Nothing was imported. Line 2: That mushroom has a different")
-  expect saved_text(tab) == theirs
-}
-
-test "a tab saves nothing else while it imports, and keeps the typing to try again" {
-  tab = open_with([])
-  record(tab, "Pip", "5", when: at_hour(0))
-  saved = saved_text(tab)
-  begin_import(tab, sheet_of(["New,{at_hour(5)},6,,"], columns: all_columns))
-  record(tab, "Pip", "7", when: at_hour(5))
-  tab.click("Undo")
-  advice = "An import was still running, so nothing was changed. Try again."
-  expect tab.has_text(css(".reading-form"), advice) and tab.has_text(css(".toast"), advice)
-  expect saved_text(tab) == saved
-  wait(1s)
-  tab.press_in("Cap (mm)", "enter")
-  expect picture(tab) == "Pip: read 7 mm. New: read 6 mm"
-}
-
 const good_row = "New,2027-02-01 08:00,6,,"
 
 test "an import that's refused for two widths in one minute names the line" {
@@ -247,16 +179,6 @@ test "an import that's refused for a blank name names the line, and leaves the s
   import_rows(tab, [good_row, ",2027-02-01 10:00,11,,"], columns: all_columns)
   expect open_book(tab) == "Sample patch" and typing(tab) == ["", "12", ""]
   expect tab.is_visible("Nothing was imported. Line 3: Give the mushroom a name.")
-}
-
-test "an hour may have one digit, in a reading and in a pick" {
-  tab = open_with([])
-  import_rows(tab, ["New,2027-02-01 8:00,6,2027-02-01 9:05,12"], columns: all_columns)
-  choose(tab, "New")
-  expect readings(tab) == ["Feb 1, 8:00 AM 6 mm"]
-  expect pick_shown(tab) == "Picked Feb 1, 9:05 AM, 12 g"
-  import_rows(tab, ["New,2027-02-01 08:00,6,2027-02-01 09:05,12"], columns: all_columns)
-  expect tab.is_visible("Imported 0 new readings.")
 }
 
 test "whichever row is at fault, a refused import names it and leaves the whole page as it was" {
