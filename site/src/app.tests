@@ -31,7 +31,8 @@ test "the shortcuts do what Help says" {
   expect tab.is_visible("Flip the switch")
 }
 
-// The claims let off the form, the list of readings and the toolbar, so all three are on screen.
+// The claims let four views save: the form, the list of readings, the toolbar and the dialogs. The
+// first three are on screen here, and an open dialog would put the slider out of reach.
 test "playing and aligning leave the saved patch and its Undo alone" {
   tab = open_three()
   at_first = saved_text(tab)

@@ -5,11 +5,16 @@ import ../steps { at_hour, choose, clock, flip_switch, open_three, open_with, pi
 
 with test_tabs
 
+// This is a share of the way across the chart, and a share of the way up it, inside its margins.
+fn part_way(tab: BrowserTab, across: F64, up: F64, shelf: F64 = 0.0) -> (F64, F64) {
+  box = tab.bounding_box(css("#chart"))
+  (left, right, top, bottom) = (68.0, box.width - 24.0, 14.0, box.height - 26.0 - shelf)
+  (left + across * (right - left), bottom - up * (bottom - top))
+}
+
 // The calendar runs for 124 hours from hour -17, and up to 80 mm.
 fn on_calendar(tab: BrowserTab, hours: F64, width: F64, span: F64 = 124.0) -> (F64, F64) {
-  box = tab.bounding_box(css("#chart"))
-  x = 68.0 + (hours + 17.0) / span * (box.width - 92.0)
-  (x, box.height - 26.0 - width / 80.0 * (box.height - 40.0))
+  part_way(tab, (hours + 17.0) / span, width / 80.0)
 }
 
 // The ages run for 74 hours from -37. With a mushroom that has no curve, there's a shelf below.
@@ -20,9 +25,7 @@ fn at_one_age(
   shelf: F64 = 22.0,
   span: F64 = 74.0,
 ) -> (F64, F64) {
-  box = tab.bounding_box(css("#chart"))
-  x = 68.0 + (hours + 37.0) / span * (box.width - 92.0)
-  (x, box.height - 26.0 - shelf - openness * (box.height - 40.0 - shelf))
+  part_way(tab, (hours + 37.0) / span, openness, shelf: shelf)
 }
 
 fn opacity(tab: BrowserTab, point: (F64, F64)) -> Int {
@@ -178,12 +181,6 @@ fn has_diamond(tab: BrowserTab, middle: (F64, F64)) -> Bool {
 }
 
 fn explains_diamonds(tab: BrowserTab) -> Bool { tab.has_text(css(".key"), "Ready to pick") }
-
-// This is a share of the way across the chart, and a share of the way up it.
-fn part_way(tab: BrowserTab, across: F64, up: F64) -> (F64, F64) {
-  box = tab.bounding_box(css("#chart"))
-  (68.0 + across * (box.width - 92.0), box.height - 26.0 - up * (box.height - 40.0))
-}
 
 // The calendar runs for 610 hours from hour -17, and up to 100 mm. Bo is ready at hour 32.6, and Cy
 // at hour 545.2.

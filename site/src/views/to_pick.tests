@@ -7,7 +7,7 @@ with test_tabs
 
 fn listed(tab: BrowserTab) -> List<Text> { tab.texts(css(".to-pick li")) }
 
-// The ticket has 5:12 for Cy, give or take three minutes. This rounds to the nearest.
+// By hand, Cy is ready at 5:14. Its last reading is rounded down, which makes that a minute sooner.
 const cy_listed = "Cy Feb 23, 5:13 PM ready"
 const di_listed = "Di maybe Feb 24, 3:14 AM ready"
 const eve_listed = "Eve maybe Mar 1, 10:37 AM"
@@ -85,7 +85,7 @@ test "young caps turn ready like the others, and picking one leaves the rest alo
   expect listed(tab) == [ida_listed]
 }
 
-// The ticket has 4:18, give or take three minutes. By hand it's 4:18:34, which rounds up.
+// By hand, the rough time is 4:18:34, which rounds up.
 test "from its fourth reading, a cap goes by its own curve" {
   eve = named("Eve", measured([(650, 8.0), (660, 20.0), (670, 40.0)]))
   tab = open_at_one_age([ann(), bo(), eve])
