@@ -61,6 +61,12 @@ pub fn choose(tab: BrowserTab, name: Str) {
   tab.press("tab")
 }
 
+pub fn rename_chosen(tab: BrowserTab, new_name: Str) {
+  tab.click("Rename")
+  tab.type("New name", new_name)
+  tab.click("Save")
+}
+
 pub fn pick(tab: BrowserTab, name: Str, when: Str = "", weight: Str = "") {
   choose(tab, name)
   tab.click("Pick")
@@ -139,6 +145,12 @@ pub fn flip_switch(tab: BrowserTab) {
 
 pub fn readings(tab: BrowserTab) -> List<Text> {
   tab.texts(css(".readings tbody tr", showing: "mm"))
+}
+
+pub fn remove(tab: BrowserTab, name: Str) {
+  choose(tab, name)
+  tab.click("Remove")
+  confirm_removal(tab)
 }
 
 // The button that says yes to Remove's question has the same label as the one that asks it.

@@ -1,9 +1,12 @@
 // Exports and imports.
 import test_tabs { BrowserTab, css, open_tab, wait }
-import ../rules/helpers { all_columns, ann, bo, picked_ann, sheet_of, shriveled, six }
+import ../rules/helpers {
+  all_columns, ann, bo, picked_ann, reading_columns, sheet_of, shriveled, six,
+}
 import ../steps {
-  at_hour, begin_import, choose, export_file, flip_switch, import_file, import_rows, open_book,
-  open_three, open_with, pick_shown, picture, readings, record, save_elsewhere, saved_text, typing,
+  at_hour, begin_import, choose, export_file, flip_switch, import_file, import_rows, names_shown,
+  open_book, open_three, open_with, pick_shown, picture, readings, record, rename_chosen,
+  save_elsewhere, saved_text, typing,
 }
 
 with test_tabs
@@ -41,11 +44,52 @@ test "an export has a pick on the row of the last reading, and on no other" {
     == [all_columns, "Ann,2027-02-02T06:00:00.000Z,60.0,2027-02-02T11:00:00.000Z,42.5"]
 }
 
+test "an export's name says which patch it's of" {
+  tab = open_with([ann()])
+  tab.click("Export CSV")
+  tab.click("Sample patch")
+  tab.click("Export CSV")
+  expect tab.downloads().map(it => it.name) == ["mushrooms.csv", "sample-mushrooms.csv"]
+}
+
 test "a file that's dropped on the sample goes into the grower's own patch" {
   tab = open_tab("/")
   import_rows(tab, ["Oyster,2027-02-20 08:00,14"])
   tab.reload()
   expect picture(tab) == "Oyster: read 14 mm"
+}
+
+test "files that are dropped together are imported in turn, and each is a step of Undo" {
+  tab = open_with([])
+  tab.add_file("a.csv", "text/csv", sheet_of(["A,2027-02-01 08:00,5"]))
+  tab.add_file("b.csv", "text/csv", sheet_of(["B,soon,5"]))
+  tab.add_file("c.csv", "text/csv", sheet_of(["C,2027-02-01 09:00,7", "C,2027-02-01 19:00,9"]))
+  tab.drop_files(css(".theater"), ["a.csv", "b.csv", "c.csv"])
+  wait(1s)
+  expect tab.is_visible("Imported 1 new reading.")
+  expect tab.is_visible("Nothing was imported. Line 2: Write the time as 2027-01-31 08:30.")
+  expect tab.is_visible("Imported 2 new readings.") and names_shown(tab) == "A C"
+  tab.click("Undo")
+  expect names_shown(tab) == "A"
+}
+
+test "an import ignores other columns, and goes by names, so a renamed cap comes back" {
+  set_time_limit(120s)
+  tab = open_with([])
+  import_rows(tab, ["by the door,Pip,2027-02-01 08:00,5"], columns: "notes,{reading_columns}")
+  expect picture(tab) == "Pip: read 5 mm"
+  exported = export_file(tab)
+  expect exported.lines() == [all_columns, "Pip,2027-02-01T08:00:00.000Z,5.0,,"]
+  choose(tab, "Pip")
+  rename_chosen(tab, "Kip")
+  import_file(tab, exported)
+  expect picture(tab) == "Kip: read 5 mm. Pip: read 5 mm"
+}
+
+test "an import that adds nothing leaves nothing to undo" {
+  tab = open_with([ann(), bo()])
+  import_file(tab, export_file(tab))
+  expect tab.is_visible("Imported 0 new readings.") and tab.is_disabled("Undo")
 }
 
 test "a file that only picks a mushroom says so" {
@@ -126,6 +170,13 @@ test "a file with a bad row adds nothing" {
   import_rows(tab, ["A,2027-02-20 08:00,14", "A,Tuesday,15"])
   expect tab.is_visible("Nothing was imported. Line 3: Write the time as 2027-01-31 08:30.")
   expect picture(tab) == before
+}
+
+test "a file that isn't UTF-8 is refused with no line" {
+  tab = open_with([ann(), bo()])
+  import_file(tab, concat(["{reading_columns}\nC", [232], "pe,2027-02-01 08:00,5\n"]))
+  expect tab.is_visible("Nothing was imported. That isn't a text file in UTF-8.")
+  expect names_shown(tab) == "Ann Bo" and tab.is_disabled("Undo")
 }
 
 test "a local time at either end of the calendar is refused in words" {

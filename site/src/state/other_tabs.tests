@@ -3,8 +3,8 @@ import test_tabs { BrowserTab, css, open_tab, role, wait }
 import ../rules/helpers { all_columns, ann, bo, cy, di, measured, named, picked_ann, sheet_of }
 import ../steps {
   at_hour, begin_import, choose, confirm_removal, edit_elsewhere, export_file, import_file,
-  names_shown, open_book, open_few, open_with, pick, pick_shown, picture, readings, record,
-  save_elsewhere, save_has, save_pick, saved_text, typing,
+  names_shown, open_book, open_few, open_with, pick, pick_shown, picture, readings, record, remove,
+  rename_chosen, save_elsewhere, save_has, save_pick, saved_text, typing,
 }
 
 with test_tabs
@@ -51,6 +51,15 @@ test "Undo never erases what another tab has recorded since" {
   expect saved_text(tab) == theirs and tab.is_disabled("Undo")
 }
 
+test "a tab follows a new flush that another begins, unless a mushroom has been chosen in it" {
+  set_time_limit(120s)
+  tab = open_with([ann(), bo()])
+  is_chosen = each(false, true)
+  if is_chosen { choose(tab, "Ann") }
+  record(open_tab("/"), "Gil", "6", when: at_hour(670))
+  expect names_shown(tab) == if is_chosen { "Ann Bo" } else { "Gil" }
+}
+
 test "a flush stays on show as it's renumbered or thinned, until its last mushroom goes" {
   set_time_limit(120s)
   tab = open_with([ann(), bo(), cy(), di(), named("Late", measured([(120, 5.0)]))])
@@ -58,9 +67,7 @@ test "a flush stays on show as it's renumbered or thinned, until its last mushro
   record(open_tab("/"), "Old", "5", when: at_hour(-500))
   expect names_shown(tab) == "Ann Bo Late" and tab.value("Show") == "1"
   for (name, left) in [("Late", "Ann Bo"), ("Ann", "Bo"), ("Bo", "Cy Di")] {
-    choose(tab, name)
-    tab.click("Remove")
-    confirm_removal(tab)
+    remove(tab, name)
     expect names_shown(tab) == left
   }
 }
@@ -214,14 +221,28 @@ test "a dialog whose mushroom is renamed in another tab doesn't save to the next
   first.click("Pick")
   second = open_tab("/")
   choose(second, "Ann")
-  second.click("Rename")
-  second.type("New name", "Old Ann")
-  second.click("Save")
+  rename_chosen(second, "Old Ann")
   record(second, "Ann", "6", when: at_hour(20))
   theirs = saved_text(second)
   save_pick(first, at_hour(35), "55")
   expect first.has_text(css("dialog"), "That mushroom is no longer there.")
   expect saved_text(first) == theirs
+}
+
+test "a dialog whose mushroom is removed doesn't save to a new one of its name and color" {
+  set_time_limit(120s)
+  first = open_with([ann(), bo()])
+  choose(first, "Ann")
+  first.click("Pick")
+  first.type("Weight (g), if weighed", "12")
+  second = open_tab("/")
+  remove(second, "Ann")
+  record(second, "Ann", "6", when: at_hour(20))
+  expect save_has(first, `"name":"Ann","tint":0`)
+  first.click("Save")
+  expect first.has_text(css("dialog"), "That mushroom is no longer there.")
+  expect first.value("Weight (g), if weighed") == "12"
+  expect whole_yield(first).contains("0 of 2 picked")
 }
 
 test "Remove asks first, and a yes takes only the readings that it counted" {

@@ -3,7 +3,7 @@ import test_tabs { css, open_tab }
 import ../rules/helpers { ann }
 import ../steps {
   confirm_removal, confirmation, open_book, open_few, open_three, open_with, picture, readings,
-  record, saved_text, typing,
+  record, remove, saved_text, typing,
 }
 
 with test_tabs
@@ -23,6 +23,18 @@ test "playing with the sample leaves the grower's patch alone" {
   expect picture(tab).ends_with("Button: read 30 mm")
   tab.click("My patch")
   expect picture(tab) == before and tab.value(css("#name")) == ""
+}
+
+test "a change to the sample can be undone and redone, and is never saved" {
+  tab = open_tab("/")
+  remove(tab, "Pip")
+  expect not picture(tab).contains("Pip")
+  tab.click("Undo")
+  expect picture(tab).contains("Pip")
+  tab.click("Redo")
+  expect not picture(tab).contains("Pip") and saved_text(tab) is none
+  tab.reload()
+  expect picture(tab).contains("Pip")
 }
 
 test "each patch has its own Undo" {

@@ -1,8 +1,8 @@
 import test_tabs { css, in_row, role }
 import ../rules/helpers { ann, bo, hour, measured, named }
 import ../steps {
-  at_hour, choose, open_few, open_with, pick, pick_shown, readings, record, save_has, save_pick,
-  saved_text,
+  at_hour, choose, open_few, open_with, pick, pick_shown, readings, record, rename_chosen, save_has,
+  save_pick, saved_text,
 }
 
 with test_tabs
@@ -51,9 +51,7 @@ test "a correction that's abandoned leaves no trace" {
 
 test "a mushroom keeps its readings when it's renamed" {
   tab = open_few()
-  tab.click("Rename")
-  tab.type("New name", "wee")
-  tab.click("Save")
+  rename_chosen(tab, "wee")
   expect tab.is_visible("Another mushroom has that name.")
   tab.type("New name", "Fern")
   tab.click("Save")
@@ -97,9 +95,7 @@ test "a pick holds off later readings, through a rename and a reload, until it's
   expect tab.has_text(css("dialog"), too_late)
   tab.click("Cancel")
   record(tab, "Ann", "67", when: at_hour(35))
-  tab.click("Rename")
-  tab.type("New name", "Anna")
-  tab.click("Save")
+  rename_chosen(tab, "Anna")
   tab.reload()
   choose(tab, "Anna")
   expect pick_shown(tab) == anns_pick and readings(tab).size == 5

@@ -2,7 +2,7 @@ import test_tabs { BrowserTab, css, in_row }
 import ../rules/helpers { ann, bo, cy, di, picked }
 import ../steps {
   at_hour, choose, clock, export_file, import_rows, names_shown, open_with, picture, record,
-  saved_text,
+  rename_chosen, save_has, saved_text,
 }
 
 with test_tabs
@@ -93,6 +93,18 @@ test "erasing a reading shows its mushroom's flush, as do Undo and Redo, but a p
   tab.click("Pick")
   tab.click("Save")
   expect names_shown(tab) == "Cy Di"
+}
+
+test "a rename shows its mushroom's flush, but undoing it doesn't, since no reading changes" {
+  set_time_limit(120s)
+  tab = open_four()
+  choose(tab, "Ann")
+  tab.type("Show", second_flush)
+  rename_chosen(tab, "Anna")
+  expect names_shown(tab) == "Anna Bo"
+  tab.type("Show", second_flush)
+  tab.click("Undo")
+  expect names_shown(tab) == "Cy Di" and not save_has(tab, "Anna")
 }
 
 test "an import, or turning to the other patch and back, opens on the latest flush" {

@@ -58,6 +58,15 @@ test "a typed time stays after Record, for the next cap of the round" {
   expect typing(tab) == ["Pip", "", "2027-02-01T09:00"]
 }
 
+test "a double click records once, and then asks for a width" {
+  tab = open_with([])
+  choose(tab, "Pip")
+  tab.type("Cap (mm)", "5")
+  tab.double_click("Record a new mushroom")
+  expect readings(tab) == ["Mar 1, 9:00 AM 5 mm"]
+  expect tab.is_visible("Give a width from 0.1 to 1000 mm.")
+}
+
 test "a reading that's been undone is no longer called recorded" {
   tab = open_with([])
   record(tab, "Pip", "5")

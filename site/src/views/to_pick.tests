@@ -1,7 +1,7 @@
 import test_tabs { BrowserTab, css, wait }
 import ../rules/helpers { ann, bo, cy, di, few, measured, named, picked, six, sudden }
 import ../rules/mushroom { Mushroom }
-import ../steps { at_hour, choose, clock, confirm_removal, names_shown, open_with, pick, record }
+import ../steps { at_hour, clock, names_shown, open_with, pick, record, remove }
 
 with test_tabs
 
@@ -68,9 +68,7 @@ test "a new flush learns from two old caps, picked or not, but not from one" {
   expect names_shown(tab) == "Gil" and listed(tab) == ["Gil roughly Mar 2, 6:37 AM"]
   record(tab, "Gil", "30", when: at_hour(680))
   expect listed(tab) == ["Gil roughly Mar 1, 8:37 PM"]
-  choose(tab, "Bo")
-  tab.click("Remove")
-  confirm_removal(tab)
+  remove(tab, "Bo")
   tab.type("Show", "Flush 2: Feb 28 to Mar 1")
   expect names_shown(tab) == "Gil" and listed(tab).is_empty()
   expect tab.has_text(css(".to-pick"), "once two caps in the patch have been caught opening")
