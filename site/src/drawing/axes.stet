@@ -2,6 +2,7 @@
 import browser
 import ../rules/scene { Scene }
 import ../rules/timeline { Timeline, share }
+import ../wall_clock
 import ../words
 import ./plot { Plot }
 import ./surface { faded, small_font, stroke_line }
@@ -37,8 +38,12 @@ fn paint_calendar(pen: CanvasRenderingContext2D, plot: Plot, timeline: Timeline)
 
   // The marks are at round times on the grower's own clock.
   step = time_step(F64(calendar.length) * label_width / plot.width())
-  for local in multiples(step, words.to_local(calendar.start), words.to_local(calendar.end())) {
-    minute = words.from_local(local)
+  for local in multiples(
+    step,
+    wall_clock.to_local(calendar.start),
+    wall_clock.to_local(calendar.end()),
+  ) {
+    minute = wall_clock.from_local(local)
     label = if local % minutes_a_day == 0 { words.day(minute) } else { words.time_of_day(minute) }
     mark_time(pen, plot, calendar.progress_at(minute), label)
   }

@@ -1,10 +1,10 @@
 // Brings readings and picks in from a file, and sends them out to one.
 import browser
-import widgets/toasts
 import ../rules/patch { Patch }
 import ../rules/sheet { read_sheet, write_sheet }
-import ../words
+import ../wall_clock
 import ./notebook
+import ./notices
 
 pub fn export_sheet() {
   name = if notebook.book == :own { "mushrooms.csv" } else { "sample-mushrooms.csv" }
@@ -14,13 +14,14 @@ pub fn export_sheet() {
 pub action import_sheet(file: File) {
   queue if running
 
-  text = await Files.read_text(file) else return refuse("That isn't a text file in UTF-8.")
-  await merge(text) catch refusal { refuse(words.advice(refusal)) }
+  text = await Files.read_text(file)
+    else return notices.refuse_import("That isn't a text file in UTF-8.")
+  await merge(text) catch refusal { notices.refuse_import(notices.advice(refusal)) }
 }
 
 // A file always goes into the grower's own patch, since the sample isn't saved.
 fn merge(text: Str) {
-  rows = read_sheet(text, notebook.this_minute(), local => words.from_local(local))
+  rows = read_sheet(text, wall_clock.this_minute(), local => wall_clock.from_local(local))
   before = await notebook.merge(rows)
   notebook.open(:own)
   notebook.show(:latest)
@@ -28,13 +29,9 @@ fn merge(text: Str) {
   picks = count_picks(notebook.open_patch) - count_picks(before)
   added = readings.with_noun("new reading", "new readings")
   and_picks = if picks > 0 { " and {picks.with_noun("new pick", "new picks")}" } else { "" }
-  notebook.announce("Imported {added}{and_picks}.")
+  notices.announce("Imported {added}{and_picks}.")
 }
 
 fn count_readings(patch: Patch) -> Int { patch.mushrooms.sum(it => it.readings.size) }
 
 fn count_picks(patch: Patch) -> Int { patch.mushrooms.count(it => it.pick is not none) }
-
-fn refuse(reason: Str) {
-  toasts.show("Nothing was imported. {reason}", kind: :error, duration: 15s)
-}

@@ -1,8 +1,6 @@
 // The grower's own patch, which the browser saves, and the sample, which lasts until a reload.
 import storage
 import extra/undo { History }
-import widgets/toasts
-import ../rules/entry { minute_of }
 import ../rules/flush { find_flushes }
 import ../rules/growth { Growth }
 import ../rules/mushroom { Reading }
@@ -12,8 +10,9 @@ import ../rules/ripening { still_to_pick }
 import ../rules/sample { sample_patch }
 import ../rules/shared_curve { find_shared }
 import ../rules/showing { Showing }
-import ../words
+import ../wall_clock
 import ./files
+import ./notices
 import ./other_tabs
 
 pub table Book | label: Str {
@@ -25,7 +24,7 @@ live saved =
   storage.slot("patch", Patch(), area: :unsent, on.outside_change: @saved_history.clear())
 
 var saved_history = History<Patch>.new()
-var sandbox = sample_patch(this_minute())
+var sandbox = sample_patch(wall_clock.this_minute())
 var sandbox_history = History<Patch>.new()
 var opened: Book? = none
 var on_show = Showing.latest
@@ -35,15 +34,7 @@ var on_show = Showing.latest
 live is_importing = files.import_sheet.running
 
 pub live is_unreadable = @saved.is_unreadable
-
-// This follows every confirmation of a reading or a pick, and is empty if the open patch is saved.
-pub live unsaved_warning = if @book == :sample {
-  " It's in the sample, so it won't be saved."
-} else if @saved.has_failed {
-  " My patch couldn't be saved, so export it to keep a copy."
-} else {
-  ""
-}
+pub live has_failed = @saved.has_failed
 
 pub live book =
   @opened else (if @saved.found is none and not @is_unreadable { Book.sample } else { Book.own })
@@ -155,23 +146,14 @@ fn replace_own(before: Patch, after: Patch) -> Bool {
 
 // For a button, which has no form to show a refusal in.
 pub fn apply_or_tell(change: Change) {
-  apply(change) catch refusal { tell(refusal) }
+  apply(change) catch refusal { notices.tell(refusal) }
 }
 
 // A yes is only to the patch that was asked about, since the other may hold the very same
 // mushrooms.
 pub fn apply_if_open(asked_about: Book, change: Change, otherwise: Refusal) {
-  if @book == asked_about { apply_or_tell(change) } else { tell(otherwise) }
+  if @book == asked_about { apply_or_tell(change) } else { notices.tell(otherwise) }
 }
-
-pub fn announce(change: Str) {
-  toasts.show(
-    change + @unsaved_warning,
-    kind: if @unsaved_warning == "" { :success } else { :warning },
-  )
-}
-
-fn tell(refusal: Refusal) { toasts.show(words.advice(refusal), kind: :error) }
 
 pub type Direction = back | forward
 
@@ -192,7 +174,7 @@ pub fn retrace(direction: Direction) {
   before = copy @open_patch
   match @book {
     :own => {
-      if @is_importing { return tell(:still_importing) }
+      if @is_importing { return notices.tell(:still_importing) }
 
       // If another tab has saved since, this hears of it and clears the history.
       @saved.read_again()
@@ -208,5 +190,3 @@ pub fn retrace(direction: Direction) {
 fn step(edit history: History<Patch>, edit value: Patch, direction: Direction) -> Bool {
   if direction == :back { history.undo(edit value) } else { history.redo(edit value) }
 }
-
-pub fn this_minute() -> Int { minute_of(Clock.now()) }

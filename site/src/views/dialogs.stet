@@ -5,6 +5,8 @@ import ../rules/mushroom { Mushroom, Pick, Reading, Weight, Width }
 import ../rules/patch { Change }
 import ../rules/refusal { Refusal }
 import ../state/notebook { Book }
+import ../state/notices
+import ../wall_clock
 import ../words
 
 pub type Job = correct(Reading) | rename | pick
@@ -54,12 +56,12 @@ view CorrectDialog(name: Str, wrong: Reading) {
 
   fn save() {
     moment = @when else return
-    right = checked_reading(@width, minute_of(moment), notebook.this_minute())
+    right = checked_reading(@width, minute_of(moment), wall_clock.this_minute())
     apply_and_close(:correct(name, wrong, right))
   }
 
   <Dialog aria-label="Correct a reading" on.close={close()}>
-    <form on.submit={save() catch refusal { @problem = words.advice(refusal) }}>
+    <form on.submit={save() catch refusal { @problem = notices.advice(refusal) }}>
       <h2>"Correct a reading of {name}"</h2>
       <label>"Width (mm)" <input autofocus inputmode="decimal" value={edit @width}/></label>
       <label>"Measured at" <input required type="datetime-local" value={edit @when}/></label>
@@ -78,7 +80,7 @@ view RenameDialog(name: Str) {
   }
 
   <Dialog aria-label="Rename a mushroom" on.close={close()}>
-    <form on.submit={save() catch refusal { @problem = words.advice(refusal) }}>
+    <form on.submit={save() catch refusal { @problem = notices.advice(refusal) }}>
       <h2>"Rename {name}"</h2>
       <label>"New name" <input autofocus value={edit @new_name}/></label>
       <Ending problem={@problem}/>
@@ -93,14 +95,14 @@ view PickDialog(name: Str, earlier: Pick?) {
   var problem = ""
 
   fn save() {
-    now = notebook.this_minute()
+    now = wall_clock.this_minute()
     pick = checked_pick(@weight, @when.map(minute_of) else now, now)
     apply_and_close(:pick(name, earlier, pick))
-    notebook.announce("Picked {name} on {words.pick(pick)}.")
+    notices.announce("Picked {name} on {words.pick(pick)}.")
   }
 
   <Dialog aria-label="Pick a mushroom" on.close={close()}>
-    <form on.submit={save() catch refusal { @problem = words.advice(refusal) }}>
+    <form on.submit={save() catch refusal { @problem = notices.advice(refusal) }}>
       <h2>
         if earlier is none { "Pick {name}" } else { "Correct the pick of {name}" }
       </h2>
@@ -110,7 +112,7 @@ view PickDialog(name: Str, earlier: Pick?) {
           autofocus
           inputmode="decimal"
           value={edit @weight}
-          on.invalid.prevent={@problem = words.advice(:bad_weight)}
+          on.invalid.prevent={@problem = notices.advice(:bad_weight)}
         />
       </label>
       <label>"Picked at, if not now" <input type="datetime-local" value={edit @when}/></label>

@@ -4,6 +4,8 @@ import widgets/combobox { Combobox }
 import ../rules/entry { checked_reading, minute_of }
 import ../rules/mushroom { Reading, Width }
 import ../state/notebook
+import ../state/notices
+import ../wall_clock
 import ../words
 
 pub view ReadingForm() {
@@ -34,14 +36,14 @@ pub view ReadingForm() {
   fn record() {
     clear_messages()
     typed_in = notebook.book
-    now = notebook.this_minute()
+    now = wall_clock.this_minute()
     {
       reading = checked_reading(@width, @when.map(minute_of) else now, now)
       notebook.record(reading)
       (@recorded, @has_left_sample) = (reading, notebook.book != typed_in)
       @width = none
     } catch refusal {
-      @problem = words.advice(refusal)
+      @problem = notices.advice(refusal)
     }
   }
 
@@ -79,7 +81,7 @@ pub view ReadingForm() {
       if @recorded is some(reading) and notebook.chosen?.readings.has(reading) == true {
         "Recorded {reading.width_text()} on {words.when(reading.minute)}."
         if @has_left_sample { " It went into My patch." }
-        {notebook.unsaved_warning}
+        {notices.unsaved_warning}
       }
     </p>
   </form>

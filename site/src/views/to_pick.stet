@@ -2,16 +2,17 @@
 import ../rules/entry { moment_of }
 import ../rules/ripening { Ripening }
 import ../state/notebook
+import ../wall_clock
 import ../words
 import ./findings { Swatch, hedged, show_readings }
 
 pub view ToPick() {
-  var now = notebook.this_minute()
+  var now = wall_clock.this_minute()
 
   task keep_time {
     loop {
-      await sleep(moment_of(notebook.this_minute() + 1) - Clock.now())
-      @now = notebook.this_minute()
+      await sleep(moment_of(wall_clock.this_minute() + 1) - Clock.now())
+      @now = wall_clock.this_minute()
     }
   }
 
