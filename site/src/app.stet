@@ -5,7 +5,10 @@ import widgets/tooltips { Tooltips }
 import ./rules/entry { checked_pick, checked_reading }
 import ./rules/promises
 import ./rules/sheet { read_sheet }
+import ./state/caps
+import ./state/changes
 import ./state/files
+import ./state/flushes
 import ./state/keys
 import ./state/notebook
 import ./views/chart { Chart }
@@ -22,20 +25,20 @@ import ./views/yields { Yields }
 
 // A patch is only changed by the controls that are there to change it. The switch, the playhead and
 // the choice of flush aren't among them.
-claim never uses Storage.set except [notebook.apply_in, notebook.replace_own, notebook.retrace]
-claim never uses notebook.apply_in except [ReadingForm, Readings, Dialogs, Toolbar]
+claim never uses Storage.set except [changes.apply_in, notebook.replace_own, changes.retrace]
+claim never uses changes.apply_in except [ReadingForm, Readings, Dialogs, Toolbar]
 claim never uses notebook.replace_own except [files.import_sheet]
-claim never uses notebook.retrace except [Toolbar, keys.undo_or_redo]
+claim never uses changes.retrace except [Toolbar, keys.undo_or_redo]
 
 // A reading that's typed is never kept unchecked, so it can't be in the future.
-claim before notebook.apply_in(_, change) {
+claim before changes.apply_in(_, change) {
   if change is :record(_, reading) | :correct(_, _, reading) {
     any checked_reading(_, _, _) returned checked { checked == reading }
   }
 }
 
 // Nor is a pick.
-claim before notebook.apply_in(_, change) {
+claim before changes.apply_in(_, change) {
   if change is :pick(_, _, some(pick)) {
     any checked_pick(_, _, _) returned checked { checked == pick }
   }
@@ -51,18 +54,18 @@ claim before notebook.replace_own(before, after) {
 
 // A busy tab doesn't hear what others save, so a save has to be quick. Of all the changes,
 // only a merge can take seconds.
-claim before notebook.apply_in(_, change) { change is not :merge(_) }
+claim before changes.apply_in(_, change) { change is not :merge(_) }
 
 // Remove and Clear only act once the grower has said that she's sure, of those very mushrooms.
-claim before notebook.apply_in(_, change) {
+claim before changes.apply_in(_, change) {
   change is not :remove(_) | :clear(_) or dialog.confirm returned true
 }
 
-claim before notebook.apply_in(_, change) {
+claim before changes.apply_in(_, change) {
   if change is :remove(seen) { confirm_removing(seen) returned true }
 }
 
-claim before notebook.apply_in(_, change) {
+claim before changes.apply_in(_, change) {
   if change is :clear(seen) { confirm_clearing(seen) returned true }
 }
 
@@ -81,15 +84,15 @@ view Page() {
     </header>
     <main>
       <section class="theater" aria-label="Time-lapse">
-        if notebook.flushes.size >= 2 { <FlushChooser/> }
+        if flushes.all.size >= 2 { <FlushChooser/> }
         <Stage/>
-        if not notebook.growths.is_empty() {
+        if not caps.growths.is_empty() {
           <Transport/>
           <Chart/>
         }
       </section>
       <Sidebar/>
-      if not notebook.growths.is_empty() {
+      if not caps.growths.is_empty() {
         <Yields/>
         <Findings/>
       }

@@ -1,4 +1,5 @@
 // Mushrooms come up in waves, called flushes, which are worked out afresh from the readings.
+import ../state/flushes
 import ./mushroom { Mushroom }
 
 // A mushroom that's first read more than this many minutes after all before it begins a flush.

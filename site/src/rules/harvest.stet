@@ -1,4 +1,5 @@
 // What some mushrooms have yielded.
+import ../state/flushes
 import ./flush { Flush, find_flushes }
 import ./mushroom { Grams, Mushroom }
 

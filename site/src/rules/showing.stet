@@ -1,4 +1,5 @@
 // Which of a patch's flushes is shown.
+import ../state/flushes
 import ./flush { Flush, find_flushes }
 import ./mushroom { Mushroom }
 

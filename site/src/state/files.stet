@@ -3,6 +3,8 @@ import browser
 import ../rules/patch { Patch }
 import ../rules/sheet { read_sheet, write_sheet }
 import ../wall_clock
+import ./choice
+import ./flushes
 import ./notebook
 import ./notices
 
@@ -16,15 +18,16 @@ pub action import_sheet(file: File) {
 
   text = await Files.read_text(file)
     else return notices.refuse_import("That isn't a text file in UTF-8.")
-  await merge(text) catch refusal { notices.refuse_import(notices.advice(refusal)) }
+  await import_text(text) catch refusal { notices.refuse_import(notices.advice(refusal)) }
 }
 
 // A file always goes into the grower's own patch, since the sample isn't saved.
-fn merge(text: Str) {
+fn import_text(text: Str) {
   rows = read_sheet(text, wall_clock.this_minute(), local => wall_clock.from_local(local))
+  notebook.hold_open()
   before = await notebook.merge(rows)
-  notebook.open(:own)
-  notebook.show(:latest)
+  choice.open(:own)
+  flushes.show(:latest)
   readings = count_readings(notebook.open_patch) - count_readings(before)
   picks = count_picks(notebook.open_patch) - count_picks(before)
   added = readings.with_noun("new reading", "new readings")

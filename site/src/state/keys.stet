@@ -1,6 +1,6 @@
 // The keyboard shortcuts.
 import widgets/shortcuts { Command, Listener }
-import ./notebook
+import ./changes
 import ./player
 
 pub type Shortcut = play | align | undo | redo
@@ -27,5 +27,5 @@ pub fn press(event: KeyEvent) {
 fn undo_or_redo(shortcut: Shortcut) {
   proved require shortcut is :undo | :redo
 
-  notebook.retrace(if shortcut == :undo { :back } else { :forward })
+  changes.retrace(if shortcut == :undo { :back } else { :forward })
 }

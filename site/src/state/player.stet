@@ -2,6 +2,9 @@
 // notebook.
 import ../rules/scene { Scene }
 import ../rules/timeline { Blend, fully_aligned, up_to_date_at }
+import ./caps
+import ./choice
+import ./flushes
 import ./notebook
 
 const slide_ms = 1400.0
@@ -12,11 +15,10 @@ var blend: Blend = 0
 // Until it's moved, the playhead rests where every reading and every stump is in sight.
 var moved_to: F64? = none
 
-live placed =
-  Scene(notebook.growths, @blend, shared: notebook.shared?.shape, to_pick: notebook.to_pick)
+live placed = Scene(caps.growths, @blend, shared: caps.shared?.shape, to_pick: caps.to_pick)
 
 live timeline = @placed.timeline
-live latest = notebook.growths.map(up_to_date_at).max()
+live latest = caps.growths.map(up_to_date_at).max()
 
 live rest = if @latest is some(minute) and not @is_aligned {
   @timeline.calendar.progress_at(minute)
@@ -31,11 +33,11 @@ pub live span = if @is_aligned { @timeline.ages } else { @timeline.calendar }
 pub live playhead = @span.minute_at(@progress)
 pub live is_playing = play.running or (wind.running and @is_aligned)
 
-pub live scene = @placed.at(@progress, chosen: notebook.chosen?.name)
+pub live scene = @placed.at(@progress, chosen: choice.mushroom?.name)
 
 // A change is shown at once, wherever the time-lapse had got to.
 task show_changes {
-  restart on notebook.open_patch, notebook.shown_flush
+  restart on notebook.open_patch, flushes.shown
 
   pause()
   @moved_to = none

@@ -3,7 +3,7 @@ import browser
 import ../drawing/chart_picture { paint_chart }
 import ../drawing/plot { Hit, Plot, Point }
 import ../drawing/surface { wipe }
-import ../state/notebook
+import ../state/choice
 import ../state/player
 import ../state/viewport
 import ../words
@@ -24,7 +24,7 @@ pub view Chart() {
   // A press on a dot chooses its mushroom. Anywhere else, it takes hold of the playhead.
   fn press(event: PointerEvent) {
     if event.button != 0 { return }
-    if dot_at(event) is some(hit) { notebook.choose(hit.name) } else { @is_scrubbing = true }
+    if dot_at(event) is some(hit) { choice.choose(hit.name) } else { @is_scrubbing = true }
     follow(event)
   }
 

@@ -4,6 +4,8 @@ import ../rules/entry { checked_pick, checked_reading, minute_of, moment_of }
 import ../rules/mushroom { Mushroom, Pick, Reading, Weight, Width }
 import ../rules/patch { Change }
 import ../rules/refusal { Refusal }
+import ../state/changes
+import ../state/choice
 import ../state/notebook { Book }
 import ../state/notices
 import ../wall_clock
@@ -24,9 +26,9 @@ fn close() { @opening = none }
 
 // Once the mushroom has gone, one that has its name is another cap.
 task notice_if_gone {
-  restart on notebook.chosen?.tint
+  restart on choice.mushroom?.tint
 
-  tint = notebook.chosen?.tint
+  tint = choice.mushroom?.tint
   if edit @opening is some(seen) and tint != seen.mushroom.tint { seen.has_gone = true }
 }
 
@@ -34,7 +36,7 @@ fn apply_and_close(change: Change) {
   seen = @opening else panic("only an open dialog has a Save")
   if seen.book != notebook.book { fail Refusal.begun_in_other_patch }
   if seen.has_gone { fail Refusal.no_such_mushroom }
-  notebook.apply(change)
+  changes.apply(change)
   close()
 }
 
@@ -76,7 +78,7 @@ view RenameDialog(name: Str) {
 
   fn save() {
     apply_and_close(:rename(name, @new_name))
-    notebook.choose(@new_name.trim())
+    choice.choose(@new_name.trim())
   }
 
   <Dialog aria-label="Rename a mushroom" on.close={close()}>

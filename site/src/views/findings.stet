@@ -5,7 +5,8 @@ import ../drawing/surface { hue }
 import ../rules/fit { fewest_readings }
 import ../rules/growth { Growth }
 import ../rules/shared_curve { count_left_out }
-import ../state/notebook
+import ../state/caps
+import ../state/choice
 import ../words
 import ./pager { Pager }
 
@@ -51,14 +52,14 @@ pub view Findings() {
     column("top_speed", "Top speed"),
     column("picked", "Picked", cell_class: "wrap"),
   ]
-  live table = data_table.table(notebook.growths.map(finding), row => row.name, @columns)
-  live left_out = count_left_out(notebook.growths)
+  live table = data_table.table(caps.growths.map(finding), row => row.name, @columns)
+  live left_out = count_left_out(caps.growths)
 
   <section class="findings stack">
     <h2>"The curve they share"</h2>
     <p class="verdict muted">{verdict()}</p>
     if @left_out > 0 { <p class="left-out muted">{why_left_out(@left_out)}</p> }
-    if @left_out > 0 or notebook.shared is none {
+    if @left_out > 0 or caps.shared is none {
       <p class="hint">
         "To be caught opening, a cap needs a curve, and two readings from a tenth to nine tenths of its full width, no later than its widest."
       </p>
@@ -79,7 +80,7 @@ pub view Findings() {
 }
 
 pub fn show_readings(name: Str) {
-  notebook.choose(name)
+  choice.choose(name)
   Window.scroll_into_view("readings")
 }
 
@@ -88,7 +89,7 @@ pub view Swatch(tint: Size) {
 }
 
 fn verdict() -> Text {
-  shared = notebook.shared
+  shared = caps.shared
     else return "Once two mushrooms have been caught opening, you can see what they share."
   opening = words.length(shared.shape.opening_minutes().round().to_int_clamped())
   "A typical cap here takes {opening} to open from a tenth of its full width to nine tenths. "

@@ -1,15 +1,15 @@
 // Shows one flush, or all of them.
-import ../state/notebook
+import ../state/flushes
 import ../words
 
 pub view FlushChooser() {
-  live place = notebook.flushes.find_where(it => it == notebook.shown_flush)
+  live place = flushes.all.find_where(it => it == flushes.shown)
 
   <label>
     "Show"
     <select value={@place} on.change={show(value)}>
       <option value="">"All"</option>
-      for index, flush in notebook.flushes key index {
+      for index, flush in flushes.all key index {
         <option value={index}>"Flush {index + 1}: {words.days(flush.first, flush.last)}"</option>
       }
     </select>
@@ -17,5 +17,5 @@ pub view FlushChooser() {
 }
 
 fn show(place: Size?) {
-  notebook.show(if place is some(index) { :during(notebook.flushes[index]) } else { :all })
+  flushes.show(if place is some(index) { :during(flushes.all[index]) } else { :all })
 }

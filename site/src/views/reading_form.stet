@@ -3,6 +3,8 @@ import text_search
 import widgets/combobox { Combobox }
 import ../rules/entry { checked_reading, minute_of }
 import ../rules/mushroom { Reading, Width }
+import ../state/changes
+import ../state/choice
 import ../state/notebook
 import ../state/notices
 import ../wall_clock
@@ -16,9 +18,9 @@ pub view ReadingForm() {
   var recorded: Reading? = none
   var has_left_sample = false  // Whether that reading took the grower from the sample to her patch.
 
-  live is_new = notebook.chosen is none and not notebook.name.is_blank()
+  live is_new = choice.mushroom is none and not choice.name.is_blank()
   live suggestions = notebook.open_patch.mushrooms.map(it => it.name).filter(name => {
-    notebook.chosen is not none or text_search.contains(name, notebook.name)
+    choice.mushroom is not none or text_search.contains(name, choice.name)
   })
 
   // The form starts afresh in each patch, unless its own reading has just opened that one.
@@ -39,7 +41,7 @@ pub view ReadingForm() {
     now = wall_clock.this_minute()
     {
       reading = checked_reading(@width, @when.map(minute_of) else now, now)
-      notebook.record(reading)
+      changes.record(reading)
       (@recorded, @has_left_sample) = (reading, notebook.book != typed_in)
       @width = none
     } catch refusal {
@@ -59,11 +61,11 @@ pub view ReadingForm() {
       <Combobox
         id="name"
         placeholder="Choose or name one"
-        text={notebook.name}
+        text={choice.name}
         options={@suggestions}
         no_options="A new mushroom"
-        on.input={notebook.choose(value)}
-        on.pick={notebook.choose(value)}
+        on.input={choice.choose(value)}
+        on.pick={choice.choose(value)}
       >
         view row(name) { {name} }
       </Combobox>
@@ -78,7 +80,7 @@ pub view ReadingForm() {
     </button>
     <p class="danger whole" role="alert">{@problem}</p>
     <p class="muted whole" role="status">
-      if @recorded is some(reading) and notebook.chosen?.readings.has(reading) == true {
+      if @recorded is some(reading) and choice.mushroom?.readings.has(reading) == true {
         "Recorded {reading.width_text()} on {words.when(reading.minute)}."
         if @has_left_sample { " It went into My patch." }
         {notices.unsaved_warning}

@@ -3,6 +3,7 @@ import icons { Icon }
 import extra/data_table { actions_column, column }
 import widgets/dialog
 import ../rules/mushroom { Mushroom }
+import ../state/changes
 import ../state/notebook
 import ../words
 import ./dialogs
@@ -36,7 +37,7 @@ pub view Readings(mushroom: Mushroom) {
             </IconButton>
             <IconButton
               label="Erase"
-              on.click={notebook.apply_or_tell(:erase(mushroom.name, reading))}
+              on.click={changes.apply_or_tell(:erase(mushroom.name, reading))}
             >
               <Icon name={icons.eraser}/>
             </IconButton>
@@ -56,7 +57,7 @@ view Picking(mushroom: Mushroom) {
       if mushroom.pick is none { "Pick" } else { "Correct the pick" }
     </button>
     if mushroom.pick is not none {
-      <button on.click={notebook.apply_or_tell(:pick(mushroom.name, mushroom.pick, none))}>
+      <button on.click={changes.apply_or_tell(:pick(mushroom.name, mushroom.pick, none))}>
         "Take it back"
       </button>
     }
@@ -69,7 +70,7 @@ action remove_if_sure(seen: Mushroom) {
 
   asked_about = notebook.book
   if await confirm_removing(seen) {
-    notebook.apply_if_open(asked_about, :remove(seen), otherwise: :other_patch_open)
+    changes.apply_if_open(asked_about, :remove(seen), otherwise: :other_patch_open)
   }
 }
 

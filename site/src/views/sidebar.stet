@@ -1,5 +1,7 @@
 // The notebook beside the picture.
 import widgets/tabs
+import ../state/caps
+import ../state/choice
 import ../state/notebook { Book }
 import ./guide { FirstSteps }
 import ./reading_form { ReadingForm }
@@ -13,7 +15,7 @@ pub view Sidebar() {
       aria-label="Patches"
       items={Book.all}
       selected={notebook.book}
-      on.select={notebook.open(value)}
+      on.select={choice.open(value)}
     >
       view label(book) { {book.label} }
     </tabs.Tabs>
@@ -29,8 +31,8 @@ pub view Sidebar() {
         </p>
       }
       <ReadingForm/>
-      if not notebook.growths.is_empty() { <ToPick/> }
-      if notebook.chosen is some(mushroom) {
+      if not caps.growths.is_empty() { <ToPick/> }
+      if choice.mushroom is some(mushroom) {
         <Readings key={mushroom.tint} mushroom={mushroom}/>
       } else {
         <FirstSteps/>
@@ -40,6 +42,6 @@ pub view Sidebar() {
 }
 
 fn start_own() {
-  notebook.open(:own)
+  choice.open(:own)
   Window.focus("name")
 }

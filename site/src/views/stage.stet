@@ -4,7 +4,7 @@ import ../drawing/bed { Bed }
 import ../drawing/patch_picture { name_at, paint_patch }
 import ../drawing/surface { wipe }
 import ../drawing/woods { paint_woods }
-import ../state/notebook
+import ../state/choice
 import ../state/player
 import ../state/viewport
 import ./transport
@@ -58,5 +58,5 @@ pub view Stage() {
 
 fn choose_at(click: PointerEvent) {
   bed = Bed { count: player.scene.tracks.size, width: click.width, height: click.height }
-  notebook.choose(name_at(bed, player.scene, click.x, click.y) else return)
+  choice.choose(name_at(bed, player.scene, click.x, click.y) else return)
 }

@@ -1,7 +1,7 @@
 // The caps that are still to be picked, and when.
 import ../rules/entry { moment_of }
 import ../rules/ripening { Ripening }
-import ../state/notebook
+import ../state/caps
 import ../wall_clock
 import ../words
 import ./findings { Swatch, hedged, show_readings }
@@ -18,13 +18,13 @@ pub view ToPick() {
 
   <section class="to-pick" aria-label="To pick">
     <h2>"To pick"</h2>
-    if notebook.to_pick.is_empty() {
+    if caps.to_pick.is_empty() {
       <p class="hint">
         "Nothing for now. Until it's picked, a cap is listed if it has a curve. One with under four readings is listed too, once two caps in the patch have been caught opening."
       </p>
     } else {
       <ul>
-        for cap in notebook.to_pick key cap.name {
+        for cap in caps.to_pick key cap.name {
           <li>
             <button class="plain" on.click={show_readings(cap.name)}>
               <span class="name"><Swatch tint={cap.tint}/>"{cap.name} "</span>

@@ -3,6 +3,7 @@ import icons { Icon }
 import uploads { FileButton }
 import widgets/dialog
 import ../rules/mushroom { Mushroom }
+import ../state/changes
 import ../state/files
 import ../state/notebook
 import ./guide { HelpDialog }
@@ -14,10 +15,10 @@ pub view Toolbar() {
   live is_empty = notebook.open_patch.mushrooms.is_empty()
 
   <div class="toolbar">
-    <IconButton label="Undo" disabled={not notebook.can_undo} on.click={notebook.retrace(:back)}>
+    <IconButton label="Undo" disabled={not notebook.can_undo} on.click={changes.retrace(:back)}>
       <Icon name={icons.undo_2}/>
     </IconButton>
-    <IconButton label="Redo" disabled={not notebook.can_redo} on.click={notebook.retrace(:forward)}>
+    <IconButton label="Redo" disabled={not notebook.can_redo} on.click={changes.retrace(:forward)}>
       <Icon name={icons.redo_2}/>
     </IconButton>
     <FileButton
@@ -43,7 +44,7 @@ pub view Toolbar() {
 fn clear_if_sure() {
   (asked_about, seen) = (notebook.book, copy notebook.open_patch.mushrooms)
   if await confirm_clearing(seen) {
-    notebook.apply_if_open(asked_about, :clear(seen), otherwise: :patch_changed)
+    changes.apply_if_open(asked_about, :clear(seen), otherwise: :patch_changed)
   }
 }
 

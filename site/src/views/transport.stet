@@ -1,12 +1,12 @@
 // The Play button and the slider.
 import icons { Icon }
-import ../state/notebook
+import ../state/caps
 import ../state/player
 import ../words
 
 pub fn clock_text() -> Text {
   if not player.is_aligned { return words.when(player.playhead) }
-  has_curves = notebook.growths.any(growth => growth.curve is not none)
+  has_curves = caps.growths.any(growth => growth.curve is not none)
   if has_curves { words.age(player.playhead) } else { "No curves to align yet" }
 }
 

@@ -3,6 +3,7 @@ import fields
 import extra/data_table { Query, column }
 import ../rules/harvest { Harvest, harvest_of, harvests_by_flush }
 import ../rules/mushroom { Mushroom, weight_text }
+import ../state/flushes
 import ../state/notebook
 import ../words
 
@@ -41,9 +42,8 @@ pub view Yields() {
     column("picked", "Mushrooms", sortable: false),
     column("total", "Total", sortable: false, numeric: true),
   ]
-  live table = data_table.table(@rows, it => it.title, @columns, Query {
-    page_size: notebook.flushes.size + 1,
-  })
+  live table =
+    data_table.table(@rows, it => it.title, @columns, Query { page_size: flushes.all.size + 1 })
 
   <section class="yields stack">
     <h2>"Yield"</h2>

@@ -1,0 +1,52 @@
+// The changes that the grower makes by hand, and their Undo.
+import ../rules/mushroom { Reading }
+import ../rules/patch { Change, Patch }
+import ../rules/refusal { Refusal }
+import ./choice
+import ./files
+import ./flushes
+import ./notebook { Book, Direction }
+import ./notices
+
+// A name that the sample doesn't have is a real mushroom's, so its reading has to be saved.
+pub fn record(reading: Reading) {
+  change = Change.record(choice.name, reading)
+  if notebook.book == :own or choice.mushroom is not none { return apply(change) }
+  notebook.hold_open()
+  _ = apply_in(:own, change)
+  notebook.turn_to(:own)
+  flushes.show(:latest)
+  choice.show_its_flush()
+}
+
+pub fn apply(change: Change) { flushes.follow_change(apply_in(notebook.book, change)) }
+
+// For a button, which has no form to show a refusal in.
+pub fn apply_or_tell(change: Change) {
+  apply(change) catch refusal { notices.tell(refusal) }
+}
+
+// A yes is only to the patch that was asked about, since the other may hold the very same
+// mushrooms.
+pub fn apply_if_open(asked_about: Book, change: Change, otherwise: Refusal) {
+  if notebook.book == asked_about { apply_or_tell(change) } else { notices.tell(otherwise) }
+}
+
+// Undoes or redoes a change.
+pub fn retrace(direction: Direction) {
+  refuse_during_import(notebook.book) catch refusal { return notices.tell(refusal) }
+  before = copy notebook.open_patch
+  notebook.retrace(direction)
+  flushes.follow_change(before)
+}
+
+fn apply_in(target: Book, change: Change) -> Patch {
+  refuse_during_import(target)
+  notebook.apply_in(target, change)
+}
+
+// A key or a click that has waited for an import arrives ahead of the news from other tabs, so it
+// mustn't save anything.
+fn refuse_during_import(target: Book) {
+  if target == :own and files.import_sheet.running { fail Refusal.still_importing }
+}
