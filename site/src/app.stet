@@ -10,7 +10,8 @@ import ./state/changes
 import ./state/files
 import ./state/flushes
 import ./state/keys
-import ./state/notebook
+import ./state/my_patch
+import ./state/sandbox
 import ./views/chart { Chart }
 import ./views/dialogs { Dialogs }
 import ./views/findings { Findings }
@@ -25,9 +26,10 @@ import ./views/yields { Yields }
 
 // A patch is only changed by the controls that are there to change it. The switch, the playhead and
 // the choice of flush aren't among them.
-claim never uses Storage.set except [changes.apply_in, notebook.replace_own, changes.retrace]
+claim never uses Storage.set except [changes.apply_in, my_patch.replace_unchanged, changes.retrace]
+claim never uses sandbox.perform except [changes.apply_in, changes.retrace]
 claim never uses changes.apply_in except [ReadingForm, Readings, Dialogs, Toolbar]
-claim never uses notebook.replace_own except [files.import_sheet]
+claim never uses my_patch.replace_unchanged except [files.import_sheet]
 claim never uses changes.retrace except [Toolbar, keys.undo_or_redo]
 
 // A reading that's typed is never kept unchecked, so it can't be in the future.
@@ -46,7 +48,7 @@ claim before changes.apply_in(_, change) {
 
 // An import keeps all of the patch that it replaces, and adds just the rows that were read from its
 // file, and so checked.
-claim before notebook.replace_own(before, after) {
+claim before my_patch.replace_unchanged(before, after) {
   any read_sheet(_, _, _) returned rows {
     promises.were_added(before.mushrooms, after.mushrooms, rows)
   }

@@ -5,7 +5,8 @@ import ../rules/refusal { Refusal }
 import ./choice
 import ./files
 import ./flushes
-import ./notebook { Book, Direction }
+import ./history { Direction, Step }
+import ./notebook { Book }
 import ./notices
 
 // A name that the sample doesn't have is a real mushroom's, so its reading has to be saved.
@@ -34,19 +35,19 @@ pub fn apply_if_open(asked_about: Book, change: Change, otherwise: Refusal) {
 
 // Undoes or redoes a change.
 pub fn retrace(direction: Direction) {
-  refuse_during_import(notebook.book) catch refusal { return notices.tell(refusal) }
-  before = copy notebook.open_patch
-  notebook.retrace(direction)
+  before = perform(notebook.book, :retrace(direction)) catch refusal {
+    return notices.tell(refusal)
+  }
+
   flushes.follow_change(before)
 }
 
-fn apply_in(target: Book, change: Change) -> Patch {
-  refuse_during_import(target)
-  notebook.apply_in(target, change)
-}
+// The claims in app.stet check each change that comes through here.
+fn apply_in(target: Book, change: Change) -> Patch { perform(target, :make(change)) }
 
-// A key or a click that has waited for an import arrives ahead of the news from other tabs, so it
-// mustn't save anything.
-fn refuse_during_import(target: Book) {
+fn perform(target: Book, step: Step) -> Patch {
+  // A key or a click that has waited for an import arrives ahead of the news from other tabs, so it
+  // mustn't save anything.
   if target == :own and files.import_sheet.running { fail Refusal.still_importing }
+  notebook.perform(target, step)
 }

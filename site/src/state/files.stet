@@ -5,6 +5,7 @@ import ../rules/sheet { read_sheet, write_sheet }
 import ../wall_clock
 import ./choice
 import ./flushes
+import ./my_patch
 import ./notebook
 import ./notices
 
@@ -25,7 +26,7 @@ pub action import_sheet(file: File) {
 fn import_text(text: Str) {
   rows = read_sheet(text, wall_clock.this_minute(), local => wall_clock.from_local(local))
   notebook.hold_open()
-  before = await notebook.merge(rows)
+  before = await my_patch.add_rows(rows)
   choice.open(:own)
   flushes.show(:latest)
   readings = count_readings(notebook.open_patch) - count_readings(before)

@@ -2,12 +2,13 @@
 import widgets/toasts
 import ../rules/refusal { Refusal }
 import ../words
+import ./my_patch
 import ./notebook
 
 // This follows every confirmation of a reading or a pick, and is empty if the open patch is saved.
 pub live unsaved_warning = if notebook.book == :sample {
   " It's in the sample, so it won't be saved."
-} else if notebook.has_failed {
+} else if my_patch.has_failed_to_save {
   " My patch couldn't be saved, so export it to keep a copy."
 } else {
   ""

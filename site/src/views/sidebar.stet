@@ -2,6 +2,7 @@
 import widgets/tabs
 import ../state/caps
 import ../state/choice
+import ../state/my_patch
 import ../state/notebook { Book }
 import ./guide { FirstSteps }
 import ./reading_form { ReadingForm }
@@ -25,7 +26,7 @@ pub view Sidebar() {
           "These mushrooms are made up, and changes to them aren't saved. A new name goes into My patch. "
           <button class="link" on.click={start_own()}>"Start my own patch"</button>
         </p>
-      } else if notebook.is_unreadable {
+      } else if my_patch.is_unreadable {
         <p class="alert warning">
           "The patch that this browser saved can't be read. Recording starts a new one."
         </p>
