@@ -16,11 +16,12 @@ import ./views/chart { Chart }
 import ./views/dialogs { Dialogs }
 import ./views/findings { Findings }
 import ./views/flush_chooser { FlushChooser }
+import ./views/questions
 import ./views/reading_form { ReadingForm }
-import ./views/readings { Readings, confirm_removing }
+import ./views/readings { Readings }
 import ./views/sidebar { Sidebar }
 import ./views/stage { Stage }
-import ./views/toolbar { Toolbar, confirm_clearing }
+import ./views/toolbar { Toolbar }
 import ./views/transport { Transport }
 import ./views/yields { Yields }
 
@@ -64,11 +65,11 @@ claim before changes.apply_in(_, change) {
 }
 
 claim before changes.apply_in(_, change) {
-  if change is :remove(seen) { confirm_removing(seen) returned true }
+  if change is :remove(seen) { questions.confirm_removing(seen) returned true }
 }
 
 claim before changes.apply_in(_, change) {
-  if change is :clear(seen) { confirm_clearing(seen) returned true }
+  if change is :clear(seen) { questions.confirm_clearing(seen) returned true }
 }
 
 view Page() {

@@ -230,11 +230,11 @@ fn Patch.remove(edit self, seen: Mushroom) {
   claim succeeds == (old @mushrooms).has(seen)
   claim if succeeds { promises.was_removed(old @mushrooms, @mushrooms, seen) }
 
-  _ = @mushrooms.remove(@mushrooms.find(seen) else fail Refusal.mushroom_changed)
+  _ = @mushrooms.remove(@mushrooms.find(seen) else fail Refusal.remove_of_changed_mushroom)
 }
 
 fn Patch.clear(edit self, seen: [Mushroom]) {
-  if @mushrooms != seen { fail Refusal.patch_changed }
+  if @mushrooms != seen { fail Refusal.clear_of_changed_patch }
   @mushrooms.clear()
 }
 

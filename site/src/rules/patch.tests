@@ -38,7 +38,7 @@ test "what has already gone can't be changed" {
   var patch = pip_and_moss()
   pip = copy patch.mushrooms[0]
   patch.apply(:remove(pip))
-  expect patch.apply(:remove(pip)) fails Refusal.mushroom_changed
+  expect patch.apply(:remove(pip)) fails Refusal.remove_of_changed_mushroom
   expect patch.apply(:rename("Pip", "Kip")) fails Refusal.no_such_mushroom
   expect patch.apply(:erase("Moss", reading(0, 8.1))) fails Refusal.no_such_reading
   expect names(patch) == ["Moss"]

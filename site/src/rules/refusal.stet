@@ -17,10 +17,10 @@ pub type Refusal =
   | no_such_mushroom
   | pick_changed
   | name_changed
-  | begun_in_other_patch
-  | mushroom_changed
-  | other_patch_open
-  | patch_changed
+  | save_in_other_patch
+  | remove_in_other_patch
+  | remove_of_changed_mushroom
+  | clear_of_changed_patch  // Clear says this too if the other patch has opened.
   | still_importing
   | wrong_columns
   | unreadable_row
@@ -53,11 +53,13 @@ pub fn Refusal.advice(self, when: fn(Int) -> Text) -> Text {
     :no_such_mushroom => "That mushroom is no longer there."
     :pick_changed => "That mushroom's pick changed while you were deciding, so nothing was saved."
     :name_changed => "That mushroom was renamed while you were deciding, so nothing was saved."
-    :begun_in_other_patch =>
+    :save_in_other_patch =>
       "The other patch opened while you were deciding, so nothing was changed."
-    :mushroom_changed => "That mushroom changed while you were deciding, so nothing was removed."
-    :other_patch_open => "The other patch opened while you were deciding, so nothing was removed."
-    :patch_changed => "The patch changed while you were deciding, so nothing was cleared."
+    :remove_of_changed_mushroom =>
+      "That mushroom changed while you were deciding, so nothing was removed."
+    :remove_in_other_patch =>
+      "The other patch opened while you were deciding, so nothing was removed."
+    :clear_of_changed_patch => "The patch changed while you were deciding, so nothing was cleared."
     :still_importing => "An import was still running, so nothing was changed. Try again."
     :wrong_columns => "The columns should be mushroom, time and width_mm."
     :unreadable_row => "That isn't a row of a CSV file."

@@ -27,12 +27,6 @@ pub fn apply_or_tell(change: Change) {
   apply(change) catch refusal { notices.tell(refusal) }
 }
 
-// A yes is only to the patch that was asked about, since the other may hold the very same
-// mushrooms.
-pub fn apply_if_open(asked_about: Book, change: Change, otherwise: Refusal) {
-  if notebook.book == asked_about { apply_or_tell(change) } else { notices.tell(otherwise) }
-}
-
 // Undoes or redoes a change.
 pub fn retrace(direction: Direction) {
   before = perform(notebook.book, :retrace(direction)) catch refusal {

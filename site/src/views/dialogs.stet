@@ -3,10 +3,8 @@ import widgets/dialog { Dialog }
 import ../rules/entry { checked_pick, checked_reading, minute_of, moment_of }
 import ../rules/mushroom { Mushroom, Pick, Reading, Weight, Width }
 import ../rules/patch { Change }
-import ../rules/refusal { Refusal }
-import ../state/changes
 import ../state/choice
-import ../state/notebook { Book }
+import ../state/decision { Decision }
 import ../state/notices
 import ../wall_clock
 import ../words
@@ -14,12 +12,12 @@ import ../words
 pub type Job = correct(Reading) | rename | pick
 
 // What the grower saw as a dialog opened. Another tab can change any of it before she saves.
-data Opening { job: Job, book: Book, mushroom: Mushroom, has_gone: Bool = false }
+data Opening { job: Job, mushroom: Mushroom, deciding: Decision }
 
 var opening: Opening? = none
 
 pub fn open(job: Job, mushroom: Mushroom) {
-  @opening = Opening { job, book: notebook.book, mushroom }
+  @opening = Opening { job, mushroom, deciding: decision.begin() }
 }
 
 fn close() { @opening = none }
@@ -29,14 +27,14 @@ task notice_if_gone {
   restart on choice.mushroom?.tint
 
   tint = choice.mushroom?.tint
-  if edit @opening is some(seen) and tint != seen.mushroom.tint { seen.has_gone = true }
+  if edit @opening is some(seen) and tint != seen.mushroom.tint {
+    seen.deciding.has_mushroom_gone = true
+  }
 }
 
 fn apply_and_close(change: Change) {
   seen = @opening else panic("only an open dialog has a Save")
-  if seen.book != notebook.book { fail Refusal.begun_in_other_patch }
-  if seen.has_gone { fail Refusal.no_such_mushroom }
-  changes.apply(change)
+  seen.deciding.carry_out(change)
   close()
 }
 

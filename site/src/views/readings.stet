@@ -1,15 +1,14 @@
 // The chosen mushroom's readings and its pick, and the ways to put them right.
 import icons { Icon }
 import extra/data_table { actions_column, column }
-import widgets/dialog
 import ../rules/mushroom { Mushroom }
 import ../state/changes
-import ../state/notebook
 import ../words
 import ./dialogs
 import ./findings { Swatch }
 import ./icon_button { IconButton }
 import ./pager { Pager }
+import ./questions
 
 pub view Readings(mushroom: Mushroom) {
   live columns = [
@@ -68,19 +67,5 @@ view Picking(mushroom: Mushroom) {
 action remove_if_sure(seen: Mushroom) {
   skip if running
 
-  asked_about = notebook.book
-  if await confirm_removing(seen) {
-    changes.apply_if_open(asked_about, :remove(seen), otherwise: :other_patch_open)
-  }
-}
-
-pub fn confirm_removing(seen: Mushroom) -> Bool {
-  and_pick = if seen.pick is none { "" } else { " and its pick" }
-  detail = "Its {seen.readings.size.with_noun("reading", "readings")}{and_pick} will go with it."
-  await dialog.confirm(
-    "Remove {seen.name}?",
-    detail: detail,
-    accept: "Remove",
-    is_destructive: true,
-  )
+  await questions.apply_if_sure(:remove(seen))
 }

@@ -1,13 +1,12 @@
 // The buttons at the top of the page.
 import icons { Icon }
 import uploads { FileButton }
-import widgets/dialog
-import ../rules/mushroom { Mushroom }
 import ../state/changes
 import ../state/files
 import ../state/notebook
 import ./guide { HelpDialog }
 import ./icon_button { IconButton }
+import ./questions
 
 pub view Toolbar() {
   var shows_help = false
@@ -33,24 +32,14 @@ pub view Toolbar() {
     <IconButton label="Export CSV" disabled={@is_empty} on.click={files.export_sheet()}>
       <Icon name={icons.download}/>
     </IconButton>
-    <IconButton label="Clear the patch" disabled={@is_empty} on.click={await clear_if_sure()}>
+    <IconButton
+      label="Clear the patch"
+      disabled={@is_empty}
+      on.click={await questions.apply_if_sure(:clear(notebook.open_patch.mushrooms))}
+    >
       <Icon name={icons.shovel}/>
     </IconButton>
     <IconButton label="Help" on.click={@shows_help = true}><Icon name={icons.info}/></IconButton>
   </div>
   if @shows_help { <HelpDialog on.close={@shows_help = false}/> }
-}
-
-fn clear_if_sure() {
-  (asked_about, seen) = (notebook.book, copy notebook.open_patch.mushrooms)
-  if await confirm_clearing(seen) {
-    changes.apply_if_open(asked_about, :clear(seen), otherwise: :patch_changed)
-  }
-}
-
-pub fn confirm_clearing(seen: List<Mushroom>) -> Bool {
-  readings = seen.sum(it => it.readings.size).with_noun("reading", "readings")
-  detail =
-    "The whole patch goes, every flush, with {readings} in all. Export it first to keep a copy."
-  await dialog.confirm("Clear this patch?", detail: detail, accept: "Clear", is_destructive: true)
 }
