@@ -3,6 +3,7 @@ import widgets/dialog { Dialog }
 import ../rules/entry { checked_pick, checked_reading, minute_of, moment_of }
 import ../rules/mushroom { Mushroom, Pick, Reading, Weight, Width }
 import ../rules/patch { Change }
+import ../rules/refusal { Refusal }
 import ../state/choice
 import ../state/decision { Decision }
 import ../state/notices
@@ -15,9 +16,11 @@ pub type Job = correct(Reading) | rename | pick
 data Opening { job: Job, mushroom: Mushroom, deciding: Decision }
 
 var opening: Opening? = none
+var problem = ""
 
 pub fn open(job: Job, mushroom: Mushroom) {
   @opening = Opening { job, mushroom, deciding: decision.begin() }
+  @problem = ""
 }
 
 fn close() { @opening = none }
@@ -31,6 +34,13 @@ task notice_if_gone {
     seen.deciding.has_mushroom_gone = true
   }
 }
+
+// A refusal leaves the dialog open, with its typing.
+fn attempt(save: fn() fails Refusal) {
+  save() catch refusal { show_refusal(refusal) }
+}
+
+fn show_refusal(refusal: Refusal) { @problem = notices.advice(refusal) }
 
 fn apply_and_close(change: Change) {
   seen = @opening else panic("only an open dialog has a Save")
@@ -52,7 +62,6 @@ pub view Dialogs() {
 view CorrectDialog(name: Str, wrong: Reading) {
   var width: Width? = wrong.width
   var when: Moment? = moment_of(wrong.minute)
-  var problem = ""
 
   fn save() {
     moment = @when else return
@@ -60,39 +69,33 @@ view CorrectDialog(name: Str, wrong: Reading) {
     apply_and_close(:correct(name, wrong, right))
   }
 
-  <Dialog aria-label="Correct a reading" on.close={close()}>
-    <form on.submit={save() catch refusal { @problem = notices.advice(refusal) }}>
-      <h2>"Correct a reading of {name}"</h2>
-      <label>"Width (mm)" <input autofocus inputmode="decimal" value={edit @width}/></label>
-      <label>"Measured at" <input required type="datetime-local" value={edit @when}/></label>
-      <Ending problem={@problem}/>
-    </form>
-  </Dialog>
+  <Frame
+    label="Correct a reading"
+    heading="Correct a reading of {name}"
+    on.save={attempt(() => save())}
+  >
+    <label>"Width (mm)" <input autofocus inputmode="decimal" value={edit @width}/></label>
+    <label>"Measured at" <input required type="datetime-local" value={edit @when}/></label>
+  </Frame>
 }
 
 view RenameDialog(name: Str) {
   var new_name: Text = name
-  var problem = ""
 
   fn save() {
     apply_and_close(:rename(name, @new_name))
     choice.choose(@new_name.trim())
   }
 
-  <Dialog aria-label="Rename a mushroom" on.close={close()}>
-    <form on.submit={save() catch refusal { @problem = notices.advice(refusal) }}>
-      <h2>"Rename {name}"</h2>
-      <label>"New name" <input autofocus value={edit @new_name}/></label>
-      <Ending problem={@problem}/>
-    </form>
-  </Dialog>
+  <Frame label="Rename a mushroom" heading="Rename {name}" on.save={attempt(() => save())}>
+    <label>"New name" <input autofocus value={edit @new_name}/></label>
+  </Frame>
 }
 
 // This picks a mushroom, or corrects the pick that it has.
 view PickDialog(name: Str, earlier: Pick?) {
   var weight: Weight? = earlier?.weight
   var when: Moment? = earlier.map(it => moment_of(it.minute))
-  var problem = ""
 
   fn save() {
     now = wall_clock.this_minute()
@@ -101,30 +104,32 @@ view PickDialog(name: Str, earlier: Pick?) {
     notices.announce("Picked {name} on {words.pick(pick)}.")
   }
 
-  <Dialog aria-label="Pick a mushroom" on.close={close()}>
-    <form on.submit={save() catch refusal { @problem = notices.advice(refusal) }}>
-      <h2>
-        if earlier is none { "Pick {name}" } else { "Correct the pick of {name}" }
-      </h2>
-      <label>
-        "Weight (g), if weighed"
-        <input
-          autofocus
-          inputmode="decimal"
-          value={edit @weight}
-          on.invalid.prevent={@problem = notices.advice(:bad_weight)}
-        />
-      </label>
-      <label>"Picked at, if not now" <input type="datetime-local" value={edit @when}/></label>
-      <Ending problem={@problem}/>
-    </form>
-  </Dialog>
+  heading = if earlier is none { "Pick {name}" } else { "Correct the pick of {name}" }
+
+  <Frame label="Pick a mushroom" heading={heading} on.save={attempt(() => save())}>
+    <label>
+      "Weight (g), if weighed"
+      <input
+        autofocus
+        inputmode="decimal"
+        value={edit @weight}
+        on.invalid.prevent={show_refusal(:bad_weight)}
+      />
+    </label>
+    <label>"Picked at, if not now" <input type="datetime-local" value={edit @when}/></label>
+  </Frame>
 }
 
-view Ending(problem: Str) {
-  if not problem.is_empty() { <p class="danger" role="alert">{problem}</p> }
-  <footer>
-    <button type="button" on.click={close()}>"Cancel"</button>
-    <button class="primary">"Save"</button>
-  </footer>
+view Frame(label: Str, heading: Str, children: view(), on.save) {
+  <Dialog aria-label={label} on.close={close()}>
+    <form on.submit={on.save()}>
+      <h2>{heading}</h2>
+      children()
+      if not @problem.is_empty() { <p class="danger" role="alert">{@problem}</p> }
+      <footer>
+        <button type="button" on.click={close()}>"Cancel"</button>
+        <button class="primary">"Save"</button>
+      </footer>
+    </form>
+  </Dialog>
 }

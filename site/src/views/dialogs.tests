@@ -49,6 +49,15 @@ test "a correction that's abandoned leaves no trace" {
   expect tab.value("Width (mm)") == "20.0"
 }
 
+test "a refusal goes with its dialog" {
+  tab = open_few()
+  rename_chosen(tab, "wee")
+  expect tab.count(css("dialog [role=alert]")) == 1
+  tab.click("Cancel")
+  tab.click(each("Rename", "Pick"))
+  expect tab.count(css("dialog [role=alert]")) == 0
+}
+
 test "a mushroom keeps its readings when it's renamed" {
   tab = open_few()
   rename_chosen(tab, "wee")
