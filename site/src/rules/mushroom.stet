@@ -29,7 +29,7 @@ pub Pick is Json
 
 pub type Mushroom {
   pub name: Text,
-  pub readonly tint: Size,  // This picks its color, which it keeps as others come and go.
+  pub readonly tint: Size,  // This picks its color, and serves as its tag. It never changes.
   pub readonly readings: List<Reading>,
   pub readonly pick: Pick? = none,
 }
@@ -47,6 +47,11 @@ pub Mushroom is Json
 pub fn Mushroom.new(name: Str, tint: Size, first: Reading) -> Mushroom {
   Mushroom { name, tint, readings: [first] }
 }
+
+// This tells it from the others in its patch, even after a rename, since each is given a tint that
+// no other has. Once it has gone, a new mushroom may get the same one, so a tag only identifies a
+// mushroom that has been there all along.
+pub fn Mushroom.tag(self) -> Size { @tint }
 
 pub fn Mushroom.first(self) -> Reading {
   claim @readings.has(result) and every reading in @readings { result.minute <= reading.minute }

@@ -32,11 +32,11 @@ pub spec fn was_made(change: Change, before: [Mushroom], after: [Mushroom]) -> B
 }
 
 // A pick is only lost to a change that was made in sight of it, or with its mushroom's only
-// reading.
+// reading. No one change both frees a tag and gives one out, so the same tag is the same mushroom.
 pub spec fn spares_unseen_picks(change: Change, before: [Mushroom], after: [Mushroom]) -> Bool {
   every was in before {
     was.pick is none
-      or after.any(now => now.tint == was.tint and now.pick == was.pick)
+      or after.any(now => now.tag() == was.tag() and now.pick == was.pick)
       or match change {
         :pick(_, seen, _) => seen == was.pick
         :remove(seen) => seen == was

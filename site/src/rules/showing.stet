@@ -23,11 +23,11 @@ pub fn Showing.follow(edit self, followed: [Mushroom], flushes: [Flush]) {
   self = :during(flushes.last_where(it => followed.any(one => it.holds(one))) else return)
 }
 
-// Follows the mushrooms whose readings have changed. They're known by their tints, which a rename
+// Follows the mushrooms whose readings have changed. They're known by their tags, which a rename
 // leaves alone.
 pub fn Showing.follow_change(edit self, before: [Mushroom], after: [Mushroom]) {
   changed = after.filter(
-    now => not before.any(was => was.tint == now.tint and was.readings == now.readings)
+    now => not before.any(was => was.tag() == now.tag() and was.readings == now.readings)
   )
   @follow(changed, find_flushes(after))
 }

@@ -25,12 +25,13 @@ pub fn open(job: Job, mushroom: Mushroom) {
 
 fn close() { @opening = none }
 
-// Once the mushroom has gone, one that has its name is another cap.
+// Once the mushroom has gone, a new one may get both its name and its tag. So this notes the moment
+// that it goes, which could no longer be told at Save.
 task notice_if_gone {
-  restart on choice.mushroom?.tint
+  restart on choice.mushroom?.tag()
 
-  tint = choice.mushroom?.tint
-  if edit @opening is some(seen) and tint != seen.mushroom.tint {
+  tag = choice.mushroom?.tag()
+  if edit @opening is some(seen) and tag != seen.mushroom.tag() {
     seen.deciding.has_mushroom_gone = true
   }
 }

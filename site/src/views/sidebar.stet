@@ -34,7 +34,7 @@ pub view Sidebar() {
       <ReadingForm/>
       if not caps.growths.is_empty() { <ToPick/> }
       if choice.mushroom is some(mushroom) {
-        <Readings key={mushroom.tint} mushroom={mushroom}/>
+        <Readings key={mushroom.tag()} mushroom={mushroom}/>
       } else {
         <FirstSteps/>
       }
