@@ -3,7 +3,7 @@ import ../state/flushes
 import ./mushroom { Mushroom }
 
 // A mushroom that's first read more than this many minutes after all before it begins a flush.
-const longest_lull = 96 * 60
+pub const longest_lull = 96 * 60
 
 // The minutes of a flush's first reading and its last.
 pub data Flush { first: Int, last: Int }

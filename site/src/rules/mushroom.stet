@@ -75,11 +75,6 @@ pub fn Mushroom.widest(self) -> Reading {
   @readings.max_by(it => it.width) else panic("a mushroom has a reading")
 }
 
-// A reading that's this late and this small is more likely a new cap's than a shriveled one's.
-pub fn Mushroom.is_unlike(self, reading: Reading) -> Bool {
-  reading.minute - @last().minute > 96 * 60 and reading.width.units * 2 < @widest().width.units
-}
-
 // Adds a reading, wherever it belongs in time. It never replaces one.
 pub fn Mushroom.record(edit self, reading: Reading) {
   spec is_too_late = old @pick is some(pick) and pick.minute < reading.minute

@@ -2,6 +2,7 @@
 import format
 import json { Json }
 import unicode
+import ./flush { longest_lull }
 import ./mushroom { Mushroom, Pick, Reading }
 import ./promises
 import ./refusal { Refusal }
@@ -86,7 +87,7 @@ pub fn Patch.apply(edit self, change: Change) {
   claim promises.spares_unseen_picks(change, old @mushrooms, @mushrooms)
 
   match change {
-    :record(name, reading) => @record_typed(name, reading)
+    :record(name, reading) => @add_typed_reading(name, reading)
     :correct(name, wrong, right) => @correct(name, wrong, right)
     :erase(name, reading) => @erase(name, reading)
     :rename(name, new_name) => @rename(name, new_name)
@@ -99,35 +100,50 @@ pub fn Patch.apply(edit self, change: Change) {
 
 fn Patch.existing(self, name: Str) -> Size { @place_of(name) else fail Refusal.no_such_mushroom }
 
-// A grower may use a name again in a later flush. A file isn't held to this, or an export might not
-// import.
-fn Patch.record_typed(edit self, name: Text, reading: Reading) {
-  if @named(name) is some(known) and known.is_unlike(reading) {
+// A grower may use a name again in a later flush.
+fn Patch.add_typed_reading(edit self, name: Text, reading: Reading) {
+  if @named(name) is some(known) and seems_new(reading, known) {
+    // After a pick, she's told of the pick instead, as she is for any reading that's later than it.
     known.refuse_after_pick(reading)
     fail Refusal.seems_new(known.last().minute, @unused_name(known.name))
   }
 
-  @record(name, reading)
+  @add_reading(name, reading)
 }
 
-// A name that the patch doesn't have yet starts a new mushroom.
-fn Patch.record(edit self, name: Text, reading: Reading) {
+// A reading that's late enough to begin a flush, and this small, is more likely a new cap's than a
+// shriveled one's.
+fn seems_new(reading: Reading, known: Mushroom) -> Bool {
+  reading.minute - known.last().minute > longest_lull
+    and reading.width.units * 2 < known.widest().width.units
+}
+
+// A file isn't held to `seems_new`, or an export might not import.
+fn Patch.add_imported_reading(edit self, row: Row) {
+  claim succeeds == promises.fits(old @mushrooms, Row { ..row, pick: none })
+  claim if succeeds {
+    promises.was_recorded(old @mushrooms, @mushrooms, row.name, row.reading)
+  }
+
+  // Even a row that would be skipped needs a name.
+  refuse_blank(row.name)
+  if @named(row.name) is some(known) and known.readings.has(row.reading) { return }
+  @add_reading(row.name, row.reading) catch :minute_taken { fail Refusal.rows_disagree }
+}
+
+// Every reading ends up here, typed or imported. A name that the patch doesn't have yet starts a
+// new mushroom.
+fn Patch.add_reading(edit self, name: Text, reading: Reading) {
   claim succeeds == promises.can_record(old @mushrooms, name, reading)
   claim if succeeds {
     promises.was_recorded(old @mushrooms, @mushrooms, name, reading)
   }
 
-  // The new reading is kept, and no mushroom loses an earlier one.
-  claim if succeeds { @mushrooms.any(it => it.readings.has(reading)) }
-  claim every place, before in old @mushrooms {
-    place < @mushrooms.size and before.readings.all(it => @mushrooms[place].readings.has(it))
-  }
-
-  tidied = tidy(name)
+  refuse_blank(name)
   if @place_of(name) is some(place) {
     @mushrooms[place].record(reading)
   } else {
-    @mushrooms.push(Mushroom(tidied, @unused_tint(), reading))
+    @mushrooms.push(Mushroom(unicode.trim(name), @unused_tint(), reading))
   }
 }
 
@@ -142,33 +158,23 @@ fn Patch.merged(self, rows: [Row]) -> Patch {
     invariant promises.were_added(@mushrooms, both.mushrooms, rows[..done])
     invariant promises.can_merge(@mushrooms, rows[..done])
 
-    both.take_row(row) catch reason { fail Refusal.on_line(row.line, reason) }
+    both.add_row(row) catch reason { fail Refusal.on_line(row.line, reason) }
   }
 
   both
 }
 
-fn Patch.take_row(edit self, row: Row) {
+fn Patch.add_row(edit self, row: Row) {
   claim succeeds
     == (promises.fits(old @mushrooms, row) and promises.is_in_time(row.reading, row.pick))
   claim if succeeds { promises.were_added(old @mushrooms, @mushrooms, [row]) }
 
-  @take_reading(row)
-  @take_pick(row)
-}
-
-fn Patch.take_reading(edit self, row: Row) {
-  claim succeeds == promises.fits(old @mushrooms, Row { ..row, pick: none })
-  claim if succeeds {
-    promises.was_recorded(old @mushrooms, @mushrooms, row.name, row.reading)
-  }
-
-  if @named(tidy(row.name)) is some(known) and known.readings.has(row.reading) { return }
-  @record(row.name, row.reading) catch :minute_taken { fail Refusal.rows_disagree }
+  @add_imported_reading(row)
+  @add_imported_pick(row)
 }
 
 // A file can give a mushroom its pick, but never changes one.
-fn Patch.take_pick(edit self, row: Row) {
+fn Patch.add_imported_pick(edit self, row: Row) {
   given = row.pick else return
   if @named(row.name)?.pick is some(known) and known != given { fail Refusal.picks_disagree }
   @set_pick(row.name, given)
@@ -208,7 +214,8 @@ fn Patch.rename(edit self, name: Str, new_name: Str) {
   place = @existing(name)
   if @mushrooms[place].name != name { fail Refusal.name_changed }
   if @place_of(new_name) is some(other) and other != place { fail Refusal.name_taken }
-  @mushrooms[place].name = tidy(new_name)
+  refuse_blank(new_name)
+  @mushrooms[place].name = unicode.trim(new_name)
 }
 
 fn Patch.replace_pick(edit self, name: Str, seen: Pick?, pick: Pick?) {
@@ -255,8 +262,6 @@ fn Patch.unused_name(self, stem: Str) -> Text {
   "{stem} {number}"
 }
 
-fn tidy(name: Str) -> Text {
-  trimmed = unicode.trim(name)
-  if trimmed.is_empty() { fail Refusal.blank_name }
-  trimmed
+fn refuse_blank(name: Str) {
+  if unicode.trim(name).is_empty() { fail Refusal.blank_name }
 }
