@@ -10,13 +10,16 @@ import ./ticks { minutes_a_day, multiples, round_step, time_step }
 
 const label_width = 64.0
 
+// One set has gone by halfway through the slide, where the other begins to show.
+pub fn axes_opacity(scene: Scene) -> F64 { (share(scene.blend) * 2.0 - 1.0).abs() }
+
 pub fn paint_axes(pen: CanvasRenderingContext2D, plot: Plot, scene: Scene) {
   pen.save()
   pen.font = small_font
   pen.fill_style = faded
   pen.stroke_style = "rgb(244 234 213 / 0.08)"
   pen.line_width = 1
-  pen.global_alpha = (share(scene.blend) * 2.0 - 1.0).abs()
+  pen.global_alpha = axes_opacity(scene)
   if scene.is_aligned() {
     paint_ages(pen, plot, scene.timeline)
   } else {
@@ -27,13 +30,13 @@ pub fn paint_axes(pen: CanvasRenderingContext2D, plot: Plot, scene: Scene) {
 }
 
 fn paint_calendar(pen: CanvasRenderingContext2D, plot: Plot, timeline: Timeline) {
-  Timeline { calendar, widest, chart_top, .. } = timeline
+  Timeline { calendar, cap_room, chart_room, .. } = timeline
   for width in multiples(
-    round_step(chart_top / 5.0).to_int_clamped(),
+    round_step(chart_room / 5.0).to_int_clamped(),
     0,
-    chart_top.round().to_int_clamped(),
+    chart_room.round().to_int_clamped(),
   ) {
-    mark_level(pen, plot, F64(width) / widest, "{width} mm")
+    mark_level(pen, plot, F64(width) / cap_room, "{width} mm")
   }
 
   // The marks are at round times on the grower's own clock.

@@ -3,7 +3,7 @@ import browser
 import ../rules/growth { Ink, Stretch }
 import ../rules/scene { Scene }
 import ../rules/timeline { Span, Track, share }
-import ./axes { paint_axes }
+import ./axes { axes_opacity, paint_axes }
 import ./plot { Plot, Point }
 import ./surface { Surface, color, fill_circle, stroke_line }
 
@@ -26,12 +26,12 @@ pub fn paint_chart(surface: Surface, scene: Scene) {
 
 // The shared curve is a faint band, which comes up as the others close in on it.
 fn paint_shared(pen: CanvasRenderingContext2D, plot: Plot, scene: Scene) {
-  shape = scene.shared else return
+  typical = scene.shared else return
   ages = scene.timeline.ages
   pen.stroke_style = "rgb(255 214 130 / {0.16 * share(scene.blend).powi(4)})"
   pen.line_width = 20
   whole = Stretch { from: ages.start, to: ages.end(), ink: :guess }
-  stroke_curve(pen, plot, ages, whole, age => shape.width_at(age))
+  stroke_curve(pen, plot, ages, whole, age => typical.openness_at(age))
 }
 
 fn paint_playhead(pen: CanvasRenderingContext2D, plot: Plot, progress: F64) {
@@ -74,7 +74,7 @@ fn stroke_curve(
 // its color would be too faint to tell. They fade with the calendar's axes.
 fn paint_diamonds(pen: CanvasRenderingContext2D, plot: Plot, scene: Scene, ink: Ink) {
   pen.save()
-  pen.global_alpha = (share(scene.blend) * 2.0 - 1.0).abs()
+  pen.global_alpha = axes_opacity(scene)
   pen.line_width = 1.5
   for cap in scene.diamonds().sorted_by(it => scene.chosen == it.name) {
     pen.fill_style = color(cap.tint)

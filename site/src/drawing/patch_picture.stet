@@ -156,8 +156,8 @@ fn shortened(pen: CanvasRenderingContext2D, name: Str, width: F64) -> Text {
 
 // The ruler fades at one age, where each mushroom has a scale of its own.
 fn paint_ruler(pen: CanvasRenderingContext2D, scene: Scene, room: F64) {
-  millimeters = round_step(scene.timeline.widest / 2.5)
-  length = millimeters / scene.timeline.widest * room
+  millimeters = round_step(scene.timeline.cap_room / 2.5)
+  length = millimeters / scene.timeline.cap_room * room
   (left, y) = (19.5, 66.5)
   pen.save()
   pen.global_alpha = 1.0 - share(scene.blend)

@@ -11,8 +11,8 @@ pub data Plot {
   right: F64,
   top: F64,
   bottom: F64,
-  ceiling: F64,  // The level at the top. A reading or a ready width can take it over 1.
-  shelf: F64,    // The height of the strip below the curves, for the dots that can't be aligned.
+  top_level: F64,  // A cap's room is level 1. A reading or a ready width can take this higher.
+  shelf: F64,      // The height of the strip below the curves, for the dots that can't be aligned.
 }
 
 pub fn Plot.new(width: F64, height: F64, scene: Scene) -> Plot {
@@ -22,9 +22,17 @@ pub fn Plot.new(width: F64, height: F64, scene: Scene) -> Plot {
     scene.tracks.flat_map(track => track.dots.map(dot => dot.reading.millimeters() * track.scale))
 
   // The room that's made for ready widths is given back as the patch slides to one age.
-  headroom = (scene.timeline.chart_top / scene.timeline.widest - 1.0) * (1.0 - share(scene.blend))
-  ceiling = max(levels.max() else 1.0, 1.0 + headroom)
-  Plot { left: 68.0, right: width - 24.0, top: 14.0, bottom: height - 26.0 - shelf, ceiling, shelf }
+  headroom =
+    (scene.timeline.chart_room / scene.timeline.cap_room - 1.0) * (1.0 - share(scene.blend))
+  top_level = max(levels.max() else 1.0, 1.0 + headroom)
+  Plot {
+    left: 68.0,
+    right: width - 24.0,
+    top: 14.0,
+    bottom: height - 26.0 - shelf,
+    top_level,
+    shelf,
+  }
 }
 
 pub fn Plot.width(self) -> F64 { max(@right - @left, 1.0) }
@@ -33,7 +41,7 @@ pub fn Plot.x(self, progress: F64) -> F64 { @left + progress * @width() }
 
 pub fn Plot.progress_at(self, x: F64) -> F64 { (x - @left) / @width() }
 
-pub fn Plot.y(self, level: F64) -> F64 { @bottom - level / @ceiling * (@bottom - @top) }
+pub fn Plot.y(self, level: F64) -> F64 { @bottom - level / @top_level * (@bottom - @top) }
 
 pub fn Plot.place(self, scene: Scene, track: Track, dot: Dot) -> Point {
   proved require track.dots.has(dot)
@@ -88,7 +96,7 @@ proof fn rounding_keeps_order(plot: Plot, earlier: Int, later: Int, length: Int)
 pub fn Plot.place_diamond(self, scene: Scene, cap: Ripening) -> Point {
   Point {
     x: @x(scene.timeline.calendar.progress_at(cap.ready_at)),
-    y: @y(cap.ready_width / scene.timeline.widest),
+    y: @y(cap.ready_width / scene.timeline.cap_room),
   }
 }
 

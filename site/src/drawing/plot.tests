@@ -43,7 +43,7 @@ test "any readings stay between the chart's top and its shelf" (
 test "the chart makes room for a ready width, and has given it all back at one age" {
   growths = [Growth(few()), Growth(wee())]
   caps = still_to_pick(growths, Growth(slow()).curve)
-  expect Plot(800.0, 250.0, Scene(growths, 0, to_pick: caps)).ceiling.is_near(80.0 / 45.0, 0.002)
+  expect Plot(800.0, 250.0, Scene(growths, 0, to_pick: caps)).top_level.is_near(80.0 / 45.0, 0.002)
   (marked, plain) = (Scene(growths, fully_aligned, to_pick: caps), Scene(growths, fully_aligned))
   expect Plot(800.0, 250.0, marked) == Plot(800.0, 250.0, plain) and marked.tracks == plain.tracks
 }

@@ -108,10 +108,7 @@ pub proof fn young_caps_teach_nothing(patch: [Growth], place: Size, other: Growt
   spec with_it = find_shared(patch)
   spec without_it = find_shared(patch[..place] + patch[place + 1..])
   claim identical(with_it, without_it)
-  claim identical(
-    ripening(other, with_it?.typical_cap()),
-    ripening(other, without_it?.typical_cap()),
-  )
+  claim identical(ripening(other, with_it?.typical_cap), ripening(other, without_it?.typical_cap))
 
   only_caught_caps_count(patch, place)
 }

@@ -3,7 +3,7 @@ import ./mushroom { Width }
 
 fn listed(patch: [Mushroom]) -> List<Ripening> {
   growths = patch.map(it => Growth(it))
-  still_to_pick(growths, find_shared(growths)?.typical_cap())
+  still_to_pick(growths, find_shared(growths)?.typical_cap)
 }
 
 fn beside_ann_and_bo(cap: Mushroom) -> Ripening? {

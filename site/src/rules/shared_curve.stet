@@ -3,8 +3,7 @@ import ./curve { Curve }
 import ./growth { Growth }
 
 pub data SharedCurve {
-  shape: Curve,     // It's fastest at minute 0, and levels off at 1.
-  full_width: F64,  // The median of the caps' own, in millimeters.
+  typical_cap: Curve,  // It has the caps' median full width and pace, and is fastest at minute 0.
   mushrooms: Size,
   readings: Size,
   mean_miss: F64,  // How far those readings are from it, as a share of their cap's full width.
@@ -28,9 +27,6 @@ pub proof fn only_caught_caps_count(growths: [Growth], place: Size) {
   claim identical(find_shared(growths), find_shared(others))
 }
 
-// The shared curve at the median size. It's fastest at minute 0.
-pub fn SharedCurve.typical_cap(self) -> Curve { Curve { ..@shape, full_width: @full_width } }
-
 // How many caps have a curve of their own, but no part in the shared one.
 pub fn count_left_out(growths: [Growth]) -> Size {
   growths.count(it => it.curve is not none and not it.was_caught_opening())
@@ -40,12 +36,12 @@ pub fn count_left_out(growths: [Growth]) -> Size {
 fn shared_by(growths: [Growth]) -> SharedCurve? {
   paces = growths.filter_map(growth => growth.curve?.pace)
   if paces.size < 2 { return none }
-  shape = Curve { full_width: 1.0, fastest: 0, pace: median(paces) }
-  all_misses = growths.flat_map(growth => misses(growth, shape))
+  full_width = median(growths.filter_map(growth => growth.curve?.full_width))
+  typical_cap = Curve { full_width, fastest: 0, pace: median(paces) }
+  all_misses = growths.flat_map(growth => misses(growth, typical_cap))
   readings = all_misses.size
   SharedCurve {
-    shape,
-    full_width: median(growths.filter_map(growth => growth.curve?.full_width)),
+    typical_cap,
     mushrooms: paces.size,
     readings,
     mean_miss: all_misses.sum() / F64(readings),
@@ -57,9 +53,10 @@ fn median(values: [F64]) -> F64 {
   (rising[(rising.size - 1) / 2] + rising[rising.size / 2]) / 2.0
 }
 
-fn misses(growth: Growth, shape: Curve) -> List<F64> {
+fn misses(growth: Growth, typical: Curve) -> List<F64> {
   own = growth.curve else return []
   growth.mushroom.readings.map(reading => {
-    (reading.millimeters() / own.full_width - shape.width_at(reading.minute - own.fastest)).abs()
+    openness = reading.millimeters() / own.full_width
+    (openness - typical.openness_at(reading.minute - own.fastest)).abs()
   })
 }

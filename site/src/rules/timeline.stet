@@ -25,12 +25,12 @@ pub fn Span.minute_at(self, progress: F64) -> Int {
   @start + (progress * F64(@length)).round().to_int_clamped()
 }
 
-// How much time and width the whole patch needs.
+// How much time the whole patch needs, and how much room, in millimeters.
 pub data Timeline {
   calendar: Span,
-  ages: Span,      // This counts from the fastest moment, so it starts below zero.
-  widest: F64,     // No cap is drawn wider than this many millimeters.
-  chart_top: F64,  // That, or a young cap's ready width if it's more.
+  ages: Span,       // This counts from the fastest moment, so it starts below zero.
+  cap_room: F64,    // Every cap fits in this, so it sets the scale of both pictures.
+  chart_room: F64,  // That, or a young cap's ready width if it's more.
 }
 
 // Whether all of a mushroom's readings are in view, both on the calendar and at one age.
@@ -47,12 +47,12 @@ pub fn Timeline.new(growths: [Growth], to_pick: [Ripening] = []) -> Timeline {
     0 <= cap.ready_at - result.calendar.start < result.calendar.length
   }
 
-  room = max(growths.map(widest).max() else 0.0, least_room)
+  cap_room = max(growths.map(room_needed).max() else 0.0, least_room)
   Timeline {
     calendar: calendar_for(growths, to_pick),
     ages: span_around(growths.flat_map(it => landmarks(it).map(minute => minute - anchor(it)))),
-    widest: room,
-    chart_top: max(to_pick.map(it => it.ready_width).max() else room, room),
+    cap_room,
+    chart_room: max(to_pick.map(it => it.ready_width).max() else cap_room, cap_room),
   }
 }
 
@@ -99,7 +99,7 @@ fn span_around(minutes: [Int]) -> Span {
   Span { start: first_hour * 60, length: (last_hour - first_hour + 1) * 60 }
 }
 
-fn widest(growth: Growth) -> F64 {
+fn room_needed(growth: Growth) -> F64 {
   measured = growth.mushroom.readings.map(it => it.millimeters()).max() else 0.0
   max(measured, growth.curve?.full_width else 0.0)
 }
@@ -112,7 +112,8 @@ pub type Track {
   pub readonly growth: Growth,
   pub readonly span: Span,
   pub readonly dots: List<Dot>,
-  pub readonly scale: F64,  // A width times this is the share of the picture's room that it takes.
+  // A width times this is its level, the share of a cap's room that it takes.
+  pub readonly scale: F64,
 }
   claim @dots.map(dot => dot.reading) == @growth.mushroom.readings
   claim every dot in @dots { @span.start + dot.offset == dot.reading.minute }
@@ -150,8 +151,8 @@ pub fn Timeline.track(self, growth: Growth, blend: Blend) -> Track {
 
   dots =
     growth.mushroom.readings.map(reading => Dot { reading, offset: reading.minute - span.start })
-  own_width = growth.curve?.full_width else @widest
-  scale = (1.0 - share(blend)) / @widest + share(blend) / own_width
+  own_width = growth.curve?.full_width else @cap_room
+  scale = (1.0 - share(blend)) / @cap_room + share(blend) / own_width
   Track { growth, span, dots, scale }
 }
 

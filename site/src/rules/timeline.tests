@@ -8,7 +8,7 @@ test "the timeline reaches four paces each side of the fastest moments" {
   timeline = Timeline(three())
   expect timeline.calendar == Span { start: hour(-17), length: 124 * 60 }
   expect timeline.ages == Span { start: -37 * 60, length: 74 * 60 }
-  expect timeline.widest.is_near(80.0, 0.1)
+  expect timeline.cap_room.is_near(80.0, 0.1)
 }
 
 test "two mushrooms that grew alike have their dots in the same places at one age" {
@@ -35,7 +35,7 @@ test "every dot stays in view all through the slide" {
 }
 
 test "an empty patch has a timeline too" {
-  expect Timeline([]).calendar.length == 60 and Timeline([]).widest == 40.0
+  expect Timeline([]).calendar.length == 60 and Timeline([]).cap_room == 40.0
 }
 
 // From 8 mm, a typical cap of 80 takes 32.6 hours to reach 64.
@@ -43,8 +43,8 @@ test "a young cap's ready time and width stretch the chart, but not the ages or 
   young = [Growth(measured([(100, 8.0)]))]
   timeline = Timeline(young, to_pick: still_to_pick(young, Growth(ann()).curve))
   expect timeline.calendar == Span { start: hour(100), length: 33 * 60 }
-  expect timeline.chart_top.is_near(64.0, 0.05)
-  expect timeline.widest == 40.0 and timeline.ages == Timeline(young).ages
+  expect timeline.chart_room.is_near(64.0, 0.05)
+  expect timeline.cap_room == 40.0 and timeline.ages == Timeline(young).ages
 }
 
 test "the calendar reaches a slow cap's ready time, though it was only watched briefly" {

@@ -11,5 +11,5 @@ pub live growths = @fitted.filter(it => flushes.shown?.holds(it.mushroom) else t
 pub live shared = find_shared(@growths)
 
 // The typical cap is the whole patch's, so that a new flush learns from the old ones.
-live typical = find_shared(@fitted)?.typical_cap()
+live typical = find_shared(@fitted)?.typical_cap
 pub live to_pick = still_to_pick(@growths, @typical)

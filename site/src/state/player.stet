@@ -15,7 +15,7 @@ var blend: Blend = 0
 // Until it's moved, the playhead rests where every reading and every stump is in sight.
 var moved_to: F64? = none
 
-live placed = Scene(caps.growths, @blend, shared: caps.shared?.shape, to_pick: caps.to_pick)
+live placed = Scene(caps.growths, @blend, shared: caps.shared?.typical_cap, to_pick: caps.to_pick)
 
 live timeline = @placed.timeline
 live latest = caps.growths.map(up_to_date_at).max()

@@ -91,7 +91,7 @@ pub view Swatch(tint: Size) {
 fn verdict() -> Text {
   shared = caps.shared
     else return "Once two mushrooms have been caught opening, you can see what they share."
-  opening = words.length(shared.shape.opening_minutes().round().to_int_clamped())
+  opening = words.length(shared.typical_cap.opening_minutes().round().to_int_clamped())
   "A typical cap here takes {opening} to open from a tenth of its full width to nine tenths. "
     + "The {shared.readings} readings of {shared.mushrooms} mushrooms miss that one curve by "
     + "{(shared.mean_miss * 100.0).to_fixed(1)}% of a full cap, on average."
