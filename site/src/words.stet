@@ -1,4 +1,4 @@
-// Times and picks, as the page words them.
+// Times, picks and guesses, as the page words them.
 import locale
 import ./rules/entry { moment_of }
 import ./rules/mushroom { Pick, weight_text }
@@ -25,6 +25,10 @@ pub fn days(first: Int, last: Int) -> Text {
 
 pub fn pick(made: Pick) -> Text {
   "{when(made.minute)}, {made.weight.map(it => weight_text(it)) else "not weighed"}"
+}
+
+pub fn hedged(text: Str, is_guessed: Bool) -> Text {
+  if is_guessed { "maybe {text}" } else { text }
 }
 
 pub fn length(minutes: Int) -> Text {

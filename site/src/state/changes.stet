@@ -15,6 +15,8 @@ pub fn record(reading: Reading) {
   if notebook.book == :own or choice.mushroom is not none { return apply(change) }
   notebook.hold_open()
   _ = apply_in(:own, change)
+
+  // Unlike `choice.open`, this keeps the name, and so chooses the mushroom that was just read.
   notebook.turn_to(:own)
   flushes.show(:latest)
   choice.show_its_flush()

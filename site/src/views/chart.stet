@@ -3,9 +3,9 @@ import browser
 import ../drawing/chart_picture { paint_chart }
 import ../drawing/plot { Hit, Plot, Point }
 import ../drawing/surface { wipe }
+import ../state/canvases
 import ../state/choice
 import ../state/player
-import ../state/viewport
 import ../words
 
 pub view Chart() {
@@ -15,7 +15,7 @@ pub view Chart() {
   live hovered = if @pointer is some(last) { dot_at(last) } else { none }
 
   task repaint {
-    restart on viewport.repaints, player.scene
+    restart on canvases.repaints, player.scene
 
     await next_draw()
     paint_chart(wipe(document.element("canvas#chart")) else return, player.scene)

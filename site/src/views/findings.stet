@@ -1,14 +1,14 @@
 // What the curves say: a sentence on the whole patch, and a row for each mushroom.
 import fields
 import extra/data_table { column }
-import ../drawing/surface { hue }
 import ../rules/fit { fewest_readings }
 import ../rules/growth { Growth }
 import ../rules/shared_curve { count_left_out }
 import ../state/caps
-import ../state/choice
 import ../words
 import ./pager { Pager }
+import ./readings { show_readings }
+import ./swatch { Swatch }
 
 pub data Finding {
   name: Text,
@@ -79,15 +79,6 @@ pub view Findings() {
   </section>
 }
 
-pub fn show_readings(name: Str) {
-  choice.choose(name)
-  Window.scroll_into_view("readings")
-}
-
-pub view Swatch(tint: Size) {
-  <span class="swatch" style.background-color="hsl({hue(tint)} 60% 62%)"></span>
-}
-
 fn verdict() -> Text {
   shared = caps.shared
     else return "Once two mushrooms have been caught opening, you can see what they share."
@@ -109,19 +100,17 @@ fn figure(row: Finding, field: Str) -> Text? {
   match field {
     "readings" => "{row.readings}"
     "latest" => "{row.latest} mm"
-    "full_width" => hedged("{(try row.full_width).to_fixed(0)} mm", row.is_width_guessed)
-    "top_speed" => hedged("{(try row.top_speed).to_fixed(1)} mm/h", row.is_fastest_guessed)
+    "full_width" => words.hedged("{(try row.full_width).to_fixed(0)} mm", row.is_width_guessed)
+    "top_speed" => words.hedged("{(try row.top_speed).to_fixed(1)} mm/h", row.is_fastest_guessed)
     "picked" => row.pick_text
-    else =>
-      hedged(words.when(row.fastest else return why_no_curve(row.readings)), row.is_fastest_guessed)
+    else => words.hedged(
+      words.when(row.fastest else return why_no_curve(row.readings)),
+      row.is_fastest_guessed,
+    )
   }
 }
 
-pub fn hedged(text: Str, is_guessed: Bool) -> Text {
-  if is_guessed { "maybe {text}" } else { text }
-}
-
-pub fn why_no_curve(readings: Size) -> Text {
+fn why_no_curve(readings: Size) -> Text {
   missing = fewest_readings - Int(readings)
   if missing > 0 {
     "needs {missing.with_noun("more reading", "more readings")}"

@@ -3,12 +3,13 @@ import icons { Icon }
 import extra/data_table { actions_column, column }
 import ../rules/mushroom { Mushroom }
 import ../state/changes
+import ../state/choice
 import ../words
 import ./dialogs
-import ./findings { Swatch }
 import ./icon_button { IconButton }
 import ./pager { Pager }
 import ./questions
+import ./swatch { Swatch }
 
 pub view Readings(mushroom: Mushroom) {
   live columns = [
@@ -46,6 +47,11 @@ pub view Readings(mushroom: Mushroom) {
     </data_table.Table>
     <Pager table={@table}/>
   </section>
+}
+
+pub fn show_readings(name: Str) {
+  choice.choose(name)
+  Window.scroll_into_view("readings")
 }
 
 view Picking(mushroom: Mushroom) {

@@ -4,14 +4,14 @@ import ../drawing/bed { Bed }
 import ../drawing/patch_picture { name_at, paint_patch }
 import ../drawing/surface { wipe }
 import ../drawing/woods { paint_woods }
+import ../state/canvases
 import ../state/choice
 import ../state/player
-import ../state/viewport
 import ./transport
 
 pub view Stage() {
   task repaint_woods {
-    restart on viewport.repaints
+    restart on canvases.repaints
 
     await next_draw()
     canvas = document.element("canvas#woods")
@@ -19,7 +19,7 @@ pub view Stage() {
   }
 
   task repaint_patch {
-    restart on viewport.repaints, player.scene
+    restart on canvases.repaints, player.scene
 
     await next_draw()
     canvas = document.element("canvas#patch")

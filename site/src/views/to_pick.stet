@@ -4,7 +4,8 @@ import ../rules/ripening { Ripening }
 import ../state/caps
 import ../wall_clock
 import ../words
-import ./findings { Swatch, hedged, show_readings }
+import ./readings { show_readings }
+import ./swatch { Swatch }
 
 pub view ToPick() {
   var now = wall_clock.this_minute()
@@ -40,5 +41,9 @@ pub view ToPick() {
 
 fn ready_time(cap: Ripening) -> Text {
   when = words.when(cap.ready_at)
-  if cap.certainty == :rough { "roughly {when}" } else { hedged(when, cap.certainty == :guessed) }
+  if cap.certainty == :rough {
+    "roughly {when}"
+  } else {
+    words.hedged(when, cap.certainty == :guessed)
+  }
 }
