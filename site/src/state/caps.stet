@@ -6,7 +6,7 @@ import ./flushes
 import ./notebook
 
 // Every cap is fitted before any is left out, so showing a flush can't change a curve.
-live fitted = notebook.open_patch.mushrooms.map(mushroom => Growth(mushroom))
+live fitted = notebook.open.patch.mushrooms.map(mushroom => Growth(mushroom))
 pub live growths = @fitted.filter(it => flushes.shown?.holds(it.mushroom) else true)
 pub live shared = find_shared(@growths)
 

@@ -4,7 +4,7 @@ import ./notebook { Book }
 
 // The name in the form is also what chooses a mushroom, so the two can't disagree.
 pub var name = ""
-pub live mushroom = notebook.open_patch.named(@name)
+pub live mushroom = notebook.open.patch.named(@name)
 
 pub fn choose(wanted: Str) {
   @name = wanted

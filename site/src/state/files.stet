@@ -11,7 +11,7 @@ import ./notices
 
 pub fn export_sheet() {
   name = if notebook.book == :own { "mushrooms.csv" } else { "sample-mushrooms.csv" }
-  Files.download(File([write_sheet(notebook.open_patch)], name))
+  Files.download(File([write_sheet(notebook.open.patch)], name))
 }
 
 pub action import_sheet(file: File) {
@@ -29,8 +29,8 @@ fn import_text(text: Str) {
   before = await my_patch.add_rows(rows)
   choice.open(:own)
   flushes.show(:latest)
-  readings = count_readings(notebook.open_patch) - count_readings(before)
-  picks = count_picks(notebook.open_patch) - count_picks(before)
+  readings = count_readings(notebook.open.patch) - count_readings(before)
+  picks = count_picks(notebook.open.patch) - count_picks(before)
   added = readings.with_noun("new reading", "new readings")
   and_picks = if picks > 0 { " and {picks.with_noun("new pick", "new picks")}" } else { "" }
   notices.announce("Imported {added}{and_picks}.")

@@ -8,10 +8,11 @@ import ./other_tabs
 live saved = storage.slot("patch", Patch(), area: :unsent, on.outside_change: @past.clear())
 var past = History<Patch>.new()
 
-pub live contents = Contents(@saved.value, @past)
 pub live is_unreadable = @saved.is_unreadable
 pub live is_begun = @saved.found is not none or @is_unreadable
 pub live has_failed_to_save = @saved.has_failed
+
+pub fn contents() -> Contents { Contents(@saved.value, @past) }
 
 // Returns the patch as it was just before.
 pub fn perform(step: Step) -> Patch {

@@ -13,12 +13,7 @@ pub table Book | label: Str {
 var turned_to: Book? = none
 
 pub live book = @turned_to else (if my_patch.is_begun { Book.own } else { Book.sample })
-
-live contents = if @book == :own { my_patch.contents } else { sandbox.contents }
-
-pub live open_patch = @contents.patch
-pub live can_undo = @contents.can_undo
-pub live can_redo = @contents.can_redo
+pub live open = if @book == :own { my_patch.contents() } else { sandbox.contents() }
 
 pub fn turn_to(wanted: Book) { @turned_to = wanted }
 

@@ -37,7 +37,7 @@ pub live scene = @placed.at(@progress, chosen: choice.mushroom?.name)
 
 // A change is shown at once, wherever the time-lapse had got to.
 task show_changes {
-  restart on notebook.open_patch, flushes.shown
+  restart on notebook.open.patch, flushes.shown
 
   pause()
   @moved_to = none

@@ -8,7 +8,7 @@ import ./history { Contents, Step }
 var patch = sample_patch(wall_clock.this_minute())
 var past = History<Patch>.new()
 
-pub live contents = Contents(@patch, @past)
+pub fn contents() -> Contents { Contents(@patch, @past) }
 
 // Returns the patch as it was just before.
 pub fn perform(step: Step) -> Patch {

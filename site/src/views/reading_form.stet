@@ -19,7 +19,7 @@ pub view ReadingForm() {
   var has_left_sample = false  // Whether that reading took the grower from the sample to her patch.
 
   live is_new = choice.mushroom is none and not choice.name.is_blank()
-  live suggestions = notebook.open_patch.mushrooms.map(it => it.name).filter(name => {
+  live suggestions = notebook.open.patch.mushrooms.map(it => it.name).filter(name => {
     choice.mushroom is not none or text_search.contains(name, choice.name)
   })
 

@@ -11,13 +11,21 @@ import ./questions
 pub view Toolbar() {
   var shows_help = false
 
-  live is_empty = notebook.open_patch.mushrooms.is_empty()
+  live is_empty = notebook.open.patch.mushrooms.is_empty()
 
   <div class="toolbar">
-    <IconButton label="Undo" disabled={not notebook.can_undo} on.click={changes.retrace(:back)}>
+    <IconButton
+      label="Undo"
+      disabled={not notebook.open.can_undo}
+      on.click={changes.retrace(:back)}
+    >
       <Icon name={icons.undo_2}/>
     </IconButton>
-    <IconButton label="Redo" disabled={not notebook.can_redo} on.click={changes.retrace(:forward)}>
+    <IconButton
+      label="Redo"
+      disabled={not notebook.open.can_redo}
+      on.click={changes.retrace(:forward)}
+    >
       <Icon name={icons.redo_2}/>
     </IconButton>
     <FileButton
@@ -35,7 +43,7 @@ pub view Toolbar() {
     <IconButton
       label="Clear the patch"
       disabled={@is_empty}
-      on.click={await questions.apply_if_sure(:clear(notebook.open_patch.mushrooms))}
+      on.click={await questions.apply_if_sure(:clear(notebook.open.patch.mushrooms))}
     >
       <Icon name={icons.shovel}/>
     </IconButton>

@@ -34,7 +34,7 @@ fn line(title: Str, days: Str, given: Harvest) -> Line {
 }
 
 pub view Yields() {
-  live rows = lines(notebook.open_patch.mushrooms)
+  live rows = lines(notebook.open.patch.mushrooms)
 
   // With no sorting and one page, the whole patch's line is always the last.
   live columns = [
