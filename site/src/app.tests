@@ -1,10 +1,30 @@
 import test_tabs { css, open_tab, wait }
 import ./rules/helpers { ann, measured, named, wee }
 import ./steps {
-  flip_switch, open_three, open_with, picture, readings, record, saved_text, seek_age,
+  flip_switch, import_rows, open_three, open_with, picture, readings, record, saved_text, seek_age,
 }
 
 with test_tabs
+
+test "the example in README.md imports, and the page says what's quoted there" {
+  tab = open_tab("/")
+  import_rows(tab, [
+    "Ann,2026-12-01 08:00,8", "Ann,2026-12-01 18:00,20", "Ann,2026-12-02 04:00,40",
+    "Ann,2026-12-02 14:00,60", "Bo,2026-12-02 08:00,4", "Bo,2026-12-02 18:00,10",
+    "Bo,2026-12-03 04:00,20", "Bo,2026-12-03 14:00,30", "Bo,2026-12-04 00:00,36",
+    "Cy,2026-12-03 18:00,6",
+  ])
+  expect tab.is_visible("Imported 10 new readings.") and tab.is_visible("needs 3 more readings")
+  expect tab.has_text(
+    css(".verdict"),
+    "A typical cap here takes 40 h to open from a tenth of its full width to nine tenths.",
+  )
+  expect tab.texts(css(".to-pick li")) == [
+    "Ann maybe Dec 2, 2026, 4:37 PM ready",
+    "Bo maybe Dec 3, 2026, 4:37 PM ready",
+    "Cy roughly Dec 5, 2026, 2:37 AM ready",
+  ]
+}
 
 test "the page fits a phone, even with a very long name" {
   name = "Theoneatthebackofthelogbythewaterbutt".repeat(2)
